@@ -1,0 +1,59 @@
+// Positions on the ground, in meters east and north on the radar's map projection.
+
+// No projection of the Earth needs more than its circumference.
+pub type Coordinate = Int where -40_000_000 <= it <= 40_000_000
+
+pub data Point { east: Int, north: Int }
+
+// A rectangle that includes its edges, so it may be a single point.
+pub data Area { west: Int, south: Int, east: Int, north: Int } where west <= east and south <= north
+
+pub fn Point.moved(self, east: Int, north: Int) -> Point {
+  Point { east: @east + east, north: @north + north }
+}
+
+pub fn Point.distance_to(self, other: Point) -> Int {
+  (east, north) = (other.east - @east, other.north - @north)
+  (east * east + north * north).isqrt()
+}
+
+pub fn Point.area(self) -> Area {
+  Area { west: @east, south: @north, east: @east, north: @north }
+}
+
+pub fn Area.has(self, point: Point) -> Bool {
+  @west <= point.east <= @east and @south <= point.north <= @north
+}
+
+pub fn Area.width(self) -> Int { @east - @west }
+
+pub fn Area.height(self) -> Int { @north - @south }
+
+pub fn Area.center(self) -> Point {
+  Point { east: @west + @width() / 2, north: @south + @height() / 2 }
+}
+
+pub fn Area.moved(self, east: Int, north: Int) -> Area {
+  Area { west: @west + east, south: @south + north, east: @east + east, north: @north + north }
+}
+
+pub fn Area.grown(self, margin: Size) -> Area {
+  Area {
+    west: @west - margin,
+    south: @south - margin,
+    east: @east + margin,
+    north: @north + margin,
+  }
+}
+
+// Returns the smallest area that holds both.
+pub fn Area.joined(self, other: Area) -> Area {
+  Area {
+    west: min(@west, other.west),
+    south: min(@south, other.south),
+    east: max(@east, other.east),
+    north: max(@north, other.north),
+  }
+}
+
+expect Point { east: 1, north: 1 }.distance_to(Point { east: -2, north: 5 }) == 5

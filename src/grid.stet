@@ -1,0 +1,120 @@
+// One radar scan, and what it says about a piece of ground.
+import ./geometry { Area, Point }
+
+// Rainfall, in tenths of a millimeter an hour.
+pub type Rate = u16
+
+pub type CellSize = Int where 1 <= it <= 100_000
+
+// The cases run from best to worst. `unknown` is worse than `dry`, so that it can't be hidden by
+// dry ground beside it.
+pub table Weather | is_wet: Bool {
+  dry             | false
+  unknown         | false
+  light           | true
+  moderate        | true
+  heavy           | true
+}
+
+pub fn Weather.of(rate: Rate?) -> Weather {
+  claim (result == :unknown) == (rate is none)
+  claim (result == :dry) == (rate is some(tenths) and tenths < 2)
+
+  match rate else return :unknown {
+    0..=1 => :dry
+    2..=24 => :light
+    25..=75 => :moderate
+    else => :heavy
+  }
+}
+
+pub fn worse(a: Weather, b: Weather) -> Weather {
+  if Int(a) >= Int(b) { a } else { b }
+}
+
+// `corner` is the southwest corner. `rates` runs from west to east and then from south to north,
+// and has none where the radar can't see.
+pub data Grid {
+  time: Moment,
+  corner: Point,
+  cell_size: CellSize,
+  columns: Size,
+  rows: Size,
+  rates: List<Rate?>,
+} where columns > 0 and rows > 0 and rates.size == columns * rows
+
+// The cells that an area touches, some of which may be outside the grid. The ends are included.
+pub data Cells { first_column: Int, last_column: Int, first_row: Int, last_row: Int }
+
+pub fn Grid.column_of(self, east: Int) -> Int { (east - @corner.east).floor_div(@cell_size) }
+
+pub fn Grid.row_of(self, north: Int) -> Int { (north - @corner.north).floor_div(@cell_size) }
+
+pub fn Grid.cells_under(self, area: Area) -> Cells {
+  Cells {
+    first_column: @column_of(area.west),
+    last_column: @column_of(area.east),
+    first_row: @row_of(area.south),
+    last_row: @row_of(area.north),
+  }
+}
+
+pub fn Grid.has_cells(self, cells: Cells) -> Bool {
+  cells.first_column >= 0
+    and cells.last_column < @columns
+    and cells.first_row >= 0
+    and cells.last_row < @rows
+}
+
+// Beyond its edges, a grid has no coverage.
+pub fn Grid.rate(self, column: Int, row: Int) -> Rate? {
+  if 0 <= column < @columns and 0 <= row < @rows { @rates[row * @columns + column] } else { none }
+}
+
+// Whether the radar measured this cell, and found under 0.2 mm/h.
+spec fn is_dry_cell(grid: Grid, column: Int, row: Int) -> Bool {
+  grid.rate(column, row) is some(tenths) and tenths < 2
+}
+
+// Whether that's so of every cell that the area touches.
+pub spec fn is_seen_dry(grid: Grid, area: Area) -> Bool {
+  every row in grid.row_of(area.south)..=grid.row_of(area.north) {
+    every column in grid.column_of(area.west)..=grid.column_of(area.east) {
+      is_dry_cell(grid, column, row)
+    }
+  }
+}
+
+// Returns the worst weather anywhere in the area.
+pub fn Grid.weather_in(self, area: Area) -> Weather {
+  claim if result == :dry { is_seen_dry(self, area) }
+  claim if is_seen_dry(self, area) and @has_cells(@cells_under(area)) { result == :dry }
+
+  cells = @cells_under(area)
+  (west, east) = (max(cells.first_column, 0), min(cells.last_column + 1, @columns))
+  (south, north) = (max(cells.first_row, 0), min(cells.last_row + 1, @rows))
+  var worst: Weather = if @has_cells(cells) { :dry } else { :unknown }
+  for row in south..north {
+    invariant (worst == :dry)
+      == (@has_cells(cells) and every done in south..row {
+        every column in west..east { is_dry_cell(self, column, done) }
+      })
+
+    worst = worse(worst, @weather_in_row(row, west, east))
+  }
+
+  worst
+}
+
+fn Grid.weather_in_row(self, row: Int, first: Int, end: Int) -> Weather {
+  claim (result == :dry) == every column in first..end { is_dry_cell(self, column, row) }
+
+  var worst = Weather.dry
+  for column in first..end {
+    invariant (worst == :dry) == every done in first..column { is_dry_cell(self, done, row) }
+
+    worst = worse(worst, Weather.of(@rate(column, row)))
+  }
+
+  worst
+}
