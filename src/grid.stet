@@ -4,7 +4,9 @@ import ./geometry { Area, Point }
 // Rainfall, in tenths of a millimeter an hour.
 pub type Rate = u16
 
-pub type CellSize = Int where 1 <= it <= 100_000
+pub const max_cell_size = 100_000
+
+pub type CellSize = Int where 1 <= it <= max_cell_size
 
 // The cases run from best to worst. `unknown` is worse than `dry`, so that it can't be hidden by
 // dry ground beside it.
