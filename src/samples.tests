@@ -14,3 +14,36 @@ pub fn grid_of(time: Moment, side: Size, rate: fn(Int, Int) -> Rate?) -> Grid {
   rates = List.filled_by(side * side, index => rate(index % side, index / side))
   Grid { time, corner: at(0, 0), cell_size: 1000, columns: side, rows: side, rates }
 }
+
+// All the ground that the tests' grids cover.
+pub const everywhere = Area { west: 0, south: 0, east: 100_000, north: 100_000 }
+
+// A round shower that's heaviest in its middle. It's at `start` at noon, and its speeds are in
+// meters a minute.
+pub data Shower { start: Point, east: Int, north: Int, radius: Int = 5000 }
+
+pub fn Shower.rate(self, point: Point, time: Moment) -> Rate {
+  seconds = (time - noon).seconds()
+  center = @start.moved(@east * seconds / 60, @north * seconds / 60)
+  Rate(max(@radius - center.distance_to(point), 0) * 150 / @radius)
+}
+
+// Returns a scan of these showers that's 64 km a side.
+pub fn scan_of(showers: [Shower], time: Moment) -> Grid {
+  grid_of(time, 64, (column, row) => {
+    center = at(column * 1000 + 500, row * 1000 + 500)
+    showers.map(shower => shower.rate(center, time)).max() else 0
+  })
+}
+
+// Takes away the radar's coverage of an area.
+pub fn blinded(take scan: Grid, area: Area) -> Grid {
+  cells = scan.cells_under(area)
+  for row in cells.first_row..=cells.last_row {
+    for column in cells.first_column..=cells.last_column {
+      scan.rates[row * scan.columns + column] = none
+    }
+  }
+
+  scan
+}

@@ -1,0 +1,186 @@
+// Finds where each patch of rain in one grid was in an earlier grid.
+import vectors { Vec2, vec2 }
+import ./geometry { Area, Point }
+import ./grid { Grid }
+
+// The fastest rain that's looked for, in meters a minute. It's 90 km/h.
+pub const max_speed = 1500
+
+// Finer grids are averaged into pixels of about this many meters, which keeps the search short.
+const min_pixel_size = 1000
+
+// A patch is a square of this many pixels a side. Neighboring patches overlap by half.
+const patch_side = 16
+const patch_stride = 8
+
+// A patch needs this much variation for its position to be recognized. One lone pixel of light
+// rain has less.
+const min_contrast = 4.0
+
+// A match may leave this share of the patch's variation unexplained, since storms change shape.
+const max_mismatch = 0.5
+
+// A straight front matches equally well all along itself, so the slowest match is favored.
+const top_speed_penalty = 0.02
+
+// Meters a minute toward the east (x) and the north (y).
+pub type Velocity = Vec2<F64>
+
+pub data Match { at: Point, velocity: Velocity }
+
+// The pixels on which two grids are compared. `corner` is the southwest corner.
+type Raster { corner: Point, pixel_size: Int, columns: Int, rows: Int }
+
+// `pixels` has none where the radar couldn't see.
+type Picture { columns: Int, rows: Int, pixels: List<F64?> }
+
+// Covers the part of the region that's inside the grid, with pixels that line up with its cells.
+fn Raster.over(scan: Grid, region: Area) -> Raster {
+  cells = scan.cells_under(region)
+  (west, east) = (max(cells.first_column, 0), min(cells.last_column + 1, scan.columns))
+  (south, north) = (max(cells.first_row, 0), min(cells.last_row + 1, scan.rows))
+  cells_per_pixel = min_pixel_size.ceil_div(scan.cell_size)
+  Raster {
+    corner: scan.corner.moved(west * scan.cell_size, south * scan.cell_size),
+    pixel_size: cells_per_pixel * scan.cell_size,
+    columns: max(east - west, 0) / cells_per_pixel,
+    rows: max(north - south, 0) / cells_per_pixel,
+  }
+}
+
+fn Raster.corner_of(self, column: Int, row: Int) -> Point {
+  @corner.moved(column * @pixel_size, row * @pixel_size)
+}
+
+fn Raster.picture(self, scan: Grid) -> Picture {
+  var pixels = List<F64?>()
+  for row in 0..@rows {
+    for column in 0..@columns {
+      far_corner = @corner_of(column + 1, row + 1).moved(-1, -1)
+      pixels.push(brightness(scan, @corner_of(column, row).area().joined(far_corner.area())))
+    }
+  }
+
+  Picture { columns: @columns, rows: @rows, pixels }
+}
+
+// The scale is logarithmic, so that a storm's outline counts as well as its core.
+fn brightness(scan: Grid, area: Area) -> F64? {
+  cells = scan.cells_under(area)
+  var total = 0, count = 0
+  for row in cells.first_row..=cells.last_row {
+    for column in cells.first_column..=cells.last_column {
+      total += try scan.rate(column, row)
+      count += 1
+    }
+  }
+
+  (1.0 + F64(total) / F64(count) / 5.0).ln()
+}
+
+fn Picture.pixel(self, column: Int, row: Int) -> F64? {
+  if 0 <= column < @columns and 0 <= row < @rows { @pixels[row * @columns + column] } else { none }
+}
+
+// Returns the brightness between pixels.
+fn Picture.blend(self, at: Vec2<F64>) -> F64? {
+  (column, row) = (try at.x.floor().to_int(), try at.y.floor().to_int())
+  (right, up) = (at.x - F64(column), at.y - F64(row))
+  below = (try @pixel(column, row)) * (1.0 - right) + (try @pixel(column + 1, row)) * right
+  above = (try @pixel(column, row + 1)) * (1.0 - right) + (try @pixel(column + 1, row + 1)) * right
+  below * (1.0 - up) + above * up
+}
+
+// `column` and `row` are those of its southwest pixel.
+type Patch { picture: read Picture, column: Int, row: Int }
+
+// Returns the share of the patch's variation that `earlier` doesn't explain, where 0 is a perfect
+// match. Pixels that either scan missed are left out, so a blind spot doesn't look like rain that
+// stands still. Returns none if what's left is too small or too featureless to judge.
+fn Patch.mismatch(self, earlier: fn(Int, Int) -> F64?) -> F64? {
+  var count = 0, sum = 0.0, squares = 0.0, error = 0.0
+  for row in @row..@row + patch_side {
+    for column in @column..@column + patch_side {
+      now = @picture.pixel(column, row) else continue
+      before = earlier(column, row) else continue
+      count += 1
+      sum += now
+      squares += now * now
+      error += (now - before) * (now - before)
+    }
+  }
+
+  if count * 2 < patch_side * patch_side { return none }
+  contrast = squares - sum * sum / F64(count)
+  if contrast < min_contrast { none } else { error / contrast }
+}
+
+// `shift` is how far the rain has moved, in pixels.
+type Candidate { shift: Vec2<F64>, cost: F64 }
+
+fn Candidate.consider(edit self, shift: Vec2<F64>, mismatch: F64?, radius: Int) {
+  penalty = top_speed_penalty * shift.length_squared() / F64(radius * radius)
+  cost = (mismatch else return) + penalty
+  if cost < @cost { self = Candidate { shift, cost } }
+}
+
+// Returns how many pixels the patch has moved since `earlier`, or none if it can't be recognized
+// within `radius` pixels.
+fn Patch.shift_since(self, earlier: Picture, radius: Int) -> Vec2<F64>? {
+  // Most patches are empty, and aren't worth a search.
+  if @mismatch((_, _) => 0.0) is none { return none }
+
+  var best = Candidate { shift: Vec2.zero(), cost: F64.infinity() }
+  for north in -radius..=radius {
+    for east in -radius..=radius {
+      mismatch = @mismatch((column, row) => earlier.pixel(column - east, row - north))
+      best.consider(vec2(F64(east), F64(north)), mismatch, radius)
+    }
+  }
+
+  // An error of one pixel would grow to twelve in an hour, so close in on a fraction of one.
+  for step in [0.5, 0.25, 0.125, 0.0625] {
+    around = best.shift
+    for north in [-step, 0.0, step] {
+      for east in [-step, 0.0, step] {
+        shift = around + vec2(east, north)
+        mismatch = @mismatch((column, row) => earlier.blend(vec2(F64(column), F64(row)) - shift))
+        best.consider(shift, mismatch, radius)
+      }
+    }
+  }
+
+  // If the best match is at the edge of the search, the true one is probably beyond it.
+  is_inside = max(best.shift.x.abs(), best.shift.y.abs()) < F64(radius)
+  if is_inside and best.cost <= max_mismatch { best.shift } else { none }
+}
+
+// Returns a match for each patch of the region that can be recognized in both grids. The grids
+// don't have to cover the same ground.
+pub fn matches(earlier: Grid, later: Grid, region: Area) -> List<Match> {
+  require earlier.time < later.time
+
+  raster = Raster.over(later, region)
+  (before, after) = (raster.picture(earlier), raster.picture(later))
+  gap = later.time - earlier.time
+  radius = max_travel(gap).ceil_div(raster.pixel_size) + 1
+  speed_per_pixel = F64(raster.pixel_size) * 60.0 / gap.float_seconds()
+
+  var found = List<Match>()
+  for row in 0..raster.rows - patch_stride by patch_stride {
+    for column in 0..raster.columns - patch_stride by patch_stride {
+      shift = Patch { picture: after, column, row }.shift_since(before, radius) else continue
+      at = raster.corner_of(column + patch_side / 2, row + patch_side / 2)
+      found.push(Match { at, velocity: shift.scale(speed_per_pixel) })
+    }
+  }
+
+  found
+}
+
+// Returns how many meters the fastest rain covers in this time.
+pub fn max_travel(elapsed: Duration) -> Size {
+  require elapsed >= 0s
+
+  (elapsed.ms() * max_speed).ceil_div(60_000)
+}
