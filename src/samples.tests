@@ -47,3 +47,8 @@ pub fn blinded(take scan: Grid, area: Area) -> Grid {
 
   scan
 }
+
+// Returns a scan of the showers from each of these numbers of minutes before noon.
+pub fn history(showers: [Shower], minutes_ago: [Int] = [15, 10, 5, 0]) -> List<Frozen<Grid>> {
+  minutes_ago.map(minutes => Frozen.of(scan_of(showers, noon - 1m * minutes)))
+}

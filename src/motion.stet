@@ -1,0 +1,103 @@
+// How the rain is moving in each part of the map, from the patches that were matched.
+import vectors { vec2 }
+import ./geometry { Area, Point }
+import ./grid { Grid }
+import ./patches { Match, Velocity }
+
+// Rain hardly moves between grids that are closer together than `good_gap`, and has changed too
+// much between those that are further apart than `max_gap`.
+const good_gap = 4m
+const max_gap = 20m
+
+// This many pairs of grids are compared, to even out the errors of any one.
+const max_pairs = 3
+
+// One or two matches could be chance.
+const min_matches = 3
+
+// A place moves with the median of this many of its nearest matches, which outvotes false ones.
+const voters = 21
+
+// Velocities are stored at the nodes of a square lattice with this many a side.
+const side = 24
+
+// A path is traced back in steps of this length, so that it can bend.
+const trace_step = 5m
+
+pub type Motion { corner: Point, spacing: Int, velocities: List<Velocity> }
+  where spacing > 0 and velocities.size == side * side
+
+// Returns none if no rain could be followed in the region. The grids run from oldest to newest.
+pub fn estimate(scans: [Frozen<Grid>], region: Area) -> Motion? {
+  var found = List<Match>(), later = scans.size - 1
+  for _ in 0..max_pairs {
+    earlier = partner(scans, later) else break
+    found.append(patches.matches(scans[earlier].value, scans[later].value, region))
+    later = earlier
+  }
+
+  if found.size < min_matches { none } else { Motion.of(found) }
+}
+
+// Returns the position of the earlier grid to compare with the one at `later`.
+fn partner(scans: [Frozen<Grid>], later: Int) -> Size? {
+  time = (try scans.get(later)).time
+  scans.find_last_where(scan => good_gap <= time - scan.time <= max_gap)
+    else scans.find_where(scan => 0s < time - scan.time < good_gap)
+}
+
+fn Motion.of(found: [Match]) -> Motion {
+  var bounds = found[0].at.area()
+  for one in found { bounds = bounds.joined(one.at.area()) }
+
+  corner = Point { east: bounds.west, north: bounds.south }
+  spacing = max(bounds.width(), bounds.height()) / (side - 1) + 1
+  velocities = List.filled_by(side * side, node => {
+    local_median(found, corner.moved(node % side * spacing, node / side * spacing))
+  })
+
+  Motion { corner, spacing, velocities }
+}
+
+fn local_median(found: [Match], point: Point) -> Velocity {
+  var by_distance = found.map(one => (one.at.distance_to(point), one.velocity))
+  by_distance.sort_by_int(pair => pair.0)
+  nearest = by_distance.first_items(voters)
+  vec2(median(nearest.map(pair => pair.1.x)), median(nearest.map(pair => pair.1.y)))
+}
+
+fn median(take values: List<F64>) -> F64 {
+  values.sort_by(value => value)
+  (values[(values.size - 1) / 2] + values[values.size / 2]) / 2.0
+}
+
+// Returns the node before this offset, and how far the offset is from it to the next, from 0 to 1.
+// Beyond the lattice, rain is taken to move as it does at the edge.
+fn Motion.locate(self, offset: Int) -> (Int, F64) {
+  inside = offset.clamp(0, (side - 1) * @spacing - 1)
+  (inside / @spacing, F64(inside % @spacing) / F64(@spacing))
+}
+
+pub fn Motion.velocity_at(self, point: Point) -> Velocity {
+  (column, right) = @locate(point.east - @corner.east)
+  (row, up) = @locate(point.north - @corner.north)
+  node = row * side + column
+  below = @velocities[node].mix(@velocities[node + 1], right)
+  above = @velocities[node + side].mix(@velocities[node + side + 1], right)
+  below.mix(above, up)
+}
+
+// Returns where the weather was that will be over `area` once `lead` has passed.
+pub fn Motion.origin(self, area: Area, lead: Duration) -> Area {
+  var origin = area, left = lead
+  while left > 0s {
+    step = min(left, trace_step)
+    travel = @velocity_at(origin.center()).scale(step.float_seconds() / 60.0)
+    origin = origin.moved(-meters(travel.x), -meters(travel.y))
+    left -= step
+  }
+
+  origin
+}
+
+fn meters(distance: F64) -> Int { distance.round().to_int() else panic("speeds are limited") }

@@ -1,0 +1,42 @@
+import ./samples { Shower, at, everywhere, history }
+
+const eastward = Shower { start: at(30_000, 30_000), east: 500, north: -100 }
+
+fn measured(scans: [Frozen<Grid>]) -> Motion {
+  estimate(scans, everywhere) else panic("no motion was found")
+}
+
+test "weather is traced back to within a kilometer over half an hour, at any pace of scanning" {
+  schedules: List<List<Int>> = [
+    [15, 10, 5, 0],
+    [5, 0],
+    [30, 15, 0],
+    [8, 7, 6, 5, 4, 3, 2, 1, 0],
+    [2, 0],
+  ]
+  motion = measured(history([eastward], schedules[each(0..schedules.size)]))
+  origin = motion.origin(at(45_000, 27_000).area(), 30m)
+  expect origin.center().distance_to(eastward.start) < 1000
+}
+
+test "two storms keep their own directions" {
+  northern = Shower { start: at(20_000, 50_000), east: 500, north: 0 }
+  southern = Shower { start: at(44_000, 14_000), east: -400, north: 0 }
+  motion = measured(history([northern, southern]))
+  expect (motion.velocity_at(at(30_000, 50_000)) - vec2(500.0, 0.0)).length() < 40.0
+  expect (motion.velocity_at(at(34_000, 14_000)) - vec2(-400.0, 0.0)).length() < 40.0
+}
+
+test "a false match is outvoted" {
+  found =
+    [300.0, 300.0, -1200.0, 300.0].map(east => Match { at: at(0, 0), velocity: vec2(east, 0.0) })
+  expect Motion.of(found).velocity_at(at(0, 0)) == vec2(300.0, 0.0)
+}
+
+test "there's no motion without two grids that are close in time and have rain" {
+  expect estimate([], everywhere) is none
+  expect estimate(history([eastward], [0]), everywhere) is none
+  expect estimate(history([eastward], [0, 0]), everywhere) is none
+  expect estimate(history([eastward], [26, 21, 0]), everywhere) is none
+  expect estimate(history([]), everywhere) is none
+}
