@@ -120,3 +120,11 @@ fn Grid.weather_in_row(self, row: Int, first: Int, end: Int) -> Weather {
 
   worst
 }
+
+// Whether the radar measured every cell that the area touches, wet or dry.
+pub fn Grid.covers(self, area: Area) -> Bool {
+  cells = @cells_under(area)
+  every row in cells.first_row..=cells.last_row {
+    every column in cells.first_column..=cells.last_column { @rate(column, row) is not none }
+  }
+}
