@@ -1,0 +1,53 @@
+// The recent grids and their forecast. The forecast can only be reached through an `Outlook`, and
+// there's no Outlook while the newest grid is too old.
+import ./forecast { Forecast }
+import ./geometry { Area, Point }
+import ./grid { Grid, Weather }
+import ./motion
+import ./patches { Velocity }
+
+// The loop goes this far back from the newest grid.
+pub const history_length = 30m
+
+// `scans` runs from oldest to newest.
+pub type Radar { pub readonly scans: List<Frozen<Grid>>, prediction: Frozen<Forecast>? }
+  claim (@prediction is none) == @scans.is_empty()
+  claim if @prediction is some(made) { made.scan.time == @scans[@scans.size - 1].time }
+
+pub fn Radar.empty() -> Radar { Radar { scans: [], prediction: none } }
+
+// Motion is only measured in rain that's near enough to reach `town` within the forecast.
+pub fn Radar.new(take scans: List<Frozen<Grid>>, town: Area) -> Radar {
+  require every i in 1..scans.size { scans[i - 1].time < scans[i].time }
+
+  newest = scans.last() else return Radar.empty()
+  measured = motion.estimate(scans, town.grown(patches.max_travel(forecast.horizon)))
+  prediction = Frozen.of(Forecast.new(newest, measured))
+  Radar { scans, prediction }
+}
+
+pub fn Radar.newest_time(self) -> Moment? { @scans.last()?.time }
+
+// A forecast that's fresh enough to show at `now`.
+pub type Outlook { pub readonly prediction: Frozen<Forecast>, pub readonly now: Moment }
+
+// A grid from the future isn't trusted either, since then one of the clocks is wrong.
+pub fn Radar.outlook(self, now: Moment, max_age: Duration) -> Outlook? {
+  claim (result is not none) == (@newest_time() is some(time) and 0s <= now - time <= max_age)
+  claim if result is some(fresh) {
+    fresh.now == now and fresh.prediction.scan.time == @newest_time()
+  }
+
+  prediction = try @prediction
+  age = now - prediction.scan.time
+  if age < 0s or age > max_age { none } else { Outlook { prediction, now } }
+}
+
+// Returns the worst weather in the area between two times, which are counted from now.
+pub fn Outlook.weather(self, area: Area, start: Duration, end: Duration) -> Weather {
+  @prediction.during(area, @now + start, @now + end)
+}
+
+pub fn Outlook.velocity_at(self, point: Point) -> Velocity? {
+  (try @prediction.motion()).velocity_at(point)
+}

@@ -1,0 +1,20 @@
+import ./samples { Shower, at, everywhere, history, noon }
+
+const shower = Shower { start: at(25_000, 30_500), east: 500, north: 0 }
+
+test "there's an outlook from the newest grid's time until it's too old" {
+  radar = Radar.new(history([shower]), everywhere)
+  ages = [-1s, 0s, 15m, 15m + 1s, 24h * 365]
+  expect ages.map(age => radar.outlook(noon + age, 15m) is not none)
+    == [false, true, true, false, false]
+}
+
+test "there's no outlook without grids" {
+  expect Radar.new([], everywhere).outlook(noon, 15m) is none
+}
+
+test "an outlook allows for the age of the grid" {
+  fresh = Radar.new(history([shower]), everywhere).outlook(noon + 10m, 15m) else panic("it's fresh")
+  expect fresh.weather(at(30_500, 30_500).area(), 0s, 0s) == :heavy
+  expect fresh.weather(at(24_000, 30_500).area(), 0s, 0s) == :dry
+}
