@@ -1,0 +1,31 @@
+import ./radar { Radar }
+import ./samples { Shower, at, everywhere, history, noon }
+
+fn timeline(minutes: List<Weather>) -> Timeline { Timeline { minutes } }
+
+test "each kind of countdown" {
+  expect timeline([:dry, :dry, :light, :dry]).countdown() == :rain_in(2)
+  expect timeline([:light, :heavy, :dry]).countdown() == :dry_in(2)
+  expect timeline([:dry, :dry]).countdown() == :dry_for(2)
+  expect timeline([:moderate]).countdown() == :rain_for(1)
+  expect timeline([:unknown, :dry]).countdown() == :not_known
+}
+
+test "a countdown doesn't count across a gap in coverage" {
+  gap = timeline([:dry, :unknown, :dry, :light, :heavy, :dry])
+  expect gap.countdown() == :dry_for(1)
+  expect gap.first_rain() == Spell { start: 3, end: 5, weather: :heavy }
+  expect timeline([:heavy, :unknown, :dry]).countdown() == :rain_for(1)
+}
+
+test "it counts down to a shower as the clock runs, and then to its end" {
+  // The shower is 10 km wide, and its edge reaches the post after 21 minutes.
+  shower = Shower { start: at(25_000, 30_500), east: 500, north: 0 }
+  scans = Radar.new(history([shower]), everywhere)
+  countdowns = [0m, 5m, 15m, 30m].map(age => {
+    outlook = scans.outlook(noon + age, 30m) else panic("it's fresh")
+    Timeline.at(outlook, at(40_750, 30_500)).countdown()
+  })
+
+  expect countdowns == [:rain_in(21), :rain_in(16), :rain_in(6), :dry_in(12)]
+}
