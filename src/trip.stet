@@ -7,7 +7,7 @@ import ./town { Route }
 const max_part_meters = 100
 
 // `start` and `end` are meters along the route.
-pub data Part { from: Point, to: Point, start: Int, end: Int }
+pub data Part { from: Point, to: Point, start: Int, end: Int } where start <= end
 
 pub fn Part.area(self) -> Area { @from.area().joined(@to.area()) }
 
@@ -48,7 +48,7 @@ fn riding_time(route: Route, meters: Int) -> Duration {
 // `reached` and `left` are when the rider is at the part's two ends, counted from now.
 pub data Stretch { part: Part, reached: Duration, left: Duration, weather: Weather }
 
-pub type Trip { pub readonly stretches: List<Stretch> } where stretches.size > 0
+pub data Trip { stretches: List<Stretch> } where stretches.size > 0
 
 // The trip of a rider who sets off `delay` from now.
 pub fn Trip.plan(outlook: Outlook, route: Route, delay: Duration) -> Trip {

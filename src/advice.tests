@@ -1,0 +1,42 @@
+import ./samples { at }
+import ./trip { Part, Stretch }
+
+table weather_of(mark: Char) -> Weather {
+  '.'  => :dry
+  'l'  => :light
+  'm'  => :moderate
+  'H'  => :heavy
+  else => :unknown
+}
+
+// Each mark is 100 m of road.
+fn ride(marks: Str) -> Trip {
+  part = Part { from: at(0, 0), to: at(100, 0), start: 0, end: 100 }
+  Trip {
+    stretches: marks.chars.map(mark => {
+      Stretch { part, reached: 0s, left: 0s, weather: weather_of(mark) }
+    }),
+  }
+}
+
+fn advice(now: Str, later: Str) -> Advice { compare(ride(now), ride(later)) }
+
+test "a dry trip wins" {
+  expect advice("....", "....") == :dry_either_way
+  expect advice("....", each("...l", "...?")) == :only_dry_now
+  expect advice(each("...l", "...?"), "....") == :dry_later
+}
+
+test "between two wet trips, both the length and the strength of the rain count" {
+  expect advice("llll", "l...") == :drier_later
+  expect advice("HH..", "llll") == :drier_later
+  expect advice("llll", "H...") == :wetter_later
+  expect advice("mmmm", "mmm.") == :same_either_way
+}
+
+test "unknown parts never make a trip look better" {
+  expect advice("HHHH", each("????", "l..?")) == :cannot_tell
+  expect advice("???l", "HHHH") == :cannot_tell
+  expect advice("???H", "l...") == :drier_later
+  expect advice("l...", "???H") == :wetter_later
+}
