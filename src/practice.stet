@@ -29,17 +29,17 @@ pub fn Practice.new(number: Size, town: Area, now: Moment) -> Practice {
   Practice { number, storm, now, radar: Radar.new(scans, town), town }
 }
 
-pub fn Practice.next_storm(edit self) { self = Practice.new(@number + 1, @town, @now) }
+pub fn Practice.with_next_storm(self) -> Practice { Practice.new(@number + 1, @town, @now) }
 
 // The scans that the radar misses while it's off are never made up.
-pub fn Practice.advance(edit self, time: Duration) {
+pub fn Practice.after(self, time: Duration) -> Practice {
   require time >= 0s
 
-  @now += time
-  due = newest_scan_time(@now)
-  if not @is_radar_on or @radar.newest_time() == due { return }
+  now = @now + time
+  due = newest_scan_time(now)
+  if not @is_radar_on or @radar.newest_time() == due { return Practice { ..self, now } }
 
   var scans = @radar.scans.filter(scan => due - scan.time <= radar.history_length)
   scans.push(Frozen.of(@storm.scan(due)))
-  @radar = Radar.new(scans, @town)
+  Practice { ..self, now, radar: Radar.new(scans, @town) }
 }

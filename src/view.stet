@@ -1,9 +1,43 @@
-// What the screen shows, and what each key does.
+// Lays out the screen. Each panel handles its own keys.
 import extra/term_ui as ui
+import extra/tui { Style }
+import ./controls { Controls }
+import ./map_panel
+import ./palette
+import ./scene { Scene }
+import ./wording
 
-pub fn show() {
-  ui.label("MINUTES UNTIL THE RAIN")
-  ui.spacer()
-  if ui.is_pressed(:char('q'), help: "quit") { ui.quit() }
-  ui.key_help()
+pub fn show(edit chosen: Controls, current: Scene) {
+  // Time passes without any key, and a countdown has to go as soon as its grid is too old.
+  _ = ui.every("clock", 1s)
+
+  header(current)
+  map_panel.show(edit chosen, current)
+  ui.label("Space pause  ←→ step  z zoom  q quit", style: palette.muted)
+  if ui.is_pressed(:char('q')) { ui.quit() }
+}
+
+fn header(current: Scene) {
+  ui.row(gap: 1, () => {
+    ui.label("{current.clock(current.now)} MINUTES UNTIL THE RAIN", style: palette.strong)
+    ui.label(current.setup.town.name, width: :fill)
+    ui.label(radar_status(current))
+  })
+
+  if current.storm is some(title) {
+    ui.label(" PRACTICE, not real weather: {title}  s storm  f +5 min  o radar", style: Style {
+      color: :magenta,
+      bold: true,
+      reverse: true,
+    })
+  }
+
+  if current.problem is some(problem) { ui.label(problem, style: Style { color: :red }) }
+}
+
+fn radar_status(current: Scene) -> Text {
+  age = current.now - (current.radar.newest_time() else return "no radar")
+  outlook = current.outlook() else return "radar out of date"
+  movement = wording.movement(outlook.velocity_at(current.setup.town.bounds().center()))
+  "radar {wording.span(age)} old, {movement}"
 }

@@ -1,0 +1,14 @@
+// What a rider has chosen to look at.
+import ./reel { Slide }
+
+// `shown_time` is the time of the slide on the map, or none for the newest grid.
+pub data Controls { shown_time: Moment? = none, is_paused: Bool = false, is_wide: Bool = false }
+
+pub fn Controls.advance(edit self, all: [Slide]) { @shown_time = reel.step(all, @shown_time, 1) }
+
+pub fn Controls.step_by_hand(edit self, all: [Slide], count: Int) {
+  @shown_time = reel.step(all, @shown_time, count)
+  @is_paused = true
+}
+
+pub fn Controls.show_newest_grid(edit self) { (@shown_time, @is_paused) = (none, true) }
