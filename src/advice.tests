@@ -1,22 +1,11 @@
-import ./samples { at }
+import ./samples { at, weather_of }
 import ./trip { Part, Stretch }
-
-table weather_of(mark: Char) -> Weather {
-  '.'  => :dry
-  'l'  => :light
-  'm'  => :moderate
-  'H'  => :heavy
-  else => :unknown
-}
 
 // Each mark is 100 m of road.
 fn ride(marks: Str) -> Trip {
   part = Part { from: at(0, 0), to: at(100, 0), start: 0, end: 100 }
-  Trip {
-    stretches: marks.chars.map(mark => {
-      Stretch { part, reached: 0s, left: 0s, weather: weather_of(mark) }
-    }),
-  }
+  stretches = weather_of(marks).map(weather => Stretch { part, reached: 0s, left: 0s, weather })
+  Trip { stretches }
 }
 
 fn advice(now: Str, later: Str) -> Advice { compare(ride(now), ride(later)) }

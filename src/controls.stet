@@ -1,8 +1,14 @@
 // What a rider has chosen to look at.
 import ./reel { Slide }
 
-// `shown_time` is the time of the slide on the map, or none for the newest grid.
-pub data Controls { shown_time: Moment? = none, is_paused: Bool = false, is_wide: Bool = false }
+// `shown_time` is the time of the slide on the map, or none for the newest grid. `place` is the
+// position of the place whose countdown is large.
+pub data Controls {
+  shown_time: Moment? = none,
+  is_paused: Bool = false,
+  is_wide: Bool = false,
+  place: Size = 0,
+}
 
 pub fn Controls.advance(edit self, all: [Slide]) { @shown_time = reel.step(all, @shown_time, 1) }
 

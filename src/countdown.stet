@@ -12,7 +12,7 @@ pub type Countdown = rain_in(Size) | dry_in(Size) | dry_for(Size) | rain_for(Siz
 pub data Spell { start: Size, end: Size, weather: Weather }
 
 // The worst weather at a place in each minute from now.
-pub type Timeline { pub readonly minutes: List<Weather> }
+pub data Timeline { minutes: List<Weather> }
 
 pub fn Timeline.at(outlook: Outlook, point: Point) -> Timeline {
   claim result.minutes.size == 60

@@ -21,6 +21,9 @@ const pause_time = 60s
 const close_margin = 1500
 const wide_margin = 25_000
 
+// The columns of the top border that are kept for the title.
+const title_room = 30
+
 pub fn show(edit chosen: Controls, current: Scene) {
   all = reel.slides(current.radar, current.outlook())
   run_loop(edit chosen, current, all)
@@ -55,12 +58,10 @@ fn draw(edit frame: Frame, chosen: Controls, current: Scene, all: [Slide]) {
 
   look = if slide is some(shown) { chart.look_of(shown) } else { :observed }
   draw_border(edit frame, look)
+  dots = progress_dots(all, position, frame.columns - title_room)
+  frame.put_row(frame.columns - dots.size - 1, 0, dots)
   heading = " {title(slide, current)}{if chosen.is_paused { ", paused" } else { "" }} "
   frame.put(1, 0, heading, Style { color: look.color, bold: true, reverse: true })
-
-  // The dots give way to the title on a narrow map.
-  dots_column = frame.columns - all.size - 1
-  if dots_column > heading.size + 1 { frame.put_row(dots_column, 0, progress_dots(all, position)) }
   frame.put_row(1, frame.rows - 1, legend(look))
 }
 
@@ -81,11 +82,14 @@ fn draw_border(edit frame: Frame, look: Look) {
   }
 }
 
-fn progress_dots(all: [Slide], position: Size?) -> List<Run> {
-  List.filled_by(all.size, index => {
-    look = chart.look_of(all[index])
-    dot = if index == position { "█" } else if look == :observed { "•" } else { "◦" }
-    Run { text: dot, style: Style { color: look.color } }
+// Returns a dot for each slide, or one for several if there's less room.
+fn progress_dots(all: [Slide], position: Size?, room: Int) -> List<Run> {
+  count = room.clamp(0, all.size)
+  List.filled_by(count, dot => {
+    (first, end) = (dot * all.size / count, (dot + 1) * all.size / count)
+    if position is some(shown) and first <= shown < end { return Run { text: "█" } }
+    look = chart.look_of(all[first])
+    Run { text: if look == :observed { "•" } else { "◦" }, style: Style { color: look.color } }
   })
 }
 

@@ -1,8 +1,10 @@
 // How weather is drawn. Every difference that matters is in the characters as well as the colors.
-import extra/tui { Color, Style }
+import extra/tui { Color, Run, Style }
 import ./grid { Weather }
 
 pub const amber = Color.numbered(214)
+pub const dry = Style { color: :green }
+pub const wet = Style { color: :numbered(33) }
 pub const muted = Style { dim: true }
 pub const strong = Style { bold: true }
 pub const alarm = Style { color: :red, bold: true, reverse: true }
@@ -31,6 +33,13 @@ pub table ground(weather: Weather) -> Style {
   :light    => Style { color: :numbered(39), background: :numbered(18) }
   :moderate => Style { color: :numbered(141), background: :numbered(55) }
   :heavy    => Style { color: :numbered(205), background: :numbered(125) }
+}
+
+// Returns one character of a strip, which shows the worst of the forecast weather that it spans.
+pub fn strip_mark(span: [Weather]) -> Run {
+  weather = span.max_by(each => Int(each)) else panic("a span isn't empty")
+  if weather == :dry { return Run { text: "─", style: dry } }
+  Run { text: glyph(:forecast, weather), style: ground(weather) }
 }
 
 test "no weather can be mistaken for another, nor forecast rain for observed rain" {

@@ -1,6 +1,6 @@
 // Grids that several modules' tests share.
 import ./geometry { Area, Point }
-import ./grid { Grid, Rate }
+import ./grid { Grid, Rate, Weather }
 
 pub const noon = Moment.from_seconds(1_799_496_000)  // 2027-01-09T12:00:00Z
 
@@ -51,4 +51,9 @@ pub fn blinded(take scan: Grid, area: Area) -> Grid {
 // Returns a scan of the showers from each of these numbers of minutes before noon.
 pub fn history(showers: [Shower], minutes_ago: [Int] = [15, 10, 5, 0]) -> List<Frozen<Grid>> {
   minutes_ago.map(minutes => Frozen.of(scan_of(showers, noon - 1m * minutes)))
+}
+
+// Reads weather from marks: . is dry, l is light, m is moderate, H is heavy and ? is unknown.
+pub fn weather_of(marks: Str) -> List<Weather> {
+  marks.bytes.map(mark => Weather.all[".?lmH".find(mark) else panic("that isn't a mark")])
 }

@@ -4,6 +4,7 @@ import extra/tui { Style }
 import ./controls { Controls }
 import ./map_panel
 import ./palette
+import ./places_panel
 import ./scene { Scene }
 import ./wording
 
@@ -12,8 +13,12 @@ pub fn show(edit chosen: Controls, current: Scene) {
   _ = ui.every("clock", 1s)
 
   header(current)
-  map_panel.show(edit chosen, current)
-  ui.label("Space pause  ←→ step  z zoom  q quit", style: palette.muted)
+  ui.row(gap: 1, () => {
+    map_panel.show(edit chosen, current)
+    places_panel.show(edit chosen, current)
+  })
+
+  ui.label("Tab place  Space pause  ←→ step  z zoom  q quit", style: palette.muted)
   if ui.is_pressed(:char('q')) { ui.quit() }
 }
 

@@ -54,7 +54,19 @@ fn Display.wait(edit self, time: Duration) -> Text {
   @press()
 }
 
+// Returns the rows of the map, from its left border to its right one.
+fn map_part(screen: Str) -> Text {
+  rows =
+    screen.lines().filter(line => ["┏", "┃", "┗", "+", "╎"].any(edge => line.starts_with(edge)))
+  rows.map(line => tui.truncate(line, 46)).join("\n")
+}
+
 fn has_any(screen: Str, words: [Str]) -> Bool { words.any(word => screen.contains(word)) }
+
+fn line_with(screen: Str, text: Str) -> Text {
+  (screen.lines().first_where(line => line.contains(text))
+    else panic("no {text} in\n{screen}")).trim()
+}
 
 test "it opens on the newest grid, over the named neighborhoods" {
   screen = Display.new().press()
@@ -66,7 +78,7 @@ test "every frame of the loop is marked as observed or as forecast, and never as
   var display = Display.new()
   _ = display.press("z" + left.repeat(3))  // Only the wide map has the shower in every frame.
   for minute in -15..=60 by 5 {
-    screen = display.press()
+    screen = map_part(display.press())
     expect screen.contains("OBSERVED") == (minute <= 0) and screen.contains("┃") == (minute <= 0)
     expect screen.contains("FORECAST") == (minute > 0) and screen.contains("╎") == (minute > 0)
     expect has_any(screen, ["░░", "▒▒", "▓▓"]) == (minute <= 0)
@@ -98,4 +110,31 @@ test "a forecast frame goes when its grid is too old" {
 test "with no grids, the map is unknown" {
   screen = Display.new([]).press()
   expect screen.contains("NO RADAR") and screen.contains("??????")
+}
+
+test "each place counts down, and Tab shows the next one large" {
+  var display = Display.new()
+  screen = display.press()
+  expect line_with(screen, "A Post").ends_with("rain in 21 min")
+  expect line_with(screen, "B Mill").ends_with("wet, dry in 15 min")
+  expect screen.contains("▀▀█ ▀█   MIN UNTIL RAIN")
+  expect display.press("\t").contains("▀█  █▀▀  MIN UNTIL DRY")
+  expect line_with(display.wait(10m), "A Post").ends_with("rain in 11 min")
+}
+
+test "countdowns disappear once the newest grid is too old" {
+  var display = Display.new()
+  expect display.wait(15m).contains("rain in 6 min")
+
+  screen = display.wait(1s)
+  expect screen.contains("RADAR OUT OF DATE")
+  expect not has_any(screen.lower_ascii(), ["min until", "rain in", "dry", "forecast"])
+  expect line_with(screen, "A Post").ends_with("Post")
+}
+
+test "places that don't fit are on further pages" {
+  var display = Display.new()
+  display.setup.town.places = List.filled_by(40, i => Place { name: "Stop {i + 1}", at: (0, 0) })
+  expect display.press().contains("of 40, Tab for more")
+  expect display.press("\t".repeat(39)).contains("+ Stop 40")
 }

@@ -1,5 +1,6 @@
 // The words that the screen uses for times and weather.
 import math { tau }
+import ./countdown { Countdown, Timeline }
 import ./patches { Velocity }
 
 // Rain that's slower than this many km/h has no direction worth giving.
@@ -23,4 +24,52 @@ pub fn movement(velocity: Velocity?) -> Text {
   if kmh < crawl_kmh { return "rain barely moving" }
   eighths = (known.y.atan2(known.x) / tau * 8.0).round().to_int() else panic("it's an angle")
   "rain moving {compass[eighths.floor_mod(8)]} at {kmh} km/h"
+}
+
+// Returns the number to show large, and what it counts.
+pub fn headline(count: Countdown) -> (Text, Text) {
+  match count {
+    :rain_in(minutes) => ("{minutes}", "MIN UNTIL RAIN")
+    :dry_in(minutes) => ("{minutes}", "MIN UNTIL DRY")
+    :dry_for(minutes) => ("{minutes}", "MIN DRY, AT LEAST")
+    :rain_for(minutes) => ("{minutes}", "MIN OF RAIN, AT LEAST")
+    :not_known => ("?", "NOT KNOWN")
+  }
+}
+
+// Returns two short lines, on what's happening and on what follows.
+pub fn details(timeline: Timeline) -> List<Text> {
+  present = timeline.spell_from(0)
+  first: Text = match present.weather {
+    :dry => "dry now"
+    :unknown => "the radar can't tell"
+    :light | :moderate | :heavy => "raining, up to {present.weather.name}"
+  }
+
+  next = timeline.spell_from(present.end)
+  length = "{next.end - next.start}{if timeline.weather(next.end) == :unknown { "+" } else { "" }}"
+  second: Text = if present.weather != :unknown and next.weather != :unknown {
+    "then {length} min {next.weather.name}"
+  } else if not present.weather.is_wet and timeline.first_rain() is some(rain) {
+    "rain within {rain.start} min"
+  } else if present.weather == :unknown {
+    ""
+  } else {
+    "then not known"
+  }
+
+  [first, second]
+}
+
+// If unknown minutes come before some rain, that rain could begin in any of them.
+pub fn summary(timeline: Timeline) -> Text {
+  match (timeline.countdown(), timeline.first_rain()) {
+    (:rain_in(minutes), _) => "rain in {minutes} min"
+    (:dry_in(minutes), _) => "wet, dry in {minutes} min"
+    (:rain_for(minutes), _) => "raining {minutes}+ min"
+    (:dry_for(minutes), some(rain)) => "rain in {minutes}-{rain.start} min"
+    (:dry_for(minutes), none) => "dry {minutes}+ min"
+    (:not_known, some(rain)) => "rain in 0-{rain.start} min"
+    (:not_known, none) => "not known"
+  }
 }

@@ -1,4 +1,5 @@
 import vectors { vec2 }
+import ./samples
 
 test "times are rounded toward now" {
   expect [-72h, -150m, -119s, -59s, 5m].map(offset => relative(offset))
@@ -10,4 +11,27 @@ test "movement is named for where the rain is going" {
   expect movement(vec2(-300.0, -400.0)) == "rain moving SW at 30 km/h"
   expect movement(vec2(10.0, 250.0)) == "rain moving N at 15 km/h"
   expect movement(vec2(10.0, 0.0)) == "rain barely moving"
+}
+
+// Each mark is a minute.
+fn words_for(marks: Str) -> Text {
+  timeline = Timeline { minutes: samples.weather_of(marks) }
+  (number, meaning) = headline(timeline.countdown())
+  "{summary(timeline)} | {number} {meaning} | {details(timeline).join(" | ")}"
+}
+
+test "each kind of countdown is put into words" {
+  expect words_for("..lH.") == "rain in 2 min | 2 MIN UNTIL RAIN | dry now | then 2 min heavy"
+  expect words_for("lm...?")
+    == "wet, dry in 2 min | 2 MIN UNTIL DRY | raining, up to moderate | then 3+ min dry"
+  expect words_for("...") == "dry 3+ min | 3 MIN DRY, AT LEAST | dry now | then not known"
+  expect words_for("l?.")
+    == "raining 1+ min | 1 MIN OF RAIN, AT LEAST | raining, up to light | then not known"
+}
+
+test "unknown minutes are never worded as dry" {
+  expect words_for("..??l") == "rain in 2-4 min | 2 MIN DRY, AT LEAST | dry now | rain within 4 min"
+  expect words_for("??l")
+    == "rain in 0-2 min | ? NOT KNOWN | the radar can't tell | rain within 2 min"
+  expect words_for("?....") == "not known | ? NOT KNOWN | the radar can't tell | "
 }
