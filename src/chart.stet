@@ -6,8 +6,10 @@ import ./grid { Weather }
 import ./palette { Look }
 import ./reel { Slide }
 import ./town { Town }
+import ./trip { Trip }
 
 const white = Color.numbered(231)
+const yellow = Color.numbered(226)
 
 // A character's column and row, from the top left.
 type Spot = (Int, Int)
@@ -71,7 +73,7 @@ fn Chart.weather_at(self, spot: Spot) -> Weather? {
 }
 
 // Draws one character over the color of the weather that's there.
-pub fn Chart.mark(edit self, point: Point, symbol: Str, style: Style) {
+fn Chart.mark(edit self, point: Point, symbol: Str, style: Style) {
   spot = @viewport.spot_of(point)
   background = palette.ground(@weather_at(spot) else return).background
   @frame.put(spot.0, spot.1, symbol, Style { ..style, background })
@@ -113,4 +115,23 @@ pub fn Chart.add_town(edit self, saved: Town) {
   }
 
   for neighborhood in saved.neighborhoods { @label(neighborhood.point(), neighborhood.name) }
+}
+
+// The route's marks are the same in every frame. They show the weather that the rider meets.
+pub fn Chart.add_trip(edit self, ride: Trip) {
+  // Where stretches share a character, the worst is drawn last.
+  for stretch in ride.stretches.sorted_by(stretch => Int(stretch.weather)) {
+    (symbol, color) = route_mark(stretch.weather)
+    @mark(stretch.part.from, symbol, Style { color, bold: true })
+  }
+}
+
+pub fn Chart.add_rider(edit self, point: Point) {
+  @mark(point, "@", Style { color: yellow, bold: true, reverse: true })
+}
+
+table route_mark(weather: Weather) -> (Str, Color) {
+  :dry                          => ("•", white)
+  :unknown                      => ("?", white)
+  :light or :moderate or :heavy => ("*", yellow)
 }

@@ -2,12 +2,14 @@
 import ./reel { Slide }
 
 // `shown_time` is the time of the slide on the map, or none for the newest grid. `place` is the
-// position of the place whose countdown is large.
+// position of the place whose countdown is large, and `route` that of the route on the map.
 pub data Controls {
   shown_time: Moment? = none,
   is_paused: Bool = false,
   is_wide: Bool = false,
   place: Size = 0,
+  route: Size = 0,
+  leaves_later: Bool = false,
 }
 
 pub fn Controls.advance(edit self, all: [Slide]) { @shown_time = reel.step(all, @shown_time, 1) }

@@ -1,12 +1,14 @@
 // The map, in a border that says which frame of the loop it shows.
 import extra/term_ui as ui
 import extra/tui { Frame, Run, Style }
+import ./advice
 import ./chart { Chart }
 import ./controls { Controls }
 import ./grid { Weather }
 import ./palette { Look }
 import ./reel { Slide }
 import ./scene { Scene }
+import ./trip { Trip }
 import ./wording
 
 const slide_time = 600ms
@@ -51,18 +53,36 @@ fn draw(edit frame: Frame, chosen: Controls, current: Scene, all: [Slide]) {
   if frame.columns < 3 or frame.rows < 3 { return }
   position = reel.position(all, chosen.shown_time)
   slide = position.map(index => all[index])
-  area = current.setup.town.bounds().grown(if chosen.is_wide { wide_margin } else { close_margin })
-  var map = Chart.new(slide, area, frame.columns - 2, frame.rows - 2)
-  map.add_town(current.setup.town)
-  frame.put_frame(1, 1, map.frame)
+  frame.put_frame(1, 1, chart_of(slide, chosen, current, frame.columns - 2, frame.rows - 2).frame)
 
   look = if slide is some(shown) { chart.look_of(shown) } else { :observed }
   draw_border(edit frame, look)
   dots = progress_dots(all, position, frame.columns - title_room)
   frame.put_row(frame.columns - dots.size - 1, 0, dots)
-  heading = " {title(slide, current)}{if chosen.is_paused { ", paused" } else { "" }} "
-  frame.put(1, 0, heading, Style { color: look.color, bold: true, reverse: true })
+  tag_style = Style { color: look.color, bold: true, reverse: true }
+  frame.put(1, 0, " {title(slide, current)} ", tag_style)
   frame.put_row(1, frame.rows - 1, legend(look))
+  if chosen.is_paused {
+    frame.put(frame.columns - 9, frame.rows - 1, " paused ", tag_style)
+  }
+}
+
+fn chart_of(slide: Slide?, chosen: Controls, current: Scene, columns: Size, rows: Size) -> Chart {
+  area = current.setup.town.bounds().grown(if chosen.is_wide { wide_margin } else { close_margin })
+  var map = Chart.new(slide, area, columns, rows)
+  ride = chosen_trip(chosen, current)
+  if ride is some(planned) { map.add_trip(planned) }
+  map.add_town(current.setup.town)
+  if slide is some(:predicted(_, time)) and ride?.position(time - current.now) is some(point) {
+    map.add_rider(point)
+  }
+
+  map
+}
+
+fn chosen_trip(chosen: Controls, current: Scene) -> Trip? {
+  route = try current.setup.town.routes.get(chosen.route)
+  Trip.plan(try current.outlook(), route, if chosen.leaves_later { advice.wait } else { 0s })
 }
 
 fn title(slide: Slide?, current: Scene) -> Text {
@@ -97,7 +117,7 @@ fn legend(look: Look) -> List<Run> {
   var runs: List<Run> = [Run { text: " " }]
   for weather in [Weather.light, :moderate, :heavy, :unknown] {
     runs.push(Run { text: palette.glyph(look, weather), style: palette.ground(weather) })
-    runs.push(Run { text: " {weather.name} " })
+    runs.push(Run { text: "{weather.name} " })
   }
 
   runs

@@ -45,6 +45,10 @@ fn riding_time(route: Route, meters: Int) -> Duration {
   Duration.from_ms(meters * 3600 / route.speed_kmh)
 }
 
+pub fn duration_of(route: Route) -> Duration {
+  riding_time(route, (parts_of(route).last() else panic("a route has a leg")).end)
+}
+
 // `reached` and `left` are when the rider is at the part's two ends, counted from now.
 pub data Stretch { part: Part, reached: Duration, left: Duration, weather: Weather }
 
@@ -67,10 +71,6 @@ pub fn Trip.plan(outlook: Outlook, route: Route, delay: Duration) -> Trip {
   })
 
   Trip { stretches }
-}
-
-pub fn Trip.duration(self) -> Duration {
-  @stretches[@stretches.size - 1].left - @stretches[0].reached
 }
 
 pub fn Trip.is_dry(self) -> Bool { @stretches.all(stretch => stretch.weather == :dry) }

@@ -43,7 +43,7 @@ test "a trip that outlasts the forecast isn't dry" {
 
 test "the rider is on the road from leaving until arriving" {
   trip = Trip.plan(outlook_of(history([])), northward, 10m)
-  expect trip.duration() == 30m
+  expect duration_of(northward) == 30m
   expect [9m, 10m, 20m + 1s, 41m].map(time => trip.position(time))
     == [none, at(40_500, 20_000), at(40_500, 25_000), none]
 }

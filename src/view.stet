@@ -5,6 +5,7 @@ import ./controls { Controls }
 import ./map_panel
 import ./palette
 import ./places_panel
+import ./routes_panel
 import ./scene { Scene }
 import ./wording
 
@@ -13,12 +14,16 @@ pub fn show(edit chosen: Controls, current: Scene) {
   _ = ui.every("clock", 1s)
 
   header(current)
-  ui.row(gap: 1, () => {
-    map_panel.show(edit chosen, current)
-    places_panel.show(edit chosen, current)
+  ui.with_size((_, rows) => {
+    ui.row(gap: 1, () => {
+      map_panel.show(edit chosen, current)
+      places_panel.show(edit chosen, current)
+    })
+
+    routes_panel.show(edit chosen, current, max(rows / 4, 2))
   })
 
-  ui.label("Tab place  Space pause  ←→ step  z zoom  q quit", style: palette.muted)
+  ui.label("↑↓ route  l later  Tab place  Space pause  ←→ step  z zoom  q quit", palette.muted)
   if ui.is_pressed(:char('q')) { ui.quit() }
 }
 

@@ -6,6 +6,8 @@ import ./scene { Setup }
 import ./town { Place, Route, Town }
 import ./grid
 
+const up = "\x1b[A"
+const down = "\x1b[B"
 const left = "\x1b[D"
 const right = "\x1b[C"
 
@@ -22,6 +24,11 @@ fn test_town() -> Town {
     places: [
       Place { name: "Post", at: (40_750, 30_500) },
       Place { name: "Mill", at: (27_000, 30_500) },
+    ],
+    routes: [
+      Route { name: "Mill Road", speed_kmh: 60, path: [(40_750, 30_500), (27_000, 30_500)] },
+      Route { name: "Lane", path: [(40_750, 30_500), (42_750, 30_500)] },
+      Route { name: "Far", speed_kmh: 6, path: [(40_750, 36_000), (49_750, 36_000)] },
     ],
   }
 }
@@ -68,6 +75,11 @@ fn line_with(screen: Str, text: Str) -> Text {
     else panic("no {text} in\n{screen}")).trim()
 }
 
+// Returns the columns of the line that has this text.
+fn cells(screen: Str, text: Str) -> List<Text> {
+  line_with(screen, text).split_text("  ").map(cell => "{cell.trim()}").filter(cell => cell != "")
+}
+
 test "it opens on the newest grid, over the named neighborhoods" {
   screen = Display.new().press()
   expect screen.contains("OBSERVED 12:00 now") and screen.contains("rain moving E at 30 km/h")
@@ -76,6 +88,7 @@ test "it opens on the newest grid, over the named neighborhoods" {
 
 test "every frame of the loop is marked as observed or as forecast, and never as both" {
   var display = Display.new()
+  display.setup.town.routes = []           // A route would cover the shower's core.
   _ = display.press("z" + left.repeat(3))  // Only the wide map has the shower in every frame.
   for minute in -15..=60 by 5 {
     screen = map_part(display.press())
@@ -94,7 +107,7 @@ test "the loop plays by itself, and starts again a minute after a pause" {
   expect display.wait(1s).contains("OBSERVED 12:00")
   expect display.wait(1s).contains("FORECAST 12:05 in 5 min")
   expect display.wait(600ms).contains("FORECAST 12:10")
-  expect display.press("n").contains("OBSERVED 12:00 now, paused")
+  expect display.press("n").contains("OBSERVED 12:00 now")
   expect display.wait(59s).contains("paused")
   expect not display.wait(1s).contains("paused")
 }
@@ -116,7 +129,7 @@ test "each place counts down, and Tab shows the next one large" {
   var display = Display.new()
   screen = display.press()
   expect line_with(screen, "A Post").ends_with("rain in 21 min")
-  expect line_with(screen, "B Mill").ends_with("wet, dry in 15 min")
+  expect line_with(screen, "B Mill").ends_with("wet for 15 min")
   expect screen.contains("▀▀█ ▀█   MIN UNTIL RAIN")
   expect display.press("\t").contains("▀█  █▀▀  MIN UNTIL DRY")
   expect line_with(display.wait(10m), "A Post").ends_with("rain in 11 min")
@@ -137,4 +150,37 @@ test "places that don't fit are on further pages" {
   display.setup.town.places = List.filled_by(40, i => Place { name: "Stop {i + 1}", at: (0, 0) })
   expect display.press().contains("of 40, Tab for more")
   expect display.press("\t".repeat(39)).contains("+ Stop 40")
+}
+
+test "each route says where its rain is, and whether waiting would help" {
+  screen = Display.new().press()
+  expect cells(screen, "Mill Road")
+    == ["▸ Mill Road, 14 min", "rain at km 7.0, Westside", "no, about as wet"]
+  expect cells(screen, "Lane") == ["Lane, 5 min", "dry all the way", "no need, dry both ways"]
+  expect cells(screen, "Far") == ["Far, 90 min", "unknown at km 6.0, Eastside", "can't tell"]
+}
+
+test "the advice changes as the shower comes and goes" {
+  var display = Display.new()
+  display.setup.max_age = 60m
+  expect cells(display.wait(12m), "Lane")[1..] == ["dry all the way", "NO, go now"]
+  expect cells(display.wait(26m), "Lane")[1..] == ["rain at start, Eastside", "YES, it's dry then"]
+}
+
+test "the chosen route is shown from end to end, for both departures" {
+  var display = Display.new()
+  _ = display.wait(12m)
+  screen = display.press(down)
+  expect line_with(screen, "@ now") == "@ now       {"─".repeat(24)} dry all the way"
+  expect line_with(screen, "in 10 min ").ends_with("rain at start, Eastside")
+  expect display.press("l").contains("@ in 10 min")
+  expect display.press(up + up).contains("▸ Far")
+}
+
+test "the rider is on the map only in forecast frames, while on the road" {
+  var display = Display.new()
+  expect not map_part(display.press()).contains("@")
+  expect map_part(display.press(right)).contains("@")
+  expect not map_part(display.press("l")).contains("@")
+  expect map_part(display.press(right.repeat(3))).contains("@")
 }

@@ -65,10 +65,10 @@ pub fn details(timeline: Timeline) -> List<Text> {
 pub fn summary(timeline: Timeline) -> Text {
   match (timeline.countdown(), timeline.first_rain()) {
     (:rain_in(minutes), _) => "rain in {minutes} min"
-    (:dry_in(minutes), _) => "wet, dry in {minutes} min"
-    (:rain_for(minutes), _) => "raining {minutes}+ min"
+    (:dry_in(minutes), _) => "wet for {minutes} min"
+    (:rain_for(minutes), _) => "wet for {minutes}+ min"
     (:dry_for(minutes), some(rain)) => "rain in {minutes}-{rain.start} min"
-    (:dry_for(minutes), none) => "dry {minutes}+ min"
+    (:dry_for(minutes), none) => "dry for {minutes}+ min"
     (:not_known, some(rain)) => "rain in 0-{rain.start} min"
     (:not_known, none) => "not known"
   }

@@ -23,10 +23,10 @@ fn words_for(marks: Str) -> Text {
 test "each kind of countdown is put into words" {
   expect words_for("..lH.") == "rain in 2 min | 2 MIN UNTIL RAIN | dry now | then 2 min heavy"
   expect words_for("lm...?")
-    == "wet, dry in 2 min | 2 MIN UNTIL DRY | raining, up to moderate | then 3+ min dry"
-  expect words_for("...") == "dry 3+ min | 3 MIN DRY, AT LEAST | dry now | then not known"
+    == "wet for 2 min | 2 MIN UNTIL DRY | raining, up to moderate | then 3+ min dry"
+  expect words_for("...") == "dry for 3+ min | 3 MIN DRY, AT LEAST | dry now | then not known"
   expect words_for("l?.")
-    == "raining 1+ min | 1 MIN OF RAIN, AT LEAST | raining, up to light | then not known"
+    == "wet for 1+ min | 1 MIN OF RAIN, AT LEAST | raining, up to light | then not known"
 }
 
 test "unknown minutes are never worded as dry" {

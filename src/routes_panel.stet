@@ -1,0 +1,104 @@
+// A line for each route, and then the chosen route's two trips from end to end.
+import extra/term_ui as ui
+import extra/tui { Run, Style }
+import ./advice { Advice }
+import ./controls { Controls }
+import ./paging
+import ./palette
+import ./radar { Outlook }
+import ./scene { Scene }
+import ./town { Route, Town }
+import ./trip { Trip }
+
+const strip_width = 24
+
+table answer(given: Advice) -> (Str, Style) {
+  :dry_either_way  => ("no need, dry both ways", palette.dry)
+  :only_dry_now    => ("NO, go now", palette.strong)
+  :dry_later       => ("YES, it's dry then", palette.strong)
+  :drier_later     => ("YES, less rain then", palette.strong)
+  :wetter_later    => ("NO, more rain then", palette.strong)
+  :same_either_way => ("no, about as wet", Style {})
+  :cannot_tell     => ("can't tell", Style {})
+}
+
+// `max_lines` is how many routes there's room for.
+pub fn show(edit chosen: Controls, current: Scene, max_lines: Size) {
+  saved = current.setup.town
+  count = saved.routes.size
+  if count == 0 { return }
+  if ui.is_pressed(:down) { chosen.route = (chosen.route + 1) % count }
+  if ui.is_pressed(:up) { chosen.route = (chosen.route - 1).floor_mod(count) }
+  if ui.is_pressed(:char('l')) { chosen.leaves_later = not chosen.leaves_later }
+
+  outlook = current.outlook()
+  heading = palette.muted
+  line("  ROUTE", heading, ("LEAVING NOW", heading), ("WOULD WAITING 10 MIN HELP?", heading))
+  page = paging.page_of(chosen.route, count, max_lines)
+  for index in page.first..page.end {
+    route_line(outlook, saved, saved.routes[index], index == chosen.route)
+  }
+
+  if page.note is some(note) { ui.label("  {note}, ↓ for more", style: palette.muted) }
+  if outlook is some(fresh) {
+    route = saved.routes[chosen.route]
+    trip_line("now", not chosen.leaves_later, Trip.plan(fresh, route, 0s), saved)
+    trip_line("in 10 min", chosen.leaves_later, Trip.plan(fresh, route, advice.wait), saved)
+  }
+}
+
+fn line(name: Str, style: Style, now: (Str, Style), later: (Str, Style)) {
+  ui.row(gap: 1, () => {
+    ui.label(name, style: style, width: :weighted(2))
+    ui.label(now.0, style: now.1, width: :weighted(3))
+    ui.label(later.0, style: later.1, width: :fixed(26))
+  })
+}
+
+fn route_line(outlook: Outlook?, saved: Town, route: Route, is_chosen: Bool) {
+  minutes = trip.duration_of(route).ms().ceil_div(60_000)
+  name = "{if is_chosen { "▸" } else { " " }} {route.name}, {minutes} min"
+  style = Style { bold: is_chosen }
+  fresh = outlook else return line(name, style, ("not known", Style {}), ("", Style {}))
+  (now, later) = (Trip.plan(fresh, route, 0s), Trip.plan(fresh, route, advice.wait))
+  line(name, style, (verdict(now, saved), color_of(now)), answer(advice.compare(now, later)))
+}
+
+fn color_of(ride: Trip) -> Style {
+  if ride.is_dry() { return palette.dry }
+  if ride.first_rain() is none { Style {} } else { palette.wet }
+}
+
+fn verdict(ride: Trip, saved: Town) -> Text {
+  stretch = ride.first_rain() else ride.first_unknown() else return "dry all the way"
+  what = if stretch.weather.is_wet { "rain" } else { "unknown" }
+  meters = stretch.part.start
+  distance = if meters == 0 { "start" } else { "km {meters / 1000}.{meters / 100 % 10}" }
+  near = saved.nearest_neighborhood(stretch.part.from) else return "{what} at {distance}"
+  "{what} at {distance}, {near}"
+}
+
+fn trip_line(departure: Str, is_on_map: Bool, ride: Trip, saved: Town) {
+  var runs: List<Run> = [
+    Run { text: "  {if is_on_map { "@" } else { " " }} {departure.pad_end(10)}" },
+  ]
+  runs.append(strip(ride))
+  runs.push(Run { text: " {verdict(ride, saved)}{timing(ride)}", style: color_of(ride) })
+  ui.styled_text(runs, wraps: false)
+}
+
+// Says how far into the ride its first rain comes.
+fn timing(ride: Trip) -> Text {
+  minutes = ((ride.first_rain() else return "").reached - ride.stretches[0].reached) / 1m
+  if minutes == 0 { "" } else { ", {minutes} min in" }
+}
+
+// Every stretch counts toward at least one character, so a short shower can't fall between two.
+fn strip(ride: Trip) -> List<Run> {
+  weather = ride.stretches.map(stretch => stretch.weather)
+  List.filled_by(strip_width, index => {
+    first = index * weather.size / strip_width
+    end = ((index + 1) * weather.size).ceil_div(strip_width)
+    palette.strip_mark(weather[first..end])
+  })
+}
