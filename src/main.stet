@@ -1,39 +1,38 @@
+// rain FOLDER --town FILE
 // rain --practice [--town FILE]
 //
 // Shows a rain display for a riders' shelter until someone quits.
 import cli
-import cores
 import io
 import screen_io { ScreenIo }
 import system
 import terminal
 import zone
 import extra/term_ui as ui
-import ./controls { Controls }
-import ./practice { Practice }
+import ./live_view
 import ./practice_view
 import ./scene { Setup }
 import ./town { Town }
 
 // Counts down to rain at saved places, and checks saved routes against it.
 data Options {
-  practice: Bool,                  // show invented storms
+  folder: cli.File?,               // the folder of radar grids to watch
   town: cli.File?,                 // the neighborhoods, places and routes, in JSON
+  practice: Bool,                  // show invented storms, and no real weather
   stale_after: StaleMinutes = 15,  // hide countdowns when the newest grid is older than this
-} where practice, "give --practice"
+}
+  where practice == (folder is none), "give either a FOLDER or --practice",
+    practice or town is not none, "a FOLDER needs a --town"
 
 // The forecast has nothing to say about a grid that's older than an hour.
 type StaleMinutes = Int where 1 <= it <= 60
 
 Options is cli.Cli {
-  town as "--town FILE", stale_after as "--stale-after MINUTES"
+  folder as "FOLDER", town as "--town FILE", stale_after as "--stale-after MINUTES"
 }
 
 // How long the program has to finish after a signal such as SIGTERM.
 const time_to_stop = 5s
-
-// While the mouse is left alone, the terminal can still select text.
-const screen_options = ui.Options { uses_mouse: false }
 
 type Failure { message: LogLine }
 
@@ -47,9 +46,15 @@ fn load_setup(options: Options) -> Setup {
   Setup { town: load_town(options.town), zone: local_zone, max_age: 1m * options.stale_after }
 }
 
-// Takes over the terminal for as long as `run` lasts, and then puts it back.
-fn on_screen(run: fn(terminal.Screen) -> ui.Ending) -> ui.Ending {
-  (ending, received) = terminal.full_screen(time_to_stop, screen => run(screen)) catch e {
+// Takes over the terminal, runs the display until it ends, and then puts the terminal back.
+fn run(options: Options) -> ui.Ending {
+  setup = load_setup(options)
+  (ending, received) = terminal.full_screen(time_to_stop, screen => with ScreenIo = screen.io() {
+    match options.folder {
+      some(grids) => live_view.run(setup, grids.path())
+      none => practice_view.run(setup)
+    }
+  }) catch e {
     fail Failure { message: "can't use the terminal: {e}" }
   }
 
@@ -58,20 +63,9 @@ fn on_screen(run: fn(terminal.Screen) -> ui.Ending) -> ui.Ending {
   ending
 }
 
-fn run_practice(setup: Setup) -> ui.Ending {
-  now = Clock.now()
-  session = cores.compute(() => Practice.new(0, setup.town.bounds(), now)) else return :interrupted
-  var state = (Controls {}, session)
-  on_screen(screen => with ScreenIo = screen.io() {
-    ui.run(edit state, screen_options, (edit draft, edit provider) => with ui.View = edit provider {
-      practice_view.show(edit draft.0, edit draft.1, setup)
-    })
-  })
-}
-
 fn main() -> u8 {
   options = cli.read<Options>("rain") catch e { return cli.report(e) }
-  ending = run_practice(load_setup(options)) catch e { return io.report(1, "rain: {e.message}") }
+  ending = run(options) catch e { return io.report(1, "rain: {e.message}") }
   match ending {
     :quit => 0
     :interrupted => 130  // as a shell reports Ctrl-C

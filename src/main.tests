@@ -36,3 +36,21 @@ test "it says so if there's no terminal" {
   Terminal.attached = false
   expect main() == 1 and Log.lines.any(line => line.contains("can't use the terminal"))
 }
+
+test "practice can't be mixed with real grids, and real grids need a real town" {
+  commands: List<List<Text>> = [
+    [],
+    ["grids"],
+    ["grids", "--practice", "--town", "town.json"],
+    ["--practice", "--stale-after", "0"],
+  ]
+  Env.arguments = commands[each(0..commands.size)]
+  expect main() == 2
+}
+
+test "a mistake in the town is reported before the screen opens" {
+  Env.arguments = ["grids", "--town", "town.json"]
+  Fs.files["town.json"] = copy `{"name": "Here", "places": [{"name": "Post"}]}`.bytes
+  expect main() == 1 and Log.lines.any(line => line.contains("can't read the town"))
+  expect Stdout.out.is_empty()
+}

@@ -9,7 +9,16 @@ import ./view
 // Ten practice minutes pass in each real one.
 const speedup = 10
 
-pub fn show(edit chosen: Controls, edit session: Practice, setup: Setup) {
+pub fn run(setup: Setup) -> ui.Ending {
+  now = Clock.now()
+  session = cores.compute(() => Practice.new(0, setup.town.bounds(), now)) else return :interrupted
+  var state = (Controls {}, session)
+  ui.run(edit state, view.options, (edit draft, edit provider) => with ui.View = edit provider {
+    show(edit draft.0, edit draft.1, setup)
+  })
+}
+
+fn show(edit chosen: Controls, edit session: Practice, setup: Setup) {
   if ui.every("practice clock", 1s) { advance(edit session, 1s * speedup) }
   if ui.is_pressed(:char('f')) { advance(edit session, 5m) }
   if ui.is_pressed(:char('s')) {

@@ -9,6 +9,9 @@ import ./routes_panel
 import ./scene { Scene }
 import ./wording
 
+// While the mouse is left alone, the terminal can still select text.
+pub const options = ui.Options { uses_mouse: false }
+
 pub fn show(edit chosen: Controls, current: Scene) {
   // Time passes without any key, and a countdown has to go as soon as its grid is too old.
   _ = ui.every("clock", 1s)
