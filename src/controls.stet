@@ -10,6 +10,7 @@ pub data Controls {
   place: Size = 0,
   route: Size = 0,
   leaves_later: Bool = false,
+  shows_help: Bool = false,
 }
 
 pub fn Controls.advance(edit self, all: [Slide]) { @shown_time = reel.step(all, @shown_time, 1) }

@@ -2,6 +2,7 @@
 import extra/term_ui as ui
 import extra/tui { Style }
 import ./controls { Controls }
+import ./help
 import ./map_panel
 import ./palette
 import ./places_panel
@@ -26,7 +27,11 @@ pub fn show(edit chosen: Controls, current: Scene) {
     routes_panel.show(edit chosen, current, max(rows / 4, 2))
   })
 
-  ui.label("↑↓ route  l later  Tab place  Space pause  ←→ step  z zoom  q quit", palette.muted)
+  ui.label(
+    "↑↓ route  l later  Tab place  Space pause  ←→ step  z zoom  ? help  q quit",
+    palette.muted,
+  )
+  help.show(edit chosen)
   if ui.is_pressed(:char('q')) { ui.quit() }
 }
 

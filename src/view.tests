@@ -184,3 +184,39 @@ test "the rider is on the map only in forecast frames, while on the road" {
   expect not map_part(display.press("l")).contains("@")
   expect map_part(display.press(right.repeat(3))).contains("@")
 }
+
+test "help opens with ?, and closes with Esc or after a minute" {
+  var display = Display.new()
+  expect display.press("?").contains("doesn't mean dry")
+  expect not display.press("\x1b").contains("doesn't mean dry")
+  expect display.press("?").contains("doesn't mean dry")
+  expect not display.wait(60s).contains("doesn't mean dry")
+}
+
+type Step = press(choice: u8) | wait(minutes: Few) | resize(columns: Cells, rows: Cells)
+type Few = Int where 0 <= it <= 9
+type Cells = Int where 0 <= it <= 100
+
+test "whatever the keys and the size, nothing is predicted from an old grid" (steps: List<Step>) {
+  set_time_limit(120s)
+  var display = Display.new(history([shower], [5, 0]))
+  _ = display.press()
+  for step in steps.first_items(30) {
+    match step {
+      :press(choice) => {
+        events = display.session.active_events()
+        display.session.send_event(events[choice % events.size])
+      }
+      :wait(minutes) => _ = display.wait(1m * minutes)
+      :resize(columns, rows) => display.session.resize((columns, rows))
+    }
+
+    screen = display.press()
+    expect not (screen.contains("OBSERVED") and screen.contains("FORECAST"))
+    if display.now - noon > 15m and not display.chosen.shows_help {
+      expect not has_any(screen.lower_ascii(), [
+        "forecast", "dry", "wet", "rain in", "rain at", "*",
+      ])
+    }
+  }
+}
