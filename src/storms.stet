@@ -44,8 +44,12 @@ pub fn Storm.title(self) -> Str { @kind.title }
 
 // Smooth noise from -0.5 to 0.5, whose bumps are about `size_km` apart.
 fn Storm.bumps(self, at: Vec2<F64>, size_km: F64) -> F64 {
-  F64(shading.noise((at.scale(1.0 / size_km) + @texture).to_f32())) - 0.5
+  // One layer of noise has square bumps, so a second is laid across it at an angle.
+  turned = vec2(0.8 * at.x - 0.6 * at.y, 0.6 * at.x + 0.8 * at.y)
+  (@noise(at.scale(1.0 / size_km)) + @noise(turned.scale(1.0 / size_km))) / 2.0 - 0.5
 }
+
+fn Storm.noise(self, at: Vec2<F64>) -> F64 { F64(shading.noise((at + @texture).to_f32())) }
 
 // Returns the rain's strength, where 0 is its edge and 1 is a downpour.
 fn Storm.strength(self, offset_km: Vec2<F64>, minutes: F64) -> F64 {
@@ -53,16 +57,16 @@ fn Storm.strength(self, offset_km: Vec2<F64>, minutes: F64) -> F64 {
 
   // The fine detail slides across the rest, so a storm changes shape and no forecast is perfect.
   detail = @bumps(carried + vec2(0.03, -0.04).scale(minutes), 3.0)
-  downwind = carried.dot(@heading) + 6.0 * @bumps(carried, 14.0)
+  downwind = carried.dot(@heading) + 9.0 * @bumps(carried, 14.0)
   match @kind {
-    :showers => 3.0 * @bumps(carried, 6.5) + 0.5 * detail - 0.35
+    :showers => 4.0 * @bumps(carried, 6.5) + 0.7 * detail - 0.25
     :squall_line => {
       behind_front = wrapped(-downwind - 9.0, 36.0)
-      min(behind_front / 1.5, 1.25 - behind_front / 9.0) + 0.7 * detail - 0.2
+      min(behind_front / 1.5, 1.25 - behind_front / 9.0) + detail - 0.2
     }
     :rain_bands => {
       from_middle = (wrapped(downwind + 9.0, 26.0) - 13.0).abs()
-      0.55 - from_middle / 14.0 + 0.4 * detail
+      0.55 - from_middle / 14.0 + 0.6 * detail
     }
   }
 }

@@ -17,8 +17,8 @@ test "every storm brings the town both rain and a dry spell" {
 }
 
 // This tries the matching and the forecast together. The storms change shape, so even a forecast
-// that was told the true wind is wrong at up to a quarter of these points.
-test "a half-hour forecast is nearly as good as one that knows the true wind" {
+// that was told the true wind is wrong at up to a tenth of these points.
+test "a half-hour forecast is as good as one that knows the true wind" {
   set_time_limit(120s)
   storm = Storm.new(each(0..9), town.center(), noon)
   scans = [15m, 10m, 5m, 0m].map(age => Frozen.of(storm.scan(noon - age)))
@@ -26,8 +26,8 @@ test "a half-hour forecast is nearly as good as one that knows the true wind" {
   travel = storm.heading.scale(storm.km_per_minute * 30_000.0)
 
   var total = 0, right = 0, right_by_true_wind = 0, right_if_still = 0
-  for north in town.south..town.north by 500 {
-    for east in town.west..town.center().east by 500 {
+  for north in 30_000..70_000 by 500 {
+    for east in 35_000..50_000 by 500 {
       point = at(east + 250, north + 250)
       upwind = point.moved(-travel.x.to_int_clamped(), -travel.y.to_int_clamped())
       is_wet = Weather.of(storm.rate(point, noon + 30m)).is_wet
@@ -39,6 +39,6 @@ test "a half-hour forecast is nearly as good as one that knows the true wind" {
     }
   }
 
-  expect right >= right_by_true_wind - total * 3 / 100
-  expect right * 5 >= total * 4 and right > right_if_still
+  expect right >= right_by_true_wind
+  expect right * 10 >= total * 9 and right > right_if_still
 }
