@@ -48,9 +48,17 @@ pub data Grid {
 // The cells that an area touches, some of which may be outside the grid. The ends are included.
 pub data Cells { first_column: Int, last_column: Int, first_row: Int, last_row: Int }
 
-pub fn Grid.column_of(self, east: Int) -> Int { (east - @corner.east).floor_div(@cell_size) }
+pub fn Grid.column_of(self, east: Int) -> Int {
+  claim result * @cell_size <= east - @corner.east < (result + 1) * @cell_size
 
-pub fn Grid.row_of(self, north: Int) -> Int { (north - @corner.north).floor_div(@cell_size) }
+  (east - @corner.east).floor_div(@cell_size)
+}
+
+pub fn Grid.row_of(self, north: Int) -> Int {
+  claim result * @cell_size <= north - @corner.north < (result + 1) * @cell_size
+
+  (north - @corner.north).floor_div(@cell_size)
+}
 
 pub fn Grid.cells_under(self, area: Area) -> Cells {
   Cells {
