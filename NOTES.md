@@ -14,3 +14,23 @@
 5. I'm only told to wait ten minutes if the later trip is known to be dry, or known to be drier.
 6. A countdown never promises more dry minutes than the forecast has.
 7. I can't mistake an invented storm for real weather.
+
+## Other rules
+- Rates are rounded to a tenth of a mm/h. Under 0.2 is dry, from 2.5 is moderate, and from 7.6 is heavy.
+- A cell has no coverage if it holds the `NODATA_value`, a negative number, `nan`, `inf` or more than 900.
+- A place in a blind spot can still be warned of rain that the radar sees coming.
+- Motion is found between grids up to 20 minutes apart, for rain up to 90 km/h, within 90 km of the town.
+- With no motion, rain is expected to stay put for 15 minutes after its grid, and is unknown after that.
+- The forecast ends an hour after the newest grid. Any part of a trip that's later than that is unknown.
+- A minute is wet if any of it is, so a countdown to rain rounds down, and one to a dry spell rounds up.
+- "Rain in 5-12 min" means that rain is forecast in 12 minutes, and the weather from 5 minutes on isn't all known.
+- A character on the map or in a strip shows the worst weather that it spans. Rain is worse than unknown, and unknown is worse than dry.
+- The marks on the chosen route show the weather that the rider would meet, so they're the same in every frame.
+- A wet trip is drier than another if it has under three quarters of its rain. Moderate rain counts 4 times as much as light, and heavy 12 times.
+- The folder is read every 2 seconds. A damaged, unfinished or misnamed `.asc` file is skipped and named on the screen. Files with other endings are ignored.
+- If any grid is dated more than 2 minutes ahead, no grid is used until that's mended or its time comes. A slow clock, or names in local time, would otherwise pass old weather off as new.
+- If the folder can't be read, the screen says so, and keeps the last grids until they're too old.
+- The town is read once, at the start. A route's speed is from 5 to 150 km/h.
+- Times on the screen are in the machine's time zone.
+- A paused loop plays again, and the help page closes, after a minute.
+- The practice clock runs ten times as fast as a real one. The storms come in the same order each time, and the practice radar has a blind wedge to the southeast.
