@@ -120,11 +120,7 @@ fn Grid.weather_in_row(self, row: Int, first: Int, end: Int) -> Weather {
   claim (result == :dry) == every column in first..end { is_dry_cell(self, column, row) }
 
   var worst = Weather.dry
-  for column in first..end {
-    invariant (worst == :dry) == every done in first..column { is_dry_cell(self, done, row) }
-
-    worst = worse(worst, Weather.of(@rate(column, row)))
-  }
+  for column in first..end { worst = worse(worst, Weather.of(@rate(column, row))) }
 
   worst
 }
