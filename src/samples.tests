@@ -19,13 +19,21 @@ pub fn grid_of(time: Moment, side: Size, rate: fn(Int, Int) -> Rate?) -> Grid {
 pub const everywhere = Area { west: 0, south: 0, east: 100_000, north: 100_000 }
 
 // A round shower that's heaviest in its middle. It's at `start` at noon, and its speeds are in
-// meters a minute.
-pub data Shower { start: Point, east: Int, north: Int, radius: Int = 5000 }
+// meters a minute. By then it has lasted for `age`.
+pub data Shower {
+  start: Point,
+  east: Int,
+  north: Int,
+  radius: Int = 5000,
+  peak: Rate = 150,
+  age: Duration = 24h,
+}
 
 pub fn Shower.rate(self, point: Point, time: Moment) -> Rate {
+  if time < noon - @age { return 0 }
   seconds = (time - noon).seconds()
   center = @start.moved(@east * seconds / 60, @north * seconds / 60)
-  Rate(max(@radius - center.distance_to(point), 0) * 150 / @radius)
+  Rate(max(@radius - center.distance_to(point), 0) * Int(@peak) / @radius)
 }
 
 // Returns a scan of these showers that's 64 km a side.
@@ -51,6 +59,34 @@ pub fn blinded(take scan: Grid, area: Area) -> Grid {
 // Returns a scan of the showers from each of these numbers of minutes before noon.
 pub fn history(showers: [Shower], minutes_ago: [Int] = [15, 10, 5, 0]) -> List<Frozen<Grid>> {
   minutes_ago.map(minutes => Frozen.of(scan_of(showers, noon - 1m * minutes)))
+}
+
+// A mast or a hilltop. It fills a square of cells, whose southwestern one holds `at`. It has each of
+// `rates` in turn, from the oldest grid on.
+pub data Echo { at: Point, rates: List<Rate> = [100], side: Int = 1 }
+
+// Returns seven grids, five minutes apart, that reach about 60 km from the example town.
+pub fn half_hour(showers: [Shower], echoes: [Echo] = []) -> List<Frozen<Grid>> {
+  corner = at(-10_000, -10_000)
+  List.filled_by(7, turn => {
+    time = noon - 5m * (6 - turn)
+    plain = grid_of(time, 120, (column, row) => {
+      center = corner.moved(column * 1000 + 500, row * 1000 + 500)
+      showers.map(shower => shower.rate(center, time)).max() else 0
+    })
+
+    var scan = Grid { ..plain, corner }
+    for echo in echoes {
+      for index in 0..echo.side * echo.side {
+        column = scan.column_of(echo.at.east) + index % echo.side
+        row = scan.row_of(echo.at.north) + index / echo.side
+        rain = scan.rate(column, row) else panic("the echo is outside the grid")
+        scan.rates[row * scan.columns + column] = max(rain, echo.rates[turn % echo.rates.size])
+      }
+    }
+
+    Frozen.of(scan)
+  })
 }
 
 // Reads weather from marks: . is dry, l is light, m is moderate, H is heavy and ? is unknown.

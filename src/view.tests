@@ -1,7 +1,7 @@
 // A Session runs the view with no terminal.
 import zone { Zone }
 import ./radar { Radar }
-import ./samples { Shower, at, everywhere, history, noon }
+import ./samples { Echo, Shower, at, everywhere, half_hour, history, noon }
 import ./scene { Setup }
 import ./town { Place, Route, Town }
 import ./grid
@@ -191,6 +191,78 @@ test "help opens with ?, and closes with Esc or after a minute" {
   expect not display.press("\x1b").contains("doesn't mean dry")
   expect display.press("?").contains("doesn't mean dry")
   expect not display.wait(60s).contains("doesn't mean dry")
+}
+
+const storm = Shower { start: at(30_500, 50_500), east: 500, north: 0, radius: 8000, peak: 200 }
+
+const still_shower = Shower {
+  start: at(49_500, 50_500),
+  east: 0,
+  north: 0,
+  radius: 4000,
+  peak: 200,
+}
+
+fn masts(rates: List<grid.Rate> = [100]) -> List<Echo> {
+  [at(40_500, 57_500), at(56_500, 56_500), at(46_500, 42_500)].map(spot => Echo { at: spot, rates })
+}
+
+// Returns the example town's screen, 45 seconds after the newest grid.
+fn example_screen(showers: [Shower], echoes: [Echo]) -> Text {
+  var display = Display.new([])
+  display.setup.town = town.example()
+  display.radar = Radar.new(half_hour(showers, echoes), display.setup.town.bounds())
+  display.wait(45s)
+}
+
+fn at_the_post(screen: Str) -> Text {
+  (line_with(screen, "A Waiting post").cut_text("A Waiting post").1 else "").trim()
+}
+
+// Whether the post has this countdown, give or take three minutes.
+fn has_rain_in(screen: Str, minutes: Int) -> Bool {
+  any off in -3..=3 { at_the_post(screen) == "rain in {minutes + off} min" }
+}
+
+fn expect_the_storm(echoes: [Echo]) {
+  screen = example_screen([storm], echoes)
+  expect has_rain_in(screen, 22)
+  expect screen.contains("rain moving E at 30 km/h")
+  expect cells(screen, "Market, 14 min")[2] == "NO, go now"
+}
+
+test "still echoes don't hide a storm" { expect_the_storm(masts()) }
+
+test "nor do rows of echoes" {
+  north = List.filled_by(5, i => Echo { at: at(36_500 + 4000 * i, 60_500) })
+  south = List.filled_by(4, i => Echo { at: at(38_500 + 6000 * i, 39_500) })
+  expect_the_storm(masts() + north + south)
+}
+
+test "nor do echoes that flicker" { expect_the_storm(masts([120, 80])) }
+
+test "slow rain is followed among echoes" {
+  slow = Shower { ..storm, start: at(38_500, 50_500), east: 100 }
+  expect has_rain_in(example_screen([slow], masts()), 34)
+}
+
+test "a storm that has just formed could go any way, with or without echoes" {
+  screen =
+    example_screen([Shower { ..storm, age: 0s }], if each(false, true) { masts() } else { [] })
+  expect at_the_post(screen) == "dry for 6+ min"
+}
+
+test "echoes alone read as a clear sky" {
+  screen = example_screen([], if each(false, true) { masts() } else { [] })
+  expect at_the_post(screen) == "dry for 38+ min"
+  expect cells(screen, "Market, 14 min")[1] == "dry all the way"
+}
+
+test "a shower that stands still is never said to end, whatever else moves" {
+  passing = Shower { ..storm, start: at(40_500, 72_500) }
+  screen =
+    example_screen(if each(false, true) { [still_shower, passing] } else { [still_shower] }, [])
+  expect at_the_post(screen) == "wet for 59+ min"
 }
 
 type Step = press(choice: u8) | wait(minutes: Few) | resize(columns: Cells, rows: Cells)
