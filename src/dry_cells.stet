@@ -21,7 +21,7 @@ pub fn DryCells.of(scan: Grid) -> DryCells {
   DryCells { stride, counts }
 }
 
-// `scan` has to be the grid that this was made from.
+// `scan` has to have the same cells as the grid that this was made from, but its rates aren't read.
 pub fn DryCells.fill(self, scan: Grid, area: Area) -> Bool {
   cells = scan.cells_under(area)
   if not scan.has_cells(cells) { return false }

@@ -1,6 +1,7 @@
 // Predicts the weather by carrying the newest grid along with the rain's motion. Storms don't grow
 // or fade in it.
 import ./dry_cells { DryCells }
+import ./echoes { Echoes }
 import ./geometry { Area }
 import ./grid { Grid, Weather, is_seen_dry }
 import ./motion { Motion }
@@ -14,17 +15,21 @@ const linger_time = 15m
 
 type Method = follow(Motion) | assume_any_direction(DryCells)
 
-pub type Forecast { pub readonly scan: Frozen<Grid>, method: Method }
+// `standing` has just the still echoes. They stay where they are, but are carried along with the
+// rest of `scan` too, since any of them could be hiding real rain.
+pub type Forecast { pub readonly scan: Frozen<Grid>, method: Method, standing: Grid? }
 
-pub fn Forecast.new(take scan: Frozen<Grid>, take measured: Motion?) -> Forecast {
+pub fn Forecast.new(take scan: Frozen<Grid>, take measured: Motion?, still: Echoes) -> Forecast {
   claim result.scan.time == (old scan).time
 
   method: Method = match take measured {
     some(found) => :follow(found)
+    none if still.is_confirmed => :assume_any_direction(DryCells.of(still.removed_from(scan).value))
     none => :assume_any_direction(DryCells.of(scan.value))
   }
 
-  Forecast { scan, method }
+  standing = still.alone_in(scan.value)
+  Forecast { scan, method, standing }
 }
 
 pub fn Forecast.motion(self) -> read Motion? {
@@ -52,6 +57,10 @@ pub fn Forecast.during(self, area: Area, start: Moment, end: Moment) -> Weather 
   claim if result != :unknown { @scan.time <= start <= end <= @scan.time + 60m }
 
   if not (@scan.time <= start <= end <= @end()) { return :unknown }
+  grid.worse(@carried(area, start, end), @standing?.weather_in(area) else :dry)
+}
+
+fn Forecast.carried(self, area: Area, start: Moment, end: Moment) -> Weather {
   weather = @scan.weather_in(@source(area, start, end))
   if weather == :dry and not @scan.covers(area) { return :unknown }
 

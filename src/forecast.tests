@@ -6,7 +6,7 @@ const shower = Shower { start: at(25_000, 30_500), east: 500, north: 0 }
 const post = at(40_500, 30_500)
 
 fn forecast_from(scans: [Frozen<Grid>]) -> Forecast {
-  Forecast.new(scans[scans.size - 1], motion.estimate(scans, everywhere))
+  Forecast.new(scans[scans.size - 1], motion.estimate(scans, everywhere), Echoes.empty())
 }
 
 fn Forecast.after(self, minutes: Int, point: Point = post) -> Weather {
@@ -53,7 +53,11 @@ test "with no motion, it's dry until the fastest rain could arrive" {
   clear_sky = forecast_from(history([]))
   expect clear_sky.after(15) == :dry and clear_sky.after(16) == :unknown
 
-  spot = Forecast.new(Frozen.of(blinded(scan_of([], noon), at(40_500, 36_500).area())), none)
+  spot = Forecast.new(
+    Frozen.of(blinded(scan_of([], noon), at(40_500, 36_500).area())),
+    none,
+    Echoes.empty(),
+  )
   expect spot.after(3) == :dry and spot.after(4) == :unknown
 }
 

@@ -12,6 +12,10 @@ const max_gap = 20m
 // This many pairs of grids are compared, to even out the errors of any one.
 const max_pairs = 3
 
+// A match that's slower than this many meters a minute, or 4.5 km/h, is of something that stands
+// still, and says nothing about the rain around it.
+const min_speed = 75.0
+
 // One or two matches could be chance.
 const min_matches = 3
 
@@ -36,6 +40,7 @@ pub fn estimate(scans: [Frozen<Grid>], region: Area) -> Motion? {
     later = earlier
   }
 
+  found.retain(one => one.velocity.length() >= min_speed)
   if found.size < min_matches { none } else { Motion.of(found) }
 }
 

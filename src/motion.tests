@@ -40,3 +40,12 @@ test "there's no motion without two grids that are close in time and have rain" 
   expect estimate(history([eastward], [26, 21, 0]), everywhere) is none
   expect estimate(history([]), everywhere) is none
 }
+
+test "what stands still doesn't vote, even if it wasn't taken out as an echo" {
+  still =
+    List.filled_by(3, i => Shower { start: at(10_000 + 20_000 * i, 52_000), east: 0, north: 0 })
+  expect estimate(history(still), everywhere) is none
+
+  velocity = measured(history(still + [eastward])).velocity_at(at(30_000, 45_000))
+  expect (velocity - vec2(500.0, -100.0)).length() < 40.0
+}

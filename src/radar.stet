@@ -1,5 +1,6 @@
 // The recent grids and their forecast. The forecast can only be reached through an `Outlook`, and
 // there's no Outlook while the newest grid is too old.
+import ./echoes { Echoes }
 import ./forecast { Forecast }
 import ./geometry { Area, Point }
 import ./grid { Grid, Weather }
@@ -21,8 +22,10 @@ pub fn Radar.new(take scans: List<Frozen<Grid>>, town: Area) -> Radar {
   require every i in 1..scans.size { scans[i - 1].time < scans[i].time }
 
   newest = scans.last() else return Radar.empty()
-  measured = motion.estimate(scans, town.grown(patches.max_travel(forecast.horizon)))
-  prediction = Frozen.of(Forecast.new(newest, measured))
+  still = Echoes.find(scans)
+  moving = scans.map(scan => still.removed_from(scan))
+  measured = motion.estimate(moving, town.grown(patches.max_travel(forecast.horizon)))
+  prediction = Frozen.of(Forecast.new(newest, measured, still))
   Radar { scans, prediction }
 }
 

@@ -61,8 +61,8 @@ pub fn history(showers: [Shower], minutes_ago: [Int] = [15, 10, 5, 0]) -> List<F
   minutes_ago.map(minutes => Frozen.of(scan_of(showers, noon - 1m * minutes)))
 }
 
-// A mast or a hilltop. It fills a square of cells, whose southwestern one holds `at`. It has each of
-// `rates` in turn, from the oldest grid on.
+// A mast or a hilltop. It fills a square of cells, whose southwestern one holds `at`. It has each
+// of `rates` in turn, from the oldest grid on.
 pub data Echo { at: Point, rates: List<Rate> = [100], side: Int = 1 }
 
 // Returns seven grids, five minutes apart, that reach about 60 km from the example town.

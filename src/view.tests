@@ -228,10 +228,13 @@ fn expect_the_storm(echoes: [Echo]) {
   screen = example_screen([storm], echoes)
   expect has_rain_in(screen, 22)
   expect screen.contains("rain moving E at 30 km/h")
-  expect cells(screen, "Market, 14 min")[2] == "NO, go now"
+  expect cells(screen, "Market, 14 min")[2] == "NO, more rain then"
 }
 
-test "still echoes don't hide a storm" { expect_the_storm(masts()) }
+test "still echoes don't hide a storm" {
+  expect_the_storm([])
+  expect_the_storm(masts())
+}
 
 test "nor do rows of echoes" {
   north = List.filled_by(5, i => Echo { at: at(36_500 + 4000 * i, 60_500) })

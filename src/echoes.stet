@@ -1,0 +1,133 @@
+// Tells still echoes, such as masts and hilltops, from the rest of the rain. It goes by outlines
+// and never by rates, since an echo's strength may flicker.
+import arrays
+import ./geometry { Point }
+import ./grid { Grid, Weather }
+
+// In this time, rain at 6 km/h crosses a 1 km cell in any direction.
+const standing_time = 15m
+
+type Cell { column: Int, row: Int }
+
+// `centers` are those of the echoes' cells. `is_confirmed` is false while the grids span less than
+// `standing_time`, since slow rain may not have shown its motion yet.
+pub type Echoes { centers: Set<Point>, pub readonly is_confirmed: Bool }
+
+pub fn Echoes.empty() -> Echoes { Echoes { centers: Set(), is_confirmed: false } }
+
+// The grids run from oldest to newest, and don't have to cover the same ground.
+pub fn Echoes.find(scans: [Frozen<Grid>]) -> Echoes {
+  if scans.size < 2 { return Echoes.empty() }
+
+  gap = min(scans[scans.size - 1].time - scans[0].time, standing_time)
+  var centers = Set<Point>()
+  for scan in scans {
+    for blob in blobs_in(scan.value) {
+      if blob.is_still(scans, gap) {
+        centers.extend(blob.cells.map(cell => cell.center(scan.value)))
+      }
+    }
+  }
+
+  Echoes { centers, is_confirmed: gap == standing_time }
+}
+
+// Returns the grid as it would be without the echoes. One that stands alone leaves dry ground, but
+// one that touches other rain may be hiding some of it, and leaves a blind spot.
+pub fn Echoes.removed_from(self, take scan: Frozen<Grid>) -> Frozen<Grid> {
+  if @centers.is_empty() { return scan }
+
+  var rates = copy scan.rates
+  for blob in blobs_in(scan.value) {
+    still = blob.cells.filter(cell => @centers.has(cell.center(scan.value)))
+    for cell in still {
+      rates[cell.index(scan.value)] = if still.size == blob.cells.size { 0 } else { none }
+    }
+  }
+
+  Frozen.of(Grid { ..scan.value, rates })
+}
+
+// Returns a grid that's dry everywhere but at the echoes, or none if there aren't any.
+pub fn Echoes.alone_in(self, scan: Grid) -> Grid? {
+  if @centers.is_empty() { return none }
+
+  rates: List<grid.Rate?> = List.filled_by(scan.rates.size, index => {
+    is_echo = @centers.has(Cell.at(scan, index).center(scan))
+    if is_echo { scan.rates[index] } else { 0 }
+  })
+
+  Grid { ..scan, rates }
+}
+
+// All the wet cells of `scan` that touch each other, by their sides or their corners.
+type Blob { scan: read Grid, cells: List<Cell> }
+
+fn blobs_in(scan: Grid) -> List<Blob> {
+  var blobs = List<Blob>(), is_unclaimed = scan.rates.map(rate => Weather.of(rate).is_wet)
+  for first in 0..is_unclaimed.size {
+    if not replace(edit is_unclaimed[first], false) { continue }
+
+    var cells: List<Cell> = [Cell.at(scan, first)], done = 0
+    while done < cells.size {
+      for near in cells[done].neighbors() {
+        if near.weather(scan).is_wet and replace(edit is_unclaimed[near.index(scan)], false) {
+          cells.push(near)
+        }
+      }
+
+      done += 1
+    }
+
+    blobs.push(Blob { scan, cells })
+  }
+
+  blobs
+}
+
+fn Blob.is_still(self, scans: [Frozen<Grid>], gap: Duration) -> Bool {
+  // One shower may take another's place, but the ground dries in between.
+  scans.count(other => @is_wet_in(other.value)) * 2 > scans.size
+    and scans.any(other => (other.time - @scan.time).abs() >= gap and @is_same_in(other.value))
+    // Rain that fills the radar's view keeps its outline however it moves.
+    and @border(:dry) > @border(:unknown)
+}
+
+fn Blob.is_wet_in(self, other: Grid) -> Bool { @cells.all(cell => @shows_rain(other, cell)) }
+
+fn Blob.is_same_in(self, other: Grid) -> Bool {
+  @is_wet_in(other) and @cells.all(cell => {
+    cell.neighbors().all(near => @shows_rain(other, near) == near.weather(@scan).is_wet)
+  })
+}
+
+// Whether another grid has rain on the ground of one of this grid's cells.
+fn Blob.shows_rain(self, other: Grid, cell: Cell) -> Bool {
+  center = cell.center(@scan)
+  Cell { column: other.column_of(center.east), row: other.row_of(center.north) }.weather(
+    other
+  ).is_wet
+}
+
+// Returns how much of the outline is next to this weather.
+fn Blob.border(self, weather: Weather) -> Int {
+  @cells.sum(cell => cell.neighbors().count(near => near.weather(@scan) == weather))
+}
+
+fn Cell.at(scan: Grid, index: Int) -> Cell {
+  Cell { column: index % scan.columns, row: index / scan.columns }
+}
+
+fn Cell.index(self, scan: Grid) -> Int { @row * scan.columns + @column }
+
+fn Cell.weather(self, scan: Grid) -> Weather { Weather.of(scan.rate(@column, @row)) }
+
+fn Cell.center(self, scan: Grid) -> Point {
+  size = scan.cell_size
+  scan.corner.moved(@column * size + size / 2, @row * size + size / 2)
+}
+
+fn Cell.neighbors(self) -> [Cell; 8] {
+  steps = [(-1, -1), (0, -1), (1, -1), (-1, 0), (1, 0), (-1, 1), (0, 1), (1, 1)]
+  arrays.map(steps, ((east, north)) => Cell { column: @column + east, row: @row + north })
+}
