@@ -19,17 +19,17 @@ pub fn Echoes.empty() -> Echoes { Echoes { centers: Set(), is_confirmed: false }
 pub fn Echoes.find(scans: [Frozen<Grid>]) -> Echoes {
   if scans.size < 2 { return Echoes.empty() }
 
-  gap = min(scans[scans.size - 1].time - scans[0].time, standing_time)
+  min_span = min(span_of(scans), standing_time)
   var centers = Set<Point>()
   for scan in scans {
     for blob in blobs_in(scan.value) {
-      if blob.is_still(scans, gap) {
+      if blob.is_still(scans, min_span) {
         centers.extend(blob.cells.map(cell => cell.center(scan.value)))
       }
     }
   }
 
-  Echoes { centers, is_confirmed: gap == standing_time }
+  Echoes { centers, is_confirmed: min_span == standing_time }
 }
 
 // Returns the grid as it would be without the echoes. One that stands alone leaves dry ground, but
@@ -85,18 +85,19 @@ fn blobs_in(scan: Grid) -> List<Blob> {
   blobs
 }
 
-fn Blob.is_still(self, scans: [Frozen<Grid>], gap: Duration) -> Bool {
-  // One shower may take another's place, but the ground dries in between.
-  scans.count(other => @is_wet_in(other.value)) * 2 > scans.size
-    and scans.any(other => (other.time - @scan.time).abs() >= gap and @is_same_in(other.value))
-    // Rain that fills the radar's view keeps its outline however it moves.
-    and @border(:dry) > @border(:unknown)
+fn Blob.is_still(self, scans: [Frozen<Grid>], min_span: Duration) -> Bool {
+  // A shower that comes to the same place as an earlier one leaves it dry in between.
+  wet = scans.filter(other => @cells.all(cell => @shows_rain(other.value, cell)))
+  if wet.size * 2 <= scans.size or span_of(wet) < min_span { return false }
+
+  // Rain that fills the radar's view keeps its outline however it moves.
+  wet.count(other => @has_outline_in(other.value)) >= 2 and @border(:dry) > @border(:unknown)
 }
 
-fn Blob.is_wet_in(self, other: Grid) -> Bool { @cells.all(cell => @shows_rain(other, cell)) }
+fn span_of(scans: [Frozen<Grid>]) -> Duration { scans[scans.size - 1].time - scans[0].time }
 
-fn Blob.is_same_in(self, other: Grid) -> Bool {
-  @is_wet_in(other) and @cells.all(cell => {
+fn Blob.has_outline_in(self, other: Grid) -> Bool {
+  @cells.all(cell => {
     cell.neighbors().all(near => @shows_rain(other, near) == near.weather(@scan).is_wet)
   })
 }

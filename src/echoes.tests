@@ -59,3 +59,8 @@ test "an echo leaves dry ground, or a blind spot once rain has reached it" {
   expect still.removed_from(scans[6]).value == blinded(half_hour([shower])[6].value, mast.area())
   expect still.alone_in(scans[6].value) == half_hour([], [Echo { at: mast }])[6].value
 }
+
+test "an echo only has to be seen apart from the rain twice" {
+  shower = Shower { start: mast.moved(4500, 0), east: 500, north: 0 }
+  expect centers_in(half_hour([shower], [Echo { at: mast }])) == [mast]
+}

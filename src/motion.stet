@@ -16,6 +16,10 @@ const max_pairs = 3
 // still, and says nothing about the rain around it.
 const min_speed = 75.0
 
+// Rain that's slower than this moves so little from one grid to the next that a single echo inside
+// it can halve its measured speed. So it's measured again, over as long a gap as there is.
+const slow_speed = 300.0
+
 // One or two matches could be chance.
 const min_matches = 3
 
@@ -36,13 +40,32 @@ pub fn estimate(scans: [Frozen<Grid>], region: Area) -> Motion? {
   var found = List<Match>(), later = scans.size - 1
   for _ in 0..max_pairs {
     earlier = partner(scans, later) else break
-    found.append(patches.matches(scans[earlier].value, scans[later].value, region))
+    found.append(matches_between(scans, earlier, later, region))
     later = earlier
   }
 
   found.retain(one => one.velocity.length() >= min_speed)
   if found.size < min_matches { none } else { Motion.of(found) }
 }
+
+fn matches_between(scans: [Frozen<Grid>], earlier: Int, later: Int, region: Area) -> List<Match> {
+  newer = scans[later].value
+  var found = patches.matches(scans[earlier].value, newer, region)
+  if not found.any(is_slow) { return found }
+
+  oldest =
+    scans.first_where(scan => newer.time - scan.time <= max_gap) else panic("`earlier` is one")
+  again = patches.matches(oldest.value, newer, region, :slow_rain)
+  for edit one in found {
+    if is_slow(one) and again.first_where(other => other.at == one.at) is some(better) {
+      one = better
+    }
+  }
+
+  found
+}
+
+fn is_slow(one: Match) -> Bool { one.velocity.length() < slow_speed }
 
 // Returns the position of the earlier grid to compare with the one at `later`.
 fn partner(scans: [Frozen<Grid>], later: Int) -> Size? {

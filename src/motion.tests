@@ -1,4 +1,4 @@
-import ./samples { Shower, at, everywhere, history }
+import ./samples { Echo, Shower, at, everywhere, half_hour, history }
 
 const eastward = Shower { start: at(30_000, 30_000), east: 500, north: -100 }
 
@@ -48,4 +48,12 @@ test "what stands still doesn't vote, even if it wasn't taken out as an echo" {
 
   velocity = measured(history(still + [eastward])).velocity_at(at(30_000, 45_000))
   expect (velocity - vec2(500.0, -100.0)).length() < 40.0
+}
+
+test "an echo that's inside slow rain all along doesn't hold it back" {
+  slow = Shower { start: at(38_500, 50_500), east: 100, north: 0, radius: 8000 }
+  inside =
+    [at(43_500, 51_500), at(31_500, 50_500)].map(spot => Echo { at: spot, rates: [400, 250] })
+  velocity = measured(half_hour([slow], inside)).velocity_at(at(49_500, 50_000))
+  expect (velocity - vec2(100.0, 0.0)).length() < 5.0
 }

@@ -23,6 +23,16 @@ const max_mismatch = 0.5
 // A straight front matches equally well all along itself, so the slowest match is favored.
 const top_speed_penalty = 0.02
 
+// `top_speed` is in meters a minute. An echo that's inside slow rain can't be seen apart from it,
+// and would hold it back, so a search for slow rain ends by discounting the pixels that fit worst.
+pub table Search | top_speed: Size {
+  any_rain       | max_speed
+  slow_rain      | 400
+}
+
+// This is the most that one pixel's error counts for then.
+const outlier_error = 0.25
+
 // Meters a minute toward the east (x) and the north (y).
 pub type Velocity = Vec2<F64>
 
@@ -97,7 +107,7 @@ type Patch { picture: read Picture, column: Int, row: Int }
 // Returns the share of the patch's variation that `earlier` doesn't explain, where 0 is a perfect
 // match. Pixels that either scan missed are left out, so a blind spot doesn't look like rain that
 // stands still. Returns none if what's left is too small or too featureless to judge.
-fn Patch.mismatch(self, earlier: fn(Int, Int) -> F64?) -> F64? {
+fn Patch.mismatch(self, earlier: fn(Int, Int) -> F64?, max_error: F64 = F64.max_value()) -> F64? {
   var count = 0, sum = 0.0, squares = 0.0, error = 0.0
   for row in @row..@row + patch_side {
     for column in @column..@column + patch_side {
@@ -106,7 +116,7 @@ fn Patch.mismatch(self, earlier: fn(Int, Int) -> F64?) -> F64? {
       count += 1
       sum += now
       squares += now * now
-      error += (now - before) * (now - before)
+      error += min((now - before) * (now - before), max_error)
     }
   }
 
@@ -126,7 +136,7 @@ fn Candidate.consider(edit self, shift: Vec2<F64>, mismatch: F64?, radius: Int) 
 
 // Returns how many pixels the patch has moved since `earlier`, or none if it can't be recognized
 // within `radius` pixels.
-fn Patch.shift_since(self, earlier: Picture, radius: Int) -> Vec2<F64>? {
+fn Patch.shift_since(self, earlier: Picture, radius: Int, search: Search) -> Vec2<F64>? {
   // Most patches are empty, and aren't worth a search.
   if @mismatch((_, _) => 0.0) is none { return none }
 
@@ -138,38 +148,52 @@ fn Patch.shift_since(self, earlier: Picture, radius: Int) -> Vec2<F64>? {
     }
   }
 
-  // An error of one pixel would grow to twelve in an hour, so close in on a fraction of one.
+  @refine(edit best, earlier, radius, F64.max_value())
+
+  // If the best match is at the edge of the search, the true one is probably beyond it.
+  is_inside = max(best.shift.x.abs(), best.shift.y.abs()) < F64(radius)
+  if not is_inside or best.cost > max_mismatch { return none }
+
+  if search == :slow_rain { @refine(edit best, earlier, radius, outlier_error) }
+  best.shift
+}
+
+// An error of one pixel would grow to twelve in an hour, so this closes in on a fraction of one.
+fn Patch.refine(self, edit best: Candidate, earlier: Picture, radius: Int, max_error: F64) {
   for step in [0.5, 0.25, 0.125, 0.0625] {
     around = best.shift
     for north in [-step, 0.0, step] {
       for east in [-step, 0.0, step] {
         shift = around + vec2(east, north)
-        mismatch = @mismatch((column, row) => earlier.blend(vec2(F64(column), F64(row)) - shift))
+        mismatch =
+          @mismatch((column, row) => earlier.blend(vec2(F64(column), F64(row)) - shift), max_error)
         best.consider(shift, mismatch, radius)
       }
     }
   }
-
-  // If the best match is at the edge of the search, the true one is probably beyond it.
-  is_inside = max(best.shift.x.abs(), best.shift.y.abs()) < F64(radius)
-  if is_inside and best.cost <= max_mismatch { best.shift } else { none }
 }
 
 // Returns a match for each patch of the region that can be recognized in both grids. The grids
 // don't have to cover the same ground.
-pub fn matches(earlier: Grid, later: Grid, region: Area) -> List<Match> {
+pub fn matches(
+  earlier: Grid,
+  later: Grid,
+  region: Area,
+  search: Search = :any_rain,
+) -> List<Match> {
   require earlier.time < later.time
 
   raster = Raster.over(later, region)
   (before, after) = (raster.picture(earlier), raster.picture(later))
   gap = later.time - earlier.time
-  radius = max_travel(gap).ceil_div(raster.pixel_size) + 1
+  radius = max_travel(gap, search.top_speed).ceil_div(raster.pixel_size) + 1
   speed_per_pixel = F64(raster.pixel_size) * 60.0 / gap.float_seconds()
 
   var found = List<Match>()
   for row in 0..raster.rows - patch_stride by patch_stride {
     for column in 0..raster.columns - patch_stride by patch_stride {
-      shift = Patch { picture: after, column, row }.shift_since(before, radius) else continue
+      shift =
+        Patch { picture: after, column, row }.shift_since(before, radius, search) else continue
       at = raster.corner_of(column + patch_side / 2, row + patch_side / 2)
       found.push(Match { at, velocity: shift.scale(speed_per_pixel) })
     }
@@ -178,9 +202,9 @@ pub fn matches(earlier: Grid, later: Grid, region: Area) -> List<Match> {
   found
 }
 
-// Returns how many meters the fastest rain covers in this time.
-pub fn max_travel(elapsed: Duration) -> Size {
+// Returns how many meters rain can cover in this time.
+pub fn max_travel(elapsed: Duration, top_speed: Size = max_speed) -> Size {
   require elapsed >= 0s
 
-  (elapsed.ms() * max_speed).ceil_div(60_000)
+  (elapsed.ms() * top_speed).ceil_div(60_000)
 }
