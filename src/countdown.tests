@@ -106,3 +106,9 @@ test "on a clear day, echoes are wet where they stand and change nothing elsewhe
     }
   }
 }
+
+test "it isn't dry now under the tail of a shower that the newest grid still shows" {
+  // The place is 100 m inside the last wet cell, which the forecast has moved on by 375 m.
+  shower = Shower { start: at(53_500, 50_500), east: 500, north: 0 }
+  expect Timeline.at(fresh_outlook([shower], []), at(49_100, 50_500)).countdown() == :dry_in(1)
+}
