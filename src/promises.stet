@@ -24,3 +24,24 @@ pub fn unseen_road_is_never_dry(outlook: Outlook, route: Route) -> Bool {
   trip.parts_of(route).all(part => is_seen(outlook, part.area()))
     or advice.compare(now, later) is not (:dry_either_way | :only_dry_now | :dry_later)
 }
+
+// Whether the newest grid has just arrived, and has rain somewhere in the area.
+fn is_seen_wet(outlook: Outlook, area: Area) -> Bool {
+  scan = outlook.prediction.scan
+  outlook.now - scan.time < 5m and scan.weather_in(area).is_wet
+}
+
+pub fn wet_place_is_never_dry_now(outlook: Outlook, place: Point) -> Bool {
+  claim result
+
+  not is_seen_wet(outlook, place.area())
+    or Timeline.at(outlook, place).countdown() is not (:rain_in(_) | :dry_for(_))
+}
+
+pub fn wet_road_is_never_dry_now(outlook: Outlook, route: Route) -> Bool {
+  claim result
+
+  now = Trip.plan(outlook, route, 0s)
+  not now.stretches.any(one => one.reached < 1m and is_seen_wet(outlook, one.part.area()))
+    or not now.is_dry()
+}
