@@ -10,6 +10,9 @@ import ./patches { Velocity }
 // The loop goes this far back from the newest grid.
 pub const history_length = 30m
 
+// A grid takes a few minutes to come, so it has just arrived until it's this old.
+const arrival_time = 5m
+
 // `scans` runs from oldest to newest.
 pub type Radar { pub readonly scans: List<Frozen<Grid>>, prediction: Frozen<Forecast>? }
   claim (@prediction is none) == @scans.is_empty()
@@ -48,7 +51,11 @@ pub fn Radar.outlook(self, now: Moment, max_age: Duration) -> Outlook? {
 
 // Returns the worst weather in the area between two times, which are counted from now.
 pub fn Outlook.weather(self, area: Area, start: Duration, end: Duration) -> Weather {
-  @prediction.during(area, @now + start, @now + end)
+  expected = @prediction.during(area, @now + start, @now + end)
+
+  // The forecast doesn't get to call this minute dry where a grid that has just arrived has rain.
+  is_present = start < 1m and @now - @prediction.scan.time < arrival_time
+  if is_present and expected == :dry { @prediction.scan.weather_in(area) } else { expected }
 }
 
 pub fn Outlook.velocity_at(self, point: Point) -> Velocity? {

@@ -18,3 +18,11 @@ test "an outlook allows for the age of the grid" {
   expect fresh.weather(at(30_500, 30_500).area(), 0s, 0s) == :heavy
   expect fresh.weather(at(24_000, 30_500).area(), 0s, 0s) == :dry
 }
+
+test "rain in a grid that has just arrived holds for the present minute only" {
+  radar = Radar.new(history([shower]), everywhere)
+  tail = at(20_500, 30_500).area()
+  fresh = radar.outlook(noon + 5m - 1s, 15m) else panic("it's fresh")
+  expect fresh.weather(tail, 0s, 1m).is_wet and fresh.weather(tail, 1m, 2m) == :dry
+  expect radar.outlook(noon + 5m, 15m)?.weather(tail, 0s, 1m) == :dry
+}
