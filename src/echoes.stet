@@ -2,7 +2,7 @@
 // and never by rates, since an echo's strength may flicker.
 import arrays
 import ./geometry { Point }
-import ./grid { Grid, Weather }
+import ./grid { Grid, Rate, Weather }
 
 // In this time, rain at 6 km/h crosses a 1 km cell in any direction.
 const standing_time = 15m
@@ -23,8 +23,10 @@ pub fn Echoes.find(scans: [Frozen<Grid>]) -> Echoes {
   var centers = Set<Point>()
   for scan in scans {
     for blob in blobs_in(scan.value) {
-      if blob.is_still(scans, min_span) {
-        centers.extend(blob.cells.map(cell => cell.center(scan.value)))
+      // An echo is in most of the grids, and only has to be compared with them once.
+      is_known = blob.cells.all(cell => centers.has(cell.center(scan.value)))
+      if not is_known and blob.is_still(scans, min_span) {
+        for cell in blob.cells { centers.add(cell.center(scan.value)) }
       }
     }
   }
@@ -52,7 +54,7 @@ pub fn Echoes.removed_from(self, take scan: Frozen<Grid>) -> Frozen<Grid> {
 pub fn Echoes.alone_in(self, scan: Grid) -> Grid? {
   if @centers.is_empty() { return none }
 
-  rates: List<grid.Rate?> = List.filled_by(scan.rates.size, index => {
+  rates: List<Rate?> = List.filled_by(scan.rates.size, index => {
     is_echo = @centers.has(Cell.at(scan, index).center(scan))
     if is_echo { scan.rates[index] } else { 0 }
   })
@@ -60,38 +62,43 @@ pub fn Echoes.alone_in(self, scan: Grid) -> Grid? {
   Grid { ..scan, rates }
 }
 
-// All the wet cells of `scan` that touch each other, by their sides or their corners.
-type Blob { scan: read Grid, cells: List<Cell> }
+// All the wet cells of `scan` that touch each other, by their sides or their corners. `is_in_view`
+// says that more of its outline is next to dry ground than to unseen ground.
+type Blob { scan: read Grid, cells: List<Cell>, is_in_view: Bool }
 
 fn blobs_in(scan: Grid) -> List<Blob> {
   var blobs = List<Blob>(), is_unclaimed = scan.rates.map(rate => Weather.of(rate).is_wet)
   for first in 0..is_unclaimed.size {
     if not replace(edit is_unclaimed[first], false) { continue }
 
-    var cells: List<Cell> = [Cell.at(scan, first)], done = 0
+    var cells: List<Cell> = [Cell.at(scan, first)], done = 0, dry = 0, unseen = 0
     while done < cells.size {
       for near in cells[done].neighbors() {
-        if near.weather(scan).is_wet and replace(edit is_unclaimed[near.index(scan)], false) {
-          cells.push(near)
+        match near.weather(scan) {
+          :dry => dry += 1
+          :unknown => unseen += 1
+          else => if replace(edit is_unclaimed[near.index(scan)], false) { cells.push(near) }
         }
       }
 
       done += 1
     }
 
-    blobs.push(Blob { scan, cells })
+    blobs.push(Blob { scan, cells, is_in_view: dry > unseen })
   }
 
   blobs
 }
 
 fn Blob.is_still(self, scans: [Frozen<Grid>], min_span: Duration) -> Bool {
+  // Rain that fills the radar's view keeps its outline however it moves.
+  if not @is_in_view { return false }
+
   // A shower that comes to the same place as an earlier one leaves it dry in between.
   wet = scans.filter(other => @cells.all(cell => @shows_rain(other.value, cell)))
-  if wet.size * 2 <= scans.size or span_of(wet) < min_span { return false }
-
-  // Rain that fills the radar's view keeps its outline however it moves.
-  wet.count(other => @has_outline_in(other.value)) >= 2 and @border(:dry) > @border(:unknown)
+  wet.size * 2 > scans.size
+    and span_of(wet) >= min_span
+    and wet.any(other => other.time != @scan.time and @has_outline_in(other.value))
 }
 
 fn span_of(scans: [Frozen<Grid>]) -> Duration { scans[scans.size - 1].time - scans[0].time }
@@ -105,14 +112,8 @@ fn Blob.has_outline_in(self, other: Grid) -> Bool {
 // Whether another grid has rain on the ground of one of this grid's cells.
 fn Blob.shows_rain(self, other: Grid, cell: Cell) -> Bool {
   center = cell.center(@scan)
-  Cell { column: other.column_of(center.east), row: other.row_of(center.north) }.weather(
-    other
-  ).is_wet
-}
-
-// Returns how much of the outline is next to this weather.
-fn Blob.border(self, weather: Weather) -> Int {
-  @cells.sum(cell => cell.neighbors().count(near => near.weather(@scan) == weather))
+  same = Cell { column: other.column_of(center.east), row: other.row_of(center.north) }
+  same.weather(other).is_wet
 }
 
 fn Cell.at(scan: Grid, index: Int) -> Cell {

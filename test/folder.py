@@ -13,13 +13,19 @@ CENTER = 125_000
 
 
 def write_grid(moment, minutes):
-    """Writes stripes of rain, 20 km apart and bent into waves, that move east at 30 km/h."""
+    """Writes stripes of rain, 20 km apart and bent into waves, that move east at 30 km/h.
+
+    They pass over 2,500 still echoes, none of them in line with the post.
+    """
     stripe = ["6.5" if cell < 24 else "0" for cell in range(80)] * (SIDE // 80 + 2)
     with open(f"grids/{moment:%Y%m%dT%H%MZ}.asc", "w") as file:
         file.write(f"ncols {SIDE}\nnrows {SIDE}\nxllcorner 0\nyllcorner 0\ncellsize 250\n")
         for row in range(SIDE):
             first = (round(12 * math.sin((row - SIDE / 2) / 12)) - 2 * minutes + 44) % 80
-            file.write(" ".join(stripe[first : first + SIDE]) + "\n")
+            rates = stripe[first : first + SIDE]
+            if row % 20 == 10:
+                rates[::20] = ["30" if minutes % 10 else "20"] * (SIDE // 20)
+            file.write(" ".join(rates) + "\n")
 
 
 os.mkdir("grids")
