@@ -1,10 +1,9 @@
 # Notes
 
 ## Open questions
-- SPEC.md names no grid format. The program reads ESRI ASCII grids, which GIS tools can write, with the scan's time in the file's name. A radar's own format has to be converted first.
-- SPEC.md doesn't say how old is "too old". It's more than 15 minutes here, and the operator can change that.
-- SPEC.md doesn't say who saves places and routes. The operator writes them in a file, and riders can't change them from the screen.
-- When no motion can be measured, as under a clear sky, is it safe to say "dry"? The program takes the careful side: only for as long as the fastest rain would need to get there from anywhere wet or unseen. A small radar, or a blind spot near town, gives short promises on clear days.
+- Rule 8 can't be kept for every sky, since an echo hides the rain that's on its cells. README.md says where it falls short. Should slow rain get a safety margin, at the cost of countdowns that run early?
+- How long has a grid "just arrived", in rule 9? Until it's 5 minutes old, here. A radar whose grids take longer to come gets nothing from that rule.
+- If one storm's motion is measured and another has only just formed, should the new one get the careful rule? Here it moves with the nearest measured rain, and the careful rule is for when no rain's motion is known.
 
 ## Rules that must always hold
 1. I'm never told that it's dry where the radar can't see, or where the weather comes from somewhere that it can't see.
@@ -14,13 +13,19 @@
 5. I'm only told to wait ten minutes if the later trip is known to be dry, or known to be drier.
 6. A countdown never promises more dry minutes than the forecast has.
 7. I can't mistake an invented storm for real weather.
+8. Echoes that stand still never win me more than three extra minutes of promised dry weather.
+9. I'm never told that it's dry now where the newest grid, just arrived, shows rain.
 
 ## Other rules
+- Grids are ESRI ASCII files, so a radar's own format has to be converted first.
 - Rates are rounded to a tenth of a mm/h. Under 0.2 is dry, from 2.5 is moderate, and from 7.6 is heavy.
 - A cell has no coverage if it holds the `NODATA_value`, a negative number, `nan`, `inf` or more than 900.
 - A place in a blind spot can still be warned of rain that the radar sees coming.
-- Motion is found between grids up to 20 minutes apart, for rain up to 90 km/h, within 90 km of the town.
-- With no motion, rain is expected to stay put for 15 minutes after its grid, and is unknown after that.
+- Motion is found between grids up to 20 minutes apart, for rain from 6 to 90 km/h, within 90 km of the town. Anything under 4.5 km/h doesn't count as motion.
+- When no motion can be measured, as under a clear sky, the careful rule applies: it's only dry for as long as the fastest rain would need to get there from anywhere wet or unseen, still echoes aside. So a small radar, or a blind spot near town, gives short promises on clear days.
+- With no motion, rain that isn't a still echo is expected to stay put for 15 minutes after its grid, and is unknown after that.
+- "Dry now", in rule 9, covers the coming minute, at places and along routes.
+- The newest grid is too old after 15 minutes, unless the operator changes that.
 - The forecast ends an hour after the newest grid. Any part of a trip that's later than that is unknown.
 - A minute is wet if any of it is, so a countdown to rain rounds down, and one to a dry spell rounds up.
 - "Rain in 5-12 min" means that rain is forecast in 12 minutes, and the weather from 5 minutes on isn't all known.
@@ -30,7 +35,7 @@
 - The folder is read every 2 seconds. A damaged, unfinished or misnamed `.asc` file is skipped and named on the screen. Files with other endings are ignored.
 - If any grid is dated more than 2 minutes ahead, no grid is used until that's mended or its time comes. A slow clock, or names in local time, would otherwise pass old weather off as new.
 - If the folder can't be read, the screen says so, and keeps the last grids until they're too old.
-- The town is read once, at the start. A route's speed is from 5 to 150 km/h.
+- The operator writes the town in a file, and riders can't change it from the screen. It's read once, at the start. A route's speed is from 5 to 150 km/h.
 - Times on the screen are in the machine's time zone.
 - A paused loop plays again, and the help page closes, after a minute.
 - The practice clock runs ten times as fast as a real one. The storms come in the same order each time, and the practice radar has a blind wedge to the southeast.

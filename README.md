@@ -60,9 +60,25 @@ Countdowns go when the newest grid is more than 15 minutes old. `--stale-after M
 
 The forecast only moves the rain that's already there. It can't see a storm form, grow or fade, and it has been scored against invented storms, not real ones.
 
+## Still echoes
+
+Masts and hilltops show as rain that never moves. **A patch of rain counts as still if it has exactly the same outline in two grids, and all of it is wet in more than half of the last half hour's grids, over at least 15 minutes.** A patch is a group of wet cells that touch, and its strength doesn't matter.
+
+Still echoes are left out when motion is measured, and don't shorten the dry time that's promised on a clear day. They're drawn as rain, and are forecast to stay for the whole hour.
+
+The rule has limits:
+
+- It can't tell a mast from a shower that stands still. A place or a road under either is always wet, and a shower that forms wholly inside one is missed until it moves out.
+- While other rain is moving, a copy of each echo moves with it, in case it hides real rain. That can raise a false warning downwind.
+- It misses an echo that's dry in half the grids, never repeats its outline, is touched by other rain in all the grids but one, or is bordered mostly by ground that the radar can't see. That's treated as ordinary rain: it shortens promises on a clear day, and is forecast to leave with any rain that's moving. Echoes that blink on and off can even pass for motion.
+- Until the grids span 15 minutes, echoes shorten promises on a clear day too.
+- It's made for cells of up to 1 km. With larger ones, a small, slow shower may count as still.
+- An echo inside a storm hides part of it, and so can still bend its measured motion. With half an hour of grids, echoes won over three extra dry minutes in about 1 of 800 invented skies, mostly with rain under 18 km/h. With only two grids, and rain under 8 km/h, it was about 1 in 12.
+
 ## What's proved
 
 - A place that the newest grid didn't measure never gets a countdown with dry minutes in it, and a route that crosses such ground is never advised as dry.
+- While the newest grid is under 5 minutes old, a place where it shows rain never gets a countdown that starts dry, and a trip that leaves now isn't dry if its first minute crosses such rain.
 - The forecast only says dry if every cell that it takes the weather to come from was measured, and was dry. Finding those cells is only tested.
 - A forecast is handed out exactly when the newest grid is neither too old nor in the future. Without one, the loop has no forecast frames.
 - A countdown counts exactly the minutes for which the forecast stays dry, or stays wet. It stops at the first unknown minute.
@@ -71,4 +87,4 @@ The forecast only moves the rain that's already there. It can't see a storm form
 
 ## What's only tested
 
-Reading grids and towns, watching the folder, matching patches, how far a forecast with no motion is trusted, and the practice storms. So is everything on the screen, including the marking of forecast frames and of practice, and that countdowns leave it when their grid is too old. A script runs the built program on grids of a million cells.
+Reading grids and towns, watching the folder, matching patches, finding still echoes and what they do to a forecast, how far a forecast with no motion is trusted, and the practice storms. So is everything on the screen, including the marking of forecast frames and of practice, and that countdowns leave it when their grid is too old. A script runs the built program on grids of a million cells.
