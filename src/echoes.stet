@@ -1,6 +1,5 @@
 // Tells still echoes, such as masts and hilltops, from the rest of the rain. It goes by outlines
 // and never by rates, since an echo's strength may flicker.
-import arrays
 import ./geometry { Point }
 import ./grid { Grid, Rate, Weather }
 
@@ -8,6 +7,9 @@ import ./grid { Grid, Rate, Weather }
 const standing_time = 15m
 
 type Cell { column: Int, row: Int }
+
+// The steps from a cell to its neighbors, in columns and rows.
+const steps: [(Int, Int)] = [(-1, -1), (0, -1), (1, -1), (-1, 0), (1, 0), (-1, 1), (0, 1), (1, 1)]
 
 // `centers` are those of the echoes' cells. `is_confirmed` is false while the grids span less than
 // `standing_time`, since slow rain may not have shown its motion yet.
@@ -73,7 +75,8 @@ fn blobs_in(scan: Grid) -> List<Blob> {
 
     var cells: List<Cell> = [Cell.at(scan, first)], done = 0, dry = 0, unseen = 0
     while done < cells.size {
-      for near in cells[done].neighbors() {
+      for step in steps {
+        near = cells[done].moved(step)
         match near.weather(scan) {
           :dry => dry += 1
           :unknown => unseen += 1
@@ -104,9 +107,10 @@ fn Blob.is_still(self, scans: [Frozen<Grid>], min_span: Duration) -> Bool {
 fn span_of(scans: [Frozen<Grid>]) -> Duration { scans[scans.size - 1].time - scans[0].time }
 
 fn Blob.has_outline_in(self, other: Grid) -> Bool {
-  @cells.all(cell => {
-    cell.neighbors().all(near => @shows_rain(other, near) == near.weather(@scan).is_wet)
-  })
+  @cells.all(cell => steps.all(step => {
+    near = cell.moved(step)
+    @shows_rain(other, near) == near.weather(@scan).is_wet
+  }))
 }
 
 // Whether another grid has rain on the ground of one of this grid's cells.
@@ -129,7 +133,6 @@ fn Cell.center(self, scan: Grid) -> Point {
   scan.corner.moved(@column * size + size / 2, @row * size + size / 2)
 }
 
-fn Cell.neighbors(self) -> [Cell; 8] {
-  steps = [(-1, -1), (0, -1), (1, -1), (-1, 0), (1, 0), (-1, 1), (0, 1), (1, 1)]
-  arrays.map(steps, ((east, north)) => Cell { column: @column + east, row: @row + north })
+fn Cell.moved(self, step: (Int, Int)) -> Cell {
+  Cell { column: @column + step.0, row: @row + step.1 }
 }
