@@ -1,7 +1,8 @@
 // The promises that are only tested, on drawn skies.
 import random
-import vectors { vec2 }
-import ./samples { Shower }
+import vectors { Vec2, vec2 }
+import ./radar { Radar }
+import ./samples { Shower, half_hour, noon }
 import ./skies { draw_echoes, draw_storm, fresh_outlook, post }
 
 fn promised_minutes(outlook: Outlook) -> Int {
@@ -43,6 +44,102 @@ test "on a clear day, echoes are wet where they stand and change nothing elsewhe
         expect Timeline.at(cluttered, point).countdown() == :rain_for(59)
       } else {
         expect Timeline.at(cluttered, point) == Timeline.at(clear, point)
+      }
+    }
+  }
+}
+
+// A cell is sampled at its center, which is up to this many meters from a place inside it.
+const cell_error = 710.0
+
+// The motion may be out by this share of the distance that the storm has come since its grid.
+const motion_error = 0.04
+
+fn position(point: Point) -> Vec2<F64> { vec2(F64(point.east), F64(point.north)) }
+
+// Returns how many meters inside the real storm a spot is, or a negative number if it's outside.
+// `benefit` is 1 to add all that the radar can be wrong by, and -1 to take it away.
+fn depth(storm: Shower, spot: Vec2<F64>, time: Moment, benefit: F64) -> F64 {
+  travel = vec2(F64(storm.east), F64(storm.north)).scale((time - noon).float_seconds() / 60.0)
+  wet_radius = F64(storm.radius) * (1.0 - 2.0 / F64(storm.peak))
+  error = cell_error + motion_error * travel.length()
+  wet_radius - (position(storm.start) + travel - spot).length() + benefit * error
+}
+
+// Returns the earliest and the latest that someone could fairly be told that they'll meet the
+// storm, in the `length` of time after `start`. `spot` says where they are by then.
+fn true_meeting(
+  storm: Shower,
+  start: Moment,
+  length: Duration,
+  spot: fn(Duration) -> Vec2<F64>,
+) -> (Duration?, Duration?) {
+  times = List.filled_by(length / 1s + 1, second => 1s * second)
+  (
+    times.first_where(time => depth(storm, spot(time), start + time, 1.0) >= 0.0),
+    times.first_where(time => depth(storm, spot(time), start + time, -1.0) >= 0.0),
+  )
+}
+
+test "a countdown ends when the rain really comes, and the next one when it really goes" {
+  set_time_limit(120s)
+  var rng = random.new(each(0..15))
+  storm = draw_storm(edit rng, each(100, 200, 400, 700))
+  recent = Radar.new(half_hour([storm]), post.area())
+  for now in [noon + 45s, noon + 5m] {
+    timeline = Timeline.at(recent.outlook(now, 15m) else panic("it's fresh"), post)
+    (earliest, latest) = true_meeting(storm, now, 2h, _ => position(post))
+    minutes = timeline.first_rain()?.start else panic("the storm was missed")
+    expect earliest is some(time) and minutes >= time / 1m
+    expect latest is some(time) and minutes <= time / 1m
+    expect minutes == 0 or timeline.countdown() == :rain_in(minutes)
+
+    for minute, weather in timeline.minutes {
+      ends = [now + 1m * minute, now + 1m * (minute + 1)]
+      if weather == :dry {
+        expect ends.all(time => depth(storm, position(post), time, -1.0) < 0.0)
+      } else if weather.is_wet {
+        expect ends.any(time => depth(storm, position(post), time, 1.0) >= 0.0)
+      }
+    }
+  }
+}
+
+// Returns where a rider is, this long after setting off, without cutting the route into parts.
+fn rider_at(route: Route, time: Duration) -> Vec2<F64> {
+  corners = route.path.map(((east, north)) => vec2(F64(east), F64(north)))
+  var meters = time.float_seconds() * F64(route.speed_kmh) / 3.6
+  for leg in 1..corners.size {
+    length = (corners[leg] - corners[leg - 1]).length()
+    if meters < length { return corners[leg - 1].mix(corners[leg], meters / length) }
+    meters -= length
+  }
+
+  corners[corners.size - 1]
+}
+
+test "a route is wet where the rider really meets the rain, and dry if they really miss it" {
+  set_time_limit(120s)
+  var rng = random.new(each(0..15))
+  storm = draw_storm(edit rng, each(100, 200, 400, 700))
+  outlook = fresh_outlook([storm], [])
+  for route in town.example().routes {
+    for delay in [0s, 10m, 25m] {
+      ride = Trip.plan(outlook, route, delay)
+      (earliest, latest) = true_meeting(
+        storm,
+        outlook.now + delay,
+        trip.duration_of(route),
+        time => { rider_at(route, time) },
+      )
+
+      if earliest is none { expect ride.is_dry() }
+      if latest is some(time) {
+        expect ride.first_rain() is some(met) and met.reached - delay <= time
+      }
+
+      if ride.first_rain() is some(met) {
+        expect earliest is some(time) and met.left - delay >= time
       }
     }
   }
