@@ -54,3 +54,23 @@ test "countdowns come with the grids, go when they stop, and come back" with sce
     expect app.wait_for_exit(1s) == 0
   })
 }
+
+test "the limit on a grid's age is the one in --stale-after, or else 15 minutes" with scenarios {
+  set_time_limit(120s)
+  (option, limit) = each(("", 15), (" --stale-after 7", 7), (" --stale-after 40", 40))
+  scenarios.run(main.main, autostart: false, () => {
+    start = Clock.now().round_up(1m)
+    _ = tasks.sleep(start + 55s - Clock.now())
+    write_file("town.json", town_file)
+    for minute in [-5, 0] { deliver(start - 1m * (limit - 1), minute) }
+
+    // The newest grid reaches the limit in five seconds.
+    app = start_command("grids --town town.json{option}", has_terminal: true)
+    _ = tasks.sleep(4s)
+    expect screen(app).contains("MIN UNTIL")
+    _ = tasks.sleep(3s)
+    expect screen(app).contains("RADAR OUT OF DATE") and not screen(app).contains("MIN UNTIL")
+    app.type_text("q")
+    expect app.wait_for_exit(1s) == 0
+  })
+}

@@ -268,13 +268,35 @@ test "a shower that stands still is never said to end, whatever else moves" {
   expect at_the_post(screen) == "wet for 59+ min"
 }
 
-type Step = press(choice: u8) | wait(minutes: Few) | resize(columns: Cells, rows: Cells)
+// `reach_limit` runs the clock on to within a few seconds of the age at which the grid is too old.
+type Step =
+  | press(choice: u8)
+  | wait(minutes: Few)
+  | reach_limit(seconds_after: Slight)
+  | resize(columns: Cells, rows: Cells)
+
 type Few = Int where 0 <= it <= 9
+type Slight = Int where -2 <= it <= 2
 type Cells = Int where 0 <= it <= 100
 
-test "whatever the keys and the size, nothing is predicted from an old grid" (steps: List<Step>) {
+// Every age that --stale-after allows.
+type Minutes = Int where 1 <= it <= 60
+
+// Words and marks that are only there for a countdown, a route's answer or a forecast frame.
+const predictions: [Str] = [
+  "forecast", "dry", "wet", "rain in", "rain at", "*", "min until", "at least", "rain moving",
+  "rain then", "go now", "can't tell", "unknown at", "╎", "◦",
+]
+
+fn has_prediction(screen: Str) -> Bool { has_any(screen.lower_ascii(), predictions) }
+
+test "whatever the keys, the size and the limit, nothing is predicted from an old grid" (
+  limit: Minutes,
+  steps: List<Step>,
+) {
   set_time_limit(120s)
   var display = Display.new(history([shower], [5, 0]))
+  display.setup.max_age = 1m * limit
   _ = display.press()
   for step in steps.first_items(30) {
     match step {
@@ -283,15 +305,27 @@ test "whatever the keys and the size, nothing is predicted from an old grid" (st
         display.session.send_event(events[choice % events.size])
       }
       :wait(minutes) => _ = display.wait(1m * minutes)
+      :reach_limit(seconds) => {
+        _ = display.wait(max(noon + 1m * limit + 1s * seconds - display.now, 0s))
+      }
       :resize(columns, rows) => display.session.resize((columns, rows))
     }
 
     screen = display.press()
     expect not (screen.contains("OBSERVED") and screen.contains("FORECAST"))
-    if display.now - noon > 15m and not display.chosen.shows_help {
-      expect not has_any(screen.lower_ascii(), [
-        "forecast", "dry", "wet", "rain in", "rain at", "*",
-      ])
+    if display.now - noon > 1m * limit and not display.chosen.shows_help {
+      expect not has_prediction(screen)
     }
   }
+}
+
+test "at every limit, countdowns and advice last until it's reached, and not a second longer" {
+  var display = Display.new()
+  display.setup.max_age = 1m * each(1..=60)
+  screen = display.wait(display.setup.max_age)
+  expect not line_with(screen, "A Post").ends_with("Post") and cells(screen, "Lane").size == 3
+
+  stale = display.wait(1s)
+  expect stale.contains("RADAR OUT OF DATE") and not has_prediction(stale)
+  expect cells(stale, "Lane") == ["Lane, 5 min", "not known"]
 }
