@@ -4,3 +4,10 @@ stet 55 sha384:26ddffcae810c9e652173bd82c143449b901fbec22662ef3d37be99e9c436ea6b
 limits src/main.stet
   may run nothing
   may read /etc/localtime, /usr/share/zoneinfo, args
+
+  // A forecast only comes from a Radar, which doesn't hand one out once its grid is too old.
+  only src/radar may use src/forecast.Forecast.new
+
+  // Invented storms only reach the screen that says they're practice.
+  only src/practice may use src/storms.Storm.new
+  only src/practice_view may use src/practice.Practice.new
