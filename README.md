@@ -66,6 +66,8 @@ Masts and hilltops show as rain that never moves. **A patch of rain counts as st
 
 Still echoes are left out when motion is measured, and don't shorten the dry time that's promised on a clear day. They're drawn as rain, and are forecast to stay for the whole hour.
 
+A patch that could be either an echo or rain is left out of the motion too, and is otherwise treated as rain. That's one that **wavers: all of it is within a cell of ground that's wet in every grid.** It has to waver in half of the grids, or in one if it has no more than 20 cells. So slow rain isn't followed until it has moved by more than a cell or two.
+
 The rule has limits:
 
 - It can't tell a mast from a shower that stands still. A place or a road under either is always wet, and a shower that forms wholly inside one is missed until it moves out.

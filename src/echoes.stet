@@ -6,44 +6,84 @@ import ./grid { Grid, Rate, Weather }
 // In this time, rain at 6 km/h crosses a 1 km cell in any direction.
 const standing_time = 15m
 
+// A patch with no more cells than this could be a hilltop.
+const small_patch = 20
+
 type Cell { column: Int, row: Int }
 
 // The steps from a cell to its neighbors, in columns and rows.
 const steps: [(Int, Int)] = [(-1, -1), (0, -1), (1, -1), (-1, 0), (1, 0), (-1, 1), (0, 1), (1, 1)]
 
-// `centers` are those of the echoes' cells. `is_confirmed` is false while the grids span less than
-// `standing_time`, since slow rain may not have shown its motion yet.
-pub type Echoes { centers: Set<Point>, pub readonly is_confirmed: Bool }
+// `centers` are those of the echoes' cells. `suspects` has those and the ground of any patch that
+// wavers, which could be slow rain or an echo whose edge flickers. `is_confirmed` is false while
+// the grids span less than `standing_time`, since slow rain may not have shown its motion yet.
+pub type Echoes { centers: Set<Point>, suspects: Set<Point>, pub readonly is_confirmed: Bool }
 
-pub fn Echoes.empty() -> Echoes { Echoes { centers: Set(), is_confirmed: false } }
+pub fn Echoes.empty() -> Echoes {
+  Echoes { centers: Set(), suspects: Set(), is_confirmed: false }
+}
 
 // The grids run from oldest to newest, and don't have to cover the same ground.
 pub fn Echoes.find(scans: [Frozen<Grid>]) -> Echoes {
   if scans.size < 2 { return Echoes.empty() }
 
   min_span = min(span_of(scans), standing_time)
-  var centers = Set<Point>()
+  var centers = Set<Point>(), wavering = List<Blob>()
   for scan in scans {
     for blob in blobs_in(scan.value) {
       // An echo is in most of the grids, and only has to be compared with them once.
-      is_known = blob.cells.all(cell => centers.has(cell.center(scan.value)))
-      if not is_known and blob.is_still(scans, min_span) {
+      if not blob.is_among(centers) and blob.is_still(scans, min_span) {
         for cell in blob.cells { centers.add(cell.center(scan.value)) }
+      }
+
+      if blob.wavers(scans) { wavering.push(blob) }
+    }
+  }
+
+  suspects = suspected_ground(wavering, scans, centers)
+  Echoes { centers, suspects, is_confirmed: min_span == standing_time }
+}
+
+// A slow storm wavers in the middle grid, since it's near there in all the others. So a large patch
+// has to waver in half of them. A small one may be under passing rain in all but one.
+fn suspected_ground(wavering: [Blob], scans: [Frozen<Grid>], centers: Set<Point>) -> Set<Point> {
+  var counts = Map<Point, Int>(), suspects = copy centers
+  for blob in wavering {
+    for cell in blob.cells { counts.increment(cell.center(blob.scan)) }
+  }
+
+  for blob in wavering {
+    if blob.is_among(centers) { continue }
+    for cell in blob.cells {
+      center = cell.center(blob.scan)
+      is_often = blob.cells.size <= small_patch or counts[center] * 2 >= scans.size
+      if is_often and blob.stays_wet(scans, cell) {
+        suspects.add(center)
+        for step in steps { suspects.add(cell.moved(step).center(blob.scan)) }
       }
     }
   }
 
-  Echoes { centers, is_confirmed: min_span == standing_time }
+  suspects
 }
 
 // Returns the grid as it would be without the echoes. One that stands alone leaves dry ground, but
 // one that touches other rain may be hiding some of it, and leaves a blind spot.
 pub fn Echoes.removed_from(self, take scan: Frozen<Grid>) -> Frozen<Grid> {
-  if @centers.is_empty() { return scan }
+  without(scan, @centers)
+}
+
+// The same, but it also takes out what's only suspected. That's for measuring motion alone.
+pub fn Echoes.suspects_removed_from(self, take scan: Frozen<Grid>) -> Frozen<Grid> {
+  without(scan, @suspects)
+}
+
+fn without(take scan: Frozen<Grid>, centers: Set<Point>) -> Frozen<Grid> {
+  if centers.is_empty() { return scan }
 
   var rates = copy scan.rates
   for blob in blobs_in(scan.value) {
-    still = blob.cells.filter(cell => @centers.has(cell.center(scan.value)))
+    still = blob.cells.filter(cell => centers.has(cell.center(scan.value)))
     for cell in still {
       rates[cell.index(scan.value)] = if still.size == blob.cells.size { 0 } else { none }
     }
@@ -98,10 +138,27 @@ fn Blob.is_still(self, scans: [Frozen<Grid>], min_span: Duration) -> Bool {
   if not @is_in_view { return false }
 
   // A shower that comes to the same place as an earlier one leaves it dry in between.
-  wet = scans.filter(other => @cells.all(cell => @shows_rain(other.value, cell)))
+  wet = scans.filter(other => @cells.all(cell => @weather_in(other.value, cell).is_wet))
   wet.size * 2 > scans.size
     and span_of(wet) >= min_span
     and wet.any(other => other.time != @scan.time and @has_outline_in(other.value))
+}
+
+fn Blob.is_among(self, centers: Set<Point>) -> Bool {
+  @cells.all(cell => centers.has(cell.center(@scan)))
+}
+
+// Whether all of the blob is within a cell of ground that stays wet. If so, a flicker at its edge
+// would explain any motion that it seems to have.
+fn Blob.wavers(self, scans: [Frozen<Grid>]) -> Bool {
+  @is_in_view and @cells.all(cell => {
+    @stays_wet(scans, cell) or steps.any(step => @stays_wet(scans, cell.moved(step)))
+  })
+}
+
+// Whether one of this grid's cells is wet, and no grid has its ground dry.
+fn Blob.stays_wet(self, scans: [Frozen<Grid>], cell: Cell) -> Bool {
+  cell.weather(@scan).is_wet and scans.all(other => @weather_in(other.value, cell) != :dry)
 }
 
 fn span_of(scans: [Frozen<Grid>]) -> Duration { scans[scans.size - 1].time - scans[0].time }
@@ -109,15 +166,15 @@ fn span_of(scans: [Frozen<Grid>]) -> Duration { scans[scans.size - 1].time - sca
 fn Blob.has_outline_in(self, other: Grid) -> Bool {
   @cells.all(cell => steps.all(step => {
     near = cell.moved(step)
-    @shows_rain(other, near) == near.weather(@scan).is_wet
+    @weather_in(other, near).is_wet == near.weather(@scan).is_wet
   }))
 }
 
-// Whether another grid has rain on the ground of one of this grid's cells.
-fn Blob.shows_rain(self, other: Grid, cell: Cell) -> Bool {
+// Returns what another grid has on the ground of one of this grid's cells.
+fn Blob.weather_in(self, other: Grid, cell: Cell) -> Weather {
   center = cell.center(@scan)
   same = Cell { column: other.column_of(center.east), row: other.row_of(center.north) }
-  same.weather(other).is_wet
+  same.weather(other)
 }
 
 fn Cell.at(scan: Grid, index: Int) -> Cell {

@@ -64,3 +64,33 @@ test "an echo only has to be seen apart from the rain twice" {
   shower = Shower { start: mast.moved(4500, 0), east: 500, north: 0 }
   expect centers_in(half_hour([shower], [Echo { at: mast }])) == [mast]
 }
+
+// Returns how many cells of the newest grid are left wet for measuring motion.
+fn cells_for_motion(scans: [Frozen<Grid>]) -> Int {
+  kept = Echoes.find(scans).suspects_removed_from(scans[scans.size - 1])
+  kept.rates.count(rate => Weather.of(rate).is_wet)
+}
+
+test "a hilltop whose edge flickers isn't used for motion, however large it is" {
+  side = each(2, 3, 8)
+  scans = drawn((column, row, turn) => {
+    is_core = 10 <= column < 10 + side and 10 <= row < 10 + side
+    is_edge = 9 <= column <= 10 + side and 9 <= row <= 10 + side
+    is_core or (is_edge and (column + 3 * row + turn) % 7 < 3)
+  })
+
+  expect cells_for_motion(scans.last_items(each(2..=7))) == 0
+
+  // It could be slow rain, so it still shortens a promise of dry weather.
+  expect centers_in(scans).is_empty()
+}
+
+test "a storm is used for motion once it has moved by more than a cell" {
+  scans = drawn((column, row, turn) => turn <= column - 5 < turn + 8 and 10 <= row < 18)
+  expect cells_for_motion(scans.last_items(2)) == 0
+  expect cells_for_motion(scans.last_items(each(3..=7))) == 64
+}
+
+test "so is rain that fills the view" {
+  expect cells_for_motion(drawn((_, _, _) => true)) == 32 * 32
+}

@@ -1,9 +1,9 @@
 // The promises that are only tested, on drawn skies.
-import random
+import random { Rng }
 import vectors { Vec2, vec2 }
 import ./radar { Radar }
-import ./samples { Shower, half_hour, noon }
-import ./skies { draw_echoes, draw_storm, fresh_outlook, post }
+import ./samples { Echo, Shower, half_hour, noon }
+import ./skies { draw_echoes, draw_ragged_echoes, draw_storm, fresh_outlook, post }
 
 fn promised_minutes(outlook: Outlook) -> Int {
   if Timeline.at(outlook, post).countdown() is :rain_in(count) | :dry_for(count) {
@@ -47,6 +47,38 @@ test "on a clear day, echoes are wet where they stand and change nothing elsewhe
       }
     }
   }
+}
+
+// `slowest` is in meters a minute. It takes `grids_needed` to be sure that such a storm moves.
+table Sky     | slowest: Int | age: Duration | grids_needed: Int? {
+  just_formed | 300          | 0s            | none
+  slow        | 100          | 24h           | 7
+  middling    | 200          | 24h           | 4
+  fast        | 500          | 24h           | 2
+}
+
+// A longer run of seeds finds a few skies that break this. README.md says which, and how many.
+fn expect_no_minutes_won(grids: Size, draw: fn(edit Rng) -> List<Echo>) {
+  var rng = random.new(each(0..10))
+  sky = each(Sky.all)
+  storm = Shower { ..draw_storm(edit rng, sky.slowest), age: sky.age }
+  cluttered = fresh_outlook([storm], draw(edit rng), grids)
+  expect promised_minutes(cluttered) <= promised_minutes(fresh_outlook([storm], [], grids)) + 3
+
+  // Giving up on every storm would pass that.
+  if sky.grids_needed is some(needed) and grids >= needed {
+    expect cluttered.velocity_at(post) is not none
+  }
+}
+
+test "echoes win no more than three dry minutes while the folder is still filling" {
+  set_time_limit(120s)
+  expect_no_minutes_won(each(1..=6), (edit rng) => draw_echoes(edit rng))
+}
+
+test "nor do echoes whose edges flicker" {
+  set_time_limit(120s)
+  expect_no_minutes_won(each(2..=7), (edit rng) => draw_ragged_echoes(edit rng))
 }
 
 // A cell is sampled at its center, which is up to this many meters from a place inside it.

@@ -26,7 +26,7 @@ pub fn Radar.new(take scans: List<Frozen<Grid>>, town: Area) -> Radar {
 
   newest = scans.last() else return Radar.empty()
   still = Echoes.find(scans)
-  moving = scans.map(scan => still.removed_from(scan))
+  moving = scans.map(scan => still.suspects_removed_from(scan))
   measured = motion.estimate(moving, town.grown(patches.max_travel(forecast.horizon)))
   prediction = Frozen.of(Forecast.new(newest, measured, still))
   Radar { scans, prediction }

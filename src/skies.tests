@@ -8,9 +8,10 @@ import ./samples { Echo, Shower, at, half_hour, noon }
 // The example town's waiting post.
 pub const post = at(49_500, 50_000)
 
-pub fn fresh_outlook(showers: [Shower], echoes: [Echo]) -> Outlook {
-  Radar.new(half_hour(showers, echoes), post.area()).outlook(noon + 45s, 15m)
-    else panic("it's fresh")
+// Returns the outlook 45 seconds after the newest grid, in a folder that holds this many.
+pub fn fresh_outlook(showers: [Shower], echoes: [Echo], grids: Size = 7) -> Outlook {
+  scans = copy half_hour(showers, echoes).last_items(grids)
+  Radar.new(scans, post.area()).outlook(noon + 45s, 15m) else panic("it's fresh")
 }
 
 // Draws a storm that will reach the post within the hour, at a speed from `slowest` to twice that.
@@ -34,4 +35,43 @@ pub fn draw_echoes(edit rng: Rng) -> List<Echo> {
     ),
     side: if rng.chance(0.25) { rng.between(2, 3) } else { 1 },
   })
+}
+
+// Draws hilltops within 15 km of the post. Some of the cells around each come and go, either one by
+// one or a whole side at a time.
+pub fn draw_ragged_echoes(edit rng: Rng) -> List<Echo> {
+  var echoes = List<Echo>()
+  for _ in 0..rng.between(1, 6) {
+    corner = post.moved(rng.between(-15_000, 15_000), rng.between(-15_000, 15_000))
+    (side, strength) = (rng.between(2, 4), rng.between(20, 300))
+    echoes.push(Echo { at: corner, rates: [grid.Rate(strength)], side })
+
+    (is_by_sides, share) = (rng.chance(0.5), if rng.chance(0.5) { 0.3 } else { 1.0 })
+    for edge in edges_of(side) {
+      together = draw_flicker(edit rng, strength)
+      for (column, row) in edge {
+        rates = if is_by_sides { copy together } else { draw_flicker(edit rng, strength) }
+        if rng.chance(share) {
+          echoes.push(Echo { at: corner.moved(column * 1000, row * 1000), rates })
+        }
+      }
+    }
+  }
+
+  echoes
+}
+
+// Returns the cells along each side of a square, counted from its southwestern cell.
+fn edges_of(side: Int) -> List<List<(Int, Int)>> {
+  [
+    List.filled_by(side + 2, step => (-1, step - 1)),
+    List.filled_by(side + 2, step => (side, step - 1)),
+    List.filled_by(side, step => (step, -1)),
+    List.filled_by(side, step => (step, side)),
+  ]
+}
+
+fn draw_flicker(edit rng: Rng, strongest: Int) -> List<grid.Rate> {
+  rate = grid.Rate(rng.between(2, strongest))
+  List.filled_by(7, _ => if rng.chance(0.5) { rate } else { 0 })
 }
