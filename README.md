@@ -66,7 +66,10 @@ Masts and hilltops show as rain that never moves. **A patch of rain counts as st
 
 Still echoes are left out when motion is measured, and don't shorten the dry time that's promised on a clear day. They're drawn as rain, and are forecast to stay for the whole hour.
 
-A patch that could be either an echo or rain is left out of the motion too, and is otherwise treated as rain. That's one that **wavers: all of it is within a cell of ground that's wet in every grid.** It has to waver in half of the grids, or in one if it has no more than 20 cells. So slow rain isn't followed until it has moved by more than a cell or two.
+A patch that could be either an echo or rain is left out of the motion too, and is otherwise treated as rain. There are two kinds:
+
+- **It wavers:** all of it is within a cell of ground that no grid shows dry. It has to do so in half of the grids, or in one if it has no more than 20 cells. So slow rain isn't followed until it has moved by more than a cell or two.
+- **It may blink:** it has no more than 20 cells, and either has the same outline in two grids, or the grids don't span 15 minutes yet.
 
 The rule has limits:
 

@@ -15,7 +15,7 @@ type Cell { column: Int, row: Int }
 const steps: [(Int, Int)] = [(-1, -1), (0, -1), (1, -1), (-1, 0), (1, 0), (-1, 1), (0, 1), (1, 1)]
 
 // `centers` are those of the echoes' cells. `suspects` has those and the ground of any patch that
-// wavers, which could be slow rain or an echo whose edge flickers. `is_confirmed` is false while
+// could be either rain or an echo, because it wavers or may blink. `is_confirmed` is false while
 // the grids span less than `standing_time`, since slow rain may not have shown its motion yet.
 pub type Echoes { centers: Set<Point>, suspects: Set<Point>, pub readonly is_confirmed: Bool }
 
@@ -28,26 +28,30 @@ pub fn Echoes.find(scans: [Frozen<Grid>]) -> Echoes {
   if scans.size < 2 { return Echoes.empty() }
 
   min_span = min(span_of(scans), standing_time)
-  var centers = Set<Point>(), wavering = List<Blob>()
+  var centers = Set<Point>(), blinking = Set<Point>(), wavering = List<Blob>()
   for scan in scans {
     for blob in blobs_in(scan.value) {
       // An echo is in most of the grids, and only has to be compared with them once.
-      if not blob.is_among(centers) and blob.is_still(scans, min_span) {
-        for cell in blob.cells { centers.add(cell.center(scan.value)) }
+      if not blob.is_among(centers) {
+        if blob.is_still(scans, min_span) {
+          blob.add_to(edit centers)
+        } else if blob.may_blink(scans) {
+          blob.add_to(edit blinking)
+        }
       }
 
       if blob.wavers(scans) { wavering.push(blob) }
     }
   }
 
-  suspects = suspected_ground(wavering, scans, centers)
+  suspects = centers.union(blinking).union(wavering_ground(wavering, scans, centers))
   Echoes { centers, suspects, is_confirmed: min_span == standing_time }
 }
 
 // A slow storm wavers in the middle grid, since it's near there in all the others. So a large patch
 // has to waver in half of them. A small one may be under passing rain in all but one.
-fn suspected_ground(wavering: [Blob], scans: [Frozen<Grid>], centers: Set<Point>) -> Set<Point> {
-  var counts = Map<Point, Int>(), suspects = copy centers
+fn wavering_ground(wavering: [Blob], scans: [Frozen<Grid>], centers: Set<Point>) -> Set<Point> {
+  var counts = Map<Point, Int>(), ground = Set<Point>()
   for blob in wavering {
     for cell in blob.cells { counts.increment(cell.center(blob.scan)) }
   }
@@ -58,13 +62,13 @@ fn suspected_ground(wavering: [Blob], scans: [Frozen<Grid>], centers: Set<Point>
       center = cell.center(blob.scan)
       is_often = blob.cells.size <= small_patch or counts[center] * 2 >= scans.size
       if is_often and blob.stays_wet(scans, cell) {
-        suspects.add(center)
-        for step in steps { suspects.add(cell.moved(step).center(blob.scan)) }
+        ground.add(center)
+        for step in steps { ground.add(cell.moved(step).center(blob.scan)) }
       }
     }
   }
 
-  suspects
+  ground
 }
 
 // Returns the grid as it would be without the echoes. One that stands alone leaves dry ground, but
@@ -139,9 +143,21 @@ fn Blob.is_still(self, scans: [Frozen<Grid>], min_span: Duration) -> Bool {
 
   // A shower that comes to the same place as an earlier one leaves it dry in between.
   wet = scans.filter(other => @cells.all(cell => @weather_in(other.value, cell).is_wet))
-  wet.size * 2 > scans.size
-    and span_of(wet) >= min_span
-    and wet.any(other => other.time != @scan.time and @has_outline_in(other.value))
+  wet.size * 2 > scans.size and span_of(wet) >= min_span and @repeats_in(wet)
+}
+
+// One echo that goes off as another comes on looks like a shower that has moved. It takes a while
+// for either to come on again.
+fn Blob.may_blink(self, scans: [Frozen<Grid>]) -> Bool {
+  @cells.size <= small_patch and (span_of(scans) < standing_time or @repeats_in(scans))
+}
+
+fn Blob.repeats_in(self, scans: [Frozen<Grid>]) -> Bool {
+  scans.any(other => other.time != @scan.time and @has_outline_in(other.value))
+}
+
+fn Blob.add_to(self, edit centers: Set<Point>) {
+  for cell in @cells { centers.add(cell.center(@scan)) }
 }
 
 fn Blob.is_among(self, centers: Set<Point>) -> Bool {

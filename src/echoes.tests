@@ -94,3 +94,14 @@ test "a storm is used for motion once it has moved by more than a cell" {
 test "so is rain that fills the view" {
   expect cells_for_motion(drawn((_, _, _) => true)) == 32 * 32
 }
+
+test "two masts that take turns aren't used for motion" {
+  scans = drawn((column, row, turn) => row == 9 and column == 9 + turn % 2 * 3)
+  expect cells_for_motion(scans.last_items(each(2..=7))) == 0
+}
+
+test "a small shower is used for motion once the grids span 15 minutes" {
+  scans = drawn((column, row, turn) => 0 <= column - 3 * turn < 2 and 9 <= row < 11)
+  expect cells_for_motion(scans.last_items(3)) == 0
+  expect cells_for_motion(scans.last_items(each(4..=7))) == 4
+}

@@ -3,7 +3,7 @@ import random { Rng }
 import vectors { Vec2, vec2 }
 import ./radar { Radar }
 import ./samples { Echo, Shower, half_hour, noon }
-import ./skies { draw_echoes, draw_ragged_echoes, draw_storm, fresh_outlook, post }
+import ./skies { draw_echoes, draw_storm, fresh_outlook, post }
 
 fn promised_minutes(outlook: Outlook) -> Int {
   if Timeline.at(outlook, post).countdown() is :rain_in(count) | :dry_for(count) {
@@ -57,28 +57,47 @@ table Sky     | slowest: Int | age: Duration | grids_needed: Int? {
   fast        | 500          | 24h           | 2
 }
 
-// A longer run of seeds finds a few skies that break this. README.md says which, and how many.
-fn expect_no_minutes_won(grids: Size, draw: fn(edit Rng) -> List<Echo>) {
-  var rng = random.new(each(0..10))
-  sky = each(Sky.all)
-  storm = Shower { ..draw_storm(edit rng, sky.slowest), age: sky.age }
-  cluttered = fresh_outlook([storm], draw(edit rng), grids)
-  expect promised_minutes(cluttered) <= promised_minutes(fresh_outlook([storm], [], grids)) + 3
+// Returns the drawn skies in which echoes win more than three dry minutes. A longer run of seeds
+// finds a few for every kind of echo. README.md says why, and how many.
+fn broken_skies(grids: Size, draw: fn(edit Rng) -> List<Echo>) -> List<Text> {
+  var broken = List<Text>()
+  for sky in Sky.all {
+    for seed in 0..10 {
+      var rng = random.new(seed)
+      storm = Shower { ..draw_storm(edit rng, sky.slowest), age: sky.age }
+      outlook = fresh_outlook([storm], draw(edit rng), grids)
+      plain = promised_minutes(fresh_outlook([storm], [], grids))
+      cluttered = promised_minutes(outlook)
+      if cluttered > plain + 3 { broken.push("{sky.name} {seed}: {plain} to {cluttered} min") }
 
-  // Giving up on every storm would pass that.
-  if sky.grids_needed is some(needed) and grids >= needed {
-    expect cluttered.velocity_at(post) is not none
+      // Giving up on every storm would pass that.
+      if sky.grids_needed is some(needed) and grids >= needed {
+        expect outlook.velocity_at(post) is not none
+      }
+    }
   }
+
+  broken
 }
 
 test "echoes win no more than three dry minutes while the folder is still filling" {
   set_time_limit(120s)
-  expect_no_minutes_won(each(1..=6), (edit rng) => draw_echoes(edit rng))
+  expect broken_skies(each(1..=6), (edit rng) => draw_echoes(edit rng)) == []
 }
 
 test "nor do echoes whose edges flicker" {
   set_time_limit(120s)
-  expect_no_minutes_won(each(2..=7), (edit rng) => draw_ragged_echoes(edit rng))
+  expect broken_skies(each(2..=7), (edit rng) => skies.draw_ragged_echoes(edit rng)) == []
+}
+
+test "nor do echoes that blink on and off, but for one that's known" {
+  set_time_limit(120s)
+  grids = each(2..=7)
+
+  // On its own this storm wavers, and gets the careful rule. An echo that blinks at its edge gets
+  // it followed, and it really comes in 42 minutes.
+  known: List<Text> = if grids == 4 { ["slow 5: 1 to 44 min"] } else { [] }
+  expect broken_skies(grids, (edit rng) => skies.draw_blinking_echoes(edit rng)) == known
 }
 
 // A cell is sampled at its center, which is up to this many meters from a place inside it.

@@ -37,6 +37,14 @@ pub fn draw_echoes(edit rng: Rng) -> List<Echo> {
   })
 }
 
+// Draws the same, but each echo is missing from about three grids in ten.
+pub fn draw_blinking_echoes(edit rng: Rng) -> List<Echo> {
+  draw_echoes(edit rng).map(echo => Echo {
+    ..echo,
+    rates: List.filled_by(7, _ => if rng.chance(0.7) { echo.rates[0] } else { 0 }),
+  })
+}
+
 // Draws hilltops within 15 km of the post. Some of the cells around each come and go, either one by
 // one or a whole side at a time.
 pub fn draw_ragged_echoes(edit rng: Rng) -> List<Echo> {
