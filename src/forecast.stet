@@ -20,7 +20,7 @@ type Method = follow(Motion) | assume_any_direction(DryCells)
 pub type Forecast { pub readonly scan: Frozen<Grid>, method: Method, standing: Grid? }
 
 pub fn Forecast.new(take scan: Frozen<Grid>, take measured: Motion?, still: Echoes) -> Forecast {
-  claim result.scan.time == (old scan).time
+  claim result.scan == old scan
 
   method: Method = match take measured {
     some(found) => :follow(found)

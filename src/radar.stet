@@ -16,13 +16,16 @@ const arrival_time = 5m
 // `scans` runs from oldest to newest.
 pub type Radar { pub readonly scans: List<Frozen<Grid>>, prediction: Frozen<Forecast>? }
   claim (@prediction is none) == @scans.is_empty()
-  claim if @prediction is some(made) { made.scan.time == @scans[@scans.size - 1].time }
+  // It's the grid itself, and not a copy with the echoes taken out, which has the same time.
+  claim if @prediction is some(made) { made.scan == @scans[@scans.size - 1] }
+  claim every scan in @scans { scan.time <= @scans[@scans.size - 1].time }
 
 pub fn Radar.empty() -> Radar { Radar { scans: [], prediction: none } }
 
 // Motion is only measured in rain that's near enough to reach `town` within the forecast.
 pub fn Radar.new(take scans: List<Frozen<Grid>>, town: Area) -> Radar {
   require every i in 1..scans.size { scans[i - 1].time < scans[i].time }
+  claim result.scans == old scans
 
   newest = scans.last() else return Radar.empty()
   still = Echoes.find(scans)
@@ -41,7 +44,7 @@ pub type Outlook { pub readonly prediction: Frozen<Forecast>, pub readonly now: 
 pub fn Radar.outlook(self, now: Moment, max_age: Duration) -> Outlook? {
   claim (result is not none) == (@newest_time() is some(time) and 0s <= now - time <= max_age)
   claim if result is some(fresh) {
-    fresh.now == now and fresh.prediction.scan.time == @newest_time()
+    fresh.now == now and fresh.prediction.scan == @scans[@scans.size - 1]
   }
 
   prediction = try @prediction

@@ -15,6 +15,12 @@ pub data Scene {
   problem: Text? = none,
 }
 
-pub fn Scene.outlook(self) -> Outlook? { @radar.outlook(@now, @setup.max_age) }
+pub fn Scene.outlook(self) -> Outlook? {
+  claim (result is not none)
+    == (@radar.newest_time() is some(time) and 0s <= @now - time <= @setup.max_age)
+  claim if result is some(fresh) { fresh.now == @now }
+
+  @radar.outlook(@now, @setup.max_age)
+}
 
 pub fn Scene.clock(self, time: Moment) -> Text { @setup.zone.format("%H:%M", time) }
