@@ -1,7 +1,7 @@
 // Tells still echoes, such as masts and hilltops, from the rest of the rain. It goes by outlines
 // and never by rates, since an echo's strength may flicker.
 import ./geometry { Point }
-import ./grid { Grid, Rate, Weather }
+import ./grid { Grid, Rate, Weather, has_same_cells, is_dry_cell, is_wet_cell }
 
 // In this time, rain at 6 km/h crosses a 1 km cell in any direction.
 const standing_time = 15m
@@ -21,6 +21,25 @@ pub type Echoes { centers: Set<Point>, suspects: Set<Point>, pub readonly is_con
 
 pub fn Echoes.empty() -> Echoes {
   Echoes { centers: Set(), suspects: Set(), is_confirmed: false }
+}
+
+// Whether this cell is wet in the grid, and is one of the echoes.
+pub spec fn Echoes.has_cell(self, scan: Grid, column: Int, row: Int) -> Bool {
+  is_wet_cell(scan, column, row) and @centers.has(Cell { column, row }.center(scan))
+}
+
+// Whether `cleared` has no dry cell that `scan` doesn't, apart from the echoes.
+pub spec fn Echoes.account_for(self, cleared: Grid, scan: Grid) -> Bool {
+  is_cleared(cleared, scan, @centers)
+}
+
+spec fn is_cleared(cleared: Grid, scan: Grid, centers: Set<Point>) -> Bool {
+  has_same_cells(cleared, scan) and every row in 0..scan.rows {
+    every column in 0..scan.columns {
+      cleared.rate(column, row) == scan.rate(column, row)
+        or (is_wet_cell(scan, column, row) and centers.has(Cell { column, row }.center(scan)))
+    }
+  }
 }
 
 // The grids run from oldest to newest, and don't have to cover the same ground.
@@ -74,6 +93,8 @@ fn wavering_ground(wavering: [Blob], scans: [Frozen<Grid>], centers: Set<Point>)
 // Returns the grid as it would be without the echoes. One that stands alone leaves dry ground, but
 // one that touches other rain may be hiding some of it, and leaves a blind spot.
 pub fn Echoes.removed_from(self, take scan: Frozen<Grid>) -> Frozen<Grid> {
+  claim @account_for(result.value, (old scan).value)
+
   without(scan, @centers)
 }
 
@@ -83,17 +104,34 @@ pub fn Echoes.suspects_removed_from(self, take scan: Frozen<Grid>) -> Frozen<Gri
 }
 
 fn without(take scan: Frozen<Grid>, centers: Set<Point>) -> Frozen<Grid> {
+  claim is_cleared(result.value, (old scan).value, centers)
+
   if centers.is_empty() { return scan }
 
   var rates = copy scan.rates
   for blob in blobs_in(scan.value) {
+    invariant only_changes(rates, scan.value, centers)
+
     still = blob.cells.filter(cell => centers.has(cell.center(scan.value)))
     for cell in still {
+      invariant only_changes(rates, scan.value, centers)
+
+      prove is_wet_cell(scan.value, cell.column, cell.row)
+
       rates[cell.index(scan.value)] = if still.size == blob.cells.size { 0 } else { none }
     }
   }
 
   Frozen.of(Grid { ..scan.value, rates })
+}
+
+spec fn only_changes(rates: [Rate?], scan: Grid, centers: Set<Point>) -> Bool {
+  rates.size == scan.rates.size and every row in 0..scan.rows {
+    every column in 0..scan.columns {
+      rates[row * scan.columns + column] == scan.rate(column, row)
+        or (is_wet_cell(scan, column, row) and centers.has(Cell { column, row }.center(scan)))
+    }
+  }
 }
 
 // Returns a grid that's dry everywhere but at the echoes, or none if there aren't any.
@@ -113,13 +151,22 @@ pub fn Echoes.alone_in(self, scan: Grid) -> Grid? {
 type Blob { scan: read Grid, cells: List<Cell>, is_in_view: Bool }
 
 fn blobs_in(scan: Grid) -> List<Blob> {
+  claim every blob in result { are_wet(blob.cells, scan) }
+
   var blobs = List<Blob>(), is_unclaimed = scan.rates.map(rate => Weather.of(rate).is_wet)
   for first in 0..is_unclaimed.size {
+    invariant every blob in blobs { are_wet(blob.cells, scan) }
+    invariant marks_only_rain(is_unclaimed, scan)
+
     if not replace(edit is_unclaimed[first], false) { continue }
 
     var cells: List<Cell> = [Cell.at(scan, first)], done = 0, dry = 0, unseen = 0
     while done < cells.size {
+      invariant are_wet(cells, scan) and marks_only_rain(is_unclaimed, scan)
+
       for step in steps {
+        invariant are_wet(cells, scan) and marks_only_rain(is_unclaimed, scan)
+
         near = cells[done].moved(step)
         match near.weather(scan) {
           :dry => dry += 1
@@ -135,6 +182,16 @@ fn blobs_in(scan: Grid) -> List<Blob> {
   }
 
   blobs
+}
+
+spec fn are_wet(cells: [Cell], scan: Grid) -> Bool {
+  every cell in cells { is_wet_cell(scan, cell.column, cell.row) }
+}
+
+spec fn marks_only_rain(marks: [Bool], scan: Grid) -> Bool {
+  marks.size == scan.rates.size and every index, is_marked in marks {
+    if is_marked { scan.rates[index] is some(tenths) and tenths >= 2 }
+  }
 }
 
 fn Blob.is_still(self, scans: [Frozen<Grid>], min_span: Duration) -> Bool {

@@ -17,10 +17,21 @@ type Method = follow(Motion) | assume_any_direction(DryCells)
 
 // `standing` has just the still echoes. They stay where they are, but are carried along with the
 // rest of `scan` too, since any of them could be hiding real rain.
-pub type Forecast { pub readonly scan: Frozen<Grid>, method: Method, standing: Grid? }
+// Only proofs keep `echoes`.
+pub type Forecast {
+  pub readonly scan: Frozen<Grid>,
+  pub readonly echoes: ProofOnly<Echoes>,
+  method: Method,
+  standing: Grid?,
+}
+  claim if @method is :assume_any_direction(dry) {
+    dry.made_from == @scan.value
+      or (@echoes.is_confirmed and @echoes.account_for(dry.made_from, @scan.value))
+  }
 
 pub fn Forecast.new(take scan: Frozen<Grid>, take measured: Motion?, still: Echoes) -> Forecast {
-  claim result.scan == old scan
+  claim result.scan == old scan and identical(result.echoes, still)
+  claim (result.motion() is none) == (old measured is none)
 
   method: Method = match take measured {
     some(found) => :follow(found)
@@ -29,7 +40,7 @@ pub fn Forecast.new(take scan: Frozen<Grid>, take measured: Motion?, still: Echo
   }
 
   standing = still.alone_in(scan.value)
-  Forecast { scan, method, standing }
+  Forecast { scan, echoes: proof_only(still), method, standing }
 }
 
 pub fn Forecast.motion(self) -> read Motion? {
@@ -56,6 +67,9 @@ pub fn Forecast.during(self, area: Area, start: Moment, end: Moment) -> Weather 
   claim if result == :dry { is_seen_dry(@scan.value, @source(area, start, end)) }
   claim if result != :unknown { @scan.time <= start <= end <= @scan.time + 60m }
 
+  // With no motion, nothing that could get there at 90 km/h is wet or unseen, still echoes aside.
+  claim if result == :dry and @motion() is none { @is_clear_around(area, end - @scan.time) }
+
   if not (@scan.time <= start <= end <= @end()) { return :unknown }
   grid.worse(@carried(area, start, end), @standing?.weather_in(area) else :dry)
 }
@@ -72,4 +86,17 @@ fn Forecast.carried(self, area: Area, start: Moment, end: Moment) -> Weather {
   }
 
   if is_trusted { weather } else { :unknown }
+}
+
+// Whether the newest grid is dry, or has a confirmed echo, wherever rain could come to the area
+// from in this time. At 90 km/h, a meter takes 40 ms.
+pub spec fn Forecast.is_clear_around(self, area: Area, lead: Duration) -> Bool {
+  reach = lead.ms() / 40
+  scan = @scan.value
+  every row in scan.row_of(area.south - reach)..=scan.row_of(area.north + reach) {
+    every column in scan.column_of(area.west - reach)..=scan.column_of(area.east + reach) {
+      grid.is_dry_cell(scan, column, row)
+        or (@echoes.is_confirmed and @echoes.has_cell(scan, column, row))
+    }
+  }
 }

@@ -81,12 +81,23 @@ pub fn Grid.rate(self, column: Int, row: Int) -> Rate? {
   if 0 <= column < @columns and 0 <= row < @rows { @rates[row * @columns + column] } else { none }
 }
 
+pub spec fn has_same_cells(a: Grid, b: Grid) -> Bool {
+  a.corner == b.corner
+    and a.cell_size == b.cell_size
+    and a.columns == b.columns
+    and a.rows == b.rows
+}
+
 // Whether the radar measured this cell, and found under 0.2 mm/h.
-spec fn is_dry_cell(grid: Grid, column: Int, row: Int) -> Bool {
+pub spec fn is_dry_cell(grid: Grid, column: Int, row: Int) -> Bool {
   grid.rate(column, row) is some(tenths) and tenths < 2
 }
 
-// Whether that's so of every cell that the area touches.
+pub spec fn is_wet_cell(grid: Grid, column: Int, row: Int) -> Bool {
+  grid.rate(column, row) is some(tenths) and tenths >= 2
+}
+
+// Whether every cell that the area touches was measured, and was dry.
 pub spec fn is_seen_dry(grid: Grid, area: Area) -> Bool {
   every row in grid.row_of(area.south)..=grid.row_of(area.north) {
     every column in grid.column_of(area.west)..=grid.column_of(area.east) {
