@@ -42,14 +42,48 @@ spec fn is_cleared(cleared: Grid, scan: Grid, centers: Set<Point>) -> Bool {
   }
 }
 
+// Whether these echoes could be taken for still in those grids.
+pub spec fn Echoes.stay_put_in(self, scans: [Frozen<Grid>]) -> Bool {
+  every center in @centers { stays_put(scans, center) }
+}
+
+// Whether more than half of the grids have rain at this point, two of them 15 minutes apart or
+// more.
+pub spec fn stays_put(scans: [Frozen<Grid>], point: Point) -> Bool { wet_for(scans, point, 15m) }
+
+spec fn wet_for(scans: [Frozen<Grid>], point: Point, span: Duration) -> Bool {
+  scans.count(scan => is_wet_at(scan.value, point)) * 2 > scans.size and any first in scans {
+    any last in scans {
+      is_wet_at(first.value, point)
+        and is_wet_at(last.value, point)
+        and last.time - first.time >= span
+    }
+  }
+}
+
+spec fn is_wet_at(scan: Grid, point: Point) -> Bool {
+  column = (point.east - scan.corner.east).floor_div(scan.cell_size)
+  row = (point.north - scan.corner.north).floor_div(scan.cell_size)
+  0 <= column < scan.columns
+    and 0 <= row < scan.rows
+    and scan.rates[row * scan.columns + column] is some(tenths)
+    and tenths >= 2
+}
+
 // The grids run from oldest to newest, and don't have to cover the same ground.
 pub fn Echoes.find(scans: [Frozen<Grid>]) -> Echoes {
+  claim if result.is_confirmed { result.stay_put_in(scans) }
+
   if scans.size < 2 { return Echoes.empty() }
 
   min_span = min(span_of(scans), standing_time)
   var centers = Set<Point>(), blinking = Set<Point>(), wavering = List<Blob>()
   for scan in scans {
+    invariant every center in centers { wet_for(scans, center, min_span) }
+
     for blob in blobs_in(scan.value) {
+      invariant every center in centers { wet_for(scans, center, min_span) }
+
       // An echo is in most of the grids, and only has to be compared with them once.
       if not blob.is_among(centers) {
         if blob.is_still(scans, min_span) {
@@ -195,11 +229,28 @@ spec fn marks_only_rain(marks: [Bool], scan: Grid) -> Bool {
 }
 
 fn Blob.is_still(self, scans: [Frozen<Grid>], min_span: Duration) -> Bool {
+  claim if result {
+    every cell in @cells { wet_for(scans, cell.center(@scan), min_span) }
+  }
+
   // Rain that fills the radar's view keeps its outline however it moves.
   if not @is_in_view { return false }
 
   // A shower that comes to the same place as an earlier one leaves it dry in between.
   wet = scans.filter(other => @cells.all(cell => @weather_in(other.value, cell).is_wet))
+  prove every cell in @cells {
+    if wet.size * 2 > scans.size and wet[wet.size - 1].time - wet[0].time >= min_span {
+      wet_for(scans, cell.center(@scan), min_span)
+    }
+  } by {
+    spec point = cell.center(@scan)
+    prove every other in wet { is_wet_at(other.value, point) }
+    prove wet.count(other => is_wet_at(other.value, point)) == wet.size
+    prove wet.count(other => is_wet_at(other.value, point))
+      <= scans.count(other => is_wet_at(other.value, point))
+    prove scans.has(wet[0]) and scans.has(wet[wet.size - 1])
+  }
+
   wet.size * 2 > scans.size and span_of(wet) >= min_span and @repeats_in(wet)
 }
 
@@ -214,6 +265,10 @@ fn Blob.repeats_in(self, scans: [Frozen<Grid>]) -> Bool {
 }
 
 fn Blob.add_to(self, edit centers: Set<Point>) {
+  claim every center in centers {
+    (old centers).has(center) or any cell in @cells { cell.center(@scan) == center }
+  }
+
   for cell in @cells { centers.add(cell.center(@scan)) }
 }
 
@@ -245,6 +300,8 @@ fn Blob.has_outline_in(self, other: Grid) -> Bool {
 
 // Returns what another grid has on the ground of one of this grid's cells.
 fn Blob.weather_in(self, other: Grid, cell: Cell) -> Weather {
+  claim result.is_wet == is_wet_at(other, cell.center(@scan))
+
   center = cell.center(@scan)
   same = Cell { column: other.column_of(center.east), row: other.row_of(center.north) }
   same.weather(other)

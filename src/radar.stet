@@ -18,6 +18,9 @@ pub type Radar { pub readonly scans: List<Frozen<Grid>>, prediction: Frozen<Fore
   claim (@prediction is none) == @scans.is_empty()
   // It's the grid itself, and not a copy with the echoes taken out, which has the same time.
   claim if @prediction is some(made) { made.scan == @scans[@scans.size - 1] }
+  claim if @prediction is some(made) and made.echoes.is_confirmed {
+    made.echoes.stay_put_in(@scans)
+  }
   claim every scan in @scans { scan.time <= @scans[@scans.size - 1].time }
 
 pub fn Radar.empty() -> Radar { Radar { scans: [], prediction: none } }
@@ -45,6 +48,10 @@ pub fn Radar.outlook(self, now: Moment, max_age: Duration) -> Outlook? {
   claim (result is not none) == (@newest_time() is some(time) and 0s <= now - time <= max_age)
   claim if result is some(fresh) {
     fresh.now == now and fresh.prediction.scan == @scans[@scans.size - 1]
+  }
+
+  claim if result is some(fresh) and fresh.prediction.echoes.is_confirmed {
+    fresh.prediction.echoes.stay_put_in(@scans)
   }
 
   prediction = try @prediction
