@@ -52,6 +52,12 @@ pub fn Forecast.end(self) -> Moment { @scan.time + horizon }
 // Returns the part of the newest grid whose weather is taken to pass over `area` between two times.
 // They should be no more than a minute or so apart, since the path between them is a box.
 pub fn Forecast.source(self, area: Area, start: Moment, end: Moment) -> Area {
+  claim match @motion() {
+    some(measured) => result.holds(measured.origin(area, start - @scan.time))
+      and result.holds(measured.origin(area, end - @scan.time))
+    none => result == area
+  }
+
   match @method {
     :follow(measured) => {
       measured.origin(area, start - @scan.time).joined(measured.origin(area, end - @scan.time))

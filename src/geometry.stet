@@ -25,6 +25,14 @@ pub fn Area.has(self, point: Point) -> Bool {
   @west <= point.east <= @east and @south <= point.north <= @north
 }
 
+pub spec fn Area.holds(self, other: Area) -> Bool {
+  @west <= other.west and other.east <= @east and @south <= other.south and other.north <= @north
+}
+
+pub spec fn Area.has_size_of(self, other: Area) -> Bool {
+  @east - @west == other.east - other.west and @north - @south == other.north - other.south
+}
+
 pub fn Area.width(self) -> Int { @east - @west }
 
 pub fn Area.height(self) -> Int { @north - @south }

@@ -117,15 +117,49 @@ pub fn Motion.velocity_at(self, point: Point) -> Velocity {
 
 // Returns where the weather was that will be over `area` once `lead` has passed.
 pub fn Motion.origin(self, area: Area, lead: Duration) -> Area {
+  claim @carries(result, area, lead)
+  claim result.has_size_of(area)
+
   var origin = area, left = lead
   while left > 0s {
+    invariant origin.has_size_of(area)
+    invariant every from: Area { @carries(from, area, lead) == @carries(from, origin, left) }
+
     step = min(left, trace_step)
-    travel = @velocity_at(origin.center()).scale(step.float_seconds() / 60.0)
-    origin = origin.moved(-meters(travel.x), -meters(travel.y))
+    origin = @upwind(origin, step)
     left -= step
   }
 
   origin
 }
 
+fn Motion.upwind(self, area: Area, time: Duration) -> Area {
+  spec wind = travel(@velocity_at(area.center()), time)
+  claim result.west + wind.0 == area.west and result.east + wind.0 == area.east
+  claim result.south + wind.1 == area.south and result.north + wind.1 == area.north
+
+  (east, north) = travel(@velocity_at(area.center()), time)
+  area.moved(-east, -north)
+}
+
+// Returns the whole meters east and north that rain covers in this time.
+fn travel(velocity: Velocity, time: Duration) -> (Int, Int) {
+  claim if 0s <= time <= 5m and velocity.x.abs() <= 1e4 and velocity.y.abs() <= 1e4 {
+    (F64(result.0) - velocity.x * F64(time.micros()) / 60e6).abs() <= 0.51
+      and (F64(result.1) - velocity.y * F64(time.micros()) / 60e6).abs() <= 0.51
+  }
+
+  distance = velocity.scale(time.float_seconds() / 60.0)
+  (meters(distance.x), meters(distance.y))
+}
+
 fn meters(distance: F64) -> Int { distance.round().to_int() else panic("speeds are limited") }
+
+// Whether going upwind from `to` for all of `lead`, five minutes at a time, ends at `from`.
+pub spec fn Motion.carries(self, from: Area, to: Area, lead: Duration) -> Bool {
+  decreases lead.micros()
+
+  if lead <= 0s { return from == to }
+  step = min(lead, 5m)
+  @upwind(to, step) returns _ and @carries(from, @upwind(to, step), lead - step)
+}

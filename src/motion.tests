@@ -57,3 +57,19 @@ test "an echo that's inside slow rain all along doesn't hold it back" {
   velocity = measured(half_hour([slow], inside)).velocity_at(at(49_500, 50_000))
   expect (velocity - vec2(100.0, 0.0)).length() < 5.0
 }
+
+type Speed = Int where -1500 <= it <= 1500
+type Seconds = Int where 0 <= it <= 3600
+
+test "in a steady wind, weather comes from straight upwind" (
+  east: Speed,
+  north: Speed,
+  lead: Seconds,
+) {
+  steady = Motion.of([Match { at: at(0, 0), velocity: vec2(F64(east), F64(north)) }])
+  origin = steady.origin(at(0, 0).area(), 1s * lead).center()
+
+  // Each of up to 12 steps is rounded to a whole meter.
+  expect (origin.east * 60 + east * lead).abs() <= 6 * 60
+  expect (origin.north * 60 + north * lead).abs() <= 6 * 60
+}
