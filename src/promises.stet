@@ -1,5 +1,5 @@
-// What a rider can rely on, from the grids all the way to what's said. Each function here returns
-// whether its promise held, and is proved to return true. Nothing calls them.
+// What a rider can rely on, from the grids all the way to what's said. Each function here either
+// claims its promise, or returns whether it held and is proved to return true. Nothing calls them.
 import ./advice
 import ./countdown { Timeline }
 import ./geometry { Area, Point }
@@ -44,4 +44,29 @@ pub fn wet_road_is_never_dry_now(outlook: Outlook, route: Route) -> Bool {
   now = Trip.plan(outlook, route, 0s)
   not now.stretches.any(one => one.reached < 1m and is_seen_wet(outlook, one.part.area()))
     or not now.is_dry()
+}
+
+// Takes any meter of any leg, in a route's first 1,000 km. Some stretch of the trip has both its
+// place and the time when the rider is there, and has the weather for all of that ground and time.
+pub proof fn every_meter_is_checked_on_time(
+  outlook: Outlook,
+  route: Route,
+  delay: Duration,
+  leg: Int,
+  meter: Int,
+) {
+  require 0s <= delay <= 1h, 0 < leg < route.path.size, 0 <= meter <= trip.leg_length(route, leg)
+
+  spec along = trip.meters_before(route, leg) + meter
+
+  require along <= 1_000_000
+
+  claim if Trip.plan(outlook, route, delay) returns ride {
+    any stretch in ride.stretches {
+      stretch.part.is_at(route, leg, meter)
+        and (stretch.reached - delay).ms() <= along * 3600 / route.speed_kmh
+        and (stretch.left - delay).ms() >= along * 3600 / route.speed_kmh
+        and stretch.weather == outlook.weather(stretch.part.area(), stretch.reached, stretch.left)
+    }
+  }
 }

@@ -1,4 +1,6 @@
 // Follows a rider along a route, and finds the weather on each part when the rider is there.
+part proofs/trip
+
 import ./geometry { Area, Point }
 import ./grid { Weather }
 import ./radar { Outlook }
@@ -13,22 +15,56 @@ pub fn Part.area(self) -> Area { @from.area().joined(@to.area()) }
 
 // Cuts a route into short parts. Every leg has at least one, even if its ends are the same.
 pub fn parts_of(route: Route) -> List<Part> {
+  // Every meter of the route is in a part, both by where it is and by how far along it is.
+  claim every leg in 1..route.path.size { is_leg_covered(result, route, leg) }
+  claim every part in result { part.start >= 0 and part.end - part.start <= 100 }
+
   points = route.points()
   var parts = List<Part>(), done = 0
   for leg in 1..points.size {
+    invariant done == meters_before(route, leg)
+    invariant every earlier in 1..leg { is_leg_covered(parts, route, earlier) }
+    invariant every part in parts { part.start >= 0 and part.end - part.start <= 100 }
+
     (from, to) = (points[leg - 1], points[leg])
     length = from.distance_to(to)
-    count = max(length.ceil_div(max_part_meters), 1)
-    for step in 0..count {
-      parts.push(Part {
-        from: partway(from, to, step, count),
-        to: partway(from, to, step + 1, count),
-        start: done + length * step / count,
-        end: done + length * (step + 1) / count,
-      })
+    prove length == leg_length(route, leg)
+    parts.append(cut_leg(from, to, done, length))
+    done += length
+  }
+
+  parts
+}
+
+// The leg begins `start` meters along the route.
+fn cut_leg(from: Point, to: Point, start: Int, length: Size) -> List<Part> {
+  proved require length > 0 or from == to
+  claim every meter in 0..=length {
+    any part in result { has_meter(part, from, to, start, length, meter) }
+  }
+
+  claim every part in result { part.start >= start and part.end - part.start <= 100 }
+
+  count = max(length.ceil_div(max_part_meters), 1)
+  parts = List.filled_by(count, step => Part {
+    from: partway(from, to, step, count),
+    to: partway(from, to, step + 1, count),
+    start: start + length * step / count,
+    end: start + length * (step + 1) / count,
+  })
+
+  prove every meter in 0..=length {
+    any part in parts { has_meter(part, from, to, start, length, meter) }
+  } by {
+    spec step = min(meter * count / max(length, 1), count - 1)
+    if length > 0 {
+      prove step * length <= meter * count <= (step + 1) * length
+      stays_between(to.east - from.east, meter, length, step, count)
+      stays_between(to.north - from.north, meter, length, step, count)
+      stays_between(length, meter, length, step, count)
     }
 
-    done += length
+    prove has_meter(parts[step], from, to, start, length, meter)
   }
 
   parts
@@ -87,3 +123,40 @@ pub fn Trip.first_unknown(self) -> read Stretch? {
 pub fn Trip.position(self, time: Duration) -> Point? {
   (try @stretches.first_where(stretch => stretch.reached <= time <= stretch.left)).part.from
 }
+
+// The leg that ends at `path[leg]`, in whole meters.
+pub spec fn leg_length(route: Route, leg: Int) -> Int {
+  if not 0 < leg < route.path.size { return 0 }
+  (from, to) = (route.path[leg - 1], route.path[leg])
+  ((to.0 - from.0) * (to.0 - from.0) + (to.1 - from.1) * (to.1 - from.1)).isqrt()
+}
+
+pub spec fn meters_before(route: Route, leg: Int) -> Int {
+  claim result >= 0
+
+  if leg <= 1 { 0 } else { meters_before(route, leg - 1) + leg_length(route, leg - 1) }
+}
+
+spec fn is_leg_covered(parts: [Part], route: Route, leg: Int) -> Bool {
+  every meter in 0..=leg_length(route, leg) {
+    any part in parts { part.is_at(route, leg, meter) }
+  }
+}
+
+pub spec fn Part.is_at(self, route: Route, leg: Int, meter: Int) -> Bool {
+  if not 0 < leg < route.path.size { return false }
+  from = Point { east: route.path[leg - 1].0, north: route.path[leg - 1].1 }
+  to = Point { east: route.path[leg].0, north: route.path[leg].1 }
+  has_meter(self, from, to, meters_before(route, leg), leg_length(route, leg), meter)
+}
+
+// Whether the part has the point that's `meter` along a leg, which begins `start` along the route.
+spec fn has_meter(part: Part, from: Point, to: Point, start: Int, length: Int, meter: Int) -> Bool {
+  east = from.east + (to.east - from.east) * meter / max(length, 1)
+  north = from.north + (to.north - from.north) * meter / max(length, 1)
+  part.start <= start + meter <= part.end
+    and is_between(east, part.from.east, part.to.east)
+    and is_between(north, part.from.north, part.to.north)
+}
+
+spec fn is_between(value: Int, a: Int, b: Int) -> Bool { min(a, b) <= value <= max(a, b) }
