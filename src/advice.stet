@@ -23,6 +23,9 @@ table wetness(weather: Weather) -> Int {
 }
 
 fn soaking(ride: Trip) -> Int {
+  claim result
+    == meters_in(ride, :light) + 4 * meters_in(ride, :moderate) + 12 * meters_in(ride, :heavy)
+
   ride.stretches.sum(stretch => (stretch.part.end - stretch.part.start) * wetness(stretch.weather))
 }
 
@@ -37,7 +40,10 @@ pub fn compare(now: Trip, later: Trip) -> Advice {
   claim (result is :dry_either_way | :dry_later) == is_all_dry(later)
 
   // Nobody waits for a trip with an unknown part, or for one that's no drier.
-  claim if result == :drier_later { is_all_known(later) and soaking(later) < soaking(now) }
+  claim if result == :drier_later {
+    is_all_known(later) and 4 * soaking(later) < 3 * soaking(now)
+  }
+
   claim if result == :wetter_later { is_all_known(now) and soaking(now) < soaking(later) }
   claim if result == :same_either_way { is_all_known(now) and is_all_known(later) }
 
@@ -58,4 +64,12 @@ spec fn is_all_dry(ride: Trip) -> Bool {
 
 spec fn is_all_known(ride: Trip) -> Bool {
   every stretch in ride.stretches { stretch.weather != :unknown }
+}
+
+spec fn meters_in(ride: Trip, weather: Weather) -> Int {
+  ride.stretches.sum(stretch => if stretch.weather == weather {
+    stretch.part.end - stretch.part.start
+  } else {
+    0
+  })
 }

@@ -106,10 +106,20 @@ pub spec fn is_seen_dry(grid: Grid, area: Area) -> Bool {
   }
 }
 
+// Whether any cell that the area touches has rain.
+pub spec fn is_seen_wet(grid: Grid, area: Area) -> Bool {
+  any row in grid.row_of(area.south)..=grid.row_of(area.north) {
+    any column in grid.column_of(area.west)..=grid.column_of(area.east) {
+      is_wet_cell(grid, column, row)
+    }
+  }
+}
+
 // Returns the worst weather anywhere in the area.
 pub fn Grid.weather_in(self, area: Area) -> Weather {
   claim if result == :dry { is_seen_dry(self, area) }
   claim if is_seen_dry(self, area) and @has_cells(@cells_under(area)) { result == :dry }
+  claim result.is_wet == is_seen_wet(self, area)
 
   cells = @cells_under(area)
   (west, east) = (max(cells.first_column, 0), min(cells.last_column + 1, @columns))
@@ -121,6 +131,10 @@ pub fn Grid.weather_in(self, area: Area) -> Weather {
         every column in west..east { is_dry_cell(self, column, done) }
       })
 
+    invariant worst.is_wet == any done in south..row {
+      any column in west..east { is_wet_cell(self, column, done) }
+    }
+
     worst = worse(worst, @weather_in_row(row, west, east))
   }
 
@@ -129,6 +143,7 @@ pub fn Grid.weather_in(self, area: Area) -> Weather {
 
 fn Grid.weather_in_row(self, row: Int, first: Int, end: Int) -> Weather {
   claim (result == :dry) == every column in first..end { is_dry_cell(self, column, row) }
+  claim result.is_wet == any column in first..end { is_wet_cell(self, column, row) }
 
   var worst = Weather.dry
   for column in first..end { worst = worse(worst, Weather.of(@rate(column, row))) }

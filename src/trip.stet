@@ -11,7 +11,11 @@ const max_part_meters = 100
 // `start` and `end` are meters along the route.
 pub data Part { from: Point, to: Point, start: Int, end: Int } where start <= end
 
-pub fn Part.area(self) -> Area { @from.area().joined(@to.area()) }
+pub fn Part.area(self) -> Area {
+  claim result.has(@from) and result.has(@to)
+
+  @from.area().joined(@to.area())
+}
 
 // Cuts a route into short parts. Every leg has at least one, even if its ends are the same.
 pub fn parts_of(route: Route) -> List<Part> {
