@@ -1,4 +1,4 @@
-import ./samples { everywhere, history, noon }
+import ./samples { Shower, at, everywhere, history, noon }
 
 fn slides_after(age: Duration) -> List<Slide> {
   recent = Radar.new(history([], [10, 5, 0]), everywhere)
@@ -21,4 +21,15 @@ test "stepping starts at the newest grid, and goes round" {
   expect step(all, noon + 60m, 1) == noon - 10m and step(all, noon - 10m, -1) == noon + 60m
   expect step(slides_after(16m), noon + 30m, 0) == noon
   expect step([], noon, 1) is none
+}
+
+test "each slide has the storm where it really is at that slide's time" {
+  shower = Shower { start: at(15_500, 30_500), east: 500, north: 0 }
+  recent = Radar.new(history([shower]), everywhere)
+  for slide in slides(recent, recent.outlook(noon + 7m, 15m)) {
+    center = shower.start.moved(500 * ((slide.time() - noon) / 1m), 0)
+    weather =
+      [-6000, -3500, 0, 3500, 6000].map(east => slide.weather_in(center.moved(east, 0).area()))
+    expect weather.map(one => one.is_wet) == [false, true, true, true, false]
+  }
 }

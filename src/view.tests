@@ -177,6 +177,13 @@ test "the chosen route is shown from end to end, for both departures" {
   expect display.press(up + up).contains("▸ Far")
 }
 
+test "the later trip is the one that a rider gets by waiting ten minutes" {
+  var display = Display.new()
+  later = line_with(display.press(), "  in 10 min ").trim_prefix("in 10 min ")
+  expect later.contains("rain at km")
+  expect line_with(display.wait(10m), "@ now").trim_prefix("@ now").trim() == later
+}
+
 test "the rider is on the map only in forecast frames, while on the road" {
   var display = Display.new()
   expect not map_part(display.press()).contains("@")
