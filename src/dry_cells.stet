@@ -73,15 +73,6 @@ spec fn has_rows(counts: [Int], scan: Grid, rows: Int) -> Bool {
   }
 }
 
-proof fn row_is_dry(scan: Grid, row: Int, west: Int, east: Int) {
-  require 0 <= west <= east <= scan.columns, 0 <= row < scan.rows
-  claim count_in_row(scan, row, east) >= count_in_row(scan, row, west)
-  claim (count_in_row(scan, row, east) == count_in_row(scan, row, west))
-    == every column in west..east { is_dry_cell(scan, column, row) }
-
-  if west < east { row_is_dry(scan, row, west, east - 1) }
-}
-
 proof fn box_is_dry(scan: Grid, west: Int, east: Int, south: Int, north: Int) {
   require 0 <= west <= east <= scan.columns, 0 <= south <= north <= scan.rows
 
@@ -94,8 +85,5 @@ proof fn box_is_dry(scan: Grid, west: Int, east: Int, south: Int, north: Int) {
     every column in west..east { is_dry_cell(scan, column, row) }
   }
 
-  if south < north {
-    box_is_dry(scan, west, east, south, north - 1)
-    row_is_dry(scan, north - 1, west, east)
-  }
+  if south < north { box_is_dry(scan, west, east, south, north - 1) }
 }

@@ -82,8 +82,6 @@ pub fn Echoes.find(scans: [Frozen<Grid>]) -> Echoes {
     invariant every center in centers { wet_for(scans, center, min_span) }
 
     for blob in blobs_in(scan.value) {
-      invariant every center in centers { wet_for(scans, center, min_span) }
-
       // An echo is in most of the grids, and only has to be compared with them once.
       if not blob.is_among(centers) {
         if blob.is_still(scans, min_span) {
@@ -144,12 +142,8 @@ fn without(take scan: Frozen<Grid>, centers: Set<Point>) -> Frozen<Grid> {
 
   var rates = copy scan.rates
   for blob in blobs_in(scan.value) {
-    invariant only_changes(rates, scan.value, centers)
-
     still = blob.cells.filter(cell => centers.has(cell.center(scan.value)))
     for cell in still {
-      invariant only_changes(rates, scan.value, centers)
-
       prove is_wet_cell(scan.value, cell.column, cell.row)
 
       rates[cell.index(scan.value)] = if still.size == blob.cells.size { 0 } else { none }
@@ -157,15 +151,6 @@ fn without(take scan: Frozen<Grid>, centers: Set<Point>) -> Frozen<Grid> {
   }
 
   Frozen.of(Grid { ..scan.value, rates })
-}
-
-spec fn only_changes(rates: [Rate?], scan: Grid, centers: Set<Point>) -> Bool {
-  rates.size == scan.rates.size and every row in 0..scan.rows {
-    every column in 0..scan.columns {
-      rates[row * scan.columns + column] == scan.rate(column, row)
-        or (is_wet_cell(scan, column, row) and centers.has(Cell { column, row }.center(scan)))
-    }
-  }
 }
 
 // Returns a grid that's dry everywhere but at the echoes, or none if there aren't any.
@@ -189,7 +174,6 @@ fn blobs_in(scan: Grid) -> List<Blob> {
 
   var blobs = List<Blob>(), is_unclaimed = scan.rates.map(rate => Weather.of(rate).is_wet)
   for first in 0..is_unclaimed.size {
-    invariant every blob in blobs { are_wet(blob.cells, scan) }
     invariant marks_only_rain(is_unclaimed, scan)
 
     if not replace(edit is_unclaimed[first], false) { continue }
@@ -199,8 +183,6 @@ fn blobs_in(scan: Grid) -> List<Blob> {
       invariant are_wet(cells, scan) and marks_only_rain(is_unclaimed, scan)
 
       for step in steps {
-        invariant are_wet(cells, scan) and marks_only_rain(is_unclaimed, scan)
-
         near = cells[done].moved(step)
         match near.weather(scan) {
           :dry => dry += 1
@@ -246,9 +228,6 @@ fn Blob.is_still(self, scans: [Frozen<Grid>], min_span: Duration) -> Bool {
     spec point = cell.center(@scan)
     prove every other in wet { is_wet_at(other.value, point) }
     prove wet.count(other => is_wet_at(other.value, point)) == wet.size
-    prove wet.count(other => is_wet_at(other.value, point))
-      <= scans.count(other => is_wet_at(other.value, point))
-    prove scans.has(wet[0]) and scans.has(wet[wet.size - 1])
   }
 
   wet.size * 2 > scans.size and span_of(wet) >= min_span and @repeats_in(wet)

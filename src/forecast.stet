@@ -81,6 +81,8 @@ pub fn Forecast.during(self, area: Area, start: Moment, end: Moment) -> Weather 
 }
 
 fn Forecast.carried(self, area: Area, start: Moment, end: Moment) -> Weather {
+  claim if result == :dry and @motion() is none { @is_clear_around(area, end - @scan.time) }
+
   weather = @scan.weather_in(@source(area, start, end))
   if weather == :dry and not @scan.covers(area) { return :unknown }
 
@@ -88,7 +90,13 @@ fn Forecast.carried(self, area: Area, start: Moment, end: Moment) -> Weather {
   is_trusted = match @method {
     :follow(_) => true
     :assume_any_direction(_) if weather != :dry => lead <= linger_time
-    :assume_any_direction(dry) => dry.fill(@scan.value, area.grown(patches.max_travel(lead)))
+    :assume_any_direction(dry) => {
+      reach = patches.max_travel(lead)
+
+      // The fastest rain that's looked for is no slower than the rule's 90 km/h.
+      prove reach >= lead.ms() / 40
+      dry.fill(@scan.value, area.grown(reach))
+    }
   }
 
   if is_trusted { weather } else { :unknown }

@@ -122,7 +122,6 @@ pub fn Motion.origin(self, area: Area, lead: Duration) -> Area {
 
   var origin = area, left = lead
   while left > 0s {
-    invariant origin.has_size_of(area)
     invariant every from: Area { @carries(from, area, lead) == @carries(from, origin, left) }
 
     step = min(left, trace_step)

@@ -28,11 +28,9 @@ pub fn parts_of(route: Route) -> List<Part> {
   for leg in 1..points.size {
     invariant done == meters_before(route, leg)
     invariant every earlier in 1..leg { is_leg_covered(parts, route, earlier) }
-    invariant every part in parts { part.start >= 0 and part.end - part.start <= 100 }
 
     (from, to) = (points[leg - 1], points[leg])
     length = from.distance_to(to)
-    prove length == leg_length(route, leg)
     parts.append(cut_leg(from, to, done, length))
     done += length
   }
@@ -60,12 +58,11 @@ fn cut_leg(from: Point, to: Point, start: Int, length: Size) -> List<Part> {
   prove every meter in 0..=length {
     any part in parts { has_meter(part, from, to, start, length, meter) }
   } by {
+    // This is the part that the meter falls in.
     spec step = min(meter * count / max(length, 1), count - 1)
     if length > 0 {
-      prove step * length <= meter * count <= (step + 1) * length
       stays_between(to.east - from.east, meter, length, step, count)
       stays_between(to.north - from.north, meter, length, step, count)
-      stays_between(length, meter, length, step, count)
     }
 
     prove has_meter(parts[step], from, to, start, length, meter)

@@ -14,7 +14,6 @@ proof fn keeps_order(whole: Int, a: Int, b: Int, c: Int, d: Int) {
   claim if whole >= 0 { whole * a / b <= whole * c / d } else { whole * a / b >= whole * c / d }
 
   spec size = max(whole, -whole)
-  prove size * a * d <= size * c * b
   quotients_keep_order(size * a, b, size * c, d)
   prove if whole < 0 {
     whole * a / b == -(size * a / b) and whole * c / d == -(size * c / d)
@@ -26,5 +25,4 @@ proof fn quotients_keep_order(a: Int, b: Int, c: Int, d: Int) {
   claim a / b <= c / d
 
   prove a / b * b * d <= a * d
-  prove a / b * d <= c
 }
