@@ -28,7 +28,7 @@ pub spec fn Echoes.has_cell(self, scan: Grid, column: Int, row: Int) -> Bool {
   is_wet_cell(scan, column, row) and @centers.has(Cell { column, row }.center(scan))
 }
 
-// Whether `cleared` has no dry cell that `scan` doesn't, apart from the echoes.
+// Whether `cleared` is the same as `scan`, apart from the echoes' wet cells.
 pub spec fn Echoes.account_for(self, cleared: Grid, scan: Grid) -> Bool {
   is_cleared(cleared, scan, @centers)
 }
@@ -49,7 +49,7 @@ pub spec fn Echoes.stay_put_in(self, scans: [Frozen<Grid>]) -> Bool {
 
 // Whether more than half of the grids have rain at this point, two of them 15 minutes apart or
 // more.
-pub spec fn stays_put(scans: [Frozen<Grid>], point: Point) -> Bool { wet_for(scans, point, 15m) }
+spec fn stays_put(scans: [Frozen<Grid>], point: Point) -> Bool { wet_for(scans, point, 15m) }
 
 spec fn wet_for(scans: [Frozen<Grid>], point: Point, span: Duration) -> Bool {
   scans.count(scan => is_wet_at(scan.value, point)) * 2 > scans.size and any first in scans {
@@ -295,6 +295,9 @@ fn Cell.index(self, scan: Grid) -> Int { @row * scan.columns + @column }
 fn Cell.weather(self, scan: Grid) -> Weather { Weather.of(scan.rate(@column, @row)) }
 
 fn Cell.center(self, scan: Grid) -> Point {
+  claim (result.east - scan.corner.east).floor_div(scan.cell_size) == @column
+  claim (result.north - scan.corner.north).floor_div(scan.cell_size) == @row
+
   size = scan.cell_size
   scan.corner.moved(@column * size + size / 2, @row * size + size / 2)
 }
