@@ -1,9 +1,10 @@
 # Notes
 
 ## Open questions
-- Rule 8 can't be kept for every sky, since an echo hides the rain that's on its cells. README.md says where it falls short. Should slow rain get a safety margin, at the cost of countdowns that run early?
+- Rule 8 can't be kept for every sky, since an echo hides the rain that's on its cells. README.md says where it falls short, and how often. Should slow rain get a safety margin, at the cost of countdowns that run early?
+- For the sake of rule 8, rain that could be a flickering echo isn't followed. So while the folder has under about 20 minutes of grids, slow rain and small showers get short promises in place of countdowns. Is that the right trade?
 - How long has a grid "just arrived", in rule 9? Until it's 5 minutes old, here. A radar whose grids take longer to come gets nothing from that rule.
-- If one storm's motion is measured and another has only just formed, should the new one get the careful rule? Here it moves with the nearest measured rain, and the careful rule is for when no rain's motion is known.
+- If one storm's motion is measured and another has only just formed, or could still be an echo, should that one get the careful rule? Here it moves with the nearest measured rain, and the careful rule is for when no rain's motion is known.
 
 ## Rules that must always hold
 1. I'm never told that it's dry where the radar can't see, or where the weather comes from somewhere that it can't see.
@@ -21,7 +22,7 @@
 - Rates are rounded to a tenth of a mm/h. Under 0.2 is dry, from 2.5 is moderate, and from 7.6 is heavy.
 - A cell has no coverage if it holds the `NODATA_value`, a negative number, `nan`, `inf` or more than 900.
 - A place in a blind spot can still be warned of rain that the radar sees coming.
-- Motion is found between grids up to 20 minutes apart, for rain from 6 to 90 km/h, within 90 km of the town. Anything under 4.5 km/h doesn't count as motion.
+- Motion is found between grids up to 20 minutes apart, for rain from 6 to 90 km/h, within 90 km of the town. Anything under 4.5 km/h doesn't count as motion, and nor does a patch that wavers or may blink, as README.md describes.
 - When no motion can be measured, as under a clear sky, the careful rule applies: it's only dry for as long as the fastest rain would need to get there from anywhere wet or unseen, still echoes aside. So a small radar, or a blind spot near town, gives short promises on clear days.
 - With no motion, rain that isn't a still echo is expected to stay put for 15 minutes after its grid, and is unknown after that.
 - "Dry now", in rule 9, covers the coming minute, at places and along routes.

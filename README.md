@@ -71,25 +71,52 @@ A patch that could be either an echo or rain is left out of the motion too, and 
 - **It wavers:** all of it is within a cell of ground that no grid shows dry. It has to do so in half of the grids, or in one if it has no more than 20 cells. So slow rain isn't followed until it has moved by more than a cell or two.
 - **It may blink:** it has no more than 20 cells, and either has the same outline in two grids, or the grids don't span 15 minutes yet.
 
-The rule has limits:
+These rules have limits:
 
 - It can't tell a mast from a shower that stands still. A place or a road under either is always wet, and a shower that forms wholly inside one is missed until it moves out.
 - While other rain is moving, a copy of each echo moves with it, in case it hides real rain. That can raise a false warning downwind.
-- It misses an echo that's dry in half the grids, never repeats its outline, is touched by other rain in all the grids but one, or is bordered mostly by ground that the radar can't see. That's treated as ordinary rain: it shortens promises on a clear day, and is forecast to leave with any rain that's moving. Echoes that blink on and off can even pass for motion.
+- It misses an echo that's dry in half the grids, never repeats its outline, is touched by other rain in all the grids but one, or is bordered mostly by ground that the radar can't see. Such an echo shortens promises on a clear day, and is forecast to leave with any rain that's moving. Unless it wavers or may blink, it can also pass for motion.
 - Until the grids span 15 minutes, echoes shorten promises on a clear day too.
+- Real rain that wavers or may blink has no motion of its own. It moves with any other rain that's measured, and otherwise gets only a short promise. On 1 km cells, five minutes apart, rain at 12 km/h takes three grids to be followed, rain at 6 km/h takes five or six, and a small shower takes four.
 - It's made for cells of up to 1 km. With larger ones, a small, slow shower may count as still.
-- An echo inside a storm hides part of it, and so can still bend its measured motion. With half an hour of grids, echoes won over three extra dry minutes in about 1 of 800 invented skies, mostly with rain under 18 km/h. With only two grids, and rain under 8 km/h, it was about 1 in 12.
+- An echo that touches a storm in every grid can't be told from it. It can bend the storm's measured motion, or get a slow storm followed sooner. So echoes can still win more than three extra dry minutes, at worst nearly an hour. Here is how often they did, in a one-off run of the tests' drawn skies with 200 seeds:
+
+| Echoes | Of 4,000 skies with 2 to 6 grids | Of 800 with 7 grids |
+|-|-|-|
+| with a steady outline | 2 | 1 |
+| whose edges flicker | 28 | 6 |
+| that blink on and off | 25 | 1 |
 
 ## What's proved
 
-- A place that the newest grid didn't measure never gets a countdown with dry minutes in it, and a route that crosses such ground is never advised as dry.
-- While the newest grid is under 5 minutes old, a place where it shows rain never gets a countdown that starts dry, and a trip that leaves now isn't dry if its first minute crosses such rain.
-- The forecast only says dry if every cell that it takes the weather to come from was measured, and was dry. Finding those cells is only tested.
-- A forecast is handed out exactly when the newest grid is neither too old nor in the future. Without one, the loop has no forecast frames.
+These hold for every call that returns. They're about the answers that the screen is given, and not about how it words them.
+
+**Dry means seen dry**
+
+- The forecast is made from the newest grid exactly as it was read, echoes included.
+- A place that this grid didn't measure never gets a countdown with dry minutes in it, and a route that crosses such ground is never advised as dry.
+- While the grid is under 5 minutes old, a place where it shows rain never gets a countdown that starts dry, and a trip that leaves now isn't dry if its first minute crosses such rain.
+- When rain is moving, the forecast only says dry if the ground upwind was measured, and was dry. That ground is found by going against the measured wind, five minutes at a time, for the start and for the end of the time in question. It's both of those and the box between them. Measuring the wind, and reading it off at a point, are only tested.
+- With no motion, the forecast only says dry if every cell from which rain at 90 km/h could arrive since the grid's time was measured, and was dry or is a still echo.
+- A cell is only excused as a still echo if it's wet in more than half of the grids, two of them at least 15 minutes apart. The rest of the rule for echoes is only tested.
+
+**Old grids**
+
+- The screen is handed a forecast exactly when the newest grid is neither older than the limit nor in the future. Without one, the loop has no forecast frames.
+
+**Countdowns and routes**
+
 - A countdown counts exactly the minutes for which the forecast stays dry, or stays wet. It stops at the first unknown minute.
-- Each part of a route gets the forecast for the times when the rider enters and leaves it. Cutting the route into parts is only tested.
-- Waiting is only advised if the later trip is dry throughout, or has no unknown part and less rain. How rain of different strengths is weighed is only tested.
+- Every meter of a route's first 1,000 km is in a part of at most 100 m. That part gets the forecast for its ground, over a time that includes the moment when the rider is at that meter. Positions and the lengths of legs are rounded to whole meters.
+- Waiting is only advised if the later trip is dry throughout, or has no unknown part and under three quarters of the rain, with moderate rain counting 4 times and heavy 12 times.
+
+The compiler also checks that only the radar's module makes a forecast, and that only practice makes an invented storm.
 
 ## What's only tested
 
-Reading grids and towns, watching the folder, matching patches, finding still echoes and what they do to a forecast, how far a forecast with no motion is trusted, and the practice storms. So is everything on the screen, including the marking of forecast frames and of practice, and that countdowns leave it when their grid is too old. A script runs the built program on grids of a million cells.
+- **That the forecast is right.** Countdowns and trips are compared with the time when a drawn storm really arrives, at 6 to 84 km/h. They have to be right to within 710 m, which is half a cell's diagonal, plus 4% of the distance that the storm has traveled.
+- **That echoes win no more than three dry minutes.** It's tried with steady, ragged and blinking echoes, on two to seven grids. It doesn't hold for every sky, as the table above shows, and the tests name the one of theirs that breaks it. That an echo is forecast to stay is only tested too.
+- **Everything on the screen.** That includes the marking of forecast frames and of practice, and that countdowns leave when their grid is too old, at every limit from 1 to 60 minutes.
+- Reading grids and towns, watching the folder, matching patches, how long rain with no motion is expected to stay, and the practice storms.
+
+A script runs the built program on grids of a million cells.
