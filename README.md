@@ -79,7 +79,7 @@ These rules have limits:
 - Until the grids span 15 minutes, echoes shorten promises on a clear day too.
 - Real rain that wavers or may blink has no motion of its own. It moves with any other rain that's measured, and otherwise gets only a short promise. On 1 km cells, five minutes apart, rain at 12 km/h takes three grids to be followed, rain at 6 km/h takes five or six, and a small shower takes four.
 - It's made for cells of up to 1 km. With larger ones, a small, slow shower may count as still.
-- An echo that touches a storm in every grid can't be told from it. It can bend the storm's measured motion, or get a slow storm followed sooner. So echoes can still win more than three extra dry minutes, at worst nearly an hour. Here is how often they did, in a one-off run of the tests' drawn skies with 200 seeds:
+- An echo that touches a storm in every grid can't be told from it. It can bend the storm's measured motion, or get a slow storm followed sooner. For that reason above all, echoes can still win more than three extra dry minutes, at worst nearly an hour. Here is how often they did, in a one-off run of the tests' drawn skies with 200 seeds:
 
 | Echoes | Of 4,000 skies with 2 to 6 grids | Of 800 with 7 grids |
 |-|-|-|
@@ -96,6 +96,7 @@ These hold for every call that returns. They're about the answers that the scree
 - The forecast is made from the newest grid exactly as it was read, echoes included.
 - A place that this grid didn't measure never gets a countdown with dry minutes in it, and a route that crosses such ground is never advised as dry.
 - While the grid is under 5 minutes old, a place where it shows rain never gets a countdown that starts dry, and a trip that leaves now isn't dry if its first minute crosses such rain.
+- A countdown or a trip is only dry where the forecast is, at that time on the clock.
 - When rain is moving, the forecast only says dry if the ground upwind was measured, and was dry. That ground is found by going against the measured wind, five minutes at a time, for the start and for the end of the time in question. It's both of those and the box between them. Measuring the wind, and reading it off at a point, are only tested.
 - With no motion, the forecast only says dry if every cell from which rain at 90 km/h could arrive since the grid's time was measured, and was dry or is a still echo.
 - A cell is only excused as a still echo if it's wet in more than half of the grids, two of them at least 15 minutes apart. The rest of the rule for echoes is only tested.

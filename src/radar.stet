@@ -61,6 +61,10 @@ pub fn Radar.outlook(self, now: Moment, max_age: Duration) -> Outlook? {
 
 // Returns the worst weather in the area between two times, which are counted from now.
 pub fn Outlook.weather(self, area: Area, start: Duration, end: Duration) -> Weather {
+  spec forecast_weather = @prediction.during(area, @now + start, @now + end)
+  claim if result == :dry { forecast_weather == :dry }
+  claim if start >= 1m or forecast_weather != :dry { result == forecast_weather }
+
   expected = @prediction.during(area, @now + start, @now + end)
 
   // The forecast doesn't get to call this minute dry where a grid that has just arrived has rain.
