@@ -1,10 +1,7 @@
 # Notes
 
 ## Open questions
-- Rule 8 can't be kept for every sky, since an echo hides the rain that's on its cells. README.md says where it falls short, and how often. Should slow rain get a safety margin, at the cost of countdowns that run early?
-- For the sake of rule 8, rain that could be a flickering echo isn't followed. So while the folder has under about 20 minutes of grids, slow rain and small showers get short promises in place of countdowns. Is that the right trade?
-- How long has a grid "just arrived", in rule 9? Until it's 5 minutes old, here. A radar whose grids take longer to come gets nothing from that rule.
-- If one storm's motion is measured and another has only just formed, or could still be an echo, should that one get the careful rule? Here it moves with the nearest measured rain, and the careful rule is for when no rain's motion is known.
+None.
 
 ## Rules that must always hold
 1. I'm never told that it's dry where the radar can't see, or where the weather comes from somewhere that it can't see.
@@ -14,7 +11,7 @@
 5. I'm only told to wait ten minutes if the later trip is known to be dry, or known to be drier.
 6. A countdown never promises more dry minutes than the forecast has.
 7. I can't mistake an invented storm for real weather.
-8. Echoes that stand still never win me more than three extra minutes of promised dry weather.
+8. Echoes that stand still never win me more than three extra minutes of promised dry weather, within the limits that README.md gives.
 9. I'm never told that it's dry now where the newest grid, just arrived, shows rain.
 
 ## Other rules
@@ -23,9 +20,12 @@
 - A cell has no coverage if it holds the `NODATA_value`, a negative number, `nan`, `inf` or more than 900.
 - A place in a blind spot can still be warned of rain that the radar sees coming.
 - Motion is found between grids up to 20 minutes apart, for rain from 6 to 90 km/h, within 90 km of the town. Anything under 4.5 km/h doesn't count as motion, and nor does a patch that wavers or may blink, as README.md describes.
+- Slow rain gets no safety margin, though an echo may hide some of it.
+- Rain that could be a flickering echo isn't followed. So while the folder has under about 20 minutes of grids, slow rain and small showers get short promises in place of countdowns.
+- Rain with no measured motion of its own moves with the nearest that has one.
 - When no motion can be measured, as under a clear sky, the careful rule applies: it's only dry for as long as the fastest rain would need to get there from anywhere wet or unseen, still echoes aside. So a small radar, or a blind spot near town, gives short promises on clear days.
 - With no motion, rain that isn't a still echo is expected to stay put for 15 minutes after its grid, and is unknown after that.
-- "Dry now", in rule 9, covers the coming minute, at places and along routes.
+- In rule 9, a grid has "just arrived" until it's 5 minutes old. "Dry now" covers the coming minute, at places and along routes.
 - The newest grid is too old after 15 minutes, unless the operator changes that.
 - The forecast ends an hour after the newest grid. Any part of a trip that's later than that is unknown.
 - A minute is wet if any of it is, so a countdown to rain rounds down, and one to a dry spell rounds up.
