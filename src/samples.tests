@@ -89,6 +89,11 @@ pub fn half_hour(showers: [Shower], echoes: [Echo] = []) -> List<Frozen<Grid>> {
   })
 }
 
+// Keeps the grids that a radar would have made if it scanned once in this many minutes.
+pub fn paced(scans: [Frozen<Grid>], minutes: Int) -> List<Frozen<Grid>> {
+  scans.filter(scan => (noon - scan.time) / 1m % minutes == 0)
+}
+
 // Reads weather from marks: . is dry, l is light, m is moderate, H is heavy and ? is unknown.
 pub fn weather_of(marks: Str) -> List<Weather> {
   marks.bytes.map(mark => Weather.all[".?lmH".find(mark) else panic("that isn't a mark")])

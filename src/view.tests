@@ -1,7 +1,7 @@
 // A Session runs the view with no terminal.
 import zone { Zone }
 import ./radar { Radar }
-import ./samples { Echo, Shower, at, everywhere, half_hour, history, noon }
+import ./samples { Echo, Shower, at, blinded, everywhere, half_hour, history, noon, paced }
 import ./scene { Setup }
 import ./town { Place, Route, Town }
 import ./grid
@@ -216,9 +216,13 @@ fn masts(rates: List<grid.Rate> = [100]) -> List<Echo> {
 
 // Returns the example town's screen, 45 seconds after the newest grid.
 fn example_screen(showers: [Shower], echoes: [Echo]) -> Text {
+  screen_of(half_hour(showers, echoes))
+}
+
+fn screen_of(scans: List<Frozen<grid.Grid>>) -> Text {
   var display = Display.new([])
   display.setup.town = town.example()
-  display.radar = Radar.new(half_hour(showers, echoes), display.setup.town.bounds())
+  display.radar = Radar.new(scans, display.setup.town.bounds())
   display.wait(45s)
 }
 
@@ -273,6 +277,89 @@ test "a shower that stands still is never said to end, whatever else moves" {
   screen =
     example_screen(if each(false, true) { [still_shower, passing] } else { [still_shower] }, [])
   expect at_the_post(screen) == "wet for 59+ min"
+}
+
+// The shower is heading for the post, and the storm passes to the north of it.
+const coming_shower = Shower {
+  start: at(36_500, 50_500),
+  east: 500,
+  north: 0,
+  radius: 3000,
+  peak: 200,
+}
+
+const passing_storm = Shower {
+  start: at(47_500, 68_500),
+  east: 450,
+  north: 250,
+  radius: 8000,
+  peak: 200,
+}
+
+// Returns the screen for grids that are 5, 10 and 15 minutes apart, each in a run of its own.
+fn screen_at_each_pace(showers: [Shower], echoes: [Echo] = []) -> Text {
+  screen_of(paced(half_hour(showers, echoes), each(5, 10, 15)))
+}
+
+test "a storm that passes by doesn't hide a shower that's coming" {
+  screen = screen_at_each_pace(
+    if each(false, true) { [coming_shower, passing_storm] } else { [coming_shower] }
+  )
+  expect has_rain_in(screen, 20)
+
+  market = cells(screen, "Market, 14 min")
+  expect any tenths in 43..=53 {
+    market[1].starts_with("rain at km {tenths / 10}.{tenths % 10}")
+  }
+
+  expect market[2] == "NO, more rain then"
+}
+
+test "the storm that passes by raises no warning" {
+  screen = screen_at_each_pace([passing_storm])
+  expect at_the_post(screen) == "dry for 59+ min"
+  expect cells(screen, "Market, 14 min")[2] == "no need, dry both ways"
+}
+
+test "nor does a shower that passes on the other side" {
+  southern = Shower { ..coming_shower, start: at(36_500, 43_500) }
+  expect at_the_post(screen_at_each_pace([southern, passing_storm])) == "dry for 59+ min"
+}
+
+test "a slow storm doesn't hold back a fast shower" {
+  screen = screen_at_each_pace([
+    Shower { ..coming_shower, start: at(30_500, 50_500), east: 800 },
+    Shower { ..passing_storm, start: at(44_500, 67_500), east: 300, north: 0 },
+  ])
+  expect has_rain_in(screen, 19)
+  expect cells(screen, "Market, 14 min")[2] == "NO, go now"
+}
+
+test "of two storms that are coming, the countdown is to the first" {
+  second = Shower { ..passing_storm, start: at(49_500, 25_500), east: 0, north: 500 }
+  expect has_rain_in(screen_at_each_pace([second]), 33)
+  expect has_rain_in(screen_at_each_pace([coming_shower, second]), 20)
+}
+
+test "a shower keeps its course among a storm and still echoes" {
+  echoes =
+    [at(56_500, 56_500), at(46_500, 42_500), at(58_500, 44_500)].map(spot => Echo { at: spot })
+  expect has_rain_in(screen_at_each_pace([coming_shower, passing_storm], echoes), 20)
+}
+
+test "a blind spot on a shower's way cuts the promise short, whatever passes by" {
+  showers: [Shower] = if each(false, true) {
+    [coming_shower, passing_storm]
+  } else {
+    [coming_shower]
+  }
+
+  scans = paced(half_hour(showers), each(5, 10, 15))
+    .map(scan => Frozen.of(blinded(scan.value, at(44_500, 50_500).area())))
+  answer = at_the_post(screen_of(scans))
+  expect any first in 5..=11 {
+    any last in 17..=23 { answer == "rain in {first}-{last} min" }
+  }
 }
 
 // `reach_limit` runs the clock on to within a few seconds of the age at which the grid is too old.
