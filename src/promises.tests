@@ -2,8 +2,9 @@
 import random { Rng }
 import vectors { Vec2, vec2 }
 import ./radar { Radar }
-import ./samples { Echo, Shower, half_hour, noon }
-import ./skies { draw_echoes, draw_storm, fresh_outlook, post }
+import ./grid { Weather }
+import ./samples { Echo, Shower, blinded, half_hour, noon, paced }
+import ./skies { draw_echoes, draw_storm, fresh_outlook, outlook_of, post }
 
 fn promised_minutes(outlook: Outlook) -> Int {
   if Timeline.at(outlook, post).countdown() is :rain_in(count) | :dry_for(count) {
@@ -194,4 +195,58 @@ test "a route is wet where the rider really meets the rain, and dry if they real
       }
     }
   }
+}
+
+// Returns the worst that any of the outlooks has.
+fn worst_of(outlooks: [Outlook], weather: fn(Outlook) -> Weather) -> Weather {
+  outlooks.map(one => weather(one)).max_by(one => Int(one)) else panic("there's an outlook")
+}
+
+// Checks every minute at the post, every part of every route, and the map's frames.
+fn expect_the_worst_of(alone: [Outlook], together: Outlook) {
+  for minute, weather in Timeline.at(together, post).minutes {
+    expect weather
+      == worst_of(alone, one => one.weather(post.area(), 1m * minute, 1m * (minute + 1)))
+  }
+
+  for route in town.example().routes {
+    for at in Trip.plan(together, route, advice.wait).stretches {
+      expect at.weather == worst_of(alone, one => one.weather(at.part.area(), at.reached, at.left))
+    }
+  }
+
+  for time in [noon + 5m, noon + 30m, noon + 60m] {
+    for north in -30_000..30_000 by 2000 {
+      for east in -30_000..30_000 by 2000 {
+        area = post.moved(east, north).area()
+        expect together.prediction.during(area, time, time)
+          == worst_of(alone, one => one.prediction.during(area, time, time))
+      }
+    }
+  }
+}
+
+test "separate rain is forecast just as it would be alone, and so is what the radar can't see" {
+  set_time_limit(120s)
+  var rng = random.new(each(0..12))
+  (showers, pace) = (skies.draw_separate_rain(edit rng, rng.between(2, 4)), each(5, 10, 15))
+  spot = post.moved(rng.between(-15_000, 15_000), rng.between(-15_000, 15_000))
+  alone = showers.map(one => outlook_with(spot, [one], pace))
+  expect_the_worst_of(alone, outlook_with(spot, showers, pace))
+}
+
+fn outlook_with(blind_spot: Point, showers: [Shower], pace: Int) -> Outlook {
+  area = blind_spot.area().grown(1000)
+  outlook_of(paced(half_hour(showers), pace).map(scan => Frozen.of(blinded(scan.value, area))))
+}
+
+test "among separate rain, a countdown ends when the first of it really comes" {
+  set_time_limit(120s)
+  var rng = random.new(each(100..120))
+  showers = skies.draw_separate_rain(edit rng, rng.between(2, 5))
+  outlook = outlook_of(paced(half_hour(showers), each(5, 10, 15)))
+  meetings = showers.map(one => true_meeting(one, outlook.now, 2h, _ => position(post)))
+  minutes = Timeline.at(outlook, post).first_rain()?.start else panic("the shower was missed")
+  expect meetings.filter_map(one => one.0).min() is some(earliest) and minutes >= earliest / 1m
+  expect meetings.filter_map(one => one.1).min() is some(latest) and minutes <= latest / 1m
 }

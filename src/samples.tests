@@ -29,11 +29,14 @@ pub data Shower {
   age: Duration = 24h,
 }
 
+pub fn Shower.center(self, time: Moment) -> Point {
+  seconds = (time - noon).seconds()
+  @start.moved(@east * seconds / 60, @north * seconds / 60)
+}
+
 pub fn Shower.rate(self, point: Point, time: Moment) -> Rate {
   if time < noon - @age { return 0 }
-  seconds = (time - noon).seconds()
-  center = @start.moved(@east * seconds / 60, @north * seconds / 60)
-  Rate(max(@radius - center.distance_to(point), 0) * Int(@peak) / @radius)
+  Rate(max(@radius - @center(time).distance_to(point), 0) * Int(@peak) / @radius)
 }
 
 // Returns a scan of these showers that's 64 km a side.

@@ -10,19 +10,48 @@ pub const post = at(49_500, 50_000)
 
 // Returns the outlook 45 seconds after the newest grid, in a folder that holds this many.
 pub fn fresh_outlook(showers: [Shower], echoes: [Echo], grids: Size = 7) -> Outlook {
-  scans = copy half_hour(showers, echoes).last_items(grids)
+  outlook_of(copy half_hour(showers, echoes).last_items(grids))
+}
+
+pub fn outlook_of(take scans: List<Frozen<grid.Grid>>) -> Outlook {
   Radar.new(scans, post.area()).outlook(noon + 45s, 15m) else panic("it's fresh")
 }
 
 // Draws a storm that will reach the post within the hour, at a speed from `slowest` to twice that.
-pub fn draw_storm(edit rng: Rng, slowest: Int) -> Shower {
+pub fn draw_storm(edit rng: Rng, slowest: Int, min_radius: Int = 3000, max_radius: Int = 11_000) -> Shower {
   (speed, angle) = (rng.between(slowest, 2 * slowest), rng.float() * tau)
   east = (F64(speed) * angle.cos()).round().to_int_clamped()
   north = (F64(speed) * angle.sin()).round().to_int_clamped()
-  radius = rng.between(3000, 11_000)
+  radius = rng.between(min_radius, max_radius)
   minutes = (radius + min(speed * rng.between(8, 50), 35_000)) / speed
   start = post.moved(-east * minutes, -north * minutes)
   Shower { start, east, north, radius, peak: grid.Rate(rng.between(50, 300)) }
+}
+
+// Draws a small shower that will reach the post, and then other rain within 30 km of it, on any
+// course. One in three is the shower's twin. They're all separate from each other in every grid.
+pub fn draw_separate_rain(edit rng: Rng, count: Int) -> List<Shower> {
+  shower = draw_storm(edit rng, rng.between(200, 500), 3000, 4000)
+  var all: List<Shower> = [shower]
+  while all.size < count {
+    start = shower.start.moved(rng.between(-30_000, 30_000), rng.between(-30_000, 30_000))
+    drawn = Shower { ..draw_storm(edit rng, rng.between(200, 500), 3000, 16_000), start }
+    other = if rng.below(3) == 0 {
+      Shower { ..drawn, radius: shower.radius, peak: shower.peak }
+    } else {
+      drawn
+    }
+
+    if all.all(one => are_separate(one, other)) { all.push(other) }
+  }
+
+  all
+}
+
+fn are_separate(a: Shower, b: Shower) -> Bool {
+  every turn in 0..7 {
+    a.center(noon - 5m * turn).distance_to(b.center(noon - 5m * turn)) >= a.radius + b.radius + 5000
+  }
 }
 
 // Draws echoes within 15 km of the post. One in four is a hilltop, and half of them flicker.
