@@ -1,4 +1,5 @@
 import ./geometry { Point }
+import ./pictures
 import ./samples { Shower, at, between, blinded, everywhere, history, noon, scan_of }
 
 // Its front edge is 10 km west of the post, and comes 500 m closer each minute.
@@ -6,7 +7,11 @@ const shower = Shower { start: at(25_000, 30_500), east: 500, north: 0 }
 const post = at(40_500, 30_500)
 
 fn forecast_from(scans: [Frozen<Grid>]) -> Forecast {
-  Forecast.new(scans[scans.size - 1], motion.estimate(scans, everywhere), Echoes.empty())
+  Forecast.new(
+    scans[scans.size - 1],
+    motion.estimate(pictures.of_all(scans, everywhere)),
+    Echoes.empty(),
+  )
 }
 
 fn Forecast.after(self, minutes: Int, point: Point = post) -> Weather {

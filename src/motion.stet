@@ -1,8 +1,8 @@
 // How the rain is moving in each part of the map, from the patches that were matched.
 import vectors { vec2 }
 import ./geometry { Area, Point }
-import ./grid { Grid }
 import ./patches { Match, Velocity }
+import ./pictures { Picture }
 
 // Rain hardly moves between grids that are closer together than `good_gap`, and has changed too
 // much between those that are further apart than `max_gap`.
@@ -35,12 +35,12 @@ const trace_step = 5m
 pub type Motion { corner: Point, spacing: Int, velocities: List<Velocity> }
   where spacing > 0 and velocities.size == side * side
 
-// Returns none if no rain could be followed in the region. The grids run from oldest to newest.
-pub fn estimate(scans: [Frozen<Grid>], region: Area) -> Motion? {
+// Returns none if no rain could be followed. The pictures run from oldest to newest.
+pub fn estimate(scans: [Picture]) -> Motion? {
   var found = List<Match>(), later = scans.size - 1
   for _ in 0..max_pairs {
     earlier = partner(scans, later) else break
-    found.append(matches_between(scans, earlier, later, region))
+    found.append(matches_between(scans, earlier, later))
     later = earlier
   }
 
@@ -48,14 +48,14 @@ pub fn estimate(scans: [Frozen<Grid>], region: Area) -> Motion? {
   if found.size < min_matches { none } else { Motion.of(found) }
 }
 
-fn matches_between(scans: [Frozen<Grid>], earlier: Int, later: Int, region: Area) -> List<Match> {
-  newer = scans[later].value
-  var found = patches.matches(scans[earlier].value, newer, region)
+fn matches_between(scans: [Picture], earlier: Int, later: Int) -> List<Match> {
+  newer = scans[later]
+  var found = patches.matches(scans[earlier], newer)
   if not found.any(is_slow) { return found }
 
   oldest =
     scans.first_where(scan => newer.time - scan.time <= max_gap) else panic("`earlier` is one")
-  again = patches.matches(oldest.value, newer, region, :slow_rain)
+  again = patches.matches(oldest, newer, :slow_rain)
   for edit one in found {
     if is_slow(one) and again.first_where(other => other.at == one.at) is some(better) {
       one = better
@@ -68,7 +68,7 @@ fn matches_between(scans: [Frozen<Grid>], earlier: Int, later: Int, region: Area
 fn is_slow(one: Match) -> Bool { one.velocity.length() < slow_speed }
 
 // Returns the position of the earlier grid to compare with the one at `later`.
-fn partner(scans: [Frozen<Grid>], later: Int) -> Size? {
+fn partner(scans: [Picture], later: Int) -> Size? {
   time = (try scans.get(later)).time
   scans.find_last_where(scan => good_gap <= time - scan.time <= max_gap)
     else scans.find_where(scan => 0s < time - scan.time < good_gap)

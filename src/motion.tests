@@ -1,10 +1,11 @@
+import ./grid { Grid }
 import ./samples { Echo, Shower, at, everywhere, half_hour, history }
 
 const eastward = Shower { start: at(30_000, 30_000), east: 500, north: -100 }
 
-fn measured(scans: [Frozen<Grid>]) -> Motion {
-  estimate(scans, everywhere) else panic("no motion was found")
-}
+fn motion_in(scans: [Frozen<Grid>]) -> Motion? { estimate(pictures.of_all(scans, everywhere)) }
+
+fn measured(scans: [Frozen<Grid>]) -> Motion { motion_in(scans) else panic("no motion was found") }
 
 test "weather is traced back to within a kilometer over half an hour, at any pace of scanning" {
   schedules: List<List<Int>> = [
@@ -34,17 +35,17 @@ test "a false match is outvoted" {
 }
 
 test "there's no motion without two grids that are close in time and have rain" {
-  expect estimate([], everywhere) is none
-  expect estimate(history([eastward], [0]), everywhere) is none
-  expect estimate(history([eastward], [0, 0]), everywhere) is none
-  expect estimate(history([eastward], [26, 21, 0]), everywhere) is none
-  expect estimate(history([]), everywhere) is none
+  expect motion_in([]) is none
+  expect motion_in(history([eastward], [0])) is none
+  expect motion_in(history([eastward], [0, 0])) is none
+  expect motion_in(history([eastward], [26, 21, 0])) is none
+  expect motion_in(history([])) is none
 }
 
 test "what stands still doesn't vote, even if it wasn't taken out as an echo" {
   still =
     List.filled_by(3, i => Shower { start: at(10_000 + 20_000 * i, 52_000), east: 0, north: 0 })
-  expect estimate(history(still), everywhere) is none
+  expect motion_in(history(still)) is none
 
   velocity = measured(history(still + [eastward])).velocity_at(at(30_000, 45_000))
   expect (velocity - vec2(500.0, -100.0)).length() < 40.0

@@ -1,13 +1,10 @@
-// Finds where each patch of rain in one grid was in an earlier grid.
+// Finds where each patch of rain in one picture was in an earlier one.
 import vectors { Vec2, vec2 }
-import ./geometry { Area, Point }
-import ./grid { Grid }
+import ./geometry { Point }
+import ./pictures { Picture, Pixel }
 
 // The fastest rain that's looked for, in meters a minute. It's 90 km/h.
 pub const max_speed = 1500
-
-// Finer grids are averaged into pixels of about this many meters, which keeps the search short.
-const min_pixel_size = 1000
 
 // A patch is a square of this many pixels a side. Neighboring patches overlap by half.
 const patch_side = 16
@@ -37,69 +34,6 @@ const outlier_error = 0.25
 pub type Velocity = Vec2<F64>
 
 pub data Match { at: Point, velocity: Velocity }
-
-// The pixels on which two grids are compared. `corner` is the southwest corner.
-type Raster { corner: Point, pixel_size: Int, columns: Int, rows: Int }
-
-// `pixels` has none where the radar couldn't see.
-type Picture { columns: Int, rows: Int, pixels: List<F64?> }
-
-// Covers the part of the region that's inside the grid, with pixels that line up with its cells.
-fn Raster.over(scan: Grid, region: Area) -> Raster {
-  cells = scan.cells_under(region)
-  (west, east) = (max(cells.first_column, 0), min(cells.last_column + 1, scan.columns))
-  (south, north) = (max(cells.first_row, 0), min(cells.last_row + 1, scan.rows))
-  cells_per_pixel = min_pixel_size.ceil_div(scan.cell_size)
-  Raster {
-    corner: scan.corner.moved(west * scan.cell_size, south * scan.cell_size),
-    pixel_size: cells_per_pixel * scan.cell_size,
-    columns: max(east - west, 0) / cells_per_pixel,
-    rows: max(north - south, 0) / cells_per_pixel,
-  }
-}
-
-fn Raster.corner_of(self, column: Int, row: Int) -> Point {
-  @corner.moved(column * @pixel_size, row * @pixel_size)
-}
-
-fn Raster.picture(self, scan: Grid) -> Picture {
-  var pixels = List<F64?>()
-  for row in 0..@rows {
-    for column in 0..@columns {
-      far_corner = @corner_of(column + 1, row + 1).moved(-1, -1)
-      pixels.push(brightness(scan, @corner_of(column, row).area().joined(far_corner.area())))
-    }
-  }
-
-  Picture { columns: @columns, rows: @rows, pixels }
-}
-
-// The scale is logarithmic, so that a storm's outline counts as well as its core.
-fn brightness(scan: Grid, area: Area) -> F64? {
-  cells = scan.cells_under(area)
-  var total = 0, count = 0
-  for row in cells.first_row..=cells.last_row {
-    for column in cells.first_column..=cells.last_column {
-      total += try scan.rate(column, row)
-      count += 1
-    }
-  }
-
-  (1.0 + F64(total) / F64(count) / 5.0).ln()
-}
-
-fn Picture.pixel(self, column: Int, row: Int) -> F64? {
-  if 0 <= column < @columns and 0 <= row < @rows { @pixels[row * @columns + column] } else { none }
-}
-
-// Returns the brightness between pixels.
-fn Picture.blend(self, at: Vec2<F64>) -> F64? {
-  (column, row) = (try at.x.floor().to_int(), try at.y.floor().to_int())
-  (right, up) = (at.x - F64(column), at.y - F64(row))
-  below = (try @pixel(column, row)) * (1.0 - right) + (try @pixel(column + 1, row)) * right
-  above = (try @pixel(column, row + 1)) * (1.0 - right) + (try @pixel(column + 1, row + 1)) * right
-  below * (1.0 - up) + above * up
-}
 
 // `column` and `row` are those of its southwest pixel.
 type Patch { picture: read Picture, column: Int, row: Int }
@@ -173,18 +107,11 @@ fn Patch.refine(self, edit best: Candidate, earlier: Picture, radius: Int, max_e
   }
 }
 
-// Returns a match for each patch of the region that can be recognized in both grids. The grids
-// don't have to cover the same ground.
-pub fn matches(
-  earlier: Grid,
-  later: Grid,
-  region: Area,
-  search: Search = :any_rain,
-) -> List<Match> {
-  require earlier.time < later.time
+// Returns a match for each patch that can be recognized in both pictures.
+pub fn matches(earlier: Picture, later: Picture, search: Search = :any_rain) -> List<Match> {
+  require earlier.time < later.time and earlier.raster == later.raster
 
-  raster = Raster.over(later, region)
-  (before, after) = (raster.picture(earlier), raster.picture(later))
+  raster = later.raster
   gap = later.time - earlier.time
   radius = max_travel(gap, search.top_speed).ceil_div(raster.pixel_size) + 1
   speed_per_pixel = F64(raster.pixel_size) * 60.0 / gap.float_seconds()
@@ -193,8 +120,8 @@ pub fn matches(
   for row in 0..raster.rows - patch_stride by patch_stride {
     for column in 0..raster.columns - patch_stride by patch_stride {
       shift =
-        Patch { picture: after, column, row }.shift_since(before, radius, search) else continue
-      at = raster.corner_of(column + patch_side / 2, row + patch_side / 2)
+        Patch { picture: later, column, row }.shift_since(earlier, radius, search) else continue
+      at = raster.corner_of(Pixel { east: column + patch_side / 2, north: row + patch_side / 2 })
       found.push(Match { at, velocity: shift.scale(speed_per_pixel) })
     }
   }

@@ -6,6 +6,7 @@ import ./geometry { Area, Point }
 import ./grid { Grid, Weather }
 import ./motion
 import ./patches { Velocity }
+import ./pictures
 
 // The loop goes this far back from the newest grid.
 pub const history_length = 30m
@@ -33,7 +34,8 @@ pub fn Radar.new(take scans: List<Frozen<Grid>>, town: Area) -> Radar {
   newest = scans.last() else return Radar.empty()
   still = Echoes.find(scans)
   moving = scans.map(scan => still.suspects_removed_from(scan))
-  measured = motion.estimate(moving, town.grown(patches.max_travel(forecast.horizon)))
+  region = town.grown(patches.max_travel(forecast.horizon))
+  measured = motion.estimate(pictures.of_all(moving, region))
   prediction = Frozen.of(Forecast.new(newest, measured, still))
   Radar { scans, prediction }
 }

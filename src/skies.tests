@@ -18,7 +18,12 @@ pub fn outlook_of(take scans: List<Frozen<grid.Grid>>) -> Outlook {
 }
 
 // Draws a storm that will reach the post within the hour, at a speed from `slowest` to twice that.
-pub fn draw_storm(edit rng: Rng, slowest: Int, min_radius: Int = 3000, max_radius: Int = 11_000) -> Shower {
+pub fn draw_storm(
+  edit rng: Rng,
+  slowest: Int,
+  min_radius: Int = 3000,
+  max_radius: Int = 11_000,
+) -> Shower {
   (speed, angle) = (rng.between(slowest, 2 * slowest), rng.float() * tau)
   east = (F64(speed) * angle.cos()).round().to_int_clamped()
   north = (F64(speed) * angle.sin()).round().to_int_clamped()

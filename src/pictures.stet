@@ -1,0 +1,114 @@
+// Grids as they're compared to find motion: on the same pixels, whatever ground each one covers.
+import vectors { Vec2 }
+import ./geometry { Area, Point }
+import ./grid { Grid }
+
+// Finer grids are averaged into pixels of about this many meters, which keeps searches short.
+const min_pixel_size = 1000
+
+// A column and a row of a raster, counted east and north from its corner.
+pub type Pixel = Point
+
+// A rectangle of pixels.
+pub type Block = Area
+
+// `corner` is the southwest corner.
+pub data Raster { corner: Point, pixel_size: Int, columns: Int, rows: Int }
+  where pixel_size > 0 and columns > 0 and rows > 0
+
+// Covers the part of the region that's inside the grid, with pixels that line up with its cells.
+// Returns none if that's less than a pixel.
+pub fn Raster.over(scan: Grid, region: Area) -> Raster? {
+  cells = scan.cells_under(region)
+  (west, east) = (max(cells.first_column, 0), min(cells.last_column + 1, scan.columns))
+  (south, north) = (max(cells.first_row, 0), min(cells.last_row + 1, scan.rows))
+  cells_per_pixel = min_pixel_size.ceil_div(scan.cell_size)
+  (columns, rows) = ((east - west) / cells_per_pixel, (north - south) / cells_per_pixel)
+  if columns <= 0 or rows <= 0 { return none }
+
+  Raster {
+    corner: scan.corner.moved(west * scan.cell_size, south * scan.cell_size),
+    pixel_size: cells_per_pixel * scan.cell_size,
+    columns,
+    rows,
+  }
+}
+
+pub fn Raster.corner_of(self, pixel: Pixel) -> Point {
+  @corner.moved(pixel.east * @pixel_size, pixel.north * @pixel_size)
+}
+
+pub fn Raster.whole(self) -> Block {
+  Block { west: 0, south: 0, east: @columns - 1, north: @rows - 1 }
+}
+
+// A value for each pixel of a block.
+pub type Sheet<T> { pub readonly block: Block, values: List<T?> }
+
+pub fn Sheet.of<T: Plain>(block: Block, value: fn(Pixel) -> T?) -> Sheet<T> {
+  var values = List<T?>()
+  for north in block.south..=block.north {
+    for east in block.west..=block.east { values.push(value(Pixel { east, north })) }
+  }
+
+  Sheet { block, values }
+}
+
+fn Sheet.index_of<T: Plain>(self, pixel: Pixel) -> Int {
+  (pixel.north - @block.south) * (@block.width() + 1) + pixel.east - @block.west
+}
+
+// There's no value outside the block.
+pub fn Sheet.at<T: Plain>(self, pixel: Pixel) -> T? {
+  if @block.has(pixel) { @values[@index_of(pixel)] } else { none }
+}
+
+// `brightness` has none where the radar couldn't see.
+pub data Picture { time: Moment, raster: Raster, brightness: Sheet<F64> }
+
+pub fn Picture.of(scan: Grid, raster: Raster) -> Picture {
+  brightness = Sheet.of(raster.whole(), pixel => {
+    far_corner = raster.corner_of(pixel.moved(1, 1)).moved(-1, -1)
+    brightness_of(try mean_rate(scan, raster.corner_of(pixel).area().joined(far_corner.area())))
+  })
+
+  Picture { time: scan.time, raster, brightness }
+}
+
+// The scale is logarithmic, so that a storm's outline counts as well as its core.
+fn brightness_of(tenths: F64) -> F64 { (1.0 + tenths / 5.0).ln() }
+
+fn mean_rate(scan: Grid, area: Area) -> F64? {
+  cells = scan.cells_under(area)
+  var total = 0, count = 0
+  for row in cells.first_row..=cells.last_row {
+    for column in cells.first_column..=cells.last_column {
+      total += try scan.rate(column, row)
+      count += 1
+    }
+  }
+
+  F64(total) / F64(count)
+}
+
+// The same as `brightness.at`, written out because searches spend most of their time here.
+pub fn Picture.pixel(self, column: Int, row: Int) -> F64? {
+  Block { west, south, east, north } = @brightness.block
+  if column < west or column > east or row < south or row > north { return none }
+  @brightness.values[(row - south) * (east - west + 1) + column - west]
+}
+
+// Returns the brightness between pixels.
+pub fn Picture.blend(self, at: Vec2<F64>) -> F64? {
+  (column, row) = (try at.x.floor().to_int(), try at.y.floor().to_int())
+  (right, up) = (at.x - F64(column), at.y - F64(row))
+  below = (try @pixel(column, row)) * (1.0 - right) + (try @pixel(column + 1, row)) * right
+  above = (try @pixel(column, row + 1)) * (1.0 - right) + (try @pixel(column + 1, row + 1)) * right
+  below * (1.0 - up) + above * up
+}
+
+// Returns a picture of each grid, on the part of the region that the last one covers.
+pub fn of_all(scans: [Frozen<Grid>], region: Area) -> List<Picture> {
+  raster = Raster.over((scans.last() else return []).value, region) else return []
+  scans.map(scan => Picture.of(scan.value, raster))
+}
