@@ -6,6 +6,9 @@ import ./grid { Grid }
 // Finer grids are averaged into pixels of about this many meters, which keeps searches short.
 const min_pixel_size = 1000
 
+// Under 0.2 mm/h is dry.
+const faintest_rain = brightness_of(2.0)
+
 // A column and a row of a raster, counted east and north from its corner.
 pub type Pixel = Point
 
@@ -42,6 +45,14 @@ pub fn Raster.whole(self) -> Block {
   Block { west: 0, south: 0, east: @columns - 1, north: @rows - 1 }
 }
 
+// Lists a block's pixels from west to east, and then from south to north.
+pub fn pixels_of(block: Block) -> List<Pixel> {
+  columns = block.width() + 1
+  List.filled_by(columns * (block.height() + 1), index => {
+    Pixel { east: block.west + index % columns, north: block.south + index / columns }
+  })
+}
+
 // A value for each pixel of a block.
 pub type Sheet<T> { pub readonly block: Block, values: List<T?> }
 
@@ -63,8 +74,15 @@ pub fn Sheet.at<T: Plain>(self, pixel: Pixel) -> T? {
   if @block.has(pixel) { @values[@index_of(pixel)] } else { none }
 }
 
-// `brightness` has none where the radar couldn't see.
-pub data Picture { time: Moment, raster: Raster, brightness: Sheet<F64> }
+pub fn Sheet.set<T: Plain>(edit self, pixel: Pixel, value: T?) {
+  require @block.has(pixel)
+
+  @values[@index_of(pixel)] = value
+}
+
+// `brightness` has none where the radar couldn't see. There's no rain outside the block `rain`, so
+// searches can keep to that.
+pub data Picture { time: Moment, raster: Raster, brightness: Sheet<F64>, rain: Block? }
 
 pub fn Picture.of(scan: Grid, raster: Raster) -> Picture {
   brightness = Sheet.of(raster.whole(), pixel => {
@@ -72,7 +90,7 @@ pub fn Picture.of(scan: Grid, raster: Raster) -> Picture {
     brightness_of(try mean_rate(scan, raster.corner_of(pixel).area().joined(far_corner.area())))
   })
 
-  Picture { time: scan.time, raster, brightness }
+  Picture { time: scan.time, raster, brightness, rain: raster.whole() }
 }
 
 // The scale is logarithmic, so that a storm's outline counts as well as its core.
@@ -89,6 +107,27 @@ fn mean_rate(scan: Grid, area: Area) -> F64? {
   }
 
   F64(total) / F64(count)
+}
+
+// Returns the brightness of a pixel that's wet.
+pub fn Picture.rain_at(self, pixel: Pixel) -> F64? {
+  brightness = try @brightness.at(pixel)
+  if brightness >= faintest_rain { brightness } else { none }
+}
+
+pub fn Picture.is_dry_at(self, pixel: Pixel) -> Bool {
+  @brightness.at(pixel) is some(brightness) and brightness < faintest_rain
+}
+
+// Returns the part that's within `margin` pixels of `rain`, with some of it made dry.
+pub fn Picture.part(self, rain: Block?, margin: Size, is_dried: fn(Pixel) -> Bool) -> Picture {
+  block = rain?.grown(margin) else Pixel { east: 0, north: 0 }.area()
+  brightness = Sheet.of(block, pixel => {
+    seen = try @brightness.at(pixel)
+    if seen > 0.0 and is_dried(pixel) { 0.0 } else { seen }
+  })
+
+  Picture { time: @time, raster: @raster, brightness, rain }
 }
 
 // The same as `brightness.at`, written out because searches spend most of their time here.
