@@ -113,7 +113,7 @@ pub fn matches(earlier: Picture, later: Picture, search: Search = :any_rain) -> 
 
   raster = later.raster
   gap = later.time - earlier.time
-  radius = max_travel(gap, search.top_speed).ceil_div(raster.pixel_size) + 1
+  radius = search_radius(gap, raster.pixel_size, search)
   speed_per_pixel = F64(raster.pixel_size) * 60.0 / gap.float_seconds()
 
   var found = List<Match>()
@@ -127,6 +127,11 @@ pub fn matches(earlier: Picture, later: Picture, search: Search = :any_rain) -> 
   }
 
   found
+}
+
+// Returns how many pixels away rain is looked for, in a picture that's `gap` older.
+pub fn search_radius(gap: Duration, pixel_size: Int, search: Search = :any_rain) -> Int {
+  max_travel(gap, search.top_speed).ceil_div(pixel_size) + 1
 }
 
 // Returns how many meters rain can cover in this time.

@@ -53,6 +53,13 @@ pub fn pixels_of(block: Block) -> List<Pixel> {
   })
 }
 
+// Returns the shifts, of at most `reach` pixels each way, that make `moved` overlap `target`.
+pub fn shifts_onto(moved: Block, target: Block, reach: Int) -> Block? {
+  (west, east) = (max(target.west - moved.east, -reach), min(target.east - moved.west, reach))
+  (south, north) = (max(target.south - moved.north, -reach), min(target.north - moved.south, reach))
+  if west <= east and south <= north { Block { west, south, east, north } } else { none }
+}
+
 // A value for each pixel of a block.
 pub type Sheet<T> { pub readonly block: Block, values: List<T?> }
 

@@ -1,0 +1,68 @@
+import ./grid { Grid }
+import ./samples { Shower, at, everywhere, grid_of, history, noon, scan_of }
+
+// Returns each track as the column where each of its bodies begins, picture by picture.
+fn columns_in(scans: [Frozen<Grid>]) -> List<List<List<Int>>> {
+  surveys = pictures.of_all(scans, everywhere).map(picture => Survey.of(picture))
+  follow(surveys)
+    .map(track => List.filled_by(surveys.size, turn => {
+      track.bodies[turn].map(number => surveys[turn].bodies[number].bounds.west).sorted()
+    }))
+    .sorted()
+}
+
+// Returns grids that are five minutes apart, each with its own showers.
+fn skies(showers: [List<Shower>]) -> List<Frozen<Grid>> {
+  List.filled_by(showers.size, turn => {
+    Frozen.of(scan_of(showers[turn], noon - 5m * (showers.size - 1 - turn)))
+  })
+}
+
+const shower = Shower { start: at(40_000, 30_000), east: 600, north: 0, radius: 3000 }
+
+test "a shower isn't taken for the storm that was where it is now" {
+  storm = Shower { start: at(56_000, 30_000), east: 1000, north: 0, radius: 8000 }
+  small = Shower { ..shower, start: at(39_000, 30_000), east: 1200 }
+  expect columns_in(history([small, storm], [15, 0])) == [[[18], [36]], [[33], [48]]]
+}
+
+test "twins that follow each other keep their places, though one is where the other was" {
+  twin = Shower { ..shower, start: at(28_000, 30_000) }
+  expect columns_in(history([shower, twin], [15, 0])) == [[[16], [25]], [[28], [37]]]
+}
+
+test "twins that have passed each other are told apart by their straight courses" {
+  twin = Shower { ..shower, start: at(26_000, 42_000), east: -1000 }
+  fast = Shower { ..shower, east: 1000 }
+  expect columns_in(history([fast, twin], [30, 15, 0])) == [[[7], [22], [37]], [[53], [38], [23]]]
+}
+
+test "a shower that has just formed doesn't take another's past" {
+  formed = Shower { ..shower, start: at(24_000, 30_000), age: 0s }
+  expect columns_in(history([shower, formed], [30, 15, 0])) == [[[], [], [21]], [[19], [28], [37]]]
+}
+
+test "nor that of one that has just died" {
+  formed = Shower { ..shower, start: at(37_000, 37_000), east: 0 }
+  dying = Shower { ..shower, east: 1400 }
+  expect columns_in(skies([[dying], [dying], [dying], [formed]]))
+    == [[[], [], [], [34]], [[16], [23], [30], []]]
+}
+
+test "a piece that splits off or merges is part of the same storm" {
+  pieces = [0, 1, 2].map(turn => Frozen.of(grid_of(noon + 5m * turn, 64, (column, row) => {
+    along = column - 2 * turn
+    is_wet = 10 <= along < 32 and 20 <= row < 30 and not (turn == 1 and 25 <= along < 30)
+    if is_wet { 50 } else { 0 }
+  })))
+
+  expect columns_in(pieces).map(track => track.map(found => found.size)) == [[1, 2, 1]]
+}
+
+test "a storm is followed across a blank grid" {
+  expect columns_in(skies([[shower], [], [shower]])) == [[[31], [], [37]]]
+}
+
+test "there are no tracks without rain" {
+  expect columns_in([]) == [] and columns_in(history([])) == []
+}
