@@ -1,8 +1,8 @@
 import ./grid { Grid }
 import ./pictures
-import ./samples { Shower, at, between, blinded, everywhere, grid_of, noon, scan_of }
+import ./samples { Shower, at, between, blinded, grid_of, noon, pictures_of, scan_of }
 
-fn survey_of(scan: Grid) -> Survey { Survey.of(pictures.of_all([Frozen.of(scan)], everywhere)[0]) }
+fn survey_of(scan: Grid) -> Survey { Survey.of(pictures_of([Frozen.of(scan)])[0]) }
 
 const shower = Shower { start: at(20_000, 30_000), east: 0, north: 0, radius: 3000 }
 const storm = Shower { ..shower, start: at(37_000, 30_000), radius: 9000, peak: 20 }

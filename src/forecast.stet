@@ -1,10 +1,10 @@
-// Predicts the weather by carrying the newest grid along with the rain's motion. Storms don't grow
-// or fade in it.
+// Predicts the weather by carrying the newest grid along with each storm's motion. Storms don't
+// grow or fade in it.
+import ./courses { Courses }
 import ./dry_cells { DryCells }
 import ./echoes { Echoes }
 import ./geometry { Area }
 import ./grid { Grid, Weather, is_seen_dry }
-import ./motion { Motion }
 import ./patches
 
 // Nothing is predicted for longer than this after the newest grid.
@@ -13,7 +13,7 @@ pub const horizon = 60m
 // Rain whose motion isn't known is expected to stay where it is for this long.
 const linger_time = 15m
 
-type Method = follow(Motion) | assume_any_direction(DryCells)
+type Method = follow(Courses) | assume_any_direction(DryCells)
 
 // `standing` has just the still echoes. They stay where they are, but are carried along with the
 // rest of `scan` too, since any of them could be hiding real rain.
@@ -29,9 +29,9 @@ pub type Forecast {
       or (@echoes.is_confirmed and @echoes.account_for(dry.made_from, @scan.value))
   }
 
-pub fn Forecast.new(take scan: Frozen<Grid>, take measured: Motion?, still: Echoes) -> Forecast {
+pub fn Forecast.new(take scan: Frozen<Grid>, take measured: Courses?, still: Echoes) -> Forecast {
   claim result.scan == old scan and identical(result.echoes, still)
-  claim (result.motion() is none) == (old measured is none)
+  claim (result.courses() is none) == (old measured is none)
 
   method: Method = match take measured {
     some(found) => :follow(found)
@@ -43,50 +43,40 @@ pub fn Forecast.new(take scan: Frozen<Grid>, take measured: Motion?, still: Echo
   Forecast { scan, echoes: proof_only(still), method, standing }
 }
 
-pub fn Forecast.motion(self) -> read Motion? {
+pub fn Forecast.courses(self) -> read Courses? {
   if @method is :follow(measured) { measured } else { none }
 }
 
 pub fn Forecast.end(self) -> Moment { @scan.time + horizon }
 
-// Returns the part of the newest grid whose weather is taken to pass over `area` between two times.
-// They should be no more than a minute or so apart, since the path between them is a box.
-pub fn Forecast.source(self, area: Area, start: Moment, end: Moment) -> Area {
-  claim match @motion() {
-    some(measured) => result.holds(measured.origin(area, start - @scan.time))
-      and result.holds(measured.origin(area, end - @scan.time))
-    none => result == area
-  }
-
-  match @method {
-    :follow(measured) => {
-      measured.origin(area, start - @scan.time).joined(measured.origin(area, end - @scan.time))
-    }
-    :assume_any_direction(_) => area
-  }
-}
-
 // Returns the worst weather that's expected anywhere in the area, between two times.
 pub fn Forecast.during(self, area: Area, start: Moment, end: Moment) -> Weather {
   // Dry is only said of ground that the radar sees, under air that it has seen to be dry.
   claim if result == :dry { @scan.covers(area) }
-  claim if result == :dry { is_seen_dry(@scan.value, @source(area, start, end)) }
+  claim if result == :dry and @courses() is none { is_seen_dry(@scan.value, area) }
+  claim if result == :dry and @courses() is some(measured) {
+    measured.weather(@scan.value, area, start - @scan.time, end - @scan.time) == :dry
+  }
+
   claim if result != :unknown { @scan.time <= start <= end <= @scan.time + 60m }
 
   // With no motion, nothing that could get there at 90 km/h is wet or unseen, still echoes aside.
-  claim if result == :dry and @motion() is none { @is_clear_around(area, end - @scan.time) }
+  claim if result == :dry and @courses() is none { @is_clear_around(area, end - @scan.time) }
 
   if not (@scan.time <= start <= end <= @end()) { return :unknown }
   grid.worse(@carried(area, start, end), @standing?.weather_in(area) else :dry)
 }
 
 fn Forecast.carried(self, area: Area, start: Moment, end: Moment) -> Weather {
-  claim if result == :dry and @motion() is none { @is_clear_around(area, end - @scan.time) }
-
-  weather = @scan.weather_in(@source(area, start, end))
-  if weather == :dry and not @scan.covers(area) { return :unknown }
+  claim if result == :dry and @courses() is none { @is_clear_around(area, end - @scan.time) }
 
   lead = end - @scan.time
+  weather = match @method {
+    :follow(measured) => measured.weather(@scan.value, area, start - @scan.time, lead)
+    :assume_any_direction(_) => @scan.weather_in(area)
+  }
+
+  if weather == :dry and not @scan.covers(area) { return :unknown }
   is_trusted = match @method {
     :follow(_) => true
     :assume_any_direction(_) if weather != :dry => lead <= linger_time

@@ -1,5 +1,4 @@
 import ./geometry { Point }
-import ./pictures
 import ./samples { Shower, at, between, blinded, everywhere, history, noon, scan_of }
 
 // Its front edge is 10 km west of the post, and comes 500 m closer each minute.
@@ -9,7 +8,7 @@ const post = at(40_500, 30_500)
 fn forecast_from(scans: [Frozen<Grid>]) -> Forecast {
   Forecast.new(
     scans[scans.size - 1],
-    motion.estimate(pictures.of_all(scans, everywhere)),
+    Courses.find(scans, scans[scans.size - 1].value, everywhere),
     Echoes.empty(),
   )
 }

@@ -25,6 +25,10 @@ pub fn Area.has(self, point: Point) -> Bool {
   @west <= point.east <= @east and @south <= point.north <= @north
 }
 
+pub fn Area.overlaps(self, other: Area) -> Bool {
+  @west <= other.east and other.west <= @east and @south <= other.north and other.south <= @north
+}
+
 pub spec fn Area.holds(self, other: Area) -> Bool {
   @west <= other.west and other.east <= @east and @south <= other.south and other.north <= @north
 }

@@ -1,4 +1,4 @@
-// How the rain is moving in each part of the map, from the patches that were matched.
+// How one storm is moving in each part of the map, from the patches that were matched.
 import vectors { vec2 }
 import ./geometry { Area, Point }
 import ./patches { Match, Velocity }
@@ -115,6 +115,14 @@ pub fn Motion.velocity_at(self, point: Point) -> Velocity {
   below.mix(above, up)
 }
 
+// Returns the ground whose weather passes over `area` between two leads. They should be no more
+// than a minute or so apart, since the path between them is a box.
+pub fn Motion.source(self, area: Area, start: Duration, end: Duration) -> Area {
+  claim result.holds(@origin(area, start)) and result.holds(@origin(area, end))
+
+  @origin(area, start).joined(@origin(area, end))
+}
+
 // Returns where the weather was that will be over `area` once `lead` has passed.
 pub fn Motion.origin(self, area: Area, lead: Duration) -> Area {
   claim @carries(result, area, lead)
@@ -142,7 +150,7 @@ fn Motion.upwind(self, area: Area, time: Duration) -> Area {
 }
 
 // Returns the whole meters east and north that rain covers in this time.
-fn travel(velocity: Velocity, time: Duration) -> (Int, Int) {
+pub fn travel(velocity: Velocity, time: Duration) -> (Int, Int) {
   claim if 0s <= time <= 5m and velocity.x.abs() <= 1e4 and velocity.y.abs() <= 1e4 {
     (F64(result.0) - velocity.x * F64(time.micros()) / 60e6).abs() <= 0.51
       and (F64(result.1) - velocity.y * F64(time.micros()) / 60e6).abs() <= 0.51

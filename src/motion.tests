@@ -1,9 +1,9 @@
 import ./grid { Grid }
-import ./samples { Echo, Shower, at, everywhere, half_hour, history }
+import ./samples { Echo, Shower, at, half_hour, history, pictures_of }
 
 const eastward = Shower { start: at(30_000, 30_000), east: 500, north: -100 }
 
-fn motion_in(scans: [Frozen<Grid>]) -> Motion? { estimate(pictures.of_all(scans, everywhere)) }
+fn motion_in(scans: [Frozen<Grid>]) -> Motion? { estimate(pictures_of(scans)) }
 
 fn measured(scans: [Frozen<Grid>]) -> Motion { motion_in(scans) else panic("no motion was found") }
 

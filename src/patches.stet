@@ -1,7 +1,7 @@
 // Finds where each patch of rain in one picture was in an earlier one.
 import vectors { Vec2, vec2 }
 import ./geometry { Point }
-import ./pictures { Picture, Pixel }
+import ./pictures { Block, Picture, Pixel }
 
 // The fastest rain that's looked for, in meters a minute. It's 90 km/h.
 pub const max_speed = 1500
@@ -9,6 +9,9 @@ pub const max_speed = 1500
 // A patch is a square of this many pixels a side. Neighboring patches overlap by half.
 const patch_side = 16
 const patch_stride = 8
+
+// A search looks no further than this many pixels from a picture's rain.
+pub const margin = patch_side + 1
 
 // A patch needs this much variation for its position to be recognized. One lone pixel of light
 // rain has less.
@@ -37,6 +40,10 @@ pub data Match { at: Point, velocity: Velocity }
 
 // `column` and `row` are those of its southwest pixel.
 type Patch { picture: read Picture, column: Int, row: Int }
+
+fn Patch.block(self) -> Block {
+  Block { west: @column, south: @row, east: @column + patch_side - 1, north: @row + patch_side - 1 }
+}
 
 // Returns the share of the patch's variation that `earlier` doesn't explain, where 0 is a perfect
 // match. Pixels that either scan missed are left out, so a blind spot doesn't look like rain that
@@ -74,9 +81,11 @@ fn Patch.shift_since(self, earlier: Picture, radius: Int, search: Search) -> Vec
   // Most patches are empty, and aren't worth a search.
   if @mismatch((_, _) => 0.0) is none { return none }
 
+  // Dry ground explains none of a patch, so it's only laid over rain.
+  shifts = try pictures.shifts_onto(try earlier.rain, @block(), radius)
   var best = Candidate { shift: Vec2.zero(), cost: F64.infinity() }
-  for north in -radius..=radius {
-    for east in -radius..=radius {
+  for north in shifts.south..=shifts.north {
+    for east in shifts.west..=shifts.east {
       mismatch = @mismatch((column, row) => earlier.pixel(column - east, row - north))
       best.consider(vec2(F64(east), F64(north)), mismatch, radius)
     }
@@ -111,7 +120,7 @@ fn Patch.refine(self, edit best: Candidate, earlier: Picture, radius: Int, max_e
 pub fn matches(earlier: Picture, later: Picture, search: Search = :any_rain) -> List<Match> {
   require earlier.time < later.time and earlier.raster == later.raster
 
-  raster = later.raster
+  (raster, rain) = (later.raster, later.rain else return [])
   gap = later.time - earlier.time
   radius = search_radius(gap, raster.pixel_size, search)
   speed_per_pixel = F64(raster.pixel_size) * 60.0 / gap.float_seconds()
@@ -119,8 +128,9 @@ pub fn matches(earlier: Picture, later: Picture, search: Search = :any_rain) -> 
   var found = List<Match>()
   for row in 0..raster.rows - patch_stride by patch_stride {
     for column in 0..raster.columns - patch_stride by patch_stride {
-      shift =
-        Patch { picture: later, column, row }.shift_since(earlier, radius, search) else continue
+      patch = Patch { picture: later, column, row }
+      if not patch.block().overlaps(rain) { continue }
+      shift = patch.shift_since(earlier, radius, search) else continue
       at = raster.corner_of(Pixel { east: column + patch_side / 2, north: row + patch_side / 2 })
       found.push(Match { at, velocity: shift.scale(speed_per_pixel) })
     }

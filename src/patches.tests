@@ -1,9 +1,9 @@
 import ./geometry { Area }
 import ./grid { Grid }
-import ./samples { Shower, at, between, blinded, everywhere, grid_of, noon, scan_of }
+import ./samples { Shower, at, between, blinded, everywhere, grid_of, noon, pictures_of, scan_of }
 
 fn matches_in(earlier: Grid, later: Grid, region: Area = everywhere) -> List<Match> {
-  [before, after] = pictures.of_all([Frozen.of(earlier), Frozen.of(later)], region) else return []
+  [before, after] = pictures_of([Frozen.of(earlier), Frozen.of(later)], region) else return []
   matches(before, after)
 }
 

@@ -41,6 +41,22 @@ pub fn Raster.corner_of(self, pixel: Pixel) -> Point {
   @corner.moved(pixel.east * @pixel_size, pixel.north * @pixel_size)
 }
 
+pub fn Raster.center_of(self, pixel: Pixel) -> Point {
+  @corner_of(pixel).moved(@pixel_size / 2, @pixel_size / 2)
+}
+
+// The pixel may be outside the raster.
+pub fn Raster.pixel_at(self, point: Point) -> Pixel {
+  Pixel {
+    east: (point.east - @corner.east).floor_div(@pixel_size),
+    north: (point.north - @corner.north).floor_div(@pixel_size),
+  }
+}
+
+pub fn Raster.nearest_inside(self, pixel: Pixel) -> Pixel {
+  Pixel { east: pixel.east.clamp(0, @columns - 1), north: pixel.north.clamp(0, @rows - 1) }
+}
+
 pub fn Raster.whole(self) -> Block {
   Block { west: 0, south: 0, east: @columns - 1, north: @rows - 1 }
 }
@@ -151,10 +167,4 @@ pub fn Picture.blend(self, at: Vec2<F64>) -> F64? {
   below = (try @pixel(column, row)) * (1.0 - right) + (try @pixel(column + 1, row)) * right
   above = (try @pixel(column, row + 1)) * (1.0 - right) + (try @pixel(column + 1, row + 1)) * right
   below * (1.0 - up) + above * up
-}
-
-// Returns a picture of each grid, on the part of the region that the last one covers.
-pub fn of_all(scans: [Frozen<Grid>], region: Area) -> List<Picture> {
-  raster = Raster.over((scans.last() else return []).value, region) else return []
-  scans.map(scan => Picture.of(scan.value, raster))
 }

@@ -1,12 +1,11 @@
 // The recent grids and their forecast. The forecast can only be reached through an `Outlook`, and
 // there's no Outlook while the newest grid is too old.
+import ./courses { Courses }
 import ./echoes { Echoes }
 import ./forecast { Forecast }
 import ./geometry { Area, Point }
 import ./grid { Grid, Weather }
-import ./motion
 import ./patches { Velocity }
-import ./pictures
 
 // The loop goes this far back from the newest grid.
 pub const history_length = 30m
@@ -35,7 +34,7 @@ pub fn Radar.new(take scans: List<Frozen<Grid>>, town: Area) -> Radar {
   still = Echoes.find(scans)
   moving = scans.map(scan => still.suspects_removed_from(scan))
   region = town.grown(patches.max_travel(forecast.horizon))
-  measured = motion.estimate(pictures.of_all(moving, region))
+  measured = Courses.find(moving, newest.value, region)
   prediction = Frozen.of(Forecast.new(newest, measured, still))
   Radar { scans, prediction }
 }
@@ -75,5 +74,5 @@ pub fn Outlook.weather(self, area: Area, start: Duration, end: Duration) -> Weat
 }
 
 pub fn Outlook.velocity_at(self, point: Point) -> Velocity? {
-  (try @prediction.motion()).velocity_at(point)
+  (try @prediction.courses()).velocity_at(point)
 }

@@ -1,6 +1,7 @@
 // Grids that several modules' tests share.
 import ./geometry { Area, Point }
 import ./grid { Grid, Rate, Weather }
+import ./pictures { Picture, Raster }
 
 pub const noon = Moment.from_seconds(1_799_496_000)  // 2027-01-09T12:00:00Z
 
@@ -17,6 +18,12 @@ pub fn grid_of(time: Moment, side: Size, rate: fn(Int, Int) -> Rate?) -> Grid {
 
 // All the ground that the tests' grids cover.
 pub const everywhere = Area { west: 0, south: 0, east: 100_000, north: 100_000 }
+
+// Returns a picture of each grid, on the part of the region that the last one covers.
+pub fn pictures_of(scans: [Frozen<Grid>], region: Area = everywhere) -> List<Picture> {
+  raster = Raster.over((scans.last() else return []).value, region) else return []
+  scans.map(scan => Picture.of(scan.value, raster))
+}
 
 // A round shower that's heaviest in its middle. It's at `start` at noon, and its speeds are in
 // meters a minute. By then it has lasted for `age`.

@@ -2,7 +2,7 @@
 import graph { UnionFind }
 import math { pi }
 import vectors { vec2 }
-import ./bodies { Survey }
+import ./bodies { Body, Survey }
 import ./patches
 import ./pictures { Pixel }
 
@@ -29,6 +29,14 @@ pub data Track { bodies: List<List<Int>> }
 // A body in one of the pictures.
 type Sighting { picture: Int, number: Int }
 
+fn Sighting.body(self, surveys: [Survey]) -> read Body { surveys[@picture].bodies[@number] }
+
+fn Sighting.moved(self, surveys: [Survey], shift: Pixel) -> List<Pixel> {
+  @body(surveys).pixels.map(pixel => pixel.moved(shift.east, shift.north))
+}
+
+fn opposite(shift: Pixel) -> Pixel { Pixel { east: -shift.east, north: -shift.north } }
+
 // A guess that one body became another, by moving `shift` pixels. `worth` is from 0 to 1, and says
 // how well that fits. `radius` is the smaller body's, in meters.
 type Link {
@@ -51,7 +59,7 @@ pub fn follow(surveys: [Survey]) -> List<Track> {
     links.append(links_between(surveys, rainy[turn - 1], rainy[turn]))
   }
 
-  gather(surveys, choose(links))
+  gather(surveys, choose(surveys, links))
 }
 
 fn links_between(surveys: [Survey], earlier: Int, later: Int) -> List<Link> {
@@ -88,7 +96,7 @@ fn best_fit(first: Survey, from: Int, second: Survey, to: Int, reach: Int) -> (P
   shifts = try pictures.shifts_onto(moved.bounds, target.bounds, reach)
   if moved.pixels.size > target.pixels.size {
     (back, likeness) = try best_fit(second, to, first, from, reach)
-    return (Pixel { east: -back.east, north: -back.north }, likeness)
+    return (opposite(back), likeness)
   }
 
   stride = moved.pixels.size.ceil_div(sample_size)
@@ -122,22 +130,49 @@ fn agreement(a: Link, b: Link) -> F64 {
 
 // Picks at most one link into each body, and one out of it. Two showers can look the same, so a
 // link scores for the straight course that it's part of, as well as for its own fit.
-fn choose(links: [Link]) -> List<Link> {
+fn choose(surveys: [Survey], links: [Link]) -> List<Link> {
   before = support(links, link => (link.from, link.to))
   after = support(links.reversed(), link => (link.to, link.from)).reversed()
   scores = List.filled_by(links.size, index => before[index] + links[index].worth + after[index])
 
   // A shower that forms as another dies is paired with it, until their courses are compared.
-  var arriving = Map<Sighting, Link>(), leaving = Map<Sighting, Link>()
+  var arriving = Map<Sighting, Link>(), leaving = Map<Sighting, Link>(), steady = List<Link>()
   for index in assign(links, scores).sorted_by(index => -scores[index]) {
     link = links[index]
     neighbors = [arriving.get(link.from), leaving.get(link.to)]
     if neighbors.any(near => near is some(other) and agreement(link, other) == 0.0) { continue }
+    if before[index] + after[index] > 0.0 {
+      steady.push(link)
+    } else if is_chance(surveys, link, steady) {
+      continue
+    }
+
     arriving[link.to] = link
     leaving[link.from] = link
   }
 
   arriving.values()
+}
+
+// Whether the course of the nearest steady link accounts for both ends of this one: one body went
+// out of sight or into other rain, and the other came from there.
+fn is_chance(surveys: [Survey], link: Link, steady: [Link]) -> Bool {
+  center = link.to.body(surveys).bounds.center()
+  near = steady
+      .filter(other => other.to.picture == link.to.picture)
+      .min_by(other => other.to.body(surveys).bounds.center().distance_to(center))
+    else return false
+  is_lost(surveys, link.from, near.shift, link.to)
+    and is_lost(surveys, link.to, opposite(near.shift), link.from)
+}
+
+// Whether most of a body, when it's moved, lands on neither dry ground nor its partner.
+fn is_lost(surveys: [Survey], seen: Sighting, shift: Pixel, partner: Sighting) -> Bool {
+  (landings, other) = (seen.moved(surveys, shift), surveys[partner.picture])
+  landings.size
+    < 2 * landings.count(pixel => {
+      not other.picture.is_dry_at(pixel) and other.numbers.at(pixel) != partner.number
+    })
 }
 
 // Returns the worth of the best course that leads up to each link, through those before it in the
@@ -195,11 +230,11 @@ fn gather(surveys: [Survey], links: [Link]) -> List<Track> {
   (starts, ends) = (Set.of(links.map(link => link.from)), Set.of(links.map(link => link.to)))
   for link in links {
     _ = sets.union(ids[link.from], ids[link.to])
-    for merged in met_by(surveys, link.to, -link.shift.east, -link.shift.north, link.from.picture) {
+    for merged in met_by(surveys, link.to, opposite(link.shift), link.from.picture) {
       if not starts.has(merged) { _ = sets.union(ids[merged], ids[link.to]) }
     }
 
-    for split in met_by(surveys, link.from, link.shift.east, link.shift.north, link.to.picture) {
+    for split in met_by(surveys, link.from, link.shift, link.to.picture) {
       if not ends.has(split) { _ = sets.union(ids[split], ids[link.from]) }
     }
   }
@@ -215,8 +250,8 @@ fn gather(surveys: [Survey], links: [Link]) -> List<Track> {
 }
 
 // Returns the bodies of another picture that this one lands on when it's moved.
-fn met_by(surveys: [Survey], seen: Sighting, east: Int, north: Int, picture: Int) -> Set<Sighting> {
-  Set.of(surveys[seen.picture].bodies[seen.number].pixels.filter_map(pixel => {
-    Sighting { picture, number: try surveys[picture].numbers.at(pixel.moved(east, north)) }
+fn met_by(surveys: [Survey], seen: Sighting, shift: Pixel, picture: Int) -> Set<Sighting> {
+  Set.of(seen.moved(surveys, shift).filter_map(pixel => {
+    Sighting { picture, number: try surveys[picture].numbers.at(pixel) }
   }))
 }

@@ -1,9 +1,9 @@
 import ./grid { Grid }
-import ./samples { Shower, at, everywhere, grid_of, history, noon, scan_of }
+import ./samples { Shower, at, between, blinded, grid_of, history, noon, pictures_of, scan_of }
 
 // Returns each track as the column where each of its bodies begins, picture by picture.
 fn columns_in(scans: [Frozen<Grid>]) -> List<List<List<Int>>> {
-  surveys = pictures.of_all(scans, everywhere).map(picture => Survey.of(picture))
+  surveys = pictures_of(scans).map(picture => Survey.of(picture))
   follow(surveys)
     .map(track => List.filled_by(surveys.size, turn => {
       track.bodies[turn].map(number => surveys[turn].bodies[number].bounds.west).sorted()
@@ -47,6 +47,18 @@ test "nor that of one that has just died" {
   dying = Shower { ..shower, east: 1400 }
   expect columns_in(skies([[dying], [dying], [dying], [formed]]))
     == [[[], [], [], [34]], [[16], [23], [30], []]]
+}
+
+test "a shower that comes into sight isn't paired with one that has just left it" {
+  leaving = Shower { ..shower, start: at(49_000, 50_000) }
+  coming = Shower { ..shower, start: at(49_000, 38_000), age: 0s }
+  scans = history(
+    [Shower { ..shower, start: at(25_000, 10_000) }, Shower { ..leaving, age: 15m }, coming],
+    [30, 15, 0],
+  )
+    .map(scan => blinded(scan.value, between(at(45_000, 46_000), at(53_000, 54_000))))
+    .map(scan => Frozen.of(blinded(scan, between(at(36_000, 34_000), at(44_000, 42_000)))))
+  expect columns_in(scans) == [[[], [], [46]], [[], [37], []], [[4], [13], [22]]]
 }
 
 test "a piece that splits off or merges is part of the same storm" {

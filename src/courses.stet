@@ -1,0 +1,140 @@
+// Each separate storm's motion, and which of them carries each part of the newest grid's rain.
+import ./bodies { Survey }
+import ./geometry { Area, Point }
+import ./grid { Grid, Weather }
+import ./motion { Motion }
+import ./patches { Velocity }
+import ./pictures { Picture, Pixel, Raster, Sheet }
+import ./tracks { Track }
+
+// A course is a position in `motions`. `by_pixel` has the one that rain takes from each pixel of
+// the raster, in the order of `pictures.pixels_of`.
+pub type Courses { pub readonly motions: List<Motion>, raster: Raster, by_pixel: List<Size> }
+  where by_pixel.size == raster.columns * raster.rows, by_pixel.all(course => course < motions.size)
+
+// A storm whose motion was measured, and the pixels where it is now.
+type Followed { motion: Motion, pixels: List<Pixel> }
+
+// Returns none if no rain could be followed in the region. `moving` has the grids without their
+// echoes, from oldest to newest, and `newest` is the last of them as it was read.
+pub fn Courses.find(moving: [Frozen<Grid>], newest: Grid, region: Area) -> Courses? {
+  raster = try Raster.over(newest, region)
+  surveys = moving.map(scan => Survey.of(Picture.of(scan.value, raster)))
+  present = Survey.of(Picture.of(newest, raster))
+  storms = tracks.follow(surveys).filter_map(track => measure(track, surveys, present.picture))
+  if storms.is_empty() {
+    // Rain can be too faint to follow a body at a time, and still be followed all together.
+    shared = try motion.estimate(surveys.map(survey => survey.picture))
+    by_pixel = List.filled(raster.columns * raster.rows, Size(0))
+    return Courses { motions: [shared], raster, by_pixel }
+  }
+
+  Courses {
+    motions: storms.map(storm => storm.motion),
+    raster,
+    by_pixel: share_out(storms, present),
+  }
+}
+
+// Measures a storm as if it were the only rain. Returns none if that fails, or if it has died.
+fn measure(track: Track, surveys: [Survey], present: Picture) -> Followed? {
+  alone = List.filled_by(surveys.size, index => {
+    surveys[index].alone(track.bodies[index], patches.margin)
+  })
+
+  measured = try motion.estimate(alone)
+  last = track.bodies.find_last_where(found => found.size > 0) else panic("a track has a body")
+  (raster, elapsed) = (present.raster, present.time - surveys[last].picture.time)
+  pixels = track.bodies[last].flat_map(number => surveys[last].bodies[number].pixels).map(pixel => {
+    (east, north) = motion.travel(measured.velocity_at(raster.center_of(pixel)), elapsed)
+    raster.pixel_at(raster.center_of(pixel).moved(east, north))
+  })
+
+  // A storm that isn't in the newest picture may be under an echo, or out of the radar's sight.
+  if pixels.all(pixel => present.is_dry_at(pixel)) { return none }
+  Followed { motion: measured, pixels: pixels.map(pixel => raster.nearest_inside(pixel)) }
+}
+
+// Gives each pixel the course of the nearest storm, and keeps each body of other rain in one piece.
+fn share_out(storms: [Followed], present: Survey) -> List<Size> {
+  whole = present.picture.raster.whole()
+  nearest = nearest_storms(storms, whole)
+  var courses = Sheet.of(whole, pixel => nearest.at(pixel)?.course)
+  for body in present.bodies {
+    closest = body.pixels.filter_map(pixel => nearest.at(pixel)).min_by(one => one.square)
+      else panic("a body has a pixel")
+    if closest.square == 0 { continue }
+    for pixel in body.pixels { courses.set(pixel, closest.course) }
+  }
+
+  pictures.pixels_of(whole).map(pixel => courses.at(pixel) else panic("a storm has a pixel"))
+}
+
+// A storm's pixel, and the square of the distance to it.
+type Nearest { course: Size, pixel: Pixel, square: Int }
+
+// Spreads out from all of the storms at once.
+fn nearest_storms(storms: [Followed], whole: pictures.Block) -> Sheet<Nearest> {
+  var nearest = Sheet.of<Nearest>(whole, _ => none), waiting = Deque<(Pixel, Nearest)>()
+  for course, storm in storms {
+    for pixel in storm.pixels {
+      waiting.push_back((pixel, Nearest { course, pixel, square: 0 }))
+    }
+  }
+
+  while waiting.pop_front() is some((pixel, offer)) {
+    if nearest.at(pixel) is some(known) and known.square <= offer.square { continue }
+    nearest.set(pixel, offer)
+    for next in [pixel.moved(-1, 0), pixel.moved(1, 0), pixel.moved(0, -1), pixel.moved(0, 1)] {
+      (east, north) = (next.east - offer.pixel.east, next.north - offer.pixel.north)
+      if whole.has(next) {
+        waiting.push_back((next, Nearest { ..offer, square: east * east + north * north }))
+      }
+    }
+  }
+
+  nearest
+}
+
+// Returns the course that rain at this point takes. Beyond the raster, it's the one at the edge.
+pub fn Courses.course_at(self, point: Point) -> Size {
+  claim result < @motions.size
+
+  pixel = @raster.nearest_inside(@raster.pixel_at(point))
+  @by_pixel[pixel.north * @raster.columns + pixel.east]
+}
+
+pub fn Courses.velocity_at(self, point: Point) -> Velocity {
+  @motions[@course_at(point)].velocity_at(point)
+}
+
+// Returns the worst weather that any course brings to the area, between two times after the grid.
+pub fn Courses.weather(self, scan: Grid, area: Area, start: Duration, end: Duration) -> Weather {
+  var worst = Weather.dry
+  for course, one in @motions {
+    worst = grid.worse(worst, @weather_on(course, scan, one.source(area, start, end)))
+  }
+
+  worst
+}
+
+// Returns the worst weather in the area, leaving out rain that takes another course. Rain that the
+// radar can't see could be on any course, so unseen ground counts for all of them.
+fn Courses.weather_on(self, course: Int, scan: Grid, area: Area) -> Weather {
+  cells = scan.cells_under(area)
+  var worst: Weather = if scan.has_cells(cells) { :dry } else { :unknown }
+  for row in max(cells.first_row, 0)..min(cells.last_row + 1, scan.rows) {
+    for column in max(cells.first_column, 0)..min(cells.last_column + 1, scan.columns) {
+      weather = Weather.of(scan.rate(column, row))
+      if not weather.is_wet or @course_of(scan, column, row) == course {
+        worst = grid.worse(worst, weather)
+      }
+    }
+  }
+
+  worst
+}
+
+fn Courses.course_of(self, scan: Grid, column: Int, row: Int) -> Size {
+  @course_at(scan.corner.moved(column * scan.cell_size, row * scan.cell_size))
+}

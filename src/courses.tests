@@ -1,0 +1,45 @@
+import vectors { vec2 }
+import ./samples { Shower, at, between, blinded, everywhere, grid_of, history, noon, scan_of }
+
+const shower = Shower { start: at(20_000, 12_000), east: 500, north: 0, radius: 3000 }
+const storm = Shower { start: at(20_000, 52_000), east: 0, north: 400, radius: 8000 }
+
+fn courses_in(scans: [Frozen<Grid>]) -> Courses {
+  Courses.find(scans, scans[scans.size - 1].value, everywhere) else panic("no motion was found")
+}
+
+fn Courses.moves_like(self, point: Point, other: Shower) -> Bool {
+  (@velocity_at(point) - vec2(F64(other.east), F64(other.north))).length() < 20.0
+}
+
+test "rain that has just formed moves with the nearest storm, edge to edge and all in one piece" {
+  (north, nearest) = each((27_000, shower), (32_000, storm))
+  formed = Shower { start: at(20_000, north), east: 0, north: 0, radius: 7000, age: 0s }
+  found = courses_in(history([shower, storm, formed]))
+  expect found.moves_like(formed.start.moved(0, each(-6000, 0, 6000)), nearest)
+}
+
+test "a shower that has gone into a blind spot is still known to be on its way" {
+  spot = between(at(16_000, 8000), at(24_000, 16_000))
+  scans = history([shower, storm], [30, 15, 0]).map(scan => Frozen.of(blinded(scan.value, spot)))
+  expect courses_in(scans).weather(scans[2].value, at(35_000, 12_000).area(), 25m, 25m) == :unknown
+}
+
+test "a shower that has died leaves no course behind" {
+  var scans = history([shower, storm])
+  scans[3] = Frozen.of(scan_of([storm], noon))
+  expect courses_in(scans).motions.size == 1 and courses_in(scans).moves_like(shower.start, storm)
+}
+
+test "drizzle that's too faint to follow a cell at a time is followed all together" {
+  scans = [0, 1].map(turn => Frozen.of(grid_of(noon + 5m * turn, 64, (column, row) => {
+    if (column - 2 * turn) % 7 == 0 and row % 5 == 0 { 15 } else { 0 }
+  })))
+
+  expect courses_in(scans).moves_like(at(30_000, 30_000), Shower { ..shower, east: 400 })
+}
+
+test "there are no courses outside the grid" {
+  scans = history([shower])
+  expect Courses.find(scans, scans[3].value, at(200_000, 0).area()) is none
+}
