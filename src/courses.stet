@@ -12,8 +12,9 @@ import ./tracks { Track }
 pub type Courses { pub readonly motions: List<Motion>, raster: Raster, by_pixel: List<Size> }
   where by_pixel.size == raster.columns * raster.rows, by_pixel.all(course => course < motions.size)
 
-// A storm whose motion was measured, and the pixels where it is now.
-type Followed { motion: Motion, pixels: List<Pixel> }
+// A storm whose motion was measured, and the pixels where it is now, or should be if it isn't
+// seen in the newest picture.
+type Followed { motion: Motion, pixels: List<Pixel>, is_seen: Bool }
 
 // Returns none if no rain could be followed in the region. `moving` has the grids without their
 // echoes, from oldest to newest, and `newest` is the last of them as it was read.
@@ -21,7 +22,11 @@ pub fn Courses.find(moving: [Frozen<Grid>], newest: Grid, region: Area) -> Cours
   raster = try Raster.over(newest, region)
   surveys = moving.map(scan => Survey.of(Picture.of(scan.value, raster)))
   present = Survey.of(Picture.of(newest, raster))
-  storms = tracks.follow(surveys).filter_map(track => measure(track, surveys, present.picture))
+
+  // Those that are seen come first, so that no other storm takes their pixels.
+  storms = tracks.follow(surveys)
+    .filter_map(track => measure(track, surveys, present.picture))
+    .sorted_by(storm => not storm.is_seen)
   if storms.is_empty() {
     // Rain can be too faint to follow a body at a time, and still be followed all together.
     shared = try motion.estimate(surveys.map(survey => survey.picture))
@@ -43,16 +48,29 @@ fn measure(track: Track, surveys: [Survey], present: Picture) -> Followed? {
   })
 
   measured = try motion.estimate(alone)
-  last = track.bodies.find_last_where(found => found.size > 0) else panic("a track has a body")
-  (raster, elapsed) = (present.raster, present.time - surveys[last].picture.time)
-  pixels = track.bodies[last].flat_map(number => surveys[last].bodies[number].pixels).map(pixel => {
+  seen = List.filled_by(surveys.size, index => {
+    track.bodies[index].flat_map(number => surveys[index].bodies[number].pixels)
+  })
+
+  newest = seen[seen.size - 1]
+  if newest.size > 0 {
+    return Followed { motion: measured, pixels: newest, is_seen: true }
+  }
+
+  // It may be under an echo or out of the radar's sight, so the fullest view of it is moved on.
+  fullest = seen.find_max_by(pixels => pixels.size) else panic("there's a picture")
+  (raster, elapsed) = (present.raster, present.time - surveys[fullest].picture.time)
+  pixels = seen[fullest].map(pixel => {
     (east, north) = motion.travel(measured.velocity_at(raster.center_of(pixel)), elapsed)
     raster.pixel_at(raster.center_of(pixel).moved(east, north))
   })
 
-  // A storm that isn't in the newest picture may be under an echo, or out of the radar's sight.
   if pixels.all(pixel => present.is_dry_at(pixel)) { return none }
-  Followed { motion: measured, pixels: pixels.map(pixel => raster.nearest_inside(pixel)) }
+  Followed {
+    motion: measured,
+    pixels: pixels.map(pixel => raster.nearest_inside(pixel)),
+    is_seen: false,
+  }
 }
 
 // Gives each pixel the course of the nearest storm, and keeps each body of other rain in one piece.
@@ -73,7 +91,7 @@ fn share_out(storms: [Followed], present: Survey) -> List<Size> {
 // A storm's pixel, and the square of the distance to it.
 type Nearest { course: Size, pixel: Pixel, square: Int }
 
-// Spreads out from all of the storms at once.
+// Spreads out from all of the storms at once. A tie goes to the first to get there.
 fn nearest_storms(storms: [Followed], whole: pictures.Block) -> Sheet<Nearest> {
   var nearest = Sheet.of<Nearest>(whole, _ => none), waiting = Deque<(Pixel, Nearest)>()
   for course, storm in storms {

@@ -3,6 +3,7 @@ import ./samples { Shower, at, between, blinded, everywhere, grid_of, history, n
 
 const shower = Shower { start: at(20_000, 12_000), east: 500, north: 0, radius: 3000 }
 const storm = Shower { start: at(20_000, 52_000), east: 0, north: 400, radius: 8000 }
+const crossing = Shower { ..storm, start: at(30_000, 30_000), north: -400 }
 
 fn courses_in(scans: [Frozen<Grid>]) -> Courses {
   Courses.find(scans, scans[scans.size - 1].value, everywhere) else panic("no motion was found")
@@ -23,6 +24,24 @@ test "a shower that has gone into a blind spot is still known to be on its way" 
   spot = between(at(16_000, 8000), at(24_000, 16_000))
   scans = history([shower, storm], [30, 15, 0]).map(scan => Frozen.of(blinded(scan.value, spot)))
   expect courses_in(scans).weather(scans[2].value, at(35_000, 12_000).area(), 25m, 25m) == :unknown
+}
+
+test "a shower that's coming out of a blind spot keeps the course that it went in on" {
+  fast = Shower { ..shower, start: at(38_000, 12_000), east: 1000 }
+  spot = between(at(24_000, 8000), at(33_999, 16_000))
+  near = Shower { ..storm, start: at(38_000, 32_000) }
+  scans = history([fast, near], [30, 25, 20, 15, 10, 5, 0])
+    .map(scan => Frozen.of(blinded(scan.value, spot)))
+  expect courses_in(scans).moves_like(fast.start, fast)
+}
+
+test "a storm keeps its course where a shower that has died would have been" {
+  var scans = history(
+    [Shower { ..shower, start: at(30_000, 30_000), east: 1400 }, crossing],
+    [30, 25, 20, 15],
+  )
+  scans.append(history([crossing], [10, 5, 0]))
+  expect courses_in(scans).moves_like(crossing.start, crossing)
 }
 
 test "a shower that has died leaves no course behind" {
