@@ -5,8 +5,7 @@ import ./pictures { Block, Picture, Pixel, Sheet }
 // can be 710 m from its pixel's center, so cells that are 5 km apart are never that close.
 const max_gap = 3500
 
-// `energy` is the sum of the squares of its pixels' brightness.
-pub data Body { pixels: List<Pixel>, bounds: Block, energy: F64 }
+pub data Body { pixels: List<Pixel>, bounds: Block }
 
 // `numbers` has the position in `bodies` of each wet pixel's body.
 pub type Survey {
@@ -23,15 +22,14 @@ pub fn Survey.of(take picture: Picture) -> Survey {
   for first in pictures.pixels_of(whole) {
     if unclaimed.at(first) is none { continue }
 
-    var body = Body { pixels: [], bounds: first.area(), energy: 0.0 }
+    var body = Body { pixels: [], bounds: first.area() }
     var waiting: List<Pixel> = [first]
     while waiting.pop() is some(pixel) {
-      brightness = unclaimed.at(pixel) else continue
+      if unclaimed.at(pixel) is none { continue }
       unclaimed.set(pixel, none)
       numbers.set(pixel, bodies.size)
       body.pixels.push(pixel)
       body.bounds = body.bounds.joined(pixel.area())
-      body.energy += brightness * brightness
       for step in near {
         other = next_seen(picture, pixel, step)
         if unclaimed.at(other) is not none { waiting.push(other) }

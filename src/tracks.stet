@@ -4,11 +4,15 @@ import math { pi }
 import vectors { vec2 }
 import ./bodies { Body, Survey }
 import ./patches
-import ./pictures { Pixel }
+import ./pictures { Picture, Pixel }
 
 // Bodies that are less alike than this aren't the same storm. It's low, since a storm may be mostly
 // out of the radar's sight in one of the pictures.
 const min_likeness = 0.1
+
+// Rain that the other picture can't see counts against a likeness this much, where rain that it
+// sees to be dry counts in full. At 0, a sliver at the radar's edge would look just like any storm.
+const unseen_weight = 0.1
 
 // Of two bodies that look the same, the nearer is favored. The farthest loses this share.
 const top_speed_penalty = 0.25
@@ -99,27 +103,48 @@ fn best_fit(first: Survey, from: Int, second: Survey, to: Int, reach: Int) -> (P
     return (opposite(back), likeness)
   }
 
-  stride = moved.pixels.size.ceil_div(sample_size)
-  sample = List.filled_by(moved.pixels.size / stride, index => {
-    pixel = moved.pixels[index * stride]
-    (pixel, first.picture.rain_at(pixel) else panic("a body is wet"))
-  })
-
+  (ours, theirs) = (sample_of(first, moved), sample_of(second, target))
   var best: (Pixel, F64)? = none
   for shift in pictures.pixels_of(shifts) {
     var overlap = 0.0
-    for (pixel, brightness) in sample {
-      landing = pixel.moved(shift.east, shift.north)
+    for one in ours {
+      landing = one.pixel.moved(shift.east, shift.north)
       if second.numbers.at(landing) == to {
-        overlap += brightness * (second.picture.rain_at(landing) else panic("a body is wet"))
+        overlap += one.mass * (second.picture.rain_at(landing) else panic("a body is wet"))
       }
     }
 
-    likeness = 2.0 * overlap * F64(stride) / (moved.energy + target.energy)
+    if overlap == 0.0 { continue }
+    energy =
+      energy_of(ours, shift, second.picture) + energy_of(theirs, opposite(shift), first.picture)
+    likeness = 2.0 * overlap / energy
     if likeness > (best?.1 else min_likeness) { best = (shift, likeness) }
   }
 
   best
+}
+
+// One of a body's pixels. `mass` is its brightness times the number of pixels that it stands for.
+type Sample { pixel: Pixel, brightness: F64, mass: F64 }
+
+fn sample_of(survey: Survey, body: Body) -> List<Sample> {
+  stride = body.pixels.size.ceil_div(sample_size)
+  List.filled_by(body.pixels.size / stride, index => {
+    pixel = body.pixels[index * stride]
+    brightness = survey.picture.rain_at(pixel) else panic("a body is wet")
+    Sample { pixel, brightness, mass: brightness * F64(stride) }
+  })
+}
+
+// Adds up the squares of a body's brightness, for comparing it with another picture at this shift.
+fn energy_of(samples: [Sample], shift: Pixel, other: Picture) -> F64 {
+  var energy = 0.0
+  for one in samples {
+    is_seen = other.pixel(one.pixel.east + shift.east, one.pixel.north + shift.north) is not none
+    energy += one.mass * one.brightness * if is_seen { 1.0 } else { unseen_weight }
+  }
+
+  energy
 }
 
 // How well two links make one straight course, from 1 down to 0 if they can't be the same storm's.

@@ -61,6 +61,12 @@ test "a shower that comes into sight isn't paired with one that has just left it
   expect columns_in(scans) == [[[], [], [46]], [[], [37], []], [[4], [13], [22]]]
 }
 
+test "a shower that was mostly in a blind spot is known when it comes out" {
+  spot = between(at(20_000, 20_000), at(32_999, 40_000))
+  scans = history([shower], [15, 0]).map(scan => Frozen.of(blinded(scan.value, spot)))
+  expect columns_in(scans) == [[[33], [37]]]
+}
+
 test "a piece that splits off or merges is part of the same storm" {
   pieces = [0, 1, 2].map(turn => Frozen.of(grid_of(noon + 5m * turn, 64, (column, row) => {
     along = column - 2 * turn
