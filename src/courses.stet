@@ -1,16 +1,27 @@
 // Each separate storm's motion, and which of them carries each part of the newest grid's rain.
 import ./bodies { Survey }
+import ./dry_cells { DryCells }
 import ./geometry { Area, Point }
-import ./grid { Grid, Weather }
+import ./grid { Cells, Grid, Rate, Weather }
 import ./motion { Motion }
 import ./patches { Velocity }
 import ./pictures { Picture, Pixel, Raster, Sheet }
 import ./tracks { Track }
 
-// A course is a position in `motions`. `by_pixel` has the one that rain takes from each pixel of
-// the raster, in the order of `pictures.pixels_of`.
-pub type Courses { pub readonly motions: List<Motion>, raster: Raster, by_pixel: List<Size> }
-  where by_pixel.size == raster.columns * raster.rows, by_pixel.all(course => course < motions.size)
+// A course is a position in `motions`. The last two fields are for speed: `extents` has a rectangle
+// around each course's rain, and `coverage` counts all of `scan` as dry but what's unseen.
+pub type Courses {
+  pub readonly scan: Frozen<Grid>,
+  pub readonly motions: List<Motion>,
+  shares: Shares,
+  extents: List<Cells?>,
+  coverage: DryCells,
+}
+
+// The course, out of `count`, that rain takes from each pixel, in the order of
+// `pictures.pixels_of`.
+type Shares { count: Size, raster: Raster, by_pixel: List<Size> }
+  where by_pixel.size == raster.columns * raster.rows, by_pixel.all(course => course < count)
 
 // A storm whose motion was measured, and the pixels where it is now, or should be if it isn't
 // seen in the newest picture.
@@ -18,10 +29,10 @@ type Followed { motion: Motion, pixels: List<Pixel>, is_seen: Bool }
 
 // Returns none if no rain could be followed in the region. `moving` has the grids without their
 // echoes, from oldest to newest, and `newest` is the last of them as it was read.
-pub fn Courses.find(moving: [Frozen<Grid>], newest: Grid, region: Area) -> Courses? {
-  raster = try Raster.over(newest, region)
+pub fn Courses.find(moving: [Frozen<Grid>], take newest: Frozen<Grid>, region: Area) -> Courses? {
+  raster = try Raster.over(newest.value, region)
   surveys = moving.map(scan => Survey.of(Picture.of(scan.value, raster)))
-  present = Survey.of(Picture.of(newest, raster))
+  present = Survey.of(Picture.of(newest.value, raster))
 
   // Those that are seen come first, so that no other storm takes their pixels.
   storms = tracks.follow(surveys)
@@ -31,14 +42,30 @@ pub fn Courses.find(moving: [Frozen<Grid>], newest: Grid, region: Area) -> Cours
     // Rain can be too faint to follow a body at a time, and still be followed all together.
     shared = try motion.estimate(surveys.map(survey => survey.picture))
     by_pixel = List.filled(raster.columns * raster.rows, Size(0))
-    return Courses { motions: [shared], raster, by_pixel }
+    return Courses.new(newest, [shared], Shares { count: 1, raster, by_pixel })
   }
 
-  Courses {
-    motions: storms.map(storm => storm.motion),
-    raster,
-    by_pixel: share_out(storms, present),
+  shares = Shares { count: storms.size, raster, by_pixel: share_out(storms, present) }
+  Courses.new(newest, storms.map(storm => storm.motion), shares)
+}
+
+fn Courses.new(
+  take scan: Frozen<Grid>,
+  take motions: List<Motion>,
+  take shares: Shares,
+) -> Courses {
+  var extents = List.filled<Cells?>(shares.count, none)
+  for row in 0..scan.rows {
+    for column in 0..scan.columns {
+      if not Weather.of(scan.rate(column, row)).is_wet { continue }
+      course = shares.course_of(scan.value, column, row)
+      extents[course] = grid.with_cell(extents[course], column, row)
+    }
   }
+
+  rates: List<Rate?> = scan.rates.map(rate => if rate is none { none } else { 0 })
+  coverage = DryCells.of(Grid { ..scan.value, rates })
+  Courses { scan, motions, shares, extents, coverage }
 }
 
 // Measures a storm as if it were the only rain. Returns none if that fails, or if it has died.
@@ -115,22 +142,31 @@ fn nearest_storms(storms: [Followed], whole: pictures.Block) -> Sheet<Nearest> {
 }
 
 // Returns the course that rain at this point takes. Beyond the raster, it's the one at the edge.
-pub fn Courses.course_at(self, point: Point) -> Size {
-  claim result < @motions.size
+fn Shares.course_at(self, point: Point) -> Size {
+  claim result < @count
 
   pixel = @raster.nearest_inside(@raster.pixel_at(point))
   @by_pixel[pixel.north * @raster.columns + pixel.east]
 }
 
+fn Shares.course_of(self, scan: Grid, column: Int, row: Int) -> Size {
+  @course_at(scan.corner.moved(column * scan.cell_size, row * scan.cell_size))
+}
+
 pub fn Courses.velocity_at(self, point: Point) -> Velocity {
-  @motions[@course_at(point)].velocity_at(point)
+  @motions[@shares.course_at(point)].velocity_at(point)
 }
 
 // Returns the worst weather that any course brings to the area, between two times after the grid.
-pub fn Courses.weather(self, scan: Grid, area: Area, start: Duration, end: Duration) -> Weather {
+pub fn Courses.weather(self, area: Area, start: Duration, end: Duration) -> Weather {
   var worst = Weather.dry
   for course, one in @motions {
-    worst = grid.worse(worst, @weather_on(course, scan, one.source(area, start, end)))
+    // The map asks this for every character, and few of the courses have anything to add.
+    rough = one.rough_source(area, start, end)
+    may_rain = @extents[course] is some(cells) and cells.overlap(@scan.cells_under(rough))
+    if may_rain or (worst == :dry and not @coverage.fill(@scan.value, rough)) {
+      worst = grid.worse(worst, @weather_on(course, one.source(area, start, end)))
+    }
   }
 
   worst
@@ -138,21 +174,18 @@ pub fn Courses.weather(self, scan: Grid, area: Area, start: Duration, end: Durat
 
 // Returns the worst weather in the area, leaving out rain that takes another course. Rain that the
 // radar can't see could be on any course, so unseen ground counts for all of them.
-fn Courses.weather_on(self, course: Int, scan: Grid, area: Area) -> Weather {
+fn Courses.weather_on(self, course: Int, area: Area) -> Weather {
+  scan = @scan.value
   cells = scan.cells_under(area)
   var worst: Weather = if scan.has_cells(cells) { :dry } else { :unknown }
   for row in max(cells.first_row, 0)..min(cells.last_row + 1, scan.rows) {
     for column in max(cells.first_column, 0)..min(cells.last_column + 1, scan.columns) {
       weather = Weather.of(scan.rate(column, row))
-      if not weather.is_wet or @course_of(scan, column, row) == course {
+      if not weather.is_wet or @shares.course_of(scan, column, row) == course {
         worst = grid.worse(worst, weather)
       }
     }
   }
 
   worst
-}
-
-fn Courses.course_of(self, scan: Grid, column: Int, row: Int) -> Size {
-  @course_at(scan.corner.moved(column * scan.cell_size, row * scan.cell_size))
 }

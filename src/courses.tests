@@ -6,7 +6,7 @@ const storm = Shower { start: at(20_000, 52_000), east: 0, north: 400, radius: 8
 const crossing = Shower { ..storm, start: at(30_000, 30_000), north: -400 }
 
 fn courses_in(scans: [Frozen<Grid>]) -> Courses {
-  Courses.find(scans, scans[scans.size - 1].value, everywhere) else panic("no motion was found")
+  Courses.find(scans, scans[scans.size - 1], everywhere) else panic("no motion was found")
 }
 
 fn Courses.moves_like(self, point: Point, other: Shower) -> Bool {
@@ -23,7 +23,7 @@ test "rain that has just formed moves with the nearest storm, edge to edge and a
 test "a shower that has gone into a blind spot is still known to be on its way" {
   spot = between(at(16_000, 8000), at(24_000, 16_000))
   scans = history([shower, storm], [30, 15, 0]).map(scan => Frozen.of(blinded(scan.value, spot)))
-  expect courses_in(scans).weather(scans[2].value, at(35_000, 12_000).area(), 25m, 25m) == :unknown
+  expect courses_in(scans).weather(at(35_000, 12_000).area(), 25m, 25m) == :unknown
 }
 
 test "a shower that's coming out of a blind spot keeps the course that it went in on" {
@@ -60,5 +60,21 @@ test "drizzle that's too faint to follow a cell at a time is followed all togeth
 
 test "there are no courses outside the grid" {
   scans = history([shower])
-  expect Courses.find(scans, scans[3].value, at(200_000, 0).area()) is none
+  expect Courses.find(scans, scans[3], at(200_000, 0).area()) is none
+}
+
+test "skipping the courses that have nothing to add changes no answer" {
+  spot = between(at(30_000, 10_000), at(33_000, 40_000))
+  found = courses_in(history([shower, storm]).map(scan => Frozen.of(blinded(scan.value, spot))))
+  start = 1s * each(0, 45, 700, 3540)
+  for north in -3000..67_000 by 700 {
+    for east in -3000..67_000 by 700 {
+      area = at(east, north).area().grown(200)
+      all = List.filled_by(found.motions.size, course => {
+        found.weather_on(course, found.motions[course].source(area, start, start + 1m))
+      })
+
+      expect all.max_by(weather => Int(weather)) == found.weather(area, start, start + 1m)
+    }
+  }
 }

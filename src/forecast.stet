@@ -55,7 +55,7 @@ pub fn Forecast.during(self, area: Area, start: Moment, end: Moment) -> Weather 
   claim if result == :dry { @scan.covers(area) }
   claim if result == :dry and @courses() is none { is_seen_dry(@scan.value, area) }
   claim if result == :dry and @courses() is some(measured) {
-    measured.weather(@scan.value, area, start - @scan.time, end - @scan.time) == :dry
+    measured.weather(area, start - @scan.time, end - @scan.time) == :dry
   }
 
   claim if result != :unknown { @scan.time <= start <= end <= @scan.time + 60m }
@@ -72,7 +72,7 @@ fn Forecast.carried(self, area: Area, start: Moment, end: Moment) -> Weather {
 
   lead = end - @scan.time
   weather = match @method {
-    :follow(measured) => measured.weather(@scan.value, area, start - @scan.time, lead)
+    :follow(measured) => measured.weather(area, start - @scan.time, lead)
     :assume_any_direction(_) => @scan.weather_in(area)
   }
 

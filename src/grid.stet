@@ -48,6 +48,23 @@ pub data Grid {
 // The cells that an area touches, some of which may be outside the grid. The ends are included.
 pub data Cells { first_column: Int, last_column: Int, first_row: Int, last_row: Int }
 
+pub fn Cells.overlap(self, other: Cells) -> Bool {
+  @first_column <= other.last_column
+    and other.first_column <= @last_column
+    and @first_row <= other.last_row
+    and other.first_row <= @last_row
+}
+
+// Returns the smallest rectangle that has these cells and one more.
+pub fn with_cell(cells: Cells?, column: Int, row: Int) -> Cells {
+  Cells {
+    first_column: min(cells?.first_column else column, column),
+    last_column: max(cells?.last_column else column, column),
+    first_row: min(cells?.first_row else row, row),
+    last_row: max(cells?.last_row else row, row),
+  }
+}
+
 pub fn Grid.column_of(self, east: Int) -> Int {
   claim result * @cell_size <= east - @corner.east < (result + 1) * @cell_size
 

@@ -32,8 +32,15 @@ const side = 24
 // A path is traced back in steps of this length, so that it can bend.
 const trace_step = 5m
 
-pub type Motion { corner: Point, spacing: Int, velocities: List<Velocity> }
-  where spacing > 0 and velocities.size == side * side
+// `winds` is a box around all of the velocities, with 2 meters a minute to spare for rounding.
+pub type Motion { corner: Point, spacing: Int, velocities: List<Velocity>, winds: Area }
+  where spacing > 0 and velocities.size == side * side,
+    velocities.all(velocity => is_inside(velocity, winds, 2.0))
+
+fn is_inside(velocity: Velocity, winds: Area, spare: F64) -> Bool {
+  F64(winds.west) + spare <= velocity.x <= F64(winds.east) - spare
+    and F64(winds.south) + spare <= velocity.y <= F64(winds.north) - spare
+}
 
 // Returns none if no rain could be followed. The pictures run from oldest to newest.
 pub fn estimate(scans: [Picture]) -> Motion? {
@@ -75,16 +82,23 @@ fn partner(scans: [Picture], later: Int) -> Size? {
 }
 
 fn Motion.of(found: [Match]) -> Motion {
-  var bounds = found[0].at.area()
-  for one in found { bounds = bounds.joined(one.at.area()) }
-
+  bounds = box_around(found.map(one => one.at))
   corner = Point { east: bounds.west, north: bounds.south }
   spacing = max(bounds.width(), bounds.height()) / (side - 1) + 1
   velocities = List.filled_by(side * side, node => {
     local_median(found, corner.moved(node % side * spacing, node / side * spacing))
   })
 
-  Motion { corner, spacing, velocities }
+  rounded =
+    velocities.map(velocity => Point { east: meters(velocity.x), north: meters(velocity.y) })
+  Motion { corner, spacing, velocities, winds: box_around(rounded).grown(3) }
+}
+
+fn box_around(points: [Point]) -> Area {
+  var box = points[0].area()
+  for point in points { box = box.joined(point.area()) }
+
+  box
 }
 
 fn local_median(found: [Match], point: Point) -> Velocity {
@@ -121,6 +135,21 @@ pub fn Motion.source(self, area: Area, start: Duration, end: Duration) -> Area {
   claim result.holds(@origin(area, start)) and result.holds(@origin(area, end))
 
   @origin(area, start).joined(@origin(area, end))
+}
+
+// Returns a box around `source` that's much quicker to work out.
+pub fn Motion.rough_source(self, area: Area, start: Duration, end: Duration) -> Area {
+  @rough_origin(area, start).joined(@rough_origin(area, end))
+}
+
+fn Motion.rough_origin(self, area: Area, lead: Duration) -> Area {
+  time = max(lead, 0s).micros()
+  Area {
+    west: area.west - @winds.east * time / 60_000_000 - 2,
+    south: area.south - @winds.north * time / 60_000_000 - 2,
+    east: area.east - @winds.west * time / 60_000_000 + 2,
+    north: area.north - @winds.south * time / 60_000_000 + 2,
+  }
 }
 
 // Returns where the weather was that will be over `area` once `lead` has passed.

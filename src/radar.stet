@@ -34,7 +34,7 @@ pub fn Radar.new(take scans: List<Frozen<Grid>>, town: Area) -> Radar {
   still = Echoes.find(scans)
   moving = scans.map(scan => still.suspects_removed_from(scan))
   region = town.grown(patches.max_travel(forecast.horizon))
-  measured = Courses.find(moving, newest.value, region)
+  measured = Courses.find(moving, newest, region)
   prediction = Frozen.of(Forecast.new(newest, measured, still))
   Radar { scans, prediction }
 }
