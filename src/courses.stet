@@ -1,8 +1,10 @@
 // Each separate storm's motion, and which of them carries each part of the newest grid's rain.
+part proofs/courses
+
 import ./bodies { Survey }
 import ./dry_cells { DryCells }
 import ./geometry { Area, Point }
-import ./grid { Cells, Grid, Rate, Weather }
+import ./grid { Cells, Grid, Rate, Weather, is_wet_cell }
 import ./motion { Motion }
 import ./patches { Velocity }
 import ./pictures { Picture, Pixel, Raster, Sheet }
@@ -17,6 +19,11 @@ pub type Courses {
   extents: List<Cells?>,
   coverage: DryCells,
 }
+  claim @motions.size == @shares.count and @extents.size == @shares.count
+  claim every row in 0..@scan.rows {
+    is_in_extents(@extents, @shares, @scan.value, row, @scan.columns)
+  }
+  claim is_coverage(@coverage.made_from, @scan.value)
 
 // The course, out of `count`, that rain takes from each pixel, in the order of
 // `pictures.pixels_of`.
@@ -30,6 +37,8 @@ type Followed { motion: Motion, pixels: List<Pixel>, is_seen: Bool }
 // Returns none if no rain could be followed in the region. `moving` has the grids without their
 // echoes, from oldest to newest, and `newest` is the last of them as it was read.
 pub fn Courses.find(moving: [Frozen<Grid>], take newest: Frozen<Grid>, region: Area) -> Courses? {
+  claim if result is some(found) { found.scan == old newest }
+
   raster = try Raster.over(newest.value, region)
   surveys = moving.map(scan => Survey.of(Picture.of(scan.value, raster)))
   present = Survey.of(Picture.of(newest.value, raster))
@@ -54,9 +63,24 @@ fn Courses.new(
   take motions: List<Motion>,
   take shares: Shares,
 ) -> Courses {
+  require motions.size == shares.count
+  claim result.scan == old scan
+
   var extents = List.filled<Cells?>(shares.count, none)
   for row in 0..scan.rows {
+    invariant extents.size == shares.count
+    invariant every done in 0..row {
+      is_in_extents(extents, shares, scan.value, done, scan.columns)
+    }
+
     for column in 0..scan.columns {
+      invariant extents.size == shares.count
+      invariant every done in 0..row {
+        is_in_extents(extents, shares, scan.value, done, scan.columns)
+      }
+
+      invariant is_in_extents(extents, shares, scan.value, row, column)
+
       if not Weather.of(scan.rate(column, row)).is_wet { continue }
       course = shares.course_of(scan.value, column, row)
       extents[course] = grid.with_cell(extents[course], column, row)
@@ -159,31 +183,106 @@ pub fn Courses.velocity_at(self, point: Point) -> Velocity {
 
 // Returns the worst weather that any course brings to the area, between two times after the grid.
 pub fn Courses.weather(self, area: Area, start: Duration, end: Duration) -> Weather {
+  // No storm's rain is lost, whatever the others do, and unseen ground is never dry.
+  claim every course in 0..@motions.size {
+    if @source(course, area, start, end) returns from {
+      (result.is_wet or not @has_rain_on(course, from))
+        and (result != :dry or is_seen(@scan.value, from))
+    }
+  }
+
+  // Rain only comes on its own course.
+  claim if result.is_wet {
+    any course in 0..@motions.size {
+      @source(course, area, start, end) returns _
+        and @has_rain_on(course, @source(course, area, start, end))
+    }
+  }
+
   var worst = Weather.dry
-  for course, one in @motions {
+  for course in 0..@motions.size {
+    invariant every done in 0..course {
+      if @source(done, area, start, end) returns from {
+        (worst.is_wet or not @has_rain_on(done, from))
+          and (worst != :dry or is_seen(@scan.value, from))
+      }
+    }
+
+    invariant if worst.is_wet {
+      any done in 0..course {
+        @source(done, area, start, end) returns _
+          and @has_rain_on(done, @source(done, area, start, end))
+      }
+    }
+
     // The map asks this for every character, and few of the courses have anything to add.
-    rough = one.rough_source(area, start, end)
-    may_rain = @extents[course] is some(cells) and cells.overlap(@scan.cells_under(rough))
-    if may_rain or (worst == :dry and not @coverage.fill(@scan.value, rough)) {
-      worst = grid.worse(worst, @weather_on(course, one.source(area, start, end)))
+    rough = @motions[course].rough_source(area, start, end)
+    if @may_have_rain(course, rough) or (worst == :dry and not @sees(rough)) {
+      worst = grid.worse(worst, @weather_on(course, @source(course, area, start, end)))
     }
   }
 
   worst
 }
 
+fn Courses.source(self, course: Int, area: Area, start: Duration, end: Duration) -> Area {
+  @motions[course].source(area, start, end)
+}
+
+fn Courses.may_have_rain(self, course: Int, area: Area) -> Bool {
+  claim every part: Area {
+    if area.holds(part) and @has_rain_on(course, part) { result }
+  }
+
+  @extents[course] is some(cells) and cells.overlap(@scan.cells_under(area))
+}
+
+fn Courses.sees(self, area: Area) -> Bool {
+  claim every part: Area {
+    if area.holds(part) and result { is_seen(@scan.value, part) }
+  }
+
+  @coverage.fill(@scan.value, area)
+}
+
 // Returns the worst weather in the area, leaving out rain that takes another course. Rain that the
 // radar can't see could be on any course, so unseen ground counts for all of them.
 fn Courses.weather_on(self, course: Int, area: Area) -> Weather {
-  scan = @scan.value
-  cells = scan.cells_under(area)
-  var worst: Weather = if scan.has_cells(cells) { :dry } else { :unknown }
-  for row in max(cells.first_row, 0)..min(cells.last_row + 1, scan.rows) {
-    for column in max(cells.first_column, 0)..min(cells.last_column + 1, scan.columns) {
-      weather = Weather.of(scan.rate(column, row))
-      if not weather.is_wet or @shares.course_of(scan, column, row) == course {
-        worst = grid.worse(worst, weather)
+  claim result.is_wet == @has_rain_on(course, area)
+  claim if result == :dry { is_seen(@scan.value, area) }
+
+  cells = @scan.cells_under(area)
+  (west, east) = (max(cells.first_column, 0), min(cells.last_column + 1, @scan.columns))
+  (south, north) = (max(cells.first_row, 0), min(cells.last_row + 1, @scan.rows))
+  var worst: Weather = if @scan.has_cells(cells) { :dry } else { :unknown }
+  for row in south..north {
+    invariant worst.is_wet == any done in south..row {
+      any column in west..east { @is_rain_on(course, column, done) }
+    }
+
+    invariant if worst == :dry {
+      @scan.has_cells(cells) and every done in south..row {
+        every column in west..east { @scan.rate(column, done) is not none }
       }
+    }
+
+    worst = grid.worse(worst, @weather_in_row(course, row, west, east))
+  }
+
+  worst
+}
+
+fn Courses.weather_in_row(self, course: Int, row: Int, first: Int, end: Int) -> Weather {
+  claim result.is_wet == any column in first..end { @is_rain_on(course, column, row) }
+  claim if result == :dry {
+    every column in first..end { @scan.rate(column, row) is not none }
+  }
+
+  var worst = Weather.dry
+  for column in first..end {
+    weather = Weather.of(@scan.rate(column, row))
+    if not weather.is_wet or @shares.course_of(@scan.value, column, row) == course {
+      worst = grid.worse(worst, weather)
     }
   }
 

@@ -28,8 +28,10 @@ pub type Forecast {
     dry.made_from == @scan.value
       or (@echoes.is_confirmed and @echoes.account_for(dry.made_from, @scan.value))
   }
+  claim if @method is :follow(measured) { measured.scan == @scan }
 
 pub fn Forecast.new(take scan: Frozen<Grid>, take measured: Courses?, still: Echoes) -> Forecast {
+  proved require if measured is some(found) { found.scan == scan }
   claim result.scan == old scan and identical(result.echoes, still)
   claim (result.courses() is none) == (old measured is none)
 
@@ -56,6 +58,10 @@ pub fn Forecast.during(self, area: Area, start: Moment, end: Moment) -> Weather 
   claim if result == :dry and @courses() is none { is_seen_dry(@scan.value, area) }
   claim if result == :dry and @courses() is some(measured) {
     measured.weather(area, start - @scan.time, end - @scan.time) == :dry
+  }
+
+  claim if @scan.time <= start <= end <= @end() and @courses() is some(measured) {
+    result.is_wet or not measured.weather(area, start - @scan.time, end - @scan.time).is_wet
   }
 
   claim if result != :unknown { @scan.time <= start <= end <= @scan.time + 60m }

@@ -1,4 +1,6 @@
 // How one storm is moving in each part of the map, from the patches that were matched.
+part proofs/motion
+
 import vectors { vec2 }
 import ./geometry { Area, Point }
 import ./patches { Match, Velocity }
@@ -32,9 +34,13 @@ const side = 24
 // A path is traced back in steps of this length, so that it can bend.
 const trace_step = 5m
 
+// No match is this fast, in meters a minute, even on cells of 100 km that are a minute apart.
+const max_wind = 1_000_000
+
 // `winds` is a box around all of the velocities, with 2 meters a minute to spare for rounding.
 pub type Motion { corner: Point, spacing: Int, velocities: List<Velocity>, winds: Area }
   where spacing > 0 and velocities.size == side * side,
+    -max_wind <= min(winds.west, winds.south) and max(winds.east, winds.north) <= max_wind,
     velocities.all(velocity => is_inside(velocity, winds, 2.0))
 
 fn is_inside(velocity: Velocity, winds: Area, spare: F64) -> Bool {
@@ -116,16 +122,23 @@ fn median(take values: List<F64>) -> F64 {
 // Returns the node before this offset, and how far the offset is from it to the next, from 0 to 1.
 // Beyond the lattice, rain is taken to move as it does at the edge.
 fn Motion.locate(self, offset: Int) -> (Int, F64) {
+  claim 0 <= result.0 < side - 1 and 0.0 <= result.1 <= 1.0
+
   inside = offset.clamp(0, (side - 1) * @spacing - 1)
   (inside / @spacing, F64(inside % @spacing) / F64(@spacing))
 }
 
 pub fn Motion.velocity_at(self, point: Point) -> Velocity {
+  claim is_inside(result, @winds, 1.0)
+
   (column, right) = @locate(point.east - @corner.east)
   (row, up) = @locate(point.north - @corner.north)
   node = row * side + column
   below = @velocities[node].mix(@velocities[node + 1], right)
   above = @velocities[node + side].mix(@velocities[node + side + 1], right)
+  proof mix_stays_inside(@velocities[node], @velocities[node + 1], right, @winds, 2.0)
+  proof mix_stays_inside(@velocities[node + side], @velocities[node + side + 1], right, @winds, 2.0)
+  proof mix_stays_inside(below, above, up, @winds, 1.5)
   below.mix(above, up)
 }
 
@@ -139,10 +152,14 @@ pub fn Motion.source(self, area: Area, start: Duration, end: Duration) -> Area {
 
 // Returns a box around `source` that's much quicker to work out.
 pub fn Motion.rough_source(self, area: Area, start: Duration, end: Duration) -> Area {
+  claim if @source(area, start, end) returns exact { result.holds(exact) }
+
   @rough_origin(area, start).joined(@rough_origin(area, end))
 }
 
 fn Motion.rough_origin(self, area: Area, lead: Duration) -> Area {
+  claim if @origin(area, lead) returns exact { result.holds(exact) }
+
   time = max(lead, 0s).micros()
   Area {
     west: area.west - @winds.east * time / 60_000_000 - 2,
@@ -156,10 +173,18 @@ fn Motion.rough_origin(self, area: Area, lead: Duration) -> Area {
 pub fn Motion.origin(self, area: Area, lead: Duration) -> Area {
   claim @carries(result, area, lead)
   claim result.has_size_of(area)
+  claim @is_within_reach(result, area, max(lead, 0s).micros(), 1)
 
   var origin = area, left = lead
   while left > 0s {
     invariant every from: Area { @carries(from, area, lead) == @carries(from, origin, left) }
+    invariant 0s <= left <= lead or (left == lead and origin == area)
+    invariant @is_within_reach(
+      origin,
+      area,
+      lead.micros() - left.micros(),
+      if left > 0s { 0 } else { 1 },
+    )
 
     step = min(left, trace_step)
     origin = @upwind(origin, step)
@@ -173,14 +198,23 @@ fn Motion.upwind(self, area: Area, time: Duration) -> Area {
   spec wind = travel(@velocity_at(area.center()), time)
   claim result.west + wind.0 == area.west and result.east + wind.0 == area.east
   claim result.south + wind.1 == area.south and result.north + wind.1 == area.north
+  claim if 0s <= time <= 5m {
+    @is_within_reach(result, area, time.micros(), if time == 5m { 0 } else { 1 })
+  }
 
-  (east, north) = travel(@velocity_at(area.center()), time)
+  velocity = @velocity_at(area.center())
+  (east, north) = travel(velocity, time)
+  if 0s <= time <= 5m {
+    proof travel_stays_inside(east, velocity.x, time.micros(), @winds.west, @winds.east)
+    proof travel_stays_inside(north, velocity.y, time.micros(), @winds.south, @winds.north)
+  }
+
   area.moved(-east, -north)
 }
 
 // Returns the whole meters east and north that rain covers in this time.
 pub fn travel(velocity: Velocity, time: Duration) -> (Int, Int) {
-  claim if 0s <= time <= 5m and velocity.x.abs() <= 1e4 and velocity.y.abs() <= 1e4 {
+  claim if 0s <= time <= 5m and velocity.x.abs() <= 1e6 and velocity.y.abs() <= 1e6 {
     (F64(result.0) - velocity.x * F64(time.micros()) / 60e6).abs() <= 0.51
       and (F64(result.1) - velocity.y * F64(time.micros()) / 60e6).abs() <= 0.51
   }
@@ -190,6 +224,15 @@ pub fn travel(velocity: Velocity, time: Duration) -> (Int, Int) {
 }
 
 fn meters(distance: F64) -> Int { distance.round().to_int() else panic("speeds are limited") }
+
+// Whether some wind in `winds` takes `from` to within `slack` meters of `to`, in this time.
+spec fn Motion.is_within_reach(self, from: Area, to: Area, micros: Int, slack: Int) -> Bool {
+  (east, north) = (to.west - from.west, to.south - from.south)
+  (east + slack) * 60_000_000 >= @winds.west * micros
+    and (east - slack) * 60_000_000 <= @winds.east * micros
+    and (north + slack) * 60_000_000 >= @winds.south * micros
+    and (north - slack) * 60_000_000 <= @winds.north * micros
+}
 
 // Whether going upwind from `to` for all of `lead`, five minutes at a time, ends at `from`.
 pub spec fn Motion.carries(self, from: Area, to: Area, lead: Duration) -> Bool {
