@@ -68,13 +68,7 @@ fn Courses.new(
 
   var extents = List.filled<Cells?>(shares.count, none)
   for row in 0..scan.rows {
-    invariant extents.size == shares.count
-    invariant every done in 0..row {
-      is_in_extents(extents, shares, scan.value, done, scan.columns)
-    }
-
     for column in 0..scan.columns {
-      invariant extents.size == shares.count
       invariant every done in 0..row {
         is_in_extents(extents, shares, scan.value, done, scan.columns)
       }
@@ -205,13 +199,6 @@ pub fn Courses.weather(self, area: Area, start: Duration, end: Duration) -> Weat
       if @source(done, area, start, end) returns from {
         (worst.is_wet or not @has_rain_on(done, from))
           and (worst != :dry or is_seen(@scan.value, from))
-      }
-    }
-
-    invariant if worst.is_wet {
-      any done in 0..course {
-        @source(done, area, start, end) returns _
-          and @has_rain_on(done, @source(done, area, start, end))
       }
     }
 

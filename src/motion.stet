@@ -178,7 +178,6 @@ pub fn Motion.origin(self, area: Area, lead: Duration) -> Area {
   var origin = area, left = lead
   while left > 0s {
     invariant every from: Area { @carries(from, area, lead) == @carries(from, origin, left) }
-    invariant 0s <= left <= lead or (left == lead and origin == area)
     invariant @is_within_reach(
       origin,
       area,
