@@ -41,21 +41,27 @@ pub fn Courses.find(moving: [Frozen<Grid>], take newest: Frozen<Grid>, region: A
 
   raster = try Raster.over(newest.value, region)
   surveys = moving.map(scan => Survey.of(Picture.of(scan.value, raster)))
-  present = Survey.of(Picture.of(newest.value, raster))
+  present = Picture.of(newest.value, raster)
 
   // Those that are seen come first, so that no other storm takes their pixels.
   storms = tracks.follow(surveys)
-    .filter_map(track => measure(track, surveys, present.picture))
+    .filter_map(track => measure(track, surveys, present))
     .sorted_by(storm => not storm.is_seen)
-  if storms.is_empty() {
-    // Rain can be too faint to follow a body at a time, and still be followed all together.
-    shared = try motion.estimate(surveys.map(survey => survey.picture))
-    by_pixel = List.filled(raster.columns * raster.rows, Size(0))
-    return Courses.new(newest, [shared], Shares { count: 1, raster, by_pixel })
+  var motions = storms.map(storm => storm.motion)
+
+  // Rain can be too faint to follow a body at a time, and still be followed all together.
+  if motions.is_empty() {
+    motions.push(try motion.estimate(surveys.map(survey => survey.picture)))
   }
 
-  shares = Shares { count: storms.size, raster, by_pixel: share_out(storms, present) }
-  Courses.new(newest, storms.map(storm => storm.motion), shares)
+  by_pixel = if motions.size > 1 {
+    share_out(storms, Survey.of(present))
+  } else {
+    List.filled(raster.columns * raster.rows, Size(0))
+  }
+
+  shares = Shares { count: motions.size, raster, by_pixel }
+  Courses.new(newest, motions, shares)
 }
 
 fn Courses.new(
