@@ -10,12 +10,14 @@ import ./patches { Velocity }
 import ./pictures { Picture, Pixel, Raster, Sheet }
 import ./tracks { Track }
 
-// A course is a position in `motions`. The last two fields are for speed: `extents` has a rectangle
-// around each course's rain, and `coverage` counts all of `scan` as dry but what's unseen.
+// A course is a position in `motions`. The last three fields are for speed: `winds` holds those of
+// every motion, `extents` has a rectangle around each course's rain, and `coverage` counts all of
+// `scan` as dry but what's unseen.
 pub type Courses {
   pub readonly scan: Frozen<Grid>,
   pub readonly motions: List<Motion>,
   shares: Shares,
+  winds: Area,
   extents: List<Cells?>,
   coverage: DryCells,
 }
@@ -23,6 +25,7 @@ pub type Courses {
   claim every row in 0..@scan.rows {
     is_in_extents(@extents, @shares, @scan.value, row, @scan.columns)
   }
+  claim every one in @motions { @winds.holds(one.winds) }
   claim is_coverage(@coverage.made_from, @scan.value)
 
 // The course, out of `count`, that rain takes from each pixel, in the order of
@@ -72,6 +75,9 @@ fn Courses.new(
   require motions.size == shares.count
   claim result.scan == old scan
 
+  var winds = motions[0].winds
+  for one in motions { winds = winds.joined(one.winds) }
+
   var extents = List.filled<Cells?>(shares.count, none)
   for row in 0..scan.rows {
     for column in 0..scan.columns {
@@ -89,7 +95,7 @@ fn Courses.new(
 
   rates: List<Rate?> = scan.rates.map(rate => if rate is none { none } else { 0 })
   coverage = DryCells.of(Grid { ..scan.value, rates })
-  Courses { scan, motions, shares, extents, coverage }
+  Courses { scan, motions, shares, winds, extents, coverage }
 }
 
 // Measures a storm as if it were the only rain. Returns none if that fails, or if it has died.
@@ -199,6 +205,10 @@ pub fn Courses.weather(self, area: Area, start: Duration, end: Duration) -> Weat
     }
   }
 
+  // The map asks this for every character, and few of the courses have anything to add. So they're
+  // ruled out by one box around all of their sources, and then by a box around their own.
+  widest = motion.rough_source(@winds, area, start, end)
+  (cells, is_all_seen) = (@scan.cells_under(widest), @sees(widest))
   var worst = Weather.dry
   for course in 0..@motions.size {
     invariant every done in 0..course {
@@ -208,9 +218,13 @@ pub fn Courses.weather(self, area: Area, start: Duration, end: Duration) -> Weat
       }
     }
 
-    // The map asks this for every character, and few of the courses have anything to add.
-    rough = @motions[course].rough_source(area, start, end)
-    if @may_have_rain(course, rough) or (worst == :dry and not @sees(rough)) {
+    prove if @source(course, area, start, end) returns from { widest.holds(from) }
+
+    is_in_doubt = worst == :dry and not is_all_seen
+    if not is_in_doubt and not @may_have_rain(course, cells) { continue }
+
+    rough = motion.rough_source(@motions[course].winds, area, start, end)
+    if @may_have_rain(course, @scan.cells_under(rough)) or (is_in_doubt and not @sees(rough)) {
       worst = grid.worse(worst, @weather_on(course, @source(course, area, start, end)))
     }
   }
@@ -222,12 +236,16 @@ fn Courses.source(self, course: Int, area: Area, start: Duration, end: Duration)
   @motions[course].source(area, start, end)
 }
 
-fn Courses.may_have_rain(self, course: Int, area: Area) -> Bool {
-  claim every part: Area {
-    if area.holds(part) and @has_rain_on(course, part) { result }
+fn Courses.may_have_rain(self, course: Int, cells: Cells) -> Bool {
+  claim every area: Area {
+    every part: Area {
+      if @scan.cells_under(area) returns under {
+        result or under != cells or not area.holds(part) or not @has_rain_on(course, part)
+      }
+    }
   }
 
-  @extents[course] is some(cells) and cells.overlap(@scan.cells_under(area))
+  @extents[course] is some(extent) and extent.overlap(cells)
 }
 
 fn Courses.sees(self, area: Area) -> Bool {

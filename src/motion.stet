@@ -38,7 +38,7 @@ const trace_step = 5m
 const max_wind = 1_000_000
 
 // `winds` is a box around all of the velocities, with 2 meters a minute to spare for rounding.
-pub type Motion { corner: Point, spacing: Int, velocities: List<Velocity>, winds: Area }
+pub type Motion { corner: Point, spacing: Int, velocities: List<Velocity>, pub readonly winds: Area }
   where spacing > 0 and velocities.size == side * side,
     -max_wind <= min(winds.west, winds.south) and max(winds.east, winds.north) <= max_wind,
     velocities.all(velocity => is_inside(velocity, winds, 2.0))
@@ -150,22 +150,27 @@ pub fn Motion.source(self, area: Area, start: Duration, end: Duration) -> Area {
   @origin(area, start).joined(@origin(area, end))
 }
 
-// Returns a box around `source` that's much quicker to work out.
-pub fn Motion.rough_source(self, area: Area, start: Duration, end: Duration) -> Area {
-  claim if @source(area, start, end) returns exact { result.holds(exact) }
+// Returns a box around the `source` of any motion that's within these winds. It's much quicker to
+// work out.
+pub fn rough_source(winds: Area, area: Area, start: Duration, end: Duration) -> Area {
+  claim every one: Motion {
+    if winds.holds(one.winds) and one.source(area, start, end) returns exact { result.holds(exact) }
+  }
 
-  @rough_origin(area, start).joined(@rough_origin(area, end))
+  rough_origin(winds, area, start).joined(rough_origin(winds, area, end))
 }
 
-fn Motion.rough_origin(self, area: Area, lead: Duration) -> Area {
-  claim if @origin(area, lead) returns exact { result.holds(exact) }
+fn rough_origin(winds: Area, area: Area, lead: Duration) -> Area {
+  claim every one: Motion {
+    if winds.holds(one.winds) and one.origin(area, lead) returns exact { result.holds(exact) }
+  }
 
   time = max(lead, 0s).micros()
   Area {
-    west: area.west - @winds.east * time / 60_000_000 - 2,
-    south: area.south - @winds.north * time / 60_000_000 - 2,
-    east: area.east - @winds.west * time / 60_000_000 + 2,
-    north: area.north - @winds.south * time / 60_000_000 + 2,
+    west: area.west - winds.east * time / 60_000_000 - 2,
+    south: area.south - winds.north * time / 60_000_000 - 2,
+    east: area.east - winds.west * time / 60_000_000 + 2,
+    north: area.north - winds.south * time / 60_000_000 + 2,
   }
 }
 
