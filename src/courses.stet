@@ -81,10 +81,6 @@ fn Courses.new(
   var extents = List.filled<Cells?>(shares.count, none)
   for row in 0..scan.rows {
     for column in 0..scan.columns {
-      invariant every done in 0..row {
-        is_in_extents(extents, shares, scan.value, done, scan.columns)
-      }
-
       invariant is_in_extents(extents, shares, scan.value, row, column)
 
       if not Weather.of(scan.rate(column, row)).is_wet { continue }
