@@ -38,7 +38,12 @@ const trace_step = 5m
 const max_wind = 1_000_000
 
 // `winds` is a box around all of the velocities, with 2 meters a minute to spare for rounding.
-pub type Motion { corner: Point, spacing: Int, velocities: List<Velocity>, pub readonly winds: Area }
+pub type Motion {
+  corner: Point,
+  spacing: Int,
+  velocities: List<Velocity>,
+  pub readonly winds: Area,
+}
   where spacing > 0 and velocities.size == side * side,
     -max_wind <= min(winds.west, winds.south) and max(winds.east, winds.north) <= max_wind,
     velocities.all(velocity => is_inside(velocity, winds, 2.0))

@@ -250,3 +250,15 @@ test "among separate rain, a countdown ends when the first of it really comes" {
   expect meetings.filter_map(one => one.0).min() is some(earliest) and minutes >= earliest / 1m
   expect meetings.filter_map(one => one.1).min() is some(latest) and minutes <= latest / 1m
 }
+
+test "a shower keeps its course 5 km from a storm that's twenty times as wide" {
+  set_time_limit(120s)
+  var rng = random.new(each(0..4))
+  (shower, other) = (draw_storm(edit rng, 300, 3000, 3000), draw_storm(edit rng, 300))
+  side = vec2(F64(shower.north - other.north), F64(other.east - shower.east)).normalize_or_zero()
+  offset = side.scale(68_000.0)
+  start = shower.start.moved(offset.x.to_int_clamped(), offset.y.to_int_clamped())
+  (storm, pace) = (Shower { ..other, start, radius: 60_000 }, each(5, 10, 15))
+  alone = [shower, storm].map(one => outlook_of(paced(half_hour([one]), pace)))
+  expect_the_worst_of(alone, outlook_of(paced(half_hour([shower, storm]), pace)))
+}

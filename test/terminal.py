@@ -38,11 +38,12 @@ class Terminal:
     def press(self, keys):
         os.write(self.keyboard, keys.encode())
 
-    def wait_for(self, text, seconds=30):
+    def wait_for(self, *texts, seconds=30):
+        """Waits until the screen shows one of the texts."""
         deadline = time.monotonic() + seconds
         output = b""
-        while text not in words_in(output):
-            assert time.monotonic() < deadline, f"it didn't show {text!r}: {words_in(output)[-2000:]}"
+        while not any(text in words_in(output) for text in texts):
+            assert time.monotonic() < deadline, f"it didn't show {texts}: {words_in(output)[-2000:]}"
             self.press("\x0c")  # Ctrl-L redraws all of the screen, and not just what has changed.
             while select.select([self.keyboard], [], [], 0.1)[0]:
                 output += os.read(self.keyboard, 1 << 16)
