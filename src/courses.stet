@@ -229,6 +229,9 @@ pub fn Courses.weather(self, area: Area, start: Duration, end: Duration) -> Weat
 }
 
 fn Courses.source(self, course: Int, area: Area, start: Duration, end: Duration) -> Area {
+  claim result.holds(@motions[course].origin(area, start))
+  claim result.holds(@motions[course].origin(area, end))
+
   @motions[course].source(area, start, end)
 }
 

@@ -3,7 +3,6 @@ import ./samples { Shower, at, between, blinded, everywhere, grid_of, history, n
 
 const shower = Shower { start: at(20_000, 12_000), east: 500, north: 0, radius: 3000 }
 const storm = Shower { start: at(20_000, 52_000), east: 0, north: 400, radius: 8000 }
-const crossing = Shower { ..storm, start: at(30_000, 30_000), north: -400 }
 
 fn courses_in(scans: [Frozen<Grid>]) -> Courses {
   Courses.find(scans, scans[scans.size - 1], everywhere) else panic("no motion was found")
@@ -36,12 +35,10 @@ test "a shower that's coming out of a blind spot keeps the course that it went i
 }
 
 test "a storm keeps its course where a shower that has died would have been" {
-  var scans = history(
-    [Shower { ..shower, start: at(30_000, 30_000), east: 1400 }, crossing],
-    [30, 25, 20, 15],
-  )
-  scans.append(history([crossing], [10, 5, 0]))
-  expect courses_in(scans).moves_like(crossing.start, crossing)
+  crossing = Shower { start: at(30_000, 30_000), east: 0, north: -400 }
+  dying = Shower { ..shower, start: crossing.start, east: 1400 }
+  found = courses_in(history([dying, crossing], [15, 10]) + history([crossing], [5, 0]))
+  expect found.motions.size == 2 and found.moves_like(crossing.start, crossing)
 }
 
 test "a shower that has died leaves no course behind" {
