@@ -1,7 +1,7 @@
 # Notes
 
 ## Open questions
-None.
+- Rule 10 can't be kept for every sky. Two showers that look the same and are in only two grids can be paired either way, and the shorter moves are chosen. Should both pairings be forecast, at the cost of warnings for showers that will miss?
 
 ## Rules that must always hold
 1. I'm never told that it's dry where the radar can't see, or where the weather comes from somewhere that it can't see.
@@ -13,6 +13,7 @@ None.
 7. I can't mistake an invented storm for real weather.
 8. Echoes that stand still never win me more than three extra minutes of promised dry weather, within the limits that README.md gives.
 9. I'm never told that it's dry now where the newest grid, just arrived, shows rain.
+10. Where a storm alone gives me a countdown to rain, a separate storm never lengthens it by more than three minutes, within the limits that README.md gives.
 
 ## Other rules
 - Grids are ESRI ASCII files, so a radar's own format has to be converted first.
@@ -23,6 +24,7 @@ None.
 - Slow rain gets no safety margin, though an echo may hide some of it.
 - Rain that could be a flickering echo isn't followed. So while the folder has under about 20 minutes of grids, slow rain and small showers get short promises in place of countdowns.
 - Rain with no measured motion of its own moves with the nearest that has one.
+- A storm that has gone into a blind spot or off the grid still carries unseen ground along its course, while the grids show its motion. One that has died in plain view doesn't, unless no other rain is followed.
 - When no motion can be measured, as under a clear sky, the careful rule applies: it's only dry for as long as the fastest rain would need to get there from anywhere wet or unseen, still echoes aside. So a small radar, or a blind spot near town, gives short promises on clear days.
 - With no motion, rain that isn't a still echo is expected to stay put for 15 minutes after its grid, and is unknown after that.
 - In rule 9, a grid has "just arrived" until it's 5 minutes old. "Dry now" covers the coming minute, at places and along routes.

@@ -60,6 +60,20 @@ Countdowns go when the newest grid is more than 15 minutes old. `--stale-after M
 
 The forecast only moves the rain that's already there. It can't see a storm form, grow or fade, and it has been scored against invented storms, not real ones.
 
+## Separate storms
+
+**Storms are separate if at least 5 km of dry ground lies between them in every grid.** Each is then measured as if it were the only rain, and keeps its own speed and direction in countdowns, routes and forecast frames. A place gets the worst weather that any of them brings. The top line gives the motion of the storm that's nearest to the middle of town.
+
+There are limits:
+
+- Closer storms may share a course, and so may two that each come close to a third. A blind spot isn't dry ground, so the same goes for storms that touch opposite sides of one.
+- Rain with no measured motion of its own moves with the nearest storm that has one, even if its real course is different. That includes rain that has just formed, rain that's too faint to match, and rain that could be an echo (see below).
+- Showers that look alike are told apart by their straight courses, which takes three grids. One that's in only two, because it's new or the folder is, can be taken for another that's within its reach at 90 km/h. It then gets a wrong course, or its neighbor's.
+- With only two grids, a shower that lies wholly where a storm is in the other grid could be an echo, and isn't followed.
+- The radar's blind spots and edges are carried along every storm's course, since unseen rain could be on any of them. So a storm that's far away can shorten a promise.
+
+In a one-off run of 1,000 drawn skies, with many look-alike showers and no echoes or blind spots, separate rain never lengthened a countdown by more than three minutes with seven grids 5 minutes apart, or with four 10 minutes apart. With grids 15 minutes apart, it did so in one sky with three grids, and in five with two.
+
 ## Still echoes
 
 Masts and hilltops show as rain that never moves. **A patch of rain counts as still if it has exactly the same outline in two grids, and all of it is wet in more than half of the last half hour's grids, over at least 15 minutes.** A patch is a group of wet cells that touch, and its strength doesn't matter.
@@ -74,17 +88,17 @@ A patch that could be either an echo or rain is left out of the motion too, and 
 These rules have limits:
 
 - It can't tell a mast from a shower that stands still. A place or a road under either is always wet, and a shower that forms wholly inside one is missed until it moves out.
-- While other rain is moving, a copy of each echo moves with it, in case it hides real rain. That can raise a false warning downwind.
+- While other rain is moving, a copy of each echo moves with the nearest storm, in case it hides real rain. That can raise a false warning downwind.
 - It misses an echo that's dry in half the grids, never repeats its outline, is touched by other rain in all the grids but one, or is bordered mostly by ground that the radar can't see. Such an echo shortens promises on a clear day, and is forecast to leave with any rain that's moving. Unless it wavers or may blink, it can also pass for motion.
 - Until the grids span 15 minutes, echoes shorten promises on a clear day too.
-- Real rain that wavers or may blink has no motion of its own. It moves with any other rain that's measured, and otherwise gets only a short promise. On 1 km cells, five minutes apart, rain at 12 km/h takes three grids to be followed, rain at 6 km/h takes five or six, and a small shower takes four.
+- Real rain that wavers or may blink has no motion of its own. It moves with the nearest rain that's measured, and otherwise gets only a short promise. On 1 km cells, five minutes apart, rain at 12 km/h takes three grids to be followed, rain at 6 km/h takes five or six, and a small shower takes four.
 - It's made for cells of up to 1 km. With larger ones, a small, slow shower may count as still.
-- An echo that touches a storm in every grid can't be told from it. It can bend the storm's measured motion, or get a slow storm followed sooner. For that reason above all, echoes can still win more than three extra dry minutes, at worst nearly an hour. Here is how often they did, in a one-off run of the tests' drawn skies with 200 seeds:
+- An echo that touches a storm in every grid can't be told from it. It can bend the storm's measured motion, get a slow storm followed sooner, or make a slow shower waver, which then takes another storm's course. For that reason above all, echoes can still win more than three extra dry minutes, at worst nearly an hour. Here is how often they did, in a one-off run of the tests' drawn skies with 200 seeds:
 
 | Echoes | Of 4,000 skies with 2 to 6 grids | Of 800 with 7 grids |
 |-|-|-|
 | with a steady outline | 2 | 1 |
-| whose edges flicker | 28 | 6 |
+| whose edges flicker | 29 | 6 |
 | that blink on and off | 25 | 1 |
 
 ## What's proved
@@ -97,7 +111,8 @@ These hold for every call that returns. They're about the answers that the scree
 - A place that this grid didn't measure never gets a countdown with dry minutes in it, and a route that crosses such ground is never advised as dry.
 - While the grid is under 5 minutes old, a place where it shows rain never gets a countdown that starts dry, and a trip that leaves now isn't dry if its first minute crosses such rain.
 - A countdown or a trip is only dry where the forecast is, at that time on the clock.
-- When rain is moving, the forecast only says dry if the ground upwind was measured, and was dry. That ground is found by going against the measured wind, five minutes at a time, for the start and for the end of the time in question. It's both of those and the box between them. Measuring the wind, and reading it off at a point, are only tested.
+- When rain is moving, the forecast only says dry if, for every storm that's followed, the ground upwind was measured and has none of the rain that moves with that storm. That ground is found by going against the storm's measured wind, five minutes at a time, for the start and for the end of the time in question. It's both of those and the box between them. Measuring the wind, and reading it off at a point, are only tested.
+- Every wet cell moves with exactly one storm's wind. If that brings it to a place within the hour, the forecast has rain there, whatever the other storms do. Telling storms apart, and which rain moves with which, are only tested.
 - With no motion, the forecast only says dry if every cell from which rain at 90 km/h could arrive since the grid's time was measured, and was dry or is a still echo.
 - A cell is only excused as a still echo if it's wet in more than half of the grids, two of them at least 15 minutes apart. The rest of the rule for echoes is only tested.
 
@@ -116,8 +131,9 @@ The compiler also checks that only the radar's module makes a forecast, and that
 ## What's only tested
 
 - **That the forecast is right.** Countdowns and trips are compared with the time when a drawn storm really arrives, at 6 to 84 km/h. They have to be right to within 710 m, which is half a cell's diagonal, plus 4% of the distance that the storm has traveled.
+- **That separate storms don't disturb each other.** On drawn skies with up to five showers and storms, and grids 5, 10 and 15 minutes apart, countdowns, routes and frames have to be exactly the worst of what each gives alone, and a countdown has to end when the first rain really comes.
 - **That echoes win no more than three dry minutes.** It's tried with steady, ragged and blinking echoes, on two to seven grids. It doesn't hold for every sky, as the table above shows, and the tests name the one of theirs that breaks it. That an echo is forecast to stay is only tested too.
 - **Everything on the screen.** That includes the marking of forecast frames and of practice, and that countdowns leave when their grid is too old, at every limit from 1 to 60 minutes.
 - Reading grids and towns, watching the folder, matching patches, how long rain with no motion is expected to stay, and the practice storms.
 
-A script runs the built program on grids of a million cells.
+Two scripts run the built program on grids of a million cells, one with 2,500 echoes and one with some 200 showers.
