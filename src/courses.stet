@@ -205,6 +205,12 @@ pub fn Courses.weather(self, area: Area, start: Duration, end: Duration) -> Weat
   // ruled out by one box around all of their sources, and then by a box around their own.
   widest = motion.rough_source(@winds, area, start, end)
   (cells, is_all_seen) = (@scan.cells_under(widest), @sees(widest))
+
+  // This is why a course can be ruled out by `widest`.
+  prove every course in 0..@motions.size {
+    if @source(course, area, start, end) returns from { widest.holds(from) }
+  }
+
   var worst = Weather.dry
   for course in 0..@motions.size {
     invariant every done in 0..course {
@@ -214,18 +220,37 @@ pub fn Courses.weather(self, area: Area, start: Duration, end: Duration) -> Weat
       }
     }
 
-    prove if @source(course, area, start, end) returns from { widest.holds(from) }
-
     is_in_doubt = worst == :dry and not is_all_seen
-    if not is_in_doubt and not @may_have_rain(course, cells) { continue }
-
-    rough = motion.rough_source(@motions[course].winds, area, start, end)
-    if @may_have_rain(course, @scan.cells_under(rough)) or (is_in_doubt and not @sees(rough)) {
-      worst = grid.worse(worst, @weather_on(course, @source(course, area, start, end)))
+    if is_in_doubt or @may_have_rain(course, cells) {
+      worst = grid.worse(worst, @brought_by(course, area, start, end, is_in_doubt))
     }
   }
 
   worst
+}
+
+// Returns the weather that one course brings. Unless `wants_unseen`, it may say dry for unknown.
+fn Courses.brought_by(
+  self,
+  course: Int,
+  area: Area,
+  start: Duration,
+  end: Duration,
+  wants_unseen: Bool,
+) -> Weather {
+  claim if @source(course, area, start, end) returns from {
+    result.is_wet == @has_rain_on(course, from)
+      and (result != :dry or not wants_unseen or is_seen(@scan.value, from))
+  }
+
+  claim if result.is_wet { @source(course, area, start, end) returns _ }
+
+  rough = motion.rough_source(@motions[course].winds, area, start, end)
+  if @may_have_rain(course, @scan.cells_under(rough)) or (wants_unseen and not @sees(rough)) {
+    @weather_on(course, @source(course, area, start, end))
+  } else {
+    :dry
+  }
 }
 
 fn Courses.source(self, course: Int, area: Area, start: Duration, end: Duration) -> Area {
