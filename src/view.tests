@@ -362,6 +362,17 @@ test "a blind spot on a shower's way cuts the promise short, whatever passes by"
   }
 }
 
+test "so does one that the shower went into ten minutes ago" {
+  spot = samples.between(at(28_000, 46_000), at(41_999, 54_999))
+  northern = Shower { ..passing_storm, start: at(47_500, 78_500), east: 0 }
+  scans = paced(half_hour([coming_shower, northern]), each(5, 10))
+    .map(scan => Frozen.of(blinded(scan.value, spot)))
+
+  // The shower comes in 20 minutes, and the near edge of the blind spot in 15.
+  answer = at_the_post(screen_of(scans))
+  expect any minutes in 11..=17 { answer == "dry for {minutes}+ min" }
+}
+
 // `reach_limit` runs the clock on to within a few seconds of the age at which the grid is too old.
 type Step =
   | press(choice: u8)
