@@ -262,3 +262,20 @@ test "a shower keeps its course 5 km from a storm that's twenty times as wide" {
   alone = [shower, storm].map(one => outlook_of(paced(half_hour([one]), pace)))
   expect_the_worst_of(alone, outlook_of(paced(half_hour([shower, storm]), pace)))
 }
+
+test "a shower that the radar has lost sight of is never promised away, however long ago that was" {
+  set_time_limit(120s)
+  var rng = random.new(each(0..8))
+  showers = skies.draw_separate_rain(edit rng, rng.between(1, 3))
+  (shower, seen) = (showers[0], paced(half_hour(showers), each(5, 10, 15)))
+  latest = true_meeting(shower, noon + 45s, 2h, _ => position(post)).1 else panic("it's coming")
+
+  // It takes two grids to show its motion.
+  for first_hidden in 2..seen.size {
+    hidden = seen[first_hidden..].map(scan => {
+      Frozen.of(blinded(scan.value, shower.center(scan.time).area().grown(shower.radius + 1000)))
+    })
+
+    expect promised_minutes(outlook_of(seen[..first_hidden] + hidden)) <= latest / 1m
+  }
+}
