@@ -24,7 +24,7 @@
 - Slow rain gets no safety margin, though an echo may hide some of it.
 - Rain that could be a flickering echo isn't followed. So while the folder has under about 20 minutes of grids, slow rain and small showers get short promises in place of countdowns.
 - Rain with no measured motion of its own moves with the nearest that has one.
-- A storm that has gone into a blind spot or off the grid still carries unseen ground along its course, while the grids show its motion. One that has died in plain view doesn't, unless no other rain is followed.
+- A storm that has gone into a blind spot or off the grid still carries unseen ground along its course, while any of the last half hour's grids show its motion. One that has died in plain view doesn't, unless no other rain is followed. With no followed rain in view, the careful rule is back once the last three pairs of grids show no motion.
 - When no motion can be measured, as under a clear sky, the careful rule applies: it's only dry for as long as the fastest rain would need to get there from anywhere wet or unseen, still echoes aside. So a small radar, or a blind spot near town, gives short promises on clear days.
 - With no motion, rain that isn't a still echo is expected to stay put for 15 minutes after its grid, and is unknown after that.
 - In rule 9, a grid has "just arrived" until it's 5 minutes old. "Dry now" covers the coming minute, at places and along routes.

@@ -52,9 +52,11 @@ pub fn Courses.find(moving: [Frozen<Grid>], take newest: Frozen<Grid>, region: A
     .sorted_by(storm => not storm.is_seen)
   var motions = storms.map(storm => storm.motion)
 
-  // Rain can be too faint to follow a body at a time, and still be followed all together.
-  if motions.is_empty() {
-    motions.push(try motion.estimate(surveys.map(survey => survey.picture)))
+  // A storm that went out of sight long ago doesn't lift the careful rule. So with none in view,
+  // the latest pictures have to show some motion, if only that of rain that's faint or has died.
+  if not storms.any(storm => storm.is_seen) {
+    overall = try motion.estimate(surveys.map(survey => survey.picture))
+    if motions.is_empty() { motions.push(overall) }
   }
 
   by_pixel = if motions.size > 1 {
@@ -96,7 +98,9 @@ fn Courses.new(
 
 // Measures a storm as if it were the only rain. Returns none if that fails, or if it has died.
 fn measure(track: Track, surveys: [Survey], present: Picture) -> Followed? {
-  alone = List.filled_by(surveys.size, index => {
+  // The pictures since it was last seen would crowd out those that show its motion.
+  last_seen = track.bodies.find_last_where(numbers => numbers.size > 0) else panic("it has a body")
+  alone = List.filled_by(last_seen + 1, index => {
     surveys[index].alone(track.bodies[index], patches.margin)
   })
 

@@ -25,6 +25,13 @@ test "a shower that has gone into a blind spot is still known to be on its way" 
   expect courses_in(scans).weather(at(35_000, 12_000).area(), 25m, 25m) == :unknown
 }
 
+test "one that went in long ago doesn't lift the careful rule by itself" {
+  spot = between(at(10_000, 8000), at(24_000, 16_000))
+  scans =
+    history([shower], [30, 25, 20, 15, 10, 5, 0]).map(scan => Frozen.of(blinded(scan.value, spot)))
+  expect Courses.find(scans, scans[6], everywhere) is none
+}
+
 test "a shower that's coming out of a blind spot keeps the course that it went in on" {
   fast = Shower { ..shower, start: at(38_000, 12_000), east: 1000 }
   spot = between(at(24_000, 8000), at(33_999, 16_000))
