@@ -347,6 +347,19 @@ test "a shower keeps its course among a storm and still echoes" {
   expect has_rain_in(screen_at_each_pace([coming_shower, passing_storm], echoes), 20)
 }
 
+test "light, scattered showers keep their course beside a storm" {
+  scattered = List.filled_by(9, index => Shower {
+    ..coming_shower,
+    start: at(38_500 - index / 3 * 6000 - index % 3 * 1000, 44_500 + index % 3 * 6000),
+    radius: 1900,
+    peak: 10,
+  })
+
+  northern = Shower { ..passing_storm, start: at(47_500, 88_500), east: 0 }
+  screen = screen_at_each_pace(if each(false, true) { scattered + [northern] } else { scattered })
+  expect has_rain_in(screen, 20)
+}
+
 test "a blind spot on a shower's way cuts the promise short, whatever passes by" {
   showers: [Shower] = if each(false, true) {
     [coming_shower, passing_storm]
