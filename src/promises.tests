@@ -235,6 +235,15 @@ test "separate rain is forecast just as it would be alone, and so is what the ra
   expect_the_worst_of(alone, outlook_with(spot, showers, pace))
 }
 
+test "so is drizzle that can only be followed all together" {
+  set_time_limit(120s)
+  var rng = random.new(each(0..8))
+  (drizzle, pace) = (skies.draw_drizzle(edit rng), each(5, 10, 15))
+  storm = skies.draw_storm_apart(edit rng, drizzle)
+  alone = [outlook_of(paced(half_hour(drizzle), pace)), outlook_of(paced(half_hour([storm]), pace))]
+  expect_the_worst_of(alone, outlook_of(paced(half_hour(drizzle + [storm]), pace)))
+}
+
 fn outlook_with(blind_spot: Point, showers: [Shower], pace: Int) -> Outlook {
   area = blind_spot.area().grown(1000)
   outlook_of(paced(half_hour(showers), pace).map(scan => Frozen.of(blinded(scan.value, area))))

@@ -53,6 +53,26 @@ pub fn draw_separate_rain(edit rng: Rng, count: Int) -> List<Shower> {
   all
 }
 
+// Draws nine showers on one course that are each too faint to match. One will reach the post.
+pub fn draw_drizzle(edit rng: Rng) -> List<Shower> {
+  first = draw_storm(edit rng, rng.between(250, 500), 1900, 1900)
+  List.filled_by(9, index => {
+    (east, north) = ((index % 3 - 1) * 7000, (index / 3 - 1) * 7000)
+    stray = if index == 4 { 0 } else { 1000 }
+    start = first.start.moved(east + rng.between(-stray, stray), north + rng.between(-stray, stray))
+    Shower { ..first, start, peak: 10 }
+  })
+}
+
+// Draws a storm within 40 km of the post, on any course, that's separate from all of these.
+pub fn draw_storm_apart(edit rng: Rng, others: [Shower]) -> Shower {
+  loop {
+    start = post.moved(rng.between(-40_000, 40_000), rng.between(-40_000, 40_000))
+    storm = Shower { ..draw_storm(edit rng, rng.between(200, 500)), start }
+    if others.all(one => are_separate(one, storm)) { return storm }
+  }
+}
+
 fn are_separate(a: Shower, b: Shower) -> Bool {
   every turn in 0..7 {
     a.center(noon - 5m * turn).distance_to(b.center(noon - 5m * turn)) >= a.radius + b.radius + 5000
