@@ -67,7 +67,8 @@ The forecast only moves the rain that's already there. It can't see a storm form
 There are limits:
 
 - Closer storms may share a course, and so may two that each come close to a third. A blind spot isn't dry ground, so the same goes for storms that touch opposite sides of one.
-- Rain with no measured motion of its own moves with the nearest storm that has one, even if its real course is different. That includes rain that has just formed, rain that's too faint to match, and rain that could be an echo (see below).
+- Rain with no measured motion of its own moves with the nearest storm that has one, even if its real course is different. That includes rain that has just formed, and rain that could be an echo (see below).
+- Showers that are each too faint to match are measured all together, as one storm. So two fields of them can bend each other's course, and a lone one has no motion of its own.
 - Showers that look alike are told apart by their straight courses, which takes three grids. One that's in only two, because it's new or the folder is, can be taken for another that's within its reach at 90 km/h. It then gets a wrong course, or its neighbor's.
 - With only two grids, a shower that lies wholly where a storm is in the other grid could be an echo, and isn't followed.
 - The radar's blind spots and edges are carried along every storm's course, since unseen rain could be on any of them. So a storm that's far away can shorten a promise.
@@ -131,7 +132,7 @@ The compiler also checks that only the radar's module makes a forecast, and that
 ## What's only tested
 
 - **That the forecast is right.** Countdowns and trips are compared with the time when a drawn storm really arrives, at 6 to 84 km/h. They have to be right to within 710 m, which is half a cell's diagonal, plus 4% of the distance that the storm has traveled.
-- **That separate storms don't disturb each other.** On drawn skies with up to five showers and storms, and grids 5, 10 and 15 minutes apart, countdowns, routes and frames have to be exactly the worst of what each gives alone, and a countdown has to end when the first rain really comes.
+- **That separate storms don't disturb each other.** On drawn skies with up to five showers and storms, or with drizzle beside a storm, and grids 5, 10 and 15 minutes apart, countdowns, routes and frames have to be exactly the worst of what each gives alone, and a countdown has to end when the first rain really comes.
 - **That echoes win no more than three dry minutes.** It's tried with steady, ragged and blinking echoes, on two to seven grids. It doesn't hold for every sky, as the table above shows, and the tests name the one of theirs that breaks it. That an echo is forecast to stay is only tested too.
 - **Everything on the screen.** That includes the marking of forecast frames and of practice, and that countdowns leave when their grid is too old, at every limit from 1 to 60 minutes.
 - Reading grids and towns, watching the folder, matching patches, how long rain with no motion is expected to stay, and the practice storms.

@@ -47,13 +47,11 @@ pub fn Courses.find(moving: [Frozen<Grid>], take newest: Frozen<Grid>, region: A
   present = Picture.of(newest.value, raster)
 
   // Those that are seen come first, so that no other storm takes their pixels.
-  storms = tracks.follow(surveys)
-    .filter_map(track => measure(track, surveys, present))
-    .sorted_by(storm => not storm.is_seen)
+  storms = storms_in(surveys, present).sorted_by(storm => not storm.is_seen)
   var motions = storms.map(storm => storm.motion)
 
   // A storm that went out of sight long ago doesn't lift the careful rule. So with none in view,
-  // the latest pictures have to show some motion, if only that of rain that's faint or has died.
+  // the latest pictures have to show some motion, if only that of rain that has died since.
   if not storms.any(storm => storm.is_seen) {
     overall = try motion.estimate(surveys.map(survey => survey.picture))
     if motions.is_empty() { motions.push(overall) }
@@ -96,10 +94,48 @@ fn Courses.new(
   Courses { scan, motions, shares, winds, extents, coverage }
 }
 
+// Rain can be too faint to follow a body at a time, and still be followed all together.
+fn storms_in(surveys: [Survey], present: Picture) -> List<Followed> {
+  var storms = List<Followed>(), drizzle = Track { bodies: surveys.map(_ => []) }
+  for track in tracks.follow(surveys) {
+    if measure(track, surveys, present) is some(storm) {
+      storms.push(storm)
+      continue
+    }
+
+    for index, numbers in track.bodies {
+      drizzle.bodies[index].append(numbers.filter(number => is_faint(surveys[index], number)))
+    }
+  }
+
+  if measure_drizzle(drizzle, surveys, present) is some(storm) { storms.push(storm) }
+  storms
+}
+
+// A speck may be far from the rest of the drizzle, and on another course. So this only keeps the
+// pixels that the motion brings from rain in the picture before.
+fn measure_drizzle(drizzle: Track, surveys: [Survey], present: Picture) -> Followed? {
+  found = try measure(drizzle, surveys, present)
+  if not found.is_seen { return found }
+
+  (before, raster) = (surveys[surveys.size - 2].picture, present.raster)
+  pixels = found.pixels.filter(pixel => {
+    from = found.motion.origin(raster.center_of(pixel).area(), present.time - before.time)
+    around = raster.pixel_at(from.center()).area().grown(1)
+    not pictures.pixels_of(around).all(near => before.is_dry_at(near))
+  })
+
+  if pixels.is_empty() { none } else { Followed { ..found, pixels } }
+}
+
+fn is_faint(survey: Survey, number: Int) -> Bool {
+  patches.is_faint(survey.picture, survey.bodies[number].pixels)
+}
+
 // Measures a storm as if it were the only rain. Returns none if that fails, or if it has died.
 fn measure(track: Track, surveys: [Survey], present: Picture) -> Followed? {
   // The pictures since it was last seen would crowd out those that show its motion.
-  last_seen = track.bodies.find_last_where(numbers => numbers.size > 0) else panic("it has a body")
+  last_seen = try track.bodies.find_last_where(numbers => numbers.size > 0)
   alone = List.filled_by(last_seen + 1, index => {
     surveys[index].alone(track.bodies[index], patches.margin)
   })

@@ -62,6 +62,22 @@ test "drizzle that's too faint to follow a cell at a time is followed all togeth
   expect courses_in(scans).moves_like(at(30_000, 30_000), Shower { ..shower, east: 400 })
 }
 
+test "a speck that's far from such drizzle moves with the storm beside it" {
+  speck = at(34_500, 52_500)
+  scans = [1, 0].map(turn => {
+    time = noon - 5m * turn
+    Frozen.of(grid_of(time, 64, (column, row) => {
+      is_drizzle = row < 20 and (column + 2 * turn) % 7 == 0 and row % 5 == 0
+      is_speck = column == 34 and row == 52 - 2 * turn
+      center = at(column * 1000 + 500, row * 1000 + 500)
+      if is_drizzle or is_speck { 15 } else { storm.rate(center, time) }
+    }))
+  })
+
+  expect courses_in(scans).moves_like(at(28_500, 10_500), Shower { ..shower, east: 400 })
+  expect courses_in(scans).moves_like(speck, storm)
+}
+
 test "there are no courses outside the grid" {
   scans = history([shower])
   expect Courses.find(scans, scans[3], at(200_000, 0).area()) is none

@@ -139,6 +139,16 @@ pub fn matches(earlier: Picture, later: Picture, search: Search = :any_rain) -> 
   found
 }
 
+// Whether the rain in these pixels has too little contrast to be sure of a match by itself.
+pub fn is_faint(picture: Picture, pixels: [Pixel]) -> Bool {
+  var squares = 0.0
+  for pixel in pixels {
+    squares += (picture.rain_at(pixel) else panic("it's wet")).powi(2)
+  }
+
+  squares < 2.0 * min_contrast
+}
+
 // Returns how many pixels away rain is looked for, in a picture that's `gap` older.
 pub fn search_radius(gap: Duration, pixel_size: Int, search: Search = :any_rain) -> Int {
   max_travel(gap, search.top_speed).ceil_div(pixel_size) + 1
