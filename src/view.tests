@@ -160,6 +160,13 @@ test "each route says where its rain is, and whether waiting would help" {
   expect cells(screen, "Far") == ["Far, 90 min", "unknown at km 6.0, Eastside", "can't tell"]
 }
 
+test "a route doesn't pass over unknown road on the way to its rain" {
+  spot = at(38_500, 30_500).area()
+  screen = Display.new(history([shower]).map(scan => Frozen.of(blinded(scan.value, spot)))).press()
+  expect cells(screen, "Mill Road")[1] == "unknown, then rain at km 7.0"
+  expect line_with(screen, "@ now").ends_with(" unknown, then rain at km 7.0, 7 min in")
+}
+
 test "the advice changes as the shower comes and goes" {
   var display = Display.new()
   display.setup.max_age = 60m
