@@ -32,6 +32,7 @@
 - The forecast ends an hour after the newest grid. Any part of a trip that's later than that is unknown.
 - A minute is wet if any of it is, so a countdown to rain rounds down, and one to a dry spell rounds up.
 - "Rain in 5-12 min" means that rain is forecast in 12 minutes, and the weather from 5 minutes on isn't all known.
+- "Unknown, then rain at km 4.8" means the same of a route: the rider could meet rain sooner.
 - A character on the map or in a strip shows the worst weather that it spans. Rain is worse than unknown, and unknown is worse than dry.
 - The marks on the chosen route show the weather that the rider would meet, so they're the same in every frame.
 - A wet trip is drier than another if it has under three quarters of its rain. Moderate rain counts 4 times as much as light, and heavy 12 times.

@@ -74,6 +74,12 @@ fn verdict(ride: Trip, saved: Town) -> Text {
   what = if stretch.weather.is_wet { "rain" } else { "unknown" }
   meters = stretch.part.start
   distance = if meters == 0 { "start" } else { "km {meters / 1000}.{meters / 100 % 10}" }
+
+  // The rain could begin anywhere on the unknown road. There's no room for a neighborhood too.
+  if ride.first_unknown() is some(gap) and gap.part.start < meters {
+    return "unknown, then rain at {distance}"
+  }
+
   near = saved.nearest_neighborhood(stretch.part.from) else return "{what} at {distance}"
   "{what} at {distance}, {near}"
 }
