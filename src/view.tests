@@ -1,5 +1,6 @@
 // A Session runs the view with no terminal.
 import zone { Zone }
+import ./geometry { Area }
 import ./radar { Radar }
 import ./samples { Echo, Shower, at, blinded, everywhere, half_hour, history, noon, paced }
 import ./scene { Setup }
@@ -172,6 +173,28 @@ test "the advice changes as the shower comes and goes" {
   display.setup.max_age = 60m
   expect cells(display.wait(12m), "Lane")[1..] == ["dry all the way", "NO, go now"]
   expect cells(display.wait(26m), "Lane")[1..] == ["rain at start, Eastside", "YES, it's dry then"]
+}
+
+// It's moderate in its middle, which is over the lane at 12:33, and light for a long way around.
+const broad_rain = Shower { ..shower, radius: 12_000, peak: 40 }
+
+fn advice_on_the_lane(showers: [Shower], blind_spot: Area) -> Text {
+  var display =
+    Display.new(history(showers).map(scan => Frozen.of(blinded(scan.value, blind_spot))))
+  display.setup.max_age = 60m
+  cells(display.wait(33m), "Lane")[2]
+}
+
+test "light rain doesn't make a later trip known where the radar can't see the road" {
+  expect advice_on_the_lane([broad_rain], at(60_000, 60_000).area()) == "YES, less rain then"
+  expect advice_on_the_lane([broad_rain], at(41_500, 30_500).area()) == "can't tell"
+}
+
+test "nor where another storm's course comes out of a blind spot" {
+  southward = Shower { start: at(55_000, 50_000), east: 0, north: -400 }
+  spot = samples.between(at(39_000, 47_000), at(44_000, 52_000))
+  expect advice_on_the_lane([broad_rain], spot) == "YES, less rain then"
+  expect advice_on_the_lane([broad_rain, southward], spot) == "can't tell"
 }
 
 test "the chosen route is shown from end to end, for both departures" {
