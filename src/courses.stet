@@ -4,7 +4,7 @@ part proofs/courses
 import ./bodies { Survey }
 import ./dry_cells { DryCells }
 import ./geometry { Area, Point }
-import ./grid { Cells, Grid, Rate, Weather, is_wet_cell }
+import ./grid { Cells, Grid, Rate, Weather, is_seen, is_wet_cell }
 import ./motion { Motion }
 import ./patches { Velocity }
 import ./pictures { Picture, Pixel, Raster, Sheet }

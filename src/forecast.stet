@@ -60,7 +60,7 @@ pub fn Forecast.during(self, area: Area, start: Moment, end: Moment) -> Weather 
     measured.weather(area, start - @scan.time, end - @scan.time) == :dry
   }
 
-  claim if @scan.time <= start <= end <= @end() and @courses() is some(measured) {
+  claim if @scan.time <= start <= end <= @scan.time + 60m and @courses() is some(measured) {
     result.is_wet or not measured.weather(area, start - @scan.time, end - @scan.time).is_wet
   }
 

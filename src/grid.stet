@@ -95,6 +95,8 @@ pub fn Grid.has_cells(self, cells: Cells) -> Bool {
 
 // Beyond its edges, a grid has no coverage.
 pub fn Grid.rate(self, column: Int, row: Int) -> Rate? {
+  claim if result is not none { 0 <= column < @columns and 0 <= row < @rows }
+
   if 0 <= column < @columns and 0 <= row < @rows { @rates[row * @columns + column] } else { none }
 }
 
@@ -112,6 +114,15 @@ pub spec fn is_dry_cell(grid: Grid, column: Int, row: Int) -> Bool {
 
 pub spec fn is_wet_cell(grid: Grid, column: Int, row: Int) -> Bool {
   grid.rate(column, row) is some(tenths) and tenths >= 2
+}
+
+// Whether every cell that the area touches was measured, wet or dry.
+pub spec fn is_seen(grid: Grid, area: Area) -> Bool {
+  every row in grid.row_of(area.south)..=grid.row_of(area.north) {
+    every column in grid.column_of(area.west)..=grid.column_of(area.east) {
+      grid.rate(column, row) is not none
+    }
+  }
 }
 
 // Whether every cell that the area touches was measured, and was dry.
@@ -170,6 +181,8 @@ fn Grid.weather_in_row(self, row: Int, first: Int, end: Int) -> Weather {
 
 // Whether the radar measured every cell that the area touches, wet or dry.
 pub fn Grid.covers(self, area: Area) -> Bool {
+  claim result == is_seen(self, area)
+
   cells = @cells_under(area)
   every row in cells.first_row..=cells.last_row {
     every column in cells.first_column..=cells.last_column { @rate(column, row) is not none }

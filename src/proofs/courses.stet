@@ -15,15 +15,6 @@ spec fn Courses.is_rain_on(self, course: Int, column: Int, row: Int) -> Bool {
     and @shares.course_of(@scan.value, column, row) == course
 }
 
-// Whether every cell that the area touches was measured, wet or dry.
-spec fn is_seen(scan: Grid, area: Area) -> Bool {
-  every row in scan.row_of(area.south)..=scan.row_of(area.north) {
-    every column in scan.column_of(area.west)..=scan.column_of(area.east) {
-      scan.rate(column, row) is not none
-    }
-  }
-}
-
 // Whether the rain in the first `columns` of a row is inside its course's rectangle.
 spec fn is_in_extents(
   extents: [Cells?],
