@@ -98,6 +98,16 @@ fn Forecast.carried(self, area: Area, start: Moment, end: Moment) -> Weather {
   if is_trusted { weather } else { :unknown }
 }
 
+// Whether the radar measured the area, and the ground that its weather comes from on every course.
+pub spec fn Forecast.is_in_view(self, area: Area, start: Moment, end: Moment) -> Bool {
+  grid.is_seen(@scan.value, area)
+    and if @method is :follow(measured) {
+      measured.has_seen_sources(area, start - @scan.time, end - @scan.time)
+    } else {
+      true
+    }
+}
+
 // Whether the newest grid is dry, or has a confirmed echo, wherever rain could come to the area
 // from in this time. At 90 km/h, a meter takes 40 ms.
 pub spec fn Forecast.is_clear_around(self, area: Area, lead: Duration) -> Bool {

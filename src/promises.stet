@@ -25,6 +25,23 @@ pub fn unseen_road_is_never_dry(outlook: Outlook, route: Route) -> Bool {
     or advice.compare(now, later) is not (:dry_either_way | :only_dry_now | :dry_later)
 }
 
+// However much or little rain is forecast for the later trip, what the radar can't see could add
+// to it.
+pub proof fn nobody_waits_for_unseen_weather(outlook: Outlook, route: Route) {
+  claim if Trip.plan(outlook, route, 0s) returns now
+      and Trip.plan(outlook, route, 10m) returns later {
+    if advice.compare(now, later) returns given and given is :dry_later | :drier_later {
+      every one in later.stretches {
+        outlook.prediction.is_in_view(
+          one.part.area(),
+          outlook.now + one.reached,
+          outlook.now + one.left,
+        )
+      }
+    }
+  }
+}
+
 // Whether the newest grid has just arrived, and has rain somewhere in the area.
 fn is_seen_wet(outlook: Outlook, area: Area) -> Bool {
   scan = outlook.prediction.scan

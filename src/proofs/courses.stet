@@ -15,6 +15,13 @@ spec fn Courses.is_rain_on(self, course: Int, column: Int, row: Int) -> Bool {
     and @shares.course_of(@scan.value, column, row) == course
 }
 
+// Whether the radar measured all the ground that any course brings to the area.
+pub spec fn Courses.has_seen_sources(self, area: Area, start: Duration, end: Duration) -> Bool {
+  every course in 0..@motions.size {
+    if @source(course, area, start, end) returns from { is_seen(@scan.value, from) }
+  }
+}
+
 // Whether the rain in the first `columns` of a row is inside its course's rectangle.
 spec fn is_in_extents(
   extents: [Cells?],
