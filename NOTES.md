@@ -35,6 +35,7 @@
 - "Unknown, then rain at km 4.8" means the same of a route: the rider could meet rain sooner.
 - A character on the map or in a strip shows the worst weather that it spans. Rain is worse than unknown, and unknown is worse than dry.
 - The marks on the chosen route show the weather that the rider would meet, so they're the same in every frame.
+- A wet trip isn't known, for rule 5, if it crosses ground that the radar can't see, or any storm's course brings such ground to it.
 - A wet trip is drier than another if it has under three quarters of its rain. Moderate rain counts 4 times as much as light, and heavy 12 times.
 - The folder is read every 2 seconds. A damaged, unfinished or misnamed `.asc` file is skipped and named on the screen. Files with other endings are ignored.
 - If any grid is dated more than 2 minutes ahead, no grid is used until that's mended or its time comes. A slow clock, or names in local time, would otherwise pass old weather off as new.

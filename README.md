@@ -125,7 +125,7 @@ These hold for every call that returns. They're about the answers that the scree
 
 - A countdown counts exactly the minutes for which the forecast stays dry, or stays wet. It stops at the first unknown minute.
 - Every meter of a route's first 1,000 km is in a part of at most 100 m. That part gets the forecast for its ground, over a time that includes the moment when the rider is at that meter. Positions and the lengths of legs are rounded to whole meters.
-- Waiting is only advised if the later trip is dry throughout, or has no unknown part and under three quarters of the rain, with moderate rain counting 4 times and heavy 12 times.
+- Waiting is only advised if the later trip is dry throughout, or has no unknown part and under three quarters of the rain, with moderate rain counting 4 times and heavy 12 times. Wet or dry, all of that trip's ground was measured, and so was the ground upwind of it on every storm's course. That a drier trip does get advised, and how heavy the rain is, are only tested.
 
 The compiler also checks that only the radar's module makes a forecast, and that only practice makes an invented storm.
 

@@ -31,7 +31,7 @@ fn soaking(ride: Trip) -> Int {
 
 // A difference of less than a quarter is within the forecast's error.
 fn is_surely_drier(ride: Trip, other: Trip) -> Bool {
-  ride.first_unknown() is none and soaking(ride) * 4 < soaking(other) * 3
+  ride.is_known() and soaking(ride) * 4 < soaking(other) * 3
 }
 
 pub fn compare(now: Trip, later: Trip) -> Advice {
@@ -54,8 +54,7 @@ pub fn compare(now: Trip, later: Trip) -> Advice {
   if later.is_dry() { return :dry_later }
   if is_surely_drier(later, now) { return :drier_later }
   if is_surely_drier(now, later) { return :wetter_later }
-  is_known = now.first_unknown() is none and later.first_unknown() is none
-  if is_known { :same_either_way } else { :cannot_tell }
+  if now.is_known() and later.is_known() { :same_either_way } else { :cannot_tell }
 }
 
 spec fn is_all_dry(ride: Trip) -> Bool {
@@ -63,7 +62,7 @@ spec fn is_all_dry(ride: Trip) -> Bool {
 }
 
 spec fn is_all_known(ride: Trip) -> Bool {
-  every stretch in ride.stretches { stretch.weather != :unknown }
+  every stretch in ride.stretches { stretch.is_known and stretch.weather != :unknown }
 }
 
 spec fn meters_in(ride: Trip, weather: Weather) -> Int {

@@ -4,7 +4,10 @@ import ./trip { Part, Stretch }
 // Each mark is 100 m of road.
 fn ride(marks: Str) -> Trip {
   part = Part { from: at(0, 0), to: at(100, 0), start: 0, end: 100 }
-  stretches = weather_of(marks).map(weather => Stretch { part, reached: 0s, left: 0s, weather })
+  stretches = weather_of(marks).map(weather => {
+    Stretch { part, reached: 0s, left: 0s, weather, is_known: weather != :unknown }
+  })
+
   Trip { stretches }
 }
 

@@ -269,6 +269,14 @@ pub fn Courses.weather(self, area: Area, start: Duration, end: Duration) -> Weat
   worst
 }
 
+// Whether no course brings unseen ground to the area. `weather` can't say, once one brings rain.
+pub fn Courses.sees_sources(self, area: Area, start: Duration, end: Duration) -> Bool {
+  claim if result { @has_seen_sources(area, start, end) }
+
+  @sees(motion.rough_source(@winds, area, start, end))
+    or every course in 0..@motions.size { @sees(@source(course, area, start, end)) }
+}
+
 // Returns the weather that one course brings. Unless `wants_unseen`, it may say dry for unknown.
 fn Courses.brought_by(
   self,

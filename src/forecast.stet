@@ -54,7 +54,7 @@ pub fn Forecast.end(self) -> Moment { @scan.time + horizon }
 // Returns the worst weather that's expected anywhere in the area, between two times.
 pub fn Forecast.during(self, area: Area, start: Moment, end: Moment) -> Weather {
   // Dry is only said of ground that the radar sees, under air that it has seen to be dry.
-  claim if result == :dry { @scan.covers(area) }
+  claim if result == :dry { @scan.covers(area) and @is_in_view(area, start, end) }
   claim if result == :dry and @courses() is none { is_seen_dry(@scan.value, area) }
   claim if result == :dry and @courses() is some(measured) {
     measured.weather(area, start - @scan.time, end - @scan.time) == :dry
@@ -96,6 +96,16 @@ fn Forecast.carried(self, area: Area, start: Moment, end: Moment) -> Weather {
   }
 
   if is_trusted { weather } else { :unknown }
+}
+
+// Rain outranks unknown weather, so `during` may say light where unseen rain could be heavy.
+pub fn Forecast.sees(self, area: Area, start: Moment, end: Moment) -> Bool {
+  claim if result { @is_in_view(area, start, end) }
+
+  @scan.covers(area) and match @method {
+    :follow(measured) => measured.sees_sources(area, start - @scan.time, end - @scan.time)
+    :assume_any_direction(_) => true
+  }
 }
 
 // Whether the radar measured the area, and the ground that its weather comes from on every course.

@@ -14,7 +14,13 @@ fn lines_for(weather: List<Weather>) -> (Text, Text) {
   stretches = List.filled_by(weather.size, index => {
     (start, end) = (100 * index, 100 * index + 100)
     part = Part { from: at(start, 0), to: at(end, 0), start, end }
-    Stretch { part, reached: 0s, left: 0s, weather: weather[index] }
+    Stretch {
+      part,
+      reached: 0s,
+      left: 0s,
+      weather: weather[index],
+      is_known: weather[index] != :unknown,
+    }
   })
 
   (verdict(Trip { stretches }, town.example()), wording.summary(Timeline { minutes: weather }))

@@ -86,8 +86,10 @@ pub fn duration_of(route: Route) -> Duration {
   riding_time(route, (parts_of(route).last() else panic("a route has a leg")).end)
 }
 
-// `reached` and `left` are when the rider is at the part's two ends, counted from now.
-pub data Stretch { part: Part, reached: Duration, left: Duration, weather: Weather }
+// `reached` and `left` are when the rider is at the part's two ends, counted from now. Even a wet
+// stretch may not be known, if what the radar can't see could make it wetter.
+pub data Stretch { part: Part, reached: Duration, left: Duration, weather: Weather, is_known: Bool }
+  where not (is_known and weather == :unknown)
 
 pub data Trip { stretches: List<Stretch> } where stretches.size > 0
 
@@ -101,16 +103,32 @@ pub fn Trip.plan(outlook: Outlook, route: Route, delay: Duration) -> Trip {
       and stretch.weather == outlook.weather(stretch.part.area(), stretch.reached, stretch.left)
   }
 
+  claim every stretch in result.stretches {
+    if stretch.weather == :dry or stretch.is_known {
+      outlook.prediction.is_in_view(
+        stretch.part.area(),
+        outlook.now + stretch.reached,
+        outlook.now + stretch.left,
+      )
+    }
+  }
+
   stretches = parts_of(route).map(part => {
     reached = delay + riding_time(route, part.start)
     left = delay + riding_time(route, part.end)
-    Stretch { part, reached, left, weather: outlook.weather(part.area(), reached, left) }
+    weather = outlook.weather(part.area(), reached, left)
+    is_known = weather == :dry
+      or (weather.is_wet
+        and outlook.prediction.sees(part.area(), outlook.now + reached, outlook.now + left))
+    Stretch { part, reached, left, weather, is_known }
   })
 
   Trip { stretches }
 }
 
 pub fn Trip.is_dry(self) -> Bool { @stretches.all(stretch => stretch.weather == :dry) }
+
+pub fn Trip.is_known(self) -> Bool { @stretches.all(stretch => stretch.is_known) }
 
 pub fn Trip.first_rain(self) -> read Stretch? {
   @stretches.first_where(stretch => stretch.weather.is_wet)
