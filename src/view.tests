@@ -309,6 +309,12 @@ test "a shower that stands still is never said to end, whatever else moves" {
   expect at_the_post(screen) == "wet for 59+ min"
 }
 
+test "a slow shower isn't said to stay for an hour because two grids have the same outline" {
+  slow = Shower { ..still_shower, east: 100, radius: 1250 }
+  scans = history([slow], [2, 0])
+  expect at_the_post(screen_of(scans)) == "wet for 14+ min"
+}
+
 // The shower is heading for the post, and the storm passes to the north of it.
 const coming_shower = Shower {
   start: at(36_500, 50_500),
