@@ -69,6 +69,9 @@ pub fn Forecast.during(self, area: Area, start: Moment, end: Moment) -> Weather 
   // With no motion, nothing that could get there at 90 km/h is wet or unseen, still echoes aside.
   claim if result == :dry and @courses() is none { @is_clear_around(area, end - @scan.time) }
 
+  // Rain that isn't moving is only expected for over 15 minutes once echoes have stood that long.
+  claim if result.is_wet and @courses() is none and end - @scan.time > 15m { @echoes.is_confirmed }
+
   if not (@scan.time <= start <= end <= @end()) { return :unknown }
   grid.worse(@carried(area, start, end), @standing?.weather_in(area) else :dry)
 }
