@@ -91,7 +91,7 @@ These rules have limits:
 - It can't tell a mast from a shower that stands still. A place or a road under either is always wet, and a shower that forms wholly inside one is missed until it moves out.
 - While other rain is moving, a copy of each echo moves with the nearest storm, in case it hides real rain. That can raise a false warning downwind.
 - It misses an echo that's dry in half the grids, never repeats its outline, is touched by other rain in all the grids but one, or is bordered mostly by ground that the radar can't see. Such an echo shortens promises on a clear day, and is forecast to leave with any rain that's moving. Unless it wavers or may blink, it can also pass for motion.
-- Until the grids span 15 minutes, echoes shorten promises on a clear day too.
+- Until the grids span 15 minutes, echoes shorten promises on a clear day too. They're forecast to stay for 15 minutes, and their ground is unknown after that.
 - Real rain that wavers or may blink has no motion of its own. It moves with the nearest rain that's measured, and otherwise gets only a short promise. On 1 km cells, five minutes apart, rain at 12 km/h takes three grids to be followed, rain at 6 km/h takes five or six, and a small shower takes four.
 - It's made for cells of up to 1 km. With larger ones, a small, slow shower may count as still.
 - An echo that touches a storm in every grid can't be told from it. It can bend the storm's measured motion, get a slow storm followed sooner, or make a slow shower waver, which then takes another storm's course. For that reason above all, echoes can still win more than three extra dry minutes, at worst nearly an hour. Here is how often they did, in a one-off run of the tests' drawn skies with 200 seeds:

@@ -23,7 +23,9 @@ pub type Forecast {
   pub readonly echoes: ProofOnly<Echoes>,
   method: Method,
   standing: Grid?,
+  is_confirmed: Bool,
 }
+  claim @is_confirmed == @echoes.is_confirmed
   claim if @method is :assume_any_direction(dry) {
     dry.made_from == @scan.value
       or (@echoes.is_confirmed and @echoes.account_for(dry.made_from, @scan.value))
@@ -42,7 +44,7 @@ pub fn Forecast.new(take scan: Frozen<Grid>, take measured: Courses?, still: Ech
   }
 
   standing = still.alone_in(scan.value)
-  Forecast { scan, echoes: proof_only(still), method, standing }
+  Forecast { scan, echoes: proof_only(still), method, standing, is_confirmed: still.is_confirmed }
 }
 
 pub fn Forecast.courses(self) -> read Courses? {
@@ -73,7 +75,17 @@ pub fn Forecast.during(self, area: Area, start: Moment, end: Moment) -> Weather 
   claim if result.is_wet and @courses() is none and end - @scan.time > 15m { @echoes.is_confirmed }
 
   if not (@scan.time <= start <= end <= @end()) { return :unknown }
-  grid.worse(@carried(area, start, end), @standing?.weather_in(area) else :dry)
+  grid.worse(@carried(area, start, end), @left_standing(area, end))
+}
+
+// Until echoes are confirmed they may be slow rain, so they're only expected to linger.
+fn Forecast.left_standing(self, area: Area, end: Moment) -> Weather {
+  weather = @standing?.weather_in(area) else :dry
+  if weather == :dry or @is_confirmed or end - @scan.time <= linger_time {
+    weather
+  } else {
+    :unknown
+  }
 }
 
 fn Forecast.carried(self, area: Area, start: Moment, end: Moment) -> Weather {
