@@ -54,6 +54,12 @@ test "a file that's half written is skipped until it's finished" {
   expect watcher.minutes() == [-5, 0] and watcher.report.problem is none
 }
 
+test "it doesn't cost the grids that motion needs" {
+  for name in ["20270109T1128Z.asc", "20270109T1148Z.asc"] { put(name) }
+  put("20270109T1200Z.asc", "ncols")
+  expect watched().minutes() == [-32, -12]
+}
+
 test "a file that can't be read is tried again" {
   put("20270109T1200Z.asc")
   Fs.denied = ["grids/20270109T1200Z.asc"]
