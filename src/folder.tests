@@ -1,4 +1,5 @@
 import system { FakeDisk }
+import zone
 import ./samples { everywhere, noon }
 
 with Fs, Disk, FileInfo, FileControl = FakeDisk.new()
@@ -58,6 +59,29 @@ test "it doesn't cost the grids that motion needs" {
   for name in ["20270109T1128Z.asc", "20270109T1148Z.asc"] { put(name) }
   put("20270109T1200Z.asc", "ncols")
   expect watched().minutes() == [-32, -12]
+}
+
+// Back to the oldest grid that any --stale-after allows.
+type Age = Int where 0 <= it <= 60
+
+fn name_at(minutes_ago: Int) -> Text {
+  "{zone.format("%Y%m%dT%H%MZ", noon - 1m * minutes_ago)}.asc"
+}
+
+test "damaged files, wherever they fall, leave the same grids as if they weren't there" (
+  usable: List<Age>,
+  damaged: List<Age>,
+) {
+  for age in usable {
+    for name in [name_at(age), name_at(age + 25)] { put(name) }
+  }
+
+  before = watched().minutes()
+  for age in damaged {
+    if not io.exists("grids/{name_at(age)}") { put(name_at(age), "ncols") }
+  }
+
+  expect watched().minutes() == before
 }
 
 test "a file that can't be read is tried again" {
