@@ -1,6 +1,7 @@
 // Keeps a Radar in step with a folder of grid files.
 import cores
 import io
+import ./forecast
 import ./geometry { Area }
 import ./grid { Grid }
 import ./grid_file
@@ -42,19 +43,12 @@ pub fn Watcher.refresh(edit self, now: Moment) {
     return
   }
 
-  (scans, damage) = @load_all(recent(listed, now))
+  (scans, damage) = @load_recent(listed.filter(file => file.time <= now))
   if scans != @report.radar.scans {
     @report.radar = cores.compute(() => Radar.new(scans, @town)) else return
   }
 
   @report.problem = damage else misnamed(names)
-}
-
-// Returns the files that the loop needs, oldest first. A folder may hold years of others.
-fn recent(listed: [Listed], now: Moment) -> List<Listed> {
-  due = listed.filter(file => file.time <= now).sorted_by(file => file.time)
-  newest = (due.last() else return []).time
-  due.filter(file => newest - file.time <= radar.history_length)
 }
 
 fn misnamed(names: [Text]) -> Text? {
@@ -67,25 +61,35 @@ fn misnamed(names: [Text]) -> Text? {
   "Skipped {name}: its name should be like 20270109T1405Z.asc"
 }
 
-// Returns the usable grids, and what's wrong with the newest file that isn't usable.
-fn Watcher.load_all(edit self, files: [Listed]) -> (List<Frozen<Grid>>, Text?) {
+// Returns the usable grids that the loop needs, oldest first, and what's wrong with the newest file
+// that isn't usable. A folder may hold years of others.
+fn Watcher.load_recent(edit self, due: [Listed]) -> (List<Frozen<Grid>>, Text?) {
   var scans = List<Frozen<Grid>>(), problem: Text? = none, loaded = Map<Text, Loaded>()
-  for file in files {
+  files = due.sorted_by(file => file.time)
+  for _, file in reverse files {
+    // The loop goes back from the newest usable grid, which is only sought while it could be fresh.
+    earliest = if scans.first() is some(newest) {
+      newest.time - radar.history_length
+    } else {
+      files[files.size - 1].time - forecast.horizon
+    }
+
+    if file.time < earliest { break }
     found = @load(file) catch e {
-      problem = "Skipped {e.unquoted()}"
+      if problem is none { problem = "Skipped {e.unquoted()}" }
       continue
     }
 
     match found.contents {
       :usable(scan) => scans.push(scan)
-      :damaged(reason) => problem = "Skipped {file.name}: {reason.message()}"
+      :damaged(reason) => if problem is none { problem = "Skipped {file.name}: {reason.message()}" }
     }
 
     loaded[file.name] = found
   }
 
   @loaded = loaded
-  (scans, problem)
+  (scans.reversed(), problem)
 }
 
 fn Watcher.load(self, file: Listed) -> Loaded {

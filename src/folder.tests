@@ -84,6 +84,11 @@ test "damaged files, wherever they fall, leave the same grids as if they weren't
   expect watched().minutes() == before
 }
 
+test "of several damaged files, the newest is named" {
+  for age in [10, 0, 5] { put(name_at(age), "ncols") }
+  expect watched().report.problem == "Skipped 20270109T1200Z.asc: its last line isn't finished"
+}
+
 test "a file that can't be read is tried again" {
   put("20270109T1200Z.asc")
   Fs.denied = ["grids/20270109T1200Z.asc"]
