@@ -20,6 +20,21 @@ test "a grid is read with its last row in the south" {
   expect parse(small.replace("\n", "\r\n"), noon) == scan
 }
 
+test "a grid may be placed by the center of its first cell" {
+  centered = """
+    NCOLS 3
+    NROWS 2
+    XLLCENTER 450250.4
+    YLLCENTER -1750
+    CELLSIZE 500
+    NODATA_VALUE 255
+    0 1.26 255
+    12 -1 0.8
+
+    """
+  expect parse(centered, noon) == parse(small, noon)
+}
+
 test "no mark for missing data is read as a rate" {
   mark = each("255", "255.0", "-9999", "-0.01", "9999", "65535", "1e30", "nan", "NaN", "inf")
   expect parse(small.replace("0 1.26", "{mark} 1.26"), noon).rate(0, 1) is none
