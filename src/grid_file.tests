@@ -35,6 +35,27 @@ test "a grid may be placed by the center of its first cell" {
   expect parse(centered, noon) == parse(small, noon)
 }
 
+type Meters = Int where -10_000_000 <= it <= 10_000_000
+
+test "each way of writing a header puts the grid on the same ground" (
+  east: Meters,
+  north: Meters,
+  size: CellSize,
+) {
+  half = F64(size) / 2.0
+  var lines: List<Text> = [
+    "ncols 1",
+    "nrows 1",
+    if each(false, true) { "xllcenter {F64(east) + half}" } else { "xllcorner {east}" },
+    if each(false, true) { "yllcenter {F64(north) + half}" } else { "yllcorner {north}" },
+    "cellsize {size}",
+  ]
+
+  if each(false, true) { lines = lines.reversed().map(line => line.upper_ascii()) }
+  scan = parse("{lines.join("\n")}\n0\n", noon)
+  expect scan.corner == at(east, north) and scan.cell_size == size
+}
+
 test "no mark for missing data is read as a rate" {
   mark = each("255", "255.0", "-9999", "-0.01", "9999", "65535", "1e30", "nan", "NaN", "inf")
   expect parse(small.replace("0 1.26", "{mark} 1.26"), noon).rate(0, 1) is none
