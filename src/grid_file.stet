@@ -37,7 +37,9 @@ pub fn time_in_name(name: Str) -> Moment? {
   date.at(try time.TimeOfDay.of(clock / 100, clock % 100, 0))
 }
 
-const header_names: [Str] = ["ncols", "nrows", "xllcorner", "yllcorner", "cellsize", "nodata_value"]
+const header_names: [Str] = [
+  "ncols", "nrows", "xllcorner", "yllcorner", "xllcenter", "yllcenter", "cellsize", "nodata_value",
+]
 
 type Header { values: Map<Text, F64> }
 
@@ -68,8 +70,13 @@ fn Header.whole_number(self, name: Str, high: Int) -> Int {
   number.to_int(1, high) else fail Problem.bad_header(name)
 }
 
-fn Header.coordinate(self, name: Str) -> Coordinate {
-  meters = @number(name).round().to_int() else fail Problem.bad_header(name)
+// Returns the grid's west edge for "x", and its south edge for "y". A header gives either that, or
+// the center of the first cell.
+fn Header.edge(self, axis: Str, cell_size: CellSize) -> Coordinate {
+  is_centered = @values.has("{axis}llcenter")
+  name = if is_centered { "{axis}llcenter" } else { "{axis}llcorner" }
+  inset = if is_centered { F64(cell_size) / 2.0 } else { 0.0 }
+  meters = (@number(name) - inset).round().to_int() else fail Problem.bad_header(name)
   Coordinate.of(meters) else fail Problem.bad_header(name)
 }
 
@@ -101,7 +108,7 @@ pub fn parse(bytes: [u8], scanned_at: Moment) -> Grid {
   columns = header.whole_number("ncols", i32.max_value())
   rows = header.whole_number("nrows", i32.max_value())
   cell_size = CellSize(header.whole_number("cellsize", grid.max_cell_size))
-  corner = Point { east: header.coordinate("xllcorner"), north: header.coordinate("yllcorner") }
+  corner = Point { east: header.edge("x", cell_size), north: header.edge("y", cell_size) }
   if rates.size != columns * rows { fail Problem.wrong_count(rates.size, columns * rows) }
 
   // The file has its northernmost row first.
