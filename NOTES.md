@@ -2,6 +2,9 @@
 
 ## Open questions
 - Rule 10 can't be kept for every sky. Two showers that look the same and are in only two grids can be paired either way, and the shorter moves are chosen. Should both pairings be forecast, at the cost of warnings for showers that will miss?
+- Storms that touch opposite sides of a blind spot, in any one grid, share a course, which can also break rule 10. Should they be kept apart, at the cost of measuring one storm as two where a blind wedge cuts it?
+- For rule 1, unseen rain is only taken to move as the followed storms do. So a shower that's in just one grid before it goes into a blind spot can arrive during "dry for 59+ min", if another storm is followed. Should a blind spot always get the careful rule, at the cost of short promises near one?
+- Specks that come and go at random can pass for motion, which lifts the careful rule. Will the radar's grids have them filtered out, or should lone cells never be followed, at the cost of countdowns to the smallest showers?
 
 ## Rules that must always hold
 1. I'm never told that it's dry where the radar can't see, or where the weather comes from somewhere that it can't see.
@@ -37,7 +40,7 @@
 - The marks on the chosen route show the weather that the rider would meet, so they're the same in every frame.
 - A wet trip isn't known, for rule 5, if it crosses ground that the radar can't see, or any storm's course brings such ground to it.
 - A wet trip is drier than another if it has under three quarters of its rain. Moderate rain counts 4 times as much as light, and heavy 12 times.
-- The folder is read every 2 seconds. A damaged, unfinished or misnamed `.asc` file is skipped and named on the screen. Files with other endings are ignored.
+- The folder is read every 2 seconds. A damaged, unfinished or misnamed `.asc` file is skipped and named on the screen. So is a link that leads out of the folder. Files with other endings are ignored.
 - If any grid is dated more than 2 minutes ahead, no grid is used until that's mended or its time comes. A slow clock, or names in local time, would otherwise pass old weather off as new.
 - If the folder can't be read, the screen says so, and keeps the last grids until they're too old.
 - The operator writes the town in a file, and riders can't change it from the screen. It's read once, at the start. A route's speed is from 5 to 150 km/h.

@@ -58,7 +58,7 @@ out/main tmp/grids --town example/town.json
 
 Countdowns go when the newest grid is more than 15 minutes old. `--stale-after MINUTES` changes that.
 
-The forecast only moves the rain that's already there. It can't see a storm form, grow or fade, and it has been scored against invented storms, not real ones.
+The forecast only moves the rain that's already there. It can't see a storm form, grow or fade, and it has been scored against invented storms, not real ones. Filter random specks out of the grids, since they can pass for motion once about one cell in 200 has them.
 
 ## Separate storms
 
@@ -71,7 +71,7 @@ There are limits:
 - Showers that are each too faint to match are measured all together, as one storm. So two fields of them can bend each other's course, and a lone one has no motion of its own.
 - Showers that look alike are told apart by their straight courses, which takes three grids. One that's in only two, because it's new or the folder is, can be taken for another that's within its reach at 90 km/h. It then gets a wrong course, or its neighbor's.
 - With only two grids, a shower that lies wholly where a storm is in the other grid could be an echo, and isn't followed.
-- The radar's blind spots and edges are carried along every storm's course, since unseen rain could be on any of them. So a storm that's far away can shorten a promise.
+- The radar's blind spots and edges are carried along every storm's course, since unseen rain could be on any of them. So a storm that's far away can shorten a promise. Unseen rain that's on some other course isn't allowed for, and that includes a shower that only one grid shows before it goes out of sight.
 
 In a one-off run of 1,000 drawn skies, with many look-alike showers and no echoes or blind spots, separate rain never lengthened a countdown by more than three minutes with seven grids 5 minutes apart, or with four 10 minutes apart. With grids 15 minutes apart, it did so in one sky with three grids, and in five with two.
 
@@ -89,7 +89,7 @@ A patch that could be either an echo or rain is left out of the motion too, and 
 These rules have limits:
 
 - It can't tell a mast from a shower that stands still. A place or a road under either is always wet, and a shower that forms wholly inside one is missed until it moves out.
-- While other rain is moving, a copy of each echo moves with the nearest storm, in case it hides real rain. That can raise a false warning downwind.
+- While other rain is moving, a copy of each echo moves with the nearest storm, in case it hides real rain. That can raise a false warning downwind, which may go again when another storm is nearer.
 - It misses an echo that's dry in half the grids, never repeats its outline, is touched by other rain in all the grids but one, or is bordered mostly by ground that the radar can't see. Such an echo shortens promises on a clear day, and is forecast to leave with any rain that's moving. Unless it wavers or may blink, it can also pass for motion.
 - Until the grids span 15 minutes, echoes shorten promises on a clear day too. They're forecast to stay for 15 minutes, and their ground is unknown after that.
 - Real rain that wavers or may blink has no motion of its own. It moves with the nearest rain that's measured, and otherwise gets only a short promise. On 1 km cells, five minutes apart, rain at 12 km/h takes three grids to be followed, rain at 6 km/h takes five or six, and a small shower takes four.
@@ -115,6 +115,7 @@ These hold for every call that returns. They're about the answers that the scree
 - When rain is moving, the forecast only says dry if, for every storm that's followed, the ground upwind was measured and has none of the rain that moves with that storm. That ground is found by going against the storm's measured wind, five minutes at a time, for the start and for the end of the time in question. It's both of those and the box between them. Measuring the wind, and reading it off at a point, are only tested.
 - Every wet cell moves with exactly one storm's wind. If that brings it to a place within the hour, the forecast has rain there, whatever the other storms do. Telling storms apart, and which rain moves with which, are only tested.
 - With no motion, the forecast only says dry if every cell from which rain at 90 km/h could arrive since the grid's time was measured, and was dry or is a still echo.
+- With no motion, rain is only forecast for more than 15 minutes after its grid if echoes have been looked for over 15 minutes. That it's then only at the echoes is tested.
 - A cell is only excused as a still echo if it's wet in more than half of the grids, two of them at least 15 minutes apart. The rest of the rule for echoes is only tested.
 
 **Old grids**
@@ -133,8 +134,9 @@ The compiler also checks that only the radar's module makes a forecast, and that
 
 - **That the forecast is right.** Countdowns and trips are compared with the time when a drawn storm really arrives, at 6 to 84 km/h. They have to be right to within 710 m, which is half a cell's diagonal, plus 4% of the distance that the storm has traveled.
 - **That separate storms don't disturb each other.** On drawn skies with up to five showers and storms, or with drizzle beside a storm, and grids 5, 10 and 15 minutes apart, countdowns, routes and frames have to be exactly the worst of what each gives alone, and a countdown has to end when the first rain really comes.
+- **That a shower isn't forgotten in a blind spot.** Once two grids have shown its motion, the promise has to end before it really comes.
 - **That echoes win no more than three dry minutes.** It's tried with steady, ragged and blinking echoes, on two to seven grids. It doesn't hold for every sky, as the table above shows, and the tests name the one of theirs that breaks it. That an echo is forecast to stay is only tested too.
 - **Everything on the screen.** That includes the marking of forecast frames and of practice, and that countdowns leave when their grid is too old, at every limit from 1 to 60 minutes.
-- Reading grids and towns, watching the folder, matching patches, how long rain with no motion is expected to stay, and the practice storms.
+- Reading grids and towns, watching the folder, matching patches, that rain with no motion is expected to stay, and the practice storms.
 
 Two scripts run the built program on grids of a million cells, one with 2,500 echoes and one with some 200 showers.
