@@ -115,7 +115,7 @@ These hold for every call that returns. They're about the answers that the scree
 - When rain is moving, the forecast only says dry if, for every storm that's followed, the ground upwind was measured and has none of the rain that moves with that storm. That ground is found by going against the storm's measured wind, five minutes at a time, for the start and for the end of the time in question. It's both of those and the box between them. Measuring the wind, and reading it off at a point, are only tested.
 - Every wet cell moves with exactly one storm's wind. If that brings it to a place within the hour, the forecast has rain there, whatever the other storms do. Telling storms apart, and which rain moves with which, are only tested.
 - With no motion, the forecast only says dry if every cell from which rain at 90 km/h could arrive since the grid's time was measured, and was dry or is a still echo.
-- With no motion, rain is only forecast for more than 15 minutes after its grid if echoes have been looked for over 15 minutes. That it's then only at the echoes is tested.
+- With no motion, rain is only forecast for more than 15 minutes after its grid if echoes have been looked for over 15 minutes. That it's then confined to the echoes is only tested.
 - A cell is only excused as a still echo if it's wet in more than half of the grids, two of them at least 15 minutes apart. The rest of the rule for echoes is only tested.
 
 **Old grids**
