@@ -1,14 +1,11 @@
 # Notes
 
 ## Open questions
-- Rule 10 can't be kept for every sky. Two showers that look the same and are in only two grids can be paired either way, and the shorter moves are chosen. Should both pairings be forecast, at the cost of warnings for showers that will miss?
-- Storms that touch opposite sides of a blind spot, in any one grid, share a course, which can also break rule 10. Should they be kept apart, at the cost of measuring one storm as two where a blind wedge cuts it?
-- For rule 1, unseen rain is only taken to move as the followed storms do. So a shower that's in just one grid before it goes into a blind spot can arrive during "dry for 59+ min", if another storm is followed. Should a blind spot always get the careful rule, at the cost of short promises near one?
-- Specks that come and go at random can pass for motion, which lifts the careful rule. Will the radar's grids have them filtered out, or should lone cells never be followed, at the cost of countdowns to the smallest showers?
+None.
 
 ## Rules that must always hold
 1. I'm never told that it's dry where the radar can't see, or where the weather comes from somewhere that it can't see.
-2. When the newest grid is too old, I see no countdown, no advice on a route and no forecast.
+2. When the newest grid is too old, I see no countdown, no advice on a route, no departure or stay, and no forecast.
 3. I can always tell a forecast frame from an observed one, even without color.
 4. Each part of my route is checked for the time when I'd reach it.
 5. I'm only told to wait ten minutes if the later trip is known to be dry, or known to be drier.
@@ -17,6 +14,8 @@
 8. Echoes that stand still never win me more than three extra minutes of promised dry weather, within the limits that README.md gives.
 9. I'm never told that it's dry now where the newest grid, just arrived, shows rain.
 10. Where a storm alone gives me a countdown to rain, a separate storm never lengthens it by more than three minutes, within the limits that README.md gives.
+11. A departure or stay that I'm offered as dry is known to be dry for the whole trip, each part at the time when I'd reach it.
+12. A round trip never reads as dry when its way out alone doesn't.
 
 ## Other rules
 - Grids are ESRI ASCII files, so a radar's own format has to be converted first.
@@ -27,6 +26,10 @@
 - Slow rain gets no safety margin, though an echo may hide some of it.
 - Rain that could be a flickering echo isn't followed. So while the folder has under about 20 minutes of grids, slow rain and small showers get short promises in place of countdowns.
 - Rain with no measured motion of its own moves with the nearest that has one.
+- Showers that look alike and are in only two grids are paired by the shorter moves.
+- Storms that touch opposite sides of a blind spot may share a course.
+- For rule 1, unseen rain is only taken to move as the followed storms do.
+- The operator filters random specks out of the grids.
 - A storm that has gone into a blind spot or off the grid still carries unseen ground along its course, while any of the last half hour's grids show its motion. One that has died in plain view doesn't, unless no other rain is followed. With no followed rain in view, the careful rule is back once the last three pairs of grids show no motion.
 - When no motion can be measured, as under a clear sky, the careful rule applies: it's only dry for as long as the fastest rain would need to get there from anywhere wet or unseen, still echoes aside. So a small radar, or a blind spot near town, gives short promises on clear days.
 - With no motion, rain that isn't a still echo is expected to stay put for 15 minutes after its grid, and is unknown after that.
@@ -37,9 +40,13 @@
 - "Rain in 5-12 min" means that rain is forecast in 12 minutes, and the weather from 5 minutes on isn't all known.
 - "Unknown, then rain at km 4.8" means the same of a route: the rider could meet rain sooner.
 - A character on the map or in a strip shows the worst weather that it spans. Rain is worse than unknown, and unknown is worse than dry.
-- The marks on the chosen route show the weather that the rider would meet, so they're the same in every frame.
+- The marks on the chosen route show the weather that the rider would meet, so they're the same in every frame. Ground that's ridden twice shows its worse weather. A place's letter covers the mark under it, which may be the stop's.
 - A wet trip isn't known, for rule 5, if it crosses ground that the radar can't see, or any storm's course brings such ground to it.
 - A wet trip is drier than another if it has under three quarters of its rain. Moderate rain counts 4 times as much as light, and heavy 12 times.
+- A round trip is the ride out, a stop of `stop_min`, and the same path backward at the same speed. Distances on the way back count from the route's start, to where the rider meets the weather.
+- Without shelter, the whole stop is checked at the far end, and a minute there wets a rider as much as a minute's riding. Under shelter it counts as dry, even past the forecast's end or in a blind spot. The road to it still has to be seen, so rule 1 holds for the trip.
+- Departures are tried at each whole minute from 0 to 30. The dry run that starts now is offered, however short, or else the first of at least three. "Dry if you leave now" has no number, so it never has a "+".
+- A stay is offered for either of the chosen route's trips, if it's a sheltered round trip that's dry going out and has rain coming back, even after unknown road. It's the first of three dry stops in a row, all longer than `stop_min` and no longer than 30 minutes. Everything else keeps to `stop_min`.
 - The folder is read every 2 seconds. A damaged, unfinished or misnamed `.asc` file is skipped and named on the screen. So is a link that leads out of the folder. Files with other endings are ignored.
 - If any grid is dated more than 2 minutes ahead, no grid is used until that's mended or its time comes. A slow clock, or names in local time, would otherwise pass old weather off as new.
 - If the folder can't be read, the screen says so, and keeps the last grids until they're too old.

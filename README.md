@@ -58,7 +58,7 @@ out/main tmp/grids --town example/town.json
 
 Countdowns go when the newest grid is more than 15 minutes old. `--stale-after MINUTES` changes that.
 
-The forecast only moves the rain that's already there. It can't see a storm form, grow or fade, and it has been scored against invented storms, not real ones. Filter random specks out of the grids, since they can pass for motion once about one cell in 200 has them.
+The forecast only moves the rain that's already there. It can't see a storm form, grow or fade, and it has been scored against invented storms, not real ones. The operator has to filter random specks out of the grids. Once about one cell in 200 has them, they can pass for motion, which makes dry promises longer than they should be.
 
 ## Separate storms
 
@@ -66,12 +66,12 @@ The forecast only moves the rain that's already there. It can't see a storm form
 
 There are limits:
 
-- Closer storms may share a course, and so may two that each come close to a third. A blind spot isn't dry ground, so the same goes for storms that touch opposite sides of one.
+- Closer storms may share a course, and so may two that each come close to a third. A blind spot isn't dry ground, so the same goes for storms that touch opposite sides of one, in any one grid. A shared course can lengthen a countdown by more than three minutes.
 - Rain with no measured motion of its own moves with the nearest storm that has one, even if its real course is different. That includes rain that has just formed, and rain that could be an echo (see below).
 - Showers that are each too faint to match are measured all together, as one storm. So two fields of them can bend each other's course, and a lone one has no motion of its own.
-- Showers that look alike are told apart by their straight courses, which takes three grids. One that's in only two, because it's new or the folder is, can be taken for another that's within its reach at 90 km/h. It then gets a wrong course, or its neighbor's.
+- Showers that look alike are told apart by their straight courses, which takes three grids. One that's in only two, because it's new or the folder is, can be taken for another that's within its reach at 90 km/h, since the pairing with the shorter moves is kept. It then gets a wrong course, or its neighbor's, and can arrive during a dry promise.
 - With only two grids, a shower that lies wholly where a storm is in the other grid could be an echo, and isn't followed.
-- The radar's blind spots and edges are carried along every storm's course, since unseen rain could be on any of them. So a storm that's far away can shorten a promise. Unseen rain that's on some other course isn't allowed for, and that includes a shower that only one grid shows before it goes out of sight.
+- The radar's blind spots and edges are carried along every storm's course, since unseen rain could be on any of them. So a storm that's far away can shorten a promise. Unseen rain that's on some other course isn't allowed for, and that includes a shower that only one grid shows before it goes out of sight. It can arrive during "dry for 59+ min".
 
 In a one-off run of 1,000 drawn skies, with many look-alike showers and no echoes or blind spots, separate rain never lengthened a countdown by more than three minutes with seven grids 5 minutes apart, or with four 10 minutes apart. With grids 15 minutes apart, it did so in one sky with three grids, and in five with two.
 
