@@ -13,7 +13,7 @@ import ./trip { Trip }
 const strip_width = 24
 
 table answer(given: Advice) -> (Str, Style) {
-  :dry_either_way  => ("no need, dry both ways", palette.dry)
+  :dry_either_way  => ("no need, dry either time", palette.dry)
   :only_dry_now    => ("NO, go now", palette.strong)
   :dry_later       => ("YES, it's dry then", palette.strong)
   :drier_later     => ("YES, less rain then", palette.strong)

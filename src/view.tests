@@ -157,7 +157,7 @@ test "each route says where its rain is, and whether waiting would help" {
   screen = Display.new().press()
   expect cells(screen, "Mill Road")
     == ["▸ Mill Road, 14 min", "rain at km 7.0, Westside", "no, about as wet"]
-  expect cells(screen, "Lane") == ["Lane, 5 min", "dry all the way", "no need, dry both ways"]
+  expect cells(screen, "Lane") == ["Lane, 5 min", "dry all the way", "no need, dry either time"]
   expect cells(screen, "Far") == ["Far, 90 min", "unknown at km 6.0, Eastside", "can't tell"]
 }
 
@@ -354,7 +354,7 @@ test "a storm that passes by doesn't hide a shower that's coming" {
 test "the storm that passes by raises no warning" {
   screen = screen_at_each_pace([passing_storm])
   expect at_the_post(screen) == "dry for 59+ min"
-  expect cells(screen, "Market, 14 min")[2] == "no need, dry both ways"
+  expect cells(screen, "Market, 14 min")[2] == "no need, dry either time"
 }
 
 test "nor does a shower that passes on the other side" {
