@@ -54,3 +54,22 @@ test "a mistake in the town is reported before the screen opens" {
   expect main() == 1 and Log.lines.any(line => line.contains("can't read the town"))
   expect Stdout.out.is_empty()
 }
+
+test "a route's speed, stop or shelter is refused by name" {
+  (field, value) = each(
+    ("speed_kmh", "200"),
+    ("stop_min", "61"),
+    ("stop_min", "-1"),
+    ("stop_min", "2.5"),
+    ("stop_min", "null"),
+    ("shelter", `"yes"`),
+    ("shelter", "1"),
+  )
+  file = `{"name": "Here", "places": [{"name": "Post", "at": [0, 0]}], "routes": [ROUTE]}`
+  route = `{"name": "R", "path": [[0, 0], [9, 9]], "FIELD": VALUE}`
+  Env.arguments = ["grids", "--town", "town.json"]
+  Fs.files["town.json"] =
+    file.replace("ROUTE", route.replace("FIELD", field).replace("VALUE", value)).into_bytes()
+  expect main() == 1 and Log.lines.any(line => line.contains("routes[0].{field}"))
+  expect Stdout.out.is_empty()
+}

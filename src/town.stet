@@ -11,10 +11,18 @@ pub type Position = (Coordinate, Coordinate)
 
 pub type Speed = Int where 5 <= it <= 150
 
+pub type StopMinutes = Int where 0 <= it <= 60
+
 pub data Place is Json { name: Name, at: Position }
 
-pub data Route is Json { name: Name, speed_kmh: Speed = 25, path: List<Position> }
-  where path.size >= 2, "a path needs at least two points"
+// A round trip stops at the far end for `stop_min`, under a roof if there's `shelter`.
+pub data Route is Json {
+  name: Name,
+  speed_kmh: Speed = 25,
+  stop_min: StopMinutes = 2,
+  shelter: Bool = false,
+  path: List<Position>,
+} where path.size >= 2, "a path needs at least two points"
 
 pub data Town is Json {
   name: Name,

@@ -21,6 +21,15 @@ test "a route has a usual speed, and widens the bounds" {
   expect read_back.routes[0].speed_kmh == 25 and read_back.bounds() == between(at(0, -7), at(9, 9))
 }
 
+test "a route's stop is two minutes in the open, unless it says otherwise" {
+  expect example().routes.all(route => route.stop_min == 2 and not route.shelter)
+
+  minutes = each(0, 60)
+  fields = `{"name": "R", "path": [[0, 0], [9, 9]], "shelter": true, "stop_min": ` + "{minutes}}"
+  route = parse(with_route(fields)).routes[0]
+  expect route.stop_min == minutes and route.shelter
+}
+
 test "mistakes are refused" {
   expect parse(`{"name": "Here", "places": []}`) fails json.Error { .. }
   expect parse(smallest.replace("Post", " ")) fails json.Error { .. }
