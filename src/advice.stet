@@ -26,7 +26,7 @@ fn soaking(ride: Trip) -> Int {
   claim result
     == meters_in(ride, :light) + 4 * meters_in(ride, :moderate) + 12 * meters_in(ride, :heavy)
 
-  ride.stretches.sum(stretch => (stretch.part.end - stretch.part.start) * wetness(stretch.weather))
+  ride.stretches.sum(stretch => stretch.meters * wetness(stretch.weather))
 }
 
 // A difference of less than a quarter is within the forecast's error.
@@ -66,9 +66,5 @@ spec fn is_all_known(ride: Trip) -> Bool {
 }
 
 spec fn meters_in(ride: Trip, weather: Weather) -> Int {
-  ride.stretches.sum(stretch => if stretch.weather == weather {
-    stretch.part.end - stretch.part.start
-  } else {
-    0
-  })
+  ride.stretches.sum(stretch => if stretch.weather == weather { stretch.meters } else { 0 })
 }

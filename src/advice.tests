@@ -5,7 +5,15 @@ import ./trip { Part, Stretch }
 fn ride(marks: Str) -> Trip {
   part = Part { from: at(0, 0), to: at(100, 0), start: 0, end: 100 }
   stretches = weather_of(marks).map(weather => {
-    Stretch { part, reached: 0s, left: 0s, weather, is_known: weather != :unknown }
+    Stretch {
+      stage: :way_out,
+      part,
+      reached: 0s,
+      left: 0s,
+      meters: 100,
+      weather,
+      is_known: weather != :unknown,
+    }
   })
 
   Trip { stretches }
@@ -24,6 +32,13 @@ test "between two wet trips, both the length and the strength of the rain count"
   expect advice("HH..", "llll") == :drier_later
   expect advice("llll", "H...") == :wetter_later
   expect advice("mmmm", "mmm.") == :same_either_way
+}
+
+test "a wet stop counts as much as wet road" {
+  part = Part { from: at(0, 0), to: at(0, 0), start: 0, end: 0 }
+  wet_stop = ride("llll").stretches.map(stretch => Stretch { ..stretch, stage: :stop, part })
+  expect compare(Trip { stretches: wet_stop }, ride("llll")) == :same_either_way
+  expect compare(Trip { stretches: wet_stop }, ride("ll..")) == :drier_later
 }
 
 test "unknown parts never make a trip look better" {

@@ -82,7 +82,12 @@ fn chart_of(slide: Slide?, chosen: Controls, current: Scene, columns: Size, rows
 
 fn chosen_trip(chosen: Controls, current: Scene) -> Trip? {
   route = try current.setup.town.routes.get(chosen.route)
-  Trip.plan(try current.outlook(), route, if chosen.leaves_later { advice.wait } else { 0s })
+  Trip.plan(
+    try current.outlook(),
+    route,
+    :one_way,
+    if chosen.leaves_later { advice.wait } else { 0s },
+  )
 }
 
 fn title(slide: Slide?, current: Scene) -> Text {

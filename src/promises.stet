@@ -5,7 +5,7 @@ import ./countdown { Timeline }
 import ./geometry { Area, Point }
 import ./radar { Outlook }
 import ./town { Route }
-import ./trip { Trip }
+import ./trip { Mode, Trip }
 
 // Whether the newest grid measured all of the area.
 fn is_seen(outlook: Outlook, area: Area) -> Bool { outlook.prediction.scan.covers(area) }
@@ -17,26 +17,27 @@ pub fn unseen_place_is_never_dry(outlook: Outlook, place: Point) -> Bool {
     or Timeline.at(outlook, place).countdown() is :rain_for(_) | :not_known
 }
 
-pub fn unseen_road_is_never_dry(outlook: Outlook, route: Route) -> Bool {
+pub fn unseen_road_is_never_dry(outlook: Outlook, route: Route, mode: Mode) -> Bool {
   claim result
 
-  (now, later) = (Trip.plan(outlook, route, 0s), Trip.plan(outlook, route, advice.wait))
+  (now, later) = (Trip.plan(outlook, route, mode, 0s), Trip.plan(outlook, route, mode, advice.wait))
   trip.parts_of(route).all(part => is_seen(outlook, part.area()))
     or advice.compare(now, later) is not (:dry_either_way | :only_dry_now | :dry_later)
 }
 
 // However much or little rain is forecast for the later trip, what the radar can't see could add
 // to it.
-pub proof fn nobody_waits_for_unseen_weather(outlook: Outlook, route: Route) {
-  claim if Trip.plan(outlook, route, 0s) returns now
-      and Trip.plan(outlook, route, 10m) returns later {
+pub proof fn nobody_waits_for_unseen_weather(outlook: Outlook, route: Route, mode: Mode) {
+  claim if Trip.plan(outlook, route, mode, 0s) returns now
+      and Trip.plan(outlook, route, mode, 10m) returns later {
     if advice.compare(now, later) returns given and given is :dry_later | :drier_later {
       every one in later.stretches {
-        outlook.prediction.is_in_view(
-          one.part.area(),
-          outlook.now + one.reached,
-          outlook.now + one.left,
-        )
+        (one.stage == :stop and route.shelter)
+          or outlook.prediction.is_in_view(
+            one.part.area(),
+            outlook.now + one.reached,
+            outlook.now + one.left,
+          )
       }
     }
   }
@@ -55,10 +56,10 @@ pub fn wet_place_is_never_dry_now(outlook: Outlook, place: Point) -> Bool {
     or Timeline.at(outlook, place).countdown() is not (:rain_in(_) | :dry_for(_))
 }
 
-pub fn wet_road_is_never_dry_now(outlook: Outlook, route: Route) -> Bool {
+pub fn wet_road_is_never_dry_now(outlook: Outlook, route: Route, mode: Mode) -> Bool {
   claim result
 
-  now = Trip.plan(outlook, route, 0s)
+  now = Trip.plan(outlook, route, mode, 0s)
   not now.stretches.any(one => one.reached < 1m and is_seen_wet(outlook, one.part.area()))
     or not now.is_dry()
 }
@@ -68,6 +69,7 @@ pub fn wet_road_is_never_dry_now(outlook: Outlook, route: Route) -> Bool {
 pub proof fn every_meter_is_checked_on_time(
   outlook: Outlook,
   route: Route,
+  mode: Mode,
   delay: Duration,
   leg: Int,
   meter: Int,
@@ -78,7 +80,7 @@ pub proof fn every_meter_is_checked_on_time(
 
   require along <= 1_000_000
 
-  claim if Trip.plan(outlook, route, delay) returns ride {
+  claim if Trip.plan(outlook, route, mode, delay) returns ride {
     any stretch in ride.stretches {
       stretch.part.is_at(route, leg, meter)
         and (stretch.reached - delay).ms() <= along * 3600 / route.speed_kmh

@@ -177,11 +177,11 @@ test "a route is wet where the rider really meets the rain, and dry if they real
   outlook = fresh_outlook([storm], [])
   for route in town.example().routes {
     for delay in [0s, 10m, 25m] {
-      ride = Trip.plan(outlook, route, delay)
+      ride = Trip.plan(outlook, route, :one_way, delay)
       (earliest, latest) = true_meeting(
         storm,
         outlook.now + delay,
-        trip.duration_of(route),
+        trip.duration_of(route, :one_way),
         time => { rider_at(route, time) },
       )
 
@@ -210,7 +210,7 @@ fn expect_the_worst_of(alone: [Outlook], together: Outlook) {
   }
 
   for route in town.example().routes {
-    for at in Trip.plan(together, route, advice.wait).stretches {
+    for at in Trip.plan(together, route, :one_way, advice.wait).stretches {
       expect at.weather == worst_of(alone, one => one.weather(at.part.area(), at.reached, at.left))
     }
   }

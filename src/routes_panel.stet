@@ -42,8 +42,13 @@ pub fn show(edit chosen: Controls, current: Scene, max_lines: Size) {
   if page.note is some(note) { ui.label("  {note}, ↓ for more", style: palette.muted) }
   if outlook is some(fresh) {
     route = saved.routes[chosen.route]
-    trip_line("now", not chosen.leaves_later, Trip.plan(fresh, route, 0s), saved)
-    trip_line("in 10 min", chosen.leaves_later, Trip.plan(fresh, route, advice.wait), saved)
+    trip_line("now", not chosen.leaves_later, Trip.plan(fresh, route, :one_way, 0s), saved)
+    trip_line(
+      "in 10 min",
+      chosen.leaves_later,
+      Trip.plan(fresh, route, :one_way, advice.wait),
+      saved,
+    )
   }
 }
 
@@ -56,11 +61,12 @@ fn line(name: Str, style: Style, now: (Str, Style), later: (Str, Style)) {
 }
 
 fn route_line(outlook: Outlook?, saved: Town, route: Route, is_chosen: Bool) {
-  minutes = trip.duration_of(route).ms().ceil_div(60_000)
+  minutes = trip.duration_of(route, :one_way).ms().ceil_div(60_000)
   name = "{if is_chosen { "▸" } else { " " }} {route.name}, {minutes} min"
   style = Style { bold: is_chosen }
   fresh = outlook else return line(name, style, ("not known", Style {}), ("", Style {}))
-  (now, later) = (Trip.plan(fresh, route, 0s), Trip.plan(fresh, route, advice.wait))
+  (now, later) =
+    (Trip.plan(fresh, route, :one_way, 0s), Trip.plan(fresh, route, :one_way, advice.wait))
   line(name, style, (verdict(now, saved), color_of(now)), answer(advice.compare(now, later)))
 }
 

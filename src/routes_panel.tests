@@ -15,9 +15,11 @@ fn lines_for(weather: List<Weather>) -> (Text, Text) {
     (start, end) = (100 * index, 100 * index + 100)
     part = Part { from: at(start, 0), to: at(end, 0), start, end }
     Stretch {
+      stage: :way_out,
       part,
-      reached: 0s,
-      left: 0s,
+      reached: 1s * index,
+      left: 1s * (index + 1),
+      meters: 100,
       weather: weather[index],
       is_known: weather[index] != :unknown,
     }

@@ -82,29 +82,103 @@ fn riding_time(route: Route, meters: Int) -> Duration {
   Duration.from_ms(meters * 3600 / route.speed_kmh)
 }
 
-pub fn duration_of(route: Route) -> Duration {
-  riding_time(route, (parts_of(route).last() else panic("a route has a leg")).end)
+pub type Mode = one_way | there_and_back
+
+pub type Stage = way_out | stop | way_back
+
+// `reached` and `left` are when the rider is at the part's two ends, counted from now. A part runs
+// away from the route's start, even on the way back, and at the stop it's a single point. `meters`
+// is how far a rider gets in that time. Even a wet stretch may not be known, if what the radar
+// can't see could make it wetter.
+pub data Stretch {
+  stage: Stage,
+  part: Part,
+  reached: Duration,
+  left: Duration,
+  meters: Size,
+  weather: Weather = :unknown,
+  is_known: Bool = false,
+} where not (is_known and weather == :unknown)
+
+// Returns where the rider comes onto the stretch, and how far that is from the route's start.
+pub fn Stretch.entry(self) -> (Point, Int) {
+  if @stage == :way_back { (@part.to, @part.end) } else { (@part.from, @part.start) }
 }
 
-// `reached` and `left` are when the rider is at the part's two ends, counted from now. Even a wet
-// stretch may not be known, if what the radar can't see could make it wetter.
-pub data Stretch { part: Part, reached: Duration, left: Duration, weather: Weather, is_known: Bool }
-  where not (is_known and weather == :unknown)
+// Returns where a rider who sets off now would be, and when. None of the weather is known yet.
+fn itinerary(route: Route, mode: Mode) -> List<Stretch> {
+  parts = parts_of(route)
+  out = parts.map(part => Stretch {
+    stage: :way_out,
+    part,
+    reached: riding_time(route, part.start),
+    left: riding_time(route, part.end),
+    meters: part.end - part.start,
+  })
+
+  if mode == :one_way { return out }
+
+  length = (parts.last() else panic("a route has a leg")).end
+  back = parts.reversed().map(part => Stretch {
+    stage: :way_back,
+    part,
+    reached: 1m * route.stop_min + riding_time(route, 2 * length - part.end),
+    left: 1m * route.stop_min + riding_time(route, 2 * length - part.start),
+    meters: part.end - part.start,
+  })
+
+  out + cut_stop(route, length) + back
+}
+
+// Cuts the stop into stretches that last as long as those of the road. So its weather is checked
+// as closely, and it gets its share of a strip. The route is `length` meters long.
+fn cut_stop(route: Route, length: Int) -> List<Stretch> {
+  far_end = route.points().last() else panic("a route has a leg")
+  (arrival, stay) = (riding_time(route, length), 1m * route.stop_min)
+  step = riding_time(route, max_part_meters)
+  List.filled_by(stay.ms().ceil_div(step.ms()), index => {
+    (start, end) = (step * index, min(step * (index + 1), stay))
+    Stretch {
+      stage: :stop,
+      part: Part { from: far_end, to: far_end, start: length, end: length },
+      reached: arrival + start,
+      left: arrival + end,
+      meters: meters_ridden(route, end) - meters_ridden(route, start),
+    }
+  })
+}
+
+fn meters_ridden(route: Route, time: Duration) -> Int { time.ms() * route.speed_kmh / 3600 }
+
+pub fn duration_of(route: Route, mode: Mode) -> Duration {
+  (itinerary(route, mode).last() else panic("a route has a leg")).left
+}
 
 pub data Trip { stretches: List<Stretch> } where stretches.size > 0
 
 // The trip of a rider who sets off `delay` from now.
-pub fn Trip.plan(outlook: Outlook, route: Route, delay: Duration) -> Trip {
-  claim result.stretches.size == parts_of(route).size
+pub fn Trip.plan(outlook: Outlook, route: Route, mode: Mode, delay: Duration) -> Trip {
+  claim result.stretches.size == itinerary(route, mode).size
   claim every index, stretch in result.stretches {
-    stretch.part == parts_of(route)[index]
-      and stretch.reached == delay + riding_time(route, stretch.part.start)
-      and stretch.left == delay + riding_time(route, stretch.part.end)
-      and stretch.weather == outlook.weather(stretch.part.area(), stretch.reached, stretch.left)
+    planned = itinerary(route, mode)[index]
+    stretch.stage == planned.stage
+      and stretch.part == planned.part
+      and stretch.meters == planned.meters
+      and stretch.reached == delay + planned.reached
+      and stretch.left == delay + planned.left
   }
 
   claim every stretch in result.stretches {
-    if stretch.weather == :dry or stretch.is_known {
+    if stretch.stage == :stop and route.shelter {
+      stretch.weather == :dry
+    } else {
+      stretch.weather == outlook.weather(stretch.part.area(), stretch.reached, stretch.left)
+    }
+  }
+
+  claim every stretch in result.stretches {
+    if (stretch.weather == :dry or stretch.is_known)
+        and not (stretch.stage == :stop and route.shelter) {
       outlook.prediction.is_in_view(
         stretch.part.area(),
         outlook.now + stretch.reached,
@@ -113,14 +187,14 @@ pub fn Trip.plan(outlook: Outlook, route: Route, delay: Duration) -> Trip {
     }
   }
 
-  stretches = parts_of(route).map(part => {
-    reached = delay + riding_time(route, part.start)
-    left = delay + riding_time(route, part.end)
-    weather = outlook.weather(part.area(), reached, left)
+  stretches = itinerary(route, mode).map(planned => {
+    (area, reached, left) = (planned.part.area(), delay + planned.reached, delay + planned.left)
+    is_sheltered = planned.stage == :stop and route.shelter
+    weather = if is_sheltered { Weather.dry } else { outlook.weather(area, reached, left) }
     is_known = weather == :dry
       or (weather.is_wet
-        and outlook.prediction.sees(part.area(), outlook.now + reached, outlook.now + left))
-    Stretch { part, reached, left, weather, is_known }
+        and outlook.prediction.sees(area, outlook.now + reached, outlook.now + left))
+    Stretch { ..planned, reached, left, weather, is_known }
   })
 
   Trip { stretches }
@@ -140,7 +214,7 @@ pub fn Trip.first_unknown(self) -> read Stretch? {
 
 // Returns where the rider is at this time from now, or none before or after the trip.
 pub fn Trip.position(self, time: Duration) -> Point? {
-  (try @stretches.first_where(stretch => stretch.reached <= time <= stretch.left)).part.from
+  (try @stretches.first_where(stretch => stretch.reached <= time <= stretch.left)).entry().0
 }
 
 // The leg that ends at `path[leg]`, in whole meters.

@@ -16,36 +16,70 @@ fn crossing_after(minutes: Int) -> Shower {
 test "rain that's on the route now, but gone when the rider gets there, doesn't count" {
   outlook = outlook_of(history([crossing_after(0)]))
   expect outlook.weather(at(40_500, 30_000).area(), 0s, 0s) == :heavy
-  expect Trip.plan(outlook, northward, 0s).is_dry()
+  expect Trip.plan(outlook, northward, :one_way, 0s).is_dry()
 }
 
 test "rain that gets to the route with the rider is met, and a later rider misses it" {
   outlook = outlook_of(history([crossing_after(20)]))
   expect outlook.weather(at(40_500, 30_000).area(), 0s, 0s) == :dry
 
-  trip = Trip.plan(outlook, northward, 0s)
+  trip = Trip.plan(outlook, northward, :one_way, 0s)
   expect trip.first_rain() is some(met) and 15m < met.reached < 17m and 7500 < met.part.start < 8500
-  expect Trip.plan(outlook, northward, 12m).is_dry()
+  expect Trip.plan(outlook, northward, :one_way, 12m).is_dry()
 }
 
 test "a trip through a blind spot isn't dry" {
   spot = between(at(40_000, 22_000), at(40_999, 22_999))
   scans = history([crossing_after(0)]).map(scan => Frozen.of(blinded(scan.value, spot)))
-  trip = Trip.plan(outlook_of(scans), northward, 0s)
+  trip = Trip.plan(outlook_of(scans), northward, :one_way, 0s)
   expect not trip.is_dry() and trip.first_rain() is none
   expect trip.first_unknown()?.part.end == 2000
 }
 
 test "a trip that outlasts the forecast isn't dry" {
-  trip = Trip.plan(outlook_of(history([crossing_after(0)])), northward, 31m)
+  trip = Trip.plan(outlook_of(history([crossing_after(0)])), northward, :one_way, 31m)
   expect trip.first_unknown()?.reached == 60m
 }
 
 test "the rider is on the road from leaving until arriving" {
-  trip = Trip.plan(outlook_of(history([])), northward, 10m)
-  expect duration_of(northward) == 30m
+  trip = Trip.plan(outlook_of(history([])), northward, :one_way, 10m)
+  expect duration_of(northward, :one_way) == 30m
   expect [9m, 10m, 20m + 1s, 41m].map(time => trip.position(time))
     == [none, at(40_500, 20_000), at(40_500, 25_000), none]
+}
+
+test "a round trip is the ride out, the stop, and the same path backward" {
+  route = Route { ..northward, stop_min: 5 }
+  trip = Trip.plan(outlook_of(history([])), route, :there_and_back, 10m)
+  expect duration_of(route, :there_and_back) == 65m
+  expect [9m, 20m + 1s, 40m + 1s, 45m - 1s, 55m + 1s, 76m].map(time => trip.position(time)?.north)
+    == [none, 25_000, 35_000, 35_000, 30_000, none]
+}
+
+test "rain that crosses behind the rider is met on the way back" {
+  outlook = outlook_of(history([crossing_after(42)]))
+  expect Trip.plan(outlook, northward, :one_way, 0s).is_dry()
+
+  trip = Trip.plan(outlook, northward, :there_and_back, 0s)
+  met = trip.first_rain() else panic("the shower was missed")
+  expect met.stage == :way_back and 37m < met.reached < 39m and 11_500 < met.entry().1 < 12_500
+}
+
+// It ends 10 km along, where the showers cross, after 20 minutes.
+const errand = Route { ..northward, stop_min: 30, path: [(40_500, 20_000), (40_500, 30_000)] }
+
+test "a shower that comes and goes during the stop only wets a rider who has no shelter" {
+  (outlook, shelter) = (outlook_of(history([crossing_after(35)])), each(false, true))
+  trip = Trip.plan(outlook, Route { ..errand, shelter }, :there_and_back, 0s)
+  expect trip.stretches.any(stretch => stretch.weather.is_wet) == not shelter
+  expect trip.stretches.all(stretch => stretch.stage == :stop or not stretch.weather.is_wet)
+}
+
+test "a stop counts for as many meters as could be ridden in it" {
+  route = Route { ..errand, speed_kmh: each(5, 7, 25, 150), stop_min: each(0, 1, 7, 60) }
+  stop = itinerary(route, :there_and_back).filter(stretch => stretch.stage == :stop)
+  expect stop.sum(stretch => stretch.meters) == route.speed_kmh * 1000 * route.stop_min / 60
+  expect stop.is_empty() == (route.stop_min == 0)
 }
 
 type Near = Int where -3000 <= it <= 3000
@@ -69,4 +103,27 @@ test "the parts are short, and join up along the whole route" (
     length = part.end - part.start
     expect 0 <= length <= 100 and (part.from.distance_to(part.to) - length).abs() <= 3
   }
+}
+
+test "a round trip begins as the one-way trip does, and has no gap in time or on the ground" (
+  first: (Near, Near),
+  second: (Near, Near),
+  rest: List<(Near, Near)>,
+  speed_kmh: town.Speed,
+  stop_min: town.StopMinutes,
+) {
+  path: List<town.Position> = ([first, second] + rest).map(((east, north)) => (east, north))
+  route = Route { name: "R", speed_kmh, stop_min, path }
+  (out, all) = (itinerary(route, :one_way), itinerary(route, :there_and_back))
+  expect all[..out.size] == out
+  for i in 1..all.size {
+    before = all[i - 1]
+    exit = if before.stage == :way_back { before.part.from } else { before.part.to }
+    expect all[i].reached == before.left and all[i].entry().0 == exit
+  }
+
+  expect all[all.size - 1].part.from == route.points()[0]
+  expect (
+    duration_of(route, :there_and_back) - duration_of(route, :one_way) * 2 - 1m * stop_min
+  ).abs() <= 1ms
 }
