@@ -28,10 +28,17 @@ Observed frames have shaded rain (`░▒▓`) in a solid border, and forecast f
 | Key | What it does |
 |-|-|
 | ↑ ↓, l | choose a route, and show it leaving now or in ten minutes |
+| r | switch all routes between one way and there and back |
 | Tab | choose the place whose countdown is large |
 | Space, ← →, n | pause the loop, step through it, go to the newest grid |
 | z, ?, q | zoom out or in, help, quit |
 | s, f, o | in practice: next storm, skip five minutes, switch the radar off or on |
+
+## There and back
+
+After `r`, the heading reads THERE AND BACK, and each route is the ride out, a stop, and the same path backward at the same speed. The minutes, both columns, the strips and the map cover all three. Rain may then be "at the stop", or "on way back, km 3.2", which counts from the route's start. On the map, road that's ridden twice shows its worse weather.
+
+Without shelter, the whole stop is checked, and a minute there wets a rider as much as a minute's riding. Under shelter, it counts as dry. The forecast ends an hour after the newest grid, so a long round trip often ends in unknown weather.
 
 ## Real weather
 
@@ -54,7 +61,7 @@ out/main tmp/grids --town example/town.json
 
 **Grids** are ESRI ASCII files of rainfall in mm/h, with the northern row first. Each is named for its scan's time in UTC, as in `20270109T1405Z.asc`, and ends with a newline. Use a projection in meters, such as UTM, and a whole number of meters for `cellsize`. Leave the last half hour of files in the folder, since motion takes at least two. The grid should reach well beyond the town: rain moving at 30 km/h comes from 30 km away in an hour.
 
-**The town** is a JSON file like [example/town.json](example/town.json). Positions are whole meters east and north, on the grids' projection. A route is a path of such points, ridden at `speed_kmh`, which is 25 if it's left out. `--town` works with `--practice` too.
+**The town** is a JSON file like [example/town.json](example/town.json). Positions are whole meters east and north, on the grids' projection. A route is a path of such points, ridden at `speed_kmh`, which is 25 if it's left out. For round trips it may have `stop_min`, a whole number from 0 to 60 that's 2 if it's left out, and `shelter`, which is true or false, and false if it's left out. `--town` works with `--practice` too.
 
 Countdowns go when the newest grid is more than 15 minutes old. `--stale-after MINUTES` changes that.
 

@@ -119,10 +119,10 @@ pub fn Chart.add_town(edit self, saved: Town) {
 
 // The route's marks are the same in every frame. They show the weather that the rider meets.
 pub fn Chart.add_trip(edit self, ride: Trip) {
-  // Where stretches share a character, the worst is drawn last.
+  // Where stretches share a character, as they do on a round trip, the worst is drawn last.
   for stretch in ride.stretches.sorted_by(stretch => Int(stretch.weather)) {
     (symbol, color) = route_mark(stretch.weather)
-    @mark(stretch.part.from, symbol, Style { color, bold: true })
+    @mark(stretch.entry().0, symbol, Style { color, bold: true })
   }
 }
 

@@ -15,6 +15,7 @@ const page = """
 
   ↑ ↓    choose a route         Space  pause or play the loop
   l      leave now, or later    ← →    step through its frames
+  r      there and back, or one way
   Tab    choose a place         n      show the newest grid
   z      zoom out or in         ? Esc  close this page
 

@@ -85,7 +85,7 @@ fn chosen_trip(chosen: Controls, current: Scene) -> Trip? {
   Trip.plan(
     try current.outlook(),
     route,
-    :one_way,
+    chosen.mode,
     if chosen.leaves_later { advice.wait } else { 0s },
   )
 }

@@ -9,7 +9,7 @@ test "the screen says that it's practice, whichever key has been pressed" {
   var screen = ui.Session.new(each((80, 24), (200, 60)))
 
   // The help page opens over the screen twice, the second time once the radar is out of date.
-  for key in " ??zl\tnsfoffff?".chars {
+  for key in " ??zlr\tnsfoffff?".chars {
     screen.send_keys("{key}")
     frame = screen.render((edit provider) => with ui.View = edit provider {
       show(edit chosen, edit session, setup)

@@ -8,7 +8,7 @@ import ./palette
 import ./radar { Outlook }
 import ./scene { Scene }
 import ./town { Route, Town }
-import ./trip { Trip }
+import ./trip { Mode, Trip }
 
 const strip_width = 24
 
@@ -30,25 +30,22 @@ pub fn show(edit chosen: Controls, current: Scene, max_lines: Size) {
   if ui.is_pressed(:down) { chosen.route = (chosen.route + 1) % count }
   if ui.is_pressed(:up) { chosen.route = (chosen.route - 1).floor_mod(count) }
   if ui.is_pressed(:char('l')) { chosen.leaves_later = not chosen.leaves_later }
+  if ui.is_pressed(:char('r')) { chosen.switch_mode() }
 
   outlook = current.outlook()
   heading = palette.muted
-  line("  ROUTE", heading, ("LEAVING NOW", heading), ("WOULD WAITING 10 MIN HELP?", heading))
+  title = if chosen.mode == :one_way { "  ROUTE" } else { "  THERE AND BACK" }
+  line(title, heading, ("LEAVING NOW", heading), ("WOULD WAITING 10 MIN HELP?", heading))
   page = paging.page_of(chosen.route, count, max_lines)
   for index in page.first..page.end {
-    route_line(outlook, saved, saved.routes[index], index == chosen.route)
+    route_line(outlook, saved, saved.routes[index], chosen.mode, index == chosen.route)
   }
 
   if page.note is some(note) { ui.label("  {note}, ↓ for more", style: palette.muted) }
   if outlook is some(fresh) {
-    route = saved.routes[chosen.route]
-    trip_line("now", not chosen.leaves_later, Trip.plan(fresh, route, :one_way, 0s), saved)
-    trip_line(
-      "in 10 min",
-      chosen.leaves_later,
-      Trip.plan(fresh, route, :one_way, advice.wait),
-      saved,
-    )
+    (route, mode) = (saved.routes[chosen.route], chosen.mode)
+    trip_line("now", not chosen.leaves_later, Trip.plan(fresh, route, mode, 0s), saved)
+    trip_line("in 10 min", chosen.leaves_later, Trip.plan(fresh, route, mode, advice.wait), saved)
   }
 }
 
@@ -60,13 +57,12 @@ fn line(name: Str, style: Style, now: (Str, Style), later: (Str, Style)) {
   })
 }
 
-fn route_line(outlook: Outlook?, saved: Town, route: Route, is_chosen: Bool) {
-  minutes = trip.duration_of(route, :one_way).ms().ceil_div(60_000)
+fn route_line(outlook: Outlook?, saved: Town, route: Route, mode: Mode, is_chosen: Bool) {
+  minutes = trip.duration_of(route, mode).ms().ceil_div(60_000)
   name = "{if is_chosen { "▸" } else { " " }} {route.name}, {minutes} min"
   style = Style { bold: is_chosen }
   fresh = outlook else return line(name, style, ("not known", Style {}), ("", Style {}))
-  (now, later) =
-    (Trip.plan(fresh, route, :one_way, 0s), Trip.plan(fresh, route, :one_way, advice.wait))
+  (now, later) = (Trip.plan(fresh, route, mode, 0s), Trip.plan(fresh, route, mode, advice.wait))
   line(name, style, (verdict(now, saved), color_of(now)), answer(advice.compare(now, later)))
 }
 
@@ -78,16 +74,26 @@ fn color_of(ride: Trip) -> Style {
 fn verdict(ride: Trip, saved: Town) -> Text {
   stretch = ride.first_rain() else ride.first_unknown() else return "dry all the way"
   what = if stretch.weather.is_wet { "rain" } else { "unknown" }
-  meters = stretch.part.start
-  distance = if meters == 0 { "start" } else { "km {meters / 1000}.{meters / 100 % 10}" }
-
-  // The rain could begin anywhere on the unknown road. There's no room for a neighborhood too.
-  if ride.first_unknown() is some(gap) and gap.part.start < meters {
-    return "unknown, then rain at {distance}"
+  (point, meters) = stretch.entry()
+  km = "km {meters / 1000}.{meters / 100 % 10}"
+  place: Text = match stretch.stage {
+    :way_out => if meters == 0 { "at start" } else { "at {km}" }
+    :stop => "at the stop"
+    :way_back => "on way back"
   }
 
-  near = saved.nearest_neighborhood(stretch.part.from) else return "{what} at {distance}"
-  "{what} at {distance}, {near}"
+  // The rain could begin anywhere on the unknown road. There's no room to say more of where.
+  if ride.first_unknown() is some(gap) and gap.reached < stretch.reached {
+    return "unknown, then rain {place}"
+  }
+
+  detail: Str? = match stretch.stage {
+    :way_out => saved.nearest_neighborhood(point)
+    :stop => none
+    :way_back => km
+  }
+
+  if detail is some(more) { "{what} {place}, {more}" } else { "{what} {place}" }
 }
 
 fn trip_line(departure: Str, is_on_map: Bool, ride: Trip, saved: Town) {

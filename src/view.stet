@@ -1,6 +1,6 @@
 // Lays out the screen. Each panel handles its own keys.
 import extra/term_ui as ui
-import extra/tui { Style }
+import extra/tui { Run, Style }
 import ./controls { Controls }
 import ./help
 import ./map_panel
@@ -12,6 +12,18 @@ import ./wording
 
 // While the mouse is left alone, the terminal can still select text.
 pub const options = ui.Options { uses_mouse: false }
+
+const keys: [(Str, Str)] = [
+  ("↑↓", "route"),
+  ("l", "later"),
+  ("r", "return"),
+  ("Tab", "place"),
+  ("Space", "pause"),
+  ("←→", "step"),
+  ("z", "zoom"),
+  ("?", "help"),
+  ("q", "quit"),
+]
 
 pub fn show(edit chosen: Controls, current: Scene) {
   // Time passes without any key, and a countdown has to go as soon as its grid is too old.
@@ -27,12 +39,18 @@ pub fn show(edit chosen: Controls, current: Scene) {
     routes_panel.show(edit chosen, current, max(rows / 4, 2))
   })
 
-  ui.label(
-    "↑↓ route  l later  Tab place  Space pause  ←→ step  z zoom  ? help  q quit",
-    palette.muted,
-  )
+  key_line()
   help.show(edit chosen)
   if ui.is_pressed(:char('q')) { ui.quit() }
+}
+
+// 80 columns leave no room for gaps, so the keys stand out by their style.
+fn key_line() {
+  runs = keys.flat_map(((key, action)) => {
+    [Run { text: key, style: palette.strong }, Run { text: " {action} ", style: palette.muted }]
+  })
+
+  ui.styled_text(runs, wraps: false)
 }
 
 fn header(current: Scene) {

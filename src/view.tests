@@ -249,11 +249,14 @@ fn example_screen(showers: [Shower], echoes: [Echo]) -> Text {
   screen_of(half_hour(showers, echoes))
 }
 
-fn screen_of(scans: List<Frozen<grid.Grid>>) -> Text {
+fn screen_of(scans: List<Frozen<grid.Grid>>) -> Text { example_display(scans).press() }
+
+fn example_display(scans: List<Frozen<grid.Grid>>) -> Display {
   var display = Display.new([])
   display.setup.town = town.example()
   display.radar = Radar.new(scans, display.setup.town.bounds())
-  display.wait(45s)
+  _ = display.wait(45s)
+  display
 }
 
 fn at_the_post(screen: Str) -> Text {
@@ -422,6 +425,106 @@ test "so does one that the shower went into ten minutes ago" {
   expect any minutes in 11..=17 { answer == "dry for {minutes}+ min" }
 }
 
+// Returns the example town under a shower that's 6 km wide, with this stop on the road to market.
+fn market_day(
+  start: geometry.Point,
+  speed: (Int, Int),
+  stop_min: town.StopMinutes = 2,
+  shelter: Bool = false,
+) -> Display {
+  var display =
+    example_display(half_hour([Shower { ..coming_shower, start, east: speed.0, north: speed.1 }]))
+  edit market = display.setup.town.routes[0]
+  (market.stop_min, market.shelter) = (stop_min, shelter)
+  display
+}
+
+const northward = (0, 500)
+const eastward = (500, 0)
+
+fn market(screen: Str) -> List<Text> { cells(screen, "▸ Market") }
+
+test "r switches every route to there and back, and back again" {
+  var display = market_day(at(47_500, 37_500), northward)
+  one_way = display.press()
+  expect market(one_way)[..2] == ["▸ Market, 14 min", "dry all the way"]
+  expect one_way.contains("  ROUTE  ") and not one_way.contains("THERE AND BACK")
+
+  both = display.press("r")
+  expect any tenths in 27..=37 {
+    rain = "rain on way back, km {tenths / 10}.{tenths % 10}"
+    market(both) == ["▸ Market, 29 min", rain, "YES, less rain then"]
+  }
+
+  expect both.contains("  THERE AND BACK  ") and not both.contains("ROUTE")
+  expect both.contains("Hospital, 34 min")
+  expect line_with(both, "@ now").ends_with(" {market(both)[1]}, 20 min in")
+  expect display.press("r") == one_way
+}
+
+test "the map shows the rain of the way back, on road that was dry going out" {
+  var display = market_day(at(47_500, 37_500), northward)
+  expect not map_part(display.press()).contains("*")
+  expect map_part(display.press("r")).contains("***")
+}
+
+// Returns the map's column that the rider is in.
+fn rider_column(screen: Str) -> Int? {
+  tui.display_width(
+    (try map_part(screen).lines().first_where(line => line.contains("@"))).cut('@').0
+  )
+}
+
+test "the rider waits at the stop, and then rides back" {
+  var display = market_day(at(36_500, 40_500), eastward, 15)
+  _ = display.press("r")
+  columns = List.filled_by(9, _ => rider_column(display.press(right)))
+  [some(a), some(b), some(c), some(d), some(e), some(f), some(g), some(h), none] =
+    columns else panic("the rider was at {columns.filter_map(one => one)}")
+  expect a > b > c and c == d == e and e <= f < g < h
+}
+
+test "a shower at the stop only matters without shelter" {
+  open = market_day(at(30_500, 50_500), eastward, 25).press("r")
+  expect market(open)[..2] == ["▸ Market, 52 min", "rain at the stop"]
+
+  sheltered = market_day(at(30_500, 50_500), eastward, 25, shelter: true).press("r")
+  expect market(sheltered) == ["▸ Market, 52 min", "dry all the way", "NO, go now"]
+}
+
+test "a stop of no minutes has no weather" {
+  var display = market_day(at(30_500, 50_500), eastward, 0)
+  expect display.press("r").contains("Market, 27 min")
+  for _ in 0..14 {
+    screen = display.wait(1m)
+    expect not market(screen)[1].contains("at the stop")
+  }
+}
+
+test "a round trip is unknown from where it outlasts the forecast" {
+  (stop_min, shelter, words) = each(
+    (40, false, "unknown on way back, km 3.1"),
+    (60, false, "unknown at the stop"),
+    (60, true, "unknown on way back, km 5.5"),
+  )
+  var display = market_day(at(36_500, 40_500), eastward, stop_min, shelter)
+  expect market(display.press("r"))[1..] == [words, "can't tell"]
+
+  display.now = noon + 16m
+  for _ in 0..2 {
+    screen = display.press("r")
+    expect market(screen)[1..] == ["not known"] and not has_prediction(screen)
+  }
+}
+
+test "the key line and the help have r, and fit" {
+  var display = Display.new()
+  expect line_with(display.press(), "r return").ends_with("q quit")
+
+  screen = display.press("?")
+  expect screen.contains("there and back") and screen.contains("hasn't formed yet")
+}
+
 // `reach_limit` runs the clock on to within a few seconds of the age at which the grid is too old.
 type Step =
   | press(choice: u8)
@@ -439,7 +542,7 @@ type Minutes = Int where 1 <= it <= 60
 // Words and marks that are only there for a countdown, a route's answer or a forecast frame.
 const predictions: [Str] = [
   "forecast", "dry", "wet", "rain in", "rain at", "*", "min until", "at least", "rain moving",
-  "rain then", "go now", "can't tell", "unknown at", "╎", "◦",
+  "rain then", "go now", "can't tell", "unknown at", "way back", "╎", "◦",
 ]
 
 fn has_prediction(screen: Str) -> Bool { has_any(screen.lower_ascii(), predictions) }
