@@ -40,6 +40,19 @@ After `r`, the heading reads THERE AND BACK, and each route is the ride out, a s
 
 Without shelter, the whole stop is checked, and a minute there wets a rider as much as a minute's riding. Under shelter, it counts as dry. The forecast ends an hour after the newest grid, so a long round trip often ends in unknown weather.
 
+## When to leave
+
+The line "leave" is for the chosen route, one way or there and back. It has a mark for each departure from 0 to 30 whole minutes away, which shows that trip's worst weather.
+
+| It says | When |
+|-|-|
+| dry if you leave within 7 min | leaving now is dry, and so is each minute up to that one |
+| dry if you leave now | leaving now is dry, and the next minute isn't |
+| dry if you leave in 17-24 min | that's the first run of at least three dry departures, since narrower gaps can't be trusted |
+| no dry start found | there's no such run |
+
+A "+" follows the last number if it's 30, or if the next departure is unknown. Without a forecast, the line is gone.
+
 ## Real weather
 
 Give it a folder and a town. This makes a tiny grid to try:

@@ -13,6 +13,9 @@ const page = """
   • *  the chosen route: • where you'd stay dry, * where you'd get wet
   @    where you'd be at the time of a forecast frame
 
+  leave  a mark for leaving in 0, 1 … 30 minutes, with that trip's worst
+         weather. A + means that it may be dry for longer.
+
   ↑ ↓    choose a route         Space  pause or play the loop
   l      leave now, or later    ← →    step through its frames
   r      there and back, or one way

@@ -1,14 +1,16 @@
-// A line for each route, and then the chosen route's two trips from end to end.
+// A line for each route, and then the chosen route's two trips from end to end, and when to leave.
 import extra/term_ui as ui
 import extra/tui { Run, Style }
 import ./advice { Advice }
 import ./controls { Controls }
+import ./leaving
 import ./paging
 import ./palette
 import ./radar { Outlook }
 import ./scene { Scene }
 import ./town { Route, Town }
 import ./trip { Mode, Trip }
+import ./wording
 
 const strip_width = 24
 
@@ -46,6 +48,7 @@ pub fn show(edit chosen: Controls, current: Scene, max_lines: Size) {
     (route, mode) = (saved.routes[chosen.route], chosen.mode)
     trip_line("now", not chosen.leaves_later, Trip.plan(fresh, route, mode, 0s), saved)
     trip_line("in 10 min", chosen.leaves_later, Trip.plan(fresh, route, mode, advice.wait), saved)
+    leave_line(fresh, route, mode)
   }
 }
 
@@ -96,10 +99,25 @@ fn verdict(ride: Trip, saved: Town) -> Text {
   if detail is some(more) { "{what} {place}, {more}" } else { "{what} {place}" }
 }
 
+fn caption(title: Str, is_on_map: Bool) -> Run {
+  Run { text: "  {if is_on_map { "@" } else { " " }} {title.pad_end(10)}" }
+}
+
+fn leave_line(outlook: Outlook, route: Route, mode: Mode) {
+  marks = leaving.departures(outlook, route, mode)
+  window = leaving.dry_window(marks)
+  var runs: List<Run> = [caption("leave", false)]
+  runs.append(marks.minutes.map(weather => palette.strip_mark([weather])))
+  runs.push(Run {
+    text: " {wording.departure(window)}",
+    style: if window is none { Style {} } else { palette.dry },
+  })
+
+  ui.styled_text(runs, wraps: false)
+}
+
 fn trip_line(departure: Str, is_on_map: Bool, ride: Trip, saved: Town) {
-  var runs: List<Run> = [
-    Run { text: "  {if is_on_map { "@" } else { " " }} {departure.pad_end(10)}" },
-  ]
+  var runs: List<Run> = [caption(departure, is_on_map)]
   runs.append(strip(ride))
   runs.push(Run { text: " {verdict(ride, saved)}{timing(ride)}", style: color_of(ride) })
   ui.styled_text(runs, wraps: false)

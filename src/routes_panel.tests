@@ -2,7 +2,6 @@ import ./countdown { Timeline }
 import ./grid { Weather }
 import ./samples { at }
 import ./trip { Part, Stage, Stretch }
-import ./wording
 
 test "a rider is only told to wait for a trip that's dry or drier" {
   given = each(Advice.all)

@@ -202,6 +202,13 @@ pub fn Trip.plan(outlook: Outlook, route: Route, mode: Mode, delay: Duration) ->
 
 pub fn Trip.is_dry(self) -> Bool { @stretches.all(stretch => stretch.weather == :dry) }
 
+pub fn Trip.worst(self) -> Weather {
+  claim (result == :dry) == every stretch in @stretches { stretch.weather == :dry }
+  claim result.is_wet == any stretch in @stretches { stretch.weather.is_wet }
+
+  (@stretches.max_by(stretch => Int(stretch.weather)) else panic("a trip has a stretch")).weather
+}
+
 pub fn Trip.is_known(self) -> Bool { @stretches.all(stretch => stretch.is_known) }
 
 pub fn Trip.first_rain(self) -> read Stretch? {

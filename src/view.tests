@@ -487,9 +487,14 @@ test "the rider waits at the stop, and then rides back" {
 test "a shower at the stop only matters without shelter" {
   open = market_day(at(30_500, 50_500), eastward, 25).press("r")
   expect market(open)[..2] == ["▸ Market, 52 min", "rain at the stop"]
+  expect leave(open).1 == "no dry start found"
 
   sheltered = market_day(at(30_500, 50_500), eastward, 25, shelter: true).press("r")
   expect market(sheltered) == ["▸ Market, 52 min", "dry all the way", "NO, go now"]
+
+  (marks, words) = leave(sheltered)
+  plus = if marks.replace("─", "").starts_with("?") { "+" } else { "" }
+  expect is_about(words, "dry if you leave within N{plus} min", 8)
 }
 
 test "a stop of no minutes has no weather" {
@@ -509,11 +514,68 @@ test "a round trip is unknown from where it outlasts the forecast" {
   )
   var display = market_day(at(36_500, 40_500), eastward, stop_min, shelter)
   expect market(display.press("r"))[1..] == [words, "can't tell"]
+  expect leave(display.press()).1 == "no dry start found"
 
   display.now = noon + 16m
   for _ in 0..2 {
     screen = display.press("r")
     expect market(screen)[1..] == ["not known"] and not has_prediction(screen)
+  }
+}
+
+// Returns the marks and the words of the line that says when to leave.
+fn leave(screen: Str) -> (Text, Text) {
+  (marks, words) = line_with(screen, "    leave     ").trim_prefix("leave").trim().cut(' ')
+  (marks, words else panic("there are no words"))
+}
+
+// Whether the text has this number of minutes in place of the N, give or take three.
+fn is_about(text: Str, pattern: Str, minutes: Int) -> Bool {
+  any off in -3..=3 { text == pattern.replace("N", "{minutes + off}") }
+}
+
+test "the chosen route says how long leaving stays dry" {
+  var display = market_day(at(47_500, 37_500), northward)
+  expect is_about(leave(display.press()).1, "dry if you leave within N min", 10)
+
+  // The road to the hospital leads away from the shower, which gets to the post in 19 minutes.
+  expect is_about(leave(display.press(down)).1, "dry if you leave within N min", 18)
+}
+
+test "or when it will be dry again, if the forecast goes that far" {
+  var display = market_day(at(42_500, 50_500), eastward, 15)
+  screen = display.press()
+  expect any tenths in 14..=24 {
+    market(screen)[1..] == ["rain at km {tenths / 10}.{tenths % 10}, Old Town", "no, about as wet"]
+  }
+
+  expect is_about(leave(screen).1, "dry if you leave in N-30+ min", 19)
+
+  (marks, words) = leave(display.press("r"))
+  wet = marks.trim_chars("?")
+  expect marks.size == 31 and marks.starts_with(wet) and 16 <= wet.size <= 22
+  expect wet.trim_chars(ascii_set("/X#")) == "" and words == "no dry start found"
+}
+
+test "under a clear sky, the dry departures end in unknown ones" {
+  var display = example_display(half_hour([]))
+  for (key, minutes) in [("", 22), ("r", 10)] {
+    screen = display.press(key)
+    expect market(screen)[1..] == ["dry all the way", "no need, dry either time"]
+
+    (marks, words) = leave(screen)
+    expect is_about(words, "dry if you leave within N+ min", minutes) and marks.ends_with("?")
+  }
+}
+
+test "each departure's mark is the trip that a rider gets by waiting that long" {
+  var display = market_day(at(47_500, 37_500), northward)
+  display.setup.max_age = 60m
+  for mark in leave(display.press(each("", "r"))).0.chars {
+    now = market(display.press())[1]
+    expect (mark == '─') == (now == "dry all the way")
+    expect (mark is '/' | 'X' | '#') == now.contains("rain")
+    _ = display.wait(1m)
   }
 }
 
@@ -542,7 +604,7 @@ type Minutes = Int where 1 <= it <= 60
 // Words and marks that are only there for a countdown, a route's answer or a forecast frame.
 const predictions: [Str] = [
   "forecast", "dry", "wet", "rain in", "rain at", "*", "min until", "at least", "rain moving",
-  "rain then", "go now", "can't tell", "unknown at", "way back", "╎", "◦",
+  "rain then", "go now", "can't tell", "unknown at", "way back", "leave", "╎", "◦",
 ]
 
 fn has_prediction(screen: Str) -> Bool { has_any(screen.lower_ascii(), predictions) }

@@ -1,6 +1,7 @@
 // The words that the screen uses for times and weather.
 import math { tau }
 import ./countdown { Countdown, Timeline }
+import ./leaving { Window }
 import ./patches { Velocity }
 
 // Rain that's slower than this many km/h has no direction worth giving.
@@ -71,5 +72,16 @@ pub fn summary(timeline: Timeline) -> Text {
     (:dry_for(minutes), none) => "dry for {minutes}+ min"
     (:not_known, some(rain)) => "rain in 0-{rain.start} min"
     (:not_known, none) => "not known"
+  }
+}
+
+pub fn departure(window: Window?) -> Text {
+  dry = window else return "no dry start found"
+  if dry.last == 0 { return "dry if you leave now" }
+  last = "{dry.last}{if dry.may_last { "+" } else { "" }} min"
+  if dry.first == 0 {
+    "dry if you leave within {last}"
+  } else {
+    "dry if you leave in {dry.first}-{last}"
   }
 }

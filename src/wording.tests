@@ -35,3 +35,25 @@ test "unknown minutes are never worded as dry" {
     == "rain in 0-2 min | ? NOT KNOWN | the radar can't tell | rain within 2 min"
   expect words_for("?....") == "not known | ? NOT KNOWN | the radar can't tell | "
 }
+
+// Each mark is a departure. The last one is repeated up to minute 30.
+fn offer_for(marks: Str) -> Text {
+  minutes = samples.weather_of(marks + marks.last_bytes(1).repeat(31 - marks.size))
+  departure(leaving.dry_window(Timeline { minutes }))
+}
+
+test "the dry departures that begin now are offered, however few" {
+  expect offer_for("..l") == "dry if you leave within 1 min"
+  expect offer_for("..?") == "dry if you leave within 1+ min"
+  expect offer_for(each(".llll.", ".?")) == "dry if you leave now"
+  expect offer_for(".") == "dry if you leave within 30+ min"
+  expect offer_for(".".repeat(30) + "l") == "dry if you leave within 29 min"
+}
+
+test "later ones are only offered from three in a row" {
+  expect offer_for("lll..llll...llllllll.") == "dry if you leave in 9-11 min"
+  expect offer_for("lll..llll...?lllllll.") == "dry if you leave in 9-11+ min"
+  expect offer_for("?.") == "dry if you leave in 1-30+ min"
+  expect offer_for("l".repeat(28) + ".") == "dry if you leave in 28-30+ min"
+  expect offer_for(each("l".repeat(29) + ".", "l..?..l", "l", "?")) == "no dry start found"
+}

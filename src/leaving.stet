@@ -1,0 +1,62 @@
+// Finds when a rider could leave and stay dry.
+import ./countdown { Timeline }
+import ./grid { Weather }
+import ./radar { Outlook }
+import ./town { Route }
+import ./trip { Mode, Trip }
+
+const max_minutes = 30
+
+// A narrower gap in the rain can't be trusted.
+const min_gap = 3
+
+// Leaving is dry at each minute from `first` to `last`. If it `may_last`, that's only because
+// nothing is known of the next one.
+pub data Window { first: Size, last: Size, may_last: Bool }
+
+// Returns the worst weather of the trip that leaves in each whole minute from now.
+pub fn departures(outlook: Outlook, route: Route, mode: Mode) -> Timeline {
+  claim result.minutes.size == 31
+  claim every minute, weather in result.minutes {
+    weather == Trip.plan(outlook, route, mode, 1m * minute).worst()
+  }
+
+  minutes =
+    List.filled_by(max_minutes + 1, minute => Trip.plan(outlook, route, mode, 1m * minute).worst())
+  Timeline { minutes }
+}
+
+// Returns the dry departures that begin now, or else the first of them that can be trusted.
+pub fn dry_window(marks: Timeline) -> Window? {
+  // All of it is dry, and it ends with the dry departures.
+  claim if result is some(found) {
+    found.first <= found.last
+      and (every minute in found.first..=found.last { marks.weather(minute) == :dry })
+      and marks.weather(found.last + 1) != :dry
+      and found.may_last == (marks.weather(found.last + 1) == :unknown)
+  }
+
+  // Leaving now is offered whenever it's dry, and otherwise the first three in a row are.
+  claim (result?.first == 0) == (marks.weather(0) == :dry)
+  claim if result is some(found) and found.first > 0 { found.last >= found.first + 2 }
+  claim every minute in 0..marks.minutes.size {
+    if is_gap_at(marks.minutes, minute) { result is some(found) and found.first <= minute }
+  }
+
+  first = if marks.weather(0) == :dry { 0 } else { try first_gap(marks.minutes) }
+  end = marks.spell_from(first).end
+  Window { first, last: end - 1, may_last: marks.weather(end) == :unknown }
+}
+
+// Returns where the first run of dry weather begins that's long enough to trust.
+fn first_gap(marks: [Weather]) -> Size? {
+  for first in 0..=marks.size - min_gap {
+    if marks[first..first + min_gap].all(weather => weather == :dry) { return first }
+  }
+
+  none
+}
+
+spec fn is_gap_at(marks: [Weather], first: Int) -> Bool {
+  0 <= first and first + 2 < marks.size and every at in first..=first + 2 { marks[at] == :dry }
+}
