@@ -53,6 +53,8 @@ The line "leave" is for the chosen route, one way or there and back. It has a ma
 
 A "+" follows the last number if it's 30, or if the next departure is unknown. Without a forecast, the line is gone.
 
+When a sheltered round trip is dry going out and has rain coming back, longer stops of up to 30 minutes are tried. If three in a row give a dry ride back, that trip's line offers the first, as in "rain on way back, dry if you stay 18 min". That counts the whole stop. Everything else on the screen keeps to `stop_min`.
+
 ## Real weather
 
 Give it a folder and a town. This makes a tiny grid to try:

@@ -6,15 +6,15 @@ import ./controls { Controls }
 const open_time = 60s
 
 const page = """
-  ░▒▓  rain that the radar saw, in a solid border
-  /X#  rain that's forecast, in a dashed border
-  ?    not known, which doesn't mean dry
-  A B  saved places
-  • *  the chosen route: • where you'd stay dry, * where you'd get wet
-  @    where you'd be at the time of a forecast frame
-
+  ░▒▓    rain that the radar saw, in a solid border
+  /X#    rain that's forecast, in a dashed border
+  ?      not known, which doesn't mean dry
+  A B    saved places
+  • *    the chosen route: • where you'd stay dry, * where you'd get wet
+  @      where you'd be at the time of a forecast frame
   leave  a mark for leaving in 0, 1 … 30 minutes, with that trip's worst
          weather. A + means that it may be dry for longer.
+  stay   the whole stop, under shelter, that gives a dry ride back
 
   ↑ ↓    choose a route         Space  pause or play the loop
   l      leave now, or later    ← →    step through its frames

@@ -1,4 +1,4 @@
-// Finds when a rider could leave and stay dry.
+// Finds when a rider could leave, or start back, and stay dry.
 import ./countdown { Timeline }
 import ./grid { Weather }
 import ./radar { Outlook }
@@ -46,6 +46,30 @@ pub fn dry_window(marks: Timeline) -> Window? {
   first = if marks.weather(0) == :dry { 0 } else { try first_gap(marks.minutes) }
   end = marks.spell_from(first).end
   Window { first, last: end - 1, may_last: marks.weather(end) == :unknown }
+}
+
+// Returns the whole minutes to stop for, if that would let the rain on the way back go by.
+pub fn dry_stay(outlook: Outlook, route: Route, mode: Mode, delay: Duration) -> Size? {
+  claim if result is some(stay) {
+    route.shelter and route.stop_min < stay <= 28 and every stop_min in stay..=stay + 2 {
+      Trip.plan(outlook, Route { ..route, stop_min }, mode, delay).is_dry()
+    }
+  }
+
+  if not route.shelter { return none }
+  ride = Trip.plan(outlook, route, mode, delay)
+  if ride.first_rain()?.stage != :way_back or ride.first_unknown()?.stage == :way_out {
+    return none
+  }
+
+  shortest = route.stop_min + 1
+  var longer = route, marks = List<Weather>()
+  for minutes in shortest..=max_minutes {
+    longer.stop_min = minutes
+    marks.push(Trip.plan(outlook, longer, mode, delay).worst())
+  }
+
+  shortest + try first_gap(marks)
 }
 
 // Returns where the first run of dry weather begins that's long enough to trust.

@@ -46,8 +46,8 @@ pub fn show(edit chosen: Controls, current: Scene, max_lines: Size) {
   if page.note is some(note) { ui.label("  {note}, ↓ for more", style: palette.muted) }
   if outlook is some(fresh) {
     (route, mode) = (saved.routes[chosen.route], chosen.mode)
-    trip_line("now", not chosen.leaves_later, Trip.plan(fresh, route, mode, 0s), saved)
-    trip_line("in 10 min", chosen.leaves_later, Trip.plan(fresh, route, mode, advice.wait), saved)
+    trip_line(caption("now", not chosen.leaves_later), fresh, saved, route, mode, 0s)
+    trip_line(caption("in 10 min", chosen.leaves_later), fresh, saved, route, mode, advice.wait)
     leave_line(fresh, route, mode)
   }
 }
@@ -116,10 +116,16 @@ fn leave_line(outlook: Outlook, route: Route, mode: Mode) {
   ui.styled_text(runs, wraps: false)
 }
 
-fn trip_line(departure: Str, is_on_map: Bool, ride: Trip, saved: Town) {
-  var runs: List<Run> = [caption(departure, is_on_map)]
+fn trip_line(title: Run, outlook: Outlook, saved: Town, route: Route, mode: Mode, delay: Duration) {
+  ride = Trip.plan(outlook, route, mode, delay)
+  words = match leaving.dry_stay(outlook, route, mode, delay) {
+    some(minutes) => "rain on way back, dry if you stay {minutes} min"
+    none => "{verdict(ride, saved)}{timing(ride)}"
+  }
+
+  var runs: List<Run> = [title]
   runs.append(strip(ride))
-  runs.push(Run { text: " {verdict(ride, saved)}{timing(ride)}", style: color_of(ride) })
+  runs.push(Run { text: " {words}", style: color_of(ride) })
   ui.styled_text(runs, wraps: false)
 }
 

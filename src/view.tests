@@ -514,7 +514,7 @@ test "a round trip is unknown from where it outlasts the forecast" {
   )
   var display = market_day(at(36_500, 40_500), eastward, stop_min, shelter)
   expect market(display.press("r"))[1..] == [words, "can't tell"]
-  expect leave(display.press()).1 == "no dry start found"
+  expect leave(display.press()).1 == "no dry start found" and not display.press().contains("stay")
 
   display.now = noon + 16m
   for _ in 0..2 {
@@ -579,6 +579,24 @@ test "each departure's mark is the trip that a rider gets by waiting that long" 
   }
 }
 
+// Returns the words after the strip of one of the chosen route's trips.
+fn trip_words(screen: Str, title: Str) -> Text {
+  line_with(screen, title).trim_prefix(title).trim().cut(' ').1 else panic("there are no words")
+}
+
+test "a rider with shelter is told how long to stay, and nothing else changes" {
+  open = market_day(at(47_500, 37_500), northward).press("r")
+  expect not open.contains("stay")
+
+  var display = market_day(at(47_500, 37_500), northward, shelter: true)
+  expect not display.press().contains("stay")
+
+  screen = display.press("r")
+  expect is_about(trip_words(screen, "@ now"), "rain on way back, dry if you stay N min", 22)
+  expect is_about(trip_words(screen, "in 10 min "), "rain on way back, dry if you stay N min", 12)
+  expect market(screen)[..2] == market(open)[..2] and map_part(screen) == map_part(open)
+}
+
 test "the key line and the help have r, and fit" {
   var display = Display.new()
   expect line_with(display.press(), "r return").ends_with("q quit")
@@ -604,7 +622,7 @@ type Minutes = Int where 1 <= it <= 60
 // Words and marks that are only there for a countdown, a route's answer or a forecast frame.
 const predictions: [Str] = [
   "forecast", "dry", "wet", "rain in", "rain at", "*", "min until", "at least", "rain moving",
-  "rain then", "go now", "can't tell", "unknown at", "way back", "leave", "╎", "◦",
+  "rain then", "go now", "can't tell", "unknown at", "way back", "leave", "stay", "╎", "◦",
 ]
 
 fn has_prediction(screen: Str) -> Bool { has_any(screen.lower_ascii(), predictions) }

@@ -1,0 +1,55 @@
+import ./samples { Shower, at, blinded, half_hour }
+import ./skies { outlook_of }
+import ./town
+
+// It crosses the road to market from 20 to 35 minutes from now.
+const shower = Shower { start: at(47_500, 37_500), east: 0, north: 500, radius: 3000, peak: 200 }
+
+fn market(stop_min: town.StopMinutes) -> Route {
+  Route { ..town.example().routes[0], stop_min, shelter: true }
+}
+
+fn stay(outlook: Outlook, stop_min: town.StopMinutes, delay: Duration = 0s) -> Size? {
+  dry_stay(outlook, market(stop_min), :there_and_back, delay)
+}
+
+test "a stay counts the whole stop, and is only offered while the way back is wet" {
+  outlook = outlook_of(half_hour([shower]))
+  minutes = stay(outlook, 2) else panic("there's no stay")
+  for stop_min in 0..=60 {
+    expect stay(outlook, stop_min) == if stop_min < minutes { minutes } else { none }
+  }
+}
+
+test "a stay needs three dry stops in a row, of no more than 30 minutes" {
+  outlook = outlook_of(half_hour([shower]))
+  minutes = stay(outlook, 2) else panic("there's no stay")
+
+  // This shower is 8 minutes later, and each minute of delay takes one off the stay.
+  later = outlook_of(half_hour([Shower { ..shower, start: shower.start.moved(0, -4000) }]))
+  for delay in 0..=10 {
+    needed = minutes + 8 - delay
+    expect stay(later, 10, 1m * delay) == if needed <= 28 { needed } else { none }
+  }
+}
+
+test "a ride back that outlasts the forecast isn't one of the three" {
+  later = outlook_of(half_hour([Shower { ..shower, start: shower.start.moved(0, -5000) }]))
+  expect Trip.plan(later, market(22), :there_and_back, 10m).is_dry()
+  expect Trip.plan(later, market(24), :there_and_back, 10m).worst() == :unknown
+  expect stay(later, 2, 10m) is none
+}
+
+test "no stay is offered unless the way out is dry" {
+  expect stay(outlook_of(half_hour([shower])), 2, 20m) is none
+
+  blind = half_hour([shower]).map(scan => Frozen.of(blinded(scan.value, at(45_500, 52_000).area())))
+  expect stay(outlook_of(blind), 2) is none
+}
+
+test "nor if the later ride back would come out of a blind spot" {
+  spot = samples.between(at(44_000, 20_000), at(50_000, 31_000))
+  outlook = outlook_of(half_hour([shower]).map(scan => Frozen.of(blinded(scan.value, spot))))
+  expect Trip.plan(outlook, market(2), :there_and_back, 0s).first_rain()?.stage == :way_back
+  expect stay(outlook, 2) is none
+}
