@@ -273,8 +273,10 @@ pub fn Courses.weather(self, area: Area, start: Duration, end: Duration) -> Weat
 pub fn Courses.sees_sources(self, area: Area, start: Duration, end: Duration) -> Bool {
   claim if result { @has_seen_sources(area, start, end) }
 
-  @sees(motion.rough_source(@winds, area, start, end))
-    or every course in 0..@motions.size { @sees(@source(course, area, start, end)) }
+  @sees(motion.rough_source(@winds, area, start, end)) or every course in 0..@motions.size {
+    @sees(motion.rough_source(@motions[course].winds, area, start, end))
+      or @sees(@source(course, area, start, end))
+  }
 }
 
 // Returns the weather that one course brings. Unless `wants_unseen`, it may say dry for unknown.

@@ -18,11 +18,11 @@ pub data Window { first: Size, last: Size, may_last: Bool }
 pub fn departures(outlook: Outlook, route: Route, mode: Mode) -> Timeline {
   claim result.minutes.size == 31
   claim every minute, weather in result.minutes {
-    weather == Trip.plan(outlook, route, mode, 1m * minute).worst()
+    weather == trip.worst_weather(outlook, route, mode, 1m * minute)
   }
 
   minutes =
-    List.filled_by(max_minutes + 1, minute => Trip.plan(outlook, route, mode, 1m * minute).worst())
+    List.filled_by(max_minutes + 1, minute => trip.worst_weather(outlook, route, mode, 1m * minute))
   Timeline { minutes }
 }
 
@@ -66,7 +66,7 @@ pub fn dry_stay(outlook: Outlook, route: Route, mode: Mode, delay: Duration) -> 
   var longer = route, marks = List<Weather>()
   for minutes in shortest..=max_minutes {
     longer.stop_min = minutes
-    marks.push(Trip.plan(outlook, longer, mode, delay).worst())
+    marks.push(trip.worst_weather(outlook, longer, mode, delay))
   }
 
   shortest + try first_gap(marks)

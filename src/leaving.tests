@@ -36,7 +36,7 @@ test "a stay needs three dry stops in a row, of no more than 30 minutes" {
 test "a ride back that outlasts the forecast isn't one of the three" {
   later = outlook_of(half_hour([Shower { ..shower, start: shower.start.moved(0, -5000) }]))
   expect Trip.plan(later, market(22), :there_and_back, 10m).is_dry()
-  expect Trip.plan(later, market(24), :there_and_back, 10m).worst() == :unknown
+  expect trip.worst_weather(later, market(24), :there_and_back, 10m) == :unknown
   expect stay(later, 2, 10m) is none
 }
 

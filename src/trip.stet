@@ -189,8 +189,7 @@ pub fn Trip.plan(outlook: Outlook, route: Route, mode: Mode, delay: Duration) ->
 
   stretches = itinerary(route, mode).map(planned => {
     (area, reached, left) = (planned.part.area(), delay + planned.reached, delay + planned.left)
-    is_sheltered = planned.stage == :stop and route.shelter
-    weather = if is_sheltered { Weather.dry } else { outlook.weather(area, reached, left) }
+    weather = weather_met(outlook, route, planned, delay)
     is_known = weather == :dry
       or (weather.is_wet
         and outlook.prediction.sees(area, outlook.now + reached, outlook.now + left))
@@ -200,14 +199,29 @@ pub fn Trip.plan(outlook: Outlook, route: Route, mode: Mode, delay: Duration) ->
   Trip { stretches }
 }
 
-pub fn Trip.is_dry(self) -> Bool { @stretches.all(stretch => stretch.weather == :dry) }
-
-pub fn Trip.worst(self) -> Weather {
-  claim (result == :dry) == every stretch in @stretches { stretch.weather == :dry }
-  claim result.is_wet == any stretch in @stretches { stretch.weather.is_wet }
-
-  (@stretches.max_by(stretch => Int(stretch.weather)) else panic("a trip has a stretch")).weather
+fn weather_met(outlook: Outlook, route: Route, planned: Stretch, delay: Duration) -> Weather {
+  if planned.stage == :stop and route.shelter { return :dry }
+  outlook.weather(planned.part.area(), delay + planned.reached, delay + planned.left)
 }
+
+// Returns the worst weather on the trip that `Trip.plan` would give. The screen asks this of dozens
+// of trips at every key, so it leaves out the slow question of whether their rain is known.
+pub fn worst_weather(outlook: Outlook, route: Route, mode: Mode, delay: Duration) -> Weather {
+  claim if Trip.plan(outlook, route, mode, delay) returns ride {
+    (every stretch in ride.stretches { Int(stretch.weather) <= Int(result) })
+      and any stretch in ride.stretches { stretch.weather == result }
+  }
+
+  var worst = Weather.dry
+  for planned in itinerary(route, mode) {
+    worst = grid.worse(worst, weather_met(outlook, route, planned, delay))
+    if worst == :heavy { break }
+  }
+
+  worst
+}
+
+pub fn Trip.is_dry(self) -> Bool { @stretches.all(stretch => stretch.weather == :dry) }
 
 pub fn Trip.is_known(self) -> Bool { @stretches.all(stretch => stretch.is_known) }
 

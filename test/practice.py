@@ -5,6 +5,9 @@ from terminal import Terminal
 with Terminal("--practice") as terminal:
     terminal.wait_for("PRACTICE, not real weather: a squall line")
     terminal.wait_for("FORECAST")
+    terminal.press("r")
+    terminal.wait_for("THERE AND BACK")
+    terminal.wait_for("dry if you leave", "no dry start found")
     terminal.press("s")
     terminal.wait_for("scattered showers")
     terminal.press("offff")

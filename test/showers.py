@@ -30,6 +30,7 @@ def write_grid(moment, minutes):
                 rate = 20 * (1 - math.hypot(right, up) / 12)
                 if rate > 0 and 0 <= column + right < SIDE:
                     rows[row + up][column + right] = f"{rate:.1f}"
+    rows[(CENTER + 2000) // CELL][(CENTER + 7500) // CELL] = "-1"
     with open(f"grids/{moment:%Y%m%dT%H%MZ}.asc", "w") as file:
         file.write(f"ncols {SIDE}\nnrows {SIDE}\nxllcorner 0\nyllcorner 0\ncellsize {CELL}\n")
         file.writelines(" ".join(rates) + "\n" for rates in reversed(rows))
@@ -37,7 +38,11 @@ def write_grid(moment, minutes):
 
 os.mkdir("grids")
 with open("town.json", "w") as file:
-    json.dump({"name": "Big", "places": [{"name": "Post", "at": [CENTER, CENTER]}]}, file)
+    # This is the slow kind of route: it's long and wet, and in line with a blind spot.
+    path = [[CENTER, CENTER + 2000], [CENTER - 12_000, CENTER + 2000]]
+    routes = [{"name": f"Road {number}", "path": path, "shelter": True} for number in range(4)]
+    places = [{"name": "Post", "at": [CENTER, CENTER]}]
+    json.dump({"name": "Big", "places": places, "routes": routes}, file)
 
 now = datetime.datetime.now(datetime.timezone.utc)
 for minutes in range(-30, 1, 5):
@@ -50,6 +55,16 @@ with Terminal("grids", "--town", "town.json", columns=200, rows=60) as terminal:
 
     # It's about 20 minutes less the grid's age, which depends on the clock.
     terminal.wait_for(*(f"Post rain in {minutes} min" for minutes in range(17, 22)))
+
+    # The best of several tries leaves out whatever else the machine is doing.
+    times = []
+    for _ in range(5):
+        times.append(terminal.time_key("r", "BACK"))
+        terminal.press("r")
+        terminal.wait_for("ROUTE")
+    print(f"r took {min(times) * 1000:.0f} ms")
+    assert min(times) < 0.2
+
     terminal.press("z")
     terminal.wait_for("FORECAST")
     terminal.quit()

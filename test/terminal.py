@@ -48,6 +48,18 @@ class Terminal:
             while select.select([self.keyboard], [], [], 0.1)[0]:
                 output += os.read(self.keyboard, 1 << 16)
 
+    def time_key(self, key, text):
+        """Returns the seconds that a key takes to bring this text onto the screen."""
+        while select.select([self.keyboard], [], [], 0.1)[0]:
+            os.read(self.keyboard, 1 << 16)
+        started, output = time.monotonic(), b""
+        self.press(key)
+        while text not in words_in(output):
+            assert time.monotonic() < started + 30, f"it didn't show {text}: {words_in(output)[-2000:]}"
+            if select.select([self.keyboard], [], [], 0.1)[0]:
+                output += os.read(self.keyboard, 1 << 16)
+        return time.monotonic() - started
+
     def quit(self):
         self.press("q")
         try:
