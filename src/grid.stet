@@ -148,6 +148,7 @@ pub fn Grid.weather_in(self, area: Area) -> Weather {
   claim if result == :dry { is_seen_dry(self, area) }
   claim if is_seen_dry(self, area) and @has_cells(@cells_under(area)) { result == :dry }
   claim result.is_wet == is_seen_wet(self, area)
+  claim @cells_under(area) returns _
 
   cells = @cells_under(area)
   (west, east) = (max(cells.first_column, 0), min(cells.last_column + 1, @columns))

@@ -18,7 +18,7 @@ pub data Window { first: Size, last: Size, may_last: Bool }
 pub fn departures(outlook: Outlook, route: Route, mode: Mode) -> Timeline {
   claim result.minutes.size == 31
   claim every minute, weather in result.minutes {
-    weather == trip.worst_weather(outlook, route, mode, 1m * minute)
+    if Trip.plan(outlook, route, mode, 1m * minute) returns ride { ride.has_at_worst(weather) }
   }
 
   minutes =
@@ -51,8 +51,8 @@ pub fn dry_window(marks: Timeline) -> Window? {
 // Returns the whole minutes to stop for, if that would let the rain on the way back go by.
 pub fn dry_stay(outlook: Outlook, route: Route, mode: Mode, delay: Duration) -> Size? {
   claim if result is some(stay) {
-    route.shelter and route.stop_min < stay <= 28 and every stop_min in stay..=stay + 2 {
-      Trip.plan(outlook, Route { ..route, stop_min }, mode, delay).is_dry()
+    route.shelter and route.stop_min < stay <= 28 and every minutes in stay..=stay + 2 {
+      worst_with_stop(outlook, route, mode, delay, minutes) == :dry
     }
   }
 
@@ -63,17 +63,30 @@ pub fn dry_stay(outlook: Outlook, route: Route, mode: Mode, delay: Duration) -> 
   }
 
   shortest = route.stop_min + 1
-  var longer = route, marks = List<Weather>()
-  for minutes in shortest..=max_minutes {
-    longer.stop_min = minutes
-    marks.push(trip.worst_weather(outlook, longer, mode, delay))
-  }
+  marks = List.filled_by(max(max_minutes - route.stop_min, 0), extra => {
+    worst_with_stop(outlook, route, mode, delay, shortest + extra)
+  })
 
   shortest + try first_gap(marks)
 }
 
+fn worst_with_stop(
+  outlook: Outlook,
+  route: Route,
+  mode: Mode,
+  delay: Duration,
+  stop_min: town.StopMinutes,
+) -> Weather {
+  trip.worst_weather(outlook, Route { ..route, stop_min }, mode, delay)
+}
+
 // Returns where the first run of dry weather begins that's long enough to trust.
 fn first_gap(marks: [Weather]) -> Size? {
+  claim if result is some(first) { is_gap_at(marks, first) }
+  claim every at in 0..marks.size {
+    if is_gap_at(marks, at) { result is some(first) and first <= at }
+  }
+
   for first in 0..=marks.size - min_gap {
     if marks[first..first + min_gap].all(weather => weather == :dry) { return first }
   }

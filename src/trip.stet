@@ -23,11 +23,19 @@ pub fn parts_of(route: Route) -> List<Part> {
   claim every leg in 1..route.path.size { is_leg_covered(result, route, leg) }
   claim every part in result { part.start >= 0 and part.end - part.start <= 100 }
 
+  // The last part ends where the route does.
+  claim every part in result { part.end <= meters_before(route, route.path.size) }
+  claim result.last() is some(last)
+    and last.end == meters_before(route, route.path.size)
+    and last.to == far_end_of(route)
+
   points = route.points()
   var parts = List<Part>(), done = 0
   for leg in 1..points.size {
     invariant done == meters_before(route, leg)
     invariant every earlier in 1..leg { is_leg_covered(parts, route, earlier) }
+    invariant leg == 1
+      or (parts.last() is some(last) and last.end == done and last.to == points[leg - 1])
 
     (from, to) = (points[leg - 1], points[leg])
     length = from.distance_to(to)
@@ -46,6 +54,8 @@ fn cut_leg(from: Point, to: Point, start: Int, length: Size) -> List<Part> {
   }
 
   claim every part in result { part.start >= start and part.end - part.start <= 100 }
+  claim every part in result { part.end <= start + length }
+  claim result.last() is some(last) and last.end == start + length and last.to == to
 
   count = max(length.ceil_div(max_part_meters), 1)
   parts = List.filled_by(count, step => Part {
@@ -107,6 +117,37 @@ pub fn Stretch.entry(self) -> (Point, Int) {
 
 // Returns where a rider who sets off now would be, and when. None of the weather is known yet.
 fn itinerary(route: Route, mode: Mode) -> List<Stretch> {
+  spec count = parts_of(route).size
+  spec whole = meters_before(route, route.path.size)
+  claim if mode == :one_way { result.size == count } else { result.size >= 2 * count }
+  claim every index, part in parts_of(route) {
+    result[index].stage == :way_out
+      and result[index].part == part
+      and result[index].meters == part.end - part.start
+      and result[index].reached == riding_time(route, part.start)
+      and result[index].left == riding_time(route, part.end)
+  }
+
+  claim if mode == :there_and_back {
+    every index, part in parts_of(route) {
+      one = result[result.size - 1 - index]
+      one.stage == :way_back
+        and one.part == part
+        and one.reached == 1m * route.stop_min + riding_time(route, 2 * whole - part.end)
+        and one.left == 1m * route.stop_min + riding_time(route, 2 * whole - part.start)
+    }
+  }
+
+  claim if mode == :there_and_back and whole <= 1_000_000 {
+    is_stop_covered(result, route, riding_time(route, whole))
+  }
+
+  claim every one in result {
+    if one.stage == :stop {
+      one.part.from == far_end_of(route) == one.part.to and one.reached >= result[count - 1].reached
+    }
+  }
+
   parts = parts_of(route)
   out = parts.map(part => Stretch {
     stage: :way_out,
@@ -119,6 +160,13 @@ fn itinerary(route: Route, mode: Mode) -> List<Stretch> {
   if mode == :one_way { return out }
 
   length = (parts.last() else panic("a route has a leg")).end
+  proof quotients_keep_order(
+    parts[parts.size - 1].start * 3600,
+    route.speed_kmh,
+    length * 3600,
+    route.speed_kmh,
+  )
+  prove out[out.size - 1].reached <= riding_time(route, length)
   back = parts.reversed().map(part => Stretch {
     stage: :way_back,
     part,
@@ -133,10 +181,15 @@ fn itinerary(route: Route, mode: Mode) -> List<Stretch> {
 // Cuts the stop into stretches that last as long as those of the road. So its weather is checked
 // as closely, and it gets its share of a strip. The route is `length` meters long.
 fn cut_stop(route: Route, length: Int) -> List<Stretch> {
+  claim if 0 <= length <= 1_000_000 { is_stop_covered(result, route, riding_time(route, length)) }
+  claim every one in result {
+    one.part.from == far_end_of(route) == one.part.to and one.reached >= riding_time(route, length)
+  }
+
   far_end = route.points().last() else panic("a route has a leg")
   (arrival, stay) = (riding_time(route, length), 1m * route.stop_min)
   step = riding_time(route, max_part_meters)
-  List.filled_by(stay.ms().ceil_div(step.ms()), index => {
+  stretches = List.filled_by(stay.ms().ceil_div(step.ms()), index => {
     (start, end) = (step * index, min(step * (index + 1), stay))
     Stretch {
       stage: :stop,
@@ -146,6 +199,16 @@ fn cut_stop(route: Route, length: Int) -> List<Stretch> {
       meters: meters_ridden(route, end) - meters_ridden(route, start),
     }
   })
+
+  if 0 <= length <= 1_000_000 {
+    prove every ms in 0..60_000 * route.stop_min {
+      any one in stretches { one.has_stop_at(route, arrival.ms() + ms) }
+    } by {
+      prove stretches[ms / step.ms()].has_stop_at(route, arrival.ms() + ms)
+    }
+  }
+
+  stretches
 }
 
 fn meters_ridden(route: Route, time: Duration) -> Int { time.ms() * route.speed_kmh / 3600 }
@@ -166,6 +229,17 @@ pub fn Trip.plan(outlook: Outlook, route: Route, mode: Mode, delay: Duration) ->
       and stretch.meters == planned.meters
       and stretch.reached == delay + planned.reached
       and stretch.left == delay + planned.left
+      and stretch.weather == weather_met(outlook, route, planned, delay)
+  }
+
+  // A stop is on ground that the rider has already reached.
+  claim every stretch in result.stretches {
+    if stretch.stage == :stop {
+      last = result.stretches[parts_of(route).size - 1]
+      last.stage == :way_out
+        and last.reached <= stretch.reached
+        and last.part.area().holds(stretch.part.area())
+    }
   }
 
   claim every stretch in result.stretches {
@@ -207,13 +281,18 @@ fn weather_met(outlook: Outlook, route: Route, planned: Stretch, delay: Duration
 // Returns the worst weather on the trip that `Trip.plan` would give. The screen asks this of dozens
 // of trips at every key, so it leaves out the slow question of whether their rain is known.
 pub fn worst_weather(outlook: Outlook, route: Route, mode: Mode, delay: Duration) -> Weather {
-  claim if Trip.plan(outlook, route, mode, delay) returns ride {
-    (every stretch in ride.stretches { Int(stretch.weather) <= Int(result) })
-      and any stretch in ride.stretches { stretch.weather == result }
-  }
+  claim if Trip.plan(outlook, route, mode, delay) returns ride { ride.has_at_worst(result) }
 
   var worst = Weather.dry
-  for planned in itinerary(route, mode) {
+  stretches = itinerary(route, mode)
+  for index, planned in stretches {
+    invariant every done in 0..index {
+      Int(weather_met(outlook, route, stretches[done], delay)) <= Int(worst)
+    }
+
+    invariant (index == 0 and worst == :dry)
+      or any done in 0..index { weather_met(outlook, route, stretches[done], delay) == worst }
+
     worst = grid.worse(worst, weather_met(outlook, route, planned, delay))
     if worst == :heavy { break }
   }
@@ -249,6 +328,27 @@ pub spec fn meters_before(route: Route, leg: Int) -> Int {
   claim result >= 0
 
   if leg <= 1 { 0 } else { meters_before(route, leg - 1) + leg_length(route, leg - 1) }
+}
+
+pub spec fn Trip.has_at_worst(self, weather: Weather) -> Bool {
+  (every stretch in @stretches { Int(stretch.weather) <= Int(weather) })
+    and any stretch in @stretches { stretch.weather == weather }
+}
+
+pub spec fn far_end_of(route: Route) -> Point {
+  last = route.path[route.path.size - 1]
+  Point { east: last.0, north: last.1 }
+}
+
+spec fn is_stop_covered(stretches: [Stretch], route: Route, arrival: Duration) -> Bool {
+  every ms in 0..60_000 * route.stop_min {
+    any one in stretches { one.has_stop_at(route, arrival.ms() + ms) }
+  }
+}
+
+// Whether the rider is stopped at the far end for all of this millisecond.
+pub spec fn Stretch.has_stop_at(self, route: Route, ms: Int) -> Bool {
+  @stage == :stop and @part.from == far_end_of(route) and @reached.ms() <= ms < @left.ms()
 }
 
 spec fn is_leg_covered(parts: [Part], route: Route, leg: Int) -> Bool {
