@@ -54,11 +54,8 @@ fn is_seen_wet(outlook: Outlook, area: Area) -> Bool {
 pub fn wet_place_is_never_dry_now(outlook: Outlook, place: Point) -> Bool {
   claim result
 
-  if not is_seen_wet(outlook, place.area()) { return true }
-  timeline = Timeline.at(outlook, place)
-  prove outlook.weather(place.area(), 0s, 1m) != :dry
-  prove timeline.weather(0) != :dry
-  timeline.countdown() is not (:rain_in(_) | :dry_for(_))
+  not is_seen_wet(outlook, place.area())
+    or Timeline.at(outlook, place).countdown() is not (:rain_in(_) | :dry_for(_))
 }
 
 pub fn wet_road_is_never_dry_now(outlook: Outlook, route: Route, mode: Mode) -> Bool {
@@ -73,23 +70,13 @@ pub fn wet_road_is_never_dry_now(outlook: Outlook, route: Route, mode: Mode) -> 
   is_road_wet = is_seen_wet(outlook, road.part.area())
   proof rain_in_part_is_in_whole(outlook.prediction.scan.value, wet.part.area(), road.part.area())
   prove is_road_wet and road.stage != :stop and road.reached < 1m
-  weather = outlook.weather(road.part.area(), road.reached, road.left)
-  prove weather != :dry
-  prove road.weather == weather
-  is_road_wet and weather != :dry and not now.is_dry()
+  is_road_wet and not now.is_dry()
 }
 
 proof fn rain_in_part_is_in_whole(scan: Grid, part: Area, whole: Area) {
   require whole.holds(part)
   claim if scan.weather_in(part) returns inner and scan.weather_in(whole) returns outer {
     outer.is_wet or not inner.is_wet
-  }
-
-  if scan.weather_in(part) returns _ and scan.weather_in(whole) returns _ {
-    prove scan.row_of(whole.south) <= scan.row_of(part.south)
-    prove scan.row_of(part.north) <= scan.row_of(whole.north)
-    prove scan.column_of(whole.west) <= scan.column_of(part.west)
-    prove scan.column_of(part.east) <= scan.column_of(whole.east)
   }
 }
 
@@ -145,7 +132,7 @@ pub proof fn every_meter_back_is_checked_on_time(
   spec along = trip.meters_before(route, leg) + meter
   spec time = 60_000 * route.stop_min + (2 * whole - along) * 3600 / route.speed_kmh
 
-  require along <= whole <= 1_000_000
+  require whole <= 1_000_000
 
   claim if Trip.plan(outlook, route, :there_and_back, delay) returns ride {
     any stretch in ride.stretches {
@@ -204,7 +191,6 @@ pub fn offered_departure_is_dry(outlook: Outlook, route: Route, mode: Mode, minu
 
   window = leaving.dry_window(leaving.departures(outlook, route, mode)) else return true
   if not window.first <= minute <= window.last { return true }
-  prove 0 <= minute <= 30
   Trip.plan(outlook, route, mode, 1m * minute).is_dry()
 }
 

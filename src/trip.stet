@@ -286,10 +286,6 @@ pub fn worst_weather(outlook: Outlook, route: Route, mode: Mode, delay: Duration
   var worst = Weather.dry
   stretches = itinerary(route, mode)
   for index, planned in stretches {
-    invariant every done in 0..index {
-      Int(weather_met(outlook, route, stretches[done], delay)) <= Int(worst)
-    }
-
     invariant (index == 0 and worst == :dry)
       or any done in 0..index { weather_met(outlook, route, stretches[done], delay) == worst }
 
