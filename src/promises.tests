@@ -197,6 +197,54 @@ test "a route is wet where the rider really meets the rain, and dry if they real
   }
 }
 
+// Returns the earliest and the latest that a round trip could fairly be said to meet the storm.
+fn true_round_trip(storm: Shower, route: Route, start: Moment) -> (Duration?, Duration?) {
+  points = route.points().map(point => position(point))
+  meters = List.filled_by(points.size - 1, leg => (points[leg + 1] - points[leg]).length()).sum()
+  ride = Duration.from_ms((meters * 3600.0 / F64(route.speed_kmh)).to_int_clamped())
+  whole = ride * 2 + 1m * route.stop_min
+  true_meeting(storm, start, whole, time => {
+    is_under_roof = route.shelter and ride < time < whole - ride
+    if is_under_roof { vec2(1e9, 1e9) } else { rider_at(route, min(time, whole - time)) }
+  })
+}
+
+test "round trips meet the rain when the rider really does, and no offer leads into it" {
+  set_time_limit(120s)
+  var offers = 0, stays = 0
+  for seed in 0..40 {
+    var rng = random.new(seed)
+    storm = draw_storm(edit rng, rng.between(300, 600), 3000, 5000)
+    outlook = fresh_outlook([storm], [])
+    for saved in town.example().routes {
+      route = Route { ..saved, stop_min: rng.between(0, 10), shelter: rng.chance(0.7) }
+      ride = Trip.plan(outlook, route, :there_and_back, 0s)
+      (earliest, latest) = true_round_trip(storm, route, outlook.now)
+      if earliest is none { expect ride.is_dry() }
+      if latest is some(time) {
+        expect ride.first_rain() is some(met) and met.reached <= time
+      }
+
+      if ride.first_rain() is some(met) { expect earliest is some(time) and met.left >= time }
+
+      if leaving.dry_window(leaving.departures(outlook, route, :there_and_back)) is some(window) {
+        offers += 1
+        for minute in window.first..=window.last {
+          expect true_round_trip(storm, route, outlook.now + 1m * minute).1 is none
+        }
+      }
+
+      if leaving.dry_stay(outlook, route, :there_and_back, 0s) is some(stop_min) {
+        stays += 1
+        expect true_round_trip(storm, Route { ..route, stop_min }, outlook.now).1 is none
+      }
+    }
+  }
+
+  // Offering nothing would pass that.
+  expect offers >= 40 and stays >= 10
+}
+
 // Returns the worst that any of the outlooks has.
 fn worst_of(outlooks: [Outlook], weather: fn(Outlook) -> Weather) -> Weather {
   outlooks.map(one => weather(one)).max_by(one => Int(one)) else panic("there's an outlook")
