@@ -1,7 +1,7 @@
 # Notes
 
 ## Open questions
-None.
+- Departures are tried at whole minutes, as the ticket asks, so rule 11 is about those. In 18 of 2,034 offers on drawn skies, leaving between two offered minutes would have met forecast rain. Should a mark cover its whole minute, at the cost of slightly shorter offers?
 
 ## Rules that must always hold
 1. I'm never told that it's dry where the radar can't see, or where the weather comes from somewhere that it can't see.

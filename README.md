@@ -1,6 +1,6 @@
 # Minutes Until the Rain
 
-A display for a motorcycle taxi riders' shelter. It watches a folder of radar grids, finds how the rain is moving, and loops the last half hour and the next hour over the town. It counts down to rain or to a dry spell at each saved place. For each saved route, it says where a rider would meet rain and whether waiting ten minutes would help.
+A display for a motorcycle taxi riders' shelter. It watches a folder of radar grids, finds how the rain is moving, and loops the last half hour and the next hour over the town. It counts down to rain or to a dry spell at each saved place. For each saved route, it says where a rider would meet rain and whether waiting ten minutes would help, one way or there and back. For the chosen route, it also says when to leave.
 
     stet release            # builds out/main
     out/main --practice     # invented storms over an invented town
@@ -42,6 +42,14 @@ Without shelter, the whole stop is checked, and a minute there wets a rider as m
 
 ## When to leave
 
+```
+  THERE AND BACK     LEAVING NOW                      WOULD WAITING 10 MIN HELP?
+▸ Market, 29 min     rain on way back, km 3.3         YES, less rain then
+  @ now       ─────────────────X###### rain on way back, dry if you stay 21 min
+    in 10 min ────────────/XXXXX────── rain on way back, dry if you stay 11 min
+    leave     ##########XXXX#############XX/─ no dry start found
+```
+
 The line "leave" is for the chosen route, one way or there and back. It has a mark for each departure from 0 to 30 whole minutes away, which shows that trip's worst weather.
 
 | It says | When |
@@ -51,7 +59,7 @@ The line "leave" is for the chosen route, one way or there and back. It has a ma
 | dry if you leave in 17-24 min | that's the first run of at least three dry departures, since narrower gaps can't be trusted |
 | no dry start found | there's no such run |
 
-A "+" follows the last number if it's 30, or if the next departure is unknown. Without a forecast, the line is gone.
+A "+" follows the last number if it's 30, or if the next departure is unknown. Only whole minutes are tried, so a rider who leaves between two dry ones could still graze a shower. Without a forecast, the line is gone.
 
 When a sheltered round trip is dry going out and has rain coming back, longer stops of up to 30 minutes are tried. If three in a row give a dry ride back, that trip's line offers the first, as in "rain on way back, dry if you stay 18 min". That counts the whole stop. Everything else on the screen keeps to `stop_min`.
 
@@ -133,7 +141,7 @@ These hold for every call that returns. They're about the answers that the scree
 - The forecast is made from the newest grid exactly as it was read, echoes included.
 - A place that this grid didn't measure never gets a countdown with dry minutes in it, and a route that crosses such ground is never advised as dry.
 - While the grid is under 5 minutes old, a place where it shows rain never gets a countdown that starts dry, and a trip that leaves now isn't dry if its first minute crosses such rain.
-- A countdown or a trip is only dry where the forecast is, at that time on the clock.
+- A countdown or a trip is only dry where the forecast is, at that time on the clock. The one exception is a stop under shelter.
 - When rain is moving, the forecast only says dry if, for every storm that's followed, the ground upwind was measured and has none of the rain that moves with that storm. That ground is found by going against the storm's measured wind, five minutes at a time, for the start and for the end of the time in question. It's both of those and the box between them. Measuring the wind, and reading it off at a point, are only tested.
 - Every wet cell moves with exactly one storm's wind. If that brings it to a place within the hour, the forecast has rain there, whatever the other storms do. Telling storms apart, and which rain moves with which, are only tested.
 - With no motion, the forecast only says dry if every cell from which rain at 90 km/h could arrive since the grid's time was measured, and was dry or is a still echo.
@@ -148,17 +156,25 @@ These hold for every call that returns. They're about the answers that the scree
 
 - A countdown counts exactly the minutes for which the forecast stays dry, or stays wet. It stops at the first unknown minute.
 - Every meter of a route's first 1,000 km is in a part of at most 100 m. That part gets the forecast for its ground, over a time that includes the moment when the rider is at that meter. Positions and the lengths of legs are rounded to whole meters.
-- Waiting is only advised if the later trip is dry throughout, or has no unknown part and under three quarters of the rain, with moderate rain counting 4 times and heavy 12 times. Wet or dry, all of that trip's ground was measured, and so was the ground upwind of it on every storm's course. That a drier trip does get advised, and how heavy the rain is, are only tested.
+- On a route of up to 1,000 km, the same goes for the way back, which starts when the stop ends. Every millisecond of a stop without shelter gets the far end's forecast, over a time that includes it.
+- A round trip is only dry if the one-way trip that leaves at the same time is.
+- Waiting is only advised if the later trip is dry throughout, or has no unknown part and under three quarters of the rain, with moderate rain counting 4 times and heavy 12 times. Wet or dry, all of that trip's ground was measured, and so was the ground upwind of it on every storm's course, except during a stop under shelter. That a drier trip does get advised, how heavy the rain is, and how much a minute at the stop counts, are only tested.
+
+**When to leave**
+
+- Each of the 31 departures has the worst weather of its own trip, and every whole minute that's offered gives a trip that's dry throughout.
+- If leaving now is dry, its unbroken run is offered. Otherwise the first run of at least three is, if there is one. The offer ends where the run does, and is open-ended just when the next departure is unknown or past 30 minutes.
+- A stay is only offered under shelter. It's longer than `stop_min`, and the whole trip is dry with it, and with one and two minutes more, all within 30. That it's the shortest such stay, and for which trips it's offered, are only tested.
 
 The compiler also checks that only the radar's module makes a forecast, and that only practice makes an invented storm.
 
 ## What's only tested
 
-- **That the forecast is right.** Countdowns and trips are compared with the time when a drawn storm really arrives, at 6 to 84 km/h. They have to be right to within 710 m, which is half a cell's diagonal, plus 4% of the distance that the storm has traveled.
+- **That the forecast is right.** Countdowns, trips, round trips, and the departures and stays that are offered, are compared with the time when a drawn storm really arrives, at 6 to 84 km/h. They have to be right to within 710 m, which is half a cell's diagonal, plus 4% of the distance that the storm has traveled.
 - **That separate storms don't disturb each other.** On drawn skies with up to five showers and storms, or with drizzle beside a storm, and grids 5, 10 and 15 minutes apart, countdowns, routes and frames have to be exactly the worst of what each gives alone, and a countdown has to end when the first rain really comes.
 - **That a shower isn't forgotten in a blind spot.** Once two grids have shown its motion, the promise has to end before it really comes.
 - **That echoes win no more than three dry minutes.** It's tried with steady, ragged and blinking echoes, on two to seven grids. It doesn't hold for every sky, as the table above shows, and the tests name the one of theirs that breaks it. That an echo is forecast to stay is only tested too.
 - **Everything on the screen.** That includes the marking of forecast frames and of practice, and that countdowns leave when their grid is too old, at every limit from 1 to 60 minutes.
 - Reading grids and towns, watching the folder, matching patches, that rain with no motion is expected to stay, and the practice storms.
 
-Two scripts run the built program on grids of a million cells, one with 2,500 echoes and one with some 200 showers.
+Two scripts run the built program on grids of a million cells, one with 2,500 echoes and one with some 200 showers. The second also checks that `r` takes under 0.2 seconds there.

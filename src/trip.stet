@@ -133,6 +133,7 @@ fn itinerary(route: Route, mode: Mode) -> List<Stretch> {
       one = result[result.size - 1 - index]
       one.stage == :way_back
         and one.part == part
+        and one.meters == part.end - part.start
         and one.reached == 1m * route.stop_min + riding_time(route, 2 * whole - part.end)
         and one.left == 1m * route.stop_min + riding_time(route, 2 * whole - part.start)
     }
