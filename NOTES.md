@@ -1,7 +1,7 @@
 # Notes
 
 ## Open questions
-- Departures are tried at whole minutes, as the ticket asks, so rule 11 is about those. In 18 of 2,034 offers on drawn skies, leaving between two offered minutes would have met forecast rain. Should a mark cover its whole minute, at the cost of slightly shorter offers?
+None.
 
 ## Rules that must always hold
 1. I'm never told that it's dry where the radar can't see, or where the weather comes from somewhere that it can't see.
@@ -16,6 +16,7 @@
 10. Where a storm alone gives me a countdown to rain, a separate storm never lengthens it by more than three minutes, within the limits that README.md gives.
 11. A departure or stay that I'm offered as dry is known to be dry for the whole trip, each part at the time when I'd reach it.
 12. A round trip never reads as dry when its way out alone doesn't.
+13. `t` changes nothing but the line "leave", and a second `t` brings back the minutes.
 
 ## Other rules
 - Grids are ESRI ASCII files, so a radar's own format has to be converted first.
@@ -46,6 +47,9 @@
 - A round trip is the ride out, a stop of `stop_min`, and the same path backward at the same speed. Distances on the way back count from the route's start, to where the rider meets the weather.
 - Without shelter, the whole stop is checked at the far end, and a minute there wets a rider as much as a minute's riding. Under shelter it counts as dry, even past the forecast's end or in a blind spot. The road to it still has to be seen, so rule 1 holds for the trip.
 - Departures are tried at each whole minute from 0 to 30. The dry run that starts now is offered, however short, or else the first of at least three. "Dry if you leave now" has no number, so it never has a "+".
+- Each mark of the strip stands for one departure, and not for its whole minute. So rule 11 doesn't cover leaving between two dry marks, which README.md gives as a limit.
+- A clock time on the line "leave" means the start of that minute. It's the top line's clock plus the minutes, with the seconds dropped. That can put the first time before the first dry mark, so for rule 11 that departure is tried too, and the next minute is given unless it's dry.
+- The line "leave" starts in minutes. The choice made with `t` lasts until the next `t`, and can be made while the line is gone.
 - A stay is offered for either of the chosen route's trips, if it's a sheltered round trip that's dry going out and has rain coming back, even after unknown road. It's the first of three dry stops in a row, all longer than `stop_min` and no longer than 30 minutes. Everything else keeps to `stop_min`.
 - The folder is read every 2 seconds. A damaged, unfinished or misnamed `.asc` file is skipped and named on the screen. So is a link that leads out of the folder. Files with other endings are ignored.
 - If any grid is dated more than 2 minutes ahead, no grid is used until that's mended or its time comes. A slow clock, or names in local time, would otherwise pass old weather off as new.
