@@ -48,6 +48,15 @@ pub fn dry_window(marks: Timeline) -> Window? {
   Window { first, last: end - 1, may_last: marks.weather(end) == :unknown }
 }
 
+// Counts a window's minutes from the start of the minute that's on the clock, and not from now.
+// That brings its first departure forward by up to a minute, which may be into the rain.
+pub fn by_the_clock(outlook: Outlook, route: Route, mode: Mode, window: Window) -> Window {
+  if window.first == 0 { return window }
+  delay = outlook.now.round_down(1m) + 1m * window.first - outlook.now
+  if trip.worst_weather(outlook, route, mode, delay) == :dry { return window }
+  Window { ..window, first: window.first + 1 }
+}
+
 // Returns the whole minutes to stop for, if that would let the rain on the way back go by.
 pub fn dry_stay(outlook: Outlook, route: Route, mode: Mode, delay: Duration) -> Size? {
   claim if result is some(stay) {

@@ -1,4 +1,5 @@
-import ./samples { Shower, at, blinded, half_hour }
+import ./radar { Radar }
+import ./samples { Shower, at, blinded, half_hour, noon }
 import ./skies { outlook_of }
 import ./town
 
@@ -52,4 +53,30 @@ test "nor if the later ride back would come out of a blind spot" {
   outlook = outlook_of(half_hour([shower]).map(scan => Frozen.of(blinded(scan.value, spot))))
   expect Trip.plan(outlook, market(2), :there_and_back, 0s).first_rain()?.stage == :way_back
   expect stay(outlook, 2) is none
+}
+
+test "by the clock, a dry window opens at the same minute, whatever the second is" {
+  // This one is crossing the road to market now.
+  crossing = Shower { ..shower, start: at(42_500, 50_500), east: 500, north: 0 }
+  recent = Radar.new(half_hour([crossing]), town.example().bounds())
+  (route, mode) = (market(2), each(Mode.all))
+  var put_off = 0
+  for time in List.filled_by(120, halves => noon + 500ms * halves) {
+    outlook = recent.outlook(time, 15m) else panic("it's fresh")
+    window = dry_window(departures(outlook, route, mode)) else panic("there's no window")
+    expect by_the_clock(outlook, route, mode, window) == Window { ..window, first: 20 }
+    expect Trip.plan(outlook, route, mode, noon + 20m - time).is_dry()
+    if window.first == 19 {
+      put_off += 1
+      expect Trip.plan(outlook, route, mode, noon + 19m - time).first_rain() is not none
+    }
+  }
+
+  expect 0 < put_off < 120
+}
+
+test "a window that's open now stays open by the clock" {
+  outlook = outlook_of(half_hour([shower]))
+  window = dry_window(departures(outlook, market(2), :one_way)) else panic("there's no window")
+  expect window.first == 0 and by_the_clock(outlook, market(2), :one_way, window) == window
 }

@@ -245,6 +245,30 @@ test "round trips meet the rain when the rider really does, and no offer leads i
   expect offers >= 40 and stays >= 10
 }
 
+test "no clock time that's offered leads into the rain, at any second of the minute" {
+  set_time_limit(120s)
+  var later_offers = 0
+  for seed in 0..40 {
+    var rng = random.new(seed)
+    storm = draw_storm(edit rng, rng.between(300, 600), 3000, 5000)
+    recent = Radar.new(half_hour([storm]), post.area())
+    for route in town.example().routes {
+      outlook = recent.outlook(noon + 1ms * rng.below(900_000), 15m) else panic("it's fresh")
+      window = leaving.dry_window(leaving.departures(outlook, route, :one_way)) else continue
+      if window.first > 0 { later_offers += 1 }
+
+      offer = leaving.by_the_clock(outlook, route, :one_way, window)
+      ride = trip.duration_of(route, :one_way)
+      for minute in offer.first..=offer.last {
+        start = max(outlook.now.round_down(1m) + 1m * minute, outlook.now)
+        expect true_meeting(storm, start, ride, time => rider_at(route, time)).1 is none
+      }
+    }
+  }
+
+  expect later_offers >= 20
+}
+
 // Returns the worst that any of the outlooks has.
 fn worst_of(outlooks: [Outlook], weather: fn(Outlook) -> Weather) -> Weather {
   outlooks.map(one => weather(one)).max_by(one => Int(one)) else panic("there's an outlook")
