@@ -12,6 +12,7 @@ pub data Controls {
   route: Size = 0,
   mode: Mode = :one_way,
   leaves_later: Bool = false,
+  shows_clock_times: Bool = false,
   shows_help: Bool = false,
 }
 

@@ -33,6 +33,7 @@ pub fn show(edit chosen: Controls, current: Scene, max_lines: Size) {
   if ui.is_pressed(:up) { chosen.route = (chosen.route - 1).floor_mod(count) }
   if ui.is_pressed(:char('l')) { chosen.leaves_later = not chosen.leaves_later }
   if ui.is_pressed(:char('r')) { chosen.switch_mode() }
+  if ui.is_pressed(:char('t')) { chosen.shows_clock_times = not chosen.shows_clock_times }
 
   outlook = current.outlook()
   heading = palette.muted
@@ -48,7 +49,7 @@ pub fn show(edit chosen: Controls, current: Scene, max_lines: Size) {
     (route, mode) = (saved.routes[chosen.route], chosen.mode)
     trip_line(caption("now", not chosen.leaves_later), fresh, saved, route, mode, 0s)
     trip_line(caption("in 10 min", chosen.leaves_later), fresh, saved, route, mode, advice.wait)
-    leave_line(fresh, route, mode)
+    leave_line(current, fresh, route, mode, chosen.shows_clock_times)
   }
 }
 
@@ -103,16 +104,19 @@ fn caption(title: Str, is_on_map: Bool) -> Run {
   Run { text: "  {if is_on_map { "@" } else { " " }} {title.pad_end(10)}" }
 }
 
-fn leave_line(outlook: Outlook, route: Route, mode: Mode) {
+fn leave_line(current: Scene, outlook: Outlook, route: Route, mode: Mode, by_clock: Bool) {
   marks = leaving.departures(outlook, route, mode)
   window = leaving.dry_window(marks)
+  words = if by_clock {
+    times = window.map(dry => leaving.by_the_clock(outlook, route, mode, dry))
+    wording.clock_departure(times, current)
+  } else {
+    wording.departure(window)
+  }
+
   var runs: List<Run> = [caption("leave", false)]
   runs.append(marks.minutes.map(weather => palette.strip_mark([weather])))
-  runs.push(Run {
-    text: " {wording.departure(window)}",
-    style: if window is none { Style {} } else { palette.dry },
-  })
-
+  runs.push(Run { text: " {words}", style: if window is none { Style {} } else { palette.dry } })
   ui.styled_text(runs, wraps: false)
 }
 

@@ -1,5 +1,5 @@
 // A Session runs the view with no terminal.
-import zone { Zone }
+import zone { Offset, Zone }
 import ./geometry { Area }
 import ./radar { Radar }
 import ./samples { Echo, Shower, at, blinded, everywhere, half_hour, history, noon, paced }
@@ -603,6 +603,94 @@ test "the key line and the help have r, and fit" {
 
   screen = display.press("?")
   expect screen.contains("there and back") and screen.contains("hasn't formed yet")
+}
+
+const five_past_two = noon + 125m
+
+// Returns the example town at `now`, with showers that are 6 km wide and at `starts` at `newest`.
+fn clock_day(
+  starts: [geometry.Point],
+  speed: (Int, Int),
+  now: Moment = five_past_two,
+  newest: Moment = five_past_two,
+) -> Display {
+  showers = starts.map(start => Shower { ..coming_shower, start, east: speed.0, north: speed.1 })
+  var display = example_display(half_hour(showers).map(scan => {
+    Frozen.of(grid.Grid { ..scan.value, time: newest + (scan.time - noon) })
+  }))
+
+  display.now = now
+  display
+}
+
+// The shower that's crossing the road to market.
+const crossing = at(42_500, 50_500)
+
+test "t switches the line that says when to leave between minutes and the clock" {
+  var display = clock_day([at(47_500, 37_500)], northward)
+  before = display.press()
+  expect leave(before).1 == "dry if you leave within 11 min"
+  expect leave(display.press("t")).1 == "dry if you leave by 14:16"
+  expect leave(display.press("r")).1 == "no dry start found"
+  expect leave(display.press("r")).1 == "dry if you leave by 14:16"
+  expect leave(display.press(down)).1.starts_with("dry if you leave by 14:2")
+  expect display.press(up + "t") == before
+}
+
+test "a later window has two times, one way and there and back" {
+  var display = clock_day([crossing], eastward)
+  expect leave(display.press(each("", "r"))).1 == "dry if you leave in 20-30+ min"
+  expect leave(display.press("t")).1 == "dry if you leave 14:25-14:35+"
+}
+
+test "so does a gap between two showers" {
+  var display = clock_day([at(44_500, 50_500), at(26_500, 50_500)], eastward)
+  expect leave(display.press()).1 == "dry if you leave in 16-18 min"
+  expect leave(display.press("t")).1 == "dry if you leave 14:21-14:23"
+}
+
+test "the times go past midnight with no date" {
+  late = noon + 11h + 35m
+  expect leave(clock_day([crossing], eastward, late, late).press("t")).1
+    == "dry if you leave 23:55-00:05+"
+}
+
+test "the times are in the top line's zone" {
+  var display = clock_day([crossing], eastward)
+  display.setup.zone = Zone.from_changes(Offset { seconds: 3 * 3600, name: "EAT" }, [])
+  screen = display.press("t")
+  expect screen.starts_with("17:05 ") and leave(screen).1 == "dry if you leave 17:25-17:35+"
+}
+
+test "the first time doesn't slip back into the rain as the seconds go by" {
+  var display = clock_day([crossing], eastward)
+  _ = display.press("t")
+  for _ in 0..59 {
+    expect leave(display.wait(1s)).1 == "dry if you leave 14:25-14:35+"
+  }
+
+  expect leave(display.press("t")).1 == "dry if you leave in 19-30+ min"
+}
+
+test "t shows nothing while the grid is too old, but holds for the next one" {
+  var display = clock_day([crossing], eastward, newest: five_past_two - 16m)
+  stale = display.press()
+  expect not has_prediction(stale) and display.press("t") == stale
+
+  display.radar = clock_day([crossing], eastward).radar
+  expect leave(display.press()).1 == "dry if you leave 14:25-14:35+"
+}
+
+test "t changes nothing but the words on its line, and a second t brings them back" {
+  var display = market_day(at(47_500, 37_500), northward, shelter: true)
+  before = display.press(each("", "r", "l", "z\t", down + "r", right))
+  after = display.press("t")
+  expect after.lines().size == before.lines().size and not leave(after).1.contains("min")
+  for index, line in after.lines() {
+    if not line.starts_with("    leave ") { expect line == before.lines()[index] }
+  }
+
+  expect leave(after).0 == leave(before).0 and display.press("t") == before
 }
 
 // `reach_limit` runs the clock on to within a few seconds of the age at which the grid is too old.

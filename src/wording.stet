@@ -3,6 +3,7 @@ import math { tau }
 import ./countdown { Countdown, Timeline }
 import ./leaving { Window }
 import ./patches { Velocity }
+import ./scene { Scene }
 
 // Rain that's slower than this many km/h has no direction worth giving.
 const crawl_kmh = 3
@@ -83,5 +84,17 @@ pub fn departure(window: Window?) -> Text {
     "dry if you leave within {last}"
   } else {
     "dry if you leave in {dry.first}-{last}"
+  }
+}
+
+// The window's minutes are counted from the one that's on the top line's clock.
+pub fn clock_departure(window: Window?, current: Scene) -> Text {
+  dry = window else return departure(window)
+  if dry.last == 0 { return departure(window) }
+  last = "{current.clock(current.now + 1m * dry.last)}{if dry.may_last { "+" } else { "" }}"
+  if dry.first == 0 {
+    "dry if you leave by {last}"
+  } else {
+    "dry if you leave {current.clock(current.now + 1m * dry.first)}-{last}"
   }
 }

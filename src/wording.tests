@@ -1,5 +1,9 @@
 import vectors { vec2 }
-import ./samples
+import zone { Offset, Zone }
+import ./radar { Radar }
+import ./samples { noon }
+import ./scene { Setup }
+import ./town
 
 test "times are rounded toward now" {
   expect [-72h, -150m, -119s, -59s, 5m].map(offset => relative(offset))
@@ -37,10 +41,12 @@ test "unknown minutes are never worded as dry" {
 }
 
 // Each mark is a departure. The last one is repeated up to minute 30.
-fn offer_for(marks: Str) -> Text {
+fn window_of(marks: Str) -> Window? {
   minutes = samples.weather_of(marks + marks.last_bytes(1).repeat(31 - marks.size))
-  departure(leaving.dry_window(Timeline { minutes }))
+  leaving.dry_window(Timeline { minutes })
 }
+
+fn offer_for(marks: Str) -> Text { departure(window_of(marks)) }
 
 test "the dry departures that begin now are offered, however few" {
   expect offer_for("..l") == "dry if you leave within 1 min"
@@ -56,4 +62,25 @@ test "later ones are only offered from three in a row" {
   expect offer_for("?.") == "dry if you leave in 1-30+ min"
   expect offer_for("l".repeat(28) + ".") == "dry if you leave in 28-30+ min"
   expect offer_for(each("l".repeat(29) + ".", "l..?..l", "l", "?")) == "no dry start found"
+}
+
+// Returns the words by the clock, at 14:05 UTC.
+fn clock_offer_for(marks: Str, local: Zone = Zone.new_utc()) -> Text {
+  (setup, recent) = (Setup { town: town.example(), zone: local, max_age: 15m }, Radar.empty())
+  clock_departure(window_of(marks), Scene { setup, radar: recent, now: noon + 125m })
+}
+
+test "departures can be given by the clock" {
+  expect clock_offer_for("lll..llll...llllllll.") == "dry if you leave 14:14-14:16"
+  expect clock_offer_for("lll..llll...?lllllll.") == "dry if you leave 14:14-14:16+"
+  expect clock_offer_for("..l") == "dry if you leave by 14:06"
+  expect clock_offer_for(each(".llll.", ".?")) == "dry if you leave now"
+  expect clock_offer_for(".") == "dry if you leave by 14:35+"
+  expect clock_offer_for("l".repeat(29) + ".") == "no dry start found"
+}
+
+test "each time is what the clock will show then, even if it's put forward meanwhile" {
+  (winter, summer) = (Offset { seconds: 0, name: "W" }, Offset { seconds: 3600, name: "S" })
+  local = Zone.from_changes(winter, [(noon + 135m, summer)])
+  expect clock_offer_for("lllllllll...l", local) == "dry if you leave 14:14-15:16"
 }
