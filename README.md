@@ -29,6 +29,7 @@ Observed frames have shaded rain (`░▒▓`) in a solid border, and forecast f
 |-|-|
 | ↑ ↓, l | choose a route, and show it leaving now or in ten minutes |
 | r | switch all routes between one way and there and back |
+| t | switch the line "leave" between minutes and clock times |
 | Tab | choose the place whose countdown is large |
 | Space, ← →, n | pause the loop, step through it, go to the newest grid |
 | z, ?, q | zoom out or in, help, quit |
@@ -52,14 +53,18 @@ Without shelter, the whole stop is checked, and a minute there wets a rider as m
 
 The line "leave" is for the chosen route, one way or there and back. It has a mark for each departure from 0 to 30 whole minutes away, which shows that trip's worst weather.
 
-| It says | When |
-|-|-|
-| dry if you leave within 7 min | leaving now is dry, and so is each minute up to that one |
-| dry if you leave now | leaving now is dry, and the next minute isn't |
-| dry if you leave in 17-24 min | that's the first run of at least three dry departures, since narrower gaps can't be trusted |
-| no dry start found | there's no such run |
+| It says | After `t`, at 14:05 | When |
+|-|-|-|
+| dry if you leave within 7 min | dry if you leave by 14:12 | leaving now is dry, and so is each minute up to that one |
+| dry if you leave now | the same | leaving now is dry, and the next minute isn't |
+| dry if you leave in 17-24 min | dry if you leave 14:22-14:29 | that's the first run of at least three dry departures, since narrower gaps can't be trusted |
+| no dry start found | the same | there's no such run |
 
-A "+" follows the last number if it's 30, or if the next departure is unknown. Only whole minutes are tried, so a rider who leaves between two dry ones could still graze a shower. Without a forecast, the line is gone.
+A "+" follows the last number or time if that's 30 minutes away, or if the next departure is unknown. Each mark stands for one departure, so a rider who leaves between two dry ones could still graze a shower. Without a forecast, the line is gone.
+
+`t` switches these words to clock times, until it's pressed again. They go by the top line's clock, in practice too. Countdowns, stays and the table of routes stay in minutes.
+
+A time means the start of that minute. At 14:05:40, "in 17-24 min" runs from 14:22:40 to 14:29:40. It reads "14:22-14:29" if leaving at 14:22:00 is dry too, and otherwise "14:23-14:29". The other times then fall between two dry marks, so the limit about grazing applies to them.
 
 When a sheltered round trip is dry going out and has rain coming back, longer stops of up to 30 minutes are tried. If three in a row give a dry ride back, that trip's line offers the first, as in "rain on way back, dry if you stay 18 min". That counts the whole stop. Everything else on the screen keeps to `stop_min`.
 

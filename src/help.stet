@@ -16,11 +16,11 @@ const page = """
          weather. A + means that it may be dry for longer.
   stay   the whole stop, under shelter, that gives a dry ride back
 
-  ↑ ↓    choose a route         Space  pause or play the loop
-  l      leave now, or later    ← →    step through its frames
-  r      there and back, or one way
-  Tab    choose a place         n      show the newest grid
-  z      zoom out or in         ? Esc  close this page
+  ↑ ↓    choose a route                   Space  pause or play the loop
+  l      leave now, or later              ← →    step through its frames
+  r      there and back, or one way       n      show the newest grid
+  t      leave by the clock, or minutes   z      zoom out or in
+  Tab    choose a place                   ? Esc  close this page
 
   The forecast moves the rain that's there. It can't see a storm that
   hasn't formed yet.

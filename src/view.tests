@@ -605,6 +605,12 @@ test "the key line and the help have r, and fit" {
   expect screen.contains("there and back") and screen.contains("hasn't formed yet")
 }
 
+test "the help has t, and all of each line fits" {
+  screen = Display.new().press("?")
+  expect screen.contains("t      leave by the clock, or minutes")
+  expect screen.contains("step through its frames") and screen.contains("close this page")
+}
+
 const five_past_two = noon + 125m
 
 // Returns the example town at `now`, with showers that are 6 km wide and at `starts` at `newest`.
