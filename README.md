@@ -169,6 +169,7 @@ These hold for every call that returns. They're about the answers that the scree
 
 - Each of the 31 departures has the worst weather of its own trip, and every whole minute that's offered gives a trip that's dry throughout.
 - If leaving now is dry, its unbroken run is offered. Otherwise the first run of at least three is, if there is one. The offer ends where the run does, and is open-ended just when the next departure is unknown or past 30 minutes.
+- By the clock, every time that's offered gives a trip that's dry throughout, or lies between two dry departures a minute apart. The offer is never empty, and only opens a minute late if its first time wouldn't be dry. Writing it as hours and minutes, in the right time zone, is only tested.
 - A stay is only offered under shelter. It's longer than `stop_min`, and the whole trip is dry with it, and with one and two minutes more, all within 30. That it's the shortest such stay, and for which trips it's offered, are only tested.
 
 The compiler also checks that only the radar's module makes a forecast, and that only practice makes an invented storm.
@@ -179,7 +180,7 @@ The compiler also checks that only the radar's module makes a forecast, and that
 - **That separate storms don't disturb each other.** On drawn skies with up to five showers and storms, or with drizzle beside a storm, and grids 5, 10 and 15 minutes apart, countdowns, routes and frames have to be exactly the worst of what each gives alone, and a countdown has to end when the first rain really comes.
 - **That a shower isn't forgotten in a blind spot.** Once two grids have shown its motion, the promise has to end before it really comes.
 - **That echoes win no more than three dry minutes.** It's tried with steady, ragged and blinking echoes, on two to seven grids. It doesn't hold for every sky, as the table above shows, and the tests name the one of theirs that breaks it. That an echo is forecast to stay is only tested too.
-- **Everything on the screen.** That includes the marking of forecast frames and of practice, and that countdowns leave when their grid is too old, at every limit from 1 to 60 minutes.
+- **Everything on the screen.** That includes the marking of forecast frames and of practice, that `t` changes only the line "leave", and that countdowns leave when their grid is too old, at every limit from 1 to 60 minutes.
 - Reading grids and towns, watching the folder, matching patches, that rain with no motion is expected to stay, and the practice storms.
 
 Two scripts run the built program on grids of a million cells, one with 2,500 echoes and one with some 200 showers. The second also checks that `r` takes under 0.2 seconds there.

@@ -51,9 +51,15 @@ pub fn dry_window(marks: Timeline) -> Window? {
 // Counts a window's minutes from the start of the minute that's on the clock, and not from now.
 // That brings its first departure forward by up to a minute, which may be into the rain.
 pub fn by_the_clock(outlook: Outlook, route: Route, mode: Mode, window: Window) -> Window {
+  spec early = 1m * window.first - (outlook.now - outlook.now.round_down(1m))
+  spec is_kept = window.first == 0 or trip.worst_weather(outlook, route, mode, early) == :dry
+
+  claim result.first == if is_kept { window.first } else { window.first + 1 }
+  claim result.last == window.last and result.may_last == window.may_last
+
   if window.first == 0 { return window }
-  delay = outlook.now.round_down(1m) + 1m * window.first - outlook.now
-  if trip.worst_weather(outlook, route, mode, delay) == :dry { return window }
+  seconds = outlook.now - outlook.now.round_down(1m)
+  if trip.worst_weather(outlook, route, mode, 1m * window.first - seconds) == :dry { return window }
   Window { ..window, first: window.first + 1 }
 }
 

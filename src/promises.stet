@@ -194,6 +194,33 @@ pub fn offered_departure_is_dry(outlook: Outlook, route: Route, mode: Mode, minu
   Trip.plan(outlook, route, mode, 1m * minute).is_dry()
 }
 
+// A rider who leaves as the clock turns to an offered minute, or now if it already has, is on a dry
+// trip, or else between two dry marks. So they're never ahead of the first one or behind the last.
+pub fn offered_clock_time_is_dry_or_between_dry_marks(
+  outlook: Outlook,
+  route: Route,
+  mode: Mode,
+  minute: Int,
+) -> Bool {
+  claim result
+
+  marks = leaving.departures(outlook, route, mode)
+  window = leaving.dry_window(marks) else return true
+  times = leaving.by_the_clock(outlook, route, mode, window)
+  if times.first > times.last { return false }
+  if not times.first <= minute <= times.last { return true }
+
+  delay = max(1m * minute - (outlook.now - outlook.now.round_down(1m)), 0s)
+  if minute == window.first { return Trip.plan(outlook, route, mode, delay).is_dry() }
+  prove marks.weather(minute - 1) == :dry
+  prove marks.minutes[minute - 1] == :dry
+  prove marks.weather(minute) == :dry
+  prove marks.minutes[minute] == :dry
+  1m * (minute - 1) <= delay <= 1m * minute
+    and Trip.plan(outlook, route, mode, 1m * (minute - 1)).is_dry()
+    and Trip.plan(outlook, route, mode, 1m * minute).is_dry()
+}
+
 pub fn offered_stay_is_dry(outlook: Outlook, route: Route, mode: Mode, delay: Duration) -> Bool {
   claim result
 
