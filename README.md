@@ -64,7 +64,7 @@ A "+" follows the last number or time if that's 30 minutes away, or if the next 
 
 `t` switches these words to clock times, until it's pressed again. They go by the top line's clock, in practice too. Countdowns, stays and the table of routes stay in minutes.
 
-A time means the start of that minute. At 14:05:40, "in 17-24 min" runs from 14:22:40 to 14:29:40. It reads "14:22-14:29" if leaving at 14:22:00 is dry too, and otherwise "14:23-14:29". The other times then fall between two dry marks, so the limit about grazing applies to them.
+A time means the start of that minute. At 14:05:40, "in 17-24 min" runs from 14:22:40 to 14:29:40. It reads "14:22-14:29" if leaving at 14:22:00 is dry too, and otherwise "14:23-14:29". The times from 14:23 to 14:29 fall between two dry marks, so the limit about grazing applies to them.
 
 When a sheltered round trip is dry going out and has rain coming back, longer stops of up to 30 minutes are tried. If three in a row give a dry ride back, that trip's line offers the first, as in "rain on way back, dry if you stay 18 min". That counts the whole stop. Everything else on the screen keeps to `stop_min`.
 

@@ -213,9 +213,7 @@ pub fn offered_clock_time_is_dry_or_between_dry_marks(
   delay = max(1m * minute - (outlook.now - outlook.now.round_down(1m)), 0s)
   if minute == window.first { return Trip.plan(outlook, route, mode, delay).is_dry() }
   prove marks.weather(minute - 1) == :dry
-  prove marks.minutes[minute - 1] == :dry
   prove marks.weather(minute) == :dry
-  prove marks.minutes[minute] == :dry
   1m * (minute - 1) <= delay <= 1m * minute
     and Trip.plan(outlook, route, mode, 1m * (minute - 1)).is_dry()
     and Trip.plan(outlook, route, mode, 1m * minute).is_dry()
