@@ -139,48 +139,51 @@ These rules have limits:
 
 ## What's proved
 
-These hold for every call that returns. They're about the answers that the screen is given, and not about how it words them.
+The proofs say that answers keep to the forecast, and that the forecast keeps to the newest grid. They hold for every call that returns. They don't cover:
+
+- **Whether the forecast comes true.** Telling storms apart, measuring their courses, and choosing which rain takes which course are only tested. With a wrong course, rain can come during a dry promise.
+- **Whether it says dry whenever it could.** A forecast that said "unknown" in place of "dry" would pass.
+- **The files and the screen.** Reading the grids and the town, asking about the right place, route and time, and wording the answer are only tested.
 
 **Dry means seen dry**
 
 - The forecast is made from the newest grid exactly as it was read, echoes included.
-- A place that this grid didn't measure never gets a countdown with dry minutes in it, and a route that crosses such ground is never advised as dry.
-- While the grid is under 5 minutes old, a place where it shows rain never gets a countdown that starts dry, and a trip that leaves now isn't dry if its first minute crosses such rain.
-- A countdown or a trip is only dry where the forecast is, at that time on the clock. The one exception is a stop under shelter.
-- When rain is moving, the forecast only says dry if, for every storm that's followed, the ground upwind was measured and has none of the rain that moves with that storm. That ground is found by going against the storm's measured wind, five minutes at a time, for the start and for the end of the time in question. It's both of those and the box between them. Measuring the wind, and reading it off at a point, are only tested.
-- Every wet cell moves with exactly one storm's wind. If that brings it to a place within the hour, the forecast has rain there, whatever the other storms do. Telling storms apart, and which rain moves with which, are only tested.
-- With no motion, the forecast only says dry if every cell from which rain at 90 km/h could arrive since the grid's time was measured, and was dry or is a still echo.
-- With no motion, rain is only forecast for more than 15 minutes after its grid if echoes have been looked for over 15 minutes. That it's then confined to the echoes is only tested.
-- A cell is only excused as a still echo if it's wet in more than half of the grids, two of them at least 15 minutes apart. The rest of the rule for echoes is only tested.
+- A place that this grid didn't measure never gets a countdown with dry minutes in it. A route that crosses such ground is never called dry.
+- While the grid is under 5 minutes old, a place where it shows rain is never dry now. Nor is a trip that leaves now and crosses that rain in its first minute.
+- A countdown or a trip is only dry where the forecast is, at that time. The one exception is a stop under shelter.
+- While any storm is followed, all the rain in the grid moves, each cell on one storm's course. If that brings rain to a place within an hour of the grid, the forecast has rain there. It only says dry if the radar also saw the ground upwind, on every storm's course.
+- While no storm is followed, the forecast only says dry where rain at 90 km/h couldn't have come from anywhere wet or unseen, still echoes aside.
+- A cell is only set aside as a still echo if it's wet in more than half of the grids, two of them at least 15 minutes apart. The rest of the rule for echoes is only tested.
 
 **Old grids**
 
-- The screen is handed a forecast exactly when the newest grid is neither older than the limit nor in the future. Without one, the loop has no forecast frames.
+- There's a forecast exactly when the newest grid is neither older than the limit nor in the future. Without one, the loop has no forecast frames. A grid's age goes by its file's name, so an old picture under a new name counts as fresh.
 
 **Countdowns and routes**
 
-- A countdown counts exactly the minutes for which the forecast stays dry, or stays wet. It stops at the first unknown minute.
-- Every meter of a route's first 1,000 km is in a part of at most 100 m. That part gets the forecast for its ground, over a time that includes the moment when the rider is at that meter. Positions and the lengths of legs are rounded to whole meters.
-- On a route of up to 1,000 km, the same goes for the way back, which starts when the stop ends. Every millisecond of a stop without shelter gets the far end's forecast, over a time that includes it.
+- A countdown counts the minutes for which the forecast stays dry, or stays wet, and stops at the first unknown one. Rain in a grid that has just arrived can make its first minute wet.
+- Every meter of a route of up to 1,000 km gets the forecast for the time when the rider is reckoned to be there, going out and coming back. So does all of a stop without shelter.
+- **That reckoning can be early.** It rounds the distance from each point to the next down to a whole meter. That's only seconds with points 100 m apart, but it can be a tenth of the ride with points 8 m apart, as in a GPS track. A wet trip can then read as dry.
 - A round trip is only dry if the one-way trip that leaves at the same time is.
-- Waiting is only advised if the later trip is dry throughout, or has no unknown part and under three quarters of the rain, with moderate rain counting 4 times and heavy 12 times. Wet or dry, all of that trip's ground was measured, and so was the ground upwind of it on every storm's course, except during a stop under shelter. That a drier trip does get advised, how heavy the rain is, and how much a minute at the stop counts, are only tested.
+- Waiting is only advised if the later trip is dry, or has no unknown part and under three quarters of the rain. Moderate rain counts 4 times as much as light, and heavy 12 times. How heavy the rain is, how much a minute at the stop counts, and that a drier trip does get advised are only tested.
+- Waiting is never advised unless the radar saw all of the later trip's ground, and the ground upwind of it on every storm's course. A stop under shelter is left out.
 
 **When to leave**
 
-- Each of the 31 departures has the worst weather of its own trip, and every whole minute that's offered gives a trip that's dry throughout.
-- If leaving now is dry, its unbroken run is offered. Otherwise the first run of at least three is, if there is one. The offer ends where the run does, and is open-ended just when the next departure is unknown or past 30 minutes.
-- By the clock, every time that's offered gives a trip that's dry throughout, or lies between two dry departures a minute apart. The offer is never empty, and only opens a minute late if its first time wouldn't be dry. Writing it as hours and minutes, in the right time zone, is only tested.
-- A stay is only offered under shelter. It's longer than `stop_min`, and the whole trip is dry with it, and with one and two minutes more, all within 30. That it's the shortest such stay, and for which trips it's offered, are only tested.
+- Each of the 31 departures has the worst weather of its own trip, and every one that's offered is dry throughout.
+- If leaving now is dry, the offer starts now. Otherwise it's the first run of at least three dry departures, if there is one. It ends where the run does, and has a "+" just when the next departure is unknown or past 30 minutes.
+- By the clock, every time that's offered is dry throughout, or lies between two dry departures a minute apart. The offer is never empty, and only opens a minute late if its first time wouldn't be dry.
+- A stay is only offered under shelter, and is longer than `stop_min`. The whole trip is dry with it, and with one and two minutes more, all within 30. That it's the shortest such stay, and for which trips it's offered, are only tested.
 
 The compiler also checks that only the radar's module makes a forecast, and that only practice makes an invented storm.
 
 ## What's only tested
 
-- **That the forecast is right.** Countdowns, trips, round trips, and the departures and stays that are offered, are compared with the time when a drawn storm really arrives, at 6 to 84 km/h. They have to be right to within 710 m, which is half a cell's diagonal, plus 4% of the distance that the storm has traveled.
+- **That the forecast is right.** Countdowns, trips, round trips, and the departures and stays that are offered, are compared with the time when a drawn storm really arrives, at 6 to 84 km/h. They have to be right to within 710 m, which is half a cell's diagonal, plus 4% of the distance that the storm has traveled. Those storms are at least 6 km across, and their grids are at least 5 minutes apart. A smaller, slow shower can get a wrong course, most often with grids that are closer together, as [REVIEWS.md](REVIEWS.md) shows.
 - **That separate storms don't disturb each other.** On drawn skies with up to five showers and storms, or with drizzle beside a storm, and grids 5, 10 and 15 minutes apart, countdowns, routes and frames have to be exactly the worst of what each gives alone, and a countdown has to end when the first rain really comes.
 - **That a shower isn't forgotten in a blind spot.** Once two grids have shown its motion, the promise has to end before it really comes.
 - **That echoes win no more than three dry minutes.** It's tried with steady, ragged and blinking echoes, on two to seven grids. It doesn't hold for every sky, as the table above shows, and the tests name the one of theirs that breaks it. That an echo is forecast to stay is only tested too.
-- **Everything on the screen.** That includes the marking of forecast frames and of practice, that `t` changes only the line "leave", and that countdowns leave when their grid is too old, at every limit from 1 to 60 minutes.
-- Reading grids and towns, watching the folder, matching patches, that rain with no motion is expected to stay, and the practice storms.
+- **Everything on the screen.** That includes the marking of forecast frames and of practice, clock times and their time zone, that `t` changes only the line "leave", and that countdowns leave when their grid is too old, at every limit from 1 to 60 minutes.
+- Reading grids and towns, watching the folder, matching patches, that rain with no motion is expected to stay for only 15 minutes unless it's an echo, and the practice storms.
 
 Two scripts run the built program on grids of a million cells, one with 2,500 echoes and one with some 200 showers. The second also checks that `r` takes under 0.2 seconds there.
