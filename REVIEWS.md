@@ -58,3 +58,54 @@ README.md or NOTES.md allows each of these. I tried them, and each could get a r
 - **The screen:** long, wide and control characters in names, 35 places and 10 routes, terminals from 1 by 1 to 300 by 100, six forms of `TZ`, and practice with the radar off and on again.
 
 I didn't try the limits that README.md has already measured: echoes that touch a storm, look-alike showers in two grids, and grazes between two dry marks.
+
+## 2027-01-09, a second look, at 2730b76
+
+Two more bugs, both seen in the built program at 80 by 24. The two above are still open. The town, grids and showers are as described above, unless a case says otherwise.
+
+### Bug 3. Just after a radar outage, old grids turn a careful answer into a wrong, long dry promise
+
+**Input:** a radar that scans every minute was down for 24 minutes, and has just come back. The folder has grids from 30, 29, 28, 27, 26, 25, 1 and 0 minutes ago. There's one shower, which keeps its shape and its course, in plain view, with no echoes.
+
+| The shower | At the waiting post, it really | The program says |
+|-|-|-|
+| at (43200, 45200), moving 250 east and 150 north | rains from 18 minutes on, and is 14 mm/h at 27 | "dry for 59+ min", and for Market "dry if you leave within 30+ min". The top line has "E at 19 km/h", for NE at 17. |
+| at (45700, 47000), moving 200 east and 50 north | rains from 11 minutes on | "dry for 59+ min". The top line has 8 km/h, for 12. |
+| radius 5000, at (42700, 47300), moving 200 east and 50 north | has moderate rain from 15 minutes on | "rain in 27 min" |
+
+**The right answer** is a countdown near the real time, or else a short promise. With all 31 grids, the first two give "rain in 17 min" and "rain in 12 min". With only the newest two grids, they give "dry for 1+ min" and "not known". Adding just the grid from 30 minutes ago brings back "dry for 59+ min". NOTES.md says that "while the folder has under about 20 minutes of grids, slow rain and small showers get short promises in place of countdowns", and this folder has eight minutes' worth.
+
+**How often:** I drew lone storms with radii of 3 to 10.5 km, at 6 to 42 km/h, with two or three grids since the outage. Rain came at least 4 minutes inside a promise, at one of 25 places, in 64 of 200 skies with a scan every minute, 34 of 200 with one every two minutes, and none of 200 with one every five. In a new folder with no outage, it was 1 of 200 at each of the first two paces. In the cases that I followed, it was over once the new grids spanned four minutes.
+
+### Bug 4. A band of rain that lies at a slant is taken to slide along itself too fast
+
+**Input:** one straight band, with both ends in plain view, and the usual seven grids five minutes apart. It's 20 mm/h along the line between its two ends, and falls evenly to 0 at its radius from that line. It keeps its shape and its course.
+
+| The band | At the waiting post, it really | The program says |
+|-|-|-|
+| radius 4000, from (62600, 40000) to (65200, 70000), moving 450 west and 420 north. The grid's corner is at (-7000, -7000). | rains from 21 minutes on, and is 12 mm/h at 27 | "dry for 59+ min". The top line has 57 km/h, for 37. |
+| radius 5000, from (37000, 53500) to (67000, 56000), moving 450 west and 150 south | rains for 50 minutes, and is 18 mm/h at 35 | "wet for 35 min". The top line has 57 km/h, for 28. |
+
+**The right answer** is about "rain in 21 min" and "wet for 50 min". A round storm of the same radius, at the first band's southern end, gives "rain in 20 min" and 37 km/h. README.md expects storms of this size, on grids this far apart, to be right to within 710 m plus 4% of their travel, and gives no limit for their shape. The second band is some 7 km out.
+
+**How often:** it's rare for it to matter, since it only shows near a band's ends. Of 400 bands with an end passing near town, 7 brought rain at least 4 minutes inside a promise, at one of 25 places. These bands are smoother than real ones. The first still reads "dry for 59+ min" if its strength varies by up to 10% along its length. At 30% its countdown is right, though it reads 49 km/h.
+
+### For the owner to decide
+
+These go on from the five above. I don't count them as bugs, but each could get a rider soaked.
+
+6. **Should a storm that has just stopped still be said to leave?** One of radius 5 km comes at 500 east, and stops dead over the post. With the last three grids identical, the screen says "rain moving E at 23 km/h", "wet for 12 min" and "dry if you leave in 12-30+ min". It's "wet for 59+ min" one grid later. README.md doesn't say that a storm's stopping goes unseen.
+7. **Should a newest grid that's suddenly all zeros be trusted?** The shower at (42500, 50500), moving 500 east, gives "rain in 8 min". If a fault blanks the newest grid, it's "dry for 59+ min" and "rain moving E at 30 km/h". A sky that's really clear gets a shorter promise.
+8. **Should two grids be enough for a long promise, among look-alike showers?** With two grids 15 minutes apart, a shower at (34500, 50500), moving 800 east, gives "rain in 15 min". Add its twin at (22500, 61600), moving 800 west, and it's "dry for 59+ min". README.md gives this limit.
+9. **Should rain that was seen going into a blind spot shorten promises?** The blind spot runs from (16000, 44000) to (44000, 57000). A shower at (39500, 50500), moving 800 east, shows only in the oldest grid, and comes in 9 minutes. With the far storm, it's "dry for 59+ min". README.md gives this limit too.
+10. **Do sharp-edged storms need to be allowed for?** A radar that reports a few levels gives storms with one rate right out to the edge. Of 150 such storms, 27 came at least 4 minutes inside a promise, at one of 25 places. The worst misses were over half an hour ahead. One of 10 mm/h and radius 3000, at (48100, 41800), moving 22 east and 130 north, reads "dry for 59+ min" and comes in 41.
+
+### What else I tried
+
+- **No misses** in 1,050 fields of ragged, scattered rain on one wind, some changing shape, with grids 5 to 20 minutes apart. Nor in 150 skies each with cells of 300 to 990 m, blind wedges, storms up to 110 km across, rain at 78 to 90 km/h, rain at 6 to 12 km/h, and small showers on fine cells.
+- **A few misses,** from one to five in 150 or 200 skies each, with storms that grow or fade, noisy rates, a round radar's edge, blank or half-blind grids in the past, and a second storm on another course. I didn't count these, as they're near the limits that README.md gives, and the rain was half an hour or more away in all but one.
+- **Limits that did no harm in my cases:** a hilltop touching a slow shower, and specks in one cell of 200 to 1,000. Rain at 120 km/h came 4 minutes inside a promise.
+- **Speed:** ragged rain on grids of up to 2000 by 2000, and 31 grids of a million cells, gave a forecast in under 2 seconds. Keys took under 0.1 seconds there, and with a route of 3,000 points. A mistyped point 9,000 km away makes them take up to 2 seconds.
+- **The rest:** long names, a town file that's cut short, doubled or has a key twice, 240 random presses in practice, and stopping the process until its grid was too old.
+
+I didn't try grazes between two dry marks.
