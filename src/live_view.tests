@@ -3,21 +3,20 @@ import tasks
 import zone
 import extra/tui
 import server/scenarios { HostProcess, becomes_true, start_command, write_file }
+import ./grid { Grid }
 import ./main
-import ./samples { Shower, at, noon, scan_of }
+import ./samples { Echo, Shower, at, half_hour, noon, scan_of }
 
 const town_file = `{"name": "Here", "places": [{"name": "Post", "at": [40750, 30500]}]}`
 
 // Writes the sample shower's grid for `minute`, as if the clock had shown noon at `start`.
 fn deliver(start: Moment, minute: Int) {
   scan = scan_of([Shower { start: at(25_000, 30_500), east: 500, north: 0 }], noon + 1m * minute)
-  var text = "ncols 64\nnrows 64\nxllcorner 0\nyllcorner 0\ncellsize 1000\n"
-  for row in reverse 0..64 {
-    for column in 0..64 { text.add("{F64(scan.rate(column, row) else 0) / 10.0} ") }
-    text.add("\n")
-  }
+  write_grid(scan, start + 1m * minute)
+}
 
-  write_file("grids/{zone.format("%Y%m%dT%H%MZ", start + 1m * minute)}.asc", text)
+fn write_grid(scan: Grid, time: Moment) {
+  write_file("grids/{zone.format("%Y%m%dT%H%MZ", time)}.asc", samples.file_of(scan))
 }
 
 fn screen(app: HostProcess) -> Text {
@@ -72,5 +71,89 @@ test "the limit on a grid's age is the one in --stale-after, or else 15 minutes"
     expect screen(app).contains("RADAR OUT OF DATE") and not screen(app).contains("MIN UNTIL")
     app.type_text("q")
     expect app.wait_for_exit(1s) == 0
+  })
+}
+
+const example_town: [u8] = embed "../example/town.json"
+const repeating = "The radar is repeating itself"
+
+// Starts the program on the example town, as a minute begins. The folder has these grids five
+// minutes apart, and the last is named for that minute.
+fn start_with(scans: [Frozen<Grid>]) -> HostProcess {
+  start = Clock.now().round_up(1m)
+  _ = tasks.sleep(start + 1s - Clock.now())
+  write_file("town.json", example_town)
+  for index, scan in scans {
+    write_grid(scan.value, start - 5m * (scans.size - 1 - index))
+  }
+
+  app = start_command("grids --town town.json", has_terminal: true)
+  expect shows(app, "OBSERVED")
+  app
+}
+
+// It's 8 minutes from the waiting post.
+const near_shower = Shower {
+  start: at(42_500, 50_500),
+  east: 500,
+  north: 0,
+  radius: 3000,
+  peak: 200,
+}
+
+test "a feed that sticks keeps the age and the countdown of its last real grid" with scenarios {
+  set_time_limit(120s)
+  real = half_hour([near_shower])
+  scenarios.run(main.main, autostart: false, () => {
+    shown = screen(start_with(real + List.filled(2, real[6])))
+    expect shown.contains("radar 10 min old, rain moving E at 30 km/h")
+    expect shown.contains("wet for 9 min")
+    expect shown.contains(repeating)
+  })
+}
+
+test "one that stays stuck is out of date, until a grid differs" with scenarios {
+  set_time_limit(120s)
+  real = half_hour([near_shower])
+  scans = if each(false, true) { real + List.filled(4, real[6]) } else { List.filled(7, real[6]) }
+  scenarios.run(main.main, autostart: false, () => {
+    app = start_with(scans)
+    for _ in 0..8 {
+      shown = screen(app)
+      expect shown.contains("RADAR OUT OF DATE") and shown.contains(repeating)
+      expect not ["dry", "wet", "rain in", "go now", "leave", "FORECAST"].any(
+        word => shown.contains(word)
+      )
+      _ = tasks.sleep(1s)
+    }
+
+    write_grid(real[0].value, Clock.now().round_up(1m))
+    _ = tasks.sleep(1m)
+    expect shows(app, "radar 0 min old") and not screen(app).contains(repeating)
+  })
+}
+
+test "a clear sky isn't a repeat, with or without masts" with scenarios {
+  set_time_limit(120s)
+  masts =
+    [at(40_500, 57_500), at(56_500, 56_500), at(46_500, 42_500)].map(spot => Echo { at: spot })
+  scans = half_hour([], masts.first_items(each(0, 3)))
+  scenarios.run(main.main, autostart: false, () => {
+    shown = screen(start_with(scans))
+    expect shown.contains("radar 0 min old") and shown.contains("dry for 39+ min")
+    expect not shown.contains(repeating)
+  })
+}
+
+test "a shower that stands still is only a repeat if its strength never changes" with scenarios {
+  set_time_limit(120s)
+  still = Shower { start: at(49_500, 50_500), east: 0, north: 0, radius: 4000 }
+  peaks: [grid.Rate; 2] = [200, each(220, 200)]
+  scans = List.filled_by(7, turn => half_hour([Shower { ..still, peak: peaks[turn % 2] }])[turn])
+  scenarios.run(main.main, autostart: false, () => {
+    shown = screen(start_with(scans))
+    is_stuck = peaks[0] == peaks[1]
+    expect shown.contains("wet for 59+ min") == not is_stuck
+    expect shown.contains("RADAR OUT OF DATE") == is_stuck and shown.contains(repeating) == is_stuck
   })
 }

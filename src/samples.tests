@@ -104,6 +104,21 @@ pub fn paced(scans: [Frozen<Grid>], minutes: Int) -> List<Frozen<Grid>> {
   scans.filter(scan => (noon - scan.time) / 1m % minutes == 0)
 }
 
+// Returns the text of a grid's file.
+pub fn file_of(scan: Grid) -> Text {
+  var text = "ncols {scan.columns}\nnrows {scan.rows}\ncellsize {scan.cell_size}\n"
+  text.add("xllcorner {scan.corner.east}\nyllcorner {scan.corner.north}\n")
+  for row in reverse 0..scan.rows {
+    for column in 0..scan.columns {
+      text.add(if scan.rate(column, row) is some(tenths) { "{F64(tenths) / 10.0} " } else { "-1 " })
+    }
+
+    text.add("\n")
+  }
+
+  text
+}
+
 // Reads weather from marks: . is dry, l is light, m is moderate, H is heavy and ? is unknown.
 pub fn weather_of(marks: Str) -> List<Weather> {
   marks.bytes.map(mark => Weather.all[".?lmH".find(mark) else panic("that isn't a mark")])
