@@ -1,5 +1,6 @@
 import system { FakeDisk }
 import zone
+import ./grid { Rate }
 import ./samples { everywhere, noon }
 
 with Fs, Disk, FileInfo, FileControl = FakeDisk.new()
@@ -128,4 +129,60 @@ test "if the folder goes away, the last grids stay until they're too old" {
   watcher.refresh(noon + 1m)
   expect watcher.minutes() == [0]
   expect watcher.report.problem == "Can't read the folder: grids: no such file or folder"
+}
+
+// Each picture has two rows of rain, which are so many cells long. A `gap` of 2 parts them.
+table Picture     | first: Int | second: Int | gap: Int | last_cell: Rate? | can_repeat: Bool {
+  clear           | 0          | 0           | 1        | 0                | false
+  twenty_cells    | 10         | 10          | 1        | 0                | false
+  two_patches     | 11         | 11          | 2        | 0                | false
+  storm           | 11         | 10          | 1        | 0                | true
+  storm_and_trace | 11         | 10          | 1        | 1                | true
+  storm_and_hole  | 11         | 10          | 1        | none             | true
+}
+
+fn put_picture(picture: Picture, minutes_ago: Int) {
+  put(
+    name_at(minutes_ago),
+    samples.file_of(samples.grid_of(noon, 11, (column, row) => {
+      is_wet =
+        (row == 0 and column < picture.first) or (row == picture.gap and column < picture.second)
+      if (column, row) == (10, 10) { picture.last_cell } else if is_wet { 50 } else { 0 }
+    })),
+  )
+}
+
+type Copies = Int where 1 <= it <= 9
+type Pace = Int where 1 <= it <= 12
+
+// A picture that the feed sends a number of times, this many minutes apart.
+type Run { picture: Picture, copies: Copies, pace: Pace }
+type Feed = List<Run> where it.size <= 6
+
+test "repeats, wherever they fall, leave the same grids as if they weren't there" (feed: Feed) {
+  var files = List<(Picture, Int)>(), age = 0
+  for run in feed {
+    for _ in 0..run.copies {
+      files.insert(0, (run.picture, age))
+      age += run.pace
+    }
+  }
+
+  var repeats = List<(Picture, Int)>()
+  for index, file in files {
+    is_repeat = index > 0 and files[index - 1].0 == file.0 and file.0.can_repeat
+    if is_repeat { repeats.push(file) } else { put_picture(file.0, file.1) }
+  }
+
+  real = watched().report.radar
+  for (picture, minutes_ago) in repeats { put_picture(picture, minutes_ago) }
+
+  // A radar that has been stuck for longer than any --stale-after only has to be out of date.
+  report = watched().report
+  if real.outlook(noon, 60m) is none {
+    expect report.radar.outlook(noon, 60m) is none
+    expect report.radar.scans.is_empty() == real.scans.is_empty()
+  } else {
+    expect report.radar.scans == real.scans
+  }
 }
