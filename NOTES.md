@@ -17,6 +17,7 @@ None.
 11. A departure or stay that I'm offered as dry is known to be dry for the whole trip, each part at the time when I'd reach it.
 12. A round trip never reads as dry when its way out alone doesn't.
 13. `t` changes nothing but the line "leave", and a second `t` brings back the minutes.
+14. A repeat never makes the radar look fresher, or changes my forecast, within the limits that README.md gives.
 
 ## Other rules
 - Grids are ESRI ASCII files, so a radar's own format has to be converted first.
@@ -52,6 +53,7 @@ None.
 - The line "leave" starts in minutes. The choice made with `t` lasts until the next `t`, and can be made while the line is gone.
 - A stay is offered for either of the chosen route's trips, if it's a sheltered round trip that's dry going out and has rain coming back, even after unknown road. It's the first of three dry stops in a row, all longer than `stop_min` and no longer than 30 minutes. Everything else keeps to `stop_min`.
 - The folder is read every 2 seconds. A damaged, unfinished or misnamed `.asc` file is skipped and named on the screen. So is a link that leads out of the folder. Files with other endings are ignored.
+- A grid is compared with the usable one before it, to tell if it's a repeat. So "the newest file" is the newest that isn't skipped, and a skipped file is still named while the radar is repeating itself.
 - If any grid is dated more than 2 minutes ahead, no grid is used until that's mended or its time comes. A slow clock, or names in local time, would otherwise pass old weather off as new.
 - If the folder can't be read, the screen says so, and keeps the last grids until they're too old.
 - The operator writes the town in a file, and riders can't change it from the screen. It's read once, at the start. A route's speed is from 5 to 150 km/h.

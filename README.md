@@ -95,6 +95,17 @@ Countdowns go when the newest grid is more than 15 minutes old. `--stale-after M
 
 The forecast only moves the rain that's already there. It can't see a storm form, grow or fade, and it has been scored against invented storms, not real ones. The operator has to filter random specks out of the grids. Once about one cell in 200 has them, they can pass for motion, which makes dry promises longer than they should be.
 
+## A stuck feed
+
+**A grid is a repeat if every cell is the same as in the grid before it, and it has a patch of more than 20 wet cells.** The loop, the motion, the echoes and the radar's age are as if it weren't in the folder, so a feed that sticks goes out of date. While the newest file is a repeat, the screen says "The radar is repeating itself."
+
+The grids can't always show that a feed is stuck:
+
+- One that sticks on a clear sky, or on patches of 20 cells or fewer, still counts as fresh. A small shower then becomes a still echo, and can arrive during a dry promise.
+- So does one that changes any cell, even by a tenth of a mm/h, or that takes turns between two pictures.
+- A real sky that doesn't change at all counts as stuck, such as a large, steady hilltop on a clear day.
+- The first copy has to be in the folder, and is only sought for an hour back from the newest file. Otherwise the oldest copy that's found stands in for it, and the radar looks younger than it is. So if old files are cleared away, keep them for longer than `--stale-after`, and for half an hour more if the loop is to stay whole.
+
 ## Separate storms
 
 **Storms are separate if at least 5 km of dry ground lies between them in every grid.** Each is then measured as if it were the only rain, and keeps its own speed and direction in countdowns, routes and forecast frames. A place gets the worst weather that any of them brings. The top line gives the motion of the storm that's nearest to the middle of town.
@@ -157,7 +168,7 @@ The proofs say that answers keep to the forecast, and that the forecast keeps to
 
 **Old grids**
 
-- There's a forecast exactly when the newest grid is neither older than the limit nor in the future. Without one, the loop has no forecast frames. A grid's age goes by its file's name, so an old picture under a new name counts as fresh.
+- There's a forecast exactly when the newest grid is neither older than the limit nor in the future. Without one, the loop has no forecast frames. A grid's age goes by its file's name. Leaving out the repeats first is only tested.
 
 **Countdowns and routes**
 
@@ -183,6 +194,7 @@ The compiler also checks that only the radar's module makes a forecast, and that
 - **That separate storms don't disturb each other.** On drawn skies with up to five showers and storms, or with drizzle beside a storm, and grids 5, 10 and 15 minutes apart, countdowns, routes and frames have to be exactly the worst of what each gives alone, and a countdown has to end when the first rain really comes.
 - **That a shower isn't forgotten in a blind spot.** Once two grids have shown its motion, the promise has to end before it really comes.
 - **That echoes win no more than three dry minutes.** It's tried with steady, ragged and blinking echoes, on two to seven grids. It doesn't hold for every sky, as the table above shows, and the tests name the one of theirs that breaks it. That an echo is forecast to stay is only tested too.
+- **That repeats change nothing.** On drawn feeds, the grids have to be exactly those of the same folder without its repeats.
 - **Everything on the screen.** That includes the marking of forecast frames and of practice, clock times and their time zone, that `t` changes only the line "leave", and that countdowns leave when their grid is too old, at every limit from 1 to 60 minutes.
 - Reading grids and towns, watching the folder, matching patches, that rain with no motion is expected to stay for only 15 minutes unless it's an echo, and the practice storms.
 

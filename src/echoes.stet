@@ -165,6 +165,11 @@ pub fn Echoes.alone_in(self, scan: Grid) -> Grid? {
   Grid { ..scan, rates }
 }
 
+// Whether the grid has a patch of rain that's too large to be a hilltop.
+pub fn has_large_patch(scan: Grid) -> Bool {
+  blobs_in(scan).any(blob => blob.cells.size > small_patch)
+}
+
 // All the wet cells of `scan` that touch each other, by their sides or their corners. `is_in_view`
 // says that more of its outline is next to dry ground than to unseen ground.
 type Blob { scan: read Grid, cells: List<Cell>, is_in_view: Bool }

@@ -177,12 +177,34 @@ test "repeats, wherever they fall, leave the same grids as if they weren't there
   real = watched().report.radar
   for (picture, minutes_ago) in repeats { put_picture(picture, minutes_ago) }
 
-  // A radar that has been stuck for longer than any --stale-after only has to be out of date.
   report = watched().report
+  expect report.is_repeating == (repeats.last()?.1 == 0)
+
+  // A radar that has been stuck for longer than any --stale-after only has to be out of date.
   if real.outlook(noon, 60m) is none {
     expect report.radar.outlook(noon, 60m) is none
     expect report.radar.scans.is_empty() == real.scans.is_empty()
   } else {
     expect report.radar.scans == real.scans
   }
+}
+
+test "a feed that has been stuck all afternoon is too old for any limit, and isn't all read" {
+  for age in 0..300 by 5 { put_picture(:storm, age) }
+  expect watched().minutes() == [-65] and watched().report.is_repeating
+  expect watched().loaded.size == 14
+}
+
+test "a damaged file doesn't hide a repeat, and both are reported" {
+  for age in [10, 5, 0] { put_picture(:storm, age) }
+  put(name_at(each(7, 2, -1)), "ncols")
+  watcher = watched(noon + 1m)
+  expect watcher.minutes() == [-10] and watcher.report.is_repeating
+  expect watcher.report.problem is not none
+}
+
+test "the same rates on other ground aren't a repeat" {
+  put_picture(:storm, 5)
+  put(name_at(0), io.read_text("grids/{name_at(5)}").replace("xllcorner 0", "xllcorner 1000"))
+  expect watched().minutes() == [-5, 0]
 }

@@ -36,7 +36,7 @@ fn watch(grids: Path, setup: Setup) {
 fn show(setup: Setup) -> ui.Ending {
   var chosen = Controls {}
   ui.run(edit chosen, view.options, (edit draft, edit provider) => with ui.View = edit provider {
-    Report { radar, problem } = Latest.get()
-    view.show(edit draft, Scene { setup, radar, now: Clock.now(), problem })
+    Report { radar, problem, is_repeating } = Latest.get()
+    view.show(edit draft, Scene { setup, radar, now: Clock.now(), problem, is_repeating })
   })
 }

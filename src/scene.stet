@@ -13,6 +13,7 @@ pub data Scene {
   now: Moment,
   storm: Text? = none,
   problem: Text? = none,
+  is_repeating: Bool = false,
 }
 
 pub fn Scene.outlook(self) -> Outlook? {

@@ -68,7 +68,9 @@ fn header(current: Scene) {
     })
   }
 
-  if current.problem is some(problem) { ui.label(problem, style: Style { color: :red }) }
+  trouble = Style { color: :red }
+  if current.is_repeating { ui.label("The radar is repeating itself.", style: trouble) }
+  if current.problem is some(problem) { ui.label(problem, style: trouble) }
 }
 
 fn radar_status(current: Scene) -> Text {

@@ -307,8 +307,10 @@ test "echoes alone read as a clear sky" {
 
 test "a shower that stands still is never said to end, whatever else moves" {
   passing = Shower { ..storm, start: at(40_500, 72_500) }
-  screen =
-    example_screen(if each(false, true) { [still_shower, passing] } else { [still_shower] }, [])
+  showers: [Shower] = if each(false, true) { [still_shower, passing] } else { [still_shower] }
+
+  // If its strength never changed, the folder would leave out its grids as repeats.
+  screen = example_screen(showers, [Echo { at: still_shower.start, rates: [200, 220] }])
   expect at_the_post(screen) == "wet for 59+ min"
 }
 
