@@ -762,3 +762,36 @@ test "at every limit, countdowns and advice last until it's reached, and not a s
   expect stale.contains("RADAR OUT OF DATE") and not has_prediction(stale)
   expect cells(stale, "Lane") == ["Lane, 5 min", "not known"]
 }
+
+// Returns the screen for one straight road, which a shower crosses near its far end.
+fn long_road(path: List<town.Position>, pressed: Str) -> Text {
+  var display = example_display(half_hour([Shower { ..coming_shower, start: at(39_000, 62_000) }]))
+  display.setup.town.routes = [Route { name: "Long", path }]
+  display.press(pressed)
+}
+
+// Returns the road with a point at each of these steps, out of the 2,000 that a phone recorded.
+fn recorded(steps: [Int]) -> List<town.Position> {
+  steps.map(step => (49_500 + 5 * step, 50_000 + 6 * step))
+}
+
+test "a road that was recorded on a phone reads the same as its two ends" {
+  path = recorded(if each(false, true) { List.filled_by(2001, step => step) } else { [0, 2000] })
+  [name, now, later] = cells(long_road(path, ""), "▸ Long") else panic("there are three columns")
+  expect name == "▸ Long, 38 min" and later == "YES, less rain then"
+  expect any tenths in 127..=133 { now.starts_with("rain at km {tenths / 10}.{tenths % 10}") }
+  expect long_road(path, "r").contains("▸ Long, 77 min")
+}
+
+test "its strip keeps to scale, however its points are spread" {
+  (crowded, pressed) = (each(0, 1700), each("", "r"))
+  steps = [0] + List.filled_by(300, step => crowded + step) + [2000]
+  (plain, uneven) = (long_road(recorded([0, 2000]), pressed), long_road(recorded(steps), pressed))
+  (expected, found) = (strip_of(plain), strip_of(uneven))
+  expect expected.contains("#")
+  expect (found.count("─") - expected.count("─")).abs() <= 1
+}
+
+fn strip_of(screen: Str) -> Text {
+  line_with(screen, "@ now").trim_prefix("@ now").trim().cut(' ').0
+}
