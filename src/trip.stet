@@ -314,17 +314,45 @@ pub fn Trip.position(self, time: Duration) -> Point? {
   (try @stretches.first_where(stretch => stretch.reached <= time <= stretch.left)).entry().0
 }
 
-// The leg that ends at `path[leg]`, in whole meters.
+// The whole meters that a rider counts off on the leg that ends at `path[leg]`.
 pub spec fn leg_length(route: Route, leg: Int) -> Int {
-  if not 0 < leg < route.path.size { return 0 }
-  (from, to) = (route.path[leg - 1], route.path[leg])
-  ((to.0 - from.0) * (to.0 - from.0) + (to.1 - from.1) * (to.1 - from.1)).isqrt()
+  meters_before(route, leg + 1) - meters_before(route, leg)
 }
 
+// The real length of the earlier legs, which is rounded to a meter only once.
 pub spec fn meters_before(route: Route, leg: Int) -> Int {
   claim result >= 0
 
-  if leg <= 1 { 0 } else { meters_before(route, leg - 1) + leg_length(route, leg - 1) }
+  micrometers_before(route, leg) / 1_000_000
+}
+
+spec fn micrometers_before(route: Route, leg: Int) -> Int {
+  claim result >= 0
+
+  if leg <= 1 {
+    0
+  } else {
+    micrometers_before(route, leg - 1) + leg_micrometers(route, leg - 1)
+  }
+}
+
+spec fn leg_micrometers(route: Route, leg: Int) -> Int {
+  claim result >= 0
+
+  if not 0 < leg < route.path.size { return 0 }
+  (from, to) = (route.path[leg - 1], route.path[leg])
+  (east, north) = (to.0 - from.0, to.1 - from.1)
+  square_root((east * east + north * north) * 1_000_000_000_000)
+}
+
+// It's rounded down, as `isqrt` is, but that only takes 64 bits.
+spec fn square_root(square: Int) -> Int {
+  claim result >= 0 and result * result <= max(square, 0) < (result + 1) * (result + 1)
+  decreases square
+
+  if square <= 0 { return 0 }
+  even = 2 * square_root(square / 4)
+  if (even + 1) * (even + 1) <= square { even + 1 } else { even }
 }
 
 pub spec fn Trip.has_at_worst(self, weather: Weather) -> Bool {

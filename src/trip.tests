@@ -127,3 +127,34 @@ test "a round trip begins as the one-way trip does, and has no gap in time or on
     duration_of(route, :there_and_back) - duration_of(route, :one_way) * 2 - 1m * stop_min
   ).abs() <= 1ms
 }
+
+type Short = Int where -9 <= it <= 9
+type Steps = Int where 1 <= it <= 300
+
+// A straight piece of road, which is so many equal steps long.
+type Straight { east: Short, north: Short, steps: Steps }
+type Road = List<Straight> where 1 <= it.size <= 8
+
+test "a trip takes the time of its real length, however many points it has" (
+  road: Road,
+  speed_kmh: town.Speed,
+  mode: Mode,
+) {
+  var corners: List<town.Position> = [(0, 0)], recorded: List<town.Position> = [(0, 0)]
+  var meters = 0.0
+  for straight in road {
+    (east, north) = corners[corners.size - 1]
+    for step in 1..=straight.steps {
+      recorded.push((east + straight.east * step, north + straight.north * step))
+    }
+
+    corners.push(recorded[recorded.size - 1])
+    meters += F64(straight.steps) * F64(straight.east.pow(2) + straight.north.pow(2)).sqrt()
+  }
+
+  seconds = meters * 3.6 / F64(speed_kmh) * if mode == :one_way { 1.0 } else { 2.0 }
+  for path in [corners, recorded] {
+    time = duration_of(Route { name: "R", speed_kmh, stop_min: 0, path }, mode)
+    expect (time.float_seconds() - seconds).abs() < 1.5
+  }
+}
