@@ -18,6 +18,7 @@ None.
 12. A round trip never reads as dry when its way out alone doesn't.
 13. `t` changes nothing but the line "leave", and a second `t` brings back the minutes.
 14. A repeat never makes the radar look fresher, or changes my forecast, within the limits that README.md gives.
+15. Adding points along a route, without changing its path, never changes its time by more than a few seconds.
 
 ## Other rules
 - Grids are ESRI ASCII files, so a radar's own format has to be converted first.
@@ -42,6 +43,7 @@ None.
 - "Rain in 5-12 min" means that rain is forecast in 12 minutes, and the weather from 5 minutes on isn't all known.
 - "Unknown, then rain at km 4.8" means the same of a route: the rider could meet rain sooner.
 - A character on the map or in a strip shows the worst weather that it spans. Rain is worse than unknown, and unknown is worse than dry.
+- Each character of a trip's strip spans an equal share of its time.
 - The marks on the chosen route show the weather that the rider would meet, so they're the same in every frame. Ground that's ridden twice shows its worse weather. A place's letter covers the mark under it, which may be the stop's.
 - A wet trip isn't known, for rule 5, if it crosses ground that the radar can't see, or any storm's course brings such ground to it.
 - A wet trip is drier than another if it has under three quarters of its rain. Moderate rain counts 4 times as much as light, and heavy 12 times.

@@ -174,7 +174,7 @@ The proofs say that answers keep to the forecast, and that the forecast keeps to
 
 - A countdown counts the minutes for which the forecast stays dry, or stays wet, and stops at the first unknown one. Rain in a grid that has just arrived can make its first minute wet.
 - Every meter of a route of up to 1,000 km gets the forecast for the time when the rider is reckoned to be there, going out and coming back. So does all of a stop without shelter.
-- **That reckoning can be early.** It rounds the distance from each point to the next down to a whole meter. That's only seconds with points 100 m apart, but it can be a tenth of the ride with points 8 m apart, as in a GPS track. A wet trip can then read as dry.
+- That reckoning follows the route's real length, however many points it has. The distance to each point is short by less than a meter, plus a micrometer for each point before it.
 - A round trip is only dry if the one-way trip that leaves at the same time is.
 - Waiting is only advised if the later trip is dry, or has no unknown part and under three quarters of the rain. Moderate rain counts 4 times as much as light, and heavy 12 times. How heavy the rain is, how much a minute at the stop counts, and that a drier trip does get advised are only tested.
 - Waiting is never advised unless the radar saw all of the later trip's ground, and the ground upwind of it on every storm's course. A stop under shelter is left out.

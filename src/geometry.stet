@@ -17,6 +17,26 @@ pub fn Point.distance_to(self, other: Point) -> Int {
   (east * east + north * north).isqrt()
 }
 
+// For distances that are added up, where the lost fractions of a meter would add up too.
+pub fn Point.micrometers_to(self, other: Point) -> Size {
+  spec across = other.east - @east
+  spec up = other.north - @north
+  spec exact = (across * across + up * up) * 1_000_000_000_000
+  claim result * result <= exact < (result + 1) * (result + 1)
+  claim self == other or result >= 1_000_000
+
+  (east, north) = (other.east - @east, other.north - @north)
+  square = east * east + north * north
+  target = i128(square) * 1_000_000_000_000
+
+  // The float may be out in its last digit.
+  var root = (F64(square).sqrt() * 1e6).to_int_clamped()
+  while i128(root + 1) * (root + 1) <= target { root += 1 }
+  while i128(root) * root > target { root -= 1 }
+
+  root
+}
+
 pub fn Point.area(self) -> Area {
   Area { west: @east, south: @north, east: @east, north: @north }
 }

@@ -139,12 +139,17 @@ fn timing(ride: Trip) -> Text {
   if minutes == 0 { "" } else { ", {minutes} min in" }
 }
 
-// Every stretch counts toward at least one character, so a short shower can't fall between two.
+// Each character stands for an equal share of the trip's time, and has every stretch that's ridden
+// in it, so a short shower can't fall between two.
 fn strip(ride: Trip) -> List<Run> {
-  weather = ride.stretches.map(stretch => stretch.weather)
+  departure = ride.stretches[0].reached
+  length = ride.stretches[ride.stretches.size - 1].left - departure
   List.filled_by(strip_width, index => {
-    first = index * weather.size / strip_width
-    end = ((index + 1) * weather.size).ceil_div(strip_width)
-    palette.strip_mark(weather[first..end])
+    start = departure + length * index / strip_width
+    end = departure + length * (index + 1) / strip_width
+    palette.strip_mark(ride.stretches.filter_map(stretch => {
+      is_ridden = length == 0s or (stretch.reached < end and start < stretch.left)
+      if is_ridden { stretch.weather } else { none }
+    }))
   })
 }

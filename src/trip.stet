@@ -30,16 +30,23 @@ pub fn parts_of(route: Route) -> List<Part> {
     and last.to == far_end_of(route)
 
   points = route.points()
-  var parts = List<Part>(), done = 0
+  var parts = List<Part>(), done = 0, micrometers = 0
   for leg in 1..points.size {
-    invariant done == meters_before(route, leg)
+    invariant done == meters_before(route, leg) and micrometers == micrometers_before(route, leg)
+    invariant every part in parts { part.end <= done }
     invariant every earlier in 1..leg { is_leg_covered(parts, route, earlier) }
     invariant leg == 1
       or (parts.last() is some(last) and last.end == done and last.to == points[leg - 1])
 
     (from, to) = (points[leg - 1], points[leg])
-    length = from.distance_to(to)
+
+    // Only the total is rounded, since a recorded route has thousands of short legs.
+    micrometers += from.micrometers_to(to)
+    length = micrometers / 1_000_000 - done
+    prove micrometers == micrometers_before(route, leg + 1)
+    prove length == leg_length(route, leg)
     parts.append(cut_leg(from, to, done, length))
+    prove is_leg_covered(parts, route, leg)
     done += length
   }
 
@@ -180,7 +187,7 @@ fn itinerary(route: Route, mode: Mode) -> List<Stretch> {
 }
 
 // Cuts the stop into stretches that last as long as those of the road. So its weather is checked
-// as closely, and it gets its share of a strip. The route is `length` meters long.
+// as closely. The route is `length` meters long.
 fn cut_stop(route: Route, length: Int) -> List<Stretch> {
   claim if 0 <= length <= 1_000_000 { is_stop_covered(result, route, riding_time(route, length)) }
   claim every one in result {

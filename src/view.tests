@@ -795,3 +795,7 @@ test "its strip keeps to scale, however its points are spread" {
 fn strip_of(screen: Str) -> Text {
   line_with(screen, "@ now").trim_prefix("@ now").trim().cut(' ').0
 }
+
+test "a route that goes nowhere has the weather of its one point" {
+  expect strip_of(long_road([(39_000, 62_000), (39_000, 62_000)], "")) == "#".repeat(24)
+}
