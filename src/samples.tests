@@ -26,7 +26,8 @@ pub fn pictures_of(scans: [Frozen<Grid>], region: Area = everywhere) -> List<Pic
 }
 
 // A round shower that's heaviest in its middle. It's at `start` at noon, and its speeds are in
-// meters a minute. By then it has lasted for `age`.
+// meters a minute. By then it has lasted for `age`. With a `length`, it's a band, whose middle is a
+// line that runs so many meters east and north from `start`.
 pub data Shower {
   start: Point,
   east: Int,
@@ -34,6 +35,7 @@ pub data Shower {
   radius: Int = 5000,
   peak: Rate = 150,
   age: Duration = 24h,
+  length: (Int, Int) = (0, 0),
 }
 
 pub fn Shower.center(self, time: Moment) -> Point {
@@ -41,9 +43,18 @@ pub fn Shower.center(self, time: Moment) -> Point {
   @start.moved(@east * seconds / 60, @north * seconds / 60)
 }
 
+// Returns the meters from a point to the shower's middle.
+pub fn Shower.distance_to(self, point: Point, time: Moment) -> Int {
+  (first, (east, north)) = (@center(time), @length)
+  square = east * east + north * north
+  if square == 0 { return first.distance_to(point) }
+  along = ((point.east - first.east) * east + (point.north - first.north) * north).clamp(0, square)
+  first.moved(east * along / square, north * along / square).distance_to(point)
+}
+
 pub fn Shower.rate(self, point: Point, time: Moment) -> Rate {
   if time < noon - @age { return 0 }
-  Rate(max(@radius - @center(time).distance_to(point), 0) * Int(@peak) / @radius)
+  Rate(max(@radius - @distance_to(point, time), 0) * Int(@peak) / @radius)
 }
 
 // Returns a scan of these showers that's 64 km a side.
@@ -77,9 +88,18 @@ pub data Echo { at: Point, rates: List<Rate> = [100], side: Int = 1 }
 
 // Returns seven grids, five minutes apart, that reach about 60 km from the example town.
 pub fn half_hour(showers: [Shower], echoes: [Echo] = []) -> List<Frozen<Grid>> {
-  corner = at(-10_000, -10_000)
-  List.filled_by(7, turn => {
-    time = noon - 5m * (6 - turn)
+  scans_from([30, 25, 20, 15, 10, 5, 0], showers, echoes)
+}
+
+// Returns such a grid from each of these numbers of minutes before noon.
+pub fn scans_from(
+  minutes_ago: [Int],
+  showers: [Shower],
+  echoes: [Echo] = [],
+  corner: Point = Point { east: -10_000, north: -10_000 },
+) -> List<Frozen<Grid>> {
+  List.filled_by(minutes_ago.size, turn => {
+    time = noon - 1m * minutes_ago[turn]
     plain = grid_of(time, 120, (column, row) => {
       center = corner.moved(column * 1000 + 500, row * 1000 + 500)
       showers.map(shower => shower.rate(center, time)).max() else 0

@@ -799,3 +799,44 @@ fn strip_of(screen: Str) -> Text {
 test "a route that goes nowhere has the weather of its one point" {
   expect strip_of(long_road([(39_000, 62_000), (39_000, 62_000)], "")) == "#".repeat(24)
 }
+
+test "just after an outage, a shower has its true countdown" {
+  (start, east, north, radius, minutes) = each(
+    (at(43_200, 45_200), 250, 150, 3000, 17),
+    (at(45_700, 47_000), 200, 50, 3000, 11),
+    (at(42_700, 47_300), 200, 50, 5000, 12),
+  )
+  showers = [Shower { start, east, north, radius, peak: 200 }]
+  screen = screen_of(samples.scans_from([30, 29, 28, 27, 26, 25, 1, 0], showers))
+  expect has_rain_in(screen, minutes)
+}
+
+test "a slanting band has its true speed, as it comes" {
+  band = Shower {
+    start: at(62_600, 40_000),
+    length: (2600, 30_000),
+    east: -450,
+    north: 420,
+    radius: 4000,
+    peak: 200,
+  }
+
+  screen =
+    screen_of(samples.scans_from([30, 25, 20, 15, 10, 5, 0], [band], corner: at(-7000, -7000)))
+  expect screen.contains("rain moving NW at 37 km/h") and has_rain_in(screen, 21)
+}
+
+test "and as it goes" {
+  band = Shower {
+    start: at(37_000, 53_500),
+    length: (30_000, 2500),
+    east: -450,
+    north: -150,
+    radius: 5000,
+    peak: 200,
+  }
+
+  screen = example_screen([band], [])
+  expect screen.contains("rain moving W at 28 km/h")
+    and is_about(at_the_post(screen), "wet for N min", 50)
+}
