@@ -115,7 +115,10 @@ fn depth(storm: Shower, spot: Vec2<F64>, time: Moment, benefit: F64) -> F64 {
   travel = vec2(F64(storm.east), F64(storm.north)).scale((time - noon).float_seconds() / 60.0)
   wet_radius = F64(storm.radius) * (1.0 - 2.0 / F64(storm.peak))
   error = cell_error + motion_error * travel.length()
-  wet_radius - (position(storm.start) + travel - spot).length() + benefit * error
+  offset = spot - position(storm.start) - travel
+  line = vec2(F64(storm.length.0), F64(storm.length.1))
+  along = (offset.dot(line) / max(line.length_squared(), 1.0)).clamp(0.0, 1.0)
+  wet_radius - (offset - line.scale(along)).length() + benefit * error
 }
 
 // Returns the earliest and the latest that someone could fairly be told that they'll meet the
@@ -155,6 +158,43 @@ test "a countdown ends when the rain really comes, and the next one when it real
       }
     }
   }
+}
+
+// Draws lone storms, and checks each one's course, and every minute at 25 places around the post.
+// Returns how many of the 20 were followed, since a short promise would pass the rest.
+fn count_true_courses(spacing: skies.Spacing, draw: fn(edit Rng) -> Shower) -> Int {
+  var followed = 0
+  for seed in 0..20 {
+    var rng = random.new(seed)
+    storm = draw(edit rng)
+    outlook = outlook_of(samples.scans_from(skies.draw_times(edit rng, spacing), [storm]))
+    for index in 0..25 {
+      place = post.moved((index % 5 - 2) * 2300, (index / 5 - 2) * 2300)
+      for minute, weather in Timeline.at(outlook, place).minutes {
+        if weather != :dry { continue }
+        expect depth(storm, position(place), outlook.now + 1m * minute, -1.0) < 0.0
+      }
+    }
+
+    velocity = outlook.velocity_at(post) else continue
+    truth = vec2(F64(storm.east), F64(storm.north))
+    expect (velocity - truth).length() <= motion_error * truth.length()
+    followed += 1
+  }
+
+  followed
+}
+
+test "a lone storm has its true course, however its grids are spaced" {
+  set_time_limit(120s)
+  spacing = each(skies.Spacing.all)
+  expect count_true_courses(spacing, (edit rng) => draw_storm(edit rng, rng.between(100, 400)))
+    >= 19
+}
+
+test "so does a band, at any slant" {
+  set_time_limit(120s)
+  expect count_true_courses(each(skies.Spacing.all), (edit rng) => skies.draw_band(edit rng)) >= 19
 }
 
 // Returns where a rider is, this long after setting off, without cutting the route into parts.

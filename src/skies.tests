@@ -33,6 +33,30 @@ pub fn draw_storm(
   Shower { start, east, north, radius, peak: grid.Rate(rng.between(50, 300)) }
 }
 
+// Draws a band that's up to 40 km long, at any slant. One of its ends will reach the post.
+pub fn draw_band(edit rng: Rng) -> Shower {
+  end = draw_storm(edit rng, rng.between(100, 300), 3000, 6000)
+  (length, angle) = (F64(rng.between(10_000, 40_000)), rng.float() * tau)
+  (east, north) = (length * angle.cos(), length * angle.sin())
+  Shower { ..end, length: (east.to_int_clamped(), north.to_int_clamped()) }
+}
+
+pub type Spacing = even | after_outage | uneven
+
+// Draws how many minutes before noon each of the last half hour's grids is, oldest first.
+pub fn draw_times(edit rng: Rng, spacing: Spacing) -> List<Int> {
+  all = List.filled_by(31, index => 30 - index)
+  pace = rng.between(1, if spacing == :even and rng.chance(0.5) { 20 } else { 3 })
+  match spacing {
+    :even => all.filter(minutes => minutes % pace == 0)
+    :after_outage => {
+      (down, back) = (rng.between(18, 30), pace * rng.between(1, 2))
+      all.filter(minutes => minutes % pace == 0 and not back < minutes < down)
+    }
+    :uneven => all.filter(minutes => minutes == 0 or rng.chance(0.25))
+  }
+}
+
 // Draws a small shower that will reach the post, and then other rain within 30 km of it, on any
 // course. One in three is the shower's twin. They're all separate from each other in every grid.
 pub fn draw_separate_rain(edit rng: Rng, count: Int) -> List<Shower> {
