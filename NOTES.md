@@ -19,13 +19,14 @@ None.
 13. `t` changes nothing but the line "leave", and a second `t` brings back the minutes.
 14. A repeat never makes the radar look fresher, or changes my forecast, within the limits that README.md gives.
 15. Adding points along a route, without changing its path, never changes its time by more than a few seconds.
+16. A lone storm that keeps its shape and course in plain view never comes well inside a dry promise, however its grids are spaced, within the limits that README.md gives.
 
 ## Other rules
 - Grids are ESRI ASCII files, so a radar's own format has to be converted first.
 - Rates are rounded to a tenth of a mm/h. Under 0.2 is dry, from 2.5 is moderate, and from 7.6 is heavy.
 - A cell has no coverage if it holds the `NODATA_value`, a negative number, `nan`, `inf` or more than 900.
 - A place in a blind spot can still be warned of rain that the radar sees coming.
-- Motion is found between grids up to 20 minutes apart, for rain from 6 to 90 km/h, within 90 km of the town. Anything under 4.5 km/h doesn't count as motion, and nor does a patch that wavers or may blink, as README.md describes.
+- Motion is found between grids up to 20 minutes apart, for rain from 6 to 90 km/h, within 90 km of the town. A patch that's matched at under 4.5 km/h doesn't count as motion, and nor does one that wavers or may blink, as README.md describes. Once a storm is followed, its whole shape may correct its course to any speed, from grids up to half an hour apart.
 - Slow rain gets no safety margin, though an echo may hide some of it.
 - Rain that could be a flickering echo isn't followed. So while the folder has under about 20 minutes of grids, slow rain and small showers get short promises in place of countdowns.
 - Rain with no measured motion of its own moves with the nearest that has one.

@@ -106,6 +106,12 @@ The grids can't always show that a feed is stuck:
 - A real sky that doesn't change at all counts as stuck, such as a large, steady hilltop on a clear day.
 - The first copy has to be in the folder, and is only sought for an hour back from the newest file. Otherwise the oldest copy that's found stands in for it, and the radar looks younger than it is. So if old files are cleared away, keep them for longer than `--stale-after`, and for half an hour more if the loop is to stay whole.
 
+## A storm's course
+
+Motion is first found by matching patches between grids up to 20 minutes apart. All of the storm is then laid over the earlier grids, even across an outage. If it has kept its shape on one steady course, and the patches don't agree with that, it takes that course. It may have grown or faded evenly meanwhile.
+
+Rain that has been matched for under 4 minutes isn't followed until it has moved half a kilometer, or half a cell if that's more. Alone, it gets a short promise.
+
 ## Separate storms
 
 **Storms are separate if at least 5 km of dry ground lies between them in every grid.** Each is then measured as if it were the only rain, and keeps its own speed and direction in countdowns, routes and forecast frames. A place gets the worst weather that any of them brings. The top line gives the motion of the storm that's nearest to the middle of town.
@@ -191,6 +197,7 @@ The compiler also checks that only the radar's module makes a forecast, and that
 ## What's only tested
 
 - **That the forecast is right.** Countdowns, trips, round trips, and the departures and stays that are offered, are compared with the time when a drawn storm really arrives, at 6 to 84 km/h. They have to be right to within 710 m, which is half a cell's diagonal, plus 4% of the distance that the storm has traveled. Those storms are at least 6 km across, and their grids are at least 5 minutes apart. A smaller, slow shower can get a wrong course, most often with grids that are closer together, as [REVIEWS.md](REVIEWS.md) shows.
+- **That a lone storm has its true course.** Round storms and slanting bands are drawn on grids that are even, uneven or just after an outage. The course has to be right to within 4%, and no dry minute at 25 places may be further inside the real rain than the error above.
 - **That separate storms don't disturb each other.** On drawn skies with up to five showers and storms, or with drizzle beside a storm, and grids 5, 10 and 15 minutes apart, countdowns, routes and frames have to be exactly the worst of what each gives alone, and a countdown has to end when the first rain really comes.
 - **That a shower isn't forgotten in a blind spot.** Once two grids have shown its motion, the promise has to end before it really comes.
 - **That echoes win no more than three dry minutes.** It's tried with steady, ragged and blinking echoes, on two to seven grids. It doesn't hold for every sky, as the table above shows, and the tests name the one of theirs that breaks it. That an echo is forecast to stay is only tested too.

@@ -8,6 +8,7 @@ import ./grid { Cells, Grid, Rate, Weather, is_seen, is_wet_cell }
 import ./motion { Motion }
 import ./patches { Velocity }
 import ./pictures { Picture, Pixel, Raster, Sheet }
+import ./shapes { Blur }
 import ./tracks { Track }
 
 // A course is a position in `motions`. The last three fields are for speed: `winds` holds those of
@@ -44,16 +45,17 @@ pub fn Courses.find(moving: [Frozen<Grid>], take newest: Frozen<Grid>, region: A
 
   raster = try Raster.over(newest.value, region)
   surveys = moving.map(scan => Survey.of(Picture.of(scan.value, raster)))
+  blurs = surveys.map(survey => Blur.of(survey.picture))
   present = Picture.of(newest.value, raster)
 
   // Those that are seen come first, so that no other storm takes their pixels.
-  storms = storms_in(surveys, present).sorted_by(storm => not storm.is_seen)
+  storms = storms_in(surveys, blurs, present).sorted_by(storm => not storm.is_seen)
   var motions = storms.map(storm => storm.motion)
 
   // A storm that went out of sight long ago doesn't lift the careful rule. So with none in view,
   // the latest pictures have to show some motion, if only that of rain that has died since.
   if not storms.any(storm => storm.is_seen) {
-    overall = try motion.estimate(surveys.map(survey => survey.picture))
+    overall = try motion.estimate(surveys.map(survey => survey.picture), blurs)
     if motions.is_empty() { motions.push(overall) }
   }
 
@@ -95,10 +97,10 @@ fn Courses.new(
 }
 
 // Rain can be too faint to follow a body at a time, and still be followed all together.
-fn storms_in(surveys: [Survey], present: Picture) -> List<Followed> {
+fn storms_in(surveys: [Survey], blurs: [Blur], present: Picture) -> List<Followed> {
   var storms = List<Followed>(), drizzle = Track { bodies: surveys.map(_ => []) }
   for track in tracks.follow(surveys) {
-    if measure(track, surveys, present) is some(storm) {
+    if measure(track, surveys, blurs, present) is some(storm) {
       storms.push(storm)
       continue
     }
@@ -108,14 +110,19 @@ fn storms_in(surveys: [Survey], present: Picture) -> List<Followed> {
     }
   }
 
-  if measure_drizzle(drizzle, surveys, present) is some(storm) { storms.push(storm) }
+  if measure_drizzle(drizzle, surveys, blurs, present) is some(storm) { storms.push(storm) }
   storms
 }
 
 // A speck may be far from the rest of the drizzle, and on another course. So this only keeps the
 // pixels that the motion brings from rain in the picture before.
-fn measure_drizzle(drizzle: Track, surveys: [Survey], present: Picture) -> Followed? {
-  found = try measure(drizzle, surveys, present)
+fn measure_drizzle(
+  drizzle: Track,
+  surveys: [Survey],
+  blurs: [Blur],
+  present: Picture,
+) -> Followed? {
+  found = try measure(drizzle, surveys, blurs, present)
   if not found.is_seen { return found }
 
   (before, raster) = (surveys[surveys.size - 2].picture, present.raster)
@@ -133,14 +140,14 @@ fn is_faint(survey: Survey, number: Int) -> Bool {
 }
 
 // Measures a storm as if it were the only rain. Returns none if that fails, or if it has died.
-fn measure(track: Track, surveys: [Survey], present: Picture) -> Followed? {
+fn measure(track: Track, surveys: [Survey], blurs: [Blur], present: Picture) -> Followed? {
   // The pictures since it was last seen would crowd out those that show its motion.
   last_seen = try track.bodies.find_last_where(numbers => numbers.size > 0)
   alone = List.filled_by(last_seen + 1, index => {
     surveys[index].alone(track.bodies[index], patches.margin)
   })
 
-  measured = try motion.estimate(alone)
+  measured = try motion.estimate(alone, blurs)
   seen = List.filled_by(surveys.size, index => {
     track.bodies[index].flat_map(number => surveys[index].bodies[number].pixels)
   })

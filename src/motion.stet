@@ -1,10 +1,12 @@
-// How one storm is moving in each part of the map, from the patches that were matched.
+// How one storm is moving in each part of the map, from the patches that were matched, or from
+// its whole shape if it has kept that.
 part proofs/motion
 
 import vectors { vec2 }
 import ./geometry { Area, Point }
 import ./patches { Match, Velocity }
 import ./pictures { Picture }
+import ./shapes { Blur, median }
 
 // Rain hardly moves between grids that are closer together than `good_gap`, and has changed too
 // much between those that are further apart than `max_gap`.
@@ -21,6 +23,12 @@ const min_speed = 75.0
 // Rain that's slower than this moves so little from one grid to the next that a single echo inside
 // it can halve its measured speed. So it's measured again, over as long a gap as there is.
 const slow_speed = 300.0
+
+// A storm that has kept its shape and its course for this long needs no more to go by.
+const steady_time = 10m
+
+// Patches that are all within this share of a storm's steady course are as likely to be right.
+const max_difference = 0.03
 
 // One or two matches could be chance.
 const min_matches = 3
@@ -53,17 +61,48 @@ fn is_inside(velocity: Velocity, winds: Area, spare: F64) -> Bool {
     and F64(winds.south) + spare <= velocity.y <= F64(winds.north) - spare
 }
 
-// Returns none if no rain could be followed. The pictures run from oldest to newest.
-pub fn estimate(scans: [Picture]) -> Motion? {
-  var found = List<Match>(), later = scans.size - 1
+// Returns none if no rain could be followed. The pictures run from oldest to newest, and have only
+// the storm's rain. `blurs` has the whole sky at the same times.
+pub fn estimate(scans: [Picture], blurs: [Blur]) -> Motion? {
+  var found = List<Match>(), later = scans.size - 1, first_matched = later
   for _ in 0..max_pairs {
     earlier = partner(scans, later) else break
-    found.append(matches_between(scans, earlier, later))
+    moving =
+      matches_between(scans, earlier, later).filter(one => one.velocity.length() >= min_speed)
+    if moving.size > 0 { first_matched = earlier }
+    found.append(moving)
     later = earlier
   }
 
-  found.retain(one => one.velocity.length() >= min_speed)
-  if found.size < min_matches { none } else { Motion.of(found) }
+  if found.size < min_matches { return none }
+  checked(Motion.of(found), scans[first_matched].time, scans, blurs)
+}
+
+// Returns the storm's one steady course if it has one, and otherwise what its patches have shown
+// `since` that time.
+fn checked(take by_patches: Motion, since: Moment, scans: [Picture], blurs: [Blur]) -> Motion? {
+  last = scans.find_last_where(scan => scan.wet_pixels().size > 0) else return by_patches
+  (rain, raster) = (scans[last].wet_pixels(), scans[last].raster)
+  at = raster.center_of(rain[rain.size / 2])
+  var best = by_patches, span = scans[last].time - since
+
+  // A fit skips some pictures, so it only has to go back two thirds as far as the patches.
+  fit = shapes.fit(blurs[..=last], rain, pixel => best.velocity_at(raster.center_of(pixel)))
+  if fit is some(steady) and steady.span >= min(span * 2 / 3, steady_time) {
+    if not best.agrees_with(steady.velocity) {
+      best = Motion.of([Match { at, velocity: steady.velocity }])
+    }
+
+    span = max(span, steady.span)
+  }
+
+  // A short gap doesn't settle a course until the rain moves half a pixel in it.
+  distance = patches.distance(best.velocity_at(at), span)
+  if span < good_gap and distance < F64(raster.pixel_size) / 2.0 { none } else { best }
+}
+
+fn Motion.agrees_with(self, steady: Velocity) -> Bool {
+  @velocities.all(velocity => (velocity - steady).length() <= max_difference * steady.length())
 }
 
 fn matches_between(scans: [Picture], earlier: Int, later: Int) -> List<Match> {
@@ -117,11 +156,6 @@ fn local_median(found: [Match], point: Point) -> Velocity {
   by_distance.sort_by_int(pair => pair.0)
   nearest = by_distance.first_items(voters)
   vec2(median(nearest.map(pair => pair.1.x)), median(nearest.map(pair => pair.1.y)))
-}
-
-fn median(take values: List<F64>) -> F64 {
-  values.sort_by(value => value)
-  (values[(values.size - 1) / 2] + values[values.size / 2]) / 2.0
 }
 
 // Returns the node before this offset, and how far the offset is from it to the next, from 0 to 1.

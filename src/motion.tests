@@ -1,9 +1,12 @@
 import ./grid { Grid }
-import ./samples { Echo, Shower, at, half_hour, history, pictures_of }
+import ./samples { Echo, Shower, at, half_hour, history, noon, pictures_of }
 
 const eastward = Shower { start: at(30_000, 30_000), east: 500, north: -100 }
 
-fn motion_in(scans: [Frozen<Grid>]) -> Motion? { estimate(pictures_of(scans)) }
+fn motion_in(scans: [Frozen<Grid>]) -> Motion? {
+  all = pictures_of(scans)
+  estimate(all, all.map(picture => Blur.of(picture)))
+}
 
 fn measured(scans: [Frozen<Grid>]) -> Motion { motion_in(scans) else panic("no motion was found") }
 
@@ -57,6 +60,39 @@ test "an echo that's inside slow rain all along doesn't hold it back" {
     [at(43_500, 51_500), at(31_500, 50_500)].map(spot => Echo { at: spot, rates: [400, 250] })
   velocity = measured(half_hour([slow], inside)).velocity_at(at(49_500, 50_000))
   expect (velocity - vec2(100.0, 0.0)).length() < 5.0
+}
+
+fn is_near(found: Motion, point: Point, east: F64, north: F64) -> Bool {
+  (found.velocity_at(point) - vec2(east, north)).length() <= 0.04 * vec2(east, north).length()
+}
+
+test "nor does a hilltop that outshines the storm beside it" {
+  slow = Shower { start: at(50_860, 58_720), east: -17, north: -109, radius: 4471, peak: 222 }
+  hilltop = Echo { at: at(each(45_500, 49_500, 53_500), 61_500), rates: [400, 300], side: 3 }
+  expect is_near(measured(half_hour([slow], [hilltop])), slow.start, -17.0, -109.0)
+}
+
+test "a storm that has turned has its new course" {
+  (turned, minutes) = (Shower { ..eastward, radius: 9000 }, each(10, 15))
+  corner = turned.center(noon - 1m * minutes)
+  before = Shower { ..turned, start: corner.moved(500 * minutes, 0), north: 0 }
+  scans = [30, 25, 20, 15, 10, 5, 0].flat_map(age => {
+    history([if age > minutes { before } else { turned }], [age])
+  })
+
+  expect is_near(measured(scans), turned.start, 500.0, -100.0)
+}
+
+test "a storm that fades through an outage is still known on its other side" {
+  fading = Shower { ..eastward, east: 230, north: 140, radius: 3500 }
+  scans = history([Shower { ..fading, peak: 350 }], [26, 25]) + history([fading], [1, 0])
+  expect is_near(measured(scans), fading.start, 230.0, 140.0)
+}
+
+test "one that formed in the outage has no course until it has moved half a pixel" {
+  formed = Shower { ..eastward, east: 230, north: 140, age: 10m }
+  expect motion_in(history([formed], [26, 25, 1, 0])) is none
+  expect is_near(measured(history([formed], [26, 25, 2, 1, 0])), formed.start, 230.0, 140.0)
 }
 
 type Speed = Int where -1500 <= it <= 1500

@@ -36,6 +36,11 @@ const outlier_error = 0.25
 // Meters a minute toward the east (x) and the north (y).
 pub type Velocity = Vec2<F64>
 
+// Returns the meters that rain covers in this time.
+pub fn distance(velocity: Velocity, time: Duration) -> F64 {
+  velocity.length() * time.float_seconds() / 60.0
+}
+
 pub data Match { at: Point, velocity: Velocity }
 
 // `column` and `row` are those of its southwest pixel.

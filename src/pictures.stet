@@ -119,6 +119,8 @@ pub fn Picture.of(scan: Grid, raster: Raster) -> Picture {
 // The scale is logarithmic, so that a storm's outline counts as well as its core.
 fn brightness_of(tenths: F64) -> F64 { (1.0 + tenths / 5.0).ln() }
 
+pub fn tenths_of(brightness: F64) -> F64 { 5.0 * (brightness.exp() - 1.0) }
+
 fn mean_rate(scan: Grid, area: Area) -> F64? {
   cells = scan.cells_under(area)
   var total = 0, count = 0
@@ -136,6 +138,10 @@ fn mean_rate(scan: Grid, area: Area) -> F64? {
 pub fn Picture.rain_at(self, pixel: Pixel) -> F64? {
   brightness = try @brightness.at(pixel)
   if brightness >= faintest_rain { brightness } else { none }
+}
+
+pub fn Picture.wet_pixels(self) -> List<Pixel> {
+  pixels_of(@rain else return []).filter(pixel => @rain_at(pixel) is not none)
 }
 
 pub fn Picture.is_dry_at(self, pixel: Pixel) -> Bool {
@@ -160,11 +166,16 @@ pub fn Picture.pixel(self, column: Int, row: Int) -> F64? {
   @brightness.values[(row - south) * (east - west + 1) + column - west]
 }
 
-// Returns the brightness between pixels.
-pub fn Picture.blend(self, at: Vec2<F64>) -> F64? {
+// Returns the value between pixels. `pixel` gets a column and a row.
+pub fn blend(at: Vec2<F64>, pixel: fn(Int, Int) -> F64?) -> F64? {
   (column, row) = (try at.x.floor().to_int(), try at.y.floor().to_int())
   (right, up) = (at.x - F64(column), at.y - F64(row))
-  below = (try @pixel(column, row)) * (1.0 - right) + (try @pixel(column + 1, row)) * right
-  above = (try @pixel(column, row + 1)) * (1.0 - right) + (try @pixel(column + 1, row + 1)) * right
+  below = (try pixel(column, row)) * (1.0 - right) + (try pixel(column + 1, row)) * right
+  above = (try pixel(column, row + 1)) * (1.0 - right) + (try pixel(column + 1, row + 1)) * right
   below * (1.0 - up) + above * up
+}
+
+// Returns the brightness between pixels.
+pub fn Picture.blend(self, at: Vec2<F64>) -> F64? {
+  blend(at, (column, row) => @pixel(column, row))
 }

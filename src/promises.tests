@@ -97,7 +97,7 @@ test "nor do echoes that blink on and off, but for one that's known" {
 
   // On its own this storm wavers, and gets the careful rule. An echo that blinks at its edge gets
   // it followed, and it really comes in 42 minutes.
-  known: List<Text> = if grids == 4 { ["slow 5: 1 to 44 min"] } else { [] }
+  known: List<Text> = if grids == 4 { ["slow 5: 1 to 42 min"] } else { [] }
   expect broken_skies(grids, (edit rng) => skies.draw_blinking_echoes(edit rng)) == known
 }
 
