@@ -840,3 +840,15 @@ test "and as it goes" {
   expect screen.contains("rain moving W at 28 km/h")
     and is_about(at_the_post(screen), "wet for N min", 50)
 }
+
+test "a small, slow shower has its true countdown" {
+  (start, east, north, radius, pace, words, minutes) = each(
+    (at(47_400, 48_200), 120, 100, 1500, 2, "rain in N min", 9),
+    (at(47_400, 48_200), 120, 100, 1500, 5, "rain in N min", 9),
+    (at(47_300, 48_900), 100, 50, 1800, 2, "rain in N min", 5),
+    (at(47_700, 50_000), 110, 0, 2500, 5, "wet for N min", 40),
+  )
+  times = List.filled_by(30 / pace + 1, turn => 30 - pace * turn)
+  screen = screen_of(samples.scans_from(times, [Shower { start, east, north, radius, peak: 200 }]))
+  expect is_about(at_the_post(screen), words, minutes)
+}
