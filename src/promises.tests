@@ -197,6 +197,12 @@ test "so does a band, at any slant" {
   expect count_true_courses(each(skies.Spacing.all), (edit rng) => skies.draw_band(edit rng)) >= 19
 }
 
+test "so does a small, slow shower, unless it's taken for an echo and gets a short promise" {
+  set_time_limit(120s)
+  spacing = each(skies.Spacing.all)
+  expect count_true_courses(spacing, (edit rng) => draw_storm(edit rng, 100, 1500, 3000)) >= 13
+}
+
 // Returns where a rider is, this long after setting off, without cutting the route into parts.
 fn rider_at(route: Route, time: Duration) -> Vec2<F64> {
   corners = route.path.map(((east, north)) => vec2(F64(east), F64(north)))
