@@ -28,7 +28,7 @@ None.
 - A place in a blind spot can still be warned of rain that the radar sees coming.
 - Motion is found between grids up to 20 minutes apart, for rain from 6 to 90 km/h, within 90 km of the town. A patch that's matched at under 4.5 km/h doesn't count as motion, and nor does one that wavers or may blink, as README.md describes. Once a storm is followed, its whole shape may correct its course to any speed, from grids up to half an hour apart.
 - Slow rain gets no safety margin, though an echo may hide some of it.
-- Rain that could be a flickering echo isn't followed. So while the folder has under about 20 minutes of grids, slow rain and small showers get short promises in place of countdowns.
+- Rain that could be a flickering echo isn't followed. So while the folder's grids span under about 20 minutes, slow rain and small showers get short promises in place of countdowns.
 - Rain with no measured motion of its own moves with the nearest that has one.
 - Showers that look alike and are in only two grids are paired by the shorter moves.
 - Storms that touch opposite sides of a blind spot may share a course.

@@ -110,7 +110,15 @@ The grids can't always show that a feed is stuck:
 
 Motion is first found by matching patches between grids up to 20 minutes apart. All of the storm is then laid over the earlier grids, even across an outage. If it has kept its shape on one steady course, and the patches don't agree with that, it takes that course. It may have grown or faded evenly meanwhile.
 
-Rain that has been matched for under 4 minutes isn't followed until it has moved half a kilometer, or half a cell if that's more. Alone, it gets a short promise.
+Rain that has been matched for under 4 minutes isn't followed until it has moved about half a kilometer. Alone, it gets a short promise, and so does a small, slow shower that could be an echo (see below).
+
+These can still get a wrong course, and bring rain during a dry promise:
+
+- **A shower under 3 km across** has too few cells for its course to be exact.
+- **A storm that changes shape or course, or touches an echo,** may keep the patches' motion. That's least exact just after an outage, for a small, slow shower, and for a smooth band, which can seem to slide along itself.
+- **A band with no end in view** only shows how it moves across its length. So its ends can't be timed until they're seen.
+
+In a one-off run of 8,000 lone showers, storms and bands that kept their shape and course, at least 3 km across and at 6 to 42 km/h, none came well inside a dry promise, with grids that were even, uneven or just after an outage. That means for three minutes or more, beyond the error that's allowed under "What's only tested". Of 500 ragged storms whose parts grew and faded, just after an outage, 6 did. So did 13 of 500 small, slow showers among masts.
 
 ## Separate storms
 
@@ -133,7 +141,7 @@ Masts and hilltops show as rain that never moves. **A patch of rain counts as st
 
 Still echoes are left out when motion is measured, and don't shorten the dry time that's promised on a clear day. They're drawn as rain, and are forecast to stay for the whole hour.
 
-A patch that could be either an echo or rain is left out of the motion too, and is otherwise treated as rain. There are two kinds:
+A patch that could be either an echo or rain isn't matched either, and is otherwise treated as rain. It does count when a storm that's followed is laid over the earlier grids. There are two kinds:
 
 - **It wavers:** all of it is within a cell of ground that no grid shows dry. It has to do so in half of the grids, or in one if it has no more than 20 cells. So slow rain isn't followed until it has moved by more than a cell or two.
 - **It may blink:** it has no more than 20 cells, and either has the same outline in two grids, or the grids don't span 15 minutes yet.
@@ -150,9 +158,9 @@ These rules have limits:
 
 | Echoes | Of 4,000 skies with 2 to 6 grids | Of 800 with 7 grids |
 |-|-|-|
-| with a steady outline | 2 | 1 |
-| whose edges flicker | 29 | 6 |
-| that blink on and off | 25 | 1 |
+| with a steady outline | 1 | 0 |
+| whose edges flicker | 24 | 8 |
+| that blink on and off | 29 | 1 |
 
 ## What's proved
 
@@ -196,8 +204,8 @@ The compiler also checks that only the radar's module makes a forecast, and that
 
 ## What's only tested
 
-- **That the forecast is right.** Countdowns, trips, round trips, and the departures and stays that are offered, are compared with the time when a drawn storm really arrives, at 6 to 84 km/h. They have to be right to within 710 m, which is half a cell's diagonal, plus 4% of the distance that the storm has traveled. Those storms are at least 6 km across, and their grids are at least 5 minutes apart. A smaller, slow shower can get a wrong course, most often with grids that are closer together, as [REVIEWS.md](REVIEWS.md) shows.
-- **That a lone storm has its true course.** Round storms and slanting bands are drawn on grids that are even, uneven or just after an outage. The course has to be right to within 4%, and no dry minute at 25 places may be further inside the real rain than the error above.
+- **That the forecast is right.** Countdowns, trips, round trips, and the departures and stays that are offered, are compared with the time when a drawn storm really arrives, at 6 to 84 km/h. They have to be right to within 710 m, which is half a cell's diagonal, plus 4% of the distance that the storm has traveled. Those storms are round and at least 6 km across, and their grids are 5 minutes apart.
+- **That a lone storm has its true course.** Round storms, slanting bands and slow showers from 3 km across are drawn on grids that are even, uneven or just after an outage. The course has to be right to within 4%, and no dry minute at 25 places may be further inside the real rain than the error above.
 - **That separate storms don't disturb each other.** On drawn skies with up to five showers and storms, or with drizzle beside a storm, and grids 5, 10 and 15 minutes apart, countdowns, routes and frames have to be exactly the worst of what each gives alone, and a countdown has to end when the first rain really comes.
 - **That a shower isn't forgotten in a blind spot.** Once two grids have shown its motion, the promise has to end before it really comes.
 - **That echoes win no more than three dry minutes.** It's tried with steady, ragged and blinking echoes, on two to seven grids. It doesn't hold for every sky, as the table above shows, and the tests name the one of theirs that breaks it. That an echo is forecast to stay is only tested too.

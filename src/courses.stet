@@ -3,6 +3,7 @@ part proofs/courses
 
 import ./bodies { Survey }
 import ./dry_cells { DryCells }
+import ./echoes { Echoes }
 import ./geometry { Area, Point }
 import ./grid { Cells, Grid, Rate, Weather, is_seen, is_wet_cell }
 import ./motion { Motion }
@@ -38,14 +39,18 @@ type Shares { count: Size, raster: Raster, by_pixel: List<Size> }
 // seen in the newest picture.
 type Followed { motion: Motion, pixels: List<Pixel>, is_seen: Bool }
 
-// Returns none if no rain could be followed in the region. `moving` has the grids without their
-// echoes, from oldest to newest, and `newest` is the last of them as it was read.
-pub fn Courses.find(moving: [Frozen<Grid>], take newest: Frozen<Grid>, region: Area) -> Courses? {
-  claim if result is some(found) { found.scan == old newest }
+// Returns none if no rain could be followed in the region. The grids run from oldest to newest.
+pub fn Courses.find(scans: [Frozen<Grid>], still: Echoes, region: Area) -> Courses? {
+  claim if result is some(found) { found.scan == scans[scans.size - 1] }
 
+  newest = try scans.last()
   raster = try Raster.over(newest.value, region)
-  surveys = moving.map(scan => Survey.of(Picture.of(scan.value, raster)))
-  blurs = surveys.map(survey => Blur.of(survey.picture))
+  surveys =
+    scans.map(scan => Survey.of(Picture.of(still.suspects_removed_from(scan).value, raster)))
+
+  // Taking out the suspects can leave only scraps of a slow shower, so its shape is checked with
+  // them.
+  blurs = scans.map(scan => Blur.of(Picture.of(still.removed_from(scan).value, raster)))
   present = Picture.of(newest.value, raster)
 
   // Those that are seen come first, so that no other storm takes their pixels.

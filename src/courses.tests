@@ -5,7 +5,7 @@ const shower = Shower { start: at(20_000, 12_000), east: 500, north: 0, radius: 
 const storm = Shower { start: at(20_000, 52_000), east: 0, north: 400, radius: 8000 }
 
 fn courses_in(scans: [Frozen<Grid>]) -> Courses {
-  Courses.find(scans, scans[scans.size - 1], everywhere) else panic("no motion was found")
+  Courses.find(scans, Echoes.empty(), everywhere) else panic("no motion was found")
 }
 
 fn Courses.moves_like(self, point: Point, other: Shower) -> Bool {
@@ -29,7 +29,7 @@ test "one that went in long ago doesn't lift the careful rule by itself" {
   spot = between(at(10_000, 8000), at(24_000, 16_000))
   scans =
     history([shower], [30, 25, 20, 15, 10, 5, 0]).map(scan => Frozen.of(blinded(scan.value, spot)))
-  expect Courses.find(scans, scans[6], everywhere) is none
+  expect Courses.find(scans, Echoes.empty(), everywhere) is none
 }
 
 test "a shower that's coming out of a blind spot keeps the course that it went in on" {
@@ -80,7 +80,7 @@ test "a speck that's far from such drizzle moves with the storm beside it" {
 
 test "there are no courses outside the grid" {
   scans = history([shower])
-  expect Courses.find(scans, scans[3], at(200_000, 0).area()) is none
+  expect Courses.find(scans, Echoes.empty(), at(200_000, 0).area()) is none
 }
 
 test "skipping the courses that have nothing to add changes no answer" {

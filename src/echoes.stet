@@ -130,7 +130,7 @@ pub fn Echoes.removed_from(self, take scan: Frozen<Grid>) -> Frozen<Grid> {
   without(scan, @centers)
 }
 
-// The same, but it also takes out what's only suspected. That's for measuring motion alone.
+// The same, but it also takes out what's only suspected. That's for matching patches alone.
 pub fn Echoes.suspects_removed_from(self, take scan: Frozen<Grid>) -> Frozen<Grid> {
   without(scan, @suspects)
 }

@@ -8,7 +8,7 @@ const post = at(40_500, 30_500)
 fn forecast_from(scans: [Frozen<Grid>]) -> Forecast {
   Forecast.new(
     scans[scans.size - 1],
-    Courses.find(scans, scans[scans.size - 1], everywhere),
+    Courses.find(scans, Echoes.empty(), everywhere),
     Echoes.empty(),
   )
 }

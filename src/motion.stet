@@ -62,7 +62,7 @@ fn is_inside(velocity: Velocity, winds: Area, spare: F64) -> Bool {
 }
 
 // Returns none if no rain could be followed. The pictures run from oldest to newest, and have only
-// the storm's rain. `blurs` has the whole sky at the same times.
+// the storm's rain. `blurs` has the whole sky at the same times, with the rain that may be an echo.
 pub fn estimate(scans: [Picture], blurs: [Blur]) -> Motion? {
   var found = List<Match>(), later = scans.size - 1, first_matched = later
   for _ in 0..max_pairs {

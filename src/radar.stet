@@ -32,9 +32,8 @@ pub fn Radar.new(take scans: List<Frozen<Grid>>, town: Area) -> Radar {
 
   newest = scans.last() else return Radar.empty()
   still = Echoes.find(scans)
-  moving = scans.map(scan => still.suspects_removed_from(scan))
   region = town.grown(patches.max_travel(forecast.horizon))
-  measured = Courses.find(moving, newest, region)
+  measured = Courses.find(scans, still, region)
   prediction = Frozen.of(Forecast.new(newest, measured, still))
   Radar { scans, prediction }
 }

@@ -26,9 +26,7 @@ const slight_mismatch = 0.0003
 const long_span = 15m
 const long_distance = 3000.0
 
-// If the outline can't decide, a steady course has to fit this many times better than the guess,
-// give or take `tie_margin`. So it wins a tie only when both are almost perfect.
-const min_advantage = 1.5
+// A steady course is preferred to the guess, unless its mismatch is greater by more than this.
 const tie_margin = 0.002
 
 // A straight front fits equally well all along itself, so the slowest course is favored this much.
@@ -119,12 +117,27 @@ fn Sums.step_from(self, velocity: Velocity) -> Velocity? {
 type Shape { blur: read Blur, samples: List<Sample>, size: Int, median_rate: F64 }
 
 fn Shape.of(blur: Blur, rain: [Pixel]) -> Shape? {
-  ground = Set.of(rain.flat_map(pixel => pictures.pixels_of(pixel.area().grown(1)))).keys()
+  ground = ground_of(blur.picture, rain)
   stride = ground.size.ceil_div(sample_size)
   picked = List.filled_by(ground.size / stride, index => ground[index * stride])
   samples = picked.filter_map(pixel => blur.sample_at(pixel))
   if samples.is_empty() { return none }
   Shape { blur, samples, size: picked.size, median_rate: median(samples.map(one => one.rate)) }
+}
+
+// Returns these pixels, all the rain that's joined to them, and the pixels beside that. They may be
+// mere scraps of a small shower, if the rest of it is suspected of being an echo.
+fn ground_of(picture: Picture, rain: [Pixel]) -> List<Pixel> {
+  var ground = Set.of(rain), waiting = copy rain
+  while waiting.pop() is some(pixel) {
+    for near in pictures.pixels_of(pixel.area().grown(1)) {
+      if ground.has(near) { continue }
+      ground.add(near)
+      if picture.rain_at(near) is not none { waiting.push(near) }
+    }
+  }
+
+  ground.keys()
 }
 
 // Returns how many pixels rain has moved since an earlier picture, at one meter a minute.
@@ -258,7 +271,7 @@ pub fn fit(blurs: [Blur], rain: [Pixel], guess: fn(Pixel) -> Velocity) -> Fit? {
   if kept.is_empty() { return none }
 
   is_better = shape.has_truer_outline(earlier, _ => steady.velocity, guess)
-    else (min_advantage * shape.mismatch(kept, steady.velocity)
+    else (shape.mismatch(kept, steady.velocity)
       <= shape.compare(kept, guess).mismatch() + tie_margin)
   if is_better { steady } else { none }
 }
