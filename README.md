@@ -95,6 +95,14 @@ Countdowns go when the newest grid is more than 15 minutes old. `--stale-after M
 
 The forecast only moves the rain that's already there. It can't see a storm form, grow or fade, and it has been scored against invented storms, not real ones. The operator has to filter random specks out of the grids. Once about one cell in 200 has them, they can pass for motion, which makes dry promises longer than they should be.
 
+Each of these can also promise dry weather to a rider who then gets rain:
+
+- **A storm that has stalled** has no motion of its own, so it takes the course of any other that's followed, however far away. It's then said to leave, and dry departures are offered. Alone, it's never said to end.
+- **A storm that has just stopped** is still said to move on, for up to about 15 minutes.
+- **A newest grid that's wrongly blank** is believed. If a fault turns it to zeros, the rain is gone, and the promise can be longer than a really clear sky gets. A radar should mark such cells as having no data.
+- **Cells over 1 km** are accepted with no warning, but give rougher courses. On cells of 2 or 4 km, rain has come up to 40 minutes before a promise ended.
+- **A slow storm with sharp edges,** which has one rate right out to its outline, gets a rougher course too. A radar that reports only a few levels makes such storms. In a one-off run at 6 to 15 km/h, 5 of 500 came well inside a dry promise.
+
 ## A stuck feed
 
 **A grid is a repeat if every cell is the same as in the grid before it, and it has a patch of more than 20 wet cells.** The loop, the motion, the echoes and the radar's age are as if it weren't in the folder, so a feed that sticks goes out of date. While the newest file is a repeat, the screen says "The radar is repeating itself."

@@ -1,5 +1,7 @@
 # Reviews
 
+The four bugs below have since been fixed, and a frozen radar (question 3) now goes out of date. The other nine questions are settled as built, and README.md gives them as limits.
+
 ## 2027-01-09, at ff56323
 
 Two bugs, both seen in the built program at 80 by 24.
