@@ -51,4 +51,8 @@ with Terminal("grids", "--town", "town.json", columns=200, rows=60) as terminal:
 
     terminal.wait_for("MIN UNTIL RAIN")
     terminal.wait_for("rain at km")
+
+    write_grid(now, -5)
+    terminal.wait_for("The radar is repeating itself")
+    terminal.wait_for(*(f"radar {minutes} min old" for minutes in range(5, 9)))
     terminal.quit()
