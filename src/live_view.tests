@@ -2,10 +2,11 @@
 import tasks
 import zone
 import extra/tui
-import server/scenarios { HostProcess, becomes_true, start_command, write_file }
+import server/scenarios { HostProcess, becomes_true, remove_file, start_command, write_file }
 import ./grid { Grid }
 import ./main
 import ./samples { Echo, Shower, at, half_hour, noon, scan_of }
+import ./town
 
 const town_file = `{"name": "Here", "places": [{"name": "Post", "at": [40750, 30500]}]}`
 
@@ -15,8 +16,10 @@ fn deliver(start: Moment, minute: Int) {
   write_grid(scan, start + 1m * minute)
 }
 
+fn name_at(time: Moment) -> Text { "{zone.format("%Y%m%dT%H%MZ", time)}.asc" }
+
 fn write_grid(scan: Grid, time: Moment) {
-  write_file("grids/{zone.format("%Y%m%dT%H%MZ", time)}.asc", samples.file_of(scan))
+  write_file("grids/{name_at(time)}", samples.file_of(scan))
 }
 
 fn screen(app: HostProcess) -> Text {
@@ -78,16 +81,16 @@ const example_town: [u8] = embed "../example/town.json"
 const repeating = "The radar is repeating itself"
 
 // Starts the program on the example town, as a minute begins. The folder has these grids five
-// minutes apart, and the last is named for that minute.
-fn start_with(scans: [Frozen<Grid>]) -> HostProcess {
+// minutes apart, and the last is named for `age` before that minute.
+fn start_with(scans: [Frozen<Grid>], options: Str = "", age: Duration = 0s) -> HostProcess {
   start = Clock.now().round_up(1m)
   _ = tasks.sleep(start + 1s - Clock.now())
   write_file("town.json", example_town)
   for index, scan in scans {
-    write_grid(scan.value, start - 5m * (scans.size - 1 - index))
+    write_grid(scan.value, start - age - 5m * (scans.size - 1 - index))
   }
 
-  app = start_command("grids --town town.json", has_terminal: true)
+  app = start_command("grids --town town.json {options}", has_terminal: true)
   expect shows(app, "OBSERVED")
   app
 }
@@ -103,19 +106,102 @@ const near_shower = Shower {
 
 test "a feed that sticks keeps the age and the countdown of its last real grid" with scenarios {
   set_time_limit(120s)
-  real = half_hour([near_shower])
   scenarios.run(main.main, autostart: false, () => {
-    shown = screen(start_with(real + List.filled(2, real[6])))
+    shown = screen(start_with(stuck_feed(2)))
     expect shown.contains("radar 10 min old, rain moving E at 30 km/h")
     expect shown.contains("wet for 9 min")
     expect shown.contains(repeating)
   })
 }
 
+// Returns half an hour of the near shower, and then copies of its last grid.
+fn stuck_feed(copies: Size) -> List<Frozen<Grid>> {
+  real = half_hour([near_shower])
+  real + List.filled(copies, real[6])
+}
+
+// Returns the screen after a key.
+fn press(app: HostProcess, key: Str) -> Text {
+  app.type_text(key)
+  _ = tasks.sleep(100ms)
+  screen(app)
+}
+
+// Whether one line has all of these.
+fn has_line_with(shown: Str, texts: [Str]) -> Bool {
+  shown.lines().any(line => texts.all(text => line.contains(text)))
+}
+
+test "a repeat has no frame in the loop" with scenarios {
+  set_time_limit(120s)
+  scenarios.run(main.main, autostart: false, () => {
+    app = start_with(stuck_feed(2))
+    expect has_line_with(press(app, "n"), ["OBSERVED", " 10 min ago"])
+    expect has_line_with(press(app, "\x1b[C"), ["FORECAST", " 5 min ago"])
+  })
+}
+
+test "a damaged file is named below the word that the radar is repeating itself" with scenarios {
+  set_time_limit(120s)
+  scenarios.run(main.main, autostart: false, () => {
+    app = start_with(stuck_feed(2))
+    name = name_at(Clock.now() - 2m)
+    write_file("grids/{name}", "ncols")
+    expect shows(app, "Skipped")
+
+    shown = screen(app)
+    expect shown.contains("radar 10 min old") and shown.contains("wet for 9 min")
+    expect shown.lines()[1..3].map(line => line.trim())
+      == ["{repeating}.", "Skipped {name}: its last line isn't finished"]
+  })
+}
+
+test "a file from the future hides a stuck feed's countdowns until it's removed" with scenarios {
+  set_time_limit(120s)
+  scenarios.run(main.main, autostart: false, () => {
+    app = start_with(stuck_feed(2))
+    name = name_at(Clock.now() + 10m)
+    write_file("grids/{name}", "")
+    expect shows(app, "{name} is dated in the future. Check the clocks.")
+    expect screen(app).contains("NO RADAR")
+    expect not ["MIN UNTIL", "wet for", "rain in", "dry", repeating].any(
+      word => screen(app).contains(word)
+    )
+
+    remove_file("grids/{name}")
+    expect shows(app, "radar 10 min old")
+    expect screen(app).contains("wet for 9 min") and screen(app).contains(repeating)
+  })
+}
+
+test "a stuck feed keeps its forecast for as long as --stale-after allows" with scenarios {
+  set_time_limit(120s)
+  scenarios.run(main.main, autostart: false, () => {
+    shown = screen(start_with(stuck_feed(4), "--stale-after 40"))
+    expect shown.contains("radar 20 min old, rain moving E at 30 km/h")
+    expect shown.contains("{repeating}.") and shown.contains("dry for 39+ min")
+  })
+}
+
+test "grids that are hours old are shown with their age, and predict nothing" with scenarios {
+  set_time_limit(120s)
+  scenarios.run(main.main, autostart: false, () => {
+    shown = press(start_with(half_hour([near_shower]), age: 3h), "n")
+    expect shown.contains("RADAR OUT OF DATE")
+    expect shown.contains("The newest grid is from 3 hours") and shown.contains("┃ ago.")
+    expect has_line_with(shown, ["OBSERVED", " 3 hours ago"])
+    for route in town.example().routes {
+      expect has_line_with(shown, ["{route.name}, ", "not known"])
+    }
+
+    expect not shown.contains("leave")
+  })
+}
+
 test "one that stays stuck is out of date, until a grid differs" with scenarios {
   set_time_limit(120s)
   real = half_hour([near_shower])
-  scans = if each(false, true) { real + List.filled(4, real[6]) } else { List.filled(7, real[6]) }
+  scans = if each(false, true) { stuck_feed(4) } else { List.filled(7, real[6]) }
   scenarios.run(main.main, autostart: false, () => {
     app = start_with(scans)
     for _ in 0..8 {

@@ -852,3 +852,44 @@ test "a small, slow shower has its true countdown" {
   screen = screen_of(samples.scans_from(times, [Shower { start, east, north, radius, peak: 200 }]))
   expect is_about(at_the_post(screen), words, minutes)
 }
+
+// It's 8 minutes from the waiting post, and is crossing the road to market.
+const near_shower = Shower { ..coming_shower, start: crossing }
+
+test "a town with no routes has countdowns, and no table, route or keys for them" {
+  var display = example_display(half_hour([near_shower]))
+  display.setup.town.routes = []
+  screen = display.press("n")
+  expect at_the_post(screen) == "rain in 8 min"
+  expect not has_any(screen, ["ROUTE", "LEAVING NOW", "leave"])
+
+  // The top border has a dot for each frame.
+  expect not has_any(map_part(screen).lines()[1..].join("\n"), ["•", "*"])
+  for key in ["r", "t", "l", up, down] { expect display.press(key) == screen }
+}
+
+// Returns the numbers of the roads that are in the table.
+fn roads_in(screen: Str) -> List<Int> {
+  List.filled_by(8, index => index + 1).filter(number => screen.contains("Road {number}, 14 min"))
+}
+
+test "routes that don't fit are on further pages" {
+  var display = example_display(half_hour([near_shower]))
+  road = display.setup.town.routes[0]
+  display.setup.town.routes = List.filled_by(8, index => Route { ..road, name: "Road {index + 1}" })
+  first = display.press()
+  expect roads_in(first) == [1, 2, 3, 4] and first.contains("1-4 of 8, ↓ for more")
+
+  last = display.press(up)
+  expect roads_in(last) == [5, 6, 7, 8] and last.contains("5-8 of 8, ↓ for more")
+  expect last.contains("▸ Road 8")
+}
+
+test "a route's rain is only given a neighborhood if the town has some" {
+  var display = example_display(half_hour([near_shower]))
+  named = market(display.press())[1]
+  display.setup.town.neighborhoods = []
+  unnamed = market(display.press())[1]
+  expect any tenths in 16..=22 { unnamed == "rain at km {tenths / 10}.{tenths % 10}" }
+  expect named == "{unnamed}, Old Town"
+}
