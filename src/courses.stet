@@ -4,12 +4,12 @@ part proofs/courses
 import ./bodies { Survey }
 import ./dry_cells { DryCells }
 import ./echoes { Echoes }
+import ./footage { Footage }
 import ./geometry { Area, Point }
 import ./grid { Cells, Grid, Rate, Weather, is_seen, is_wet_cell }
 import ./motion { Motion }
 import ./patches { Velocity }
-import ./pictures { Picture, Pixel, Raster, Sheet }
-import ./shapes { Blur }
+import ./pictures { Pixel, Raster, Sheet }
 import ./tracks { Track }
 
 // A course is a position in `motions`. The last three fields are for speed: `winds` holds those of
@@ -43,35 +43,28 @@ type Followed { motion: Motion, pixels: List<Pixel>, is_seen: Bool }
 pub fn Courses.find(scans: [Frozen<Grid>], still: Echoes, region: Area) -> Courses? {
   claim if result is some(found) { found.scan == scans[scans.size - 1] }
 
-  newest = try scans.last()
-  raster = try Raster.over(newest.value, region)
-  surveys =
-    scans.map(scan => Survey.of(Picture.of(still.suspects_removed_from(scan).value, raster)))
-
-  // Taking out the suspects can leave only scraps of a slow shower, so its shape is checked with
-  // them.
-  blurs = scans.map(scan => Blur.of(Picture.of(still.removed_from(scan).value, raster)))
-  present = Picture.of(newest.value, raster)
+  recent = try Footage.of(scans, still, region)
+  raster = recent.present.raster
 
   // Those that are seen come first, so that no other storm takes their pixels.
-  storms = storms_in(surveys, blurs, present).sorted_by(storm => not storm.is_seen)
+  storms = storms_in(recent).sorted_by(storm => not storm.is_seen)
   var motions = storms.map(storm => storm.motion)
 
   // A storm that went out of sight long ago doesn't lift the careful rule. So with none in view,
   // the latest pictures have to show some motion, if only that of rain that has died since.
   if not storms.any(storm => storm.is_seen) {
-    overall = try motion.estimate(surveys.map(survey => survey.picture), blurs)
+    overall = try motion.estimate(recent.whole_shots())
     if motions.is_empty() { motions.push(overall) }
   }
 
   by_pixel = if motions.size > 1 {
-    share_out(storms, Survey.of(present))
+    share_out(storms, Survey.of(recent.present))
   } else {
     List.filled(raster.columns * raster.rows, Size(0))
   }
 
   shares = Shares { count: motions.size, raster, by_pixel }
-  Courses.new(newest, motions, shares)
+  Courses.new(scans[scans.size - 1], motions, shares)
 }
 
 fn Courses.new(
@@ -102,10 +95,11 @@ fn Courses.new(
 }
 
 // Rain can be too faint to follow a body at a time, and still be followed all together.
-fn storms_in(surveys: [Survey], blurs: [Blur], present: Picture) -> List<Followed> {
+fn storms_in(recent: Footage) -> List<Followed> {
+  surveys = recent.surveys
   var storms = List<Followed>(), drizzle = Track { bodies: surveys.map(_ => []) }
   for track in tracks.follow(surveys) {
-    if measure(track, surveys, blurs, present) is some(storm) {
+    if measure(track, recent) is some(storm) {
       storms.push(storm)
       continue
     }
@@ -115,22 +109,18 @@ fn storms_in(surveys: [Survey], blurs: [Blur], present: Picture) -> List<Followe
     }
   }
 
-  if measure_drizzle(drizzle, surveys, blurs, present) is some(storm) { storms.push(storm) }
+  if measure_drizzle(drizzle, recent) is some(storm) { storms.push(storm) }
   storms
 }
 
 // A speck may be far from the rest of the drizzle, and on another course. So this only keeps the
 // pixels that the motion brings from rain in the picture before.
-fn measure_drizzle(
-  drizzle: Track,
-  surveys: [Survey],
-  blurs: [Blur],
-  present: Picture,
-) -> Followed? {
-  found = try measure(drizzle, surveys, blurs, present)
+fn measure_drizzle(drizzle: Track, recent: Footage) -> Followed? {
+  found = try measure(drizzle, recent)
   if not found.is_seen { return found }
 
-  (before, raster) = (surveys[surveys.size - 2].picture, present.raster)
+  (before, present) = (recent.surveys[recent.surveys.size - 2].picture, recent.present)
+  raster = present.raster
   pixels = found.pixels.filter(pixel => {
     from = found.motion.origin(raster.center_of(pixel).area(), present.time - before.time)
     around = raster.pixel_at(from.center()).area().grown(1)
@@ -145,14 +135,9 @@ fn is_faint(survey: Survey, number: Int) -> Bool {
 }
 
 // Measures a storm as if it were the only rain. Returns none if that fails, or if it has died.
-fn measure(track: Track, surveys: [Survey], blurs: [Blur], present: Picture) -> Followed? {
-  // The pictures since it was last seen would crowd out those that show its motion.
-  last_seen = try track.bodies.find_last_where(numbers => numbers.size > 0)
-  alone = List.filled_by(last_seen + 1, index => {
-    surveys[index].alone(track.bodies[index], patches.margin)
-  })
-
-  measured = try motion.estimate(alone, blurs)
+fn measure(track: Track, recent: Footage) -> Followed? {
+  measured = try motion.estimate(recent.shots_of(track))
+  (surveys, present) = (recent.surveys, recent.present)
   seen = List.filled_by(surveys.size, index => {
     track.bodies[index].flat_map(number => surveys[index].bodies[number].pixels)
   })

@@ -130,7 +130,8 @@ pub fn Echoes.removed_from(self, take scan: Frozen<Grid>) -> Frozen<Grid> {
   without(scan, @centers)
 }
 
-// The same, but it also takes out what's only suspected. That's for matching patches alone.
+// The same, but it also takes out what's only suspected. Tracks are made from what's left, and
+// patches are matched in it.
 pub fn Echoes.suspects_removed_from(self, take scan: Frozen<Grid>) -> Frozen<Grid> {
   without(scan, @suspects)
 }

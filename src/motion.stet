@@ -6,7 +6,7 @@ import vectors { vec2 }
 import ./geometry { Area, Point }
 import ./patches { Match, Velocity }
 import ./pictures { Picture }
-import ./shapes { Blur, median }
+import ./shapes { Blur, Fit, median }
 
 // Rain hardly moves between grids that are closer together than `good_gap`, and has changed too
 // much between those that are further apart than `max_gap`.
@@ -61,58 +61,77 @@ fn is_inside(velocity: Velocity, winds: Area, spare: F64) -> Bool {
     and F64(winds.south) + spare <= velocity.y <= F64(winds.north) - spare
 }
 
-// Returns none if no rain could be followed. The pictures run from oldest to newest, and have only
-// the storm's rain. `blurs` has the whole sky at the same times, with the rain that may be an echo.
-pub fn estimate(scans: [Picture], blurs: [Blur]) -> Motion? {
-  var found = List<Match>(), later = scans.size - 1, first_matched = later
+// One grid, as it's used to measure one storm. `storm` has only that storm's rain, for matching
+// patches. `sky` has all the rain, even what may be an echo, for fitting the storm's whole shape.
+pub data Shot { storm: Picture, sky: read Blur }
+
+fn Shot.time(self) -> Moment { @storm.time }
+
+// A motion, and how long the storm has been seen to keep it.
+type Estimate { motion: Motion, span: Duration }
+
+// Returns none if the storm can't be followed, or not yet. The shots run from oldest to newest.
+pub fn estimate(shots: [Shot]) -> Motion? {
+  (by_patches, since) = try match_patches(shots)
+  last = shots.find_last_where(shot => shot.storm.wet_pixels().size > 0) else return by_patches
+  (rain, raster) = (shots[last].storm.wet_pixels(), shots[last].storm.raster)
+
+  var best = Estimate { motion: by_patches, span: shots[last].time() - since }
+  middle = raster.center_of(rain[rain.size / 2])
+  fit = shapes.fit(shots[..=last].map(shot => shot.sky), rain, pixel => {
+    best.motion.velocity_at(raster.center_of(pixel))
+  })
+
+  if fit is some(steady) { best.correct_by(steady, middle) }
+  if best.is_too_brief(middle, raster.pixel_size) { none } else { best.motion }
+}
+
+// Returns the motion that the latest patches show, and the time of the oldest shot that they show
+// it in.
+fn match_patches(shots: [Shot]) -> (Motion, Moment)? {
+  var found = List<Match>(), later = shots.size - 1, first_matched = later
   for _ in 0..max_pairs {
-    earlier = partner(scans, later) else break
+    earlier = partner(shots, later) else break
     moving =
-      matches_between(scans, earlier, later).filter(one => one.velocity.length() >= min_speed)
+      matches_between(shots, earlier, later).filter(one => one.velocity.length() >= min_speed)
     if moving.size > 0 { first_matched = earlier }
     found.append(moving)
     later = earlier
   }
 
   if found.size < min_matches { return none }
-  checked(Motion.of(found), scans[first_matched].time, scans, blurs)
+  (Motion.of(found), shots[first_matched].time())
 }
 
-// Returns the storm's one steady course if it has one, and otherwise what its patches have shown
-// `since` that time.
-fn checked(take by_patches: Motion, since: Moment, scans: [Picture], blurs: [Blur]) -> Motion? {
-  last = scans.find_last_where(scan => scan.wet_pixels().size > 0) else return by_patches
-  (rain, raster) = (scans[last].wet_pixels(), scans[last].raster)
-  at = raster.center_of(rain[rain.size / 2])
-  var best = by_patches, span = scans[last].time - since
-
+// Takes the one steady course of the storm that's `at` this point, if that has held for long enough
+// and the patches don't agree with it.
+fn Estimate.correct_by(edit self, steady: Fit, at: Point) {
   // A fit skips some pictures, so it only has to go back two thirds as far as the patches.
-  fit = shapes.fit(blurs[..=last], rain, pixel => best.velocity_at(raster.center_of(pixel)))
-  if fit is some(steady) and steady.span >= min(span * 2 / 3, steady_time) {
-    if not best.agrees_with(steady.velocity) {
-      best = Motion.of([Match { at, velocity: steady.velocity }])
-    }
+  if steady.span < min(@span * 2 / 3, steady_time) { return }
 
-    span = max(span, steady.span)
+  @span = max(@span, steady.span)
+  if not @motion.agrees_with(steady.velocity) {
+    @motion = Motion.of([Match { at, velocity: steady.velocity }])
   }
+}
 
-  // A short gap doesn't settle a course until the rain moves half a pixel in it.
-  distance = patches.distance(best.velocity_at(at), span)
-  if span < good_gap and distance < F64(raster.pixel_size) / 2.0 { none } else { best }
+// A short gap doesn't settle a course until the rain moves half a pixel in it.
+fn Estimate.is_too_brief(self, at: Point, pixel_size: Int) -> Bool {
+  @span < good_gap and patches.distance(@motion.velocity_at(at), @span) < F64(pixel_size) / 2.0
 }
 
 fn Motion.agrees_with(self, steady: Velocity) -> Bool {
   @velocities.all(velocity => (velocity - steady).length() <= max_difference * steady.length())
 }
 
-fn matches_between(scans: [Picture], earlier: Int, later: Int) -> List<Match> {
-  newer = scans[later]
-  var found = patches.matches(scans[earlier], newer)
+fn matches_between(shots: [Shot], earlier: Int, later: Int) -> List<Match> {
+  newer = shots[later].storm
+  var found = patches.matches(shots[earlier].storm, newer)
   if not found.any(is_slow) { return found }
 
   oldest =
-    scans.first_where(scan => newer.time - scan.time <= max_gap) else panic("`earlier` is one")
-  again = patches.matches(oldest, newer, :slow_rain)
+    shots.first_where(shot => newer.time - shot.time() <= max_gap) else panic("`earlier` is one")
+  again = patches.matches(oldest.storm, newer, :slow_rain)
   for edit one in found {
     if is_slow(one) and again.first_where(other => other.at == one.at) is some(better) {
       one = better
@@ -124,11 +143,11 @@ fn matches_between(scans: [Picture], earlier: Int, later: Int) -> List<Match> {
 
 fn is_slow(one: Match) -> Bool { one.velocity.length() < slow_speed }
 
-// Returns the position of the earlier grid to compare with the one at `later`.
-fn partner(scans: [Picture], later: Int) -> Size? {
-  time = (try scans.get(later)).time
-  scans.find_last_where(scan => good_gap <= time - scan.time <= max_gap)
-    else scans.find_where(scan => 0s < time - scan.time < good_gap)
+// Returns the position of the earlier shot to compare with the one at `later`.
+fn partner(shots: [Shot], later: Int) -> Size? {
+  time = (try shots.get(later)).time()
+  shots.find_last_where(shot => good_gap <= time - shot.time() <= max_gap)
+    else shots.find_where(shot => 0s < time - shot.time() < good_gap)
 }
 
 fn Motion.of(found: [Match]) -> Motion {

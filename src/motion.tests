@@ -5,7 +5,8 @@ const eastward = Shower { start: at(30_000, 30_000), east: 500, north: -100 }
 
 fn motion_in(scans: [Frozen<Grid>]) -> Motion? {
   all = pictures_of(scans)
-  estimate(all, all.map(picture => Blur.of(picture)))
+  blurs = all.map(picture => Blur.of(picture))
+  estimate(List.filled_by(all.size, index => Shot { storm: all[index], sky: blurs[index] }))
 }
 
 fn measured(scans: [Frozen<Grid>]) -> Motion { motion_in(scans) else panic("no motion was found") }

@@ -210,7 +210,7 @@ fn Shape.is_found_in(self, past: Blur, velocity: Velocity) -> Bool {
 }
 
 // Counts the wet pixels that are traced back to ground that's dry all around, and the reverse.
-fn Shape.count_strays(self, earlier: [Blur], velocity: fn(Pixel) -> Velocity) -> Int {
+fn Shape.count_strays(self, earlier: [read Blur], velocity: fn(Pixel) -> Velocity) -> Int {
   earlier.sum(past => @samples.count(now => {
     shift = velocity(now.pixel).scale(@scale_since(past))
     now.upwind(shift, pixel => past.wetness(pixel)) is some(before)
@@ -223,7 +223,7 @@ fn Shape.count_strays(self, earlier: [Blur], velocity: fn(Pixel) -> Velocity) ->
 // they're within one pixel a picture. Unlike the rates, an outline isn't swayed by a strong echo.
 fn Shape.has_truer_outline(
   self,
-  earlier: [Blur],
+  earlier: [read Blur],
   first: fn(Pixel) -> Velocity,
   second: fn(Pixel) -> Velocity,
 ) -> Bool? {
@@ -236,7 +236,7 @@ pub data Fit { velocity: Velocity, span: Duration }
 
 // Follows the storm back from `guess`, and also returns the pictures that it was found in. Each
 // makes the course exact enough to find it in an older one.
-fn Shape.trace_back(self, earlier: [Blur], guess: Velocity) -> (Fit, List<read Blur>) {
+fn Shape.trace_back(self, earlier: [read Blur], guess: Velocity) -> (Fit, List<read Blur>) {
   var velocity = guess, span = 0s, kept = List<read Blur>()
   for index, past in reverse earlier {
     if span >= long_span and patches.distance(velocity, span) >= long_distance { break }
@@ -263,7 +263,7 @@ fn Shape.trace_back(self, earlier: [Blur], guess: Velocity) -> (Fit, List<read B
 // The pictures run from oldest to newest, and `rain` is the storm's pixels in the last one. Returns
 // none unless a steady course improves on `guess`. It doesn't if the storm has changed shape, or if
 // its parts have their own winds.
-pub fn fit(blurs: [Blur], rain: [Pixel], guess: fn(Pixel) -> Velocity) -> Fit? {
+pub fn fit(blurs: [read Blur], rain: [Pixel], guess: fn(Pixel) -> Velocity) -> Fit? {
   require blurs.size > 0 and rain.size > 0
 
   (earlier, shape) = (blurs[..blurs.size - 1], try Shape.of(blurs[blurs.size - 1], rain))
