@@ -35,7 +35,7 @@ pub fn DryCells.of(scan: Grid) -> DryCells {
 
 // `scan` has to have the same cells as the grid that this was made from, but its rates aren't read.
 pub fn DryCells.fill(self, scan: Grid, area: Area) -> Bool {
-  proved require grid.has_same_cells(scan, @made_from)
+  proved require grid.has_same_layout(scan, @made_from)
   claim result == is_seen_dry(@made_from, area)
 
   cells = scan.cells_under(area)

@@ -1,7 +1,7 @@
 // Tells still echoes, such as masts and hilltops, from the rest of the rain. It goes by outlines
 // and never by rates, since an echo's strength may flicker.
 import ./geometry { Point }
-import ./grid { Grid, Rate, Weather, has_same_cells, is_dry_cell, is_wet_cell }
+import ./grid { Grid, Rate, Weather, has_same_layout, is_dry_cell, is_wet_cell }
 
 // In this time, rain at 6 km/h crosses a 1 km cell in any direction.
 const standing_time = 15m
@@ -34,7 +34,7 @@ pub spec fn Echoes.account_for(self, cleared: Grid, scan: Grid) -> Bool {
 }
 
 spec fn is_cleared(cleared: Grid, scan: Grid, centers: Set<Point>) -> Bool {
-  has_same_cells(cleared, scan) and every row in 0..scan.rows {
+  has_same_layout(cleared, scan) and every row in 0..scan.rows {
     every column in 0..scan.columns {
       cleared.rate(column, row) == scan.rate(column, row)
         or (is_wet_cell(scan, column, row) and centers.has(Cell { column, row }.center(scan)))
@@ -166,10 +166,8 @@ pub fn Echoes.alone_in(self, scan: Grid) -> Grid? {
   Grid { ..scan, rates }
 }
 
-// Whether the grid has a patch of rain that's too large to be a hilltop.
-pub fn has_large_patch(scan: Grid) -> Bool {
-  blobs_in(scan).any(blob => blob.cells.size > small_patch)
-}
+// Returns how many cells each of the grid's blobs has.
+pub fn blob_sizes(scan: Grid) -> List<Int> { blobs_in(scan).map(blob => blob.cells.size) }
 
 // All the wet cells of `scan` that touch each other, by their sides or their corners. `is_in_view`
 // says that more of its outline is next to dry ground than to unseen ground.

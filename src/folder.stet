@@ -1,12 +1,11 @@
 // Keeps a Radar in step with a folder of grid files.
 import cores
 import io
-import ./echoes
-import ./forecast
 import ./geometry { Area }
 import ./grid { Grid }
 import ./grid_file
 import ./radar { Radar }
+import ./repeats { Delivery, Feed }
 
 // A grid that's dated no further ahead than this just waits for its time.
 const max_clock_error = 2m
@@ -16,15 +15,7 @@ const max_clock_error = 2m
 pub data Report { radar: Radar = Radar.empty(), problem: Text? = none, is_repeating: Bool = false }
 
 type Listed { name: Text, time: Moment }
-type Contents = usable(Usable) | damaged(grid_file.Problem)
-type Skipped { message: Text }
-
-// A clear sky or a few masts may well look the same twice, but a large patch of rain doesn't.
-type Usable { scan: Frozen<Grid>, has_large_patch: Bool }
-
-fn Usable.is_repeated_by(self, next: Grid) -> Bool {
-  @has_large_patch and @scan.has_same_picture(next)
-}
+type Contents = usable(Delivery) | damaged(grid_file.Problem)
 
 // A file is only parsed again once its `stat` has changed.
 type Loaded { stat: io.Stat, contents: Contents }
@@ -53,13 +44,15 @@ pub fn Watcher.refresh(edit self, now: Moment) {
     return
   }
 
-  (scans, damage, is_repeating) = @load_recent(listed.filter(file => file.time <= now))
+  recent = @load_recent(listed.filter(file => file.time <= now))
+  @loaded = recent.loaded
+  scans = recent.scans()
   if scans != @report.radar.scans {
     @report.radar = cores.compute(() => Radar.new(scans, @town)) else return
   }
 
-  @report.problem = damage else misnamed(names)
-  @report.is_repeating = is_repeating
+  @report.problem = recent.damage() else misnamed(names)
+  @report.is_repeating = recent.feed.is_repeating()
 }
 
 fn misnamed(names: [Text]) -> Text? {
@@ -72,51 +65,22 @@ fn misnamed(names: [Text]) -> Text? {
   "Skipped {name}: its name should be like 20270109T1405Z.asc"
 }
 
-// Returns the usable grids that the loop needs, oldest first and without their repeats, what's
-// wrong with the newest file that isn't usable, and whether the newest that is usable is a repeat.
-// A folder may hold years of others.
-fn Watcher.load_recent(edit self, due: [Listed]) -> (List<Frozen<Grid>>, Text?, Bool) {
-  var scans = List<Frozen<Grid>>(), problem: Text? = none, is_repeating = false
-  var loaded = Map<Text, Loaded>()
-  files = due.sorted_by(file => file.time)
-  for _, file in reverse files {
-    // The newest grid is only sought while it could be fresh. So if the feed has been stuck for
-    // longer, a copy that's too old for any limit stands in for it.
-    newest_time = scans.first()?.time else file.time
-    if newest_time < files[files.size - 1].time - forecast.horizon { break }
+// Reads back from the newest file only as far as it has to, since a folder may hold years of them.
+fn Watcher.load_recent(self, due: [Listed]) -> Recent {
+  var recent = Recent {}
+  for _, file in reverse due.sorted_by(one => one.time) {
+    if not recent.needs(file) { break }
 
-    // One file is read from before the loop, since the loop's oldest grid may be a repeat of it.
-    found = @read(file, edit loaded) catch e {
-      if is_before_loop(file, scans) { break }
-      if problem is none { problem = e.message }
+    recent.times.push(file.time)
+    found = @load(file) catch e {
+      recent.skip(file, e.unquoted())
       continue
     }
 
-    if scans.last() is some(next) and found.is_repeated_by(next.value) {
-      _ = scans.pop()
-      if scans.is_empty() { is_repeating = true }
-    }
-
-    if is_before_loop(file, scans) { break }
-    scans.push(found.scan)
+    recent.add(file, found)
   }
 
-  @loaded = loaded
-  (scans.reversed(), problem, is_repeating)
-}
-
-fn is_before_loop(file: Listed, newest_first: [Frozen<Grid>]) -> Bool {
-  newest_first.first() is some(newest) and file.time < newest.time - radar.history_length
-}
-
-// Whatever the file held is kept in `loaded`, even if it's damaged.
-fn Watcher.read(self, file: Listed, edit loaded: Map<Text, Loaded>) -> Usable {
-  found = @load(file) catch e { fail Skipped { message: "Skipped {e.unquoted()}" } }
-  loaded[file.name] = found
-  match found.contents {
-    :usable(usable) => usable
-    :damaged(reason) => fail Skipped { message: "Skipped {file.name}: {reason.message()}" }
-  }
+  recent
 }
 
 fn Watcher.load(self, file: Listed) -> Loaded {
@@ -131,6 +95,57 @@ fn Watcher.load(self, file: Listed) -> Loaded {
 }
 
 fn contents_of(bytes: [u8], time: Moment) -> Contents {
-  scan = Frozen.of(grid_file.parse(bytes, time) catch e { return :damaged(e) })
-  :usable(Usable { scan, has_large_patch: echoes.has_large_patch(scan.value) })
+  scan = grid_file.parse(bytes, time) catch e { return :damaged(e) }
+  :usable(Delivery.of(scan))
+}
+
+// The files that have been tried so far, from the newest back. `times` has every one of them, and
+// `loaded` has those that could be read, even if they're damaged.
+type Recent {
+  times: List<Moment> = [],
+  loaded: Map<Text, Loaded> = Map(),
+  feed: Feed = Feed.empty(),
+  skipped: List<Skipped> = [],
+}
+
+type Skipped { time: Moment, message: Text }
+
+// Whether to go on to this file, which is the next one back.
+fn Recent.needs(self, next: Listed) -> Bool {
+  if @times.is_empty() { return true }
+
+  // The newest grid is only sought while it could be fresh. So if the feed has been stuck for
+  // longer, a copy that's too old for any limit stands in for it.
+  age = @times[0] - (@feed.newest_time() else next.time)
+  if age > 1m * radar.max_stale_minutes { return false }
+
+  // One file is read from before the loop, since the loop's oldest grid may be a repeat of it.
+  not @is_before_loop(@times[@times.size - 1])
+}
+
+fn Recent.is_before_loop(self, time: Moment) -> Bool {
+  @feed.newest_time() is some(newest) and time < newest - radar.history_length
+}
+
+fn Recent.add(edit self, file: Listed, found: Loaded) {
+  @loaded[file.name] = found
+  match found.contents {
+    :usable(delivery) => @feed.add_earlier(delivery)
+    :damaged(reason) => @skip(file, "{file.name}: {reason.message()}")
+  }
+}
+
+fn Recent.skip(edit self, file: Listed, what: Str) {
+  @skipped.push(Skipped { time: file.time, message: "Skipped {what}" })
+}
+
+// Returns the loop's grids, from oldest to newest.
+fn Recent.scans(self) -> List<Frozen<Grid>> {
+  @feed.originals().filter(scan => not @is_before_loop(scan.time))
+}
+
+// Says what's wrong with the newest file that was skipped, unless it's too old to matter.
+fn Recent.damage(self) -> Text? {
+  newest = try @skipped.first()
+  if @is_before_loop(newest.time) { none } else { newest.message }
 }

@@ -157,9 +157,9 @@ type Pace = Int where 1 <= it <= 12
 
 // A picture that the feed sends a number of times, this many minutes apart.
 type Run { picture: Picture, copies: Copies, pace: Pace }
-type Feed = List<Run> where it.size <= 6
+type Runs = List<Run> where it.size <= 6
 
-test "repeats, wherever they fall, leave the same grids as if they weren't there" (feed: Feed) {
+test "repeats, wherever they fall, leave the same grids as if they weren't there" (feed: Runs) {
   var files = List<(Picture, Int)>(), age = 0
   for run in feed {
     for _ in 0..run.copies {

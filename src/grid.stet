@@ -100,13 +100,8 @@ pub fn Grid.rate(self, column: Int, row: Int) -> Rate? {
   if 0 <= column < @columns and 0 <= row < @rows { @rates[row * @columns + column] } else { none }
 }
 
-// Whether the grids differ in nothing but their times.
-pub fn Grid.has_same_picture(self, other: Grid) -> Bool {
-  (@corner, @cell_size, @columns) == (other.corner, other.cell_size, other.columns)
-    and @rates == other.rates
-}
-
-pub spec fn has_same_cells(a: Grid, b: Grid) -> Bool {
+// Whether the grids divide the same ground into the same cells, whatever their rates are.
+pub spec fn has_same_layout(a: Grid, b: Grid) -> Bool {
   a.corner == b.corner
     and a.cell_size == b.cell_size
     and a.columns == b.columns

@@ -11,6 +11,7 @@ import zone
 import extra/term_ui as ui
 import ./live_view
 import ./practice_view
+import ./radar
 import ./scene { Setup }
 import ./town { Town }
 
@@ -24,8 +25,7 @@ data Options {
   where practice == (folder is none), "give either a FOLDER or --practice",
     practice or town is not none, "a FOLDER needs a --town"
 
-// The forecast has nothing to say about a grid that's older than an hour.
-type StaleMinutes = Int where 1 <= it <= 60
+type StaleMinutes = Int where 1 <= it <= radar.max_stale_minutes
 
 Options is cli.Cli {
   folder as "FOLDER", town as "--town FILE", stale_after as "--stale-after MINUTES"

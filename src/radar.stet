@@ -10,6 +10,9 @@ import ./patches { Velocity }
 // The loop goes this far back from the newest grid.
 pub const history_length = 30m
 
+// The most that --stale-after allows. The forecast has nothing to say about an older grid.
+pub const max_stale_minutes = 60
+
 // A grid takes a few minutes to come, so it has just arrived until it's this old.
 const arrival_time = 5m
 

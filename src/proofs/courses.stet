@@ -42,7 +42,7 @@ spec fn is_in_extents(
 
 // Whether `marks` is unseen in just the cells where `scan` is.
 spec fn is_coverage(marks: Grid, scan: Grid) -> Bool {
-  grid.has_same_cells(marks, scan) and every index in 0..scan.rates.size {
+  grid.has_same_layout(marks, scan) and every index in 0..scan.rates.size {
     (marks.rates.get(index) is some(none)) == (scan.rates[index] is none)
   }
 }
