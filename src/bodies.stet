@@ -1,5 +1,6 @@
 // Divides the rain in one picture into bodies, which have dry ground between them.
-import ./pictures { Block, Picture, Pixel, Sheet }
+import ./geometry { Block }
+import ./pictures { Picture, Pixel, Sheet }
 
 // Wet pixels that touch, or whose centers are within this many meters, are of one body. A wet cell
 // can be 710 m from its pixel's center, so cells that are 5 km apart are never that close.

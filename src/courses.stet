@@ -5,8 +5,8 @@ import ./dry_cells { DryCells }
 import ./echoes { Echoes }
 import ./following
 import ./footage { Footage }
-import ./geometry { Area, Point }
-import ./grid { Cells, Grid, Rate, Weather, is_seen, is_wet_cell }
+import ./geometry { Area, Block, Point }
+import ./grid { Grid, Rate, Weather, is_seen, is_wet_cell }
 import ./motion { Motion }
 import ./patches { Velocity }
 import ./shares { Shares }
@@ -19,7 +19,7 @@ pub type Courses {
   pub readonly motions: List<Motion>,
   shares: Shares,
   winds: Area,
-  extents: List<Cells?>,
+  extents: List<Block?>,
   coverage: DryCells,
 }
   claim @motions.size == @shares.count and @extents.size == @shares.count
@@ -52,14 +52,15 @@ fn Courses.new(
   var winds = motions[0].winds
   for one in motions { winds = winds.joined(one.winds) }
 
-  var extents = List.filled<Cells?>(shares.count, none)
+  var extents = List.filled<Block?>(shares.count, none)
   for row in 0..scan.rows {
     for column in 0..scan.columns {
       invariant is_in_extents(extents, shares, scan.value, row, column)
 
       if not Weather.of(scan.rate(column, row)).is_wet { continue }
       course = shares.course_of(scan.value, column, row)
-      extents[course] = grid.with_cell(extents[course], column, row)
+      cell = Point { east: column, north: row }.area()
+      extents[course] = cell.joined(extents[course] else cell)
     }
   }
 
@@ -159,7 +160,7 @@ fn Courses.source(self, course: Int, area: Area, start: Duration, end: Duration)
   @motions[course].source(area, start, end)
 }
 
-fn Courses.may_have_rain(self, course: Int, cells: Cells) -> Bool {
+fn Courses.may_have_rain(self, course: Int, cells: Block) -> Bool {
   claim every area: Area {
     every part: Area {
       if @scan.cells_under(area) returns under {
@@ -168,7 +169,7 @@ fn Courses.may_have_rain(self, course: Int, cells: Cells) -> Bool {
     }
   }
 
-  @extents[course] is some(extent) and extent.overlap(cells)
+  @extents[course] is some(extent) and extent.overlaps(cells)
 }
 
 fn Courses.sees(self, area: Area) -> Bool {
@@ -186,17 +187,16 @@ fn Courses.weather_on(self, course: Int, area: Area) -> Weather {
   claim if result == :dry { is_seen(@scan.value, area) }
 
   cells = @scan.cells_under(area)
-  (west, east) = (max(cells.first_column, 0), min(cells.last_column + 1, @scan.columns))
-  (south, north) = (max(cells.first_row, 0), min(cells.last_row + 1, @scan.rows))
+  Block { west, south, east, north } = @scan.clip(cells) else return :unknown
   var worst: Weather = if @scan.has_cells(cells) { :dry } else { :unknown }
-  for row in south..north {
+  for row in south..=north {
     invariant worst.is_wet == any done in south..row {
-      any column in west..east { @is_rain_on(course, column, done) }
+      any column in west..=east { @is_rain_on(course, column, done) }
     }
 
     invariant if worst == :dry {
       @scan.has_cells(cells) and every done in south..row {
-        every column in west..east { @scan.rate(column, done) is not none }
+        every column in west..=east { @scan.rate(column, done) is not none }
       }
     }
 
@@ -206,14 +206,14 @@ fn Courses.weather_on(self, course: Int, area: Area) -> Weather {
   worst
 }
 
-fn Courses.weather_in_row(self, course: Int, row: Int, first: Int, end: Int) -> Weather {
-  claim result.is_wet == any column in first..end { @is_rain_on(course, column, row) }
+fn Courses.weather_in_row(self, course: Int, row: Int, west: Int, east: Int) -> Weather {
+  claim result.is_wet == any column in west..=east { @is_rain_on(course, column, row) }
   claim if result == :dry {
-    every column in first..end { @scan.rate(column, row) is not none }
+    every column in west..=east { @scan.rate(column, row) is not none }
   }
 
   var worst = Weather.dry
-  for column in first..end {
+  for column in west..=east {
     weather = Weather.of(@scan.rate(column, row))
     if not weather.is_wet or @shares.course_of(@scan.value, column, row) == course {
       worst = grid.worse(worst, weather)

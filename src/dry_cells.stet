@@ -40,9 +40,9 @@ pub fn DryCells.fill(self, scan: Grid, area: Area) -> Bool {
 
   cells = scan.cells_under(area)
   if not scan.has_cells(cells) { return false }
-  (west, east) = (cells.first_column, cells.last_column + 1)
-  (south, north) = (cells.first_row * @stride, (cells.last_row + 1) * @stride)
-  proof box_is_dry(@made_from, west, east, cells.first_row, cells.last_row + 1)
+  (west, east) = (cells.west, cells.east + 1)
+  (south, north) = (cells.south * @stride, (cells.north + 1) * @stride)
+  proof box_is_dry(@made_from, west, east, cells.south, cells.north + 1)
   @counts[north + east] - @counts[north + west] == @counts[south + east] - @counts[south + west]
 }
 

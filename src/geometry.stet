@@ -8,6 +8,9 @@ pub data Point { east: Int, north: Int }
 // A rectangle that includes its edges, so it may be a single point.
 pub data Area { west: Int, south: Int, east: Int, north: Int } where west <= east and south <= north
 
+// A rectangle of a grid's cells or of a picture's pixels. Its edges are columns and rows.
+pub type Block = Area
+
 pub fn Point.moved(self, east: Int, north: Int) -> Point {
   Point { east: @east + east, north: @north + north }
 }
@@ -86,6 +89,13 @@ pub fn Area.joined(self, other: Area) -> Area {
     east: max(@east, other.east),
     north: max(@north, other.north),
   }
+}
+
+// Returns the area that's in both, or none if they don't overlap.
+pub fn Area.clipped_to(self, other: Area) -> Area? {
+  (west, east) = (max(@west, other.west), min(@east, other.east))
+  (south, north) = (max(@south, other.south), min(@north, other.north))
+  if west <= east and south <= north { Area { west, south, east, north } } else { none }
 }
 
 expect Point { east: 1, north: 1 }.distance_to(Point { east: -2, north: 5 }) == 5

@@ -1,5 +1,5 @@
 // One radar scan, and what it says about a piece of ground.
-import ./geometry { Area, Point }
+import ./geometry { Area, Block, Point }
 
 // Rainfall, in tenths of a millimeter an hour.
 pub type Rate = u16
@@ -45,26 +45,6 @@ pub data Grid {
   rates: List<Rate?>,
 } where columns > 0 and rows > 0 and rates.size == columns * rows
 
-// The cells that an area touches, some of which may be outside the grid. The ends are included.
-pub data Cells { first_column: Int, last_column: Int, first_row: Int, last_row: Int }
-
-pub fn Cells.overlap(self, other: Cells) -> Bool {
-  @first_column <= other.last_column
-    and other.first_column <= @last_column
-    and @first_row <= other.last_row
-    and other.first_row <= @last_row
-}
-
-// Returns the smallest rectangle that has these cells and one more.
-pub fn with_cell(cells: Cells?, column: Int, row: Int) -> Cells {
-  Cells {
-    first_column: min(cells?.first_column else column, column),
-    last_column: max(cells?.last_column else column, column),
-    first_row: min(cells?.first_row else row, row),
-    last_row: max(cells?.last_row else row, row),
-  }
-}
-
 pub fn Grid.column_of(self, east: Int) -> Int {
   claim result * @cell_size <= east - @corner.east < (result + 1) * @cell_size
 
@@ -77,20 +57,23 @@ pub fn Grid.row_of(self, north: Int) -> Int {
   (north - @corner.north).floor_div(@cell_size)
 }
 
-pub fn Grid.cells_under(self, area: Area) -> Cells {
-  Cells {
-    first_column: @column_of(area.west),
-    last_column: @column_of(area.east),
-    first_row: @row_of(area.south),
-    last_row: @row_of(area.north),
+// Returns the cells that the area touches, some of which may be outside the grid.
+pub fn Grid.cells_under(self, area: Area) -> Block {
+  Block {
+    west: @column_of(area.west),
+    south: @row_of(area.south),
+    east: @column_of(area.east),
+    north: @row_of(area.north),
   }
 }
 
-pub fn Grid.has_cells(self, cells: Cells) -> Bool {
-  cells.first_column >= 0
-    and cells.last_column < @columns
-    and cells.first_row >= 0
-    and cells.last_row < @rows
+pub fn Grid.has_cells(self, cells: Block) -> Bool {
+  cells.west >= 0 and cells.east < @columns and cells.south >= 0 and cells.north < @rows
+}
+
+// Returns those of the cells that are inside the grid, if any are.
+pub fn Grid.clip(self, cells: Block) -> Block? {
+  cells.clipped_to(Block { west: 0, south: 0, east: @columns - 1, north: @rows - 1 })
 }
 
 // Beyond its edges, a grid has no coverage.
@@ -152,17 +135,16 @@ pub fn Grid.weather_in(self, area: Area) -> Weather {
   claim @cells_under(area) returns _
 
   cells = @cells_under(area)
-  (west, east) = (max(cells.first_column, 0), min(cells.last_column + 1, @columns))
-  (south, north) = (max(cells.first_row, 0), min(cells.last_row + 1, @rows))
+  Block { west, south, east, north } = @clip(cells) else return :unknown
   var worst: Weather = if @has_cells(cells) { :dry } else { :unknown }
-  for row in south..north {
+  for row in south..=north {
     invariant (worst == :dry)
       == (@has_cells(cells) and every done in south..row {
-        every column in west..east { is_dry_cell(self, column, done) }
+        every column in west..=east { is_dry_cell(self, column, done) }
       })
 
     invariant worst.is_wet == any done in south..row {
-      any column in west..east { is_wet_cell(self, column, done) }
+      any column in west..=east { is_wet_cell(self, column, done) }
     }
 
     worst = worse(worst, @weather_in_row(row, west, east))
@@ -171,12 +153,12 @@ pub fn Grid.weather_in(self, area: Area) -> Weather {
   worst
 }
 
-fn Grid.weather_in_row(self, row: Int, first: Int, end: Int) -> Weather {
-  claim (result == :dry) == every column in first..end { is_dry_cell(self, column, row) }
-  claim result.is_wet == any column in first..end { is_wet_cell(self, column, row) }
+fn Grid.weather_in_row(self, row: Int, west: Int, east: Int) -> Weather {
+  claim (result == :dry) == every column in west..=east { is_dry_cell(self, column, row) }
+  claim result.is_wet == any column in west..=east { is_wet_cell(self, column, row) }
 
   var worst = Weather.dry
-  for column in first..end { worst = worse(worst, Weather.of(@rate(column, row))) }
+  for column in west..=east { worst = worse(worst, Weather.of(@rate(column, row))) }
 
   worst
 }
@@ -186,7 +168,7 @@ pub fn Grid.covers(self, area: Area) -> Bool {
   claim result == is_seen(self, area)
 
   cells = @cells_under(area)
-  every row in cells.first_row..=cells.last_row {
-    every column in cells.first_column..=cells.last_column { @rate(column, row) is not none }
+  every row in cells.south..=cells.north {
+    every column in cells.west..=cells.east { @rate(column, row) is not none }
   }
 }

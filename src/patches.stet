@@ -1,7 +1,7 @@
 // Finds where each patch of rain in one picture was in an earlier one.
 import vectors { Vec2, vec2 }
-import ./geometry { Point }
-import ./pictures { Block, Picture, Pixel }
+import ./geometry { Block, Point }
+import ./pictures { Picture, Pixel }
 
 // The fastest rain that's looked for, in meters a minute. It's 90 km/h.
 pub const max_speed = 1500

@@ -1,6 +1,6 @@
 // Grids as they're compared to find motion: on the same pixels, whatever ground each one covers.
 import vectors { Vec2 }
-import ./geometry { Area, Point }
+import ./geometry { Area, Block, Point }
 import ./grid { Grid }
 
 // Finer grids are averaged into pixels of about this many meters, which keeps searches short.
@@ -12,9 +12,6 @@ const faintest_rain = brightness_of(2.0)
 // A column and a row of a raster, counted east and north from its corner.
 pub type Pixel = Point
 
-// A rectangle of pixels.
-pub type Block = Area
-
 // `corner` is the southwest corner.
 pub data Raster { corner: Point, pixel_size: Int, columns: Int, rows: Int }
   where pixel_size > 0 and columns > 0 and rows > 0
@@ -22,15 +19,14 @@ pub data Raster { corner: Point, pixel_size: Int, columns: Int, rows: Int }
 // Covers the part of the region that's inside the grid, with pixels that line up with its cells.
 // Returns none if that's less than a pixel.
 pub fn Raster.over(scan: Grid, region: Area) -> Raster? {
-  cells = scan.cells_under(region)
-  (west, east) = (max(cells.first_column, 0), min(cells.last_column + 1, scan.columns))
-  (south, north) = (max(cells.first_row, 0), min(cells.last_row + 1, scan.rows))
+  cells = try scan.clip(scan.cells_under(region))
   cells_per_pixel = min_pixel_size.ceil_div(scan.cell_size)
-  (columns, rows) = ((east - west) / cells_per_pixel, (north - south) / cells_per_pixel)
+  columns = (cells.width() + 1) / cells_per_pixel
+  rows = (cells.height() + 1) / cells_per_pixel
   if columns <= 0 or rows <= 0 { return none }
 
   Raster {
-    corner: scan.corner.moved(west * scan.cell_size, south * scan.cell_size),
+    corner: scan.corner.moved(cells.west * scan.cell_size, cells.south * scan.cell_size),
     pixel_size: cells_per_pixel * scan.cell_size,
     columns,
     rows,
@@ -124,8 +120,8 @@ pub fn tenths_of(brightness: F64) -> F64 { 5.0 * (brightness.exp() - 1.0) }
 fn mean_rate(scan: Grid, area: Area) -> F64? {
   cells = scan.cells_under(area)
   var total = 0, count = 0
-  for row in cells.first_row..=cells.last_row {
-    for column in cells.first_column..=cells.last_column {
+  for row in cells.south..=cells.north {
+    for column in cells.west..=cells.east {
       total += try scan.rate(column, row)
       count += 1
     }

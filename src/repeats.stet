@@ -1,5 +1,5 @@
-// Tells when a feed is stuck. A grid is a repeat if every cell is the same as in the grid before it,
-// and it has a large blob of rain.
+// Tells when a feed is stuck. A grid is a repeat if every cell is the same as in the grid before
+// it, and it has a large blob of rain.
 import ./echoes
 import ./grid { Grid }
 
@@ -15,9 +15,10 @@ pub fn Delivery.of(take scan: Grid) -> Delivery {
 }
 
 fn Delivery.is_repeated_by(self, next: Grid) -> Bool {
+  scan = @scan.value
   @has_large_blob
-    and (@scan.corner, @scan.cell_size, @scan.columns) == (next.corner, next.cell_size, next.columns)
-    and @scan.rates == next.rates
+    and (scan.corner, scan.cell_size, scan.columns) == (next.corner, next.cell_size, next.columns)
+    and scan.rates == next.rates
 }
 
 // The grids that a feed has sent, from the newest back. The oldest is taken for an original, until

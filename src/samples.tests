@@ -68,10 +68,8 @@ pub fn scan_of(showers: [Shower], time: Moment) -> Grid {
 // Takes away the radar's coverage of an area.
 pub fn blinded(take scan: Grid, area: Area) -> Grid {
   cells = scan.cells_under(area)
-  for row in cells.first_row..=cells.last_row {
-    for column in cells.first_column..=cells.last_column {
-      scan.rates[row * scan.columns + column] = none
-    }
+  for row in cells.south..=cells.north {
+    for column in cells.west..=cells.east { scan.rates[row * scan.columns + column] = none }
   }
 
   scan

@@ -1,9 +1,9 @@
 // Says which storm's course each part of the newest grid's rain takes.
 import ./bodies { Survey }
 import ./following { Followed }
-import ./geometry { Point }
+import ./geometry { Block, Point }
 import ./grid { Grid }
-import ./pictures { Block, Picture, Pixel, Raster, Sheet }
+import ./pictures { Picture, Pixel, Raster, Sheet }
 
 // The course, out of `count`, that rain takes from each pixel, in the order of
 // `pictures.pixels_of`.

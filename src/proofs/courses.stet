@@ -24,7 +24,7 @@ pub spec fn Courses.has_seen_sources(self, area: Area, start: Duration, end: Dur
 
 // Whether the rain in the first `columns` of a row is inside its course's rectangle.
 spec fn is_in_extents(
-  extents: [Cells?],
+  extents: [Block?],
   shares: Shares,
   scan: Grid,
   row: Int,
@@ -34,8 +34,8 @@ spec fn is_in_extents(
     if is_wet_cell(scan, column, row) {
       shares.course_of(scan, column, row) returns _
         and extents.get(shares.course_of(scan, column, row)) is some(some(cells))
-        and cells.first_column <= column <= cells.last_column
-        and cells.first_row <= row <= cells.last_row
+        and cells.west <= column <= cells.east
+        and cells.south <= row <= cells.north
     }
   }
 }
