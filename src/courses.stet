@@ -8,8 +8,8 @@ import ./footage { Footage }
 import ./geometry { Area, Block, Point }
 import ./grid { Grid, Rate, Weather, is_seen, is_wet_cell }
 import ./motion { Motion }
-import ./patches { Velocity }
 import ./shares { Shares }
+import ./speeds { Velocity }
 
 // A course is a position in `motions`. The last three fields are for speed: `winds` holds those of
 // every motion, `extents` has a rectangle around each course's rain, and `coverage` counts all of

@@ -4,9 +4,10 @@ part proofs/motion
 
 import vectors { vec2 }
 import ./geometry { Area, Point }
-import ./patches { Match, Velocity }
+import ./patches { Match }
 import ./pictures { Picture }
 import ./shapes { Blur, Fit, median }
+import ./speeds { Velocity, minutes_in }
 
 // Rain hardly moves between grids that are closer together than `good_gap`, and has changed too
 // much between those that are further apart than `max_gap`.
@@ -117,7 +118,7 @@ fn Estimate.correct_by(edit self, steady: Fit, at: Point) {
 
 // A short gap doesn't settle a course until the rain moves half a pixel in it.
 fn Estimate.is_too_brief(self, at: Point, pixel_size: Int) -> Bool {
-  @span < good_gap and patches.distance(@motion.velocity_at(at), @span) < F64(pixel_size) / 2.0
+  @span < good_gap and speeds.distance(@motion.velocity_at(at), @span) < F64(pixel_size) / 2.0
 }
 
 fn Motion.agrees_with(self, steady: Velocity) -> Bool {
@@ -281,7 +282,7 @@ pub fn travel(velocity: Velocity, time: Duration) -> (Int, Int) {
       and (F64(result.1) - velocity.y * F64(time.micros()) / 60e6).abs() <= 0.51
   }
 
-  distance = velocity.scale(time.float_seconds() / 60.0)
+  distance = velocity.scale(minutes_in(time))
   (meters(distance.x), meters(distance.y))
 }
 

@@ -2,6 +2,7 @@
 import vectors { Vec2, vec2 }
 import ./geometry { Block, Point }
 import ./pictures { Picture, Pixel }
+import ./speeds { Velocity, minutes_in }
 
 // The fastest rain that's looked for, in meters a minute. It's 90 km/h.
 pub const max_speed = 1500
@@ -32,14 +33,6 @@ pub table Search | top_speed: Size {
 
 // This is the most that one pixel's error counts for then.
 const outlier_error = 0.25
-
-// Meters a minute toward the east (x) and the north (y).
-pub type Velocity = Vec2<F64>
-
-// Returns the meters that rain covers in this time.
-pub fn distance(velocity: Velocity, time: Duration) -> F64 {
-  velocity.length() * time.float_seconds() / 60.0
-}
 
 pub data Match { at: Point, velocity: Velocity }
 
@@ -128,7 +121,7 @@ pub fn matches(earlier: Picture, later: Picture, search: Search = :any_rain) -> 
   (raster, rain) = (later.raster, later.rain else return [])
   gap = later.time - earlier.time
   radius = search_radius(gap, raster.pixel_size, search)
-  speed_per_pixel = F64(raster.pixel_size) * 60.0 / gap.float_seconds()
+  speed_per_pixel = F64(raster.pixel_size) / minutes_in(gap)
 
   var found = List<Match>()
   for row in 0..raster.rows - patch_stride by patch_stride {

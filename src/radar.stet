@@ -5,7 +5,8 @@ import ./echoes { Echoes }
 import ./forecast { Forecast }
 import ./geometry { Area, Point }
 import ./grid { Grid, Weather }
-import ./patches { Velocity }
+import ./patches
+import ./speeds { Velocity }
 
 // The loop goes this far back from the newest grid.
 pub const history_length = 30m

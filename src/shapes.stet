@@ -1,8 +1,8 @@
 // Finds the one steady course that lays all of a storm over itself in the earlier pictures. A patch
 // sees only part of a storm, over one gap. This sees both ends of a band, and across an outage.
 import vectors { Vec2, vec2 }
-import ./patches { Velocity }
 import ./pictures { Picture, Pixel, Sheet }
+import ./speeds { Velocity, minutes_in }
 
 // A large storm is compared by about this many of its pixels.
 const sample_size = 1000
@@ -142,8 +142,7 @@ fn ground_of(picture: Picture, rain: [Pixel]) -> List<Pixel> {
 
 // Returns how many pixels rain has moved since an earlier picture, at one meter a minute.
 fn Shape.scale_since(self, past: Blur) -> F64 {
-  minutes = (@blur.picture.time - past.picture.time).float_seconds() / 60.0
-  minutes / F64(past.picture.raster.pixel_size)
+  minutes_in(@blur.picture.time - past.picture.time) / F64(past.picture.raster.pixel_size)
 }
 
 // The pixels that fit worst may be an echo inside the storm, which would hold it back. They may
@@ -239,7 +238,7 @@ pub data Fit { velocity: Velocity, span: Duration }
 fn Shape.trace_back(self, earlier: [read Blur], guess: Velocity) -> (Fit, List<read Blur>) {
   var velocity = guess, span = 0s, kept = List<read Blur>()
   for index, past in reverse earlier {
-    if span >= long_span and patches.distance(velocity, span) >= long_distance { break }
+    if span >= long_span and speeds.distance(velocity, span) >= long_distance { break }
 
     // A picture that's under half as old again adds little, unless it's the oldest.
     gap = @blur.picture.time - past.picture.time

@@ -5,6 +5,7 @@ import vectors { vec2 }
 import ./bodies { Body, Survey }
 import ./patches
 import ./pictures { Picture, Pixel }
+import ./speeds { Velocity, minutes_in }
 
 // Bodies that are less alike than this aren't the same storm. It's low, since a storm may be mostly
 // out of the radar's sight in one of the pictures.
@@ -47,7 +48,7 @@ type Link {
   from: Sighting,
   to: Sighting,
   shift: Pixel,
-  velocity: patches.Velocity,
+  velocity: Velocity,
   minutes: F64,
   radius: F64,
   worth: F64,
@@ -69,7 +70,7 @@ pub fn follow(surveys: [Survey]) -> List<Track> {
 fn links_between(surveys: [Survey], earlier: Int, later: Int) -> List<Link> {
   (before, after) = (surveys[earlier], surveys[later])
   gap = after.picture.time - before.picture.time
-  (pixel_size, minutes) = (after.picture.raster.pixel_size, gap.float_seconds() / 60.0)
+  (pixel_size, minutes) = (after.picture.raster.pixel_size, minutes_in(gap))
   reach = patches.search_radius(gap, pixel_size)
 
   var links = List<Link>()

@@ -2,8 +2,8 @@
 import math { tau }
 import ./countdown { Countdown, Timeline }
 import ./leaving { Window }
-import ./patches { Velocity }
 import ./scene { Scene }
+import ./speeds { Velocity }
 
 // Rain that's slower than this many km/h has no direction worth giving.
 const crawl_kmh = 3
