@@ -1,20 +1,21 @@
 // Tells still echoes, such as masts and hilltops, from the rest of the rain. It goes by outlines
-// and never by rates, since an echo's strength may flicker.
+// and never by rates, since an echo's strength may flicker. A blob is a group of wet cells that
+// touch.
 import ./geometry { Point }
 import ./grid { Grid, Rate, Weather, has_same_layout, is_dry_cell, is_wet_cell }
 
 // In this time, rain at 6 km/h crosses a 1 km cell in any direction.
 const standing_time = 15m
 
-// A patch with no more cells than this could be a hilltop.
-const small_patch = 20
+// A blob with no more cells than this could be a hilltop.
+const small_blob = 20
 
 type Cell { column: Int, row: Int }
 
 // The steps from a cell to its neighbors, in columns and rows.
 const steps: [(Int, Int)] = [(-1, -1), (0, -1), (1, -1), (-1, 0), (1, 0), (-1, 1), (0, 1), (1, 1)]
 
-// `centers` are those of the echoes' cells. `suspects` has those and the ground of any patch that
+// `centers` are those of the echoes' cells. `suspects` has those and the ground of any blob that
 // could be either rain or an echo, because it wavers or may blink. `is_confirmed` is false while
 // the grids span less than `standing_time`, since slow rain may not have shown its motion yet.
 pub type Echoes { centers: Set<Point>, suspects: Set<Point>, pub readonly is_confirmed: Bool }
@@ -99,7 +100,7 @@ pub fn Echoes.find(scans: [Frozen<Grid>]) -> Echoes {
   Echoes { centers, suspects, is_confirmed: min_span == standing_time }
 }
 
-// A slow storm wavers in the middle grid, since it's near there in all the others. So a large patch
+// A slow storm wavers in the middle grid, since it's near there in all the others. So a large blob
 // has to waver in half of them. A small one may be under passing rain in all but one.
 fn wavering_ground(wavering: [Blob], scans: [Frozen<Grid>], centers: Set<Point>) -> Set<Point> {
   var counts = Map<Point, Int>(), ground = Set<Point>()
@@ -111,7 +112,7 @@ fn wavering_ground(wavering: [Blob], scans: [Frozen<Grid>], centers: Set<Point>)
     if blob.is_among(centers) { continue }
     for cell in blob.cells {
       center = cell.center(blob.scan)
-      is_often = blob.cells.size <= small_patch or counts[center] * 2 >= scans.size
+      is_often = blob.cells.size <= small_blob or counts[center] * 2 >= scans.size
       if is_often and blob.stays_wet(scans, cell) {
         ground.add(center)
         for step in steps { ground.add(cell.moved(step).center(blob.scan)) }
@@ -240,7 +241,7 @@ fn Blob.is_still(self, scans: [Frozen<Grid>], min_span: Duration) -> Bool {
 // One echo that goes off as another comes on looks like a shower that has moved. It takes a while
 // for either to come on again.
 fn Blob.may_blink(self, scans: [Frozen<Grid>]) -> Bool {
-  @cells.size <= small_patch and (span_of(scans) < standing_time or @repeats_in(scans))
+  @cells.size <= small_blob and (span_of(scans) < standing_time or @repeats_in(scans))
 }
 
 fn Blob.repeats_in(self, scans: [Frozen<Grid>]) -> Bool {

@@ -135,7 +135,7 @@ test "if the folder goes away, the last grids stay until they're too old" {
 table Picture     | first: Int | second: Int | gap: Int | last_cell: Rate? | can_repeat: Bool {
   clear           | 0          | 0           | 1        | 0                | false
   twenty_cells    | 10         | 10          | 1        | 0                | false
-  two_patches     | 11         | 11          | 2        | 0                | false
+  two_blobs       | 11         | 11          | 2        | 0                | false
   storm           | 11         | 10          | 1        | 0                | true
   storm_and_trace | 11         | 10          | 1        | 1                | true
   storm_and_hole  | 11         | 10          | 1        | none             | true
