@@ -10,9 +10,12 @@ const max_minutes = 30
 // A narrower gap in the rain can't be trusted.
 const min_gap = 3
 
+// Minutes count either from now, or from the start of the minute that's on the clock.
+pub type Origin = now | clock_minute
+
 // Leaving is dry at each minute from `first` to `last`. If it `may_last`, that's only because
 // nothing is known of the next one.
-pub data Window { first: Size, last: Size, may_last: Bool }
+pub data Window { origin: Origin, first: Size, last: Size, may_last: Bool }
 
 // Returns the worst weather of the trip that leaves in each whole minute from now.
 pub fn departures(outlook: Outlook, route: Route, mode: Mode) -> Timeline {
@@ -30,7 +33,8 @@ pub fn departures(outlook: Outlook, route: Route, mode: Mode) -> Timeline {
 pub fn dry_window(marks: Timeline) -> Window? {
   // All of it is dry, and it ends with the dry departures.
   claim if result is some(found) {
-    found.first <= found.last
+    found.origin == :now
+      and found.first <= found.last
       and (every minute in found.first..=found.last { marks.weather(minute) == :dry })
       and marks.weather(found.last + 1) != :dry
       and found.may_last == (marks.weather(found.last + 1) == :unknown)
@@ -45,22 +49,25 @@ pub fn dry_window(marks: Timeline) -> Window? {
 
   first = if marks.weather(0) == :dry { 0 } else { try first_gap(marks.minutes) }
   end = marks.spell_from(first).end
-  Window { first, last: end - 1, may_last: marks.weather(end) == :unknown }
+  Window { origin: :now, first, last: end - 1, may_last: marks.weather(end) == :unknown }
 }
 
 // Counts a window's minutes from the start of the minute that's on the clock, and not from now.
 // That brings its first departure forward by up to a minute, which may be into the rain.
 pub fn by_the_clock(outlook: Outlook, route: Route, mode: Mode, window: Window) -> Window {
+  require window.origin == :now
+
   spec early = 1m * window.first - (outlook.now - outlook.now.round_down(1m))
   spec is_kept = window.first == 0 or trip.worst_weather(outlook, route, mode, early) == :dry
 
   claim result.first == if is_kept { window.first } else { window.first + 1 }
   claim result.last == window.last and result.may_last == window.may_last
+  claim result.origin == :clock_minute
 
-  if window.first == 0 { return window }
   seconds = outlook.now - outlook.now.round_down(1m)
-  if trip.worst_weather(outlook, route, mode, 1m * window.first - seconds) == :dry { return window }
-  Window { ..window, first: window.first + 1 }
+  is_dry = window.first == 0
+    or trip.worst_weather(outlook, route, mode, 1m * window.first - seconds) == :dry
+  Window { ..window, origin: :clock_minute, first: window.first + if is_dry { 0 } else { 1 } }
 }
 
 // Returns the whole minutes to stop for, if that would let the rain on the way back go by.

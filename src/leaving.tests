@@ -64,7 +64,8 @@ test "by the clock, a dry window opens at the same minute, whatever the second i
   for time in List.filled_by(120, halves => noon + 500ms * halves) {
     outlook = recent.outlook(time, 15m) else panic("it's fresh")
     window = dry_window(departures(outlook, route, mode)) else panic("there's no window")
-    expect by_the_clock(outlook, route, mode, window) == Window { ..window, first: 20 }
+    expect by_the_clock(outlook, route, mode, window)
+      == Window { ..window, origin: :clock_minute, first: 20 }
     expect Trip.plan(outlook, route, mode, noon + 20m - time).is_dry()
     if window.first == 19 {
       put_off += 1
@@ -78,5 +79,7 @@ test "by the clock, a dry window opens at the same minute, whatever the second i
 test "a window that's open now stays open by the clock" {
   outlook = outlook_of(half_hour([shower]))
   window = dry_window(departures(outlook, market(2), :one_way)) else panic("there's no window")
-  expect window.first == 0 and by_the_clock(outlook, market(2), :one_way, window) == window
+  expect window.first == 0
+  expect by_the_clock(outlook, market(2), :one_way, window)
+    == Window { ..window, origin: :clock_minute }
 }

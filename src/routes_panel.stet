@@ -106,14 +106,11 @@ fn caption(title: Str, is_on_map: Bool) -> Run {
 
 fn leave_line(current: Scene, outlook: Outlook, route: Route, mode: Mode, by_clock: Bool) {
   marks = leaving.departures(outlook, route, mode)
-  window = leaving.dry_window(marks)
-  words = if by_clock {
-    times = window.map(dry => leaving.by_the_clock(outlook, route, mode, dry))
-    wording.clock_departure(times, current)
-  } else {
-    wording.departure(window)
-  }
+  window = leaving.dry_window(marks).map(dry => {
+    if by_clock { leaving.by_the_clock(outlook, route, mode, dry) } else { dry }
+  })
 
+  words = wording.departure(window, current)
   var runs: List<Run> = [caption("leave", false)]
   runs.append(marks.minutes.map(weather => palette.strip_mark([weather])))
   runs.push(Run { text: " {words}", style: if window is none { Style {} } else { palette.dry } })

@@ -76,25 +76,20 @@ pub fn summary(timeline: Timeline) -> Text {
   }
 }
 
-pub fn departure(window: Window?) -> Text {
+// A window that's counted from the clock's minute is given in times, by the top line's clock.
+pub fn departure(window: Window?, current: Scene) -> Text {
   dry = window else return "no dry start found"
   if dry.last == 0 { return "dry if you leave now" }
-  last = "{dry.last}{if dry.may_last { "+" } else { "" }} min"
-  if dry.first == 0 {
-    "dry if you leave within {last}"
-  } else {
-    "dry if you leave in {dry.first}-{last}"
+
+  plus = if dry.may_last { "+" } else { "" }
+  when = match (dry.origin, dry.first) {
+    (:now, 0) => "within {dry.last}{plus} min"
+    (:now, first) => "in {first}-{dry.last}{plus} min"
+    (:clock_minute, 0) => "by {clock_in(dry.last, current)}{plus}"
+    (:clock_minute, first) => "{clock_in(first, current)}-{clock_in(dry.last, current)}{plus}"
   }
+
+  "dry if you leave {when}"
 }
 
-// The window's minutes are counted from the one that's on the top line's clock.
-pub fn clock_departure(window: Window?, current: Scene) -> Text {
-  dry = window else return departure(window)
-  if dry.last == 0 { return departure(window) }
-  last = "{current.clock(current.now + 1m * dry.last)}{if dry.may_last { "+" } else { "" }}"
-  if dry.first == 0 {
-    "dry if you leave by {last}"
-  } else {
-    "dry if you leave {current.clock(current.now + 1m * dry.first)}-{last}"
-  }
-}
+fn clock_in(minutes: Int, current: Scene) -> Text { current.clock(current.now + 1m * minutes) }

@@ -1,5 +1,6 @@
 import vectors { vec2 }
 import zone { Offset, Zone }
+import ./leaving { Origin }
 import ./radar { Radar }
 import ./samples { noon }
 import ./scene { Setup }
@@ -40,13 +41,14 @@ test "unknown minutes are never worded as dry" {
   expect words_for("?....") == "not known | ? NOT KNOWN | the radar can't tell | "
 }
 
-// Each mark is a departure. The last one is repeated up to minute 30.
-fn window_of(marks: Str) -> Window? {
+// Returns the words at 14:05 UTC. Each mark is a departure, and the last is repeated up to
+// minute 30.
+fn offer_for(marks: Str, origin: Origin = :now, local: Zone = Zone.new_utc()) -> Text {
   minutes = samples.weather_of(marks + marks.last_bytes(1).repeat(31 - marks.size))
-  leaving.dry_window(Timeline { minutes })
+  window = leaving.dry_window(Timeline { minutes }).map(dry => Window { ..dry, origin })
+  (setup, recent) = (Setup { town: town.example(), zone: local, max_age: 15m }, Radar.empty())
+  departure(window, Scene { setup, radar: recent, now: noon + 125m })
 }
-
-fn offer_for(marks: Str) -> Text { departure(window_of(marks)) }
 
 test "the dry departures that begin now are offered, however few" {
   expect offer_for("..l") == "dry if you leave within 1 min"
@@ -64,11 +66,7 @@ test "later ones are only offered from three in a row" {
   expect offer_for(each("l".repeat(29) + ".", "l..?..l", "l", "?")) == "no dry start found"
 }
 
-// Returns the words by the clock, at 14:05 UTC.
-fn clock_offer_for(marks: Str, local: Zone = Zone.new_utc()) -> Text {
-  (setup, recent) = (Setup { town: town.example(), zone: local, max_age: 15m }, Radar.empty())
-  clock_departure(window_of(marks), Scene { setup, radar: recent, now: noon + 125m })
-}
+fn clock_offer_for(marks: Str) -> Text { offer_for(marks, :clock_minute) }
 
 test "departures can be given by the clock" {
   expect clock_offer_for("lll..llll...llllllll.") == "dry if you leave 14:14-14:16"
@@ -82,5 +80,5 @@ test "departures can be given by the clock" {
 test "each time is what the clock will show then, even if it's put forward meanwhile" {
   (winter, summer) = (Offset { seconds: 0, name: "W" }, Offset { seconds: 3600, name: "S" })
   local = Zone.from_changes(winter, [(noon + 135m, summer)])
-  expect clock_offer_for("lllllllll...l", local) == "dry if you leave 14:14-15:16"
+  expect offer_for("lllllllll...l", :clock_minute, local) == "dry if you leave 14:14-15:16"
 }
