@@ -14,15 +14,16 @@ import ./wording
 
 const strip_width = 24
 
-table answer(given: Advice) -> (Str, Style) {
-  :dry_either_way  => ("no need, dry either time", palette.dry)
-  :only_dry_now    => ("NO, go now", palette.strong)
-  :dry_later       => ("YES, it's dry then", palette.strong)
-  :drier_later     => ("YES, less rain then", palette.strong)
-  :wetter_later    => ("NO, more rain then", palette.strong)
-  :same_either_way => ("no, about as wet", Style {})
-  :cannot_tell     => ("can't tell", Style {})
+table style_of(given: Advice) -> Style {
+  :dry_either_way                                              => palette.dry
+  :only_dry_now or :dry_later or :drier_later or :wetter_later => palette.strong
+  :same_either_way or :cannot_tell                             => Style {}
 }
+
+// A route as it's ridden under one forecast, whenever the rider sets off.
+type Journey { outlook: read Outlook, route: read Route, mode: Mode }
+
+fn Journey.leaving_in(self, delay: Duration) -> Trip { Trip.plan(@outlook, @route, @mode, delay) }
 
 // `max_lines` is how many routes there's room for.
 pub fn show(edit chosen: Controls, current: Scene, max_lines: Size) {
@@ -46,10 +47,10 @@ pub fn show(edit chosen: Controls, current: Scene, max_lines: Size) {
 
   if page.note is some(note) { ui.label("  {note}, ↓ for more", style: palette.muted) }
   if outlook is some(fresh) {
-    (route, mode) = (saved.routes[chosen.route], chosen.mode)
-    trip_line(caption("now", not chosen.leaves_later), fresh, saved, route, mode, 0s)
-    trip_line(caption("in 10 min", chosen.leaves_later), fresh, saved, route, mode, advice.wait)
-    leave_line(current, fresh, route, mode, chosen.shows_clock_times)
+    journey = Journey { outlook: fresh, route: saved.routes[chosen.route], mode: chosen.mode }
+    trip_line(caption("now", not chosen.leaves_later), journey, 0s, saved)
+    trip_line(caption("in 10 min", chosen.leaves_later), journey, advice.wait, saved)
+    leave_line(journey, current, chosen.shows_clock_times)
   }
 }
 
@@ -66,8 +67,11 @@ fn route_line(outlook: Outlook?, saved: Town, route: Route, mode: Mode, is_chose
   name = "{if is_chosen { "▸" } else { " " }} {route.name}, {minutes} min"
   style = Style { bold: is_chosen }
   fresh = outlook else return line(name, style, ("not known", Style {}), ("", Style {}))
-  (now, later) = (Trip.plan(fresh, route, mode, 0s), Trip.plan(fresh, route, mode, advice.wait))
-  line(name, style, (verdict(now, saved), color_of(now)), answer(advice.compare(now, later)))
+  journey = Journey { outlook: fresh, route, mode }
+  now = journey.leaving_in(0s)
+  given = advice.compare(now, journey.leaving_in(advice.wait))
+  verdict = wording.verdict(now, saved)
+  line(name, style, (verdict, color_of(now)), (wording.answer(given), style_of(given)))
 }
 
 fn color_of(ride: Trip) -> Style {
@@ -75,36 +79,12 @@ fn color_of(ride: Trip) -> Style {
   if ride.first_rain() is none { Style {} } else { palette.wet }
 }
 
-fn verdict(ride: Trip, saved: Town) -> Text {
-  stretch = ride.first_rain() else ride.first_unknown() else return "dry all the way"
-  what = if stretch.weather.is_wet { "rain" } else { "unknown" }
-  (point, meters) = stretch.entry()
-  km = "km {meters / 1000}.{meters / 100 % 10}"
-  place: Text = match stretch.stage {
-    :way_out => if meters == 0 { "at start" } else { "at {km}" }
-    :stop => "at the stop"
-    :way_back => "on way back"
-  }
-
-  // The rain could begin anywhere on the unknown road. There's no room to say more of where.
-  if ride.first_unknown() is some(gap) and gap.reached < stretch.reached {
-    return "unknown, then rain {place}"
-  }
-
-  detail: Str? = match stretch.stage {
-    :way_out => saved.nearest_neighborhood(point)
-    :stop => none
-    :way_back => km
-  }
-
-  if detail is some(more) { "{what} {place}, {more}" } else { "{what} {place}" }
-}
-
 fn caption(title: Str, is_on_map: Bool) -> Run {
   Run { text: "  {if is_on_map { "@" } else { " " }} {title.pad_end(10)}" }
 }
 
-fn leave_line(current: Scene, outlook: Outlook, route: Route, mode: Mode, by_clock: Bool) {
+fn leave_line(journey: Journey, current: Scene, by_clock: Bool) {
+  Journey { outlook, route, mode } = journey
   marks = leaving.departures(outlook, route, mode)
   window = leaving.dry_window(marks).map(dry => {
     if by_clock { leaving.by_the_clock(outlook, route, mode, dry) } else { dry }
@@ -117,23 +97,15 @@ fn leave_line(current: Scene, outlook: Outlook, route: Route, mode: Mode, by_clo
   ui.styled_text(runs, wraps: false)
 }
 
-fn trip_line(title: Run, outlook: Outlook, saved: Town, route: Route, mode: Mode, delay: Duration) {
-  ride = Trip.plan(outlook, route, mode, delay)
-  words = match leaving.dry_stay(outlook, route, mode, delay) {
-    some(minutes) => "rain on way back, dry if you stay {minutes} min"
-    none => "{verdict(ride, saved)}{timing(ride)}"
-  }
+fn trip_line(title: Run, journey: Journey, delay: Duration, saved: Town) {
+  ride = journey.leaving_in(delay)
+  stay = leaving.dry_stay(journey.outlook, journey.route, journey.mode, delay)
+  words = wording.trip_summary(ride, stay, saved)
 
   var runs: List<Run> = [title]
   runs.append(strip(ride))
   runs.push(Run { text: " {words}", style: color_of(ride) })
   ui.styled_text(runs, wraps: false)
-}
-
-// Says how far into the ride its first rain comes.
-fn timing(ride: Trip) -> Text {
-  minutes = ((ride.first_rain() else return "").reached - ride.stretches[0].reached) / 1m
-  if minutes == 0 { "" } else { ", {minutes} min in" }
 }
 
 // Each character stands for an equal share of the trip's time, and has every stretch that's ridden

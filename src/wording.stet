@@ -1,9 +1,12 @@
-// The words that the screen uses for times and weather.
+// The words that the screen uses for times, weather, places and routes.
 import math { tau }
+import ./advice { Advice }
 import ./countdown { Countdown, Timeline }
 import ./leaving { Window }
 import ./scene { Scene }
 import ./speeds { Velocity }
+import ./town { Town }
+import ./trip { Stretch, Trip }
 
 // Rain that's slower than this many km/h has no direction worth giving.
 const crawl_kmh = 3
@@ -74,6 +77,61 @@ pub fn summary(timeline: Timeline) -> Text {
     (:not_known, some(rain)) => "rain in 0-{rain.start} min"
     (:not_known, none) => "not known"
   }
+}
+
+// Says whether waiting would help.
+pub table answer(given: Advice) -> Str {
+  :dry_either_way  => "no need, dry either time"
+  :only_dry_now    => "NO, go now"
+  :dry_later       => "YES, it's dry then"
+  :drier_later     => "YES, less rain then"
+  :wetter_later    => "NO, more rain then"
+  :same_either_way => "no, about as wet"
+  :cannot_tell     => "can't tell"
+}
+
+// Says where a trip first meets rain, or else unknown weather.
+pub fn verdict(ride: Trip, saved: Town) -> Text {
+  stretch = ride.first_rain() else ride.first_unknown() else return "dry all the way"
+
+  // The rain could begin anywhere on the unknown road. There's no room to say more of where.
+  if ride.first_unknown() is some(gap) and gap.reached < stretch.reached {
+    return "unknown, then {meeting(stretch)}"
+  }
+
+  detail: Text? = match stretch.stage {
+    :way_out => saved.nearest_neighborhood(stretch.entry().0)
+    :stop => none
+    :way_back => kilometer(stretch)
+  }
+
+  if detail is some(more) { "{meeting(stretch)}, {more}" } else { meeting(stretch) }
+}
+
+// Says what the rider meets on a stretch that isn't dry, and on which part of the trip.
+fn meeting(stretch: Stretch) -> Text {
+  what = if stretch.weather.is_wet { "rain" } else { "unknown" }
+  match stretch.stage {
+    :way_out if stretch.entry().1 == 0 => "{what} at start"
+    :way_out => "{what} at {kilometer(stretch)}"
+    :stop => "{what} at the stop"
+    :way_back => "{what} on way back"
+  }
+}
+
+fn kilometer(stretch: Stretch) -> Text {
+  meters = stretch.entry().1
+  "km {meters / 1000}.{meters / 100 % 10}"
+}
+
+// Follows the verdict with how far into the ride its rain comes, or offers the `stay` that would
+// let that rain go by.
+pub fn trip_summary(ride: Trip, stay: Size?, saved: Town) -> Text {
+  rain = ride.first_rain() else return verdict(ride, saved)
+  if stay is some(minutes) { return "{meeting(rain)}, dry if you stay {minutes} min" }
+
+  into_ride = (rain.reached - ride.stretches[0].reached) / 1m
+  if into_ride == 0 { verdict(ride, saved) } else { "{verdict(ride, saved)}, {into_ride} min in" }
 }
 
 // A window that's counted from the clock's minute is given in times, by the top line's clock.
