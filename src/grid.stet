@@ -59,6 +59,9 @@ pub fn Grid.row_of(self, north: Int) -> Int {
 
 // Returns the cells that the area touches, some of which may be outside the grid.
 pub fn Grid.cells_under(self, area: Area) -> Block {
+  claim result.west == @column_of(area.west) and result.east == @column_of(area.east)
+  claim result.south == @row_of(area.south) and result.north == @row_of(area.north)
+
   Block {
     west: @column_of(area.west),
     south: @row_of(area.south),
