@@ -1,5 +1,7 @@
 import vectors { vec2 }
-import ./samples { Shower, at, between, blinded, everywhere, grid_of, history, noon, scan_of }
+import ./samples {
+  Shower, at, between, blinded, everywhere, grid_of, noon, small_scan, small_scans,
+}
 
 const shower = Shower { start: at(20_000, 12_000), east: 500, north: 0, radius: 3000 }
 const storm = Shower { start: at(20_000, 52_000), east: 0, north: 400, radius: 8000 }
@@ -15,20 +17,21 @@ fn Courses.moves_like(self, point: Point, other: Shower) -> Bool {
 test "rain that has just formed moves with the nearest storm, edge to edge and all in one piece" {
   (north, nearest) = each((27_000, shower), (32_000, storm))
   formed = Shower { start: at(20_000, north), east: 0, north: 0, radius: 7000, age: 0s }
-  found = courses_in(history([shower, storm, formed]))
+  found = courses_in(small_scans([shower, storm, formed]))
   expect found.moves_like(formed.start.moved(0, each(-6000, 0, 6000)), nearest)
 }
 
 test "a shower that has gone into a blind spot is still known to be on its way" {
   spot = between(at(16_000, 8000), at(24_000, 16_000))
-  scans = history([shower, storm], [30, 15, 0]).map(scan => Frozen.of(blinded(scan.value, spot)))
+  scans =
+    small_scans([shower, storm], [30, 15, 0]).map(scan => Frozen.of(blinded(scan.value, spot)))
   expect courses_in(scans).weather(at(35_000, 12_000).area(), 25m, 25m) == :unknown
 }
 
 test "one that went in long ago doesn't lift the careful rule by itself" {
   spot = between(at(10_000, 8000), at(24_000, 16_000))
-  scans =
-    history([shower], [30, 25, 20, 15, 10, 5, 0]).map(scan => Frozen.of(blinded(scan.value, spot)))
+  scans = small_scans([shower], [30, 25, 20, 15, 10, 5, 0])
+    .map(scan => Frozen.of(blinded(scan.value, spot)))
   expect Courses.find(scans, Echoes.empty(), everywhere) is none
 }
 
@@ -36,7 +39,7 @@ test "a shower that's coming out of a blind spot keeps the course that it went i
   fast = Shower { ..shower, start: at(38_000, 12_000), east: 1000 }
   spot = between(at(24_000, 8000), at(33_999, 16_000))
   near = Shower { ..storm, start: at(38_000, 32_000) }
-  scans = history([fast, near], [30, 25, 20, 15, 10, 5, 0])
+  scans = small_scans([fast, near], [30, 25, 20, 15, 10, 5, 0])
     .map(scan => Frozen.of(blinded(scan.value, spot)))
   expect courses_in(scans).moves_like(fast.start, fast)
 }
@@ -44,13 +47,13 @@ test "a shower that's coming out of a blind spot keeps the course that it went i
 test "a storm keeps its course where a shower that has died would have been" {
   crossing = Shower { start: at(30_000, 30_000), east: 0, north: -400 }
   dying = Shower { ..shower, start: crossing.start, east: 1400 }
-  found = courses_in(history([dying, crossing], [15, 10]) + history([crossing], [5, 0]))
+  found = courses_in(small_scans([dying, crossing], [15, 10]) + small_scans([crossing], [5, 0]))
   expect found.motions.size == 2 and found.moves_like(crossing.start, crossing)
 }
 
 test "a shower that has died leaves no course behind" {
-  var scans = history([shower, storm])
-  scans[3] = Frozen.of(scan_of([storm], noon))
+  var scans = small_scans([shower, storm])
+  scans[3] = Frozen.of(small_scan([storm], noon))
   expect courses_in(scans).motions.size == 1 and courses_in(scans).moves_like(shower.start, storm)
 }
 
@@ -79,13 +82,13 @@ test "a speck that's far from such drizzle moves with the storm beside it" {
 }
 
 test "there are no courses outside the grid" {
-  scans = history([shower])
+  scans = small_scans([shower])
   expect Courses.find(scans, Echoes.empty(), at(200_000, 0).area()) is none
 }
 
 test "skipping the courses that have nothing to add changes no answer" {
   spot = between(at(30_000, 10_000), at(33_000, 40_000))
-  found = courses_in(history([shower, storm]).map(scan => Frozen.of(blinded(scan.value, spot))))
+  found = courses_in(small_scans([shower, storm]).map(scan => Frozen.of(blinded(scan.value, spot))))
   start = 1s * each(0, 45, 700, 3540)
   for north in -3000..67_000 by 700 {
     for east in -3000..67_000 by 700 {

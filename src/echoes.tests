@@ -1,4 +1,4 @@
-import ./samples { Echo, Shower, at, blinded, grid_of, half_hour, history, noon }
+import ./samples { Echo, Shower, at, blinded, grid_of, noon, small_scans, wide_scans }
 
 const mast = at(40_500, 50_500)
 
@@ -15,12 +15,12 @@ fn drawn(is_wet: fn(Int, Int, Int) -> Bool) -> List<Frozen<Grid>> {
 
 test "an echo is still however it flickers, if it's wet in most grids" {
   flickers: List<List<grid.Rate>> = [[100], [2, 900], [100, 0], [0, 0, 0, 50, 50, 50, 50]]
-  expect centers_in(half_hour([], [Echo { at: mast, rates: flickers[each(0..4)] }])) == [mast]
-  expect centers_in(half_hour([], [Echo { at: mast, rates: [0, 100] }])).is_empty()
+  expect centers_in(wide_scans([], [Echo { at: mast, rates: flickers[each(0..4)] }])) == [mast]
+  expect centers_in(wide_scans([], [Echo { at: mast, rates: [0, 100] }])).is_empty()
 }
 
 test "an echo survives a blank grid, a blind spot beside it and a grid that starts elsewhere" {
-  var scans = half_hour([], [Echo { at: mast }])
+  var scans = wide_scans([], [Echo { at: mast }])
     .map(scan => { Frozen.of(blinded(scan.value, mast.moved(1000, 0).area())) })
 
   scans[2] = Frozen.of(grid_of(scans[2].time, 8, (_, _) => none))
@@ -33,7 +33,7 @@ test "an echo survives a blank grid, a blind spot beside it and a grid that star
 test "rain at 6 km/h isn't still, however small it is" {
   (east, north) = each((100, 0), (0, -100), (-71, 71), (87, 50))
   shower = Shower { start: at(each(30_000, 30_400, 30_700), 30_500), east, north }
-  expect centers_in(half_hour([Shower { ..shower, radius: each(700, 1500, 8000) }])).is_empty()
+  expect centers_in(wide_scans([Shower { ..shower, radius: each(700, 1500, 8000) }])).is_empty()
 }
 
 test "nor is rain that fills the view, a front that leaves or a train of like showers" {
@@ -45,24 +45,24 @@ test "nor is rain that fills the view, a front that leaves or a train of like sh
 
 test "echoes are found from two grids, and confirmed after 15 minutes" {
   still = [Shower { start: mast, east: 0, north: 0, radius: 500 }]
-  expect centers_in(history(still, [0])).is_empty()
-  expect centers_in(history(still, [5, 0])) == [mast]
-  expect not Echoes.find(history(still, [14, 0])).is_confirmed
-  expect Echoes.find(history(still, [15, 0])).is_confirmed
+  expect centers_in(small_scans(still, [0])).is_empty()
+  expect centers_in(small_scans(still, [5, 0])) == [mast]
+  expect not Echoes.find(small_scans(still, [14, 0])).is_confirmed
+  expect Echoes.find(small_scans(still, [15, 0])).is_confirmed
 }
 
 test "an echo leaves dry ground, or a blind spot once rain has reached it" {
   shower = Shower { start: mast.moved(-4000, 0), east: 500, north: 0 }
-  scans = half_hour([shower], [Echo { at: mast }])
+  scans = wide_scans([shower], [Echo { at: mast }])
   still = Echoes.find(scans)
-  expect still.removed_from(scans[0]) == half_hour([shower])[0]
-  expect still.removed_from(scans[6]).value == blinded(half_hour([shower])[6].value, mast.area())
-  expect still.alone_in(scans[6].value) == half_hour([], [Echo { at: mast }])[6].value
+  expect still.removed_from(scans[0]) == wide_scans([shower])[0]
+  expect still.removed_from(scans[6]).value == blinded(wide_scans([shower])[6].value, mast.area())
+  expect still.alone_in(scans[6].value) == wide_scans([], [Echo { at: mast }])[6].value
 }
 
 test "an echo only has to be seen apart from the rain twice" {
   shower = Shower { start: mast.moved(4500, 0), east: 500, north: 0 }
-  expect centers_in(half_hour([shower], [Echo { at: mast }])) == [mast]
+  expect centers_in(wide_scans([shower], [Echo { at: mast }])) == [mast]
 }
 
 // Returns how many cells of the newest grid are left wet for measuring motion.

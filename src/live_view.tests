@@ -5,14 +5,14 @@ import extra/tui
 import server/scenarios { HostProcess, becomes_true, remove_file, start_command, write_file }
 import ./grid { Grid }
 import ./main
-import ./samples { Echo, Shower, at, half_hour, noon, scan_of }
+import ./samples { Echo, Shower, at, noon, small_scan, wide_scans }
 import ./town
 
 const town_file = `{"name": "Here", "places": [{"name": "Post", "at": [40750, 30500]}]}`
 
 // Writes the sample shower's grid for `minute`, as if the clock had shown noon at `start`.
 fn deliver(start: Moment, minute: Int) {
-  scan = scan_of([Shower { start: at(25_000, 30_500), east: 500, north: 0 }], noon + 1m * minute)
+  scan = small_scan([Shower { start: at(25_000, 30_500), east: 500, north: 0 }], noon + 1m * minute)
   write_grid(scan, start + 1m * minute)
 }
 
@@ -116,7 +116,7 @@ test "a feed that sticks keeps the age and the countdown of its last real grid" 
 
 // Returns half an hour of the near shower, and then copies of its last grid.
 fn stuck_feed(copies: Size) -> List<Frozen<Grid>> {
-  real = half_hour([near_shower])
+  real = wide_scans([near_shower])
   real + List.filled(copies, real[6])
 }
 
@@ -186,7 +186,7 @@ test "a stuck feed keeps its forecast for as long as --stale-after allows" with 
 test "grids that are hours old are shown with their age, and predict nothing" with scenarios {
   set_time_limit(120s)
   scenarios.run(main.main, autostart: false, () => {
-    shown = press(start_with(half_hour([near_shower]), age: 3h), "n")
+    shown = press(start_with(wide_scans([near_shower]), age: 3h), "n")
     expect shown.contains("RADAR OUT OF DATE")
     expect shown.contains("The newest grid is from 3 hours") and shown.contains("┃ ago.")
     expect has_line_with(shown, ["OBSERVED", " 3 hours ago"])
@@ -200,7 +200,7 @@ test "grids that are hours old are shown with their age, and predict nothing" wi
 
 test "one that stays stuck is out of date, until a grid differs" with scenarios {
   set_time_limit(120s)
-  real = half_hour([near_shower])
+  real = wide_scans([near_shower])
   scans = if each(false, true) { stuck_feed(4) } else { List.filled(7, real[6]) }
   scenarios.run(main.main, autostart: false, () => {
     app = start_with(scans)
@@ -223,7 +223,7 @@ test "a clear sky isn't a repeat, with or without masts" with scenarios {
   set_time_limit(120s)
   masts =
     [at(40_500, 57_500), at(56_500, 56_500), at(46_500, 42_500)].map(spot => Echo { at: spot })
-  scans = half_hour([], masts.first_items(each(0, 3)))
+  scans = wide_scans([], masts.first_items(each(0, 3)))
   scenarios.run(main.main, autostart: false, () => {
     shown = screen(start_with(scans))
     expect shown.contains("radar 0 min old") and shown.contains("dry for 39+ min")
@@ -235,7 +235,7 @@ test "a shower that stands still is only a repeat if its strength never changes"
   set_time_limit(120s)
   still = Shower { start: at(49_500, 50_500), east: 0, north: 0, radius: 4000 }
   peaks: [grid.Rate; 2] = [200, each(220, 200)]
-  scans = List.filled_by(7, turn => half_hour([Shower { ..still, peak: peaks[turn % 2] }])[turn])
+  scans = List.filled_by(7, turn => wide_scans([Shower { ..still, peak: peaks[turn % 2] }])[turn])
   scenarios.run(main.main, autostart: false, () => {
     shown = screen(start_with(scans))
     is_stuck = peaks[0] == peaks[1]

@@ -1,5 +1,5 @@
 import ./grid { Grid }
-import ./samples { Echo, Shower, at, half_hour, history, noon, pictures_of }
+import ./samples { Echo, Shower, at, noon, pictures_of, small_scans, wide_scans }
 
 const eastward = Shower { start: at(30_000, 30_000), east: 500, north: -100 }
 
@@ -19,7 +19,7 @@ test "weather is traced back to within a kilometer over half an hour, at any pac
     [8, 7, 6, 5, 4, 3, 2, 1, 0],
     [2, 0],
   ]
-  motion = measured(history([eastward], schedules[each(0..schedules.size)]))
+  motion = measured(small_scans([eastward], schedules[each(0..schedules.size)]))
   origin = motion.origin(at(45_000, 27_000).area(), 30m)
   expect origin.center().distance_to(eastward.start) < 1000
 }
@@ -27,7 +27,7 @@ test "weather is traced back to within a kilometer over half an hour, at any pac
 test "two storms keep their own directions" {
   northern = Shower { start: at(20_000, 50_000), east: 500, north: 0 }
   southern = Shower { start: at(44_000, 14_000), east: -400, north: 0 }
-  motion = measured(history([northern, southern]))
+  motion = measured(small_scans([northern, southern]))
   expect (motion.velocity_at(at(30_000, 50_000)) - vec2(500.0, 0.0)).length() < 40.0
   expect (motion.velocity_at(at(34_000, 14_000)) - vec2(-400.0, 0.0)).length() < 40.0
 }
@@ -40,18 +40,18 @@ test "a false match is outvoted" {
 
 test "there's no motion without two grids that are close in time and have rain" {
   expect motion_in([]) is none
-  expect motion_in(history([eastward], [0])) is none
-  expect motion_in(history([eastward], [0, 0])) is none
-  expect motion_in(history([eastward], [26, 21, 0])) is none
-  expect motion_in(history([])) is none
+  expect motion_in(small_scans([eastward], [0])) is none
+  expect motion_in(small_scans([eastward], [0, 0])) is none
+  expect motion_in(small_scans([eastward], [26, 21, 0])) is none
+  expect motion_in(small_scans([])) is none
 }
 
 test "what stands still doesn't vote, even if it wasn't taken out as an echo" {
   still =
     List.filled_by(3, i => Shower { start: at(10_000 + 20_000 * i, 52_000), east: 0, north: 0 })
-  expect motion_in(history(still)) is none
+  expect motion_in(small_scans(still)) is none
 
-  velocity = measured(history(still + [eastward])).velocity_at(at(30_000, 45_000))
+  velocity = measured(small_scans(still + [eastward])).velocity_at(at(30_000, 45_000))
   expect (velocity - vec2(500.0, -100.0)).length() < 40.0
 }
 
@@ -59,7 +59,7 @@ test "an echo that's inside slow rain all along doesn't hold it back" {
   slow = Shower { start: at(38_500, 50_500), east: 100, north: 0, radius: 8000 }
   inside =
     [at(43_500, 51_500), at(31_500, 50_500)].map(spot => Echo { at: spot, rates: [400, 250] })
-  velocity = measured(half_hour([slow], inside)).velocity_at(at(49_500, 50_000))
+  velocity = measured(wide_scans([slow], inside)).velocity_at(at(49_500, 50_000))
   expect (velocity - vec2(100.0, 0.0)).length() < 5.0
 }
 
@@ -70,7 +70,7 @@ fn is_near(found: Motion, point: Point, east: F64, north: F64) -> Bool {
 test "nor does a hilltop that outshines the storm beside it" {
   slow = Shower { start: at(50_860, 58_720), east: -17, north: -109, radius: 4471, peak: 222 }
   hilltop = Echo { at: at(each(45_500, 49_500, 53_500), 61_500), rates: [400, 300], side: 3 }
-  expect is_near(measured(half_hour([slow], [hilltop])), slow.start, -17.0, -109.0)
+  expect is_near(measured(wide_scans([slow], [hilltop])), slow.start, -17.0, -109.0)
 }
 
 test "a storm that has turned has its new course" {
@@ -78,7 +78,7 @@ test "a storm that has turned has its new course" {
   corner = turned.center(noon - 1m * minutes)
   before = Shower { ..turned, start: corner.moved(500 * minutes, 0), north: 0 }
   scans = [30, 25, 20, 15, 10, 5, 0].flat_map(age => {
-    history([if age > minutes { before } else { turned }], [age])
+    small_scans([if age > minutes { before } else { turned }], [age])
   })
 
   expect is_near(measured(scans), turned.start, 500.0, -100.0)
@@ -86,14 +86,14 @@ test "a storm that has turned has its new course" {
 
 test "a storm that fades through an outage is still known on its other side" {
   fading = Shower { ..eastward, east: 230, north: 140, radius: 3500 }
-  scans = history([Shower { ..fading, peak: 350 }], [26, 25]) + history([fading], [1, 0])
+  scans = small_scans([Shower { ..fading, peak: 350 }], [26, 25]) + small_scans([fading], [1, 0])
   expect is_near(measured(scans), fading.start, 230.0, 140.0)
 }
 
 test "one that formed in the outage has no course until it has moved half a pixel" {
   formed = Shower { ..eastward, east: 230, north: 140, age: 10m }
-  expect motion_in(history([formed], [26, 25, 1, 0])) is none
-  expect is_near(measured(history([formed], [26, 25, 2, 1, 0])), formed.start, 230.0, 140.0)
+  expect motion_in(small_scans([formed], [26, 25, 1, 0])) is none
+  expect is_near(measured(small_scans([formed], [26, 25, 2, 1, 0])), formed.start, 230.0, 140.0)
 }
 
 type Speed = Int where -1500 <= it <= 1500

@@ -1,6 +1,8 @@
 import ./geometry { Area }
 import ./grid { Grid }
-import ./samples { Shower, at, between, blinded, everywhere, grid_of, noon, pictures_of, scan_of }
+import ./samples {
+  Shower, at, between, blinded, everywhere, grid_of, noon, pictures_of, small_scan,
+}
 
 fn matches_in(earlier: Grid, later: Grid, region: Area = everywhere) -> List<Match> {
   [before, after] = pictures_of([Frozen.of(earlier), Frozen.of(later)], region) else return []
@@ -16,14 +18,14 @@ fn mostly_agree(found: [Match], east: Int, north: Int) -> Bool {
 test "a shower's velocity is found in any direction" {
   (east, north) = (each(-1000, -130, 0, 470), each(-710, 0, 90, 1000))
   showers = [Shower { start: at(30_000, 33_000), east, north }]
-  found = matches_in(scan_of(showers, noon - 5m), scan_of(showers, noon))
+  found = matches_in(small_scan(showers, noon - 5m), small_scan(showers, noon))
   expect mostly_agree(found, east, north)
 }
 
 test "a blind spot doesn't hold the rain back" {
   showers = [Shower { start: at(30_000, 30_000), east: 600, north: 0, radius: 9000 }]
   spot = between(at(28_000, 26_000), at(32_000, 34_000))
-  (earlier, later) = (scan_of(showers, noon - 5m), scan_of(showers, noon))
+  (earlier, later) = (small_scan(showers, noon - 5m), small_scan(showers, noon))
   expect mostly_agree(matches_in(blinded(earlier, spot), blinded(later, spot)), 600, 0)
 }
 
@@ -34,7 +36,7 @@ test "a straight front is taken to move straight ahead" {
 }
 
 test "grids that start at different corners are compared on the ground" {
-  still = scan_of([Shower { start: at(30_000, 30_000), east: 0, north: 0 }], noon)
+  still = small_scan([Shower { start: at(30_000, 30_000), east: 0, north: 0 }], noon)
   earlier = Grid { ..still, time: noon - 5m, corner: at(-2000, 1000) }
   expect mostly_agree(matches_in(earlier, still), 400, -200)
 }
@@ -46,12 +48,12 @@ test "even weather, or no coverage, has nothing to match" {
 }
 
 test "a shower that has only just formed has no match" {
-  later = scan_of([Shower { start: at(30_000, 30_000), east: 0, north: 0 }], noon)
-  expect matches_in(scan_of([], noon - 5m), later).is_empty()
+  later = small_scan([Shower { start: at(30_000, 30_000), east: 0, north: 0 }], noon)
+  expect matches_in(small_scan([], noon - 5m), later).is_empty()
 }
 
 test "a region outside the grid has no matches" {
   showers = [Shower { start: at(30_000, 30_000), east: 300, north: 0 }]
   region = at(each(-90_000, 90_000), 30_000).area()
-  expect matches_in(scan_of(showers, noon - 5m), scan_of(showers, noon), region).is_empty()
+  expect matches_in(small_scan(showers, noon - 5m), small_scan(showers, noon), region).is_empty()
 }

@@ -3,7 +3,7 @@ import random { Rng }
 import vectors { Vec2, vec2 }
 import ./radar { Radar }
 import ./grid { Weather }
-import ./samples { Echo, Shower, blinded, half_hour, noon, paced }
+import ./samples { Echo, Shower, blinded, noon, paced, wide_scans }
 import ./skies { draw_echoes, draw_storm, fresh_outlook, outlook_of, post }
 
 fn promised_minutes(outlook: Outlook) -> Int {
@@ -140,7 +140,7 @@ test "a countdown ends when the rain really comes, and the next one when it real
   set_time_limit(120s)
   var rng = random.new(each(0..15))
   storm = draw_storm(edit rng, each(100, 200, 400, 700))
-  recent = Radar.new(half_hour([storm]), post.area())
+  recent = Radar.new(wide_scans([storm]), post.area())
   for now in [noon + 45s, noon + 5m] {
     timeline = Timeline.at(recent.outlook(now, 15m) else panic("it's fresh"), post)
     (earliest, latest) = true_meeting(storm, now, 2h, _ => position(post))
@@ -167,7 +167,7 @@ fn count_true_courses(spacing: skies.Spacing, draw: fn(edit Rng) -> Shower) -> I
   for seed in 0..20 {
     var rng = random.new(seed)
     storm = draw(edit rng)
-    outlook = outlook_of(samples.scans_from(skies.draw_times(edit rng, spacing), [storm]))
+    outlook = outlook_of(wide_scans([storm], minutes_ago: skies.draw_times(edit rng, spacing)))
     for index in 0..25 {
       place = post.moved((index % 5 - 2) * 2300, (index / 5 - 2) * 2300)
       for minute, weather in Timeline.at(outlook, place).minutes {
@@ -297,7 +297,7 @@ test "no clock time that's offered leads into the rain, at any second of the min
   for seed in 0..40 {
     var rng = random.new(seed)
     storm = draw_storm(edit rng, rng.between(300, 600), 3000, 5000)
-    recent = Radar.new(half_hour([storm]), post.area())
+    recent = Radar.new(wide_scans([storm]), post.area())
     for route in town.example().routes {
       outlook = recent.outlook(noon + 1ms * rng.below(900_000), 15m) else panic("it's fresh")
       window = leaving.dry_window(leaving.departures(outlook, route, :one_way)) else continue
@@ -358,20 +358,23 @@ test "so is drizzle that can only be followed all together" {
   var rng = random.new(each(0..8))
   (drizzle, pace) = (skies.draw_drizzle(edit rng), each(5, 10, 15))
   storm = skies.draw_storm_apart(edit rng, drizzle)
-  alone = [outlook_of(paced(half_hour(drizzle), pace)), outlook_of(paced(half_hour([storm]), pace))]
-  expect_the_worst_of(alone, outlook_of(paced(half_hour(drizzle + [storm]), pace)))
+  alone = [
+    outlook_of(paced(wide_scans(drizzle), pace)),
+    outlook_of(paced(wide_scans([storm]), pace)),
+  ]
+  expect_the_worst_of(alone, outlook_of(paced(wide_scans(drizzle + [storm]), pace)))
 }
 
 fn outlook_with(blind_spot: Point, showers: [Shower], pace: Int) -> Outlook {
   area = blind_spot.area().grown(1000)
-  outlook_of(paced(half_hour(showers), pace).map(scan => Frozen.of(blinded(scan.value, area))))
+  outlook_of(paced(wide_scans(showers), pace).map(scan => Frozen.of(blinded(scan.value, area))))
 }
 
 test "among separate rain, a countdown ends when the first of it really comes" {
   set_time_limit(120s)
   var rng = random.new(each(100..120))
   showers = skies.draw_separate_rain(edit rng, rng.between(2, 5))
-  outlook = outlook_of(paced(half_hour(showers), each(5, 10, 15)))
+  outlook = outlook_of(paced(wide_scans(showers), each(5, 10, 15)))
   meetings = showers.map(one => true_meeting(one, outlook.now, 2h, _ => position(post)))
   minutes = Timeline.at(outlook, post).first_rain()?.start else panic("the shower was missed")
   expect meetings.filter_map(one => one.0).min() is some(earliest) and minutes >= earliest / 1m
@@ -386,15 +389,15 @@ test "a shower keeps its course 5 km from a storm that's twenty times as wide" {
   offset = side.scale(68_000.0)
   start = shower.start.moved(offset.x.to_int_clamped(), offset.y.to_int_clamped())
   (storm, pace) = (Shower { ..other, start, radius: 60_000 }, each(5, 10, 15))
-  alone = [shower, storm].map(one => outlook_of(paced(half_hour([one]), pace)))
-  expect_the_worst_of(alone, outlook_of(paced(half_hour([shower, storm]), pace)))
+  alone = [shower, storm].map(one => outlook_of(paced(wide_scans([one]), pace)))
+  expect_the_worst_of(alone, outlook_of(paced(wide_scans([shower, storm]), pace)))
 }
 
 test "a shower that the radar has lost sight of is never promised away, however long ago that was" {
   set_time_limit(120s)
   var rng = random.new(each(0..8))
   showers = skies.draw_separate_rain(edit rng, rng.between(1, 3))
-  (shower, seen) = (showers[0], paced(half_hour(showers), each(5, 10, 15)))
+  (shower, seen) = (showers[0], paced(wide_scans(showers), each(5, 10, 15)))
   latest = true_meeting(shower, noon + 45s, 2h, _ => position(post)).1 else panic("it's coming")
 
   // It takes two grids to show its motion.

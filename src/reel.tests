@@ -1,7 +1,7 @@
-import ./samples { Shower, at, everywhere, history, noon }
+import ./samples { Shower, at, everywhere, noon, small_scans }
 
 fn slides_after(age: Duration) -> List<Slide> {
-  recent = Radar.new(history([], [10, 5, 0]), everywhere)
+  recent = Radar.new(small_scans([], [10, 5, 0]), everywhere)
   slides(recent, recent.outlook(noon + age, 15m))
 }
 
@@ -25,7 +25,7 @@ test "stepping starts at the newest grid, and goes round" {
 
 test "each slide has the storm where it really is at that slide's time" {
   shower = Shower { start: at(15_500, 30_500), east: 500, north: 0 }
-  recent = Radar.new(history([shower]), everywhere)
+  recent = Radar.new(small_scans([shower]), everywhere)
   for slide in slides(recent, recent.outlook(noon + 7m, 15m)) {
     center = shower.start.moved(500 * ((slide.time() - noon) / 1m), 0)
     weather =

@@ -15,9 +15,9 @@ import ./wording
 const strip_width = 24
 
 table style_of(given: Advice) -> Style {
-  :dry_either_way                                              => palette.dry
+  :dry_either_way                  => palette.dry
   :only_dry_now or :dry_later or :drier_later or :wetter_later => palette.strong
-  :same_either_way or :cannot_tell                             => Style {}
+  :same_either_way or :cannot_tell => Style {}
 }
 
 // A route as it's ridden under one forecast, whenever the rider sets off.

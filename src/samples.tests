@@ -57,14 +57,6 @@ pub fn Shower.rate(self, point: Point, time: Moment) -> Rate {
   Rate(max(@radius - @distance_to(point, time), 0) * Int(@peak) / @radius)
 }
 
-// Returns a scan of these showers that's 64 km a side.
-pub fn scan_of(showers: [Shower], time: Moment) -> Grid {
-  grid_of(time, 64, (column, row) => {
-    center = at(column * 1000 + 500, row * 1000 + 500)
-    showers.map(shower => shower.rate(center, time)).max() else 0
-  })
-}
-
 // Takes away the radar's coverage of an area.
 pub fn blinded(take scan: Grid, area: Area) -> Grid {
   cells = scan.cells_under(area)
@@ -75,35 +67,38 @@ pub fn blinded(take scan: Grid, area: Area) -> Grid {
   scan
 }
 
-// Returns a scan of the showers from each of these numbers of minutes before noon.
-pub fn history(showers: [Shower], minutes_ago: [Int] = [15, 10, 5, 0]) -> List<Frozen<Grid>> {
-  minutes_ago.map(minutes => Frozen.of(scan_of(showers, noon - 1m * minutes)))
+// Draws the showers on a square grid of 1 km cells.
+fn draw(showers: [Shower], time: Moment, corner: Point, side: Size) -> Grid {
+  plain = grid_of(time, side, (column, row) => {
+    center = corner.moved(column * 1000 + 500, row * 1000 + 500)
+    showers.map(shower => shower.rate(center, time)).max() else 0
+  })
+
+  Grid { ..plain, corner }
+}
+
+// A small scan is 64 km a side, from (0, 0). It's quick to work with.
+pub fn small_scan(showers: [Shower], time: Moment) -> Grid { draw(showers, time, at(0, 0), 64) }
+
+// Returns a small scan from each of these numbers of minutes before noon.
+pub fn small_scans(showers: [Shower], minutes_ago: [Int] = [15, 10, 5, 0]) -> List<Frozen<Grid>> {
+  minutes_ago.map(minutes => Frozen.of(small_scan(showers, noon - 1m * minutes)))
 }
 
 // A mast or a hilltop. It fills a square of cells, whose southwestern one holds `at`. It has each
 // of `rates` in turn, from the oldest grid on.
 pub data Echo { at: Point, rates: List<Rate> = [100], side: Int = 1 }
 
-// Returns seven grids, five minutes apart, that reach about 60 km from the example town.
-pub fn half_hour(showers: [Shower], echoes: [Echo] = []) -> List<Frozen<Grid>> {
-  scans_from([30, 25, 20, 15, 10, 5, 0], showers, echoes)
-}
-
-// Returns such a grid from each of these numbers of minutes before noon.
-pub fn scans_from(
-  minutes_ago: [Int],
+// Returns a wide scan from each of these numbers of minutes before noon. It's 120 km a side, and
+// reaches about 60 km from the example town.
+pub fn wide_scans(
   showers: [Shower],
   echoes: [Echo] = [],
+  minutes_ago: [Int] = [30, 25, 20, 15, 10, 5, 0],
   corner: Point = Point { east: -10_000, north: -10_000 },
 ) -> List<Frozen<Grid>> {
   List.filled_by(minutes_ago.size, turn => {
-    time = noon - 1m * minutes_ago[turn]
-    plain = grid_of(time, 120, (column, row) => {
-      center = corner.moved(column * 1000 + 500, row * 1000 + 500)
-      showers.map(shower => shower.rate(center, time)).max() else 0
-    })
-
-    var scan = Grid { ..plain, corner }
+    var scan = draw(showers, noon - 1m * minutes_ago[turn], corner, 120)
     for echo in echoes {
       for index in 0..echo.side * echo.side {
         column = scan.column_of(echo.at.east) + index % echo.side

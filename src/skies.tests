@@ -3,14 +3,14 @@ import math { tau }
 import random { Rng }
 import ./grid
 import ./radar { Outlook, Radar }
-import ./samples { Echo, Shower, at, half_hour, noon }
+import ./samples { Echo, Shower, at, noon, wide_scans }
 
 // The example town's waiting post.
 pub const post = at(49_500, 50_000)
 
 // Returns the outlook 45 seconds after the newest grid, in a folder that holds this many.
 pub fn fresh_outlook(showers: [Shower], echoes: [Echo], grids: Size = 7) -> Outlook {
-  outlook_of(copy half_hour(showers, echoes).last_items(grids))
+  outlook_of(copy wide_scans(showers, echoes).last_items(grids))
 }
 
 pub fn outlook_of(take scans: List<Frozen<grid.Grid>>) -> Outlook {

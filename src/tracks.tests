@@ -1,5 +1,7 @@
 import ./grid { Grid }
-import ./samples { Shower, at, between, blinded, grid_of, history, noon, pictures_of, scan_of }
+import ./samples {
+  Shower, at, between, blinded, grid_of, noon, pictures_of, small_scan, small_scans,
+}
 
 // Returns each track as the column where each of its bodies begins, picture by picture.
 fn columns_in(scans: [Frozen<Grid>]) -> List<List<List<Int>>> {
@@ -14,7 +16,7 @@ fn columns_in(scans: [Frozen<Grid>]) -> List<List<List<Int>>> {
 // Returns grids that are five minutes apart, each with its own showers.
 fn skies(showers: [List<Shower>]) -> List<Frozen<Grid>> {
   List.filled_by(showers.size, turn => {
-    Frozen.of(scan_of(showers[turn], noon - 5m * (showers.size - 1 - turn)))
+    Frozen.of(small_scan(showers[turn], noon - 5m * (showers.size - 1 - turn)))
   })
 }
 
@@ -23,23 +25,25 @@ const shower = Shower { start: at(40_000, 30_000), east: 600, north: 0, radius: 
 test "a shower isn't taken for the storm that was where it is now" {
   storm = Shower { start: at(56_000, 30_000), east: 1000, north: 0, radius: 8000 }
   small = Shower { ..shower, start: at(39_000, 30_000), east: 1200 }
-  expect columns_in(history([small, storm], [15, 0])) == [[[18], [36]], [[33], [48]]]
+  expect columns_in(small_scans([small, storm], [15, 0])) == [[[18], [36]], [[33], [48]]]
 }
 
 test "twins that follow each other keep their places, though one is where the other was" {
   twin = Shower { ..shower, start: at(28_000, 30_000) }
-  expect columns_in(history([shower, twin], [15, 0])) == [[[16], [25]], [[28], [37]]]
+  expect columns_in(small_scans([shower, twin], [15, 0])) == [[[16], [25]], [[28], [37]]]
 }
 
 test "twins that have passed each other are told apart by their straight courses" {
   twin = Shower { ..shower, start: at(26_000, 42_000), east: -1000 }
   fast = Shower { ..shower, east: 1000 }
-  expect columns_in(history([fast, twin], [30, 15, 0])) == [[[7], [22], [37]], [[53], [38], [23]]]
+  expect columns_in(small_scans([fast, twin], [30, 15, 0]))
+    == [[[7], [22], [37]], [[53], [38], [23]]]
 }
 
 test "a shower that has just formed doesn't take another's past" {
   formed = Shower { ..shower, start: at(24_000, 30_000), age: 0s }
-  expect columns_in(history([shower, formed], [30, 15, 0])) == [[[], [], [21]], [[19], [28], [37]]]
+  expect columns_in(small_scans([shower, formed], [30, 15, 0]))
+    == [[[], [], [21]], [[19], [28], [37]]]
 }
 
 test "nor that of one that has just died" {
@@ -52,7 +56,7 @@ test "nor that of one that has just died" {
 test "a shower that comes into sight isn't paired with one that has just left it" {
   leaving = Shower { ..shower, start: at(49_000, 50_000) }
   coming = Shower { ..shower, start: at(49_000, 38_000), age: 0s }
-  scans = history(
+  scans = small_scans(
     [Shower { ..shower, start: at(25_000, 10_000) }, Shower { ..leaving, age: 15m }, coming],
     [30, 15, 0],
   )
@@ -63,7 +67,7 @@ test "a shower that comes into sight isn't paired with one that has just left it
 
 test "a shower that was mostly in a blind spot is known when it comes out" {
   spot = between(at(20_000, 20_000), at(32_999, 40_000))
-  scans = history([shower], [15, 0]).map(scan => Frozen.of(blinded(scan.value, spot)))
+  scans = small_scans([shower], [15, 0]).map(scan => Frozen.of(blinded(scan.value, spot)))
   expect columns_in(scans) == [[[33], [37]]]
 }
 
@@ -82,5 +86,5 @@ test "a storm is followed across a blank grid" {
 }
 
 test "there are no tracks without rain" {
-  expect columns_in([]) == [] and columns_in(history([])) == []
+  expect columns_in([]) == [] and columns_in(small_scans([])) == []
 }

@@ -2,7 +2,7 @@
 import zone { Offset, Zone }
 import ./geometry { Area }
 import ./radar { Radar }
-import ./samples { Echo, Shower, at, blinded, everywhere, half_hour, history, noon, paced }
+import ./samples { Echo, Shower, at, blinded, everywhere, noon, paced, small_scans, wide_scans }
 import ./scene { Setup }
 import ./town { Place, Route, Town }
 import ./grid
@@ -36,7 +36,7 @@ fn test_town() -> Town {
 
 type Display { session: ui.Session, chosen: Controls, setup: Setup, radar: Radar, now: Moment }
 
-fn Display.new(scans: List<Frozen<grid.Grid>> = history([shower])) -> Display {
+fn Display.new(scans: List<Frozen<grid.Grid>> = small_scans([shower])) -> Display {
   Display {
     session: ui.Session.new((80, 24)),
     chosen: Controls {},
@@ -163,7 +163,8 @@ test "each route says where its rain is, and whether waiting would help" {
 
 test "a route doesn't pass over unknown road on the way to its rain" {
   spot = at(38_500, 30_500).area()
-  screen = Display.new(history([shower]).map(scan => Frozen.of(blinded(scan.value, spot)))).press()
+  screen =
+    Display.new(small_scans([shower]).map(scan => Frozen.of(blinded(scan.value, spot)))).press()
   expect cells(screen, "Mill Road")[1] == "unknown, then rain at km 7.0"
   expect line_with(screen, "@ now").ends_with(" unknown, then rain at km 7.0, 7 min in")
 }
@@ -180,7 +181,7 @@ const broad_rain = Shower { ..shower, radius: 12_000, peak: 40 }
 
 fn advice_on_the_lane(showers: [Shower], blind_spot: Area) -> Text {
   var display =
-    Display.new(history(showers).map(scan => Frozen.of(blinded(scan.value, blind_spot))))
+    Display.new(small_scans(showers).map(scan => Frozen.of(blinded(scan.value, blind_spot))))
   display.setup.max_age = 60m
   cells(display.wait(33m), "Lane")[2]
 }
@@ -246,7 +247,7 @@ fn masts(rates: List<grid.Rate> = [100]) -> List<Echo> {
 
 // Returns the example town's screen, 45 seconds after the newest grid.
 fn example_screen(showers: [Shower], echoes: [Echo]) -> Text {
-  screen_of(half_hour(showers, echoes))
+  screen_of(wide_scans(showers, echoes))
 }
 
 fn screen_of(scans: List<Frozen<grid.Grid>>) -> Text { example_display(scans).press() }
@@ -316,7 +317,7 @@ test "a shower that stands still is never said to end, whatever else moves" {
 
 test "a slow shower isn't said to stay for an hour because two grids have the same outline" {
   slow = Shower { ..still_shower, east: 100, radius: 1250 }
-  scans = history([slow], [2, 0])
+  scans = small_scans([slow], [2, 0])
   expect at_the_post(screen_of(scans)) == "wet for 14+ min"
 }
 
@@ -339,7 +340,7 @@ const passing_storm = Shower {
 
 // Returns the screen for grids that are 5, 10 and 15 minutes apart, each in a run of its own.
 fn screen_at_each_pace(showers: [Shower], echoes: [Echo] = []) -> Text {
-  screen_of(paced(half_hour(showers, echoes), each(5, 10, 15)))
+  screen_of(paced(wide_scans(showers, echoes), each(5, 10, 15)))
 }
 
 test "a storm that passes by doesn't hide a shower that's coming" {
@@ -408,7 +409,7 @@ test "a blind spot on a shower's way cuts the promise short, whatever passes by"
     [coming_shower]
   }
 
-  scans = paced(half_hour(showers), each(5, 10, 15))
+  scans = paced(wide_scans(showers), each(5, 10, 15))
     .map(scan => Frozen.of(blinded(scan.value, at(44_500, 50_500).area())))
   answer = at_the_post(screen_of(scans))
   expect any first in 5..=11 {
@@ -419,7 +420,7 @@ test "a blind spot on a shower's way cuts the promise short, whatever passes by"
 test "so does one that the shower went into ten minutes ago" {
   spot = samples.between(at(28_000, 46_000), at(41_999, 54_999))
   northern = Shower { ..passing_storm, start: at(47_500, 78_500), east: 0 }
-  scans = paced(half_hour([coming_shower, northern]), each(5, 10))
+  scans = paced(wide_scans([coming_shower, northern]), each(5, 10))
     .map(scan => Frozen.of(blinded(scan.value, spot)))
 
   // The shower comes in 20 minutes, and the near edge of the blind spot in 15.
@@ -435,7 +436,7 @@ fn market_day(
   shelter: Bool = false,
 ) -> Display {
   var display =
-    example_display(half_hour([Shower { ..coming_shower, start, east: speed.0, north: speed.1 }]))
+    example_display(wide_scans([Shower { ..coming_shower, start, east: speed.0, north: speed.1 }]))
   edit market = display.setup.town.routes[0]
   (market.stop_min, market.shelter) = (stop_min, shelter)
   display
@@ -560,7 +561,7 @@ test "or when it will be dry again, if the forecast goes that far" {
 }
 
 test "under a clear sky, the dry departures end in unknown ones" {
-  var display = example_display(half_hour([]))
+  var display = example_display(wide_scans([]))
   for (key, minutes) in [("", 22), ("r", 10)] {
     screen = display.press(key)
     expect market(screen)[1..] == ["dry all the way", "no need, dry either time"]
@@ -623,7 +624,7 @@ fn clock_day(
   newest: Moment = five_past_two,
 ) -> Display {
   showers = starts.map(start => Shower { ..coming_shower, start, east: speed.0, north: speed.1 })
-  var display = example_display(half_hour(showers).map(scan => {
+  var display = example_display(wide_scans(showers).map(scan => {
     Frozen.of(grid.Grid { ..scan.value, time: newest + (scan.time - noon) })
   }))
 
@@ -728,7 +729,7 @@ test "whatever the keys, the size and the limit, nothing is predicted from an ol
   steps: List<Step>,
 ) {
   set_time_limit(120s)
-  var display = Display.new(history([shower], [5, 0]))
+  var display = Display.new(small_scans([shower], [5, 0]))
   display.setup.max_age = 1m * limit
   _ = display.press()
   for step in steps.first_items(30) {
@@ -765,7 +766,7 @@ test "at every limit, countdowns and advice last until it's reached, and not a s
 
 // Returns the screen for one straight road, which a shower crosses near its far end.
 fn long_road(path: List<town.Position>, pressed: Str) -> Text {
-  var display = example_display(half_hour([Shower { ..coming_shower, start: at(39_000, 62_000) }]))
+  var display = example_display(wide_scans([Shower { ..coming_shower, start: at(39_000, 62_000) }]))
   display.setup.town.routes = [Route { name: "Long", path }]
   display.press(pressed)
 }
@@ -807,7 +808,7 @@ test "just after an outage, a shower has its true countdown" {
     (at(42_700, 47_300), 200, 50, 5000, 12),
   )
   showers = [Shower { start, east, north, radius, peak: 200 }]
-  screen = screen_of(samples.scans_from([30, 29, 28, 27, 26, 25, 1, 0], showers))
+  screen = screen_of(wide_scans(showers, minutes_ago: [30, 29, 28, 27, 26, 25, 1, 0]))
   expect has_rain_in(screen, minutes)
 }
 
@@ -821,8 +822,7 @@ test "a slanting band has its true speed, as it comes" {
     peak: 200,
   }
 
-  screen =
-    screen_of(samples.scans_from([30, 25, 20, 15, 10, 5, 0], [band], corner: at(-7000, -7000)))
+  screen = screen_of(wide_scans([band], corner: at(-7000, -7000)))
   expect screen.contains("rain moving NW at 37 km/h") and has_rain_in(screen, 21)
 }
 
@@ -849,7 +849,8 @@ test "a small, slow shower has its true countdown" {
     (at(47_700, 50_000), 110, 0, 2500, 5, "wet for N min", 40),
   )
   times = List.filled_by(30 / pace + 1, turn => 30 - pace * turn)
-  screen = screen_of(samples.scans_from(times, [Shower { start, east, north, radius, peak: 200 }]))
+  screen =
+    screen_of(wide_scans([Shower { start, east, north, radius, peak: 200 }], minutes_ago: times))
   expect is_about(at_the_post(screen), words, minutes)
 }
 
@@ -857,7 +858,7 @@ test "a small, slow shower has its true countdown" {
 const near_shower = Shower { ..coming_shower, start: crossing }
 
 test "a town with no routes has countdowns, and no table, route or keys for them" {
-  var display = example_display(half_hour([near_shower]))
+  var display = example_display(wide_scans([near_shower]))
   display.setup.town.routes = []
   screen = display.press("n")
   expect at_the_post(screen) == "rain in 8 min"
@@ -874,7 +875,7 @@ fn roads_in(screen: Str) -> List<Int> {
 }
 
 test "routes that don't fit are on further pages" {
-  var display = example_display(half_hour([near_shower]))
+  var display = example_display(wide_scans([near_shower]))
   road = display.setup.town.routes[0]
   display.setup.town.routes = List.filled_by(8, index => Route { ..road, name: "Road {index + 1}" })
   first = display.press()
@@ -886,7 +887,7 @@ test "routes that don't fit are on further pages" {
 }
 
 test "a route's rain is only given a neighborhood if the town has some" {
-  var display = example_display(half_hour([near_shower]))
+  var display = example_display(wide_scans([near_shower]))
   named = market(display.press())[1]
   display.setup.town.neighborhoods = []
   unnamed = market(display.press())[1]
