@@ -1,6 +1,6 @@
 import ./grid { Grid }
 import ./pictures
-import ./samples { Shower, at, between, blinded, grid_of, noon, pictures_of, small_scan }
+import ./samples { Shower, at, between, blinded_scan, grid_of, noon, pictures_of, small_scan }
 
 fn survey_of(scan: Grid) -> Survey { Survey.of(pictures_of([Frozen.of(scan)])[0]) }
 
@@ -35,18 +35,18 @@ test "a tenth of a mm/h is dry ground" {
 
 test "a blind spot doesn't cut a storm in two, or join two that lie beside it" {
   across = between(at(34_000, 0), at(39_999, 63_000))
-  expect survey_of(blinded(small_scan([storm], noon), across)).bodies.size == 1
+  expect survey_of(blinded_scan(small_scan([storm], noon), across)).bodies.size == 1
 
   beside = between(at(0, 31_000), at(63_000, each(31_000, 32_000, 63_000)))
-  expect survey_of(blinded(small_scan([shower, storm], noon), beside)).bodies.size == 2
+  expect survey_of(blinded_scan(small_scan([shower, storm], noon), beside)).bodies.size == 2
 }
 
 test "a body alone looks just as it would with no other rain" {
   spot = at(25_500, 30_500).area()
-  both = survey_of(blinded(small_scan([shower, storm], noon), spot))
+  both = survey_of(blinded_scan(small_scan([shower, storm], noon), spot))
   number = both.numbers.at(Pixel { east: 20, north: 30 }) else panic("the shower is there")
   expect both.alone([number], 20)
-    == survey_of(blinded(small_scan([shower], noon), spot)).alone([0], 20)
+    == survey_of(blinded_scan(small_scan([shower], noon), spot)).alone([0], 20)
   expect both.alone([number], 20).rain == Block { west: 17, south: 27, east: 22, north: 32 }
   expect both.alone([], 20).rain is none
 }

@@ -1,4 +1,4 @@
-import ./samples { at, between, blinded, grid_of, noon }
+import ./samples { at, between, blinded_scan, grid_of, noon }
 import ./town { Place }
 
 // At 10 columns by 5 rows, a column is 1 km wide.
@@ -10,7 +10,7 @@ fn dry_slide() -> Slide { :observed(Frozen.of(grid_of(noon, 12, (_, _) => 0))) }
 
 test "north is up, and one wet or unseen cell shows in its character" {
   scan = grid_of(noon, 100, (column, row) => if (column, row) == (95, 95) { 200 } else { 0 })
-  slide = Slide.observed(Frozen.of(blinded(scan, at(15_000, 5000).area())))
+  slide = Slide.observed(Frozen.of(blinded_scan(scan, at(15_000, 5000).area())))
   drawn = Chart.new(slide, between(at(1, 1), at(99_999, 99_999)), 10, 5)
   expect lines(drawn).join("|") == "         ▓|          |          |          | ?        "
 }

@@ -1,5 +1,5 @@
 import ./radar { Radar }
-import ./samples { Shower, at, everywhere, noon, small_scans }
+import ./samples { Shower, at, eastbound, everywhere, noon, small_scans }
 import ./skies { fresh_outlook }
 
 fn timeline(minutes: List<Weather>) -> Timeline { Timeline { minutes } }
@@ -20,9 +20,7 @@ test "a countdown doesn't count across a gap in coverage" {
 }
 
 test "it counts down to a shower as the clock runs, and then to its end" {
-  // The shower is 10 km wide, and its edge reaches the post after 21 minutes.
-  shower = Shower { start: at(25_000, 30_500), east: 500, north: 0 }
-  scans = Radar.new(small_scans([shower]), everywhere)
+  scans = Radar.new(small_scans([eastbound]), everywhere)
   countdowns = [0m, 5m, 15m, 30m].map(age => {
     outlook = scans.outlook(noon + age, 30m) else panic("it's fresh")
     Timeline.at(outlook, at(40_750, 30_500)).countdown()

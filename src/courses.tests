@@ -23,15 +23,13 @@ test "rain that has just formed moves with the nearest storm, edge to edge and a
 
 test "a shower that has gone into a blind spot is still known to be on its way" {
   spot = between(at(16_000, 8000), at(24_000, 16_000))
-  scans =
-    small_scans([shower, storm], [30, 15, 0]).map(scan => Frozen.of(blinded(scan.value, spot)))
+  scans = blinded(small_scans([shower, storm], [30, 15, 0]), spot)
   expect courses_in(scans).weather(at(35_000, 12_000).area(), 25m, 25m) == :unknown
 }
 
 test "one that went in long ago doesn't lift the careful rule by itself" {
   spot = between(at(10_000, 8000), at(24_000, 16_000))
-  scans = small_scans([shower], [30, 25, 20, 15, 10, 5, 0])
-    .map(scan => Frozen.of(blinded(scan.value, spot)))
+  scans = blinded(small_scans([shower], [30, 25, 20, 15, 10, 5, 0]), spot)
   expect Courses.find(scans, Echoes.empty(), everywhere) is none
 }
 
@@ -39,8 +37,7 @@ test "a shower that's coming out of a blind spot keeps the course that it went i
   fast = Shower { ..shower, start: at(38_000, 12_000), east: 1000 }
   spot = between(at(24_000, 8000), at(33_999, 16_000))
   near = Shower { ..storm, start: at(38_000, 32_000) }
-  scans = small_scans([fast, near], [30, 25, 20, 15, 10, 5, 0])
-    .map(scan => Frozen.of(blinded(scan.value, spot)))
+  scans = blinded(small_scans([fast, near], [30, 25, 20, 15, 10, 5, 0]), spot)
   expect courses_in(scans).moves_like(fast.start, fast)
 }
 
@@ -88,7 +85,7 @@ test "there are no courses outside the grid" {
 
 test "skipping the courses that have nothing to add changes no answer" {
   spot = between(at(30_000, 10_000), at(33_000, 40_000))
-  found = courses_in(small_scans([shower, storm]).map(scan => Frozen.of(blinded(scan.value, spot))))
+  found = courses_in(blinded(small_scans([shower, storm]), spot))
   start = 1s * each(0, 45, 700, 3540)
   for north in -3000..67_000 by 700 {
     for east in -3000..67_000 by 700 {

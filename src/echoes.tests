@@ -1,4 +1,4 @@
-import ./samples { Echo, Shower, at, blinded, grid_of, noon, small_scans, wide_scans }
+import ./samples { Echo, Shower, at, blinded, blinded_scan, grid_of, noon, small_scans, wide_scans }
 
 const mast = at(40_500, 50_500)
 
@@ -20,8 +20,7 @@ test "an echo is still however it flickers, if it's wet in most grids" {
 }
 
 test "an echo survives a blank grid, a blind spot beside it and a grid that starts elsewhere" {
-  var scans = wide_scans([], [Echo { at: mast }])
-    .map(scan => { Frozen.of(blinded(scan.value, mast.moved(1000, 0).area())) })
+  var scans = blinded(wide_scans([], [Echo { at: mast }]), mast.moved(1000, 0).area())
 
   scans[2] = Frozen.of(grid_of(scans[2].time, 8, (_, _) => none))
   scans[6] =
@@ -56,7 +55,8 @@ test "an echo leaves dry ground, or a blind spot once rain has reached it" {
   scans = wide_scans([shower], [Echo { at: mast }])
   still = Echoes.find(scans)
   expect still.removed_from(scans[0]) == wide_scans([shower])[0]
-  expect still.removed_from(scans[6]).value == blinded(wide_scans([shower])[6].value, mast.area())
+  expect still.removed_from(scans[6]).value
+    == blinded_scan(wide_scans([shower])[6].value, mast.area())
   expect still.alone_in(scans[6].value) == wide_scans([], [Echo { at: mast }])[6].value
 }
 

@@ -1,10 +1,7 @@
 import ./radar { Radar }
-import ./samples { Shower, at, blinded, noon, wide_scans }
+import ./samples { Shower, at, blinded, near_shower, noon, northbound, wide_scans }
 import ./skies { outlook_of }
 import ./town
-
-// It crosses the road to market from 20 to 35 minutes from now.
-const shower = Shower { start: at(47_500, 37_500), east: 0, north: 500, radius: 3000, peak: 200 }
 
 fn market(stop_min: town.StopMinutes) -> Route {
   Route { ..town.example().routes[0], stop_min, shelter: true }
@@ -15,7 +12,7 @@ fn stay(outlook: Outlook, stop_min: town.StopMinutes, delay: Duration = 0s) -> S
 }
 
 test "a stay counts the whole stop, and is only offered while the way back is wet" {
-  outlook = outlook_of(wide_scans([shower]))
+  outlook = outlook_of(wide_scans([northbound]))
   minutes = stay(outlook, 2) else panic("there's no stay")
   for stop_min in 0..=60 {
     expect stay(outlook, stop_min) == if stop_min < minutes { minutes } else { none }
@@ -23,11 +20,11 @@ test "a stay counts the whole stop, and is only offered while the way back is we
 }
 
 test "a stay needs three dry stops in a row, of no more than 30 minutes" {
-  outlook = outlook_of(wide_scans([shower]))
+  outlook = outlook_of(wide_scans([northbound]))
   minutes = stay(outlook, 2) else panic("there's no stay")
 
   // This shower is 8 minutes later, and each minute of delay takes one off the stay.
-  later = outlook_of(wide_scans([Shower { ..shower, start: shower.start.moved(0, -4000) }]))
+  later = outlook_of(wide_scans([Shower { ..northbound, start: northbound.start.moved(0, -4000) }]))
   for delay in 0..=10 {
     needed = minutes + 8 - delay
     expect stay(later, 10, 1m * delay) == if needed <= 28 { needed } else { none }
@@ -35,31 +32,28 @@ test "a stay needs three dry stops in a row, of no more than 30 minutes" {
 }
 
 test "a ride back that outlasts the forecast isn't one of the three" {
-  later = outlook_of(wide_scans([Shower { ..shower, start: shower.start.moved(0, -5000) }]))
+  later = outlook_of(wide_scans([Shower { ..northbound, start: northbound.start.moved(0, -5000) }]))
   expect Trip.plan(later, market(22), :there_and_back, 10m).is_dry()
   expect trip.worst_weather(later, market(24), :there_and_back, 10m) == :unknown
   expect stay(later, 2, 10m) is none
 }
 
 test "no stay is offered unless the way out is dry" {
-  expect stay(outlook_of(wide_scans([shower])), 2, 20m) is none
+  expect stay(outlook_of(wide_scans([northbound])), 2, 20m) is none
 
-  blind =
-    wide_scans([shower]).map(scan => Frozen.of(blinded(scan.value, at(45_500, 52_000).area())))
+  blind = blinded(wide_scans([northbound]), at(45_500, 52_000).area())
   expect stay(outlook_of(blind), 2) is none
 }
 
 test "nor if the later ride back would come out of a blind spot" {
   spot = samples.between(at(44_000, 20_000), at(50_000, 31_000))
-  outlook = outlook_of(wide_scans([shower]).map(scan => Frozen.of(blinded(scan.value, spot))))
+  outlook = outlook_of(blinded(wide_scans([northbound]), spot))
   expect Trip.plan(outlook, market(2), :there_and_back, 0s).first_rain()?.stage == :way_back
   expect stay(outlook, 2) is none
 }
 
 test "by the clock, a dry window opens at the same minute, whatever the second is" {
-  // This one is crossing the road to market now.
-  crossing = Shower { ..shower, start: at(42_500, 50_500), east: 500, north: 0 }
-  recent = Radar.new(wide_scans([crossing]), town.example().bounds())
+  recent = Radar.new(wide_scans([near_shower]), town.example().bounds())
   (route, mode) = (market(2), each(Mode.all))
   var put_off = 0
   for time in List.filled_by(120, halves => noon + 500ms * halves) {
@@ -78,7 +72,7 @@ test "by the clock, a dry window opens at the same minute, whatever the second i
 }
 
 test "a window that's open now stays open by the clock" {
-  outlook = outlook_of(wide_scans([shower]))
+  outlook = outlook_of(wide_scans([northbound]))
   window = dry_window(departures(outlook, market(2), :one_way)) else panic("there's no window")
   expect window.first == 0
   expect by_the_clock(outlook, market(2), :one_way, window)

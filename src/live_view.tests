@@ -5,14 +5,14 @@ import extra/tui
 import server/scenarios { HostProcess, becomes_true, remove_file, start_command, write_file }
 import ./grid { Grid }
 import ./main
-import ./samples { Echo, Shower, at, noon, small_scan, wide_scans }
+import ./samples { Shower, at, eastbound, masts, near_shower, noon, small_scan, wide_scans }
 import ./town
 
 const town_file = `{"name": "Here", "places": [{"name": "Post", "at": [40750, 30500]}]}`
 
-// Writes the sample shower's grid for `minute`, as if the clock had shown noon at `start`.
+// Writes the eastbound shower's grid for `minute`, as if the clock had shown noon at `start`.
 fn deliver(start: Moment, minute: Int) {
-  scan = small_scan([Shower { start: at(25_000, 30_500), east: 500, north: 0 }], noon + 1m * minute)
+  scan = small_scan([eastbound], noon + 1m * minute)
   write_grid(scan, start + 1m * minute)
 }
 
@@ -93,15 +93,6 @@ fn start_with(scans: [Frozen<Grid>], options: Str = "", age: Duration = 0s) -> H
   app = start_command("grids --town town.json {options}", has_terminal: true)
   expect shows(app, "OBSERVED")
   app
-}
-
-// It's 8 minutes from the waiting post.
-const near_shower = Shower {
-  start: at(42_500, 50_500),
-  east: 500,
-  north: 0,
-  radius: 3000,
-  peak: 200,
 }
 
 test "a feed that sticks keeps the age and the countdown of its last real grid" with scenarios {
@@ -221,9 +212,7 @@ test "one that stays stuck is out of date, until a grid differs" with scenarios 
 
 test "a clear sky isn't a repeat, with or without masts" with scenarios {
   set_time_limit(120s)
-  masts =
-    [at(40_500, 57_500), at(56_500, 56_500), at(46_500, 42_500)].map(spot => Echo { at: spot })
-  scans = wide_scans([], masts.first_items(each(0, 3)))
+  scans = wide_scans([], masts().first_items(each(0, 3)))
   scenarios.run(main.main, autostart: false, () => {
     shown = screen(start_with(scans))
     expect shown.contains("radar 0 min old") and shown.contains("dry for 39+ min")

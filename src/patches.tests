@@ -1,7 +1,7 @@
 import ./geometry { Area }
 import ./grid { Grid }
 import ./samples {
-  Shower, at, between, blinded, everywhere, grid_of, noon, pictures_of, small_scan,
+  Shower, at, between, blinded_scan, everywhere, grid_of, noon, pictures_of, small_scan,
 }
 
 fn matches_in(earlier: Grid, later: Grid, region: Area = everywhere) -> List<Match> {
@@ -26,7 +26,7 @@ test "a blind spot doesn't hold the rain back" {
   showers = [Shower { start: at(30_000, 30_000), east: 600, north: 0, radius: 9000 }]
   spot = between(at(28_000, 26_000), at(32_000, 34_000))
   (earlier, later) = (small_scan(showers, noon - 5m), small_scan(showers, noon))
-  expect mostly_agree(matches_in(blinded(earlier, spot), blinded(later, spot)), 600, 0)
+  expect mostly_agree(matches_in(blinded_scan(earlier, spot), blinded_scan(later, spot)), 600, 0)
 }
 
 test "a straight front is taken to move straight ahead" {

@@ -3,7 +3,7 @@ import random { Rng }
 import vectors { Vec2, vec2 }
 import ./radar { Radar }
 import ./grid { Weather }
-import ./samples { Echo, Shower, blinded, noon, paced, wide_scans }
+import ./samples { Echo, Shower, blinded, blinded_scan, noon, paced, wide_scans }
 import ./skies { draw_echoes, draw_storm, fresh_outlook, outlook_of, post }
 
 fn promised_minutes(outlook: Outlook) -> Int {
@@ -367,7 +367,7 @@ test "so is drizzle that can only be followed all together" {
 
 fn outlook_with(blind_spot: Point, showers: [Shower], pace: Int) -> Outlook {
   area = blind_spot.area().grown(1000)
-  outlook_of(paced(wide_scans(showers), pace).map(scan => Frozen.of(blinded(scan.value, area))))
+  outlook_of(blinded(paced(wide_scans(showers), pace), area))
 }
 
 test "among separate rain, a countdown ends when the first of it really comes" {
@@ -403,7 +403,9 @@ test "a shower that the radar has lost sight of is never promised away, however 
   // It takes two grids to show its motion.
   for first_hidden in 2..seen.size {
     hidden = seen[first_hidden..].map(scan => {
-      Frozen.of(blinded(scan.value, shower.center(scan.time).area().grown(shower.radius + 1000)))
+      Frozen.of(
+        blinded_scan(scan.value, shower.center(scan.time).area().grown(shower.radius + 1000))
+      )
     })
 
     expect promised_minutes(outlook_of(seen[..first_hidden] + hidden)) <= latest / 1m

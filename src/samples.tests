@@ -38,6 +38,21 @@ pub data Shower {
   length: (Int, Int) = (0, 0),
 }
 
+// It's 10 km wide. On small scans, its edge reaches (40_750, 30_500) at 12:21.
+pub const eastbound = Shower { start: at(25_000, 30_500), east: 500, north: 0 }
+
+// It's crossing the example town's road to market, and is 8 minutes from the waiting post.
+pub const near_shower = Shower {
+  start: at(42_500, 50_500),
+  east: 500,
+  north: 0,
+  radius: 3000,
+  peak: 200,
+}
+
+// It crosses the road to market from 20 to 35 minutes after noon.
+pub const northbound = Shower { ..near_shower, start: at(47_500, 37_500), east: 0, north: 500 }
+
 pub fn Shower.center(self, time: Moment) -> Point {
   seconds = (time - noon).seconds()
   @start.moved(@east * seconds / 60, @north * seconds / 60)
@@ -58,13 +73,18 @@ pub fn Shower.rate(self, point: Point, time: Moment) -> Rate {
 }
 
 // Takes away the radar's coverage of an area.
-pub fn blinded(take scan: Grid, area: Area) -> Grid {
+pub fn blinded_scan(take scan: Grid, area: Area) -> Grid {
   cells = scan.cells_under(area)
   for row in cells.south..=cells.north {
     for column in cells.west..=cells.east { scan.rates[row * scan.columns + column] = none }
   }
 
   scan
+}
+
+// Gives every grid the same blind spot.
+pub fn blinded(scans: [Frozen<Grid>], area: Area) -> List<Frozen<Grid>> {
+  scans.map(scan => Frozen.of(blinded_scan(scan.value, area)))
 }
 
 // Draws the showers on a square grid of 1 km cells.
@@ -88,6 +108,11 @@ pub fn small_scans(showers: [Shower], minutes_ago: [Int] = [15, 10, 5, 0]) -> Li
 // A mast or a hilltop. It fills a square of cells, whose southwestern one holds `at`. It has each
 // of `rates` in turn, from the oldest grid on.
 pub data Echo { at: Point, rates: List<Rate> = [100], side: Int = 1 }
+
+// Returns three masts around the example town.
+pub fn masts(rates: List<Rate> = [100]) -> List<Echo> {
+  [at(40_500, 57_500), at(56_500, 56_500), at(46_500, 42_500)].map(spot => Echo { at: spot, rates })
+}
 
 // Returns a wide scan from each of these numbers of minutes before noon. It's 120 km a side, and
 // reaches about 60 km from the example town.

@@ -8,13 +8,14 @@ import ./samples { Echo, Shower, at, noon, wide_scans }
 // The example town's waiting post.
 pub const post = at(49_500, 50_000)
 
-// Returns the outlook 45 seconds after the newest grid, in a folder that holds this many.
-pub fn fresh_outlook(showers: [Shower], echoes: [Echo], grids: Size = 7) -> Outlook {
-  outlook_of(copy wide_scans(showers, echoes).last_items(grids))
+// Returns the outlook once the grid from noon is this old.
+pub fn outlook_of(take scans: List<Frozen<grid.Grid>>, age: Duration = 45s) -> Outlook {
+  Radar.new(scans, post.area()).outlook(noon + age, 15m) else panic("it's fresh")
 }
 
-pub fn outlook_of(take scans: List<Frozen<grid.Grid>>) -> Outlook {
-  Radar.new(scans, post.area()).outlook(noon + 45s, 15m) else panic("it's fresh")
+// Returns the outlook for a folder that holds this many wide scans.
+pub fn fresh_outlook(showers: [Shower], echoes: [Echo], grids: Size = 7) -> Outlook {
+  outlook_of(copy wide_scans(showers, echoes).last_items(grids))
 }
 
 // Draws a storm that will reach the post within the hour, at a speed from `slowest` to twice that.

@@ -56,18 +56,16 @@ test "nor that of one that has just died" {
 test "a shower that comes into sight isn't paired with one that has just left it" {
   leaving = Shower { ..shower, start: at(49_000, 50_000) }
   coming = Shower { ..shower, start: at(49_000, 38_000), age: 0s }
-  scans = small_scans(
-    [Shower { ..shower, start: at(25_000, 10_000) }, Shower { ..leaving, age: 15m }, coming],
-    [30, 15, 0],
-  )
-    .map(scan => blinded(scan.value, between(at(45_000, 46_000), at(53_000, 54_000))))
-    .map(scan => Frozen.of(blinded(scan, between(at(36_000, 34_000), at(44_000, 42_000)))))
+  showers = [Shower { ..shower, start: at(25_000, 10_000) }, Shower { ..leaving, age: 15m }, coming]
+  var scans = small_scans(showers, [30, 15, 0])
+  scans = blinded(scans, between(at(45_000, 46_000), at(53_000, 54_000)))
+  scans = blinded(scans, between(at(36_000, 34_000), at(44_000, 42_000)))
   expect columns_in(scans) == [[[], [], [46]], [[], [37], []], [[4], [13], [22]]]
 }
 
 test "a shower that was mostly in a blind spot is known when it comes out" {
   spot = between(at(20_000, 20_000), at(32_999, 40_000))
-  scans = small_scans([shower], [15, 0]).map(scan => Frozen.of(blinded(scan.value, spot)))
+  scans = blinded(small_scans([shower], [15, 0]), spot)
   expect columns_in(scans) == [[[33], [37]]]
 }
 

@@ -1,12 +1,8 @@
-import ./radar { Radar }
-import ./samples { Shower, at, between, blinded, everywhere, noon, small_scans }
+import ./samples { Shower, at, between, blinded, small_scans }
+import ./skies { outlook_of }
 
 // It runs north for 15 km, and takes 30 minutes.
 const northward = Route { name: "North", speed_kmh: 30, path: [(40_500, 20_000), (40_500, 35_000)] }
-
-fn outlook_of(scans: List<Frozen<grid.Grid>>) -> Outlook {
-  Radar.new(scans, everywhere).outlook(noon, 15m) else panic("it's fresh")
-}
 
 // A shower 6 km wide that crosses the route 10 km along it, this many minutes after noon.
 fn crossing_after(minutes: Int) -> Shower {
@@ -14,13 +10,13 @@ fn crossing_after(minutes: Int) -> Shower {
 }
 
 test "rain that's on the route now, but gone when the rider gets there, doesn't count" {
-  outlook = outlook_of(small_scans([crossing_after(0)]))
+  outlook = outlook_of(small_scans([crossing_after(0)]), age: 0s)
   expect outlook.weather(at(40_500, 30_000).area(), 0s, 0s) == :heavy
   expect Trip.plan(outlook, northward, :one_way, 0s).is_dry()
 }
 
 test "rain that gets to the route with the rider is met, and a later rider misses it" {
-  outlook = outlook_of(small_scans([crossing_after(20)]))
+  outlook = outlook_of(small_scans([crossing_after(20)]), age: 0s)
   expect outlook.weather(at(40_500, 30_000).area(), 0s, 0s) == :dry
 
   trip = Trip.plan(outlook, northward, :one_way, 0s)
@@ -30,19 +26,19 @@ test "rain that gets to the route with the rider is met, and a later rider misse
 
 test "a trip through a blind spot isn't dry" {
   spot = between(at(40_000, 22_000), at(40_999, 22_999))
-  scans = small_scans([crossing_after(0)]).map(scan => Frozen.of(blinded(scan.value, spot)))
-  trip = Trip.plan(outlook_of(scans), northward, :one_way, 0s)
+  scans = blinded(small_scans([crossing_after(0)]), spot)
+  trip = Trip.plan(outlook_of(scans, age: 0s), northward, :one_way, 0s)
   expect not trip.is_dry() and trip.first_rain() is none
   expect trip.first_unknown()?.part.end == 2000
 }
 
 test "a trip that outlasts the forecast isn't dry" {
-  trip = Trip.plan(outlook_of(small_scans([crossing_after(0)])), northward, :one_way, 31m)
+  trip = Trip.plan(outlook_of(small_scans([crossing_after(0)]), age: 0s), northward, :one_way, 31m)
   expect trip.first_unknown()?.reached == 60m
 }
 
 test "the rider is on the road from leaving until arriving" {
-  trip = Trip.plan(outlook_of(small_scans([])), northward, :one_way, 10m)
+  trip = Trip.plan(outlook_of(small_scans([]), age: 0s), northward, :one_way, 10m)
   expect duration_of(northward, :one_way) == 30m
   expect [9m, 10m, 20m + 1s, 41m].map(time => trip.position(time))
     == [none, at(40_500, 20_000), at(40_500, 25_000), none]
@@ -50,14 +46,14 @@ test "the rider is on the road from leaving until arriving" {
 
 test "a round trip is the ride out, the stop, and the same path backward" {
   route = Route { ..northward, stop_min: 5 }
-  trip = Trip.plan(outlook_of(small_scans([])), route, :there_and_back, 10m)
+  trip = Trip.plan(outlook_of(small_scans([]), age: 0s), route, :there_and_back, 10m)
   expect duration_of(route, :there_and_back) == 65m
   expect [9m, 20m + 1s, 40m + 1s, 45m - 1s, 55m + 1s, 76m].map(time => trip.position(time)?.north)
     == [none, 25_000, 35_000, 35_000, 30_000, none]
 }
 
 test "rain that crosses behind the rider is met on the way back" {
-  outlook = outlook_of(small_scans([crossing_after(42)]))
+  outlook = outlook_of(small_scans([crossing_after(42)]), age: 0s)
   expect Trip.plan(outlook, northward, :one_way, 0s).is_dry()
 
   trip = Trip.plan(outlook, northward, :there_and_back, 0s)
@@ -69,7 +65,7 @@ test "rain that crosses behind the rider is met on the way back" {
 const errand = Route { ..northward, stop_min: 30, path: [(40_500, 20_000), (40_500, 30_000)] }
 
 test "a shower that comes and goes during the stop only wets a rider who has no shelter" {
-  (outlook, shelter) = (outlook_of(small_scans([crossing_after(35)])), each(false, true))
+  (outlook, shelter) = (outlook_of(small_scans([crossing_after(35)]), age: 0s), each(false, true))
   trip = Trip.plan(outlook, Route { ..errand, shelter }, :there_and_back, 0s)
   expect trip.stretches.any(stretch => stretch.weather.is_wet) == not shelter
   expect trip.stretches.all(stretch => stretch.stage == :stop or not stretch.weather.is_wet)

@@ -2,7 +2,10 @@
 import zone { Offset, Zone }
 import ./geometry { Area }
 import ./radar { Radar }
-import ./samples { Echo, Shower, at, blinded, everywhere, noon, paced, small_scans, wide_scans }
+import ./samples {
+  Echo, Shower, at, blinded, eastbound, everywhere, masts, near_shower, noon, paced, small_scans,
+  wide_scans,
+}
 import ./scene { Setup }
 import ./town { Place, Route, Town }
 import ./grid
@@ -11,9 +14,6 @@ const up = "\x1b[A"
 const down = "\x1b[B"
 const left = "\x1b[D"
 const right = "\x1b[C"
-
-// It's 10 km wide, and its edge reaches the post at 12:21.
-const shower = Shower { start: at(25_000, 30_500), east: 500, north: 0 }
 
 fn test_town() -> Town {
   Town {
@@ -36,7 +36,7 @@ fn test_town() -> Town {
 
 type Display { session: ui.Session, chosen: Controls, setup: Setup, radar: Radar, now: Moment }
 
-fn Display.new(scans: List<Frozen<grid.Grid>> = small_scans([shower])) -> Display {
+fn Display.new(scans: List<Frozen<grid.Grid>> = small_scans([eastbound])) -> Display {
   Display {
     session: ui.Session.new((80, 24)),
     chosen: Controls {},
@@ -163,8 +163,7 @@ test "each route says where its rain is, and whether waiting would help" {
 
 test "a route doesn't pass over unknown road on the way to its rain" {
   spot = at(38_500, 30_500).area()
-  screen =
-    Display.new(small_scans([shower]).map(scan => Frozen.of(blinded(scan.value, spot)))).press()
+  screen = Display.new(blinded(small_scans([eastbound]), spot)).press()
   expect cells(screen, "Mill Road")[1] == "unknown, then rain at km 7.0"
   expect line_with(screen, "@ now").ends_with(" unknown, then rain at km 7.0, 7 min in")
 }
@@ -177,11 +176,10 @@ test "the advice changes as the shower comes and goes" {
 }
 
 // It's moderate in its middle, which is over the lane at 12:33, and light for a long way around.
-const broad_rain = Shower { ..shower, radius: 12_000, peak: 40 }
+const broad_rain = Shower { ..eastbound, radius: 12_000, peak: 40 }
 
 fn advice_on_the_lane(showers: [Shower], blind_spot: Area) -> Text {
-  var display =
-    Display.new(small_scans(showers).map(scan => Frozen.of(blinded(scan.value, blind_spot))))
+  var display = Display.new(blinded(small_scans(showers), blind_spot))
   display.setup.max_age = 60m
   cells(display.wait(33m), "Lane")[2]
 }
@@ -239,10 +237,6 @@ const still_shower = Shower {
   north: 0,
   radius: 4000,
   peak: 200,
-}
-
-fn masts(rates: List<grid.Rate> = [100]) -> List<Echo> {
-  [at(40_500, 57_500), at(56_500, 56_500), at(46_500, 42_500)].map(spot => Echo { at: spot, rates })
 }
 
 // Returns the example town's screen, 45 seconds after the newest grid.
@@ -409,8 +403,7 @@ test "a blind spot on a shower's way cuts the promise short, whatever passes by"
     [coming_shower]
   }
 
-  scans = paced(wide_scans(showers), each(5, 10, 15))
-    .map(scan => Frozen.of(blinded(scan.value, at(44_500, 50_500).area())))
+  scans = blinded(paced(wide_scans(showers), each(5, 10, 15)), at(44_500, 50_500).area())
   answer = at_the_post(screen_of(scans))
   expect any first in 5..=11 {
     any last in 17..=23 { answer == "rain in {first}-{last} min" }
@@ -420,8 +413,7 @@ test "a blind spot on a shower's way cuts the promise short, whatever passes by"
 test "so does one that the shower went into ten minutes ago" {
   spot = samples.between(at(28_000, 46_000), at(41_999, 54_999))
   northern = Shower { ..passing_storm, start: at(47_500, 78_500), east: 0 }
-  scans = paced(wide_scans([coming_shower, northern]), each(5, 10))
-    .map(scan => Frozen.of(blinded(scan.value, spot)))
+  scans = blinded(paced(wide_scans([coming_shower, northern]), each(5, 10)), spot)
 
   // The shower comes in 20 minutes, and the near edge of the blind spot in 15.
   answer = at_the_post(screen_of(scans))
@@ -729,7 +721,7 @@ test "whatever the keys, the size and the limit, nothing is predicted from an ol
   steps: List<Step>,
 ) {
   set_time_limit(120s)
-  var display = Display.new(small_scans([shower], [5, 0]))
+  var display = Display.new(small_scans([eastbound], [5, 0]))
   display.setup.max_age = 1m * limit
   _ = display.press()
   for step in steps.first_items(30) {
@@ -853,9 +845,6 @@ test "a small, slow shower has its true countdown" {
     screen_of(wide_scans([Shower { start, east, north, radius, peak: 200 }], minutes_ago: times))
   expect is_about(at_the_post(screen), words, minutes)
 }
-
-// It's 8 minutes from the waiting post, and is crossing the road to market.
-const near_shower = Shower { ..coming_shower, start: crossing }
 
 test "a town with no routes has countdowns, and no table, route or keys for them" {
   var display = example_display(wide_scans([near_shower]))
