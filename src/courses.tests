@@ -1,7 +1,5 @@
 import vectors { vec2 }
-import ./samples {
-  Shower, at, between, blinded, everywhere, grid_of, noon, small_scan, small_scans,
-}
+import ./samples { Shower, at, between, blinded, everywhere, grid_of, noon, small_scan, small_scans }
 
 const shower = Shower { start: at(20_000, 12_000), east: 500, north: 0, radius: 3000 }
 const storm = Shower { start: at(20_000, 52_000), east: 0, north: 400, radius: 8000 }

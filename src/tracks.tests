@@ -1,7 +1,5 @@
 import ./grid { Grid }
-import ./samples {
-  Shower, at, between, blinded, grid_of, noon, pictures_of, small_scan, small_scans,
-}
+import ./samples { Shower, at, between, blinded, grid_of, noon, pictures_of, small_scan, small_scans }
 
 // Returns each track as the column where each of its bodies begins, picture by picture.
 fn columns_in(scans: [Frozen<Grid>]) -> List<List<List<Int>>> {

@@ -1,94 +1,23 @@
-// A Session runs the view with no terminal.
 import zone { Offset, Zone }
 import ./geometry { Area }
-import ./radar { Radar }
 import ./samples {
-  Echo, Shower, at, blinded, eastbound, everywhere, masts, near_shower, noon, paced, small_scans,
+  Echo, Shower, at, blinded, eastbound, masts, near_shower, noon, northbound, paced, small_scans,
   wide_scans,
 }
-import ./scene { Setup }
-import ./town { Place, Route, Town }
-import ./grid
-
-const up = "\x1b[A"
-const down = "\x1b[B"
-const left = "\x1b[D"
-const right = "\x1b[C"
-
-fn test_town() -> Town {
-  Town {
-    name: "Testville",
-    neighborhoods: [
-      Place { name: "Westside", at: (30_000, 32_000) },
-      Place { name: "Eastside", at: (41_000, 32_000) },
-    ],
-    places: [
-      Place { name: "Post", at: (40_750, 30_500) },
-      Place { name: "Mill", at: (27_000, 30_500) },
-    ],
-    routes: [
-      Route { name: "Mill Road", speed_kmh: 60, path: [(40_750, 30_500), (27_000, 30_500)] },
-      Route { name: "Lane", path: [(40_750, 30_500), (42_750, 30_500)] },
-      Route { name: "Far", speed_kmh: 6, path: [(40_750, 36_000), (49_750, 36_000)] },
-    ],
-  }
+import ./screens {
+  Display, Strip, at_the_post, cells, down, has_any, has_prediction, is_about, left, line_with,
+  map_part, market, right, strip_on, up,
 }
-
-type Display { session: ui.Session, chosen: Controls, setup: Setup, radar: Radar, now: Moment }
-
-fn Display.new(scans: List<Frozen<grid.Grid>> = small_scans([eastbound])) -> Display {
-  Display {
-    session: ui.Session.new((80, 24)),
-    chosen: Controls {},
-    setup: Setup { town: test_town(), zone: Zone.new_utc(), max_age: 15m },
-    radar: Radar.new(scans, everywhere),
-    now: noon,
-  }
-}
-
-// Returns the text on the screen, which has no colors, after these keys.
-fn Display.press(edit self, keys: Str = "") -> Text {
-  @session.send_keys(keys)
-  frame = @session.render((edit provider) => with ui.View = edit provider {
-    show(edit @chosen, Scene { setup: @setup, radar: @radar, now: @now })
-  })
-
-  frame.text()
-}
-
-fn Display.wait(edit self, time: Duration) -> Text {
-  @session.advance(time)
-  @now += time
-  @press()
-}
-
-// Returns the rows of the map, from its left border to its right one.
-fn map_part(screen: Str) -> Text {
-  rows =
-    screen.lines().filter(line => ["┏", "┃", "┗", "+", "╎"].any(edge => line.starts_with(edge)))
-  rows.map(line => tui.truncate(line, 46)).join("\n")
-}
-
-fn has_any(screen: Str, words: [Str]) -> Bool { words.any(word => screen.contains(word)) }
-
-fn line_with(screen: Str, text: Str) -> Text {
-  (screen.lines().first_where(line => line.contains(text))
-    else panic("no {text} in\n{screen}")).trim()
-}
-
-// Returns the columns of the line that has this text.
-fn cells(screen: Str, text: Str) -> List<Text> {
-  line_with(screen, text).split_text("  ").map(cell => "{cell.trim()}").filter(cell => cell != "")
-}
+import ./town { Place, Route }
 
 test "it opens on the newest grid, over the named neighborhoods" {
-  screen = Display.new().press()
+  screen = Display.testville().press()
   expect screen.contains("OBSERVED 12:00 now") and screen.contains("rain moving E at 30 km/h")
   expect screen.contains("Westside") and screen.contains("Eastside")
 }
 
 test "every frame of the loop is marked as observed or as forecast, and never as both" {
-  var display = Display.new()
+  var display = Display.testville()
   display.setup.town.routes = []           // A route would cover the shower's core.
   _ = display.press("z" + left.repeat(3))  // Only the wide map has the shower in every frame.
   for minute in -15..=60 by 5 {
@@ -103,7 +32,7 @@ test "every frame of the loop is marked as observed or as forecast, and never as
 }
 
 test "the loop plays by itself, and starts again a minute after a pause" {
-  var display = Display.new()
+  var display = Display.testville()
   _ = display.press()
   expect display.wait(1s).contains("OBSERVED 12:00")
   expect display.wait(1s).contains("FORECAST 12:05 in 5 min")
@@ -114,7 +43,7 @@ test "the loop plays by itself, and starts again a minute after a pause" {
 }
 
 test "a forecast frame goes when its grid is too old" {
-  var display = Display.new()
+  var display = Display.testville()
   expect display.press(right.repeat(6)).contains("FORECAST 12:30")
   display.now += 16m
   expect display.press().contains("OBSERVED 12:00 16 min ago")
@@ -122,12 +51,12 @@ test "a forecast frame goes when its grid is too old" {
 }
 
 test "with no grids, the map is unknown" {
-  screen = Display.new([]).press()
+  screen = Display.testville([]).press()
   expect screen.contains("NO RADAR") and screen.contains("??????")
 }
 
 test "each place counts down, and Tab shows the next one large" {
-  var display = Display.new()
+  var display = Display.testville()
   screen = display.press()
   expect line_with(screen, "A Post").ends_with("rain in 21 min")
   expect line_with(screen, "B Mill").ends_with("wet for 15 min")
@@ -137,7 +66,7 @@ test "each place counts down, and Tab shows the next one large" {
 }
 
 test "countdowns disappear once the newest grid is too old" {
-  var display = Display.new()
+  var display = Display.testville()
   expect display.wait(15m).contains("rain in 6 min")
 
   screen = display.wait(1s)
@@ -147,14 +76,14 @@ test "countdowns disappear once the newest grid is too old" {
 }
 
 test "places that don't fit are on further pages" {
-  var display = Display.new()
+  var display = Display.testville()
   display.setup.town.places = List.filled_by(40, i => Place { name: "Stop {i + 1}", at: (0, 0) })
   expect display.press().contains("of 40, Tab for more")
   expect display.press("\t".repeat(39)).contains("+ Stop 40")
 }
 
 test "each route says where its rain is, and whether waiting would help" {
-  screen = Display.new().press()
+  screen = Display.testville().press()
   expect cells(screen, "Mill Road")
     == ["▸ Mill Road, 14 min", "rain at km 7.0, Westside", "no, about as wet"]
   expect cells(screen, "Lane") == ["Lane, 5 min", "dry all the way", "no need, dry either time"]
@@ -163,13 +92,13 @@ test "each route says where its rain is, and whether waiting would help" {
 
 test "a route doesn't pass over unknown road on the way to its rain" {
   spot = at(38_500, 30_500).area()
-  screen = Display.new(blinded(small_scans([eastbound]), spot)).press()
+  screen = Display.testville(blinded(small_scans([eastbound]), spot)).press()
   expect cells(screen, "Mill Road")[1] == "unknown, then rain at km 7.0"
   expect line_with(screen, "@ now").ends_with(" unknown, then rain at km 7.0, 7 min in")
 }
 
 test "the advice changes as the shower comes and goes" {
-  var display = Display.new()
+  var display = Display.testville()
   display.setup.max_age = 60m
   expect cells(display.wait(12m), "Lane")[1..] == ["dry all the way", "NO, go now"]
   expect cells(display.wait(26m), "Lane")[1..] == ["rain at start, Eastside", "YES, it's dry then"]
@@ -179,7 +108,7 @@ test "the advice changes as the shower comes and goes" {
 const broad_rain = Shower { ..eastbound, radius: 12_000, peak: 40 }
 
 fn advice_on_the_lane(showers: [Shower], blind_spot: Area) -> Text {
-  var display = Display.new(blinded(small_scans(showers), blind_spot))
+  var display = Display.testville(blinded(small_scans(showers), blind_spot))
   display.setup.max_age = 60m
   cells(display.wait(33m), "Lane")[2]
 }
@@ -197,7 +126,7 @@ test "nor where another storm's course comes out of a blind spot" {
 }
 
 test "the chosen route is shown from end to end, for both departures" {
-  var display = Display.new()
+  var display = Display.testville()
   _ = display.wait(12m)
   screen = display.press(down)
   expect line_with(screen, "@ now") == "@ now       {"─".repeat(24)} dry all the way"
@@ -207,14 +136,14 @@ test "the chosen route is shown from end to end, for both departures" {
 }
 
 test "the later trip is the one that a rider gets by waiting ten minutes" {
-  var display = Display.new()
+  var display = Display.testville()
   later = line_with(display.press(), "  in 10 min ").trim_prefix("in 10 min ")
   expect later.contains("rain at km")
   expect line_with(display.wait(10m), "@ now").trim_prefix("@ now").trim() == later
 }
 
 test "the rider is on the map only in forecast frames, while on the road" {
-  var display = Display.new()
+  var display = Display.testville()
   expect not map_part(display.press()).contains("@")
   expect map_part(display.press(right)).contains("@")
   expect not map_part(display.press("l")).contains("@")
@@ -222,7 +151,7 @@ test "the rider is on the map only in forecast frames, while on the road" {
 }
 
 test "help opens with ?, and closes with Esc or after a minute" {
-  var display = Display.new()
+  var display = Display.testville()
   expect display.press("?").contains("doesn't mean dry")
   expect not display.press("\x1b").contains("doesn't mean dry")
   expect display.press("?").contains("doesn't mean dry")
@@ -239,33 +168,9 @@ const still_shower = Shower {
   peak: 200,
 }
 
-// Returns the example town's screen, 45 seconds after the newest grid.
-fn example_screen(showers: [Shower], echoes: [Echo]) -> Text {
-  screen_of(wide_scans(showers, echoes))
-}
-
-fn screen_of(scans: List<Frozen<grid.Grid>>) -> Text { example_display(scans).press() }
-
-fn example_display(scans: List<Frozen<grid.Grid>>) -> Display {
-  var display = Display.new([])
-  display.setup.town = town.example()
-  display.radar = Radar.new(scans, display.setup.town.bounds())
-  _ = display.wait(45s)
-  display
-}
-
-fn at_the_post(screen: Str) -> Text {
-  (line_with(screen, "A Waiting post").cut_text("A Waiting post").1 else "").trim()
-}
-
-// Whether the post has this countdown, give or take three minutes.
-fn has_rain_in(screen: Str, minutes: Int) -> Bool {
-  any off in -3..=3 { at_the_post(screen) == "rain in {minutes + off} min" }
-}
-
 fn expect_the_storm(echoes: [Echo]) {
-  screen = example_screen([storm], echoes)
-  expect has_rain_in(screen, 22)
+  screen = Display.example(wide_scans([storm], echoes)).press()
+  expect is_about(at_the_post(screen), "rain in N min", 22)
   expect screen.contains("rain moving E at 30 km/h")
   expect cells(screen, "Market, 14 min")[2] == "NO, more rain then"
 }
@@ -285,17 +190,22 @@ test "nor do echoes that flicker" { expect_the_storm(masts([120, 80])) }
 
 test "slow rain is followed among echoes" {
   slow = Shower { ..storm, start: at(38_500, 50_500), east: 100 }
-  expect has_rain_in(example_screen([slow], masts()), 34)
+  expect is_about(
+    at_the_post(Display.example(wide_scans([slow], masts())).press()),
+    "rain in N min",
+    34,
+  )
 }
 
 test "a storm that has just formed could go any way, with or without echoes" {
-  screen =
-    example_screen([Shower { ..storm, age: 0s }], if each(false, true) { masts() } else { [] })
+  screen = Display.example(
+    wide_scans([Shower { ..storm, age: 0s }], if each(false, true) { masts() } else { [] })
+  ).press()
   expect at_the_post(screen) == "dry for 6+ min"
 }
 
 test "echoes alone read as a clear sky" {
-  screen = example_screen([], if each(false, true) { masts() } else { [] })
+  screen = Display.example(wide_scans([], if each(false, true) { masts() } else { [] })).press()
   expect at_the_post(screen) == "dry for 38+ min"
   expect cells(screen, "Market, 14 min")[1] == "dry all the way"
 }
@@ -305,24 +215,20 @@ test "a shower that stands still is never said to end, whatever else moves" {
   showers: [Shower] = if each(false, true) { [still_shower, passing] } else { [still_shower] }
 
   // If its strength never changed, the folder would leave out its grids as repeats.
-  screen = example_screen(showers, [Echo { at: still_shower.start, rates: [200, 220] }])
+  screen = Display.example(wide_scans(showers, [
+    Echo { at: still_shower.start, rates: [200, 220] },
+  ])).press()
   expect at_the_post(screen) == "wet for 59+ min"
 }
 
 test "a slow shower isn't said to stay for an hour because two grids have the same outline" {
   slow = Shower { ..still_shower, east: 100, radius: 1250 }
   scans = small_scans([slow], [2, 0])
-  expect at_the_post(screen_of(scans)) == "wet for 14+ min"
+  expect at_the_post(Display.example(scans).press()) == "wet for 14+ min"
 }
 
 // The shower is heading for the post, and the storm passes to the north of it.
-const coming_shower = Shower {
-  start: at(36_500, 50_500),
-  east: 500,
-  north: 0,
-  radius: 3000,
-  peak: 200,
-}
+const coming_shower = Shower { ..near_shower, start: at(36_500, 50_500) }
 
 const passing_storm = Shower {
   start: at(47_500, 68_500),
@@ -334,14 +240,14 @@ const passing_storm = Shower {
 
 // Returns the screen for grids that are 5, 10 and 15 minutes apart, each in a run of its own.
 fn screen_at_each_pace(showers: [Shower], echoes: [Echo] = []) -> Text {
-  screen_of(paced(wide_scans(showers, echoes), each(5, 10, 15)))
+  Display.example(paced(wide_scans(showers, echoes), each(5, 10, 15))).press()
 }
 
 test "a storm that passes by doesn't hide a shower that's coming" {
   screen = screen_at_each_pace(
     if each(false, true) { [coming_shower, passing_storm] } else { [coming_shower] }
   )
-  expect has_rain_in(screen, 20)
+  expect is_about(at_the_post(screen), "rain in N min", 20)
 
   market = cells(screen, "Market, 14 min")
   expect any tenths in 43..=53 {
@@ -367,20 +273,24 @@ test "a slow storm doesn't hold back a fast shower" {
     Shower { ..coming_shower, start: at(30_500, 50_500), east: 800 },
     Shower { ..passing_storm, start: at(44_500, 67_500), east: 300, north: 0 },
   ])
-  expect has_rain_in(screen, 19)
+  expect is_about(at_the_post(screen), "rain in N min", 19)
   expect cells(screen, "Market, 14 min")[2] == "NO, go now"
 }
 
 test "of two storms that are coming, the countdown is to the first" {
   second = Shower { ..passing_storm, start: at(49_500, 25_500), east: 0, north: 500 }
-  expect has_rain_in(screen_at_each_pace([second]), 33)
-  expect has_rain_in(screen_at_each_pace([coming_shower, second]), 20)
+  expect is_about(at_the_post(screen_at_each_pace([second])), "rain in N min", 33)
+  expect is_about(at_the_post(screen_at_each_pace([coming_shower, second])), "rain in N min", 20)
 }
 
 test "a shower keeps its course among a storm and still echoes" {
   echoes =
     [at(56_500, 56_500), at(46_500, 42_500), at(58_500, 44_500)].map(spot => Echo { at: spot })
-  expect has_rain_in(screen_at_each_pace([coming_shower, passing_storm], echoes), 20)
+  expect is_about(
+    at_the_post(screen_at_each_pace([coming_shower, passing_storm], echoes)),
+    "rain in N min",
+    20,
+  )
 }
 
 test "light, scattered showers keep their course beside a storm" {
@@ -393,7 +303,7 @@ test "light, scattered showers keep their course beside a storm" {
 
   northern = Shower { ..passing_storm, start: at(47_500, 88_500), east: 0 }
   screen = screen_at_each_pace(if each(false, true) { scattered + [northern] } else { scattered })
-  expect has_rain_in(screen, 20)
+  expect is_about(at_the_post(screen), "rain in N min", 20)
 }
 
 test "a blind spot on a shower's way cuts the promise short, whatever passes by" {
@@ -404,7 +314,7 @@ test "a blind spot on a shower's way cuts the promise short, whatever passes by"
   }
 
   scans = blinded(paced(wide_scans(showers), each(5, 10, 15)), at(44_500, 50_500).area())
-  answer = at_the_post(screen_of(scans))
+  answer = at_the_post(Display.example(scans).press())
   expect any first in 5..=11 {
     any last in 17..=23 { answer == "rain in {first}-{last} min" }
   }
@@ -416,31 +326,18 @@ test "so does one that the shower went into ten minutes ago" {
   scans = blinded(paced(wide_scans([coming_shower, northern]), each(5, 10)), spot)
 
   // The shower comes in 20 minutes, and the near edge of the blind spot in 15.
-  answer = at_the_post(screen_of(scans))
+  answer = at_the_post(Display.example(scans).press())
   expect any minutes in 11..=17 { answer == "dry for {minutes}+ min" }
 }
 
-// Returns the example town under a shower that's 6 km wide, with this stop on the road to market.
-fn market_day(
-  start: geometry.Point,
-  speed: (Int, Int),
-  stop_min: town.StopMinutes = 2,
-  shelter: Bool = false,
-) -> Display {
-  var display =
-    example_display(wide_scans([Shower { ..coming_shower, start, east: speed.0, north: speed.1 }]))
-  edit market = display.setup.town.routes[0]
-  (market.stop_min, market.shelter) = (stop_min, shelter)
-  display
-}
+// It passes south of the example town's roads.
+const southern_shower = Shower { ..near_shower, start: at(36_500, 40_500) }
 
-const northward = (0, 500)
-const eastward = (500, 0)
-
-fn market(screen: Str) -> List<Text> { cells(screen, "▸ Market") }
+// It passes over the market while a rider who leaves now is stopped there.
+const market_shower = Shower { ..near_shower, start: at(30_500, 50_500) }
 
 test "r switches every route to there and back, and back again" {
-  var display = market_day(at(47_500, 37_500), northward)
+  var display = Display.example(wide_scans([northbound]))
   one_way = display.press()
   expect market(one_way)[..2] == ["▸ Market, 14 min", "dry all the way"]
   expect one_way.contains("  ROUTE  ") and not one_way.contains("THERE AND BACK")
@@ -458,7 +355,7 @@ test "r switches every route to there and back, and back again" {
 }
 
 test "the map shows the rain of the way back, on road that was dry going out" {
-  var display = market_day(at(47_500, 37_500), northward)
+  var display = Display.example(wide_scans([northbound]))
   expect not map_part(display.press()).contains("*")
   expect map_part(display.press("r")).contains("***")
 }
@@ -471,7 +368,7 @@ fn rider_column(screen: Str) -> Int? {
 }
 
 test "the rider waits at the stop, and then rides back" {
-  var display = market_day(at(36_500, 40_500), eastward, 15)
+  var display = Display.example(wide_scans([southern_shower])).with_stop(15)
   _ = display.press("r")
   columns = List.filled_by(9, _ => rider_column(display.press(right)))
   [some(a), some(b), some(c), some(d), some(e), some(f), some(g), some(h), none] =
@@ -480,20 +377,20 @@ test "the rider waits at the stop, and then rides back" {
 }
 
 test "a shower at the stop only matters without shelter" {
-  open = market_day(at(30_500, 50_500), eastward, 25).press("r")
+  open = Display.example(wide_scans([market_shower])).with_stop(25).press("r")
   expect market(open)[..2] == ["▸ Market, 52 min", "rain at the stop"]
-  expect leave(open).1 == "no dry start found"
+  expect strip_on(open, :leave).words == "no dry start found"
 
-  sheltered = market_day(at(30_500, 50_500), eastward, 25, shelter: true).press("r")
+  sheltered = Display.example(wide_scans([market_shower])).with_stop(25, shelter: true).press("r")
   expect market(sheltered) == ["▸ Market, 52 min", "dry all the way", "NO, go now"]
 
-  (marks, words) = leave(sheltered)
+  Strip { marks, words } = strip_on(sheltered, :leave)
   plus = if marks.replace("─", "").starts_with("?") { "+" } else { "" }
   expect is_about(words, "dry if you leave within N{plus} min", 8)
 }
 
 test "a stop of no minutes has no weather" {
-  var display = market_day(at(30_500, 50_500), eastward, 0)
+  var display = Display.example(wide_scans([market_shower])).with_stop(0)
   expect display.press("r").contains("Market, 27 min")
   for _ in 0..14 {
     screen = display.wait(1m)
@@ -507,9 +404,10 @@ test "a round trip is unknown from where it outlasts the forecast" {
     (60, false, "unknown at the stop"),
     (60, true, "unknown on way back, km 5.5"),
   )
-  var display = market_day(at(36_500, 40_500), eastward, stop_min, shelter)
+  var display = Display.example(wide_scans([southern_shower])).with_stop(stop_min, shelter)
   expect market(display.press("r"))[1..] == [words, "can't tell"]
-  expect leave(display.press()).1 == "no dry start found" and not display.press().contains("stay")
+  expect strip_on(display.press(), :leave).words == "no dry start found"
+    and not display.press().contains("stay")
 
   display.now = noon + 16m
   for _ in 0..2 {
@@ -518,55 +416,44 @@ test "a round trip is unknown from where it outlasts the forecast" {
   }
 }
 
-// Returns the marks and the words of the line that says when to leave.
-fn leave(screen: Str) -> (Text, Text) {
-  (marks, words) = line_with(screen, "    leave     ").trim_prefix("leave").trim().cut(' ')
-  (marks, words else panic("there are no words"))
-}
-
-// Whether the text has this number of minutes in place of the N, give or take three.
-fn is_about(text: Str, pattern: Str, minutes: Int) -> Bool {
-  any off in -3..=3 { text == pattern.replace("N", "{minutes + off}") }
-}
-
 test "the chosen route says how long leaving stays dry" {
-  var display = market_day(at(47_500, 37_500), northward)
-  expect is_about(leave(display.press()).1, "dry if you leave within N min", 10)
+  var display = Display.example(wide_scans([northbound]))
+  expect is_about(strip_on(display.press(), :leave).words, "dry if you leave within N min", 10)
 
   // The road to the hospital leads away from the shower, which gets to the post in 19 minutes.
-  expect is_about(leave(display.press(down)).1, "dry if you leave within N min", 18)
+  expect is_about(strip_on(display.press(down), :leave).words, "dry if you leave within N min", 18)
 }
 
 test "or when it will be dry again, if the forecast goes that far" {
-  var display = market_day(at(42_500, 50_500), eastward, 15)
+  var display = Display.example(wide_scans([near_shower])).with_stop(15)
   screen = display.press()
   expect any tenths in 14..=24 {
     market(screen)[1..] == ["rain at km {tenths / 10}.{tenths % 10}, Old Town", "no, about as wet"]
   }
 
-  expect is_about(leave(screen).1, "dry if you leave in N-30+ min", 19)
+  expect is_about(strip_on(screen, :leave).words, "dry if you leave in N-30+ min", 19)
 
-  (marks, words) = leave(display.press("r"))
+  Strip { marks, words } = strip_on(display.press("r"), :leave)
   wet = marks.trim_chars("?")
   expect marks.size == 31 and marks.starts_with(wet) and 16 <= wet.size <= 22
   expect wet.trim_chars(ascii_set("/X#")) == "" and words == "no dry start found"
 }
 
 test "under a clear sky, the dry departures end in unknown ones" {
-  var display = example_display(wide_scans([]))
+  var display = Display.example(wide_scans([]))
   for (key, minutes) in [("", 22), ("r", 10)] {
     screen = display.press(key)
     expect market(screen)[1..] == ["dry all the way", "no need, dry either time"]
 
-    (marks, words) = leave(screen)
+    Strip { marks, words } = strip_on(screen, :leave)
     expect is_about(words, "dry if you leave within N+ min", minutes) and marks.ends_with("?")
   }
 }
 
 test "each departure's mark is the trip that a rider gets by waiting that long" {
-  var display = market_day(at(47_500, 37_500), northward)
+  var display = Display.example(wide_scans([northbound]))
   display.setup.max_age = 60m
-  for mark in leave(display.press(each("", "r"))).0.chars {
+  for mark in strip_on(display.press(each("", "r")), :leave).marks.chars {
     now = market(display.press())[1]
     expect (mark == '─') == (now == "dry all the way")
     expect (mark is '/' | 'X' | '#') == now.contains("rain")
@@ -574,26 +461,21 @@ test "each departure's mark is the trip that a rider gets by waiting that long" 
   }
 }
 
-// Returns the words after the strip of one of the chosen route's trips.
-fn trip_words(screen: Str, title: Str) -> Text {
-  line_with(screen, title).trim_prefix(title).trim().cut(' ').1 else panic("there are no words")
-}
-
 test "a rider with shelter is told how long to stay, and nothing else changes" {
-  open = market_day(at(47_500, 37_500), northward).press("r")
+  open = Display.example(wide_scans([northbound])).press("r")
   expect not open.contains("stay")
 
-  var display = market_day(at(47_500, 37_500), northward, shelter: true)
+  var display = Display.example(wide_scans([northbound])).with_stop(shelter: true)
   expect not display.press().contains("stay")
 
   screen = display.press("r")
-  expect is_about(trip_words(screen, "@ now"), "rain on way back, dry if you stay N min", 22)
-  expect is_about(trip_words(screen, "in 10 min "), "rain on way back, dry if you stay N min", 12)
+  expect is_about(strip_on(screen, :now).words, "rain on way back, dry if you stay N min", 22)
+  expect is_about(strip_on(screen, :later).words, "rain on way back, dry if you stay N min", 12)
   expect market(screen)[..2] == market(open)[..2] and map_part(screen) == map_part(open)
 }
 
 test "the key line and the help have r, and fit" {
-  var display = Display.new()
+  var display = Display.testville()
   expect line_with(display.press(), "r return").ends_with("q quit")
 
   screen = display.press("?")
@@ -601,97 +483,82 @@ test "the key line and the help have r, and fit" {
 }
 
 test "the help has t, and all of each line fits" {
-  screen = Display.new().press("?")
+  screen = Display.testville().press("?")
   expect screen.contains("t      leave by the clock, or minutes")
   expect screen.contains("step through its frames") and screen.contains("close this page")
 }
 
 const five_past_two = noon + 125m
 
-// Returns the example town at `now`, with showers that are 6 km wide and at `starts` at `newest`.
-fn clock_day(
-  starts: [geometry.Point],
-  speed: (Int, Int),
-  now: Moment = five_past_two,
-  newest: Moment = five_past_two,
-) -> Display {
-  showers = starts.map(start => Shower { ..coming_shower, start, east: speed.0, north: speed.1 })
-  var display = example_display(wide_scans(showers).map(scan => {
-    Frozen.of(grid.Grid { ..scan.value, time: newest + (scan.time - noon) })
-  }))
-
-  display.now = now
-  display
-}
-
-// The shower that's crossing the road to market.
-const crossing = at(42_500, 50_500)
-
 test "t switches the line that says when to leave between minutes and the clock" {
-  var display = clock_day([at(47_500, 37_500)], northward)
+  var display = Display.example(wide_scans([northbound]), five_past_two, age: 0s)
   before = display.press()
-  expect leave(before).1 == "dry if you leave within 11 min"
-  expect leave(display.press("t")).1 == "dry if you leave by 14:16"
-  expect leave(display.press("r")).1 == "no dry start found"
-  expect leave(display.press("r")).1 == "dry if you leave by 14:16"
-  expect leave(display.press(down)).1.starts_with("dry if you leave by 14:2")
+  expect strip_on(before, :leave).words == "dry if you leave within 11 min"
+  expect strip_on(display.press("t"), :leave).words == "dry if you leave by 14:16"
+  expect strip_on(display.press("r"), :leave).words == "no dry start found"
+  expect strip_on(display.press("r"), :leave).words == "dry if you leave by 14:16"
+  expect strip_on(display.press(down), :leave).words.starts_with("dry if you leave by 14:2")
   expect display.press(up + "t") == before
 }
 
 test "a later window has two times, one way and there and back" {
-  var display = clock_day([crossing], eastward)
-  expect leave(display.press(each("", "r"))).1 == "dry if you leave in 20-30+ min"
-  expect leave(display.press("t")).1 == "dry if you leave 14:25-14:35+"
+  var display = Display.example(wide_scans([near_shower]), five_past_two, age: 0s)
+  expect strip_on(display.press(each("", "r")), :leave).words == "dry if you leave in 20-30+ min"
+  expect strip_on(display.press("t"), :leave).words == "dry if you leave 14:25-14:35+"
 }
 
 test "so does a gap between two showers" {
-  var display = clock_day([at(44_500, 50_500), at(26_500, 50_500)], eastward)
-  expect leave(display.press()).1 == "dry if you leave in 16-18 min"
-  expect leave(display.press("t")).1 == "dry if you leave 14:21-14:23"
+  showers = [44_500, 26_500].map(east => Shower { ..near_shower, start: at(east, 50_500) })
+  var display = Display.example(wide_scans(showers), five_past_two, age: 0s)
+  expect strip_on(display.press(), :leave).words == "dry if you leave in 16-18 min"
+  expect strip_on(display.press("t"), :leave).words == "dry if you leave 14:21-14:23"
 }
 
 test "the times go past midnight with no date" {
   late = noon + 11h + 35m
-  expect leave(clock_day([crossing], eastward, late, late).press("t")).1
-    == "dry if you leave 23:55-00:05+"
+  screen = Display.example(wide_scans([near_shower]), late, age: 0s).press("t")
+  expect strip_on(screen, :leave).words == "dry if you leave 23:55-00:05+"
 }
 
 test "the times are in the top line's zone" {
-  var display = clock_day([crossing], eastward)
+  var display = Display.example(wide_scans([near_shower]), five_past_two, age: 0s)
   display.setup.zone = Zone.from_changes(Offset { seconds: 3 * 3600, name: "EAT" }, [])
   screen = display.press("t")
-  expect screen.starts_with("17:05 ") and leave(screen).1 == "dry if you leave 17:25-17:35+"
+  expect screen.starts_with("17:05 ")
+    and strip_on(screen, :leave).words == "dry if you leave 17:25-17:35+"
 }
 
 test "the first time doesn't slip back into the rain as the seconds go by" {
-  var display = clock_day([crossing], eastward)
+  var display = Display.example(wide_scans([near_shower]), five_past_two, age: 0s)
   _ = display.press("t")
   for _ in 0..59 {
-    expect leave(display.wait(1s)).1 == "dry if you leave 14:25-14:35+"
+    expect strip_on(display.wait(1s), :leave).words == "dry if you leave 14:25-14:35+"
   }
 
-  expect leave(display.press("t")).1 == "dry if you leave in 19-30+ min"
+  expect strip_on(display.press("t"), :leave).words == "dry if you leave in 19-30+ min"
 }
 
 test "t shows nothing while the grid is too old, but holds for the next one" {
-  var display = clock_day([crossing], eastward, newest: five_past_two - 16m)
+  var display = Display.example(wide_scans([near_shower]), five_past_two - 16m, age: 16m)
   stale = display.press()
   expect not has_prediction(stale) and display.press("t") == stale
 
-  display.radar = clock_day([crossing], eastward).radar
-  expect leave(display.press()).1 == "dry if you leave 14:25-14:35+"
+  display.radar = Display.example(wide_scans([near_shower]), five_past_two, age: 0s).radar
+  expect strip_on(display.press(), :leave).words == "dry if you leave 14:25-14:35+"
 }
 
 test "t changes nothing but the words on its line, and a second t brings them back" {
-  var display = market_day(at(47_500, 37_500), northward, shelter: true)
+  var display = Display.example(wide_scans([northbound])).with_stop(shelter: true)
   before = display.press(each("", "r", "l", "z\t", down + "r", right))
   after = display.press("t")
-  expect after.lines().size == before.lines().size and not leave(after).1.contains("min")
+  expect after.lines().size == before.lines().size
+    and not strip_on(after, :leave).words.contains("min")
   for index, line in after.lines() {
     if not line.starts_with("    leave ") { expect line == before.lines()[index] }
   }
 
-  expect leave(after).0 == leave(before).0 and display.press("t") == before
+  expect strip_on(after, :leave).marks == strip_on(before, :leave).marks
+    and display.press("t") == before
 }
 
 // `reach_limit` runs the clock on to within a few seconds of the age at which the grid is too old.
@@ -708,20 +575,12 @@ type Cells = Int where 0 <= it <= 100
 // Every age that --stale-after allows.
 type Minutes = Int where 1 <= it <= 60
 
-// Words and marks that are only there for a countdown, a route's answer or a forecast frame.
-const predictions: [Str] = [
-  "forecast", "dry", "wet", "rain in", "rain at", "*", "min until", "at least", "rain moving",
-  "rain then", "go now", "can't tell", "unknown at", "way back", "leave", "stay", "╎", "◦",
-]
-
-fn has_prediction(screen: Str) -> Bool { has_any(screen.lower_ascii(), predictions) }
-
 test "whatever the keys, the size and the limit, nothing is predicted from an old grid" (
   limit: Minutes,
   steps: List<Step>,
 ) {
   set_time_limit(120s)
-  var display = Display.new(small_scans([eastbound], [5, 0]))
+  var display = Display.testville(small_scans([eastbound], [5, 0]))
   display.setup.max_age = 1m * limit
   _ = display.press()
   for step in steps.first_items(30) {
@@ -746,7 +605,7 @@ test "whatever the keys, the size and the limit, nothing is predicted from an ol
 }
 
 test "at every limit, countdowns and advice last until it's reached, and not a second longer" {
-  var display = Display.new()
+  var display = Display.testville()
   display.setup.max_age = 1m * each(1..=60)
   screen = display.wait(display.setup.max_age)
   expect not line_with(screen, "A Post").ends_with("Post") and cells(screen, "Lane").size == 3
@@ -756,41 +615,39 @@ test "at every limit, countdowns and advice last until it's reached, and not a s
   expect cells(stale, "Lane") == ["Lane, 5 min", "not known"]
 }
 
-// Returns the screen for one straight road, which a shower crosses near its far end.
-fn long_road(path: List<town.Position>, pressed: Str) -> Text {
-  var display = example_display(wide_scans([Shower { ..coming_shower, start: at(39_000, 62_000) }]))
-  display.setup.town.routes = [Route { name: "Long", path }]
-  display.press(pressed)
-}
+// It crosses the long road near its far end.
+const far_shower = Shower { ..near_shower, start: at(39_000, 62_000) }
 
-// Returns the road with a point at each of these steps, out of the 2,000 that a phone recorded.
-fn recorded(steps: [Int]) -> List<town.Position> {
-  steps.map(step => (49_500 + 5 * step, 50_000 + 6 * step))
+// Returns a long, straight road with a point at each of these steps, out of the 2,000 that a phone
+// recorded.
+fn recorded(steps: [Int]) -> Route {
+  Route { name: "Long", path: steps.map(step => (49_500 + 5 * step, 50_000 + 6 * step)) }
 }
 
 test "a road that was recorded on a phone reads the same as its two ends" {
-  path = recorded(if each(false, true) { List.filled_by(2001, step => step) } else { [0, 2000] })
-  [name, now, later] = cells(long_road(path, ""), "▸ Long") else panic("there are three columns")
+  road = recorded(if each(false, true) { List.filled_by(2001, step => step) } else { [0, 2000] })
+  var display = Display.example(wide_scans([far_shower])).with_routes([road])
+  [name, now, later] = cells(display.press(), "▸ Long") else panic("there are three columns")
   expect name == "▸ Long, 38 min" and later == "YES, less rain then"
   expect any tenths in 127..=133 { now.starts_with("rain at km {tenths / 10}.{tenths % 10}") }
-  expect long_road(path, "r").contains("▸ Long, 77 min")
+  expect display.press("r").contains("▸ Long, 77 min")
 }
 
 test "its strip keeps to scale, however its points are spread" {
   (crowded, pressed) = (each(0, 1700), each("", "r"))
-  steps = [0] + List.filled_by(300, step => crowded + step) + [2000]
-  (plain, uneven) = (long_road(recorded([0, 2000]), pressed), long_road(recorded(steps), pressed))
-  (expected, found) = (strip_of(plain), strip_of(uneven))
+  uneven = [0] + List.filled_by(300, step => crowded + step) + [2000]
+  var display = Display.example(wide_scans([far_shower]))
+  display.setup.town.routes = [recorded([0, 2000]), recorded(uneven)]
+  expected = strip_on(display.press(pressed), :now).marks
+  found = strip_on(display.press(down), :now).marks
   expect expected.contains("#")
   expect (found.count("─") - expected.count("─")).abs() <= 1
 }
 
-fn strip_of(screen: Str) -> Text {
-  line_with(screen, "@ now").trim_prefix("@ now").trim().cut(' ').0
-}
-
 test "a route that goes nowhere has the weather of its one point" {
-  expect strip_of(long_road([(39_000, 62_000), (39_000, 62_000)], "")) == "#".repeat(24)
+  nowhere = Route { name: "Nowhere", path: [(39_000, 62_000), (39_000, 62_000)] }
+  screen = Display.example(wide_scans([far_shower])).with_routes([nowhere]).press()
+  expect strip_on(screen, :now).marks == "#".repeat(24)
 }
 
 test "just after an outage, a shower has its true countdown" {
@@ -800,8 +657,8 @@ test "just after an outage, a shower has its true countdown" {
     (at(42_700, 47_300), 200, 50, 5000, 12),
   )
   showers = [Shower { start, east, north, radius, peak: 200 }]
-  screen = screen_of(wide_scans(showers, minutes_ago: [30, 29, 28, 27, 26, 25, 1, 0]))
-  expect has_rain_in(screen, minutes)
+  screen = Display.example(wide_scans(showers, minutes_ago: [30, 29, 28, 27, 26, 25, 1, 0])).press()
+  expect is_about(at_the_post(screen), "rain in N min", minutes)
 }
 
 test "a slanting band has its true speed, as it comes" {
@@ -814,8 +671,9 @@ test "a slanting band has its true speed, as it comes" {
     peak: 200,
   }
 
-  screen = screen_of(wide_scans([band], corner: at(-7000, -7000)))
-  expect screen.contains("rain moving NW at 37 km/h") and has_rain_in(screen, 21)
+  screen = Display.example(wide_scans([band], corner: at(-7000, -7000))).press()
+  expect screen.contains("rain moving NW at 37 km/h")
+    and is_about(at_the_post(screen), "rain in N min", 21)
 }
 
 test "and as it goes" {
@@ -828,7 +686,7 @@ test "and as it goes" {
     peak: 200,
   }
 
-  screen = example_screen([band], [])
+  screen = Display.example(wide_scans([band])).press()
   expect screen.contains("rain moving W at 28 km/h")
     and is_about(at_the_post(screen), "wet for N min", 50)
 }
@@ -841,14 +699,14 @@ test "a small, slow shower has its true countdown" {
     (at(47_700, 50_000), 110, 0, 2500, 5, "wet for N min", 40),
   )
   times = List.filled_by(30 / pace + 1, turn => 30 - pace * turn)
-  screen =
-    screen_of(wide_scans([Shower { start, east, north, radius, peak: 200 }], minutes_ago: times))
+  screen = Display.example(
+    wide_scans([Shower { start, east, north, radius, peak: 200 }], minutes_ago: times)
+  ).press()
   expect is_about(at_the_post(screen), words, minutes)
 }
 
 test "a town with no routes has countdowns, and no table, route or keys for them" {
-  var display = example_display(wide_scans([near_shower]))
-  display.setup.town.routes = []
+  var display = Display.example(wide_scans([near_shower])).with_routes([])
   screen = display.press("n")
   expect at_the_post(screen) == "rain in 8 min"
   expect not has_any(screen, ["ROUTE", "LEAVING NOW", "leave"])
@@ -864,9 +722,9 @@ fn roads_in(screen: Str) -> List<Int> {
 }
 
 test "routes that don't fit are on further pages" {
-  var display = example_display(wide_scans([near_shower]))
-  road = display.setup.town.routes[0]
-  display.setup.town.routes = List.filled_by(8, index => Route { ..road, name: "Road {index + 1}" })
+  road = town.example().routes[0]
+  roads = List.filled_by(8, index => Route { ..road, name: "Road {index + 1}" })
+  var display = Display.example(wide_scans([near_shower])).with_routes(roads)
   first = display.press()
   expect roads_in(first) == [1, 2, 3, 4] and first.contains("1-4 of 8, ↓ for more")
 
@@ -876,7 +734,7 @@ test "routes that don't fit are on further pages" {
 }
 
 test "a route's rain is only given a neighborhood if the town has some" {
-  var display = example_display(wide_scans([near_shower]))
+  var display = Display.example(wide_scans([near_shower]))
   named = market(display.press())[1]
   display.setup.town.neighborhoods = []
   unnamed = market(display.press())[1]
