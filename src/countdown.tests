@@ -4,7 +4,7 @@ import ./skies { fresh_outlook }
 
 fn timeline(minutes: List<Weather>) -> Timeline { Timeline { minutes } }
 
-test "each kind of countdown" {
+test "a countdown counts to the first change, or to the end of what's known" {
   expect timeline([:dry, :dry, :light, :dry]).countdown() == :rain_in(2)
   expect timeline([:light, :heavy, :dry]).countdown() == :dry_in(2)
   expect timeline([:dry, :dry]).countdown() == :dry_for(2)
@@ -19,7 +19,7 @@ test "a countdown doesn't count across a gap in coverage" {
   expect timeline([:heavy, :unknown, :dry]).countdown() == :rain_for(1)
 }
 
-test "it counts down to a shower as the clock runs, and then to its end" {
+test "a place counts down to a shower as the clock runs, and then to its end" {
   scans = Radar.new(small_scans([eastbound]), everywhere)
   countdowns = [0m, 5m, 15m, 30m].map(age => {
     outlook = scans.outlook(noon + age, 30m) else panic("it's fresh")

@@ -1,5 +1,7 @@
 import vectors { vec2 }
-import ./samples { Shower, at, between, blinded, everywhere, grid_of, noon, small_scan, small_scans }
+import ./samples {
+  Shower, at, between, blinded, everywhere, grid_of, noon, small_scan, small_scans,
+}
 
 const shower = Shower { start: at(20_000, 12_000), east: 500, north: 0, radius: 3000 }
 const storm = Shower { start: at(20_000, 52_000), east: 0, north: 400, radius: 8000 }
@@ -25,7 +27,7 @@ test "a shower that has gone into a blind spot is still known to be on its way" 
   expect courses_in(scans).weather(at(35_000, 12_000).area(), 25m, 25m) == :unknown
 }
 
-test "one that went in long ago doesn't lift the careful rule by itself" {
+test "a shower that went into a blind spot long ago doesn't lift the careful rule by itself" {
   spot = between(at(10_000, 8000), at(24_000, 16_000))
   scans = blinded(small_scans([shower], [30, 25, 20, 15, 10, 5, 0]), spot)
   expect Courses.find(scans, Echoes.empty(), everywhere) is none
@@ -60,7 +62,7 @@ test "drizzle that's too faint to follow a cell at a time is followed all togeth
   expect courses_in(scans).moves_like(at(30_000, 30_000), Shower { ..shower, east: 400 })
 }
 
-test "a speck that's far from such drizzle moves with the storm beside it" {
+test "a speck that's far from the drizzle moves with the storm beside it" {
   speck = at(34_500, 52_500)
   scans = [1, 0].map(turn => {
     time = noon - 5m * turn

@@ -3,7 +3,7 @@ import ./samples { at, between, grid_of, noon }
 type Index = Int where 0 <= it < 8
 type Meters = Int where -1500 <= it <= 9500
 
-test "it agrees with looking at every cell" (
+test "the table of dry cells agrees with looking at every cell" (
   marks: List<(Index, Index, grid.Rate?)>,
   a: (Meters, Meters),
   b: (Meters, Meters),

@@ -35,7 +35,7 @@ test "rain at 6 km/h isn't still, however small it is" {
   expect centers_in(wide_scans([Shower { ..shower, radius: each(700, 1500, 8000) }])).is_empty()
 }
 
-test "nor is rain that fills the view, a front that leaves or a train of like showers" {
+test "rain that fills the view, a front that leaves and a train of like showers aren't still" {
   expect centers_in(drawn((column, row, _) => (column, row) != (9, 9))).is_empty()
   expect centers_in(drawn((column, _, turn) => column > 20 + turn / 2)).is_empty()
   expect centers_in(drawn((column, row, turn) => row == 9 and (column - 2 * turn).floor_mod(6) < 2))
@@ -91,7 +91,7 @@ test "a storm is used for motion once it has moved by more than a cell" {
   expect cells_for_motion(scans.last_items(each(3..=7))) == 64
 }
 
-test "so is rain that fills the view" {
+test "rain that fills the view is used for motion" {
   expect cells_for_motion(drawn((_, _, _) => true)) == 32 * 32
 }
 

@@ -22,13 +22,13 @@ fn watched(now: Moment = noon) -> Watcher {
 
 fn Watcher.minutes(self) -> List<Int> { @report.radar.scans.map(scan => (scan.time - noon) / 1m) }
 
-test "it reads the last half hour of grids, and leaves other files alone" {
+test "the watcher reads the last half hour of grids, and leaves other files alone" {
   for name in ["20270109T1200Z.asc", "20270109T1130Z.asc", "20270109T1155Z.asc"] { put(name) }
   for name in ["20270109T1129Z.asc", "20270109T1205Z.asc.part", "._x.asc"] { put(name, "junk") }
   expect watched().minutes() == [-30, -5, 0] and watched().report.problem is none
 }
 
-test "it follows files as they're added, replaced and removed" {
+test "the watcher follows files as they're added, replaced and removed" {
   put("20270109T1155Z.asc")
   var watcher = watched()
   put("20270109T1200Z.asc")
@@ -56,7 +56,7 @@ test "a file that's half written is skipped until it's finished" {
   expect watcher.minutes() == [-5, 0] and watcher.report.problem is none
 }
 
-test "it doesn't cost the grids that motion needs" {
+test "a damaged newest file doesn't cost the grids that motion needs" {
   for name in ["20270109T1128Z.asc", "20270109T1148Z.asc"] { put(name) }
   put("20270109T1200Z.asc", "ncols")
   expect watched().minutes() == [-32, -12]

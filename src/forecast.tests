@@ -1,5 +1,7 @@
 import ./geometry { Point }
-import ./samples { at, between, blinded, blinded_scan, eastbound, everywhere, noon, small_scan, small_scans }
+import ./samples {
+  at, between, blinded, blinded_scan, eastbound, everywhere, noon, small_scan, small_scans,
+}
 
 // The eastbound shower's front edge is 10 km west of it, and comes 500 m closer each minute.
 const post = at(40_500, 30_500)

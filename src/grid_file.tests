@@ -65,7 +65,7 @@ test "a file that's cut off anywhere is refused" {
   expect parse(small.bytes[..each(0..small.size)], noon) fails Problem(_)
 }
 
-test "a mistake is named" {
+test "a mistake in a grid's file is named" {
   expect parse(small.replace("cellsize     500.000\n", ""), noon) fails :missing_header("cellsize")
   expect parse(small.replace("500.000", each("0.01", "0", "x")), noon) fails :bad_header("cellsize")
   expect parse(small.replace("-2000", "1e9"), noon) fails :bad_header("yllcorner")
@@ -79,7 +79,7 @@ test "a damaged file never panics" (position: u8, replacement: List<u8>) {
   _ = parse(concat([small.bytes[..place], replacement, small.bytes[place + 1..]]), noon) catch _ {}
 }
 
-test "the time comes from the name" {
+test "a grid's time comes from its file's name" {
   expect time_in_name("20270109T1200Z.asc") == noon
   expect time_in_name(
     each(

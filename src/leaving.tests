@@ -31,7 +31,7 @@ test "a stay needs three dry stops in a row, of no more than 30 minutes" {
   }
 }
 
-test "a ride back that outlasts the forecast isn't one of the three" {
+test "a ride back that outlasts the forecast isn't one of a stay's three dry stops" {
   later = outlook_of(wide_scans([Shower { ..northbound, start: northbound.start.moved(0, -5000) }]))
   expect Trip.plan(later, market(22), :there_and_back, 10m).is_dry()
   expect trip.worst_weather(later, market(24), :there_and_back, 10m) == :unknown
@@ -45,7 +45,7 @@ test "no stay is offered unless the way out is dry" {
   expect stay(outlook_of(blind), 2) is none
 }
 
-test "nor if the later ride back would come out of a blind spot" {
+test "no stay is offered if the later ride back's weather would come out of a blind spot" {
   spot = samples.between(at(44_000, 20_000), at(50_000, 31_000))
   outlook = outlook_of(blinded(wide_scans([northbound]), spot))
   expect Trip.plan(outlook, market(2), :there_and_back, 0s).first_rain()?.stage == :way_back

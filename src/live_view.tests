@@ -189,7 +189,7 @@ test "grids that are hours old are shown with their age, and predict nothing" wi
   })
 }
 
-test "one that stays stuck is out of date, until a grid differs" with scenarios {
+test "a feed that stays stuck is out of date, until a grid differs" with scenarios {
   set_time_limit(120s)
   real = wide_scans([near_shower])
   scans = if each(false, true) { stuck_feed(4) } else { List.filled(7, real[6]) }

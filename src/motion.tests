@@ -67,7 +67,7 @@ fn is_near(found: Motion, point: Point, east: F64, north: F64) -> Bool {
   (found.velocity_at(point) - vec2(east, north)).length() <= 0.04 * vec2(east, north).length()
 }
 
-test "nor does a hilltop that outshines the storm beside it" {
+test "a hilltop that outshines the storm beside it doesn't hold it back" {
   slow = Shower { start: at(50_860, 58_720), east: -17, north: -109, radius: 4471, peak: 222 }
   hilltop = Echo { at: at(each(45_500, 49_500, 53_500), 61_500), rates: [400, 300], side: 3 }
   expect is_near(measured(wide_scans([slow], [hilltop])), slow.start, -17.0, -109.0)
@@ -90,7 +90,7 @@ test "a storm that fades through an outage is still known on its other side" {
   expect is_near(measured(scans), fading.start, 230.0, 140.0)
 }
 
-test "one that formed in the outage has no course until it has moved half a pixel" {
+test "a storm that formed in an outage has no course until it has moved half a pixel" {
   formed = Shower { ..eastward, east: 230, north: 140, age: 10m }
   expect motion_in(small_scans([formed], [26, 25, 1, 0])) is none
   expect is_near(measured(small_scans([formed], [26, 25, 2, 1, 0])), formed.start, 230.0, 140.0)

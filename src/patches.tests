@@ -1,6 +1,8 @@
 import ./geometry { Area }
 import ./grid { Grid }
-import ./samples { Shower, at, between, blinded_scan, everywhere, grid_of, noon, pictures_of, small_scan }
+import ./samples {
+  Shower, at, between, blinded_scan, everywhere, grid_of, noon, pictures_of, small_scan,
+}
 
 fn matches_in(earlier: Grid, later: Grid, region: Area = everywhere) -> List<Match> {
   [before, after] = pictures_of([Frozen.of(earlier), Frozen.of(later)], region) else return []

@@ -86,12 +86,12 @@ test "echoes win no more than three dry minutes while the folder is still fillin
   expect broken_skies(each(1..=6), (edit rng) => draw_echoes(edit rng)) == []
 }
 
-test "nor do echoes whose edges flicker" {
+test "echoes whose edges flicker win no more than three dry minutes" {
   set_time_limit(120s)
   expect broken_skies(each(2..=7), (edit rng) => skies.draw_ragged_echoes(edit rng)) == []
 }
 
-test "nor do echoes that blink on and off, but for one that's known" {
+test "echoes that blink on and off win no more than three dry minutes, but in one known sky" {
   set_time_limit(120s)
   grids = each(2..=7)
 
@@ -192,12 +192,12 @@ test "a lone storm has its true course, however its grids are spaced" {
     >= 19
 }
 
-test "so does a band, at any slant" {
+test "a band has its true course, at any slant" {
   set_time_limit(120s)
   expect count_true_courses(each(skies.Spacing.all), (edit rng) => skies.draw_band(edit rng)) >= 19
 }
 
-test "so does a small, slow shower, unless it's taken for an echo and gets a short promise" {
+test "a small, slow shower has its true course, or is taken for an echo and gets a short promise" {
   set_time_limit(120s)
   spacing = each(skies.Spacing.all)
   expect count_true_courses(spacing, (edit rng) => draw_storm(edit rng, 100, 1500, 3000)) >= 13
@@ -353,7 +353,7 @@ test "separate rain is forecast just as it would be alone, and so is what the ra
   expect_the_worst_of(alone, outlook_with(spot, showers, pace))
 }
 
-test "so is drizzle that can only be followed all together" {
+test "drizzle that can only be followed all together is forecast just as it would be alone" {
   set_time_limit(120s)
   var rng = random.new(each(0..8))
   (drizzle, pace) = (skies.draw_drizzle(edit rng), each(5, 10, 15))

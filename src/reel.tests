@@ -5,7 +5,7 @@ fn slides_after(age: Duration) -> List<Slide> {
   slides(recent, recent.outlook(noon + age, 15m))
 }
 
-test "the grids come first, and then an hour of forecast" {
+test "the loop has the grids first, and then an hour of forecast" {
   all = slides_after(2m)
   expect all.map(slide => (slide.time() - noon) / 5m) == List.filled_by(15, index => index - 2)
   expect all.all(slide => (slide is :observed(_)) == (slide.time() <= noon))

@@ -6,12 +6,12 @@ fn with_route(route: Str) -> Text {
   smallest.replace(`"places"`, `"routes": [` + route + `], "places"`)
 }
 
-test "the example has bounds and named neighborhoods" {
+test "the example town has bounds and named neighborhoods" {
   expect example().bounds() == between(at(44_000, 45_600), at(57_000, 54_200))
   expect example().nearest_neighborhood(at(45_000, 52_400)) == "Mill Hill"
 }
 
-test "one place is enough" {
+test "one place is enough for a town" {
   expect parse(smallest).bounds() == at(5, -7).area()
   expect parse(smallest).nearest_neighborhood(at(0, 0)) is none
 }
@@ -30,7 +30,7 @@ test "a route's stop is two minutes in the open, unless it says otherwise" {
   expect route.stop_min == minutes and route.shelter
 }
 
-test "mistakes are refused" {
+test "mistakes in a town's file are refused" {
   expect parse(`{"name": "Here", "places": []}`) fails json.Error { .. }
   expect parse(smallest.replace("Post", " ")) fails json.Error { .. }
   expect parse(smallest.replace("-7", "50000000")) fails json.Error { .. }

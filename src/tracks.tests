@@ -1,5 +1,7 @@
 import ./grid { Grid }
-import ./samples { Shower, at, between, blinded, grid_of, noon, pictures_of, small_scan, small_scans }
+import ./samples {
+  Shower, at, between, blinded, grid_of, noon, pictures_of, small_scan, small_scans,
+}
 
 // Returns each track as the column where each of its bodies begins, picture by picture.
 fn columns_in(scans: [Frozen<Grid>]) -> List<List<List<Int>>> {
@@ -44,7 +46,7 @@ test "a shower that has just formed doesn't take another's past" {
     == [[[], [], [21]], [[19], [28], [37]]]
 }
 
-test "nor that of one that has just died" {
+test "a shower that has just formed doesn't take the past of one that has just died" {
   formed = Shower { ..shower, start: at(37_000, 37_000), east: 0 }
   dying = Shower { ..shower, east: 1400 }
   expect columns_in(skies([[dying], [dying], [dying], [formed]]))

@@ -80,7 +80,7 @@ test "a stop counts for as many meters as could be ridden in it" {
 
 type Near = Int where -3000 <= it <= 3000
 
-test "the parts are short, and join up along the whole route" (
+test "a route's parts are short, and join up along the whole of it" (
   first: (Near, Near),
   second: (Near, Near),
   rest: List<(Near, Near)>,

@@ -10,7 +10,7 @@ import ./screens {
 }
 import ./town { Place, Route }
 
-test "it opens on the newest grid, over the named neighborhoods" {
+test "the screen opens on the newest grid, over the named neighborhoods" {
   screen = Display.testville().press()
   expect screen.contains("OBSERVED 12:00 now") and screen.contains("rain moving E at 30 km/h")
   expect screen.contains("Westside") and screen.contains("Eastside")
@@ -118,7 +118,7 @@ test "light rain doesn't make a later trip known where the radar can't see the r
   expect advice_on_the_lane([broad_rain], at(41_500, 30_500).area()) == "can't tell"
 }
 
-test "nor where another storm's course comes out of a blind spot" {
+test "a later trip isn't known where another storm's course comes out of a blind spot" {
   southward = Shower { start: at(55_000, 50_000), east: 0, north: -400 }
   spot = samples.between(at(39_000, 47_000), at(44_000, 52_000))
   expect advice_on_the_lane([broad_rain], spot) == "YES, less rain then"
@@ -180,13 +180,13 @@ test "still echoes don't hide a storm" {
   expect_the_storm(masts())
 }
 
-test "nor do rows of echoes" {
+test "rows of echoes don't hide a storm" {
   north = List.filled_by(5, i => Echo { at: at(36_500 + 4000 * i, 60_500) })
   south = List.filled_by(4, i => Echo { at: at(38_500 + 6000 * i, 39_500) })
   expect_the_storm(masts() + north + south)
 }
 
-test "nor do echoes that flicker" { expect_the_storm(masts([120, 80])) }
+test "echoes that flicker don't hide a storm" { expect_the_storm(masts([120, 80])) }
 
 test "slow rain is followed among echoes" {
   slow = Shower { ..storm, start: at(38_500, 50_500), east: 100 }
@@ -257,13 +257,13 @@ test "a storm that passes by doesn't hide a shower that's coming" {
   expect market[2] == "NO, more rain then"
 }
 
-test "the storm that passes by raises no warning" {
+test "a storm that passes by raises no warning" {
   screen = screen_at_each_pace([passing_storm])
   expect at_the_post(screen) == "dry for 59+ min"
   expect cells(screen, "Market, 14 min")[2] == "no need, dry either time"
 }
 
-test "nor does a shower that passes on the other side" {
+test "a shower and a storm that pass on either side raise no warning" {
   southern = Shower { ..coming_shower, start: at(36_500, 43_500) }
   expect at_the_post(screen_at_each_pace([southern, passing_storm])) == "dry for 59+ min"
 }
@@ -320,7 +320,7 @@ test "a blind spot on a shower's way cuts the promise short, whatever passes by"
   }
 }
 
-test "so does one that the shower went into ten minutes ago" {
+test "a blind spot that a shower went into ten minutes ago cuts the promise short" {
   spot = samples.between(at(28_000, 46_000), at(41_999, 54_999))
   northern = Shower { ..passing_storm, start: at(47_500, 78_500), east: 0 }
   scans = blinded(paced(wide_scans([coming_shower, northern]), each(5, 10)), spot)
@@ -424,7 +424,7 @@ test "the chosen route says how long leaving stays dry" {
   expect is_about(strip_on(display.press(down), :leave).words, "dry if you leave within N min", 18)
 }
 
-test "or when it will be dry again, if the forecast goes that far" {
+test "the chosen route says when leaving will be dry again, if the forecast goes that far" {
   var display = Display.example(wide_scans([near_shower])).with_stop(15)
   screen = display.press()
   expect any tenths in 14..=24 {
@@ -501,26 +501,26 @@ test "t switches the line that says when to leave between minutes and the clock"
   expect display.press(up + "t") == before
 }
 
-test "a later window has two times, one way and there and back" {
+test "a later window has two clock times, one way and there and back" {
   var display = Display.example(wide_scans([near_shower]), five_past_two, age: 0s)
   expect strip_on(display.press(each("", "r")), :leave).words == "dry if you leave in 20-30+ min"
   expect strip_on(display.press("t"), :leave).words == "dry if you leave 14:25-14:35+"
 }
 
-test "so does a gap between two showers" {
+test "a gap between two showers has two clock times" {
   showers = [44_500, 26_500].map(east => Shower { ..near_shower, start: at(east, 50_500) })
   var display = Display.example(wide_scans(showers), five_past_two, age: 0s)
   expect strip_on(display.press(), :leave).words == "dry if you leave in 16-18 min"
   expect strip_on(display.press("t"), :leave).words == "dry if you leave 14:21-14:23"
 }
 
-test "the times go past midnight with no date" {
+test "the times to leave go past midnight with no date" {
   late = noon + 11h + 35m
   screen = Display.example(wide_scans([near_shower]), late, age: 0s).press("t")
   expect strip_on(screen, :leave).words == "dry if you leave 23:55-00:05+"
 }
 
-test "the times are in the top line's zone" {
+test "the times to leave are in the top line's zone" {
   var display = Display.example(wide_scans([near_shower]), five_past_two, age: 0s)
   display.setup.zone = Zone.from_changes(Offset { seconds: 3 * 3600, name: "EAT" }, [])
   screen = display.press("t")
@@ -528,7 +528,7 @@ test "the times are in the top line's zone" {
     and strip_on(screen, :leave).words == "dry if you leave 17:25-17:35+"
 }
 
-test "the first time doesn't slip back into the rain as the seconds go by" {
+test "the first time to leave doesn't slip back into the rain as the seconds go by" {
   var display = Display.example(wide_scans([near_shower]), five_past_two, age: 0s)
   _ = display.press("t")
   for _ in 0..59 {
@@ -633,7 +633,7 @@ test "a road that was recorded on a phone reads the same as its two ends" {
   expect display.press("r").contains("▸ Long, 77 min")
 }
 
-test "its strip keeps to scale, however its points are spread" {
+test "a trip's strip keeps to scale, however the route's points are spread" {
   (crowded, pressed) = (each(0, 1700), each("", "r"))
   uneven = [0] + List.filled_by(300, step => crowded + step) + [2000]
   var display = Display.example(wide_scans([far_shower]))
@@ -676,7 +676,7 @@ test "a slanting band has its true speed, as it comes" {
     and is_about(at_the_post(screen), "rain in N min", 21)
 }
 
-test "and as it goes" {
+test "a slanting band has its true speed, as it goes" {
   band = Shower {
     start: at(37_000, 53_500),
     length: (30_000, 2500),

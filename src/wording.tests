@@ -115,7 +115,7 @@ test "the dry departures that begin now are offered, however few" {
   expect offer_for(".".repeat(30) + "l") == "dry if you leave within 29 min"
 }
 
-test "later ones are only offered from three in a row" {
+test "later dry departures are only offered from three in a row" {
   expect offer_for("lll..llll...llllllll.") == "dry if you leave in 9-11 min"
   expect offer_for("lll..llll...?lllllll.") == "dry if you leave in 9-11+ min"
   expect offer_for("?.") == "dry if you leave in 1-30+ min"
@@ -134,7 +134,7 @@ test "departures can be given by the clock" {
   expect clock_offer_for("l".repeat(29) + ".") == "no dry start found"
 }
 
-test "each time is what the clock will show then, even if it's put forward meanwhile" {
+test "each time to leave is what the clock will show then, even if it's put forward meanwhile" {
   (winter, summer) = (Offset { seconds: 0, name: "W" }, Offset { seconds: 3600, name: "S" })
   local = Zone.from_changes(winter, [(noon + 135m, summer)])
   expect offer_for("lllllllll...l", :clock_minute, local) == "dry if you leave 14:14-15:16"
