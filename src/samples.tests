@@ -53,6 +53,9 @@ pub const near_shower = Shower {
 // It crosses the road to market from 20 to 35 minutes after noon.
 pub const northbound = Shower { ..near_shower, start: at(47_500, 37_500), east: 0, north: 500 }
 
+// It passes south of the example town's roads.
+pub const southern_shower = Shower { ..near_shower, start: at(36_500, 40_500) }
+
 pub fn Shower.center(self, time: Moment) -> Point {
   seconds = (time - noon).seconds()
   @start.moved(@east * seconds / 60, @north * seconds / 60)
